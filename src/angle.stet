@@ -32,5 +32,7 @@ pub fn gap(a: Angle, b: Angle) -> Angle {
 
 pub fn degrees(amount: Int) -> F64 { F64(amount) * 360.0 / F64(full_turn) }
 
+pub fn radians(amount: Int) -> F64 { degrees(amount).to_radians() }
+
 expect degrees(of_compass(:southwest)) == 225.0
 expect gap(of_compass(:northwest), of_compass(:northeast)) == quarter_turn

@@ -1,0 +1,97 @@
+// The path of the pointer, and the corners in it. A Stroke knows nothing about time, so nothing
+// that's read from one can depend on how fast it was drawn.
+
+import ./angle { Angle }
+import ./point { Point }
+
+pub type Stroke {
+  pub readonly start: Point,
+  pub readonly tip: Point,
+  // The distance from the start within which nothing is chosen. It's also the unit for the other
+  // distances, so that they all follow the screen's resolution.
+  pub readonly dead_zone: F64,
+  // The path so far, without the tremors. The last point is always the tip, and the others stay.
+  pub readonly points: List<Point>,
+  // The length of the path, and the furthest that it has been from the start.
+  length: F64,
+  reach: F64,
+} where points.size >= 2
+
+// A piece of a stroke between two corners. `bow` is the furthest that it strays from straight.
+pub data Leg { from: Point, heading: Angle, length: F64, bow: F64 }
+
+// Points are kept this many dead zones apart.
+const spacing = 0.1
+
+pub fn Stroke.new(start: Point, dead_zone: F64) -> Stroke {
+  Stroke { start, tip: start, dead_zone, points: [start, start], length: 0.0, reach: 0.0 }
+}
+
+pub fn Stroke.extend(edit self, to: Point) {
+  @tip = to
+  @reach = max(@reach, @start.distance_to(to))
+  @points[@points.size - 1] = to
+  step = @points[@points.size - 2].distance_to(to)
+  if step >= spacing * @dead_zone {
+    @length += step
+    @points.push(to)
+  }
+}
+
+pub fn Stroke.ends_near(self, center: Point) -> Bool { center.distance_to(@tip) <= @dead_zone }
+
+// Returns the stroke as one leg, then as two, and so on, each time cutting it at the sharpest
+// corner that's left. Which of these was meant depends on the menu, since a rounded corner can look
+// like a leg, and a short leg like a slip of the hand.
+pub fn Stroke.outlines(self, most_legs: Size) -> List<List<Leg>> {
+  var found = List<List<Leg>>()
+  if @ends_near(@start) or @is_scribble(most_legs) { return found }
+
+  var ends: List<Size> = [0, @points.size - 1]
+  for _ in 0..most_legs {
+    pieces = List.filled_by(ends.size - 1, at => @points[ends[at]..=ends[at + 1]])
+    found.push(pieces.map(piece => leg_of(piece)))
+
+    var cut: (Size, Corner)? = none
+    for at, piece in pieces {
+      corner = sharpest_corner(piece, @dead_zone) else continue
+      if cut is some((_, best)) and best.detour >= corner.detour { continue }
+      cut = (at, corner)
+    }
+
+    (at, corner) = cut else break
+    ends.insert(at + 1, ends[at] + corner.position)
+  }
+
+  found
+}
+
+// No leg is longer than twice the reach, so this path is at least twice as long as its legs would
+// be. Ruling it out at once keeps a sample cheap, however long someone wanders in a ring.
+fn Stroke.is_scribble(self, most_legs: Size) -> Bool { @length > 4.0 * @reach * F64(most_legs) }
+
+fn leg_of(piece: [Point]) -> Leg {
+  (from, to) = (piece[0], piece[piece.size - 1])
+  var bow = 0.0
+  for point in piece { bow = max(bow, point.distance_to_line(from, to)) }
+  Leg { from, heading: from.heading_to(to), length: from.distance_to(to), bow }
+}
+
+// `detour` is the distance that going by way of the corner adds.
+type Corner { position: Size, detour: F64 }
+
+// The point with the longest detour is always a true corner of a zigzag. The one that's furthest
+// from the straight line may not be, as in the bottom of a U.
+fn sharpest_corner(piece: [Point], dead_zone: F64) -> Corner? {
+  (from, to) = (piece[0], piece[piece.size - 1])
+  direct = from.distance_to(to)
+  var best: Corner? = none
+  for position, point in piece {
+    (before, after) = (from.distance_to(point), point.distance_to(to))
+    if before <= dead_zone or after <= dead_zone { continue }
+    detour = before + after - direct
+    if detour > (best?.detour else 0.0) { best = Corner { position, detour } }
+  }
+
+  best
+}

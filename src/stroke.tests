@@ -1,0 +1,51 @@
+// Draws straight lines from the origin through some corners, with many points on each.
+fn through(corners: [(F64, F64)]) -> Stroke {
+  var stroke = Stroke(Point { x: 0.0, y: 0.0 }, 20.0)
+  for (x, y) in corners {
+    from = stroke.tip
+    for step in 1..=20 {
+      stroke.extend(from + (Point { x, y } - from) * (F64(step) / 20.0))
+    }
+  }
+
+  stroke
+}
+
+fn headings(legs: [Leg]) -> List<F64> { legs.map(leg => angle.degrees(leg.heading).round()) }
+
+test "a corner divides a stroke into two straight legs" {
+  outlines = through([(100.0, 0.0), (100.0, -100.0)]).outlines(2)
+  expect outlines.map(legs => headings(legs)) == [[45.0], [90.0, 0.0]]
+  expect outlines[0][0].bow.round() == 71.0
+  expect outlines[1][1].from == Point { x: 100.0, y: 0.0 } and outlines[1][1].length == 100.0
+  expect outlines[1].all(leg => leg.bow < 1e-9)
+}
+
+test "both corners of a U and of a Z are found" {
+  u = through([(0.0, 100.0), (100.0, 100.0), (100.0, 0.0)])
+  expect headings(u.outlines(3)[2]) == [180.0, 90.0, 0.0]
+  z = through([(100.0, 0.0), (0.0, 100.0), (100.0, 100.0)])
+  expect headings(z.outlines(3)[2]) == [90.0, 225.0, 90.0]
+}
+
+test "no leg is as short as the dead zone" {
+  for legs in through([(100.0, 0.0), (100.0, -10.0)]).outlines(9) {
+    expect legs.all(leg => leg.length > 20.0)
+  }
+}
+
+test "a stroke that ends where it began has no legs" {
+  expect through([(100.0, 0.0), (100.0, 100.0), (12.0, 16.0)]).outlines(3).is_empty()
+}
+
+test "a scribble has no legs" {
+  corners = List.filled_by(21, n => (if n % 2 == 0 { 100.0 } else { -100.0 }, F64(n)))
+  expect through(corners).outlines(3).is_empty()
+}
+
+test "a trembling pointer doesn't lengthen the path" {
+  var stroke = through([(100.0, 0.0)])
+  size = stroke.points.size
+  for n in 0..1000 { stroke.extend(Point { x: 100.0, y: F64(n % 2) }) }
+  expect stroke.points.size == size and stroke.points.last() == Point { x: 100.0, y: 1.0 }
+}
