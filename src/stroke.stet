@@ -48,19 +48,19 @@ pub fn Stroke.outlines(self, most_legs: Size) -> List<List<Leg>> {
   if @ends_near(@start) or @is_scribble(most_legs) { return found }
 
   var ends: List<Size> = [0, @points.size - 1]
-  for _ in 0..most_legs {
-    pieces = List.filled_by(ends.size - 1, at => @points[ends[at]..=ends[at + 1]])
-    found.push(pieces.map(piece => leg_of(piece)))
+  loop {
+    decreases most_legs - ends.size
 
-    var cut: (Size, Corner)? = none
-    for at, piece in pieces {
-      corner = sharpest_corner(piece, @dead_zone) else continue
-      if cut is some((_, best)) and best.detour >= corner.detour { continue }
-      cut = (at, corner)
+    found.push(List.filled_by(ends.size - 1, at => leg_of(@points[ends[at]..=ends[at + 1]])))
+    if ends.size > most_legs { break }
+    corners = List.filled_by(ends.size - 1, at => @sharpest_corner(ends[at], ends[at + 1]))
+    cut = corners.filter_map(corner => corner).max_by(corner => corner.detour) else break
+    ends.insert(ends.partition_point(end => end < cut.position), cut.position)
+
+    // The earlier cuts were made without knowing of this one, and may now have better places.
+    for at in 1..ends.size - 1 {
+      if @sharpest_corner(ends[at - 1], ends[at + 1]) is some(corner) { ends[at] = corner.position }
     }
-
-    (at, corner) = cut else break
-    ends.insert(at + 1, ends[at] + corner.position)
   }
 
   found
@@ -74,7 +74,12 @@ fn leg_of(piece: [Point]) -> Leg {
   (from, to) = (piece[0], piece[piece.size - 1])
   var bow = 0.0
   for point in piece { bow = max(bow, point.distance_to_line(from, to)) }
-  Leg { from, heading: from.heading_to(to), length: from.distance_to(to), bow }
+
+  // A hand rounds its corners, so the heading is taken from the middle of the leg.
+  length = from.distance_to(to)
+  middle_from = piece.last_where(point => point.distance_to(from) <= length / 5.0) else from
+  middle_to = piece.first_where(point => point.distance_to(to) <= length / 5.0) else to
+  Leg { from, heading: middle_from.heading_to(middle_to), length, bow }
 }
 
 // `detour` is the distance that going by way of the corner adds.
@@ -82,13 +87,13 @@ type Corner { position: Size, detour: F64 }
 
 // The point with the longest detour is always a true corner of a zigzag. The one that's furthest
 // from the straight line may not be, as in the bottom of a U.
-fn sharpest_corner(piece: [Point], dead_zone: F64) -> Corner? {
-  (from, to) = (piece[0], piece[piece.size - 1])
+fn Stroke.sharpest_corner(self, first: Size, last: Size) -> Corner? {
+  (from, to) = (@points[first], @points[last])
   direct = from.distance_to(to)
   var best: Corner? = none
-  for position, point in piece {
-    (before, after) = (from.distance_to(point), point.distance_to(to))
-    if before <= dead_zone or after <= dead_zone { continue }
+  for position in first..last {
+    (before, after) = (from.distance_to(@points[position]), to.distance_to(@points[position]))
+    if before <= @dead_zone or after <= @dead_zone { continue }
     detour = before + after - direct
     if detour > (best?.detour else 0.0) { best = Corner { position, detour } }
   }

@@ -1,0 +1,86 @@
+// Menus and hand-drawn paths for the tests.
+
+import random
+import ./angle { Compass }
+import ./layout { Item }
+import ./point { Point }
+
+pub const press_point = Point { x: 500.0, y: 400.0 }
+
+// Returns a tree that uses every direction that it may, where an id is the way to its item, such as
+// "east north". Submenus are on the axes, apart from northeast, which is there to be mistaken for a
+// rounded corner.
+pub fn full_tree(depth: Int, path: [Compass] = []) -> List<Item> {
+  var items = List<Item>()
+  for toward in Compass.all {
+    if path.last() is some(last) and (Int(toward) - Int(last)) % 4 == 0 { continue }
+    way = path + [toward]
+    var item = Item { id: id_of(way), label: toward.name, toward }
+    if way.size < depth and (Int(toward) % 2 == 0 or toward == :northeast) {
+      item.items = full_tree(depth, way)
+    }
+
+    items.push(item)
+  }
+
+  items
+}
+
+pub fn id_of(way: [Compass]) -> Text { way.map(toward => toward.name).join(" ") }
+
+// Returns the way to each command in a tree that `full_tree` made.
+pub fn ways(items: [Item]) -> List<List<Compass>> {
+  var all = List<List<Compass>>()
+  for item in items {
+    if item.items is some(inner) {
+      all.append(ways(inner))
+    } else {
+      all.push(item.id.words().filter_map(word => Compass.from_name(word)))
+    }
+  }
+
+  all
+}
+
+// Returns points about 4 pixels apart along some legs, each given by its degrees and its length.
+pub fn zigzag(legs: [(F64, F64)], start: Point = press_point) -> List<Point> {
+  var points: List<Point> = [start]
+  for (degrees, length) in legs {
+    from = points[points.size - 1]
+    line = Point { x: degrees.to_radians().sin(), y: -degrees.to_radians().cos() } * length
+    steps = (length / 4.0).ceil().to_int() else panic("a leg's length is finite")
+    for step in 1..=steps { points.push(from + line * (F64(step) / F64(steps))) }
+  }
+
+  points
+}
+
+// How far a hand is from perfect. It's out by up to `aim` degrees on each leg and by `tremor`
+// pixels at each point, and it starts to turn `rounding` points before a corner.
+pub data Hand { aim: F64, tremor: F64, rounding: Size }
+
+pub const careful = Hand { aim: 5.0, tremor: 1.0, rounding: 1 }
+pub const hurried = Hand { aim: 14.0, tremor: 2.0, rounding: 6 }
+
+pub fn Hand.draw(self, way: [Compass], edit rng: random.Rng) -> List<Point> {
+  size = 70.0 + 130.0 * rng.float()
+  var legs = List<(F64, F64)>()
+  for toward in way {
+    degrees = 45.0 * F64(Int(toward)) + spread(edit rng, @aim)
+    legs.push((degrees, size * (1.0 + spread(edit rng, 0.3))))
+  }
+
+  exact = zigzag(legs)
+  var points = List<Point>()
+  for at in 0..exact.size {
+    reach = min(@rounding, min(at, exact.size - 1 - at))
+    var total = Point { x: 0.0, y: 0.0 }
+    for near in exact[at - reach..=at + reach] { total = total + near }
+    shake = Point { x: spread(edit rng, @tremor), y: spread(edit rng, @tremor) }
+    points.push(total / F64(2 * reach + 1) + shake)
+  }
+
+  points
+}
+
+fn spread(edit rng: random.Rng, most: F64) -> F64 { (2.0 * rng.float() - 1.0) * most }

@@ -1,0 +1,104 @@
+// Reads a stroke as a mark: each leg is a choice in the ring that the leg before it led to.
+
+import ./angle
+import ./layout { Layout, Place, top_ring }
+import ./point { Point }
+import ./stroke { Leg, Stroke }
+import ./wedge
+
+// A ring, and the point on the stroke from which its directions are measured.
+pub data Hub { ring: Size, origin: Point }
+
+// One way to read a stroke.
+pub data Fit {
+  item: Place,
+  // The rings that lead to the item, one for each leg.
+  hubs: List<Hub>,
+  // About how far the stroke is from this item's ideal one, as a distance.
+  misfit: F64,
+}
+
+pub type Reading = unreadable | found(Fit) | tied(Place, Place)
+
+// A piece that bows by more than this part of its length isn't a leg.
+const greatest_bow = 0.2
+
+// Any stroke fits better if it's cut more, so each corner adds this part of the stroke's length to
+// the misfit.
+const corner_cost = 0.01
+
+// Bad aim counts for much less than a bend, or a zigzag that's a little askew would be read as a
+// well-aimed line.
+const aim_cost = 0.15
+
+// A reading has to beat the others by this factor.
+const lead = 1.2
+
+pub fn read_mark(layout: Layout, stroke: Stroke) -> Reading { judge(fits(layout, stroke)) }
+
+// Picks the best fit, unless another item's is as good.
+fn judge(candidates: [Fit]) -> Reading {
+  claim (result is :unreadable) == candidates.is_empty()
+  claim if result is :found(best) {
+    candidates.any(fit => identical(fit, best))
+      and every other in candidates { other.item == best.item or other.misfit > 1.2 * best.misfit }
+  }
+
+  best = candidates.min_by(fit => fit.misfit) else return :unreadable
+  for other in candidates {
+    if other.item == best.item { continue }
+
+    // Two fits with the same legs differ only in a leg that runs between two wedges.
+    if other.hubs.size == best.hubs.size or not other.misfit > lead * best.misfit {
+      return :tied(best.item, other.item)
+    }
+  }
+
+  :found(best)
+}
+
+// Returns every item that the stroke could mean. That includes submenus, so that an unfinished
+// stroke isn't forced into a command.
+fn fits(layout: Layout, stroke: Stroke) -> List<Fit> {
+  var all = List<Fit>()
+  for legs in stroke.outlines(layout.depth) {
+    if legs.all(leg => leg.bow <= greatest_bow * leg.length) { all.append(follow(layout, legs)) }
+  }
+
+  all
+}
+
+fn follow(layout: Layout, legs: [Leg]) -> List<Fit> {
+  cost = corner_cost * legs.sum(leg => leg.length) * F64(legs.size - 1)
+  var reached = choices(layout, top_ring, legs[0], [], cost)
+  for leg in legs[1..] {
+    var further = List<Fit>()
+    for fit in reached {
+      ring = layout.slot(fit.item).opens else continue
+      further.append(choices(layout, ring, leg, fit.hubs, fit.misfit))
+    }
+
+    reached = further
+  }
+
+  reached
+}
+
+// Returns the items that one more leg could mean. There are two if it runs between their wedges.
+fn choices(layout: Layout, ring: Size, leg: Leg, earlier: [Hub], misfit: F64) -> List<Fit> {
+  slots: List<Size> = match wedge.target(layout.rings[ring], leg.heading) {
+    :blank => []
+    :inside(slot) => [slot]
+    :between(a, b) => [a, b]
+  }
+
+  slots.map(slot => {
+    item = Place { ring, slot }
+    miss = angle.gap(layout.slot(item).direction, leg.heading)
+    Fit {
+      item,
+      hubs: earlier + [Hub { ring, origin: leg.from }],
+      misfit: misfit + leg.bow + aim_cost * leg.length * angle.radians(miss),
+    }
+  })
+}
