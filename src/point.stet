@@ -8,19 +8,19 @@ pub Point is vector
 
 pub fn Point.distance_to(self, other: Point) -> F64 { (other - self).length() }
 
-pub fn Point.heading_to(self, other: Point) -> Angle {
+internal fn Point.heading_to(self, other: Point) -> Angle {
   turns = (other.x - @x).atan2(@y - other.y) / tau
   units = (turns * F64(full_turn)).round().to_int() else panic("a Sample's position is finite")
   units.floor_mod(full_turn)
 }
 
-pub fn Point.moved(self, heading: Angle, distance: F64) -> Point {
+internal fn Point.moved(self, heading: Angle, distance: F64) -> Point {
   radians = angle.radians(heading)
   self + Point { x: radians.sin(), y: -radians.cos() } * distance
 }
 
 // Returns the distance to the nearest part of the line between two points, which have to differ.
-pub fn Point.distance_to_line(self, from: Point, to: Point) -> F64 {
+internal fn Point.distance_to_line(self, from: Point, to: Point) -> F64 {
   line = to - from
   along = (self - from).dot(line) / line.dot(line)
   @distance_to(from + line * along.clamp(0.0, 1.0))

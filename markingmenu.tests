@@ -1,0 +1,90 @@
+import ./src/hand { press_point, zigzag }
+
+fn editor() -> Menu {
+  Menu([
+    command("undo", "Undo", :west),
+    command("save", "Save", :north),
+    command("print", "Print", :northwest),
+    submenu(
+      "edit",
+      "Edit",
+      [
+        command("copy", "Copy", :north),
+        command("cut", "Cut", :northeast),
+        submenu(
+          "paste",
+          "Paste",
+          [command("plain", "As text", :east), command("styled", "With styles", :west)],
+          toward: :south,
+        ),
+      ],
+      toward: :east,
+    ),
+  ])
+}
+
+fn sample(at: Point, time: Duration) -> Sample { Sample(at.x, at.y, time) }
+
+// Draws a path too quickly for any ring to appear.
+fn Menu.flick(edit self, points: [Point]) -> Outcome {
+  @press(sample(points[0], 0s))
+  for at in points[1..] { @move_to(sample(at, 0s)) }
+  @release(sample(points[points.size - 1], 0s))
+}
+
+const to_copy = [(90.0, 100.0), (0.0, 100.0)]
+const to_plain = [(90.0, 100.0), (180.0, 100.0), (90.0, 100.0)]
+
+test "a quick stroke chooses a command at any depth" {
+  var menu = editor()
+  expect menu.flick(zigzag([(270.0, 60.0)])) == :chosen("undo")
+  expect menu.flick(zigzag(to_copy)) == :chosen("copy")
+  expect menu.flick(zigzag(to_plain)) == :chosen("plain")
+}
+
+test "a quick stroke that chooses nothing says why" {
+  var menu = editor()
+  expect menu.flick([press_point]) == :canceled
+  expect menu.flick(zigzag([(0.0, 20.0)])) == :canceled
+  expect menu.flick(zigzag([(0.0, 200.0), (180.0, 190.0)])) == :canceled
+  expect menu.flick(zigzag([(90.0, 100.0)])) == :unfinished("edit")
+  expect menu.flick(zigzag([(90.0, 100.0), (22.0, 100.0)])) == :ambiguous("copy", "cut")
+  expect menu.flick(zigzag([(180.0, 100.0)])) == :missed
+}
+
+test "a gesture ends only once, and a canceled one chooses nothing" {
+  var menu = editor()
+  north = sample(press_point - Point { x: 0.0, y: 100.0 }, 0s)
+  menu.press(sample(press_point, 0s))
+  expect menu.release(north) == :chosen("save")
+  expect menu.release(north) == :canceled
+
+  menu.press(sample(press_point, 0s))
+  menu.cancel()
+  menu.move_to(north)
+  expect menu.release(north) == :canceled
+}
+
+test "a disabled item keeps its strokes from its neighbors" {
+  var menu = editor()
+  menu.set_enabled("save", false)
+  expect menu.flick(zigzag([(345.0, 100.0)])) == :disabled("save")
+  expect menu.flick(zigzag([(338.0, 100.0)])) == :ambiguous("save", "print")
+  expect menu.direction("print") == 315.0 and menu.direction("save") == 0.0
+
+  menu.set_enabled("save", true)
+  expect menu.flick(zigzag([(345.0, 100.0)])) == :chosen("save")
+}
+
+test "disabling a submenu disables all that's in it" {
+  var menu = editor()
+  menu.set_enabled(each("edit", "paste"), false)
+  menu.set_enabled("plain", true)
+  expect menu.flick(zigzag(to_plain)) == :disabled("plain")
+}
+
+test "an id that isn't in the menu is refused" {
+  var menu = editor()
+  expect menu.set_enabled("sav", false) fails UnknownItem { id: "sav" }
+  expect menu.direction("sav") is none
+}
