@@ -78,8 +78,17 @@ pub fn Menu.press(edit self, sample: Sample) { @gesture = Gesture(sample, @optio
 
 // This does nothing between gestures, so it can be given every move.
 pub fn Menu.move_to(edit self, sample: Sample) {
-  if edit @gesture is some(active) { active.move_to(sample) }
+  if edit @gesture is some(active) { active.move_to(@layout, sample) }
 }
+
+// Lets time pass, since a pointer that's at rest sends no samples. Call this on every frame, or
+// when `next_tick` says. It only decides how soon a ring is seen, and not what's chosen.
+pub fn Menu.tick(edit self, now: Duration) {
+  if edit @gesture is some(active) { active.tick(@layout, now) }
+}
+
+// Returns the time at which a ring will open or close if the pointer stays where it is.
+pub fn Menu.next_tick(self) -> Duration? { (try @gesture).next_tick(@layout) }
 
 // Moves the pointer one last time, and ends the gesture.
 pub fn Menu.release(edit self, sample: Sample) -> Outcome {

@@ -88,3 +88,109 @@ test "an id that isn't in the menu is refused" {
   expect menu.set_enabled("sav", false) fails UnknownItem { id: "sav" }
   expect menu.direction("sav") is none
 }
+
+// Someone who takes their time. Each step is 5 ms, which is too quick to be a pause.
+type User { menu: Menu, at: Point, now: Duration }
+
+fn User.new(take menu: Menu, at: Point = press_point) -> User {
+  var user = User { menu, at, now: 7s }
+  user.menu.press(sample(at, user.now))
+  user
+}
+
+fn User.go(edit self, degrees: F64, distance: F64) {
+  for at in zigzag([(degrees, distance)], @at)[1..] {
+    @at = at
+    @now += 5ms
+    @menu.move_to(sample(at, @now))
+  }
+}
+
+fn User.wait(edit self, time: Duration = 400ms) {
+  @now += time
+  @menu.tick(@now)
+}
+
+fn User.let_go(edit self) -> Outcome { @menu.release(sample(@at, @now)) }
+
+fn User.open_rings(self) -> Size { @menu.gesture?.hubs.size else 0 }
+
+test "the first ring opens once the pointer has rested, even if it trembles" {
+  var user = User(editor())
+  expect user.menu.next_tick() == 7300ms
+  user.go(90.0, 3.0)
+  user.wait(294ms)
+  expect user.open_rings() == 0
+  user.wait(1ms)
+  expect user.open_rings() == 1 and user.menu.next_tick() is none
+}
+
+test "no ring opens while the pointer keeps moving" {
+  var user = User(editor())
+  user.go(90.0, 2000.0)
+  expect user.open_rings() == 0
+}
+
+test "a beginner opens each submenu by pausing on it" {
+  var user = User(editor())
+  user.wait()
+  user.go(90.0, 70.0)
+  expect user.open_rings() == 1 and user.menu.next_tick() is not none
+  user.wait()
+  user.go(180.0, 70.0)
+  user.wait()
+  user.wait()
+  expect user.open_rings() == 3
+  user.go(270.0, 70.0)
+  user.wait()
+  expect user.let_go() == :chosen("styled")
+  expect user.open_rings() == 0 and user.menu.next_tick() is none
+}
+
+test "a beginner can wander around a ring before choosing" {
+  var user = User(editor())
+  user.wait()
+  user.go(270.0, 80.0)
+  user.go(0.0, 80.0)
+  user.wait()
+  user.go(90.0, 80.0)
+  expect user.let_go() == :chosen("save")
+}
+
+test "a pause on an earlier ring's center goes back to that ring" {
+  var user = User(editor())
+  user.go(90.0, 70.0)
+  user.wait()
+  expect user.open_rings() == 2
+  user.go(270.0, 60.0)
+  user.wait()
+  expect user.open_rings() == 1
+  user.go(0.0, 80.0)
+  expect user.let_go() == :chosen("save")
+}
+
+test "releasing at the center of any open ring chooses nothing" {
+  var user = User(editor())
+  user.go(90.0, 70.0)
+  user.wait()
+  user.go(180.0, 70.0)
+  user.wait()
+  (degrees, distance) = each((90.0, 0.0), (90.0, 19.0), (0.0, 70.0), (315.0, 99.0))
+  user.go(degrees, distance)
+  expect user.let_go() == :canceled
+}
+
+test "a release between two open wedges is refused" {
+  var user = User(editor())
+  user.wait()
+  user.go(337.0, 80.0)
+  expect user.let_go() == :ambiguous("print", "save")
+}
+
+test "an item that's disabled while its ring is open isn't chosen" {
+  var user = User(editor())
+  user.wait()
+  user.go(0.0, 80.0)
+  user.menu.set_enabled("save", false)
+  expect user.let_go() == :disabled("save")
+}

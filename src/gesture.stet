@@ -1,26 +1,88 @@
-// Follows the pointer from a press to its release. It doesn't know which items are disabled.
+// Follows the pointer from a press to its release, and opens rings as it pauses. It doesn't know
+// which items are disabled.
 
 import ./input { Options, Sample }
-import ./layout { Layout, Place }
-import ./mark
+import ./layout { Layout, Place, top_ring }
+import ./mark { Hub }
+import ./point { Point }
 import ./stroke { Stroke }
+import ./wedge
 
 // What a release would mean.
 pub type Aim = center | nothing | item(Place) | tied(Place, Place)
 
-pub type Gesture { pub readonly stroke: Stroke }
-
-pub fn Gesture.new(press: Sample, options: Options) -> Gesture {
-  Gesture { stroke: Stroke(press.at, options.dead_zone) }
+pub type Gesture {
+  pub readonly stroke: Stroke,
+  // The open rings, outermost first. There are none until the first pause.
+  pub readonly hubs: List<Hub>,
+  pause: Duration,
+  // Where and when the pointer last came to rest.
+  rest: Point,
+  rest_began: Duration,
 }
 
-pub fn Gesture.move_to(edit self, sample: Sample) { @stroke.extend(sample.at) }
+// A pointer that stays within this many dead zones of one spot is at rest.
+const tremor = 0.2
+
+pub fn Gesture.new(press: Sample, options: Options) -> Gesture {
+  Gesture {
+    stroke: Stroke(press.at, options.dead_zone),
+    hubs: [],
+    pause: options.pause,
+    rest: press.at,
+    rest_began: press.time,
+  }
+}
+
+pub fn Gesture.move_to(edit self, layout: Layout, sample: Sample) {
+  // A still pointer sends no samples, so it was where we last saw it until now.
+  @tick(layout, sample.time)
+  @stroke.extend(sample.at)
+  if @rest.distance_to(sample.at) > tremor * @stroke.dead_zone {
+    @rest = sample.at
+    @rest_began = sample.time
+  }
+}
+
+pub fn Gesture.tick(edit self, layout: Layout, now: Duration) {
+  if now >= @rest_began + @pause { @hubs = @hubs_after_pause(layout) }
+}
+
+// Returns the time at which the rings will change if the pointer stays where it is.
+pub fn Gesture.next_tick(self, layout: Layout) -> Duration? {
+  if @hubs_after_pause(layout) == @hubs { none } else { @rest_began + @pause }
+}
+
+// A pause on a submenu opens it there, and one on an earlier ring's center goes back to that ring.
+fn Gesture.hubs_after_pause(self, layout: Layout) -> List<Hub> {
+  var hubs = @hubs
+  if hubs.is_empty() { hubs.push(Hub { ring: top_ring, origin: @stroke.start }) }
+  if hubs.find_last_where(hub => @stroke.ends_near(hub.origin)) is some(at) {
+    hubs.truncate(at + 1)
+  } else if aim_in_rings(layout, hubs, @stroke) is :item(place) {
+    if layout.slot(place).opens is some(ring) { hubs.push(Hub { ring, origin: @stroke.tip }) }
+  }
+
+  hubs
+}
 
 pub fn Gesture.aim(self, layout: Layout) -> Aim {
   if @stroke.ends_near(@stroke.start) { return :center }
+  if not @hubs.is_empty() { return aim_in_rings(layout, @hubs, @stroke) }
   match mark.read_mark(layout, @stroke) {
     :unreadable => :nothing
     :found(fit) => :item(fit.item)
     :tied(a, b) => :tied(a, b)
+  }
+}
+
+// In an open ring, only the pointer's position counts, and not how it got there.
+fn aim_in_rings(layout: Layout, hubs: [Hub], stroke: Stroke) -> Aim {
+  if hubs.any(hub => stroke.ends_near(hub.origin)) { return :center }
+  Hub { ring, origin } = hubs[hubs.size - 1]
+  match wedge.target(layout.rings[ring], origin.heading_to(stroke.tip)) {
+    :blank => :nothing
+    :inside(slot) => :item(Place { ring, slot })
+    :between(a, b) => :tied(Place { ring, slot: a }, Place { ring, slot: b })
   }
 }
