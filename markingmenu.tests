@@ -1,4 +1,5 @@
-import ./src/hand { press_point, zigzag }
+import random
+import ./src/hand { full_tree, press_point, zigzag }
 
 fn editor() -> Menu {
   Menu([
@@ -193,4 +194,90 @@ test "an item that's disabled while its ring is open isn't chosen" {
   user.go(0.0, 80.0)
   user.menu.set_enabled("save", false)
   expect user.let_go() == :disabled("save")
+}
+
+test "a zigzag through an open ring opens each submenu at its corner" {
+  var user = User(editor())
+  user.wait()
+  user.go(90.0, 100.0)
+  user.go(180.0, 100.0)
+  expect user.open_rings() == 2
+  user.go(90.0, 100.0)
+  expect user.open_rings() == 3 and user.let_go() == :chosen("plain")
+}
+
+test "a pause partway through a mark opens the rings that it has passed" {
+  var user = User(editor())
+  user.go(90.0, 100.0)
+  user.go(180.0, 100.0)
+  user.wait()
+  expect user.open_rings() == 3
+  user.go(270.0, 50.0)
+  expect user.let_go() == :chosen("styled")
+}
+
+// From where the submenu opened, this stroke ends in the wedge of "cut".
+test "a pause partway along a leg doesn't change the command" {
+  var user = User(editor())
+  user.go(90.0, 50.0)
+  user.wait()
+  user.go(90.0, 100.0)
+  user.go(0.0, 100.0)
+  expect user.let_go() == :chosen("copy")
+}
+
+// Draws a path, and pauses before each point with the given probability. With none, it pauses at
+// the start.
+fn Menu.dawdle(edit self, points: [Point], chance: F64, edit rng: random.Rng) -> Outcome {
+  var now = 0s
+  @press(sample(points[0], now))
+  if chance == 0.0 { now += 1s }
+  for at in points[1..] {
+    now += if rng.chance(chance) { 1s } else { 1ms }
+    @move_to(sample(at, now))
+  }
+
+  @release(sample(points[points.size - 1], now + 1s * rng.below(2)))
+}
+
+test "a clean stroke chooses the same command wherever it pauses" (seed: u32) {
+  tree = full_tree(3)
+  var menu = Menu(tree), rng = random.new(seed)
+  way = rng.choice(hand.ways(tree)) else panic("the tree has commands")
+  points = hand.careful.draw(way, edit rng)
+  quick = menu.flick(points)
+
+  // Three legs can make a triangle, which ends at the center.
+  is_at_center = points[0].distance_to(points[points.size - 1]) <= 20.0
+  expect quick == if is_at_center { :canceled } else { :chosen(hand.id_of(way)) }
+  for chance in [0.0, 0.02, 0.2, 1.0] { expect menu.dawdle(points, chance, edit rng) == quick }
+}
+
+test "a hurried stroke nearly always chooses the same command after a pause at the start" {
+  tree = full_tree(3)
+  var menu = Menu(tree), rng = random.new(2), drawn = 0, changed = 0
+  for way in hand.ways(tree) {
+    for _ in 0..8 {
+      points = hand.hurried.draw(way, edit rng)
+      quick = menu.flick(points)
+      if quick is not :chosen(_) { continue }
+      drawn += 1
+      if menu.dawdle(points, 0.0, edit rng) != quick { changed += 1 }
+    }
+  }
+
+  expect drawn > 800 and changed * 50 < drawn
+}
+
+test "going back through the center takes a choice back" {
+  var user = User(editor())
+  user.go(90.0, 60.0)
+  user.wait()
+  user.go(270.0, 60.0)
+  user.wait()
+  user.go(0.0, 290.0)
+  expect user.let_go() == :chosen("save")
+
+  var menu = Menu(full_tree(2))
+  expect menu.flick(zigzag([(90.0, 60.0), (270.0, 60.0), (315.0, 160.0)])) == :missed
 }

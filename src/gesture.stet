@@ -3,7 +3,7 @@
 
 import ./input { Options, Sample }
 import ./layout { Layout, Place, top_ring }
-import ./mark { Hub }
+import ./mark { Fit, Hub }
 import ./point { Point }
 import ./stroke { Stroke }
 import ./wedge
@@ -35,9 +35,13 @@ pub fn Gesture.new(press: Sample, options: Options) -> Gesture {
 }
 
 pub fn Gesture.move_to(edit self, layout: Layout, sample: Sample) {
+  // Whatever rings are open, and however they came to be, a clean stroke aims at its command.
+  claim if clean_command(layout, @stroke) is some(place) { @aim(layout) == :item(place) }
+
   // A still pointer sends no samples, so it was where we last saw it until now.
   @tick(layout, sample.time)
   @stroke.extend(sample.at)
+  if not @hubs.is_empty() { follow_mark(edit @hubs, layout, @stroke) }
   if @rest.distance_to(sample.at) > tremor * @stroke.dead_zone {
     @rest = sample.at
     @rest_began = sample.time
@@ -56,7 +60,11 @@ pub fn Gesture.next_tick(self, layout: Layout) -> Duration? {
 // A pause on a submenu opens it there, and one on an earlier ring's center goes back to that ring.
 fn Gesture.hubs_after_pause(self, layout: Layout) -> List<Hub> {
   var hubs = @hubs
-  if hubs.is_empty() { hubs.push(Hub { ring: top_ring, origin: @stroke.start }) }
+  if hubs.is_empty() {
+    hubs.push(Hub { ring: top_ring, origin: @stroke.start })
+    follow_mark(edit hubs, layout, @stroke)
+  }
+
   if hubs.find_last_where(hub => @stroke.ends_near(hub.origin)) is some(at) {
     hubs.truncate(at + 1)
   } else if aim_in_rings(layout, hubs, @stroke) is :item(place) {
@@ -64,6 +72,25 @@ fn Gesture.hubs_after_pause(self, layout: Layout) -> List<Hub> {
   }
 
   hubs
+}
+
+// Moves the rings to the stroke's corners, if it's a mark that has got ahead of them, or a clean
+// one that they disagree with. They can disagree after a pause partway along a leg.
+fn follow_mark(edit hubs: List<Hub>, layout: Layout, stroke: Stroke) {
+  :found(fit) = mark.read_mark(layout, stroke) else return
+  if is_ahead(fit, hubs) or (fit.is_clean and not agrees(fit, layout, hubs, stroke)) {
+    hubs = fit.hubs
+  }
+}
+
+fn is_ahead(fit: Fit, hubs: [Hub]) -> Bool {
+  fit.hubs.size > hubs.size and fit.hubs[hubs.size - 1].ring == hubs[hubs.size - 1].ring
+}
+
+// Whether the rings are pointing at the mark's item, or have just opened it.
+fn agrees(fit: Fit, layout: Layout, hubs: [Hub], stroke: Stroke) -> Bool {
+  aim_in_rings(layout, hubs, stroke) == :item(fit.item)
+    or layout.slot(fit.item).opens == hubs[hubs.size - 1].ring
 }
 
 pub fn Gesture.aim(self, layout: Layout) -> Aim {
@@ -85,4 +112,13 @@ fn aim_in_rings(layout: Layout, hubs: [Hub], stroke: Stroke) -> Aim {
     :inside(slot) => :item(Place { ring, slot })
     :between(a, b) => :tied(Place { ring, slot: a }, Place { ring, slot: b })
   }
+}
+
+// Returns the command that a stroke is a clean mark for. Besides having straight, well-aimed legs,
+// it has to end in the command's wedge, and clear of the center of every ring on the way.
+pub fn clean_command(layout: Layout, stroke: Stroke) -> Place? {
+  if stroke.ends_near(stroke.start) { return none }
+  :found(fit) = mark.read_mark(layout, stroke) else return none
+  if not fit.is_clean or layout.slot(fit.item).opens is not none { return none }
+  if aim_in_rings(layout, fit.hubs, stroke) == :item(fit.item) { fit.item } else { none }
 }

@@ -16,6 +16,8 @@ pub data Fit {
   hubs: List<Hub>,
   // About how far the stroke is from this item's ideal one, as a distance.
   misfit: F64,
+  // Whether every leg is straight and well aimed.
+  is_clean: Bool,
 }
 
 pub type Reading = unreadable | found(Fit) | tied(Place, Place)
@@ -33,6 +35,11 @@ const aim_cost = 0.15
 
 // A reading has to beat the others by this factor.
 const lead = 1.2
+
+// A clean leg bows by no more than this many dead zones, and is no more than 11.25 degrees off. The
+// bow doesn't grow with the leg, so that a clean stroke can't pass through the wrong wedge.
+const clean_bow = 0.4
+const clean_miss = angle.eighth_turn / 4
 
 pub fn read_mark(layout: Layout, stroke: Stroke) -> Reading { judge(fits(layout, stroke)) }
 
@@ -62,20 +69,27 @@ fn judge(candidates: [Fit]) -> Reading {
 fn fits(layout: Layout, stroke: Stroke) -> List<Fit> {
   var all = List<Fit>()
   for legs in stroke.outlines(layout.depth) {
-    if legs.all(leg => leg.bow <= greatest_bow * leg.length) { all.append(follow(layout, legs)) }
+    if legs.any(leg => leg.bow > greatest_bow * leg.length) { continue }
+    all.append(fits_of_outline(layout, legs, stroke.dead_zone))
   }
 
   all
 }
 
-fn follow(layout: Layout, legs: [Leg]) -> List<Fit> {
-  cost = corner_cost * legs.sum(leg => leg.length) * F64(legs.size - 1)
-  var reached = choices(layout, top_ring, legs[0], [], cost)
+fn fits_of_outline(layout: Layout, legs: [Leg], dead_zone: F64) -> List<Fit> {
+  start = Progress {
+    hubs: [],
+    misfit: corner_cost * legs.sum(leg => leg.length) * F64(legs.size - 1),
+    is_clean: legs.all(leg => leg.bow <= clean_bow * dead_zone),
+  }
+
+  var reached = choices(layout, top_ring, legs[0], start)
   for leg in legs[1..] {
     var further = List<Fit>()
-    for fit in reached {
-      ring = layout.slot(fit.item).opens else continue
-      further.append(choices(layout, ring, leg, fit.hubs, fit.misfit))
+    for fit in take reached {
+      Fit { item, hubs, misfit, is_clean } = take fit
+      ring = layout.slot(item).opens else continue
+      further.append(choices(layout, ring, leg, Progress { hubs, misfit, is_clean }))
     }
 
     reached = further
@@ -84,8 +98,11 @@ fn follow(layout: Layout, legs: [Leg]) -> List<Fit> {
   reached
 }
 
+// What the legs so far add up to.
+type Progress { hubs: List<Hub>, misfit: F64, is_clean: Bool }
+
 // Returns the items that one more leg could mean. There are two if it runs between their wedges.
-fn choices(layout: Layout, ring: Size, leg: Leg, earlier: [Hub], misfit: F64) -> List<Fit> {
+fn choices(layout: Layout, ring: Size, leg: Leg, so_far: Progress) -> List<Fit> {
   slots: List<Size> = match wedge.target(layout.rings[ring], leg.heading) {
     :blank => []
     :inside(slot) => [slot]
@@ -97,8 +114,9 @@ fn choices(layout: Layout, ring: Size, leg: Leg, earlier: [Hub], misfit: F64) ->
     miss = angle.gap(layout.slot(item).direction, leg.heading)
     Fit {
       item,
-      hubs: earlier + [Hub { ring, origin: leg.from }],
-      misfit: misfit + leg.bow + aim_cost * leg.length * angle.radians(miss),
+      hubs: so_far.hubs + [Hub { ring, origin: leg.from }],
+      misfit: so_far.misfit + leg.bow + aim_cost * leg.length * angle.radians(miss),
+      is_clean: so_far.is_clean and miss <= clean_miss and slots.size == 1,
     }
   })
 }

@@ -51,7 +51,10 @@ pub fn Stroke.outlines(self, most_legs: Size) -> List<List<Leg>> {
   loop {
     decreases most_legs - ends.size
 
-    found.push(List.filled_by(ends.size - 1, at => leg_of(@points[ends[at]..=ends[at + 1]])))
+    if not @turns_back(ends) {
+      found.push(List.filled_by(ends.size - 1, at => leg_of(@points[ends[at]..=ends[at + 1]])))
+    }
+
     if ends.size > most_legs { break }
     corners = List.filled_by(ends.size - 1, at => @sharpest_corner(ends[at], ends[at + 1]))
     cut = corners.filter_map(corner => corner).max_by(corner => corner.detour) else break
@@ -69,6 +72,18 @@ pub fn Stroke.outlines(self, most_legs: Size) -> List<List<Leg>> {
 // No leg is longer than twice the reach, so this path is at least twice as long as its legs would
 // be. Ruling it out at once keeps a sample cheap, however long someone wanders in a ring.
 fn Stroke.is_scribble(self, most_legs: Size) -> Bool { @length > 4.0 * @reach * F64(most_legs) }
+
+// Whether a leg goes back to where the one before it began. That's a change of mind and not a
+// corner.
+fn Stroke.turns_back(self, ends: [Size]) -> Bool {
+  for at in 1..ends.size - 1 {
+    center = @points[ends[at - 1]]
+    leg = @points[ends[at]..=ends[at + 1]]
+    if leg.any(point => point.distance_to(center) <= @dead_zone) { return true }
+  }
+
+  false
+}
 
 fn leg_of(piece: [Point]) -> Leg {
   (from, to) = (piece[0], piece[piece.size - 1])
