@@ -9,6 +9,7 @@ import ./src/angle
 import ./src/gesture { Aim, Gesture }
 import ./src/input
 import ./src/layout { Layout, Place }
+import ./src/picture
 import ./src/point
 
 pub type BadInput = input.BadInput
@@ -16,8 +17,12 @@ pub type Compass = angle.Compass
 pub type Item = layout.Item
 pub type Options = input.Options
 pub type Point = point.Point
+pub type Ring = picture.Ring
 pub type Sample = input.Sample
+pub type Screen = input.Screen
 pub type TreeError = layout.TreeError
+pub type View = picture.View
+pub type Wedge = picture.Wedge
 
 // An item without `toward` gets the best direction that's left, in the order of its list.
 pub fn command(id: Str, label: Str, toward: Compass? = none) -> Item { Item { id, label, toward } }
@@ -74,7 +79,9 @@ pub fn Menu.set_enabled(edit self, id: Str, is_enabled: Bool) fails UnknownItem 
 }
 
 // Starts a gesture, and drops any that was under way.
-pub fn Menu.press(edit self, sample: Sample) { @gesture = Gesture(sample, @options) }
+pub fn Menu.press(edit self, sample: Sample, screen: Screen) {
+  @gesture = Gesture(sample, screen, @options)
+}
 
 // This does nothing between gestures, so it can be given every move.
 pub fn Menu.move_to(edit self, sample: Sample) {
@@ -100,6 +107,9 @@ pub fn Menu.release(edit self, sample: Sample) -> Outcome {
 // Ends the gesture without a choice, as for Escape or a lost pointer.
 pub fn Menu.cancel(edit self) { @gesture = none }
 
+// Returns what to draw, or none between gestures.
+pub fn Menu.view(self) -> View? { picture.draw(try @gesture, @layout, @disabled, @options) }
+
 fn Menu.outcome(self, aim: Aim) -> Outcome {
   match aim {
     :center => :canceled
@@ -107,7 +117,7 @@ fn Menu.outcome(self, aim: Aim) -> Outcome {
     :tied(a, b) => :ambiguous(@layout.slot(a).id, @layout.slot(b).id)
     :item(place) => {
       slot = @layout.slot(place)
-      if not @is_enabled(place) {
+      if @layout.is_within(place, @disabled) {
         :disabled(slot.id)
       } else if slot.opens is not none {
         :unfinished(slot.id)
@@ -116,9 +126,4 @@ fn Menu.outcome(self, aim: Aim) -> Outcome {
       }
     }
   }
-}
-
-fn Menu.is_enabled(self, place: Place) -> Bool {
-  not @disabled.has(@layout.slot(place).id)
-    and not @layout.rings[place.ring].path.any(id => @disabled.has(id))
 }

@@ -24,11 +24,13 @@ fn editor() -> Menu {
   ])
 }
 
+fn screen() -> Screen { Screen(0.0, 0.0, 1000.0, 800.0) }
+
 fn sample(at: Point, time: Duration) -> Sample { Sample(at.x, at.y, time) }
 
 // Draws a path too quickly for any ring to appear.
 fn Menu.flick(edit self, points: [Point]) -> Outcome {
-  @press(sample(points[0], 0s))
+  @press(sample(points[0], 0s), screen())
   for at in points[1..] { @move_to(sample(at, 0s)) }
   @release(sample(points[points.size - 1], 0s))
 }
@@ -56,11 +58,11 @@ test "a quick stroke that chooses nothing says why" {
 test "a gesture ends only once, and a canceled one chooses nothing" {
   var menu = editor()
   north = sample(press_point - Point { x: 0.0, y: 100.0 }, 0s)
-  menu.press(sample(press_point, 0s))
+  menu.press(sample(press_point, 0s), screen())
   expect menu.release(north) == :chosen("save")
   expect menu.release(north) == :canceled
 
-  menu.press(sample(press_point, 0s))
+  menu.press(sample(press_point, 0s), screen())
   menu.cancel()
   menu.move_to(north)
   expect menu.release(north) == :canceled
@@ -95,7 +97,7 @@ type User { menu: Menu, at: Point, now: Duration }
 
 fn User.new(take menu: Menu, at: Point = press_point) -> User {
   var user = User { menu, at, now: 7s }
-  user.menu.press(sample(at, user.now))
+  user.menu.press(sample(at, user.now), screen())
   user
 }
 
@@ -114,7 +116,7 @@ fn User.wait(edit self, time: Duration = 400ms) {
 
 fn User.let_go(edit self) -> Outcome { @menu.release(sample(@at, @now)) }
 
-fn User.open_rings(self) -> Size { @menu.gesture?.hubs.size else 0 }
+fn User.open_rings(self) -> Size { @menu.view()?.rings.size else 0 }
 
 test "the first ring opens once the pointer has rested, even if it trembles" {
   var user = User(editor())
@@ -230,7 +232,7 @@ test "a pause partway along a leg doesn't change the command" {
 // the start.
 fn Menu.dawdle(edit self, points: [Point], chance: F64, edit rng: random.Rng) -> Outcome {
   var now = 0s
-  @press(sample(points[0], now))
+  @press(sample(points[0], now), screen())
   if chance == 0.0 { now += 1s }
   for at in points[1..] {
     now += if rng.chance(chance) { 1s } else { 1ms }
@@ -280,4 +282,73 @@ test "going back through the center takes a choice back" {
 
   var menu = Menu(full_tree(2))
   expect menu.flick(zigzag([(90.0, 60.0), (270.0, 60.0), (315.0, 160.0)])) == :missed
+}
+
+fn User.view(self) -> View { @menu.view() else panic("the pointer is down") }
+
+fn is_near(point: Point, x: F64, y: F64) -> Bool { point.distance_to(Point { x, y }) < 1e-6 }
+
+test "there's only a trail until a ring opens, and nothing between gestures" {
+  var user = User(editor())
+  user.go(0.0, 80.0)
+  view = user.view()
+  expect view.rings.is_empty() and view.highlighted is none
+  expect view.trail.first() == press_point and view.trail.last() == user.at
+  expect view.pointer == user.at
+  _ = user.let_go()
+  expect user.menu.view() is none
+}
+
+test "a ring has a wedge for each item, and highlights the one under the pointer" {
+  var user = User(editor())
+  user.menu.set_enabled("copy", false)
+  user.go(90.0, 80.0)
+  user.wait()
+  expect user.view().highlighted is none
+  user.go(180.0, 50.0)
+
+  [top, inner] = user.view().rings else panic("two rings are open")
+  expect top.center == press_point and top.opened == "edit"
+  expect is_near(inner.center, 580.0, 400.0) and inner.opened is none
+  expect inner.inner_radius == 20.0 and inner.outer_radius == 120.0
+  expect inner.wedges.map(wedge => (wedge.label, wedge.is_enabled, wedge.is_submenu))
+    == [("Copy", false, false), ("Cut", true, false), ("Paste", true, true)]
+
+  paste = inner.wedges[2]
+  expect (paste.from, paste.direction, paste.to) == (135.0, 180.0, 225.0)
+  expect is_near(paste.label_at, 580.0, 480.0)
+  expect user.view().highlighted == paste
+}
+
+test "a ring slides onto the screen with its trail, and the hand's direction still decides" {
+  var user = User(editor(), Point { x: 995.0, y: 10.0 })
+  user.wait()
+  expect user.view().rings[0].center == Point { x: 880.0, y: 120.0 }
+  user.go(90.0, 60.0)
+  user.wait()
+  user.go(0.0, 60.0)
+  view = user.view()
+  expect is_near(view.rings[0].center, 820.0, 120.0) and is_near(view.trail[0], 820.0, 120.0)
+  expect is_near(view.rings[1].center, 880.0, 120.0) and is_near(view.pointer, 880.0, 60.0)
+  expect view.highlighted?.id == "copy" and user.let_go() == :chosen("copy")
+}
+
+test "a ring is centered on a screen that can't hold it" {
+  var menu = editor()
+  menu.press(sample(press_point, 0s), Screen(450.0, 0.0, 200.0, 800.0))
+  menu.tick(1s)
+  expect menu.view() is some(view) and view.rings[0].center == Point { x: 550.0, y: 400.0 }
+}
+
+test "disabling items changes nothing in the picture but their own look" (picks: List<u8>) {
+  var user = User(Menu(full_tree(2)))
+  user.go(90.0, 80.0)
+  user.wait()
+  before = user.view().rings.flat_map(ring => ring.wedges)
+  off = picks.map(pick => before[Int(pick) % before.size].id)
+  for id in off { user.menu.set_enabled(id, false) }
+  for at, wedge in user.view().rings.flat_map(ring => ring.wedges) {
+    is_off = off.has(wedge.id) or (wedge.id.starts_with("east ") and off.has("east"))
+    expect wedge == Wedge { ..before[at], is_enabled: not is_off }
+  }
 }

@@ -1,7 +1,7 @@
 // Follows the pointer from a press to its release, and opens rings as it pauses. It doesn't know
 // which items are disabled.
 
-import ./input { Options, Sample }
+import ./input { Options, Sample, Screen }
 import ./layout { Layout, Place, top_ring }
 import ./mark { Fit, Hub }
 import ./point { Point }
@@ -12,6 +12,7 @@ import ./wedge
 pub type Aim = center | nothing | item(Place) | tied(Place, Place)
 
 pub type Gesture {
+  pub readonly screen: Screen,
   pub readonly stroke: Stroke,
   // The open rings, outermost first. There are none until the first pause.
   pub readonly hubs: List<Hub>,
@@ -24,8 +25,9 @@ pub type Gesture {
 // A pointer that stays within this many dead zones of one spot is at rest.
 const tremor = 0.2
 
-pub fn Gesture.new(press: Sample, options: Options) -> Gesture {
+pub fn Gesture.new(press: Sample, screen: Screen, options: Options) -> Gesture {
   Gesture {
+    screen,
     stroke: Stroke(press.at, options.dead_zone),
     hubs: [],
     pause: options.pause,

@@ -11,12 +11,13 @@ pub data Options {
   pause: Duration = 300ms,
 } where 0.0 < dead_zone < radius and is_coordinate(radius) and pause >= 0s
 
-pub type BadInput = out_of_range
+pub type BadInput = out_of_range | negative_size
 
 pub BadInput is Shown {
   fn text(self) -> Text {
     match self {
       :out_of_range => "a coordinate has to be a number between -1e15 and 1e15"
+      :negative_size => "a screen's width and height can't be negative"
     }
   }
 }
@@ -31,9 +32,26 @@ pub fn Sample.new(x: F64, y: F64, time: Duration) -> Sample fails BadInput {
   Sample { at: Point { x, y }, time }
 }
 
+// The area that rings have to stay inside. Samples may be outside it.
+pub type Screen {
+  pub readonly left: F64,
+  pub readonly top: F64,
+  pub readonly right: F64,
+  pub readonly bottom: F64,
+}
+
+pub fn Screen.new(left: F64, top: F64, width: F64, height: F64) -> Screen fails BadInput {
+  if not [left, top, width, height].all(value => is_coordinate(value)) { fail :out_of_range }
+  if width < 0.0 or height < 0.0 { fail :negative_size }
+  Screen { left, top, right: left + width, bottom: top + height }
+}
+
 // Much further out, a float can't tell one pixel from the next. This is false for a NaN.
 fn is_coordinate(value: F64) -> Bool { value.abs() <= 1e15 }
 
 expect Sample(F64.nan(), 0.0, 0s) fails :out_of_range
 expect Sample(0.0, -F64.infinity(), 0s) fails :out_of_range
 expect Sample(-1e15, 1e15, -5s).time == -5s
+expect Screen(0.0, 0.0, F64.nan(), 600.0) fails :out_of_range
+expect Screen(0.0, 0.0, 800.0, -1.0) fails :negative_size
+expect Screen(-1920.0, 0.0, 1920.0, 1080.0).right == 0.0

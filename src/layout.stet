@@ -78,6 +78,11 @@ pub fn Layout.find(self, id: Str) -> Place? { @places.get(id) }
 
 pub fn Layout.slot(self, place: Place) -> read Slot { @rings[place.ring].slots[place.slot] }
 
+// Whether an item has one of these ids, or is somewhere inside a submenu that does.
+pub fn Layout.is_within(self, place: Place, ids: Set<Text>) -> Bool {
+  ids.has(@slot(place).id) or @rings[place.ring].path.any(id => ids.has(id))
+}
+
 // Items that ask for a direction get it, and the others take the best ones that are left, in order.
 fn assign_directions(items: [Item], entry: Angle?) -> List<Angle> fails TreeError {
   var taken = Set<Int>()

@@ -16,7 +16,7 @@ pub data Fit {
   hubs: List<Hub>,
   // About how far the stroke is from this item's ideal one, as a distance.
   misfit: F64,
-  // Whether every leg is straight and well aimed.
+  // Whether every leg is straight, well aimed and long enough.
   is_clean: Bool,
 }
 
@@ -40,6 +40,10 @@ const lead = 1.2
 // bow doesn't grow with the leg, so that a clean stroke can't pass through the wrong wedge.
 const clean_bow = 0.4
 const clean_miss = angle.eighth_turn / 4
+
+// It's also this many dead zones long. The corner before a shorter one is hard to place, and would
+// nudge an open ring just as the pointer left its center.
+const clean_length = 1.5
 
 pub fn read_mark(layout: Layout, stroke: Stroke) -> Reading { judge(fits(layout, stroke)) }
 
@@ -80,7 +84,9 @@ fn fits_of_outline(layout: Layout, legs: [Leg], dead_zone: F64) -> List<Fit> {
   start = Progress {
     hubs: [],
     misfit: corner_cost * legs.sum(leg => leg.length) * F64(legs.size - 1),
-    is_clean: legs.all(leg => leg.bow <= clean_bow * dead_zone),
+    is_clean: legs.all(
+      leg => leg.bow <= clean_bow * dead_zone and leg.length >= clean_length * dead_zone
+    ),
   }
 
   var reached = choices(layout, top_ring, legs[0], start)

@@ -1,0 +1,114 @@
+// Describes a gesture for the caller to draw.
+
+import ./angle
+import ./gesture { Gesture }
+import ./input { Options, Screen }
+import ./layout { Layout, Place }
+import ./point { Point }
+import ./wedge
+
+// Angles are in degrees clockwise from straight up. A wedge runs from `from` to `to`, with
+// `direction` in between, so `from` may be negative and `to` may be over 360.
+pub data Wedge {
+  id: Text,
+  label: Text,
+  direction: F64,
+  from: F64,
+  to: F64,
+  label_at: Point,
+  is_submenu: Bool,
+  is_enabled: Bool,
+}
+
+pub data Ring {
+  center: Point,
+  inner_radius: F64,
+  outer_radius: F64,
+  wedges: List<Wedge>,
+  // The id of the wedge that leads to the next ring. The last ring has none.
+  opened: Text?,
+}
+
+// When a ring has slid onto the screen, everything here has slid with it. So draw `pointer` too,
+// since it may not be where the real one is.
+pub data View {
+  // Outermost first. The user is choosing from the last.
+  rings: List<Ring>,
+  // The wedge of the last ring that a release would mean, even if it's disabled or a submenu.
+  highlighted: Wedge?,
+  trail: List<Point>,
+  pointer: Point,
+}
+
+pub fn draw(active: Gesture, menu: Layout, disabled: Set<Text>, options: Options) -> View {
+  stroke = active.stroke
+  last = active.hubs.last()
+    else return View { rings: [], highlighted: none, trail: stroke.points, pointer: stroke.tip }
+
+  last_center = onto_screen(last.origin, options.radius, active.screen)
+  var rings = List<Ring>()
+  for at, hub in active.hubs {
+    next = active.hubs.get(at + 1)
+    center = if next is none { last_center } else { last_center + (hub.origin - last.origin) }
+    rings.push(Ring {
+      center,
+      inner_radius: options.dead_zone,
+      outer_radius: options.radius,
+      wedges: wedges(menu, hub.ring, center, disabled, options),
+      opened: if next is some(inner) { menu.rings[inner.ring].path.last() } else { none },
+    })
+  }
+
+  var highlighted: Wedge? = none
+  if active.aim(menu) is :item(place) { highlighted = rings[rings.size - 1].wedges[place.slot] }
+
+  slide = last_center - last.origin
+  trail = stroke.points.map(point => point + slide)
+  View { rings, highlighted, trail, pointer: stroke.tip + slide }
+}
+
+fn wedges(
+  menu: Layout,
+  ring: Size,
+  center: Point,
+  disabled: Set<Text>,
+  options: Options,
+) -> List<Wedge> {
+  extents = wedge.extents(menu.rings[ring])
+  label_radius = options.dead_zone + 0.6 * (options.radius - options.dead_zone)
+  List.filled_by(menu.rings[ring].slots.size, at => {
+    place = Place { ring, slot: at }
+    slot = menu.slot(place)
+    Wedge {
+      id: slot.id,
+      label: slot.label,
+      direction: angle.degrees(slot.direction),
+      from: angle.degrees(slot.direction - extents[at].before),
+      to: angle.degrees(slot.direction + extents[at].after),
+      label_at: center.moved(slot.direction, label_radius),
+      is_submenu: slot.opens is not none,
+      is_enabled: not menu.is_within(place, disabled),
+    }
+  })
+}
+
+// Returns the nearest center at which a ring is all on the screen.
+fn onto_screen(center: Point, radius: F64, screen: Screen) -> Point {
+  Point {
+    x: between(center.x, screen.left + radius, screen.right - radius),
+    y: between(center.y, screen.top + radius, screen.bottom - radius),
+  }
+}
+
+// If there's no room, both sides overflow by the same amount.
+fn between(value: F64, low: F64, high: F64) -> F64 {
+  if low > high {
+    (low + high) / 2.0
+  } else if value > high {
+    high
+  } else if value >= low {
+    value
+  } else {
+    low
+  }
+}
