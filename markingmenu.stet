@@ -97,6 +97,13 @@ pub fn Menu.tick(edit self, now: Duration) {
 // Returns the time at which a ring will open or close if the pointer stays where it is.
 pub fn Menu.next_tick(self) -> Duration? { (try @gesture).next_tick(@layout) }
 
+// Says that the program has put the pointer somewhere, so that the jump isn't read as part of the
+// stroke. A mouse stops at the edge of the screen, so when a ring slides away from there, warp the
+// mouse to the view's `pointer` and call this.
+pub fn Menu.warp_to(edit self, sample: Sample) {
+  if edit @gesture is some(active) { active.warp_to(sample) }
+}
+
 // Moves the pointer one last time, and ends the gesture.
 pub fn Menu.release(edit self, sample: Sample) -> Outcome {
   @move_to(sample)

@@ -352,3 +352,39 @@ test "disabling items changes nothing in the picture but their own look" (picks:
     expect wedge == Wedge { ..before[at], is_enabled: not is_off }
   }
 }
+
+// Puts the real pointer where the view shows it, and returns how far that was.
+fn User.warp(edit self) -> F64 {
+  before = @view()
+  distance = @at.distance_to(before.pointer)
+  @at = before.pointer
+  @menu.warp_to(sample(@at, @now))
+  after = @view()
+  for at, ring in before.rings {
+    expect ring.center.distance_to(after.rings[at].center) < 1e-6
+  }
+
+  expect after.pointer.distance_to(@at) < 1e-6
+  distance
+}
+
+test "a mouse that's warped to each ring can reach items beyond the edge" {
+  var user = User(editor(), Point { x: 1000.0, y: 400.0 })
+  user.wait()
+  expect user.warp() == 120.0
+  user.go(90.0, 60.0)
+  user.wait()
+  expect user.warp().round() == 60.0
+  user.go(45.0, 60.0)
+  expect user.warp() < 1e-6 and user.at.x < 1000.0
+  expect user.let_go() == :chosen("cut")
+}
+
+test "a warp isn't part of the stroke" {
+  var user = User(editor())
+  user.go(90.0, 100.0)
+  user.at = Point { x: 10.0, y: 700.0 }
+  user.menu.warp_to(sample(user.at, user.now))
+  user.go(0.0, 100.0)
+  expect is_near(user.view().pointer, 10.0, 600.0) and user.let_go() == :chosen("copy")
+}

@@ -16,6 +16,9 @@ pub type Gesture {
   pub readonly stroke: Stroke,
   // The open rings, outermost first. There are none until the first pause.
   pub readonly hubs: List<Hub>,
+  // How far the pointer has been warped. The stroke and the hubs leave this out, so they hold only
+  // what the hand did.
+  pub readonly warp: Point,
   pause: Duration,
   // Where and when the pointer last came to rest.
   rest: Point,
@@ -30,6 +33,7 @@ pub fn Gesture.new(press: Sample, screen: Screen, options: Options) -> Gesture {
     screen,
     stroke: Stroke(press.at, options.dead_zone),
     hubs: [],
+    warp: Point { x: 0.0, y: 0.0 },
     pause: options.pause,
     rest: press.at,
     rest_began: press.time,
@@ -42,13 +46,15 @@ pub fn Gesture.move_to(edit self, layout: Layout, sample: Sample) {
 
   // A still pointer sends no samples, so it was where we last saw it until now.
   @tick(layout, sample.time)
-  @stroke.extend(sample.at)
+  @stroke.extend(sample.at - @warp)
   if not @hubs.is_empty() { follow_mark(edit @hubs, layout, @stroke) }
-  if @rest.distance_to(sample.at) > tremor * @stroke.dead_zone {
-    @rest = sample.at
+  if @rest.distance_to(@stroke.tip) > tremor * @stroke.dead_zone {
+    @rest = @stroke.tip
     @rest_began = sample.time
   }
 }
+
+pub fn Gesture.warp_to(edit self, sample: Sample) { @warp = sample.at - @stroke.tip }
 
 pub fn Gesture.tick(edit self, layout: Layout, now: Duration) {
   if now >= @rest_began + @pause { @hubs = @hubs_after_pause(layout) }

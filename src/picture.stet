@@ -42,10 +42,12 @@ pub data View {
 
 pub fn draw(active: Gesture, menu: Layout, disabled: Set<Text>, options: Options) -> View {
   stroke = active.stroke
-  last = active.hubs.last()
-    else return View { rings: [], highlighted: none, trail: stroke.points, pointer: stroke.tip }
+  last = active.hubs.last() else {
+    trail = stroke.points.map(point => point + active.warp)
+    return View { rings: [], highlighted: none, trail, pointer: stroke.tip + active.warp }
+  }
 
-  last_center = onto_screen(last.origin, options.radius, active.screen)
+  last_center = onto_screen(last.origin + active.warp, options.radius, active.screen)
   var rings = List<Ring>()
   for at, hub in active.hubs {
     next = active.hubs.get(at + 1)
