@@ -5,6 +5,8 @@
 
 pub module
 
+part laws
+
 import ./src/angle
 import ./src/gesture { Aim, Gesture }
 import ./src/input
@@ -68,6 +70,7 @@ pub fn Menu.direction(self, id: Str) -> F64? {
 pub fn Menu.set_enabled(edit self, id: Str, is_enabled: Bool) fails UnknownItem {
   // Nothing else changes, so no item moves and every stroke points where it did.
   claim identical(self, Menu { ..old self, disabled: @disabled })
+  claim every other: Text { identical(@direction(other), (old self).direction(other)) }
   claim fails == (@layout.find(id) is none)
   claim if succeeds { @disabled.has(id) != is_enabled }
   claim every other: Text {
@@ -106,7 +109,50 @@ pub fn Menu.warp_to(edit self, sample: Sample) {
 
 // Moves the pointer one last time, and ends the gesture.
 pub fn Menu.release(edit self, sample: Sample) -> Outcome {
+  // A release near the press chooses nothing, whatever happened in between.
+  claim if (old @gesture) is some(active) {
+    if active.stroke.start.distance_to(sample.at - active.warp) <= active.stroke.dead_zone {
+      result == :canceled
+    }
+  } else {
+    result == :canceled
+  }
+
+  // The laws rest on these two.
+  claim if (old @gesture) is some(active) {
+    result == @outcome(active.moved_to(@layout, sample).aim(@layout))
+  }
+
+  claim if (old @gesture) is some(active)
+      and gesture.clean_command(@layout, active.stroke.extended(sample.at - active.warp))
+        is some(place) {
+    result == @outcome(:item(place))
+  }
+
+  claim if result is :chosen(id) { not @disabled.has(id) }
+  claim identical(self, Menu { ..old self, gesture: none })
+
   @move_to(sample)
+  @finish()
+}
+
+fn Menu.finish(edit self) -> Outcome {
+  claim if (old @gesture) is some(active) { result == @outcome(active.aim(@layout)) }
+
+  // The center of every open ring chooses nothing too.
+  claim if (old @gesture) is some(active) {
+    if active.hubs.any(hub => active.stroke.ends_near(hub.origin)) { result == :canceled }
+  }
+
+  // While rings are showing, a command is chosen exactly when it's highlighted and enabled.
+  claim if (old self).view() is some(view) and not view.rings.is_empty() {
+    if view.highlighted is some(wedge) and wedge.is_enabled and not wedge.is_submenu {
+      result == :chosen(wedge.id)
+    } else {
+      result is not :chosen(_)
+    }
+  }
+
   ended = @gesture.take() else return :canceled
   @outcome(ended.aim(@layout))
 }

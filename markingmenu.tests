@@ -242,6 +242,13 @@ fn Menu.dawdle(edit self, points: [Point], chance: F64, edit rng: random.Rng) ->
   @release(sample(points[points.size - 1], now + 1s * rng.below(2)))
 }
 
+// The law about clean strokes would say nothing if no real stroke were clean.
+fn is_clean(menu: Menu, points: [Point]) -> Bool {
+  var path = Stroke(points[0], menu.options.dead_zone)
+  for at in points[1..] { path.extend(at) }
+  gesture.clean_command(menu.layout, path) is not none
+}
+
 test "a clean stroke chooses the same command wherever it pauses" (seed: u32) {
   tree = full_tree(3)
   var menu = Menu(tree), rng = random.new(seed)
@@ -252,6 +259,7 @@ test "a clean stroke chooses the same command wherever it pauses" (seed: u32) {
   // Three legs can make a triangle, which ends at the center.
   is_at_center = points[0].distance_to(points[points.size - 1]) <= 20.0
   expect quick == if is_at_center { :canceled } else { :chosen(hand.id_of(way)) }
+  expect is_at_center or is_clean(menu, points)
   for chance in [0.0, 0.02, 0.2, 1.0] { expect menu.dawdle(points, chance, edit rng) == quick }
 }
 

@@ -44,6 +44,10 @@ pub fn Gesture.move_to(edit self, layout: Layout, sample: Sample) {
   // Whatever rings are open, and however they came to be, a clean stroke aims at its command.
   claim if clean_command(layout, @stroke) is some(place) { @aim(layout) == :item(place) }
 
+  // The stroke takes nothing from the sample's time.
+  claim identical(@stroke, (old @stroke).extended(sample.at - @warp))
+    and identical(@warp, old @warp)
+
   // A still pointer sends no samples, so it was where we last saw it until now.
   @tick(layout, sample.time)
   @stroke.extend(sample.at - @warp)
@@ -52,6 +56,12 @@ pub fn Gesture.move_to(edit self, layout: Layout, sample: Sample) {
     @rest = @stroke.tip
     @rest_began = sample.time
   }
+}
+
+// `move_to` as a value, for claims.
+pub fn Gesture.moved_to(take self, layout: Layout, sample: Sample) -> Gesture {
+  @move_to(layout, sample)
+  self
 }
 
 pub fn Gesture.warp_to(edit self, sample: Sample) { @warp = sample.at - @stroke.tip }

@@ -51,8 +51,10 @@ pub fn read_mark(layout: Layout, stroke: Stroke) -> Reading { judge(fits(layout,
 fn judge(candidates: [Fit]) -> Reading {
   claim (result is :unreadable) == candidates.is_empty()
   claim if result is :found(best) {
-    candidates.any(fit => identical(fit, best))
-      and every other in candidates { other.item == best.item or other.misfit > 1.2 * best.misfit }
+    candidates.any(fit => identical(fit, best)) and every other in candidates {
+      other.item == best.item
+        or (other.misfit > 1.2 * best.misfit and other.hubs.size != best.hubs.size)
+    }
   }
 
   best = candidates.min_by(fit => fit.misfit) else return :unreadable

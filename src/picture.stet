@@ -41,6 +41,16 @@ pub data View {
 }
 
 pub fn draw(active: Gesture, menu: Layout, disabled: Set<Text>, options: Options) -> View {
+  claim result.rings.size == active.hubs.size
+  claim if result.rings.last() is some(ring) { is_on_screen(ring, active.screen) }
+
+  // What's highlighted is what a release would mean.
+  claim if not active.hubs.is_empty() and active.aim(menu) is :item(place) {
+    result.highlighted is some(lit) and shows(lit, menu, place, disabled)
+  } else {
+    result.highlighted is none
+  }
+
   stroke = active.stroke
   last = active.hubs.last() else {
     trail = stroke.points.map(point => point + active.warp)
@@ -76,6 +86,9 @@ fn wedges(
   disabled: Set<Text>,
   options: Options,
 ) -> List<Wedge> {
+  claim result.size == menu.rings[ring].slots.size
+  claim every slot, drawn in result { shows(drawn, menu, Place { ring, slot }, disabled) }
+
   extents = wedge.extents(menu.rings[ring])
   label_radius = options.dead_zone + 0.6 * (options.radius - options.dead_zone)
   List.filled_by(menu.rings[ring].slots.size, at => {
@@ -113,4 +126,18 @@ fn between(value: F64, low: F64, high: F64) -> F64 {
   } else {
     low
   }
+}
+
+// Whether a ring is clear of both edges, along each axis that has room for it.
+spec fn is_on_screen(ring: Ring, screen: Screen) -> Bool {
+  (left, right) = (screen.left + ring.outer_radius, screen.right - ring.outer_radius)
+  (top, bottom) = (screen.top + ring.outer_radius, screen.bottom - ring.outer_radius)
+  (not left <= right or left <= ring.center.x <= right)
+    and (not top <= bottom or top <= ring.center.y <= bottom)
+}
+
+spec fn shows(drawn: Wedge, menu: Layout, place: Place, disabled: Set<Text>) -> Bool {
+  drawn.id == menu.slot(place).id
+    and drawn.is_submenu == (menu.slot(place).opens is not none)
+    and drawn.is_enabled != menu.is_within(place, disabled)
 }

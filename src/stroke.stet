@@ -38,6 +38,12 @@ pub fn Stroke.extend(edit self, to: Point) {
   }
 }
 
+// `extend` as a value, for claims.
+pub fn Stroke.extended(take self, to: Point) -> Stroke {
+  @extend(to)
+  self
+}
+
 pub fn Stroke.ends_near(self, center: Point) -> Bool { center.distance_to(@tip) <= @dead_zone }
 
 // Returns the stroke as one leg, then as two, and so on, each time cutting it at the sharpest
