@@ -1,0 +1,126 @@
+// Tries the package as a user sees it, on trees and gestures that nobody would design. The proofs
+// only cover calls that return, so these also show that the calls do.
+
+import markingmenu { Item, Menu, Outcome, Point, Sample, Screen, View, command, submenu }
+import random
+
+fn random_tree(depth: Int, prefix: Str, edit rng: random.Rng) -> List<Item> {
+  var items = List<Item>()
+  for n in 0..rng.below(13) {
+    id = "{prefix}/{n}"
+    if depth > 1 and rng.chance(0.4) {
+      items.push(submenu(id, "", random_tree(depth - 1, id, edit rng)))
+    } else {
+      items.push(command(id, ""))
+    }
+  }
+
+  items
+}
+
+// Draws each item's direction in turn, and expects to get the command at the end.
+fn draw_every_command(edit menu: Menu, items: [Item], corners: [Point], gap: Duration) {
+  for item in items {
+    radians = (menu.direction(item.id) else panic("it's in the tree")).to_radians()
+
+    // Each leg is longer than all before it, so the stroke can't end on one of its own corners.
+    length = 20.0 * 2.5.powi(corners.size)
+    step = Point { x: radians.sin(), y: -radians.cos() } * length
+    path = corners + [corners[corners.size - 1] + step]
+    if item.items is some(inner) {
+      draw_every_command(edit menu, inner, path, gap)
+      continue
+    }
+
+    samples = List.filled_by(path.size, at => Sample(path[at].x, path[at].y, gap * at))
+    menu.press(samples[0], Screen(0.0, 0.0, 800.0, 600.0))
+    for sample in samples[1..] { menu.move_to(sample) }
+    expect menu.release(samples[samples.size - 1]) == :chosen(item.id)
+  }
+}
+
+test "every command in any tree can be reached, with rings and without" (seed: u32) {
+  var rng = random.new(seed)
+  tree = random_tree(4, "", edit rng)
+  var menu = Menu(tree)
+  for gap in [1ms, 1s] {
+    draw_every_command(edit menu, tree, [Point { x: 9.0, y: 9.0 }], gap)
+  }
+}
+
+type Event = move(i8, i8) | jump(F64, F64) | warp(F64, F64) | wait(i16) | disable(u8)
+
+fn expect_on_screen(view: View) {
+  ring = view.rings.last() else return
+  expect 120.0 <= ring.center.x <= 680.0 and 120.0 <= ring.center.y <= 480.0
+}
+
+// Plays some events, in which time may even run backward, and returns how they ended.
+fn play(take menu: Menu, events: [Event], is_ticked: Bool) -> Outcome {
+  var last = Sample(30.0, 300.0, 0s), now = 0s
+  menu.press(last, Screen(0.0, 0.0, 800.0, 600.0))
+  for event in events {
+    match event {
+      :move(dx, dy) => {
+        last = Sample(last.at.x + F64(dx), last.at.y + F64(dy), now) catch _ { continue }
+        menu.move_to(last)
+      }
+      :jump(x, y) => {
+        last = Sample(x, y, now) catch _ { continue }
+        menu.move_to(last)
+      }
+      :warp(x, y) => {
+        last = Sample(x, y, now) catch _ { continue }
+        menu.warp_to(last)
+      }
+      :wait(tens) => {
+        now += 10ms * tens
+        if is_ticked { menu.tick(now) }
+      }
+      :disable(n) => if menu.direction("/{n}") is not none { menu.set_enabled("/{n}", false) }
+    }
+
+    expect_on_screen(menu.view() else panic("the pointer is down"))
+  }
+
+  menu.tick(now)
+  shown = menu.view() else panic("the pointer is down")
+  outcome = menu.release(Sample(last.at.x, last.at.y, now))
+  if outcome is :chosen(id) and not shown.rings.is_empty() {
+    expect shown.highlighted is some(wedge) and wedge.id == id and wedge.is_enabled
+  }
+
+  outcome
+}
+
+test "any gesture keeps its ring on the screen, and chooses only what's highlighted" (
+  seed: u8,
+  events: List<Event>,
+) {
+  var rng = random.new(seed)
+  _ = play(Menu(random_tree(3, "", edit rng)), events, is_ticked: true)
+}
+
+test "ticks don't change what's chosen" (seed: u8, steps: List<(i8, i8, u8)>) {
+  var rng = random.new(seed), events = List<Event>()
+  menu = Menu(random_tree(3, "", edit rng))
+  for (dx, dy, tens) in steps { events.extend([Event.move(dx, dy), Event.wait(tens % 60)]) }
+  expect play(menu, events, is_ticked: true) == play(menu, events, is_ticked: false)
+}
+
+test "a ring can hold a thousand items" {
+  tree = List.filled_by(1000, n => command("{n}", ""))
+  var menu = Menu(tree)
+  draw_every_command(edit menu, tree, [Point { x: 0.0, y: 0.0 }], each(1ms, 1s))
+}
+
+test "a minute of wandering at 1000 samples a second still ends on what's under the pointer" {
+  var menu = Menu([command("up", ""), command("right", ""), command("down", "")])
+  menu.press(Sample(400.0, 300.0, 0s), Screen(0.0, 0.0, 800.0, 600.0))
+  for n in 0..60_000 {
+    turn = F64(n) / 100.0
+    menu.move_to(Sample(400.0 + 90.0 * turn.sin(), 300.0 - 90.0 * turn.cos(), 1s + 1ms * n))
+  }
+
+  expect menu.release(Sample(490.0, 300.0, 61s)) == :chosen("right")
+}
