@@ -208,6 +208,15 @@ test "a zigzag through an open ring opens each submenu at its corner" {
   expect user.open_rings() == 3 and user.let_go() == :chosen("plain")
 }
 
+// Seen from the first ring, this stroke ends on "southeast", which is neither of the two.
+test "a zigzag that ties is refused through an open ring too" {
+  var user = User(Menu(full_tree(2)))
+  user.wait()
+  user.go(180.0, 100.0)
+  user.at = zigzag([(112.0, 150.0)], user.at).last() else panic("a leg has points")
+  expect user.let_go() == :ambiguous("south east", "south southeast")
+}
+
 test "a pause partway through a mark opens the rings that it has passed" {
   var user = User(editor())
   user.go(90.0, 100.0)

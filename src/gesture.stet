@@ -95,9 +95,15 @@ fn Gesture.hubs_after_pause(self, layout: Layout) -> List<Hub> {
 // Moves the rings to the stroke's corners, if it's a mark that has got ahead of them, or a clean
 // one that they disagree with. They can disagree after a pause partway along a leg.
 fn follow_mark(edit hubs: List<Hub>, layout: Layout, stroke: Stroke) {
-  :found(fit) = mark.read_mark(layout, stroke) else return
-  if is_ahead(fit, hubs) or (fit.is_clean and not agrees(fit, layout, hubs, stroke)) {
-    hubs = fit.hubs
+  match mark.read_mark(layout, stroke) {
+    :unreadable => {}
+    :found(fit) => {
+      is_overruled = fit.is_clean and not agrees(fit, layout, hubs, stroke)
+      if is_overruled or is_ahead(fit, hubs) { hubs = fit.hubs }
+    }
+    // The corners are plain even though the item isn't. A ring that was left behind would see the
+    // pointer in some third wedge.
+    :tied(a, b) => if a.hubs.size == b.hubs.size and is_ahead(a, hubs) { hubs = a.hubs }
   }
 }
 
@@ -117,7 +123,7 @@ pub fn Gesture.aim(self, layout: Layout) -> Aim {
   match mark.read_mark(layout, @stroke) {
     :unreadable => :nothing
     :found(fit) => :item(fit.item)
-    :tied(a, b) => :tied(a, b)
+    :tied(a, b) => :tied(a.item, b.item)
   }
 }
 

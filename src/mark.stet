@@ -20,7 +20,8 @@ pub data Fit {
   is_clean: Bool,
 }
 
-pub type Reading = unreadable | found(Fit) | tied(Place, Place)
+// `tied` has the best fit first.
+pub type Reading = unreadable | found(Fit) | tied(Fit, Fit)
 
 // A piece that bows by more than this part of its length isn't a leg.
 const greatest_bow = 0.2
@@ -63,7 +64,7 @@ fn judge(candidates: [Fit]) -> Reading {
 
     // Two fits with the same legs differ only in a leg that runs between two wedges.
     if other.hubs.size == best.hubs.size or not other.misfit > lead * best.misfit {
-      return :tied(best.item, other.item)
+      return :tied(best, other)
     }
   }
 

@@ -8,7 +8,7 @@ fn meaning(layout: Layout, points: [Point]) -> Text {
   match read_mark(layout, stroke) {
     :unreadable => "nothing"
     :found(fit) => layout.slot(fit.item).id
-    :tied(a, b) => [layout.slot(a).id, layout.slot(b).id].sorted().join(" or ")
+    :tied(a, b) => [layout.slot(a.item).id, layout.slot(b.item).id].sorted().join(" or ")
   }
 }
 
