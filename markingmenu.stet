@@ -83,6 +83,10 @@ pub fn Menu.set_enabled(edit self, id: Str, is_enabled: Bool) fails UnknownItem 
 
 // Starts a gesture, and drops any that was under way.
 pub fn Menu.press(edit self, sample: Sample, screen: Screen) {
+  claim @gesture is some(active)
+    and identical((active.stroke.start, active.screen), (sample.at, screen))
+    and identical(active.stroke.dead_zone, @options.dead_zone)
+
   @gesture = Gesture(sample, screen, @options)
 }
 

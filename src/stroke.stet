@@ -28,6 +28,8 @@ pub fn Stroke.new(start: Point, dead_zone: F64) -> Stroke {
 }
 
 pub fn Stroke.extend(edit self, to: Point) {
+  claim identical((@start, @dead_zone, @tip), (old @start, old @dead_zone, to))
+
   @tip = to
   @reach = max(@reach, @start.distance_to(to))
   @points[@points.size - 1] = to
