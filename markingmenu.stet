@@ -108,7 +108,7 @@ pub fn Menu.next_tick(self) -> Duration? { (try @gesture).next_tick(@layout) }
 // stroke. A mouse stops at the edge of the screen, so when a ring slides away from there, warp the
 // mouse to the view's `pointer` and call this.
 pub fn Menu.warp_to(edit self, sample: Sample) {
-  if edit @gesture is some(active) { active.warp_to(sample) }
+  if edit @gesture is some(active) { active.warp_to(@layout, sample) }
 }
 
 // Moves the pointer one last time, and ends the gesture.

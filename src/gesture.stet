@@ -64,7 +64,13 @@ pub fn Gesture.moved_to(take self, layout: Layout, sample: Sample) -> Gesture {
   self
 }
 
-pub fn Gesture.warp_to(edit self, sample: Sample) { @warp = sample.at - @stroke.tip }
+pub fn Gesture.warp_to(edit self, layout: Layout, sample: Sample) {
+  @warp = sample.at - @stroke.tip
+
+  // Taking the warp off again may round. Doing that now means that a release at this spot finds the
+  // pointer exactly where the view showed it.
+  @move_to(layout, sample)
+}
 
 pub fn Gesture.tick(edit self, layout: Layout, now: Duration) {
   if now >= @rest_began + @pause { @hubs = @hubs_after_pause(layout) }

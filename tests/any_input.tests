@@ -124,3 +124,19 @@ test "a minute of wandering at 1000 samples a second still ends on what's under 
 
   expect menu.release(Sample(490.0, 300.0, 61s)) == :chosen("right")
 }
+
+test "a release just after a warp chooses what's shown, even on the very edge of a wedge" {
+  var rng = random.new(0)
+  events: List<Event> = [
+    :warp(0.0, 0.0),
+    :jump(1.1158250192969292, -13.0),
+    :move(18, 0),
+    :wait(30),
+    :move(0, 21),
+    :wait(30),
+    :move(21, 21),
+    :warp(250000000000005.0, 0.0),
+  ]
+
+  _ = play(Menu(random_tree(3, "", edit rng)), events, is_ticked: true)
+}
