@@ -272,6 +272,17 @@ test "a clean stroke chooses the same command wherever it pauses" (seed: u32) {
   for chance in [0.0, 0.02, 0.2, 1.0] { expect menu.dawdle(points, chance, edit rng) == quick }
 }
 
+// Each leg is 11.2 degrees off toward the other, which leaves half of the 45 degree turn.
+test "the flattest corner that a clean stroke can have is still a corner" {
+  edits = [command("cut", "Cut", :northeast), command("paste", "Paste", :southeast)]
+  var menu = Menu([submenu("edit", "Edit", edits, :east)]), rng = random.new(0)
+  (id, side) = each(("cut", -1.0), ("paste", 1.0))
+  (first, second) = (each(30.1, 45.0, 300.0), each(30.1, 45.0, 300.0))
+  points = zigzag([(90.0 + side * 11.2, first), (90.0 + side * 33.8, second)])
+  expect is_clean(menu, points) and menu.flick(points) == :chosen(id)
+  for chance in [0.0, 0.2, 1.0] { expect menu.dawdle(points, chance, edit rng) == :chosen(id) }
+}
+
 test "a hurried stroke nearly always chooses the same command after a pause at the start" {
   tree = full_tree(3)
   var menu = Menu(tree), rng = random.new(2), drawn = 0, changed = 0

@@ -23,6 +23,14 @@ pub data Leg { from: Point, heading: Angle, length: F64, bow: F64 }
 // Points are kept this many dead zones apart.
 const spacing = 0.1
 
+// The least turn that's a corner, in degrees. Much more, and a hurried hand's corners are missed.
+const least_turn = 15.0
+
+// A waver tilts a short leg more than a long one, so beside a leg that's under this many dead zones
+// the least turn grows in proportion. That keeps it above any turn that can be drawn within 0.075
+// dead zones of a straight line.
+const steady_length = 2.0
+
 pub fn Stroke.new(start: Point, dead_zone: F64) -> Stroke {
   Stroke { start, tip: start, dead_zone, points: [start, start], length: 0.0, reach: 0.0 }
 }
@@ -50,17 +58,22 @@ pub fn Stroke.ends_near(self, center: Point) -> Bool { center.distance_to(@tip) 
 
 // Returns the stroke as one leg, then as two, and so on, each time cutting it at the sharpest
 // corner that's left. Which of these was meant depends on the menu, since a rounded corner can look
-// like a leg, and a short leg like a slip of the hand.
+// like a leg, and a short leg like a slip of the hand. An outline that cuts a straight stretch is
+// left out.
 pub fn Stroke.outlines(self, most_legs: Size) -> List<List<Leg>> {
+  claim every legs in result { bends_throughout(legs) }
+
   var found = List<List<Leg>>()
   if @ends_near(@start) or @is_scribble(most_legs) { return found }
 
   var ends: List<Size> = [0, @points.size - 1]
   loop {
+    invariant every outline in found { bends_throughout(outline) }
     decreases most_legs - ends.size
 
     if not @turns_back(ends) {
-      found.push(List.filled_by(ends.size - 1, at => leg_of(@points[ends[at]..=ends[at + 1]])))
+      legs = List.filled_by(ends.size - 1, at => leg_of(@points[ends[at]..=ends[at + 1]]))
+      if @has_real_corners(legs) { found.push(legs) }
     }
 
     if ends.size > most_legs { break }
@@ -77,6 +90,13 @@ pub fn Stroke.outlines(self, most_legs: Size) -> List<List<Leg>> {
   found
 }
 
+// Whether each leg's heading is at least 15 degrees from that of the one before it.
+spec fn bends_throughout(legs: [Leg]) -> Bool {
+  every at in 1..legs.size {
+    angle.degrees(angle.gap(legs[at - 1].heading, legs[at].heading)) >= 15.0
+  }
+}
+
 // No leg is longer than twice the reach, so this path is at least twice as long as its legs would
 // be. Ruling it out at once keeps a sample cheap, however long someone wanders in a ring.
 fn Stroke.is_scribble(self, most_legs: Size) -> Bool { @length > 4.0 * @reach * F64(most_legs) }
@@ -91,6 +111,20 @@ fn Stroke.turns_back(self, ends: [Size]) -> Bool {
   }
 
   false
+}
+
+// Whether each leg turns far enough from the one before it to be another choice.
+fn Stroke.has_real_corners(self, legs: [Leg]) -> Bool {
+  claim if result { bends_throughout(legs) }
+
+  for at in 1..legs.size {
+    (before, after) = (legs[at - 1], legs[at])
+    turn = angle.degrees(angle.gap(before.heading, after.heading))
+    shortness = steady_length * @dead_zone / min(before.length, after.length)
+    if not (turn >= least_turn and turn >= least_turn * shortness) { return false }
+  }
+
+  true
 }
 
 fn leg_of(piece: [Point]) -> Leg {

@@ -28,6 +28,20 @@ test "both corners of a U and of a Z are found" {
   expect headings(z.outlines(3)[2]) == [90.0, 225.0, 90.0]
 }
 
+// Whether a stroke that goes east and then turns can be cut into two legs.
+fn is_cut(first: F64, turn: F64, second: F64) -> Bool {
+  end = (first + second * turn.to_radians().cos(), second * turn.to_radians().sin())
+  through([(first, 0.0), end]).outlines(2).any(legs => legs.size == 2)
+}
+
+test "a corner turns by at least 15 degrees, and by more beside a short leg" {
+  (length, least) = each((900.0, 15.0), (40.0, 15.0), (30.0, 20.0), (24.0, 25.0))
+  (first, second) = each((length, length), (length, 900.0), (900.0, length))
+  side = each(1.0, -1.0)
+  expect is_cut(first, side * (least + 0.1), second)
+  expect not is_cut(first, side * (least - 0.1), second)
+}
+
 test "no leg is as short as the dead zone" {
   for legs in through([(100.0, 0.0), (100.0, -10.0)]).outlines(9) {
     expect legs.all(leg => leg.length > 20.0)
