@@ -1,8 +1,7 @@
 # Notes
 
 ## Open questions
-- **May a submenu have an item straight ahead, or straight back?** It may not. A straight line has no corner to read, so "east, then east" drawn quickly is the same path as opening the east submenu and letting go at its center, and one of SPEC.md's rules would have to give. "East, then west" ends at the center where it began. The package never chooses those directions, and refuses a tree that asks for them.
-- **What should a finger do at the very edge of the screen?** The ring slides into view, but a choice is still the direction in which the hand moves, or a stroke would mean something else once its rings appeared. A mouse can be warped to make room. A finger can't, so it has to press again further in to reach an item that points off the screen.
+- **Should a small `dead_zone` still forgive a whole pixel of waver?** It doesn't. The waver that rule 8 forgives is 0.075 dead zones to each side, which is 1½ pixels by default, and under one if `dead_zone` is below 14. Clean legs shrink with the dead zone too, so with a small one a line that wavers by a pixel can also be a clean zigzag. Rule 1 then wins.
 
 ## Rules that must always hold
 1. A clean stroke chooses the same command whether or not the rings appear, wherever I pause.
@@ -12,12 +11,15 @@
 5. A disabled command is never chosen, and nor is anything in a disabled submenu.
 6. While rings are showing, I only ever get the command that's highlighted.
 7. The ring that I'm choosing from is all on the screen, if the screen can hold it.
+8. A straight line, even one that wavers by a pixel, never makes two choices unless I pause on it. That holds at every depth, with rings or without.
 
 ## Other rules
+- A submenu has no item straight ahead or straight back, and a tree that asks for one is refused. Straight ahead has no corner to read, and straight back ends at the center.
+- At the screen's edge the ring slides into view, and the hand's direction decides. A mouse can be warped to make room. A finger has to press again further in to reach an item that points off the screen.
 - A pause is staying within 4 pixels of one spot, by default. A long gap between two samples counts as one, even if there was no tick.
 - A pause on a submenu opens it under the pointer. A pause on the center of an earlier ring goes back to that ring.
 - A pause partway through a quick stroke opens the rings that it has passed through.
-- Turning a corner on a submenu opens it without a pause. That can catch a beginner who sweeps around a ring, but rule 1 needs it.
+- A submenu opens only at a pause or a corner. Opening at a corner can catch a beginner who sweeps around a ring, but rule 1 needs it. That ring's center may be a few pixels short of the corner.
 - In an open ring, the pointer's position decides. So a stroke that isn't clean, or that would have been refused, may choose something else once rings are showing. It's always what's highlighted.
 - A wedge reaches at most 45 degrees to each side of its item, and any distance outward. The thin strip between two wedges is a tie.
 - A stroke that ties between a command and a submenu or a disabled item is refused too.
