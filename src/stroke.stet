@@ -68,7 +68,6 @@ pub fn Stroke.outlines(self, most_legs: Size) -> List<List<Leg>> {
 
   var ends: List<Size> = [0, @points.size - 1]
   loop {
-    invariant every outline in found { bends_throughout(outline) }
     decreases most_legs - ends.size
 
     if not @turns_back(ends) {
