@@ -46,13 +46,13 @@ demo/main.stet shows how to draw a view. `stet run demo/main.stet > storyboard.s
 - **Edges.** A ring slides onto the screen, and the whole view slides with it, so draw `view.pointer`. If the mouse can't leave the screen, move it there and call `warp_to`.
 
 ## What's proved
-The proofs cover calls that return, and those on clean strokes and on disabling leave out gestures with a warp. That no call panics is only tested, on random trees and gestures.
+The proofs cover calls that return, and the first two leave out gestures with a warp. That no call panics is only tested, on random trees and gestures.
 - **A clean stroke chooses the same command however it's timed,** and so whether or not rings appear. Clean means that the reader finds one best command, and that each leg is at least 30 pixels long, within 8 pixels of straight and within 11¼ degrees of its item, and the stroke ends in that item's wedge and on no ring's center. Those distances scale with `dead_zone`. That a carefully drawn stroke is clean, and is read as the command that was meant, is only tested.
-- **A stroke is never cut into legs whose headings are under 15 degrees apart.** Measuring the headings, and the sharper turn that a short leg needs, are only tested. So it's only tested that a wavering line makes one choice, with rings or without, and that the flattest clean corner still counts.
 - **Disabling an item changes no direction.** A gesture ends as it would have, or else reports that the same item is disabled.
 - **A command that you've disabled is never chosen.** That disabling a submenu reaches all that's in it is only tested.
 - **Releasing at the center chooses nothing,** whether that's where the press was or the center of any open ring.
-- **Ties are refused.** A heading picks one wedge only if every other item is over a fifth further from it, and a stroke is read as one item only if every other item's reading fits over a fifth worse. Placing the corners, and listing and scoring the readings, are only tested. So is the release that reports the tie.
+- **A stroke is never read as having a corner of under 15 degrees.** Measuring each leg's heading, and the sharper turn that a short leg needs, are only tested. So it's only tested that a wavering line makes one choice, with rings or without, and that the flattest clean corner still counts.
+- **Ties are refused.** A heading picks one wedge only if every other item is over a fifth further from it, and a stroke is read as one item only if every other item's reading fits over a fifth worse. Finding the corners, and listing and scoring the readings, are only tested. So is the release that reports the tie.
 - **While rings are showing, a command is chosen exactly when it's highlighted and enabled,** in the view as of the release's own sample. That the wedges are drawn where they're hit is only tested.
 - **The last ring is on the screen,** along each axis that has room for it.
 
