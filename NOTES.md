@@ -29,4 +29,4 @@
 - A disabled submenu still opens, and all its items show as disabled. A disabled wedge can be highlighted.
 - A ring is centered on a screen that's too small for it. Earlier rings may be partly off the screen.
 - Ids are unique across the whole tree, and a submenu may be empty.
-- A coordinate that isn't a number between -1e15 and 1e15 is refused. A time may go backward, and then counts toward no pause.
+- A time may go backward, and then counts toward no pause.

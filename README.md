@@ -41,6 +41,7 @@ demo/main.stet shows how to draw a view. `stet run demo/main.stet > storyboard.s
 | `warp_to(sample)` | After your program has moved the mouse itself. |
 
 - **Units.** Positions are pixels, with y growing downward. Angles are degrees clockwise from straight up. The second argument of `Menu` sets the defaults here: `Options { dead_zone: 20.0, radius: 120.0, pause: 300ms }`.
+- **Limits.** `dead_zone` has to be more than 0 and less than `radius`, which is at most 1e15, and `pause` can't be negative. A coordinate has to be between -1e15 and 1e15, and a screen's size can't be negative. `Menu`, `Sample` and `Screen` fail with `BadInput` on anything else, including a NaN.
 - **Directions.** An item may ask for a compass direction. The rest go north, east, south and west, then on the diagonals, and then in the gaps, so adding such an item at the end moves no other. A submenu's items go to the right and left of the way in, and never straight ahead or back, so that every choice is a corner. A ring takes any number of items, but hands do best with up to eight, or six in a submenu.
 - **Corners.** A corner is a turn of at least 15 degrees, or proportionally more beside a leg that's under 40 pixels (two dead zones): 20 degrees at 30 pixels, and 30 at 20. Anything less is a straight stretch, which is one choice unless the pointer pauses on it. So a line can waver by 1½ pixels to each side, a distance that scales with `dead_zone`.
 - **Edges.** A ring slides onto the screen, and the whole view slides with it, so draw `view.pointer`. If the mouse can't leave the screen, move it there and call `warp_to`.

@@ -54,9 +54,12 @@ pub UnknownItem is Shown {
 }
 
 pub type Menu { layout: Layout, options: Options, disabled: Set<Text>, gesture: Gesture? }
+  claim 0.0 < @options.dead_zone < @options.radius <= 1e15 and @options.pause >= 0s
 
 // Every item starts out enabled.
-pub fn Menu.new(take items: List<Item>, options: Options = Options {}) -> Menu fails TreeError {
+pub fn Menu.new(take items: List<Item>, options: Options = Options {}) -> Menu
+    fails TreeError | BadInput {
+  input.check_options(options)
   Menu { layout: Layout(items), options, disabled: Set(), gesture: none }
 }
 

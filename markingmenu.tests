@@ -92,6 +92,29 @@ test "an id that isn't in the menu is refused" {
   expect menu.direction("sav") is none
 }
 
+test "options that are out of range are refused" {
+  expect Menu([], Options {
+    dead_zone: each(0.0, -1.0, 120.0, 200.0, F64.nan()),
+  }) fails BadInput.bad_dead_zone
+
+  expect Menu([], Options {
+    radius: each(0.0, 2e15, F64.infinity(), F64.nan()),
+  }) fails BadInput.bad_radius
+
+  expect Menu([], Options { pause: -1us }) fails BadInput.negative_pause
+}
+
+test "options at the ends of their ranges work" {
+  options = Options {
+    dead_zone: each(5e-324, 99.0),
+    radius: each(99.5, 1e15),
+    pause: each(0s, 24h),
+  }
+
+  var menu = Menu([command("save", "Save")], options)
+  expect menu.flick(zigzag([(0.0, 100.0)])) == :chosen("save")
+}
+
 // Someone who takes their time. Each step is 5 ms, which is too quick to be a pause.
 type User { menu: Menu, at: Point, now: Duration }
 

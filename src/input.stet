@@ -9,15 +9,26 @@ pub data Options {
   radius: F64 = 120.0,
   // How long the pointer has to rest before a ring opens.
   pause: Duration = 300ms,
-} where 0.0 < dead_zone < radius and is_coordinate(radius) and pause >= 0s
+}
 
-pub type BadInput = out_of_range | negative_size
+pub fn check_options(options: Options) fails BadInput {
+  claim succeeds == (0.0 < options.dead_zone < options.radius <= 1e15 and options.pause >= 0s)
+
+  if not 0.0 < options.radius <= 1e15 { fail :bad_radius }
+  if not 0.0 < options.dead_zone < options.radius { fail :bad_dead_zone }
+  if options.pause < 0s { fail :negative_pause }
+}
+
+pub type BadInput = out_of_range | negative_size | bad_radius | bad_dead_zone | negative_pause
 
 pub BadInput is Shown {
   fn text(self) -> Text {
     match self {
       :out_of_range => "a coordinate has to be a number between -1e15 and 1e15"
       :negative_size => "a screen's width and height can't be negative"
+      :bad_radius => "the radius has to be more than 0, and at most 1e15"
+      :bad_dead_zone => "the dead zone has to be more than 0, and less than the radius"
+      :negative_pause => "the pause can't be negative"
     }
   }
 }
