@@ -307,19 +307,22 @@ test "the flattest corner that a clean stroke can have is still a corner" {
 }
 
 test "a hurried stroke nearly always chooses the same command after a pause at the start" {
+  set_time_limit(120s)
   tree = full_tree(3)
-  var menu = Menu(tree), rng = random.new(2), drawn = 0, changed = 0
+
+  // The timing has its own numbers, so that which strokes are drawn doesn't depend on the reader.
+  var menu = Menu(tree), rng = random.new(2), timing = random.new(0), drawn = 0, changed = 0
   for way in hand.ways(tree) {
-    for _ in 0..8 {
+    for _ in 0..40 {
       points = hand.hurried.draw(way, edit rng)
       quick = menu.flick(points)
       if quick is not :chosen(_) { continue }
       drawn += 1
-      if menu.dawdle(points, 0.0, edit rng) != quick { changed += 1 }
+      if menu.dawdle(points, 0.0, edit timing) != quick { changed += 1 }
     }
   }
 
-  expect drawn > 800 and changed * 50 < drawn
+  expect drawn > 4000 and changed * 50 < drawn
 }
 
 test "going back through the center takes a choice back" {

@@ -46,7 +46,16 @@ const clean_miss = angle.eighth_turn / 4
 // nudge an open ring just as the pointer left its center.
 const clean_length = 1.5
 
-pub fn read_mark(layout: Layout, stroke: Stroke) -> Reading { judge(fits(layout, stroke)) }
+pub fn read_mark(layout: Layout, stroke: Stroke) -> Reading { judge(contenders(layout, stroke)) }
+
+// A fit that isn't clean never competes with one that is. The cost of a corner grows with the whole
+// stroke, so a clean leg between long ones could otherwise pass for a slip of the hand, but only
+// when no ring was there to show it.
+fn contenders(layout: Layout, stroke: Stroke) -> List<Fit> {
+  var all = fits(layout, stroke)
+  if all.any(fit => fit.is_clean) { all.retain(fit => fit.is_clean) }
+  all
+}
 
 // Picks the best fit, unless another item's is as good.
 fn judge(candidates: [Fit]) -> Reading {

@@ -1,0 +1,147 @@
+// Draws strokes that are clean by their shape alone, without asking the reader what it thinks, and
+// expects the command that they were drawn for.
+
+import markingmenu { Item, Menu, Options, Outcome, Point, Sample, Screen, command, submenu }
+import math
+import random
+
+// The rings are as full as README.md advises, so that 11.25 degrees to each side is in the wedge.
+fn random_tree(depth: Int, prefix: Str, edit rng: random.Rng) -> List<Item> {
+  var items = List<Item>()
+  for n in 0..1 + rng.below(if prefix == "" { 8 } else { 6 }) {
+    id = "{prefix}/{n}"
+    if depth > 1 and rng.chance(0.7) {
+      items.push(submenu(id, "", random_tree(depth - 1, id, edit rng)))
+    } else {
+      items.push(command(id, ""))
+    }
+  }
+
+  items
+}
+
+// Returns the ids on the way to some command.
+fn random_way(items: [Item], edit rng: random.Rng) -> List<Text> {
+  item = items[rng.below(items.size)]
+  if item.items is some(inner) { [item.id] + random_way(inner, edit rng) } else { [item.id] }
+}
+
+// `bow` is how far the middle of the leg is to one side.
+data Leg { degrees: F64, length: F64, bow: F64 = 0.0 }
+
+// `corners` has the positions of the first point, each corner and the last point.
+type Drawing { points: List<Point>, corners: List<Size> }
+
+fn Drawing.new(legs: [Leg], step: F64 = 4.0) -> Drawing {
+  var drawing = Drawing { points: [Point { x: 400.0, y: 300.0 }], corners: [0] }
+  for leg in legs {
+    from = drawing.points[drawing.points.size - 1]
+    ahead = Point { x: leg.degrees.to_radians().sin(), y: -leg.degrees.to_radians().cos() }
+    aside = Point { x: -ahead.y, y: ahead.x }
+    count = (leg.length / step).ceil().to_int() else panic("a leg's length is finite")
+    for n in 1..=count {
+      part = F64(n) / F64(count)
+      drawing.points.push(
+        from + ahead * (leg.length * part) + aside * (leg.bow * (math.pi * part).sin())
+      )
+    }
+
+    drawing.corners.push(drawing.points.size - 1)
+  }
+
+  drawing
+}
+
+// Whether it ends on no ring's center, and no leg goes back through the center before it. This
+// leaves 2 pixels to spare, since a corner is only found to the nearest point that's kept.
+fn Drawing.avoids_centers(self) -> Bool {
+  tip = @points[@points.size - 1]
+  for at in 1..@corners.size {
+    center = @points[@corners[at - 1]]
+    if center.distance_to(tip) <= 22.0 { return false }
+    end = @corners.get(at + 1) else break
+    if @points[@corners[at]..=end].any(point => point.distance_to(center) <= 22.0) { return false }
+  }
+
+  true
+}
+
+// Whether some legs in a row could also pass for one clean leg, being within 8 pixels of straight.
+fn Drawing.has_faint_corner(self) -> Bool {
+  for first in 0..@corners.size {
+    for last in first + 2..@corners.size {
+      (from, to) = (@points[@corners[first]], @points[@corners[last]])
+      is_flat = @points[@corners[first]..@corners[last]].all(point => {
+        area = (point.x - from.x) * (to.y - from.y) - (point.y - from.y) * (to.x - from.x)
+        area.abs() <= 10.0 * from.distance_to(to)
+      })
+
+      if is_flat { return true }
+    }
+  }
+
+  false
+}
+
+// Draws it at some scale, and rests after each of the points in `rests`.
+fn Drawing.play(self, edit menu: Menu, rests: [Size], scale: F64 = 1.0) -> Outcome {
+  var now = 0s
+  (start, tip) = (@points[0] * scale, @points[@points.size - 1] * scale)
+  menu.press(Sample(start.x, start.y, now), Screen(0.0, 0.0, 800.0, 600.0))
+  for at, point in @points {
+    menu.move_to(Sample(point.x * scale, point.y * scale, now))
+    if rests.has(at) { now += 1s }
+  }
+
+  menu.release(Sample(tip.x, tip.y, now))
+}
+
+// Returns a number from -1 to 1, which is often one of those two.
+fn extreme(edit rng: random.Rng) -> F64 { (3.0 * rng.float() - 1.5).clamp(-1.0, 1.0) }
+
+test "a zigzag that's clean by its shape chooses its command, with rings or without" (seed: u32) {
+  var rng = random.new(seed), drawn = 0
+  tree = random_tree(4, "", edit rng)
+  scale = 2.0.powi(rng.below(5) - 2)
+  var menu = Menu(tree, Options { dead_zone: 20.0 * scale, radius: 120.0 * scale })
+  while drawn < 3 {
+    way = random_way(tree, edit rng)
+    var legs = List<Leg>()
+    for id in way {
+      degrees = (menu.direction(id) else panic("it's in the tree")) + 11.0 * extreme(edit rng)
+      legs.push(Leg {
+        degrees,
+        length: 31.0 * 6.0.pow(1.0 + extreme(edit rng)),
+        bow: 0.0 * extreme(edit rng),
+      })
+    }
+
+    drawing = Drawing(legs, step: 4.0 + 12.0 * rng.float())
+    if not drawing.avoids_centers() or drawing.has_faint_corner() { continue }
+    drawn += 1
+    anywhere: List<Size> = List.filled_by(3, _ => rng.below(drawing.points.size))
+    for rests in [List<Size>(), drawing.corners, anywhere] {
+      expect drawing.play(edit menu, rests, scale) == :chosen(way[way.size - 1])
+    }
+  }
+}
+
+// Without rings, these used to be refused as ties with a reading that leaves the short leg out.
+test "a short leg counts beside long ones" {
+  inner = [command("jog", "", :northeast), command("hook", "", :south)]
+  var menu = Menu([
+    submenu("outer", "", [submenu("inner", "", inner, :east)], :northeast),
+    submenu("other", "", [command("plain", "", :south)], :east),
+  ])
+
+  (id, lengths, last) =
+    each(("jog", [450.0, 41.0, 466.0], 45.0), ("hook", [37.0, 1229.0, 715.0], 180.0))
+  drawing = Drawing([
+    Leg { degrees: 45.0, length: lengths[0] },
+    Leg { degrees: 90.0, length: lengths[1] },
+    Leg { degrees: last, length: lengths[2] },
+  ])
+
+  expect drawing.play(edit menu, drawing.corners) == :chosen(id)
+  expect drawing.play(edit menu, []) == :chosen(id)
+}
