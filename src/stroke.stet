@@ -31,6 +31,9 @@ const least_turn = 15.0
 // dead zones of a straight line.
 const steady_length = 2.0
 
+// A leg that bows by no more than this many dead zones is as straight as a hand can draw.
+const straight_bow = 0.075
+
 pub fn Stroke.new(start: Point, dead_zone: F64) -> Stroke {
   Stroke { start, tip: start, dead_zone, points: [start, start], length: 0.0, reach: 0.0 }
 }
@@ -81,12 +84,24 @@ pub fn Stroke.outlines(self, most_legs: Size) -> List<List<Leg>> {
     ends.insert(ends.partition_point(end => end < cut.position), cut.position)
 
     // The earlier cuts were made without knowing of this one, and may now have better places.
-    for at in 1..ends.size - 1 {
-      if @sharpest_corner(ends[at - 1], ends[at + 1]) is some(corner) { ends[at] = corner.position }
-    }
+    for at in 1..ends.size - 1 { @move_cut(edit ends, at) }
   }
 
   found
+}
+
+// Puts a cut at the sharpest corner between its neighbors.
+fn Stroke.move_cut(self, edit ends: List<Size>, at: Size) {
+  corner = @sharpest_corner(ends[at - 1], ends[at + 1]) else return
+  was = replace(edit ends[at], corner.position)
+  if was == corner.position or at == 1 { return }
+
+  // Cuts stay a dead zone apart, so this one may have been keeping the one before from its corner.
+  // That one only moves if it leaves a straight leg, or a rounded corner would be made into a leg.
+  earlier = @sharpest_corner(ends[at - 2], ends[at]) else return
+  if leg_of(@points[earlier.position..=ends[at]]).bow <= straight_bow * @dead_zone {
+    ends[at - 1] = earlier.position
+  }
 }
 
 // Whether each leg's heading is at least 15 degrees from that of the one before it.

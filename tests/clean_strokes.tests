@@ -112,7 +112,7 @@ test "a zigzag that's clean by its shape chooses its command, with rings or with
       legs.push(Leg {
         degrees,
         length: 31.0 * 6.0.pow(1.0 + extreme(edit rng)),
-        bow: 0.0 * extreme(edit rng),
+        bow: extreme(edit rng),
       })
     }
 
@@ -144,4 +144,20 @@ test "a short leg counts beside long ones" {
 
   expect drawing.play(edit menu, drawing.corners) == :chosen(id)
   expect drawing.play(edit menu, []) == :chosen(id)
+}
+
+// The first cut falls in the middle of the short leg, too near to either corner for the second.
+test "both corners of a short leg are found, though it bows by a pixel" {
+  inner = submenu("inner", "", [command("deep", "", :south)], :east)
+  var menu = Menu([submenu("outer", "", [inner], :north)])
+  drawing = Drawing(
+    [
+      Leg { degrees: 7.0, length: 1116.0, bow: 1.0 },
+      Leg { degrees: 88.0, length: 31.0, bow: -1.0 },
+      Leg { degrees: 169.0, length: 481.0, bow: -1.0 },
+    ],
+    step: F64(each(2..=16)),
+  )
+
+  expect drawing.play(edit menu, []) == :chosen("deep")
 }
