@@ -26,7 +26,8 @@ pub data Slot { id: Text, label: Text, direction: Angle, opens: Size? }
 pub data Ring {
   // The ids of the submenus that lead here, outermost first.
   path: List<Text>,
-  // The direction of the last of them. The top ring has none.
+  // The place and the direction of the last of them. The top ring has neither.
+  parent: Place?,
   entry: Angle?,
   slots: List<Slot>,
 }
@@ -41,37 +42,110 @@ pub type Layout {
   pub readonly depth: Size,
   places: Map<Text, Place>,
 }
+  claim @rings.size > top_ring
+  claim every at, ring in @rings { hangs_from_parent(@rings, at) and ring.path.size < @depth }
+  claim every ring in @rings { is_spread_out(ring) }
 
-// A ring that has a position in the layout, but hasn't been laid out yet.
-type Waiting { path: List<Text>, entry: Angle?, items: List<Item> }
+  // Each submenu opens a ring of its own.
+  claim every ring in 0..@rings.size {
+    every slot in 0..@rings[ring].slots.size {
+      if @rings[ring].slots[slot].opens is some(inner) {
+        inner < @rings.size and @rings[inner].parent == Place { ring, slot }
+      }
+    }
+  }
+
+  // An id names one item, which is the one that `find` returns.
+  claim every id, place in @places {
+    is_in(@rings, place) and @rings[place.ring].slots[place.slot].id == id
+  }
+
+  claim every ring in 0..@rings.size {
+    every slot in 0..@rings[ring].slots.size {
+      @places.get(@rings[ring].slots[slot].id) == Place { ring, slot }
+    }
+  }
+
+spec fn is_in(rings: [Ring], place: Place) -> Bool {
+  place.ring < rings.size and place.slot < rings[place.ring].slots.size
+}
+
+pub spec fn Layout.has(self, place: Place) -> Bool { is_in(@rings, place) }
+
+// Whether a ring is the top one, or has the path and the direction of the submenu that opens it.
+spec fn hangs_from_parent(rings: [Ring], at: Int) -> Bool {
+  ring = rings.get(at) else return false
+  parent = ring.parent else return at == top_ring and ring.path.is_empty() and ring.entry is none
+  if not (parent.ring < at and is_in(rings, parent)) { return false }
+  slot = rings[parent.ring].slots[parent.slot]
+  slot.opens == at
+    and ring.entry == slot.direction
+    and ring.path == rings[parent.ring].path + [slot.id]
+}
+
+// Whether no two items share a direction, and none is within 45 degrees of straight ahead or back.
+pub spec fn is_spread_out(ring: Ring) -> Bool {
+  every at, slot in ring.slots {
+    turns_from(ring.entry, slot.direction)
+      and every other in 0..at { ring.slots[other].direction != slot.direction }
+  }
+}
+
+spec fn turns_from(entry: Angle?, direction: Angle) -> Bool {
+  if entry is some(ahead) {
+    full_turn / 8 <= angle.gap(ahead, direction) <= full_turn * 3 / 8
+  }
+}
 
 pub fn Layout.new(take items: List<Item>) -> Layout fails TreeError {
-  var layout = Layout { rings: [], depth: 0, places: Map() }
-  var queue = Deque<Waiting>()
-  queue.push_back(Waiting { path: [], entry: none, items })
-  while queue.pop_front() is some(next) {
-    Waiting { path, entry, items: members } = take next
-    directions = assign_directions(members, entry)
-    var slots = List<Slot>()
+  top = Ring { path: [], parent: none, entry: none, slots: [] }
+  var layout = Layout { rings: [top], depth: 1, places: Map() }
+
+  // The items of each ring from `ring` on, which are the ones that are still empty.
+  var queue = Deque<List<Item>>(), ring: Size = top_ring
+  queue.push_back(items)
+  while queue.pop_front() is some(members) {
+    invariant ring + queue.size == layout.rings.size
+    invariant every later in ring..layout.rings.size { layout.rings[later].slots.is_empty() }
+
+    directions = assign_directions(members, layout.rings[ring].entry)
     for at, item in take members {
       Item { id, label, items: children, .. } = take item
-      if layout.places.has(id) { fail :duplicate_id(id) }
-      layout.places[id] = Place { ring: layout.rings.size, slot: at }
-
-      var opens: Size? = none
-      if take children is some(inner) {
-        queue.push_back(Waiting { path: path + [id], entry: directions[at], items: inner })
-        opens = layout.rings.size + queue.size
-      }
-
-      slots.push(Slot { id, label, direction: directions[at], opens })
+      layout.add(ring, id, label, directions[at], is_submenu: children is not none)
+      if take children is some(inner) { queue.push_back(inner) }
     }
 
-    layout.depth = max(layout.depth, path.size + 1)
-    layout.rings.push(Ring { path, entry, slots })
+    ring += 1
   }
 
   layout
+}
+
+// Puts an item at the end of a ring. A submenu gets an empty ring, after all the others.
+fn Layout.add(
+  edit self,
+  ring: Size,
+  take id: Text,
+  take label: Text,
+  direction: Angle,
+  is_submenu: Bool,
+) fails TreeError {
+  proved require ring < @rings.size and turns_from(@rings[ring].entry, direction)
+  proved require every slot in @rings[ring].slots { slot.direction != direction }
+
+  if @places.has(id) { fail :duplicate_id(id) }
+  place = Place { ring, slot: @rings[ring].slots.size }
+  @places[id] = place
+
+  var opens: Size? = none
+  if is_submenu {
+    opens = @rings.size
+    path = @rings[ring].path + [id]
+    @depth = max(@depth, path.size + 1)
+    @rings.push(Ring { path, parent: place, entry: direction, slots: [] })
+  }
+
+  @rings[ring].slots.push(Slot { id, label, direction, opens })
 }
 
 pub fn Layout.find(self, id: Str) -> Place? { @places.get(id) }
@@ -85,32 +159,77 @@ pub fn Layout.is_within(self, place: Place, ids: Set<Text>) -> Bool {
 
 // Items that ask for a direction get it, and the others take the best ones that are left, in order.
 fn assign_directions(items: [Item], entry: Angle?) -> List<Angle> fails TreeError {
+  claim if succeeds {
+    result.size == items.size and every at, direction in result {
+      turns_from(entry, direction)
+        and (if items[at].toward is some(point) { direction == angle.of_compass(point) })
+        and every other in 0..at { result[other] != direction }
+    }
+  }
+
   var taken = Set<Int>()
-  for item in items {
+  for at, item in items {
+    invariant every done in 0..at {
+      if items[done].toward is some(point) {
+        taken.has(angle.of_compass(point))
+          and turns_from(entry, angle.of_compass(point))
+          and every other in 0..done { items[other].toward != point }
+      }
+    }
+
     direction = angle.of_compass(item.toward else continue)
     if not makes_corner(entry, direction) { fail :no_corner(item.id) }
     if taken.has(direction) { fail :direction_taken(item.id) }
     taken.add(direction)
   }
 
-  var directions = List<Angle>(), rank = 0
-  for item in items {
-    if item.toward is some(point) {
-      directions.push(angle.of_compass(point))
-      continue
+  var directions = List<Angle>(), rank: Size = 0
+  for at, item in items {
+    invariant directions.size == at
+    invariant every other in items {
+      if other.toward is some(point) { taken.has(angle.of_compass(point)) }
     }
 
-    loop {
-      direction = angle.turned(entry else 0, ranked_direction(rank))
-      rank += 1
-      if makes_corner(entry, direction) and not taken.has(direction) {
-        directions.push(direction)
-        break
+    invariant every done, direction in directions {
+      turns_from(entry, direction)
+        and taken.has(direction)
+        and (if items[done].toward is some(point) { direction == angle.of_compass(point) })
+        and every other in 0..done { directions[other] != direction }
+    }
+
+    invariant every direction in directions {
+      every later in at..items.size {
+        if items[later].toward is some(point) { direction != angle.of_compass(point) }
       }
     }
+
+    directions.push(
+      if item.toward is some(point) {
+        angle.of_compass(point)
+      } else {
+        take_best_direction(edit taken, edit rank, entry)
+      }
+    )
   }
 
   directions
+}
+
+// Takes the first direction from `rank` on that's free, and that this ring can use.
+fn take_best_direction(edit taken: Set<Int>, edit rank: Size, entry: Angle?) -> Angle {
+  claim turns_from(entry, result) and not (old taken).has(result)
+  claim every other: Int {
+    taken.has(other) == (other == result or (old taken).has(other))
+  }
+
+  loop {
+    direction = angle.turned(entry else 0, ranked_direction(rank))
+    rank += 1
+    if makes_corner(entry, direction) and not taken.has(direction) {
+      taken.add(direction)
+      return direction
+    }
+  }
 }
 
 // Every choice after the first has to show as a corner in the stroke, so a submenu has no items
