@@ -10,7 +10,7 @@ part laws
 import ./src/angle
 import ./src/gesture { Aim, Gesture }
 import ./src/input
-import ./src/layout { Layout, Place }
+import ./src/layout { Layout, Place, top_ring }
 import ./src/picture
 import ./src/point
 
@@ -59,6 +59,10 @@ pub type Menu { layout: Layout, options: Options, disabled: Set<Text>, gesture: 
 // Every item starts out enabled.
 pub fn Menu.new(take items: List<Item>, options: Options = Options {}) -> Menu
     fails TreeError | BadInput {
+  claim if succeeds {
+    result.layout.holds(top_ring, old items) and result.disabled.is_empty()
+  }
+
   input.check_options(options)
   Menu { layout: Layout(items), options, disabled: Set(), gesture: none }
 }

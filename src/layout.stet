@@ -3,6 +3,8 @@
 // A Layout doesn't know which items are disabled. Strokes are read against it alone, so disabling
 // an item can't move another or widen its wedge.
 
+part proofs/layout
+
 import ./angle { Angle, Compass, eighth_turn, full_turn, quarter_turn }
 
 // A command, or a submenu if it has `items`. Its id has to be unique in the whole tree.
@@ -97,7 +99,29 @@ spec fn turns_from(entry: Angle?, direction: Angle) -> Bool {
   }
 }
 
+// Whether a ring holds just these items, and each submenu's ring holds its items in turn.
+pub spec fn Layout.holds(self, ring: Int, items: [Item]) -> Bool {
+  0 <= ring < @rings.size and @rings[ring].slots.size == items.size and every at, item in items {
+    stands_for(@rings[ring].slots[at], item)
+      and if item.items is some(inner) {
+        @rings[ring].slots[at].opens is some(opened) and @holds(opened, inner)
+      }
+  }
+}
+
+spec fn stands_for(slot: Slot, item: Item) -> Bool {
+  slot.id == item.id
+    and slot.label == item.label
+    and (slot.opens is none) == (item.items is none)
+    and if item.toward is some(point) { slot.direction == angle.of_compass(point) }
+}
+
 pub fn Layout.new(take items: List<Item>) -> Layout fails TreeError {
+  claim if succeeds { result.holds(top_ring, old items) }
+
+  // The items that each ring is for.
+  spec var lists: [[Item]] = [items[..]]
+
   top = Ring { path: [], parent: none, entry: none, slots: [] }
   var layout = Layout { rings: [top], depth: 1, places: Map() }
 
@@ -107,17 +131,34 @@ pub fn Layout.new(take items: List<Item>) -> Layout fails TreeError {
   while queue.pop_front() is some(members) {
     invariant ring + queue.size == layout.rings.size
     invariant every later in ring..layout.rings.size { layout.rings[later].slots.is_empty() }
+    invariant lists.size == layout.rings.size and identical(lists[0], old items)
+    invariant every n in 0..queue.size { identical(queue.items()[n][..], lists[ring + n]) }
+    invariant every done in 0..ring { is_laid_out(layout.rings[done].slots, lists[done], lists) }
 
+    spec given = lists[ring]
     directions = assign_directions(members, layout.rings[ring].entry)
     for at, item in take members {
+      invariant ring + 1 + queue.size == layout.rings.size
+      invariant every later in ring + 1..layout.rings.size { layout.rings[later].slots.is_empty() }
+      invariant lists.size == layout.rings.size and identical(lists[0], old items)
+      invariant identical(lists[ring], given)
+      invariant every n in 0..queue.size { identical(queue.items()[n][..], lists[ring + 1 + n]) }
+      invariant every done in 0..ring { is_laid_out(layout.rings[done].slots, lists[done], lists) }
+      invariant is_laid_out(layout.rings[ring].slots, lists[ring][..at], lists)
+      invariant every n, slot in layout.rings[ring].slots { slot.direction == directions[n] }
+
       Item { id, label, items: children, .. } = take item
       layout.add(ring, id, label, directions[at], is_submenu: children is not none)
-      if take children is some(inner) { queue.push_back(inner) }
+      if take children is some(inner) {
+        spec lists = lists + [inner[..]]
+        queue.push_back(inner)
+      }
     }
 
     ring += 1
   }
 
+  proof holds_its_list(layout, lists, top_ring)
   layout
 }
 
@@ -132,6 +173,22 @@ fn Layout.add(
 ) fails TreeError {
   proved require ring < @rings.size and turns_from(@rings[ring].entry, direction)
   proved require every slot in @rings[ring].slots { slot.direction != direction }
+
+  spec before = old @rings
+  claim if succeeds {
+    @rings.size == before.size + (if is_submenu { 1 } else { 0 })
+      and (if is_submenu { @rings[before.size].slots.is_empty() })
+      and @rings[ring].entry == before[ring].entry
+      and @rings[ring].slots.size == before[ring].slots.size + 1
+      and (every at, slot in before[ring].slots { @rings[ring].slots[at] == slot })
+      and @rings[ring].slots[before[ring].slots.size]
+        is Slot { id: new_id, label: new_label, direction: way, opens }
+      and new_id == old id
+      and new_label == old label
+      and way == direction
+      and (if is_submenu { opens == before.size } else { opens is none })
+      and every other in 0..before.size { other == ring or identical(@rings[other], before[other]) }
+  }
 
   if @places.has(id) { fail :duplicate_id(id) }
   place = Place { ring, slot: @rings[ring].slots.size }
