@@ -135,12 +135,31 @@ pub fn Gesture.aim(self, layout: Layout) -> Aim {
 
 // In an open ring, only the pointer's position counts, and not how it got there.
 fn aim_in_rings(layout: Layout, hubs: [Hub], stroke: Stroke) -> Aim {
+  claim is_aim_in_rings(result, layout, hubs, stroke)
+
   if hubs.any(hub => stroke.ends_near(hub.origin)) { return :center }
   Hub { ring, origin } = hubs[hubs.size - 1]
   match wedge.target(layout.rings[ring], origin.heading_to(stroke.tip)) {
     :blank => :nothing
     :inside(slot) => :item(Place { ring, slot })
     :between(a, b) => :tied(Place { ring, slot: a }, Place { ring, slot: b })
+  }
+}
+
+// The pointer is on a center, in one item's wedge, in the strip between two, or near no item.
+pub spec fn is_aim_in_rings(aim: Aim, layout: Layout, hubs: [Hub], stroke: Stroke) -> Bool {
+  if hubs.any(open => stroke.ends_near(open.origin)) { return aim is :center }
+  hub = hubs.last() else return false
+  ring = layout.rings.get(hub.ring) else return false
+  heading = hub.origin.heading_to(stroke.tip)
+  match aim {
+    :center => false
+    :nothing => every slot in 0..ring.slots.size { not wedge.is_in_reach(ring, slot, heading) }
+    :item(place) => place.ring == hub.ring and wedge.is_in_wedge(ring, place.slot, heading)
+    :tied(a, b) => a != b
+      and [a, b].all(
+        place => place.ring == hub.ring and wedge.is_in_reach(ring, place.slot, heading)
+      )
   }
 }
 

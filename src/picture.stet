@@ -5,7 +5,7 @@ import ./gesture { Gesture }
 import ./input { Options, Screen }
 import ./layout { Layout, Place }
 import ./point { Point }
-import ./wedge
+import ./wedge { Extent }
 
 // Angles are in degrees clockwise from straight up. A wedge runs from `from` to `to`, with
 // `direction` in between, so `from` may be negative and `to` may be over 360.
@@ -44,6 +44,11 @@ pub fn draw(active: Gesture, menu: Layout, disabled: Set<Text>, options: Options
   claim result.rings.size == active.hubs.size
   claim if result.rings.last() is some(ring) { is_on_screen(ring, active.screen) }
 
+  // Every ring has its items' wedges, drawn where they're hit.
+  claim every at, ring in result.rings {
+    are_wedges(ring.wedges, menu, active.hubs[at].ring, disabled)
+  }
+
   // What's highlighted is what a release would mean.
   claim if not active.hubs.is_empty() and active.aim(menu) is :item(place) {
     result.highlighted is some(lit) and shows(lit, menu, place, disabled)
@@ -60,6 +65,16 @@ pub fn draw(active: Gesture, menu: Layout, disabled: Set<Text>, options: Options
   last_center = onto_screen(last.origin + active.warp, options.radius, active.screen)
   var rings = List<Ring>()
   for at, hub in active.hubs {
+    invariant rings.size == at
+    invariant every done, ring in rings {
+      are_wedges(ring.wedges, menu, active.hubs[done].ring, disabled)
+    }
+
+    invariant if at == active.hubs.size {
+      identical(rings[at - 1].center, last_center)
+        and identical(rings[at - 1].outer_radius, options.radius)
+    }
+
     next = active.hubs.get(at + 1)
     center = if next is none { last_center } else { last_center + (hub.origin - last.origin) }
     rings.push(Ring {
@@ -86,8 +101,7 @@ fn wedges(
   disabled: Set<Text>,
   options: Options,
 ) -> List<Wedge> {
-  claim result.size == menu.rings[ring].slots.size
-  claim every slot, drawn in result { shows(drawn, menu, Place { ring, slot }, disabled) }
+  claim are_wedges(result, menu, ring, disabled)
 
   extents = wedge.extents(menu.rings[ring])
   label_radius = options.dead_zone + 0.6 * (options.radius - options.dead_zone)
@@ -140,4 +154,20 @@ spec fn shows(drawn: Wedge, menu: Layout, place: Place, disabled: Set<Text>) -> 
   drawn.id == menu.slot(place).id
     and drawn.is_submenu == (menu.slot(place).opens is not none)
     and drawn.is_enabled != menu.is_within(place, disabled)
+}
+
+spec fn are_wedges(all: [Wedge], menu: Layout, ring: Size, disabled: Set<Text>) -> Bool {
+  all.size == menu.rings[ring].slots.size and every slot, drawn in all {
+    shows(drawn, menu, Place { ring, slot }, disabled)
+      and is_drawn_where_hit(drawn, menu.rings[ring], slot)
+  }
+}
+
+spec fn is_drawn_where_hit(drawn: Wedge, ring: layout.Ring, slot: Int) -> Bool {
+  item = ring.slots.get(slot) else return false
+  identical(drawn.direction, angle.degrees(item.direction)) and any extent: Extent {
+    wedge.is_extent(ring, slot, extent)
+      and identical(drawn.from, angle.degrees(item.direction - extent.before))
+      and identical(drawn.to, angle.degrees(item.direction + extent.after))
+  }
 }

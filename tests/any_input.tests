@@ -55,6 +55,25 @@ fn expect_on_screen(view: View) {
   expect 120.0 <= ring.center.x <= 680.0 and 120.0 <= ring.center.y <= 480.0
 }
 
+// Works out which wedge the pointer is in from the picture alone. Far from the screen, a float is
+// too coarse for that.
+fn expect_highlight_under_pointer(view: View) {
+  ring = view.rings.last() else return
+  if view.trail.any(point => point.distance_to(ring.center) > 1e6) { return }
+  offset = view.pointer - ring.center
+  degrees = offset.x.atan2(-offset.y).to_degrees()
+  off_center = view.rings.map(open => open.center.distance_to(view.pointer) - open.inner_radius)
+  for wedge in ring.wedges {
+    // How far the pointer is inside the wedge, in degrees from an edge or pixels from a center.
+    turned = (degrees - wedge.direction + 900.0) % 360.0 - 180.0 + wedge.direction
+    depth = min(
+      min(turned - wedge.from, wedge.to - turned),
+      off_center.min() else panic("a ring is open"),
+    )
+    if depth.abs() > 0.5 { expect (view.highlighted == wedge) == (depth > 0.0) }
+  }
+}
+
 // Plays some events, in which time may even run backward, and returns how they ended.
 fn play(take menu: Menu, events: [Event], is_ticked: Bool) -> Outcome {
   var last = Sample(30.0, 300.0, 0s), now = 0s
@@ -80,7 +99,9 @@ fn play(take menu: Menu, events: [Event], is_ticked: Bool) -> Outcome {
       :disable(n) => if menu.direction("/{n}") is not none { menu.set_enabled("/{n}", false) }
     }
 
-    expect_on_screen(menu.view() else panic("the pointer is down"))
+    view = menu.view() else panic("the pointer is down")
+    expect_on_screen(view)
+    expect_highlight_under_pointer(view)
   }
 
   menu.tick(now)
