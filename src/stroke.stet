@@ -16,9 +16,11 @@ pub type Stroke {
   length: F64,
   reach: F64,
 } where points.size >= 2
+  claim identical(@points[0], @start) and identical(@points[@points.size - 1], @tip)
 
-// A piece of a stroke between two corners. `bow` is the furthest that it strays from straight.
-pub data Leg { from: Point, heading: Angle, length: F64, bow: F64 }
+// A piece of a stroke between two corners. `first` and `last` are their positions among its points,
+// and `bow` is the furthest that it strays from straight.
+pub data Leg { first: Size, last: Size, from: Point, heading: Angle, length: F64, bow: F64 }
 
 // Points are kept this many dead zones apart.
 const spacing = 0.1
@@ -40,6 +42,11 @@ pub fn Stroke.new(start: Point, dead_zone: F64) -> Stroke {
 
 pub fn Stroke.extend(edit self, to: Point) {
   claim identical((@start, @dead_zone, @tip), (old @start, old @dead_zone, to))
+
+  // The path only grows at its end, and keeps each point that's a tenth of a dead zone on.
+  spec kept = old @points[..@points.size - 1]
+  spec is_kept = kept[kept.size - 1].distance_to(to) >= 0.1 * (old @dead_zone)
+  claim identical(@points[..], kept + [to] + if is_kept { [to][..] } else { [] })
 
   @tip = to
   @reach = max(@reach, @start.distance_to(to))
@@ -65,33 +72,95 @@ pub fn Stroke.ends_near(self, center: Point) -> Bool { center.distance_to(@tip) 
 // left out.
 pub fn Stroke.outlines(self, most_legs: Size) -> List<List<Leg>> {
   claim every legs in result { bends_throughout(legs) }
+  claim every legs in result { @is_cut_into(legs) and @has_real_corners(legs) }
+
+  // Unless the stroke ends at its start or is a scribble, it's always offered as one leg.
+  claim @ends_near(@start) or @is_scribble(most_legs) or (result.size > 0 and result[0].size == 1)
 
   var found = List<List<Leg>>()
   if @ends_near(@start) or @is_scribble(most_legs) { return found }
 
   var ends: List<Size> = [0, @points.size - 1]
   loop {
+    invariant @are_ends(ends)
+    invariant every legs in found { bends_throughout(legs) }
+    invariant every legs in found { @is_cut_into(legs) and @has_real_corners(legs) }
+    invariant if found.is_empty() { ends.size == 2 } else { found[0].size == 1 }
     decreases most_legs - ends.size
 
-    if not @turns_back(ends) {
-      legs = List.filled_by(ends.size - 1, at => leg_of(@points[ends[at]..=ends[at + 1]]))
-      if @has_real_corners(legs) { found.push(legs) }
-    }
-
-    if ends.size > most_legs { break }
-    corners = List.filled_by(ends.size - 1, at => @sharpest_corner(ends[at], ends[at + 1]))
-    cut = corners.filter_map(corner => corner).max_by(corner => corner.detour) else break
-    ends.insert(ends.partition_point(end => end < cut.position), cut.position)
-
-    // The earlier cuts were made without knowing of this one, and may now have better places.
-    for at in 1..ends.size - 1 { @move_cut(edit ends, at) }
+    if @outline(ends) is some(legs) { found.push(legs) }
+    if ends.size > most_legs or not @add_cut(edit ends) { break }
   }
 
   found
 }
 
+// Returns the legs between some cuts, if each cut is a corner.
+fn Stroke.outline(self, ends: [Size]) -> List<Leg>? {
+  proved require @are_ends(ends)
+  claim if ends.size == 2 { result is not none }
+  claim if result is some(legs) {
+    legs.size == ends.size - 1
+      and @is_cut_into(legs)
+      and @has_real_corners(legs)
+      and bends_throughout(legs)
+  }
+
+  if @turns_back(ends) { return none }
+  legs = List.filled_by(ends.size - 1, at => @leg(ends[at], ends[at + 1]))
+  if @has_real_corners(legs) { legs } else { none }
+}
+
+// Cuts at the sharpest corner that's left, and returns false if there's none.
+fn Stroke.add_cut(self, edit ends: List<Size>) -> Bool {
+  proved require @are_ends(ends)
+  claim if result { @are_ends(ends) and ends.size == old ends.size + 1 }
+
+  corners = List.filled_by(ends.size - 1, at => @sharpest_corner(ends[at], ends[at + 1]))
+  piece = corners.find_max_by(corner => corner?.detour else 0.0) else return false
+  cut = corners[piece] else return false
+  ends.insert(piece + 1, cut.position)
+
+  // The earlier cuts were made without knowing of this one, and may now have better places.
+  for at in 1..ends.size - 1 {
+    invariant @are_ends(ends) and ends.size == old ends.size + 1
+
+    @move_cut(edit ends, at)
+  }
+
+  true
+}
+
+// Whether these legs run from the start to the tip, each beginning where the one before it ends.
+pub spec fn Stroke.is_cut_into(self, legs: [Leg]) -> Bool {
+  opaque
+  legs.size >= 1
+    and legs[0].first == 0
+    and legs[legs.size - 1].last == @points.size - 1
+    and every at, leg in legs {
+      @is_piece(leg.first, leg.last)
+        and identical(leg, @leg(leg.first, leg.last))
+        and (at == 0 or leg.first == legs[at - 1].last)
+    }
+}
+
+// Whether two positions are in order, and are over a dead zone apart.
+spec fn Stroke.is_piece(self, first: Int, last: Int) -> Bool {
+  0 <= first <= last < @points.size and not @points[first].distance_to(@points[last]) <= @dead_zone
+}
+
+spec fn Stroke.are_ends(self, ends: [Size]) -> Bool {
+  ends.size >= 2
+    and ends[0] == 0
+    and ends[ends.size - 1] == @points.size - 1
+    and every at in 1..ends.size { @is_piece(ends[at - 1], ends[at]) }
+}
+
 // Puts a cut at the sharpest corner between its neighbors.
 fn Stroke.move_cut(self, edit ends: List<Size>, at: Size) {
+  proved require @are_ends(ends) and 0 < at < ends.size - 1
+  claim @are_ends(ends) and ends.size == old ends.size
+
   corner = @sharpest_corner(ends[at - 1], ends[at + 1]) else return
   was = replace(edit ends[at], corner.position)
   if was == corner.position or at == 1 { return }
@@ -99,7 +168,7 @@ fn Stroke.move_cut(self, edit ends: List<Size>, at: Size) {
   // Cuts stay a dead zone apart, so this one may have been keeping the one before from its corner.
   // That one only moves if it leaves a straight leg, or a rounded corner would be made into a leg.
   earlier = @sharpest_corner(ends[at - 2], ends[at]) else return
-  if leg_of(@points[earlier.position..=ends[at]]).bow <= straight_bow * @dead_zone {
+  if @leg(earlier.position, ends[at]).bow <= straight_bow * @dead_zone {
     ends[at - 1] = earlier.position
   }
 }
@@ -118,6 +187,8 @@ fn Stroke.is_scribble(self, most_legs: Size) -> Bool { @length > 4.0 * @reach * 
 // Whether a leg goes back to where the one before it began. That's a change of mind and not a
 // corner.
 fn Stroke.turns_back(self, ends: [Size]) -> Bool {
+  proved require @are_ends(ends)
+
   for at in 1..ends.size - 1 {
     center = @points[ends[at - 1]]
     leg = @points[ends[at]..=ends[at + 1]]
@@ -141,16 +212,29 @@ fn Stroke.has_real_corners(self, legs: [Leg]) -> Bool {
   true
 }
 
-fn leg_of(piece: [Point]) -> Leg {
-  (from, to) = (piece[0], piece[piece.size - 1])
+fn Stroke.leg(self, first: Size, last: Size) -> Leg {
+  proved require first <= last < @points.size
+
+  spec start = @points[first]
+  spec end = @points[last]
+  claim result.first == first and result.last == last
+  claim identical(result.from, start) and identical(result.length, start.distance_to(end))
+  claim every point in @points[first..=last] { not point.distance_to_line(start, end) > result.bow }
+
+  piece = @points[first..=last]
+  (from, to) = (@points[first], @points[last])
   var bow = 0.0
-  for point in piece { bow = max(bow, point.distance_to_line(from, to)) }
+  for at, point in piece {
+    invariant every done in piece[..at] { not done.distance_to_line(from, to) > bow }
+
+    bow = max(bow, point.distance_to_line(from, to))
+  }
 
   // A hand rounds its corners, so the heading is taken from the middle of the leg.
   length = from.distance_to(to)
   middle_from = piece.last_where(point => point.distance_to(from) <= length / 5.0) else from
   middle_to = piece.first_where(point => point.distance_to(to) <= length / 5.0) else to
-  Leg { from, heading: middle_from.heading_to(middle_to), length, bow }
+  Leg { first, last, from, heading: middle_from.heading_to(middle_to), length, bow }
 }
 
 // `detour` is the distance that going by way of the corner adds.
@@ -159,11 +243,20 @@ type Corner { position: Size, detour: F64 }
 // The point with the longest detour is always a true corner of a zigzag. The one that's furthest
 // from the straight line may not be, as in the bottom of a U.
 fn Stroke.sharpest_corner(self, first: Size, last: Size) -> Corner? {
+  proved require first <= last < @points.size
+  claim if result is some(corner) {
+    @is_piece(first, corner.position) and @is_piece(corner.position, last)
+  }
+
   (from, to) = (@points[first], @points[last])
   direct = from.distance_to(to)
   var best: Corner? = none
   for position in first..last {
-    (before, after) = (from.distance_to(@points[position]), to.distance_to(@points[position]))
+    invariant if best is some(corner) {
+      @is_piece(first, corner.position) and @is_piece(corner.position, last)
+    }
+
+    (before, after) = (from.distance_to(@points[position]), @points[position].distance_to(to))
     if before <= @dead_zone or after <= @dead_zone { continue }
     detour = before + after - direct
     if detour > (best?.detour else 0.0) { best = Corner { position, detour } }
