@@ -119,14 +119,9 @@ fn fits_of_outline(layout: Layout, legs: [Leg], dead_zone: F64) -> List<Fit> {
 // What the legs so far add up to.
 type Progress { hubs: List<Hub>, misfit: F64, is_clean: Bool }
 
-// Returns the items that one more leg could mean. There are two if it runs between their wedges.
+// Returns the items that one more leg could mean. There are several if it runs between wedges.
 fn choices(layout: Layout, ring: Size, leg: Leg, so_far: Progress) -> List<Fit> {
-  slots: List<Size> = match wedge.target(layout.rings[ring], leg.heading) {
-    :blank => []
-    :inside(slot) => [slot]
-    :between(a, b) => [a, b]
-  }
-
+  slots = wedge.slots_in_reach(layout.rings[ring], leg.heading)
   slots.map(slot => {
     item = Place { ring, slot }
     miss = angle.gap(layout.slot(item).direction, leg.heading)

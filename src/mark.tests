@@ -1,5 +1,6 @@
 import random
 import ./hand { full_tree, zigzag }
+import ./layout { Item }
 
 // Returns the id of the item that a path means, or both ids if it's a tie.
 fn meaning(layout: Layout, points: [Point]) -> Text {
@@ -34,6 +35,21 @@ test "a hook at either end is ignored" {
 test "a leg between two wedges is a tie" {
   expect meaning_of([(180.0, 100.0), (112.5, 100.0)]) == "south east or south southeast"
   expect meaning_of([(67.5, 100.0), (135.0, 100.0)]) == "east southeast or northeast southeast"
+}
+
+// The first wedge that's found to tie with the nearest is a command's, which leads nowhere.
+test "a leg that's in reach of three items is a tie between the two that lead on" {
+  var crowd = List.filled_by(130, n => Item { id: "{n}", label: "" })
+  plain = Layout([Item { id: "top", label: "", items: crowd }])
+  for at, slot in plain.rings[1].slots {
+    degrees = angle.degrees(slot.direction)
+    if 45.0 <= degrees < 47.0 {
+      crowd[at].items = [Item { id: "at {degrees.round()}", label: "" }]
+    }
+  }
+
+  layout = Layout([Item { id: "top", label: "", items: crowd }])
+  expect meaning(layout, zigzag([(0.0, 200.0), (25.0, 200.0), (135.7, 200.0)])) == "at 45 or at 46"
 }
 
 test "a bend that may or may not be a corner is a tie" {

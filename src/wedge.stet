@@ -48,7 +48,9 @@ pub fn target(ring: Ring, heading: Angle) -> Target {
     :inside(chosen) => is_in_reach(ring, chosen, heading) and every slot in 0..ring.slots.size {
       slot == chosen or not is_in_reach(ring, slot, heading)
     }
-    :between(a, b) => is_in_reach(ring, a, heading) and is_in_reach(ring, b, heading)
+    :between(a, b) => is_in_reach(ring, a, heading)
+      and is_in_reach(ring, b, heading)
+      and every slot in 0..ring.slots.size { miss(ring, a, heading) <= miss(ring, slot, heading) }
   }
 
   // An item is only singled out if every other one is over a fifth further from the heading.
@@ -82,6 +84,35 @@ pub fn target(ring: Ring, heading: Angle) -> Target {
   }
 
   :inside(nearest)
+}
+
+// Returns every slot that a heading could mean. In a crowded ring there may be more than two.
+pub fn slots_in_reach(ring: Ring, heading: Angle) -> List<Size> {
+  claim every slot in result { is_in_reach(ring, slot, heading) }
+  claim every slot in 0..ring.slots.size {
+    if is_in_reach(ring, slot, heading) { result.has(slot) }
+  }
+
+  claim every slot in result { is_in_wedge(ring, slot, heading) == (result.size == 1) }
+
+  match target(ring, heading) {
+    :blank => []
+    :inside(slot) => [slot]
+    :between(nearest, _) => {
+      least = miss(ring, nearest, heading)
+      var slots = List<Size>()
+      for slot in 0..ring.slots.size {
+        invariant every done in slots { is_in_reach(ring, done, heading) }
+        invariant every done in 0..slot {
+          if is_in_reach(ring, done, heading) { slots.has(done) }
+        }
+
+        if 5 * miss(ring, slot, heading) <= 6 * least { slots.push(slot) }
+      }
+
+      slots
+    }
+  }
 }
 
 fn miss(ring: Ring, slot: Size, heading: Angle) -> Angle {
