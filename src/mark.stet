@@ -1,5 +1,7 @@
 // Reads a stroke as a mark: each leg is a choice in the ring that the leg before it led to.
 
+part proofs/mark
+
 import ./angle
 import ./layout { Layout, Place, top_ring }
 import ./point { Point }
@@ -46,6 +48,54 @@ const clean_miss = angle.eighth_turn / 4
 // nudge an open ring just as the pointer left its center.
 const clean_length = 1.5
 
+// Whether these legs are a way to an item: there's one for each choice from the top ring down, and
+// each is in reach of the item that it chooses, and bows by no more than a fifth of its length.
+pub spec fn leads_to(layout: Layout, legs: [Leg], place: Place) -> Bool {
+  leg = legs.last() else return false
+  layout.has(place)
+    and wedge.is_in_reach(layout.rings[place.ring], place.slot, leg.heading)
+    and not leg.bow > 0.2 * leg.length
+    and if layout.rings[place.ring].parent is some(parent) {
+      leads_to(layout, legs[..legs.size - 1], parent)
+    } else {
+      legs.size == 1
+    }
+}
+
+// Whether they're a clean way to it. This is about their shape and the items' directions alone.
+pub spec fn is_clean_for(layout: Layout, legs: [Leg], dead_zone: F64, place: Place) -> Bool {
+  leg = legs.last() else return false
+  layout.has(place)
+    and wedge.is_in_wedge(layout.rings[place.ring], place.slot, leg.heading)
+    and angle.gap(layout.slot(place).direction, leg.heading) <= angle.full_turn / 32
+    and leg.length >= 1.5 * dead_zone
+    and leg.bow <= 0.4 * dead_zone
+    and not leg.bow > 0.2 * leg.length
+    and if layout.rings[place.ring].parent is some(parent) {
+      is_clean_for(layout, legs[..legs.size - 1], dead_zone, parent)
+    } else {
+      legs.size == 1
+    }
+}
+
+// Whether a fit says the truth about some legs.
+pub spec fn describes(fit: Fit, layout: Layout, legs: [Leg], dead_zone: F64) -> Bool {
+  leads_to(layout, legs, fit.item)
+    and fit.is_clean == is_clean_for(layout, legs, dead_zone, fit.item)
+    and fit.hubs.size == legs.size
+    and fit.hubs[legs.size - 1].ring == fit.item.ring
+    and every at, hub in fit.hubs {
+      hub.ring < layout.rings.size and identical(hub.origin, legs[at].from)
+    }
+}
+
+// Whether some fit says that these legs lead to an item.
+spec fn is_listed(all: [Fit], layout: Layout, legs: [Leg], dead_zone: F64, place: Place) -> Bool {
+  any fit in all {
+    fit.item == place and describes(fit, layout, legs, dead_zone)
+  }
+}
+
 pub fn read_mark(layout: Layout, stroke: Stroke) -> Reading { judge(contenders(layout, stroke)) }
 
 // A fit that isn't clean never competes with one that is. The cost of a corner grows with the whole
@@ -83,9 +133,32 @@ fn judge(candidates: [Fit]) -> Reading {
 // Returns every item that the stroke could mean. That includes submenus, so that an unfinished
 // stroke isn't forced into a command.
 fn fits(layout: Layout, stroke: Stroke) -> List<Fit> {
+  spec offered = stroke.outlines(layout.depth)
+  claim every fit in result {
+    any legs in offered { describes(fit, layout, legs, stroke.dead_zone) }
+  }
+
+  claim every legs in offered {
+    every place: Place {
+      if leads_to(layout, legs, place) { is_listed(result, layout, legs, stroke.dead_zone, place) }
+    }
+  }
+
   var all = List<Fit>()
-  for legs in stroke.outlines(layout.depth) {
-    if legs.any(leg => leg.bow > greatest_bow * leg.length) { continue }
+  outlines = stroke.outlines(layout.depth)
+  for at, legs in outlines {
+    invariant every fit in all {
+      any some_legs in outlines { describes(fit, layout, some_legs, stroke.dead_zone) }
+    }
+
+    invariant every done in 0..at {
+      every place: Place {
+        if leads_to(layout, outlines[done], place) {
+          is_listed(all, layout, outlines[done], stroke.dead_zone, place)
+        }
+      }
+    }
+
     all.append(fits_of_outline(layout, legs, stroke.dead_zone))
   }
 
@@ -93,35 +166,87 @@ fn fits(layout: Layout, stroke: Stroke) -> List<Fit> {
 }
 
 fn fits_of_outline(layout: Layout, legs: [Leg], dead_zone: F64) -> List<Fit> {
-  start = Progress {
-    hubs: [],
-    misfit: corner_cost * legs.sum(leg => leg.length) * F64(legs.size - 1),
-    is_clean: legs.all(
-      leg => leg.bow <= clean_bow * dead_zone and leg.length >= clean_length * dead_zone
-    ),
-  }
+  proved require legs.size > 0
+  claim lists_all(result, layout, legs, dead_zone)
 
-  var reached = choices(layout, top_ring, legs[0], start)
-  for leg in legs[1..] {
-    var further = List<Fit>()
-    for fit in take reached {
-      Fit { item, hubs, misfit, is_clean } = take fit
-      ring = layout.slot(item).opens else continue
-      further.append(choices(layout, ring, leg, Progress { hubs, misfit, is_clean }))
-    }
+  misfit = corner_cost * legs.sum(leg => leg.length) * F64(legs.size - 1)
+  start = Progress { hubs: [], misfit, is_clean: true }
+  var reached = choices(layout, top_ring, legs[..1], dead_zone, start)
+  for count in 2..legs.size + 1 {
+    invariant lists_all(reached, layout, legs[..count - 1], dead_zone)
 
-    reached = further
+    prove identical(legs[..count][..count - 1], legs[..count - 1])
+    reached = further(layout, reached, legs[..count], dead_zone)
   }
 
   reached
 }
 
-// What the legs so far add up to.
-type Progress { hubs: List<Hub>, misfit: F64, is_clean: Bool }
+// Whether there's a fit for each item that some legs lead to, and for nothing else.
+spec fn lists_all(all: [Fit], layout: Layout, legs: [Leg], dead_zone: F64) -> Bool {
+  (every fit in all { describes(fit, layout, legs, dead_zone) }) and every place: Place {
+    if leads_to(layout, legs, place) {
+      any fit in all { fit.item == place }
+    }
+  }
+}
 
-// Returns the items that one more leg could mean. There are several if it runs between wedges.
-fn choices(layout: Layout, ring: Size, leg: Leg, so_far: Progress) -> List<Fit> {
+// Takes the fits of all the legs but the last, and follows that one into each submenu among them.
+fn further(layout: Layout, reached: [Fit], legs: [Leg], dead_zone: F64) -> List<Fit> {
+  proved require legs.size >= 2 and lists_all(reached, layout, legs[..legs.size - 1], dead_zone)
+  claim lists_all(result, layout, legs, dead_zone)
+
+  var all = List<Fit>()
+  for at, fit in reached {
+    invariant every found in all { describes(found, layout, legs, dead_zone) }
+    invariant every place: Place {
+      every done in 0..at {
+        if leads_to(layout, legs, place) and layout.rings[place.ring].parent == reached[done].item {
+          any found in all { found.item == place }
+        }
+      }
+    }
+
+    ring = layout.slot(fit.item).opens else continue
+    so_far = Progress { hubs: fit.hubs, misfit: fit.misfit, is_clean: fit.is_clean }
+    all.append(choices(layout, ring, legs, dead_zone, so_far))
+  }
+
+  all
+}
+
+// What the legs so far add up to.
+type Progress { hubs: [Hub], misfit: F64, is_clean: Bool }
+
+// Returns the items of a ring that the last leg could mean. There are several if it runs between
+// wedges.
+fn choices(layout: Layout, ring: Size, legs: [Leg], dead_zone: F64, so_far: Progress) -> List<Fit> {
+  proved require ring < layout.rings.size and legs.size == so_far.hubs.size + 1
+  proved require every at, hub in so_far.hubs {
+    hub.ring < layout.rings.size and identical(hub.origin, legs[at].from)
+  }
+
+  proved require if layout.rings[ring].parent is some(parent) {
+    leads_to(layout, legs[..legs.size - 1], parent)
+      and so_far.is_clean == is_clean_for(layout, legs[..legs.size - 1], dead_zone, parent)
+  } else {
+    legs.size == 1 and so_far.is_clean
+  }
+
+  claim every fit in result { describes(fit, layout, legs, dead_zone) }
+  claim every place: Place {
+    if place.ring == ring and leads_to(layout, legs, place) {
+      any fit in result { fit.item == place }
+    }
+  }
+
+  leg = legs[legs.size - 1]
+  if leg.bow > greatest_bow * leg.length { return [] }
   slots = wedge.slots_in_reach(layout.rings[ring], leg.heading)
+  is_clean = so_far.is_clean
+    and slots.size == 1
+    and leg.bow <= clean_bow * dead_zone
+    and leg.length >= clean_length * dead_zone
   slots.map(slot => {
     item = Place { ring, slot }
     miss = angle.gap(layout.slot(item).direction, leg.heading)
@@ -129,7 +254,7 @@ fn choices(layout: Layout, ring: Size, leg: Leg, so_far: Progress) -> List<Fit> 
       item,
       hubs: so_far.hubs + [Hub { ring, origin: leg.from }],
       misfit: so_far.misfit + leg.bow + aim_cost * leg.length * angle.radians(miss),
-      is_clean: so_far.is_clean and miss <= clean_miss and slots.size == 1,
+      is_clean: is_clean and miss <= clean_miss,
     }
   })
 }
