@@ -96,15 +96,90 @@ spec fn is_listed(all: [Fit], layout: Layout, legs: [Leg], dead_zone: F64, place
   }
 }
 
-pub fn read_mark(layout: Layout, stroke: Stroke) -> Reading { judge(contenders(layout, stroke)) }
+// Whether these legs lead to this item and to no other.
+pub spec fn singles_out(layout: Layout, legs: [Leg], place: Place) -> Bool {
+  leads_to(layout, legs, place)
+    and every other: Place { other == place or not leads_to(layout, legs, other) }
+}
+
+// Whether these legs are clean for an item, and none of the other outlines is clean for any.
+pub spec fn is_only_clean_way(
+  layout: Layout,
+  outlines: [List<Leg>],
+  legs: [Leg],
+  dead_zone: F64,
+  place: Place,
+) -> Bool {
+  is_clean_for(layout, legs, dead_zone, place) and every outline in outlines {
+    every other: Place {
+      identical(outline[..], legs) or not is_clean_for(layout, outline, dead_zone, other)
+    }
+  }
+}
+
+// Whether every other item's fit is over a fifth worse than this one.
+pub spec fn is_well_ahead(best: Fit, all: [Fit]) -> Bool {
+  every other in all { other.item == best.item or other.misfit > 1.2 * best.misfit }
+}
+
+pub fn read_mark(layout: Layout, stroke: Stroke) -> Reading {
+  spec offered = stroke.outlines(layout.depth)
+  spec rivals = contenders(layout, stroke)
+  spec dead_zone = stroke.dead_zone
+  claim match result {
+    :unreadable => rivals.is_empty() and every legs in offered {
+      every place: Place { not leads_to(layout, legs, place) }
+    }
+    :found(best) => (any fit in rivals { identical(fit, best) })
+      and is_well_ahead(best, rivals)
+      and any legs in offered {
+        describes(best, layout, legs, dead_zone) and singles_out(layout, legs, best.item)
+      }
+    :tied(a, b) => a.item != b.item
+      and (any legs in offered { describes(a, layout, legs, dead_zone) })
+      and any legs in offered { describes(b, layout, legs, dead_zone) }
+  }
+
+  // A clean stroke is read as its item, whatever the scores are.
+  claim every legs in offered {
+    every place: Place {
+      if is_only_clean_way(layout, offered, legs, dead_zone, place) {
+        result is :found(best) and best.item == place and describes(best, layout, legs, dead_zone)
+      }
+    }
+  }
+
+  candidates = contenders(layout, stroke)
+  reading = judge(candidates)
+  proof judged_fits(layout, offered, dead_zone, candidates, reading)
+  reading
+}
 
 // A fit that isn't clean never competes with one that is. The cost of a corner grows with the whole
 // stroke, so a clean leg between long ones could otherwise pass for a slip of the hand, but only
 // when no ring was there to show it.
-fn contenders(layout: Layout, stroke: Stroke) -> List<Fit> {
+pub fn contenders(layout: Layout, stroke: Stroke) -> List<Fit> {
+  claim are_contenders(result, layout, stroke.outlines(layout.depth), stroke.dead_zone)
+
   var all = fits(layout, stroke)
   if all.any(fit => fit.is_clean) { all.retain(fit => fit.is_clean) }
   all
+}
+
+// Whether these are the fits of all the clean ways in some outlines, or of all the ways if none is.
+spec fn are_contenders(all: [Fit], layout: Layout, outlines: [List<Leg>], dead_zone: F64) -> Bool {
+  has_clean = any fit in all { fit.is_clean }
+  (every fit in all {
+    fit.is_clean == has_clean and any legs in outlines { describes(fit, layout, legs, dead_zone) }
+  })
+    and every legs in outlines {
+      every place: Place {
+        if leads_to(layout, legs, place)
+            and (not has_clean or is_clean_for(layout, legs, dead_zone, place)) {
+          is_listed(all, layout, legs, dead_zone, place)
+        }
+      }
+    }
 }
 
 // Picks the best fit, unless another item's is as good.
@@ -115,6 +190,12 @@ fn judge(candidates: [Fit]) -> Reading {
       other.item == best.item
         or (other.misfit > 1.2 * best.misfit and other.hubs.size != best.hubs.size)
     }
+  }
+
+  claim if result is :tied(a, b) {
+    a.item != b.item
+      and candidates.any(fit => identical(fit, a))
+      and candidates.any(fit => identical(fit, b))
   }
 
   best = candidates.min_by(fit => fit.misfit) else return :unreadable
