@@ -5,10 +5,65 @@ part of markingmenu
 import ./src/stroke { Stroke }
 
 // What can happen between a press and its release.
-type Step = move(Sample) | tick(Duration)
+type Step = move(Sample) | tick(Duration) | warp(Sample) | set_enabled(Text, Bool)
 
-// `path` is given the positions and none of the times. If it's a clean stroke for an enabled
-// command, that's what the menu chooses, whatever the times are and whichever rings they open.
+// What the hand has done, which is the pointer's path without its warps. It's given no times.
+type Hand { path: Stroke, warp: Point }
+
+fn Hand.new(start: Point, dead_zone: F64) -> Hand {
+  Hand { path: Stroke(start, dead_zone), warp: Point { x: 0.0, y: 0.0 } }
+}
+
+fn Hand.path_to(take self, at: Point) -> Stroke { @path.extended(at - @warp) }
+
+fn Hand.follow(edit self, step: Step) {
+  match step {
+    :move(sample) => @path.extend(sample.at - @warp)
+    :warp(sample) => {
+      @warp = sample.at - @path.tip
+      @path.extend(sample.at - @warp)
+    }
+    :tick(_) | :set_enabled(_, _) => {}
+  }
+}
+
+spec fn Menu.is_following(self, hand: Hand) -> Bool {
+  @gesture is some(active)
+    and identical(active.stroke, hand.path)
+    and identical(active.warp, hand.warp)
+}
+
+fn Menu.play(edit self, step: Step) {
+  claim identical((@layout, @options), (old @layout, old @options))
+
+  match step {
+    :move(sample) => @move_to(sample)
+    :tick(now) => @tick(now)
+    :warp(sample) => @warp_to(sample)
+    :set_enabled(id, is_enabled) => @set_enabled(id, is_enabled) catch _ {}
+  }
+}
+
+// Plays a gesture up to its release, and returns what the hand did.
+fn Menu.play_from(edit self, screen: Screen, first: Sample, steps: [Step]) -> Hand {
+  claim @is_following(result) and identical(@layout, old @layout)
+  claim identical((result.path.start, result.path.dead_zone), (first.at, old @options.dead_zone))
+
+  var hand = Hand(first.at, @options.dead_zone)
+  @press(first, screen)
+  for step in steps {
+    invariant @is_following(hand) and identical(@layout, old @layout)
+    invariant identical((hand.path.start, hand.path.dead_zone), (first.at, old @options.dead_zone))
+
+    @play(step)
+    hand.follow(step)
+  }
+
+  hand
+}
+
+// If the hand's path is a clean stroke for an enabled command, that's what the menu chooses,
+// whatever the times are and whichever rings they open.
 fn clean_stroke_ignores_time(
   edit menu: Menu,
   screen: Screen,
@@ -18,34 +73,30 @@ fn clean_stroke_ignores_time(
 ) -> Bool {
   claim result
 
-  var path = Stroke(first.at, menu.options.dead_zone)
-  menu.press(first, screen)
-  for step in steps {
-    invariant menu.gesture is some(active)
-      and identical(active.stroke, path)
-      and identical(active.warp, Point { x: 0.0, y: 0.0 })
-
-    match step {
-      :move(sample) => {
-        menu.move_to(sample)
-        path.extend(sample.at)
-      }
-      :tick(now) => menu.tick(now)
-    }
-  }
-
-  whole = path.extended(last.at)
-  place = gesture.clean_command(menu.layout, whole) else return true
-  prove menu.gesture is some(active) and identical(last.at - active.warp, last.at)
-  prove menu.gesture is some(active)
-    and identical(active.stroke.extended(last.at - active.warp), whole)
+  path = menu.play_from(screen, first, steps).path_to(last.at)
+  place = gesture.clean_command(menu.layout, path) else return true
   outcome = menu.release(last)
   prove outcome == menu.outcome(:item(place))
   menu.layout.is_within(place, menu.disabled) or outcome == :chosen(menu.layout.slot(place).id)
 }
 
+// A hand that ends within a dead zone of its press chooses nothing.
+fn center_chooses_nothing(
+  edit menu: Menu,
+  screen: Screen,
+  first: Sample,
+  steps: [Step],
+  last: Sample,
+) -> Bool {
+  claim result
+
+  dead_zone = menu.options.dead_zone
+  hand = menu.play_from(screen, first, steps)
+  not first.at.distance_to(last.at - hand.warp) <= dead_zone or menu.release(last) == :canceled
+}
+
 // Plays one gesture on a menu, and on a copy that has one more item disabled. The copy either ends
-// the same way, or reports that the same item is disabled.
+// the same way, or reports that the same item is disabled, if it's that one or is inside it.
 fn disabling_redirects_nothing(
   edit menu: Menu,
   id: Str,
@@ -61,24 +112,44 @@ fn disabling_redirects_nothing(
   menu.press(first, screen)
   changed.press(first, screen)
   for step in steps {
-    invariant identical(changed.gesture, menu.gesture)
+    invariant differs_by(changed, menu, id)
 
-    match step {
-      :move(sample) => {
-        menu.move_to(sample)
-        changed.move_to(sample)
-      }
-      :tick(now) => {
-        menu.tick(now)
-        changed.tick(now)
-      }
-    }
+    play_on_both(edit menu, edit changed, id, step)
   }
 
-  before = menu.release(last)
-  after = changed.release(last)
-  match after {
-    :disabled(item) => before == after or before == :chosen(item) or before == :unfinished(item)
-    else => before == after
+  active = copy menu.gesture else return false
+  aim = active.moved_to(menu.layout, last).aim(menu.layout)
+  proof outcomes_differ_by(changed, menu, id, aim)
+  (before, after) = (menu.release(last), changed.release(last))
+  prove before == menu.outcome(aim) and after == changed.outcome(aim)
+  is_same_or_disabled(menu.layout, id, before, after)
+}
+
+fn is_same_or_disabled(tree: Layout, id: Str, before: Outcome, after: Outcome) -> Bool {
+  if before == after { return true }
+  :disabled(item) = after else return false
+  place = tree.find(item) else return false
+  (before == :chosen(item) or before == :unfinished(item))
+    and (item == id or tree.rings[place.ring].path.has(id))
+}
+
+proof fn outcomes_differ_by(changed: Menu, menu: Menu, id: Str, aim: Aim) {
+  require differs_by(changed, menu, id), aim.is_in(menu.layout)
+  claim is_same_or_disabled(menu.layout, id, menu.outcome(aim), changed.outcome(aim))
+}
+
+// Whether two menus are the same, except that the first may also have this item disabled.
+spec fn differs_by(changed: Menu, menu: Menu, id: Str) -> Bool {
+  identical((changed.layout, changed.gesture), (menu.layout, menu.gesture)) and every other: Text {
+    changed.disabled.has(other) == menu.disabled.has(other)
+      or (other == id and changed.disabled.has(other))
   }
+}
+
+fn play_on_both(edit menu: Menu, edit changed: Menu, id: Str, step: Step) {
+  proved require differs_by(changed, menu, id)
+  claim differs_by(changed, menu, id)
+
+  menu.play(step)
+  changed.play(step)
 }

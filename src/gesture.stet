@@ -11,6 +11,15 @@ import ./wedge
 // What a release would mean.
 pub type Aim = center | nothing | item(Place) | tied(Place, Place)
 
+// Whether the items that it names exist, and a tie is between two of them.
+pub spec fn Aim.is_in(self, layout: Layout) -> Bool {
+  match self {
+    :center | :nothing => true
+    :item(place) => layout.has(place)
+    :tied(a, b) => a != b and layout.has(a) and layout.has(b)
+  }
+}
+
 pub type Gesture {
   pub readonly screen: Screen,
   pub readonly stroke: Stroke,
@@ -65,6 +74,18 @@ pub fn Gesture.moved_to(take self, layout: Layout, sample: Sample) -> Gesture {
 }
 
 pub fn Gesture.warp_to(edit self, layout: Layout, sample: Sample) {
+  claim identical(@warp, sample.at - (old @stroke).tip)
+    and identical(@stroke, (old @stroke).extended(sample.at - @warp))
+
+  // The jump is no part of the stroke, apart from rounding.
+  spec before = (old @stroke).tip
+  claim if before.x.abs() <= 1e6
+      and before.y.abs() <= 1e6
+      and sample.at.x.abs() <= 1e6
+      and sample.at.y.abs() <= 1e6 {
+    (@stroke.tip.x - before.x).abs() <= 1e-8 and (@stroke.tip.y - before.y).abs() <= 1e-8
+  }
+
   @warp = sample.at - @stroke.tip
 
   // Taking the warp off again may round. Doing that now means that a release at this spot finds the
@@ -124,6 +145,8 @@ fn agrees(fit: Fit, layout: Layout, hubs: [Hub], stroke: Stroke) -> Bool {
 }
 
 pub fn Gesture.aim(self, layout: Layout) -> Aim {
+  claim result.is_in(layout)
+
   if @stroke.ends_near(@stroke.start) { return :center }
   if not @hubs.is_empty() { return aim_in_rings(layout, @hubs, @stroke) }
   match mark.read_mark(layout, @stroke) {
