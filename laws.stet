@@ -2,7 +2,8 @@
 
 part of markingmenu
 
-import ./src/stroke { Stroke }
+import ./src/mark
+import ./src/stroke { Leg, Stroke }
 
 // What can happen between a press and its release.
 type Step = move(Sample) | tick(Duration) | warp(Sample) | set_enabled(Text, Bool)
@@ -78,6 +79,36 @@ fn clean_stroke_ignores_time(
   outcome = menu.release(last)
   prove outcome == menu.outcome(:item(place))
   menu.layout.is_within(place, menu.disabled) or outcome == :chosen(menu.layout.slot(place).id)
+}
+
+// The same, where it's the path's shape that says whether it's clean, and for which command.
+fn clean_shape_chooses_its_command(
+  edit menu: Menu,
+  screen: Screen,
+  first: Sample,
+  steps: [Step],
+  last: Sample,
+) -> (Stroke, Outcome) {
+  claim every legs in result.0.outlines(menu.layout.depth) {
+    every place: Place {
+      if gesture.is_clean_stroke(
+        menu.layout,
+        result.0,
+        result.0.outlines(menu.layout.depth),
+        legs,
+        place,
+      ) {
+        menu.layout.is_within(place, menu.disabled)
+          or result.1 == :chosen(menu.layout.slot(place).id)
+      }
+    }
+  }
+
+  path = menu.play_from(screen, first, steps).path_to(last.at)
+  clean = gesture.clean_command(menu.layout, path)
+  outcome = menu.release(last)
+  prove if clean is some(place) { outcome == menu.outcome(:item(place)) }
+  (path, outcome)
 }
 
 // A hand that ends within a dead zone of its press chooses nothing.

@@ -5,7 +5,7 @@ import ./input { Options, Sample, Screen }
 import ./layout { Layout, Place, top_ring }
 import ./mark { Fit, Hub }
 import ./point { Point }
-import ./stroke { Stroke }
+import ./stroke { Leg, Stroke }
 import ./wedge
 
 // What a release would mean.
@@ -186,11 +186,59 @@ pub spec fn is_aim_in_rings(aim: Aim, layout: Layout, hubs: [Hub], stroke: Strok
   }
 }
 
+// Whether a stroke that's cut into these legs is clean for a command, by its shape alone.
+pub spec fn is_clean_stroke(
+  layout: Layout,
+  stroke: Stroke,
+  outlines: [List<Leg>],
+  legs: [Leg],
+  place: Place,
+) -> Bool {
+  final = legs.last() else return false
+  layout.has(place)
+    and layout.slot(place).opens is none
+    and mark.is_only_clean_way(layout, outlines, legs, stroke.dead_zone, place)
+    and (every leg in legs { not stroke.ends_near(leg.from) })
+    and wedge.is_in_wedge(layout.rings[place.ring], place.slot, final.from.heading_to(stroke.tip))
+}
+
 // Returns the command that a stroke is a clean mark for. Besides having straight, well-aimed legs,
 // it has to end in the command's wedge, and clear of the center of every ring on the way.
 pub fn clean_command(layout: Layout, stroke: Stroke) -> Place? {
+  spec offered = stroke.outlines(layout.depth)
+  claim if result is some(place) {
+    any legs in offered { mark.is_clean_for(layout, legs, stroke.dead_zone, place) }
+  }
+
+  claim every legs in offered {
+    every place: Place {
+      if is_clean_stroke(layout, stroke, offered, legs, place) { result == place }
+    }
+  }
+
   if stroke.ends_near(stroke.start) { return none }
   :found(fit) = mark.read_mark(layout, stroke) else return none
   if not fit.is_clean or layout.slot(fit.item).opens is not none { return none }
-  if aim_in_rings(layout, fit.hubs, stroke) == :item(fit.item) { fit.item } else { none }
+  aim = aim_in_rings(layout, fit.hubs, stroke)
+  prove every legs in offered {
+    if is_clean_stroke(layout, stroke, offered, legs, fit.item) { aim == :item(fit.item) }
+  } by {
+    clean_stroke_ends_on_its_item(layout, stroke, offered, legs, fit, aim)
+  }
+
+  if aim == :item(fit.item) { fit.item } else { none }
+}
+
+proof fn clean_stroke_ends_on_its_item(
+  layout: Layout,
+  stroke: Stroke,
+  outlines: [List<Leg>],
+  legs: [Leg],
+  fit: Fit,
+  aim: Aim,
+) {
+  require is_clean_stroke(layout, stroke, outlines, legs, fit.item)
+  require mark.describes(fit, layout, legs, stroke.dead_zone),
+    is_aim_in_rings(aim, layout, fit.hubs, stroke)
+  claim aim == :item(fit.item)
 }

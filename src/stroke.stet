@@ -74,6 +74,8 @@ pub fn Stroke.outlines(self, most_legs: Size) -> List<List<Leg>> {
   claim every legs in result { bends_throughout(legs) }
   claim every legs in result { @is_cut_into(legs) and @has_real_corners(legs) }
 
+  claim if @ends_near(@start) { result.is_empty() }
+
   // Unless the stroke ends at its start or is a scribble, it's always offered as one leg.
   claim @ends_near(@start) or @is_scribble(most_legs) or (result.size > 0 and result[0].size == 1)
 
