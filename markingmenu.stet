@@ -5,7 +5,7 @@
 
 pub module
 
-part laws
+part laws, release_laws
 
 import ./src/angle
 import ./src/gesture { Aim, Gesture }

@@ -1,6 +1,7 @@
 // Follows the pointer from a press to its release, and opens rings as it pauses. It doesn't know
 // which items are disabled.
 
+import ./angle { Angle }
 import ./input { Options, Sample, Screen }
 import ./layout { Layout, Place, top_ring }
 import ./mark { Fit, Hub }
@@ -185,6 +186,9 @@ pub spec fn is_aim_in_rings(aim: Aim, layout: Layout, hubs: [Hub], stroke: Strok
       )
   }
 }
+
+// The pointer's heading from a ring's center.
+pub spec fn Gesture.heading_from(self, hub: Hub) -> Angle { hub.origin.heading_to(@stroke.tip) }
 
 // Whether a stroke that's cut into these legs is clean for a command, by its shape alone.
 pub spec fn is_clean_stroke(

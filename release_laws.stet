@@ -1,0 +1,126 @@
+// Rules about how any gesture ends. Like the other laws, these are only here for their proofs.
+
+part of markingmenu
+
+import ./src/wedge
+
+// Releases, and also returns the gesture as it stood after the release's own sample.
+fn Menu.release_from(edit self, active: Gesture, last: Sample) -> (Gesture, Outcome) {
+  proved require @gesture is some(current) and identical(current, active)
+  claim identical(result.0, active.moved_to(@layout, last))
+    and identical(self, Menu { ..old self, gesture: none })
+  claim @reports(result.1, result.0.aim(@layout))
+
+  (active.moved_to(@layout, last), @release(last))
+}
+
+// Whether an outcome is about this item, be it a command, a submenu or disabled.
+spec fn Menu.names(self, outcome: Outcome, place: Place) -> Bool {
+  @layout.has(place) and match outcome {
+    :chosen(id) | :disabled(id) | :unfinished(id) => id == @layout.slot(place).id
+    :canceled | :ambiguous(_, _) | :missed => false
+  }
+}
+
+spec fn Menu.reports(self, outcome: Outcome, aim: Aim) -> Bool {
+  (outcome is :canceled) == (aim is :center)
+    and (outcome is :missed) == (aim is :nothing)
+    and (outcome is :ambiguous(_, _)) == (aim is :tied(_, _))
+    and every place: Place {
+      @names(outcome, place) == (aim is :item(aimed) and aimed == place)
+    }
+}
+
+// With no ring showing, the stroke's legs decide, and a tie is refused.
+fn quick_release(edit menu: Menu, active: Gesture, last: Sample) -> Outcome {
+  proved require menu.gesture is some(current) and identical(current, active)
+
+  spec tree = old menu.layout
+  spec ended = active.moved_to(tree, last)
+  spec offered = ended.stroke.outlines(tree.depth)
+  spec rivals = mark.contenders(tree, ended.stroke)
+  spec is_quick = ended.hubs.is_empty() and not ended.stroke.ends_near(ended.stroke.start)
+
+  // An item is only named if the stroke has legs that lead to it and to no other, and if it fits
+  // over a fifth better than every other.
+  claim every place: Place {
+    if is_quick and menu.names(result, place) {
+      (any legs in offered {
+        ended.stroke.is_cut_into(legs) and mark.singles_out(tree, legs, place)
+      }) and any fit in rivals { fit.item == place and mark.is_well_ahead(fit, rivals) }
+    }
+  }
+
+  // If none does, the release reports a tie.
+  claim if is_quick
+      and not rivals.is_empty()
+      and every fit in rivals { not mark.is_well_ahead(fit, rivals) } {
+    result is :ambiguous(_, _)
+  }
+
+  // It's only missed if its legs lead nowhere.
+  claim if is_quick and result is :missed {
+    every legs in offered {
+      every place: Place { not mark.leads_to(tree, legs, place) }
+    }
+  }
+
+  (final, outcome) = menu.release_from(active, last)
+  reading = mark.read_mark(menu.layout, final.stroke)
+  prove every place: Place {
+    if is_quick and menu.names(outcome, place) { reading is :found(best) and best.item == place }
+  }
+
+  prove if reading is :found(best) {
+    any legs in offered {
+      ended.stroke.is_cut_into(legs) and mark.singles_out(tree, legs, best.item)
+    }
+  }
+
+  prove if reading is :found(best) {
+    any fit in rivals { fit.item == best.item and mark.is_well_ahead(fit, rivals) }
+  }
+
+  outcome
+}
+
+// With rings showing, the pointer's heading from the last center decides, and a tie is refused.
+fn release_in_ring(edit menu: Menu, active: Gesture, last: Sample) -> Outcome {
+  proved require menu.gesture is some(current) and identical(current, active)
+
+  spec ended = active.moved_to(old menu.layout, last)
+  spec is_on_center = ended.stroke.ends_near(ended.stroke.start)
+    or ended.hubs.any(hub => ended.stroke.ends_near(hub.origin))
+  claim (result is :canceled) == is_on_center
+
+  claim if not is_on_center and ended.hubs.last() is some(hub) {
+    ring = menu.layout.rings[hub.ring]
+    heading = ended.heading_from(hub)
+    every place: Place {
+      menu.names(result, place)
+        == (place.ring == hub.ring and wedge.is_in_wedge(ring, place.slot, heading))
+    }
+  }
+
+  claim if not is_on_center and ended.hubs.last() is some(hub) {
+    ring = menu.layout.rings[hub.ring]
+    heading = ended.heading_from(hub)
+    every a in 0..ring.slots.size {
+      every b in 0..a {
+        if wedge.is_in_reach(ring, a, heading) and wedge.is_in_reach(ring, b, heading) {
+          result is :ambiguous(_, _)
+        }
+      }
+    }
+  }
+
+  menu.release_from(active, last).1
+}
+
+// A tie names two different items.
+fn tie_names_two_items(edit menu: Menu, last: Sample) -> Bool {
+  claim result
+
+  :ambiguous(a, b) = menu.release(last) else return true
+  a != b and menu.direction(a) is not none and menu.direction(b) is not none
+}
