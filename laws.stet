@@ -34,8 +34,13 @@ spec fn Menu.is_following(self, hand: Hand) -> Bool {
     and identical(active.warp, hand.warp)
 }
 
+spec fn enables(step: Step, id: Str) -> Bool { step is :set_enabled(named, true) and named == id }
+
 fn Menu.play(edit self, step: Step) {
   claim identical((@layout, @options), (old @layout, old @options))
+  claim every id: Text {
+    if (old @disabled).has(id) and not enables(step, id) { @disabled.has(id) }
+  }
 
   match step {
     :move(sample) => @move_to(sample)
@@ -49,10 +54,21 @@ fn Menu.play(edit self, step: Step) {
 fn Menu.play_from(edit self, screen: Screen, first: Sample, steps: [Step]) -> Hand {
   claim @is_following(result) and identical(@layout, old @layout)
   claim identical((result.path.start, result.path.dead_zone), (first.at, old @options.dead_zone))
+  claim every id: Text {
+    if (old @disabled).has(id) and every step in steps { not enables(step, id) } {
+      @disabled.has(id)
+    }
+  }
 
   var hand = Hand(first.at, @options.dead_zone)
   @press(first, screen)
-  for step in steps {
+  for at, step in steps {
+    invariant every id: Text {
+      if (old @disabled).has(id) and every done in 0..at { not enables(steps[done], id) } {
+        @disabled.has(id)
+      }
+    }
+
     invariant @is_following(hand) and identical(@layout, old @layout)
     invariant identical((hand.path.start, hand.path.dead_zone), (first.at, old @options.dead_zone))
 
@@ -124,6 +140,35 @@ fn center_chooses_nothing(
   dead_zone = menu.options.dead_zone
   hand = menu.play_from(screen, first, steps)
   not first.at.distance_to(last.at - hand.warp) <= dead_zone or menu.release(last) == :canceled
+}
+
+// Until a submenu is enabled again, nothing that the caller's tree has inside it is chosen.
+fn disabled_submenu_covers_its_items(
+  items: List<Item>,
+  options: Options,
+  outer: Str,
+  screen: Screen,
+  first: Sample,
+  steps: [Step],
+  last: Sample,
+) -> Outcome {
+  claim if succeeds and result is :chosen(id) and every step in steps { not enables(step, outer) } {
+    id != outer and not layout.is_under(items, outer, id)
+  }
+
+  var menu = Menu(items, options)
+  menu.set_enabled(outer, false)
+  _ = menu.play_from(screen, first, steps)
+  outcome = menu.release(last)
+  prove if outcome is :chosen(id) and layout.is_under(items, outer, id) {
+    menu.layout.find(id) is some(place) and menu.layout.rings[place.ring].path.has(outer)
+  } by {
+    if outcome is :chosen(id) {
+      layout.path_has_submenu(menu.layout, top_ring, items, outer, id)
+    }
+  }
+
+  outcome
 }
 
 // Plays one gesture on a menu, and on a copy that has one more item disabled. The copy either ends

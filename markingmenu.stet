@@ -141,6 +141,12 @@ pub fn Menu.release(edit self, sample: Sample) -> Outcome {
   }
 
   claim if result is :chosen(id) { not @disabled.has(id) }
+  claim if result is :chosen(id) {
+    @layout.find(id) is some(place)
+      and @layout.slot(place).opens is none
+      and every outer in @layout.rings[place.ring].path { not @disabled.has(outer) }
+  }
+
   claim identical(self, Menu { ..old self, gesture: none })
 
   @move_to(sample)

@@ -10,6 +10,21 @@ import ./angle { Angle, Compass, eighth_turn, full_turn, quarter_turn }
 // A command, or a submenu if it has `items`. Its id has to be unique in the whole tree.
 pub data Item { id: Text, label: Text, toward: Compass? = none, items: List<Item>? = none }
 
+// Whether an item has this id, at any depth.
+spec fn has_id(items: [Item], id: Str) -> Bool {
+  any item in items {
+    item.id == id or (item.items is some(inner) and has_id(inner, id))
+  }
+}
+
+// Whether an item is inside the submenu `outer`, at any depth.
+pub spec fn is_under(items: [Item], outer: Str, id: Str) -> Bool {
+  any item in items {
+    item.items is some(inner)
+      and ((item.id == outer and has_id(inner, id)) or is_under(inner, outer, id))
+  }
+}
+
 pub type TreeError = duplicate_id(Text) | direction_taken(Text) | no_corner(Text)
 
 pub TreeError is Shown {
