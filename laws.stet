@@ -2,7 +2,6 @@
 
 part of markingmenu
 
-import ./src/mark
 import ./src/stroke { Leg, Stroke }
 
 // What can happen between a press and its release.

@@ -5,12 +5,16 @@
 
 pub module
 
+// A release has to prove every index, range and sum in the package.
+must only panic explicitly
+
 part laws, release_laws
 
 import ./src/angle
 import ./src/gesture { Aim, Gesture }
 import ./src/input
 import ./src/layout { Layout, Place, top_ring }
+import ./src/mark
 import ./src/picture
 import ./src/point
 
@@ -55,6 +59,7 @@ pub UnknownItem is Shown {
 
 pub type Menu { layout: Layout, options: Options, disabled: Set<Text>, gesture: Gesture? }
   claim 0.0 < @options.dead_zone < @options.radius <= 1e15 and @options.pause >= 0s
+  claim if @gesture is some(active) { mark.are_in(active.hubs, @layout) }
 
 // Every item starts out enabled.
 pub fn Menu.new(take items: List<Item>, options: Options = Options {}) -> Menu
@@ -181,6 +186,8 @@ pub fn Menu.cancel(edit self) { @gesture = none }
 pub fn Menu.view(self) -> View? { picture.draw(try @gesture, @layout, @disabled, @options) }
 
 fn Menu.outcome(self, aim: Aim) -> Outcome {
+  proved require aim.is_in(@layout)
+
   match aim {
     :center => :canceled
     :nothing => :missed

@@ -51,6 +51,9 @@ pub fn Gesture.new(press: Sample, screen: Screen, options: Options) -> Gesture {
 }
 
 pub fn Gesture.move_to(edit self, layout: Layout, sample: Sample) {
+  proved require mark.are_in(@hubs, layout)
+  claim mark.are_in(@hubs, layout)
+
   // Whatever rings are open, and however they came to be, a clean stroke aims at its command.
   claim if clean_command(layout, @stroke) is some(place) { @aim(layout) == :item(place) }
 
@@ -70,11 +73,16 @@ pub fn Gesture.move_to(edit self, layout: Layout, sample: Sample) {
 
 // `move_to` as a value, for claims.
 pub fn Gesture.moved_to(take self, layout: Layout, sample: Sample) -> Gesture {
+  proved require mark.are_in(@hubs, layout)
+
   @move_to(layout, sample)
   self
 }
 
 pub fn Gesture.warp_to(edit self, layout: Layout, sample: Sample) {
+  proved require mark.are_in(@hubs, layout)
+  claim mark.are_in(@hubs, layout)
+
   claim identical(@warp, sample.at - (old @stroke).tip)
     and identical(@stroke, (old @stroke).extended(sample.at - @warp))
 
@@ -95,16 +103,24 @@ pub fn Gesture.warp_to(edit self, layout: Layout, sample: Sample) {
 }
 
 pub fn Gesture.tick(edit self, layout: Layout, now: Duration) {
+  proved require mark.are_in(@hubs, layout)
+  claim mark.are_in(@hubs, layout)
+
   if now >= @rest_began + @pause { @hubs = @hubs_after_pause(layout) }
 }
 
 // Returns the time at which the rings will change if the pointer stays where it is.
 pub fn Gesture.next_tick(self, layout: Layout) -> Duration? {
+  proved require mark.are_in(@hubs, layout)
+
   if @hubs_after_pause(layout) == @hubs { none } else { @rest_began + @pause }
 }
 
 // A pause on a submenu opens it there, and one on an earlier ring's center goes back to that ring.
 fn Gesture.hubs_after_pause(self, layout: Layout) -> List<Hub> {
+  proved require mark.are_in(@hubs, layout)
+  claim result.size > 0 and mark.are_in(result, layout)
+
   var hubs = @hubs
   if hubs.is_empty() {
     hubs.push(Hub { ring: top_ring, origin: @stroke.start })
@@ -123,6 +139,9 @@ fn Gesture.hubs_after_pause(self, layout: Layout) -> List<Hub> {
 // Moves the rings to the stroke's corners, if it's a mark that has got ahead of them, or a clean
 // one that they disagree with. They can disagree after a pause partway along a leg.
 fn follow_mark(edit hubs: List<Hub>, layout: Layout, stroke: Stroke) {
+  proved require hubs.size > 0 and mark.are_in(hubs, layout)
+  claim hubs.size > 0 and mark.are_in(hubs, layout)
+
   match mark.read_mark(layout, stroke) {
     :unreadable => {}
     :found(fit) => {
@@ -136,16 +155,21 @@ fn follow_mark(edit hubs: List<Hub>, layout: Layout, stroke: Stroke) {
 }
 
 fn is_ahead(fit: Fit, hubs: [Hub]) -> Bool {
+  proved require hubs.size > 0
+
   fit.hubs.size > hubs.size and fit.hubs[hubs.size - 1].ring == hubs[hubs.size - 1].ring
 }
 
 // Whether the rings are pointing at the mark's item, or have just opened it.
 fn agrees(fit: Fit, layout: Layout, hubs: [Hub], stroke: Stroke) -> Bool {
+  proved require hubs.size > 0 and mark.are_in(hubs, layout) and layout.has(fit.item)
+
   aim_in_rings(layout, hubs, stroke) == :item(fit.item)
     or layout.slot(fit.item).opens == hubs[hubs.size - 1].ring
 }
 
 pub fn Gesture.aim(self, layout: Layout) -> Aim {
+  proved require mark.are_in(@hubs, layout)
   claim result.is_in(layout)
 
   if @stroke.ends_near(@stroke.start) { return :center }
@@ -159,6 +183,7 @@ pub fn Gesture.aim(self, layout: Layout) -> Aim {
 
 // In an open ring, only the pointer's position counts, and not how it got there.
 fn aim_in_rings(layout: Layout, hubs: [Hub], stroke: Stroke) -> Aim {
+  proved require hubs.size > 0 and mark.are_in(hubs, layout)
   claim is_aim_in_rings(result, layout, hubs, stroke)
 
   if hubs.any(hub => stroke.ends_near(hub.origin)) { return :center }

@@ -222,10 +222,16 @@ fn Layout.add(
 
 pub fn Layout.find(self, id: Str) -> Place? { @places.get(id) }
 
-pub fn Layout.slot(self, place: Place) -> read Slot { @rings[place.ring].slots[place.slot] }
+pub fn Layout.slot(self, place: Place) -> read Slot {
+  proved require @has(place)
+
+  @rings[place.ring].slots[place.slot]
+}
 
 // Whether an item has one of these ids, or is somewhere inside a submenu that does.
 pub fn Layout.is_within(self, place: Place, ids: Set<Text>) -> Bool {
+  proved require @has(place)
+
   ids.has(@slot(place).id) or @rings[place.ring].path.any(id => ids.has(id))
 }
 

@@ -11,6 +11,18 @@ import ./wedge
 // A ring, and the point on the stroke from which its directions are measured.
 pub data Hub { ring: Size, origin: Point }
 
+// Whether these hubs' rings exist, and the first is the top one.
+pub spec fn are_in(hubs: [Hub], layout: Layout) -> Bool {
+  every at, hub in hubs {
+    hub.ring < layout.rings.size and (at > 0 or hub.ring == top_ring)
+  }
+}
+
+// Whether there's a hub at the start of each leg.
+pub spec fn are_at_corners(hubs: [Hub], legs: [Leg]) -> Bool {
+  hubs.size == legs.size and every at, hub in hubs { identical(hub.origin, legs[at].from) }
+}
+
 // One way to read a stroke.
 pub data Fit {
   item: Place,
@@ -82,11 +94,9 @@ pub spec fn is_clean_for(layout: Layout, legs: [Leg], dead_zone: F64, place: Pla
 pub spec fn describes(fit: Fit, layout: Layout, legs: [Leg], dead_zone: F64) -> Bool {
   leads_to(layout, legs, fit.item)
     and fit.is_clean == is_clean_for(layout, legs, dead_zone, fit.item)
-    and fit.hubs.size == legs.size
+    and are_in(fit.hubs, layout)
+    and are_at_corners(fit.hubs, legs)
     and fit.hubs[legs.size - 1].ring == fit.item.ring
-    and every at, hub in fit.hubs {
-      hub.ring < layout.rings.size and identical(hub.origin, legs[at].from)
-    }
 }
 
 // Whether some fit says that these legs lead to an item.
@@ -303,10 +313,7 @@ type Progress { hubs: [Hub], misfit: F64, is_clean: Bool }
 // wedges.
 fn choices(layout: Layout, ring: Size, legs: [Leg], dead_zone: F64, so_far: Progress) -> List<Fit> {
   proved require ring < layout.rings.size and legs.size == so_far.hubs.size + 1
-  proved require every at, hub in so_far.hubs {
-    hub.ring < layout.rings.size and identical(hub.origin, legs[at].from)
-  }
-
+  proved require are_in(so_far.hubs, layout) and are_at_corners(so_far.hubs, legs[..legs.size - 1])
   proved require if layout.rings[ring].parent is some(parent) {
     leads_to(layout, legs[..legs.size - 1], parent)
       and so_far.is_clean == is_clean_for(layout, legs[..legs.size - 1], dead_zone, parent)

@@ -4,6 +4,7 @@ import ./angle
 import ./gesture { Gesture }
 import ./input { Options, Screen }
 import ./layout { Layout, Place }
+import ./mark
 import ./point { Point }
 import ./wedge { Extent }
 
@@ -41,6 +42,7 @@ pub data View {
 }
 
 pub fn draw(active: Gesture, menu: Layout, disabled: Set<Text>, options: Options) -> View {
+  proved require mark.are_in(active.hubs, menu)
   claim result.rings.size == active.hubs.size
   claim if result.rings.last() is some(ring) { is_on_screen(ring, active.screen) }
 
@@ -101,6 +103,7 @@ fn wedges(
   disabled: Set<Text>,
   options: Options,
 ) -> List<Wedge> {
+  proved require ring < menu.rings.size
   claim are_wedges(result, menu, ring, disabled)
 
   extents = wedge.extents(menu.rings[ring])

@@ -116,6 +116,8 @@ pub fn slots_in_reach(ring: Ring, heading: Angle) -> List<Size> {
 }
 
 fn miss(ring: Ring, slot: Size, heading: Angle) -> Angle {
+  proved require slot < ring.slots.size
+
   angle.gap(ring.slots[slot].direction, heading)
 }
 

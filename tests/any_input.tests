@@ -1,7 +1,7 @@
-// Tries the package as a user sees it, on trees and gestures that nobody would design. The proofs
-// only cover calls that return, so these also show that the calls do.
+// Tries the package as a user sees it, on trees and gestures that nobody would design. These also
+// show that no call reaches the one `panic` that the proofs leave, or fails to end.
 
-import markingmenu { Item, Menu, Outcome, Point, Sample, Screen, View, command, submenu }
+import markingmenu { Item, Menu, Options, Outcome, Point, Sample, Screen, View, command, submenu }
 import random
 
 fn random_tree(depth: Int, prefix: Str, edit rng: random.Rng) -> List<Item> {
@@ -127,6 +127,32 @@ test "ticks don't change what's chosen" (seed: u8, steps: List<(i8, i8, u8)>) {
   menu = Menu(random_tree(3, "", edit rng))
   for (dx, dy, tens) in steps { events.extend([Event.move(dx, dy), Event.wait(tens % 60)]) }
   expect play(menu, events, is_ticked: true) == play(menu, events, is_ticked: false)
+}
+
+// A warp can carry the stroke beyond the largest coordinate, so this makes many.
+test "no options or far-off samples make a call panic" (seed: u32, options: Options) {
+  var rng = random.new(seed), now = 0s
+  var menu = Menu(random_tree(3, "", edit rng), options) catch _ {
+    Menu(random_tree(3, "", edit rng), Options { dead_zone: 1e-300.pow(rng.float()) })
+  }
+
+  far = [0.0, 5e-324, -1e-160, 1.0, 30.0, -1e15, 1e15]
+  menu.press(Sample(0.0, 0.0, now), Screen(1e15, -1e15, 1e15, 0.0))
+  for _ in 0..40 {
+    now += 200ms * rng.below(3)
+    sample = Sample(far[rng.below(far.size)], far[rng.below(far.size)], now)
+    if rng.chance(0.5) { menu.warp_to(sample) } else { menu.move_to(sample) }
+    expect menu.view() is some(view) and view.pointer.x.is_finite() and view.pointer.y.is_finite()
+    _ = menu.next_tick()
+  }
+
+  _ = menu.release(Sample(1e15, 1e15, now))
+}
+
+test "a tree can be a thousand levels deep" {
+  var items: List<Item> = [command("leaf", "")]
+  for n in 0..1000 { items = [submenu("{n}", "", items)] }
+  expect Menu(items).direction("leaf") is not none
 }
 
 test "a ring can hold a thousand items" {
