@@ -117,6 +117,35 @@ fn release_in_ring(edit menu: Menu, active: Gesture, last: Sample) -> Outcome {
   menu.release_from(active, last).1
 }
 
+// While a stroke is one straight line, no sample but a pause opens a submenu, and a release can
+// only name an item of the top ring.
+fn straight_line_makes_one_choice(edit menu: Menu, active: Gesture, last: Sample) -> Outcome {
+  proved require menu.gesture is some(current) and identical(current, active)
+
+  spec tree = old menu.layout
+  spec ended = active.moved_to(tree, last)
+  spec is_line =
+    ended.stroke.is_one_line() and active.hubs.size <= 1 and not active.has_paused_by(last.time)
+  claim if is_line { ended.hubs.size <= 1 }
+  claim every place: Place {
+    if is_line and menu.names(result, place) { place.ring == top_ring }
+  }
+
+  spec offered = ended.stroke.outlines(tree.depth)
+  (final, outcome) = menu.release_from(active, last)
+  reading = mark.read_mark(menu.layout, final.stroke)
+  prove every legs in offered {
+    if is_line { legs.size == 1 }
+  } by {
+    stroke.line_is_one_leg(ended.stroke, legs)
+  }
+
+  prove if is_line { ended.hubs.size <= 1 }
+  prove if is_line and reading is :found(best) { best.item.ring == top_ring }
+  prove if is_line and ended.aim(tree) is :item(place) { place.ring == top_ring }
+  outcome
+}
+
 // A tie names two different items.
 fn tie_names_two_items(edit menu: Menu, last: Sample) -> Bool {
   claim result

@@ -61,6 +61,12 @@ pub fn Gesture.move_to(edit self, layout: Layout, sample: Sample) {
   claim identical(@stroke, (old @stroke).extended(sample.at - @warp))
     and identical(@warp, old @warp)
 
+  // Without a pause, the rings stay as they are, or move to the corners of one of its outlines.
+  claim if not (old self).has_paused_by(sample.time) {
+    identical(@hubs, old @hubs)
+      or any legs in @stroke.outlines(layout.depth) { mark.are_at_corners(@hubs, legs) }
+  }
+
   // A still pointer sends no samples, so it was where we last saw it until now.
   @tick(layout, sample.time)
   @stroke.extend(sample.at - @warp)
@@ -70,6 +76,9 @@ pub fn Gesture.move_to(edit self, layout: Layout, sample: Sample) {
     @rest_began = sample.time
   }
 }
+
+// Whether the pointer will have been at rest for a whole pause by this time.
+pub spec fn Gesture.has_paused_by(self, now: Duration) -> Bool { now >= @rest_began + @pause }
 
 // `move_to` as a value, for claims.
 pub fn Gesture.moved_to(take self, layout: Layout, sample: Sample) -> Gesture {
@@ -105,6 +114,7 @@ pub fn Gesture.warp_to(edit self, layout: Layout, sample: Sample) {
 pub fn Gesture.tick(edit self, layout: Layout, now: Duration) {
   proved require mark.are_in(@hubs, layout)
   claim mark.are_in(@hubs, layout)
+  claim @has_paused_by(now) or identical(self, old self)
 
   if now >= @rest_began + @pause { @hubs = @hubs_after_pause(layout) }
 }
@@ -141,6 +151,8 @@ fn Gesture.hubs_after_pause(self, layout: Layout) -> List<Hub> {
 fn follow_mark(edit hubs: List<Hub>, layout: Layout, stroke: Stroke) {
   proved require hubs.size > 0 and mark.are_in(hubs, layout)
   claim hubs.size > 0 and mark.are_in(hubs, layout)
+  claim identical(hubs, old hubs)
+    or any legs in stroke.outlines(layout.depth) { mark.are_at_corners(hubs, legs) }
 
   match mark.read_mark(layout, stroke) {
     :unreadable => {}

@@ -1,6 +1,8 @@
 // The path of the pointer, and the corners in it. A Stroke knows nothing about time, so nothing
 // that's read from one can depend on how fast it was drawn.
 
+part proofs/stroke
+
 import ./angle { Angle }
 import ./point { Point }
 
@@ -75,6 +77,7 @@ pub fn Stroke.outlines(self, most_legs: Size) -> List<List<Leg>> {
   claim every legs in result { @is_cut_into(legs) and @has_real_corners(legs) }
 
   claim if @ends_near(@start) { result.is_empty() }
+  claim every legs in result { @spares_straight_stretches(legs) }
 
   // Unless the stroke ends at its start or is a scribble, it's always offered as one leg.
   claim @ends_near(@start) or @is_scribble(most_legs) or (result.size > 0 and result[0].size == 1)
@@ -87,10 +90,15 @@ pub fn Stroke.outlines(self, most_legs: Size) -> List<List<Leg>> {
     invariant @are_ends(ends)
     invariant every legs in found { bends_throughout(legs) }
     invariant every legs in found { @is_cut_into(legs) and @has_real_corners(legs) }
+    invariant every legs in found { @spares_straight_stretches(legs) }
     invariant if found.is_empty() { ends.size == 2 } else { found[0].size == 1 }
     decreases most_legs - ends.size
 
-    if @outline(ends) is some(legs) { found.push(legs) }
+    if @outline(ends) is some(legs) {
+      proof real_corners_are_not_straight(self, legs)
+      found.push(legs)
+    }
+
     if ends.size > most_legs or not @add_cut(edit ends) { break }
   }
 
@@ -182,6 +190,34 @@ spec fn bends_throughout(legs: [Leg]) -> Bool {
   }
 }
 
+// Whether the points from `first` to `last` follow a line: every piece of them that's longer than a
+// dead zone heads within 7.4 degrees of it, or proportionally more if it's under two dead zones. A
+// waver of 0.075 dead zones to each side tilts no piece by more.
+pub spec fn Stroke.is_straight(self, first: Int, last: Int, line: Angle) -> Bool {
+  every start in first..=last {
+    every end in start..=last {
+      if @is_piece(start, end) { @is_along(@leg(start, end), line) }
+    }
+  }
+}
+
+spec fn Stroke.is_along(self, leg: Leg, line: Angle) -> Bool {
+  tilt = angle.degrees(angle.gap(leg.heading, line))
+  tilt <= 7.4 or tilt <= 7.4 * (2.0 * @dead_zone / leg.length)
+}
+
+pub spec fn Stroke.is_one_line(self) -> Bool {
+  any line: Angle { @is_straight(0, @points.size - 1, line) }
+}
+
+// Whether no two of these legs are in the same straight stretch.
+pub spec fn Stroke.spares_straight_stretches(self, legs: [Leg]) -> Bool {
+  opaque
+  every at in 1..legs.size {
+    every line: Angle { not @is_straight(legs[at - 1].first, legs[at].last, line) }
+  }
+}
+
 // No leg is longer than twice the reach, so this path is at least twice as long as its legs would
 // be. Ruling it out at once keeps a sample cheap, however long someone wanders in a ring.
 fn Stroke.is_scribble(self, most_legs: Size) -> Bool { @length > 4.0 * @reach * F64(most_legs) }
@@ -203,15 +239,20 @@ fn Stroke.turns_back(self, ends: [Size]) -> Bool {
 // Whether each leg turns far enough from the one before it to be another choice.
 fn Stroke.has_real_corners(self, legs: [Leg]) -> Bool {
   claim if result { bends_throughout(legs) }
+  claim result == every at in 1..legs.size { @is_corner(legs[at - 1], legs[at]) }
 
   for at in 1..legs.size {
-    (before, after) = (legs[at - 1], legs[at])
-    turn = angle.degrees(angle.gap(before.heading, after.heading))
-    shortness = steady_length * @dead_zone / min(before.length, after.length)
-    if not (turn >= least_turn and turn >= least_turn * shortness) { return false }
+    if not @is_corner(legs[at - 1], legs[at]) { return false }
   }
 
   true
+}
+
+fn Stroke.is_corner(self, before: Leg, after: Leg) -> Bool {
+  turn = angle.degrees(angle.gap(before.heading, after.heading))
+  turn >= least_turn
+    and turn >= least_turn * (steady_length * @dead_zone / before.length)
+    and turn >= least_turn * (steady_length * @dead_zone / after.length)
 }
 
 fn Stroke.leg(self, first: Size, last: Size) -> Leg {

@@ -1,3 +1,5 @@
+import random
+
 // Draws straight lines from the origin through some corners, with many points on each.
 fn through(corners: [(F64, F64)]) -> Stroke {
   var stroke = Stroke(Point { x: 0.0, y: 0.0 }, 20.0)
@@ -40,6 +42,26 @@ test "a corner turns by at least 15 degrees, and by more beside a short leg" {
   side = each(1.0, -1.0)
   expect is_cut(first, side * (least + 0.1), second)
   expect not is_cut(first, side * (least - 0.1), second)
+}
+
+// The proof about straight stretches would say nothing if no real line were straight by its terms.
+test "every piece of a line that wavers by 1.5 pixels heads along it" (line: Angle, seed: u32) {
+  var rng = random.new(seed), along = 0.0
+  start = Point { x: 400.0, y: 300.0 }
+  var stroke = Stroke(start, 20.0)
+  for _ in 0..25 {
+    along += 8.0 * rng.float()
+    aside = (6.0 * rng.float() - 3.0).clamp(-1.5, 1.5)
+    stroke.extend(start.moved(line, along).moved(angle.turned(line, angle.quarter_turn), aside))
+  }
+
+  for last in 0..stroke.points.size {
+    for first in 0..last {
+      if stroke.points[first].distance_to(stroke.points[last]) <= 20.0 { continue }
+      leg = stroke.leg(first, last)
+      expect angle.degrees(angle.gap(leg.heading, line)) <= 7.4 * max(1.0, 40.0 / leg.length)
+    }
+  }
 }
 
 test "no leg is as short as the dead zone" {
