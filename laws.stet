@@ -51,7 +51,8 @@ fn Menu.play(edit self, step: Step) {
 
 // Plays a gesture up to its release, and returns what the hand did.
 fn Menu.play_from(edit self, screen: Screen, first: Sample, steps: [Step]) -> Hand {
-  claim @is_following(result) and identical(@layout, old @layout)
+  claim @is_following(result) and identical((@layout, @options), (old @layout, old @options))
+  claim @gesture is some(active) and identical(active.screen, screen)
   claim identical((result.path.start, result.path.dead_zone), (first.at, old @options.dead_zone))
   claim every id: Text {
     if (old @disabled).has(id) and every step in steps { not enables(step, id) } {
@@ -68,7 +69,8 @@ fn Menu.play_from(edit self, screen: Screen, first: Sample, steps: [Step]) -> Ha
       }
     }
 
-    invariant @is_following(hand) and identical(@layout, old @layout)
+    invariant @is_following(hand) and identical((@layout, @options), (old @layout, old @options))
+    invariant @gesture is some(active) and identical(active.screen, screen)
     invariant identical((hand.path.start, hand.path.dead_zone), (first.at, old @options.dead_zone))
 
     @play(step)
@@ -139,6 +141,17 @@ fn center_chooses_nothing(
   dead_zone = menu.options.dead_zone
   hand = menu.play_from(screen, first, steps)
   not first.at.distance_to(last.at - hand.warp) <= dead_zone or menu.release(last) == :canceled
+}
+
+// At any point in a gesture, the last ring has the caller's radius and is on the press's screen.
+fn last_ring_is_on_screen(edit menu: Menu, screen: Screen, first: Sample, steps: [Step]) -> View? {
+  claim result is some(view)
+    and if view.rings.last() is some(ring) {
+      identical(ring.outer_radius, old menu.options.radius) and picture.is_on_screen(ring, screen)
+    }
+
+  _ = menu.play_from(screen, first, steps)
+  menu.view()
 }
 
 // Until a submenu is enabled again, nothing that the caller's tree has inside it is chosen.

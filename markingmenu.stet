@@ -65,7 +65,9 @@ pub type Menu { layout: Layout, options: Options, disabled: Set<Text>, gesture: 
 pub fn Menu.new(take items: List<Item>, options: Options = Options {}) -> Menu
     fails TreeError | BadInput {
   claim if succeeds {
-    result.layout.holds(top_ring, old items) and result.disabled.is_empty()
+    result.layout.holds(top_ring, old items)
+      and result.disabled.is_empty()
+      and identical(result.options, options)
   }
 
   input.check_options(options)

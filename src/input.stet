@@ -52,6 +52,13 @@ pub type Screen {
 }
 
 pub fn Screen.new(left: F64, top: F64, width: F64, height: F64) -> Screen fails BadInput {
+  claim if succeeds {
+    identical(
+      (result.left, result.top, result.right, result.bottom),
+      (left, top, left + width, top + height),
+    )
+  }
+
   if not [left, top, width, height].all(value => is_coordinate(value)) { fail :out_of_range }
   if width < 0.0 or height < 0.0 { fail :negative_size }
   Screen { left, top, right: left + width, bottom: top + height }

@@ -45,6 +45,7 @@ pub fn draw(active: Gesture, menu: Layout, disabled: Set<Text>, options: Options
   proved require mark.are_in(active.hubs, menu)
   claim result.rings.size == active.hubs.size
   claim if result.rings.last() is some(ring) { is_on_screen(ring, active.screen) }
+  claim if result.rings.last() is some(ring) { identical(ring.outer_radius, options.radius) }
 
   // Every ring has its items' wedges, drawn where they're hit.
   claim every at, ring in result.rings {
@@ -146,7 +147,7 @@ fn between(value: F64, low: F64, high: F64) -> F64 {
 }
 
 // Whether a ring is clear of both edges, along each axis that has room for it.
-spec fn is_on_screen(ring: Ring, screen: Screen) -> Bool {
+pub spec fn is_on_screen(ring: Ring, screen: Screen) -> Bool {
   (left, right) = (screen.left + ring.outer_radius, screen.right - ring.outer_radius)
   (top, bottom) = (screen.top + ring.outer_radius, screen.bottom - ring.outer_radius)
   (not left <= right or left <= ring.center.x <= right)
