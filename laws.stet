@@ -199,17 +199,12 @@ fn disabling_redirects_nothing(
   changed.set_enabled(id, false)
   menu.press(first, screen)
   changed.press(first, screen)
-  for step in steps {
-    invariant differs_by(changed, menu, id)
-
-    play_on_both(edit menu, edit changed, id, step)
-  }
+  for step in steps { play_on_both(edit menu, edit changed, id, step) }
 
   active = copy menu.gesture else return false
   aim = active.moved_to(menu.layout, last).aim(menu.layout)
   proof outcomes_differ_by(changed, menu, id, aim)
   (before, after) = (menu.release(last), changed.release(last))
-  prove before == menu.outcome(aim) and after == changed.outcome(aim)
   is_same_or_disabled(menu.layout, id, before, after)
 }
 

@@ -71,16 +71,6 @@ fn quick_release(edit menu: Menu, active: Gesture, last: Sample) -> Outcome {
     if is_quick and menu.names(outcome, place) { reading is :found(best) and best.item == place }
   }
 
-  prove if reading is :found(best) {
-    any legs in offered {
-      ended.stroke.is_cut_into(legs) and mark.singles_out(tree, legs, best.item)
-    }
-  }
-
-  prove if reading is :found(best) {
-    any fit in rivals { fit.item == best.item and mark.is_well_ahead(fit, rivals) }
-  }
-
   outcome
 }
 

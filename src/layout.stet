@@ -148,16 +148,11 @@ pub fn Layout.new(take items: List<Item>) -> Layout fails TreeError {
     invariant every later in ring..layout.rings.size { layout.rings[later].slots.is_empty() }
     invariant lists.size == layout.rings.size and identical(lists[0], old items)
     invariant every n in 0..queue.size { identical(queue.items()[n][..], lists[ring + n]) }
-    invariant every done in 0..ring { is_laid_out(layout.rings[done].slots, lists[done], lists) }
 
     spec given = lists[ring]
     directions = assign_directions(members, layout.rings[ring].entry)
     for at, item in take members {
-      invariant ring + 1 + queue.size == layout.rings.size
-      invariant every later in ring + 1..layout.rings.size { layout.rings[later].slots.is_empty() }
-      invariant lists.size == layout.rings.size and identical(lists[0], old items)
       invariant identical(lists[ring], given)
-      invariant every n in 0..queue.size { identical(queue.items()[n][..], lists[ring + 1 + n]) }
       invariant every done in 0..ring { is_laid_out(layout.rings[done].slots, lists[done], lists) }
       invariant is_laid_out(layout.rings[ring].slots, lists[ring][..at], lists)
       invariant every n, slot in layout.rings[ring].slots { slot.direction == directions[n] }

@@ -238,10 +238,6 @@ fn fits(layout: Layout, stroke: Stroke) -> List<Fit> {
   var all = List<Fit>()
   outlines = stroke.outlines(layout.depth)
   for at, legs in outlines {
-    invariant every fit in all {
-      any some_legs in outlines { describes(fit, layout, some_legs, stroke.dead_zone) }
-    }
-
     invariant every done in 0..at {
       every place: Place {
         if leads_to(layout, outlines[done], place) {
@@ -264,9 +260,9 @@ fn fits_of_outline(layout: Layout, legs: [Leg], dead_zone: F64) -> List<Fit> {
   start = Progress { hubs: [], misfit, is_clean: true }
   var reached = choices(layout, top_ring, legs[..1], dead_zone, start)
   for count in 2..legs.size + 1 {
+    // It has a fit for each item that the legs so far lead to.
     invariant lists_all(reached, layout, legs[..count - 1], dead_zone)
 
-    prove identical(legs[..count][..count - 1], legs[..count - 1])
     reached = further(layout, reached, legs[..count], dead_zone)
   }
 

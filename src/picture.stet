@@ -69,9 +69,6 @@ pub fn draw(active: Gesture, menu: Layout, disabled: Set<Text>, options: Options
   var rings = List<Ring>()
   for at, hub in active.hubs {
     invariant rings.size == at
-    invariant every done, ring in rings {
-      are_wedges(ring.wedges, menu, active.hubs[done].ring, disabled)
-    }
 
     invariant if at == active.hubs.size {
       identical(rings[at - 1].center, last_center)

@@ -87,10 +87,6 @@ pub fn Stroke.outlines(self, most_legs: Size) -> List<List<Leg>> {
 
   var ends: List<Size> = [0, @points.size - 1]
   loop {
-    invariant @are_ends(ends)
-    invariant every legs in found { bends_throughout(legs) }
-    invariant every legs in found { @is_cut_into(legs) and @has_real_corners(legs) }
-    invariant every legs in found { @spares_straight_stretches(legs) }
     invariant if found.is_empty() { ends.size == 2 } else { found[0].size == 1 }
     decreases most_legs - ends.size
 
@@ -132,11 +128,7 @@ fn Stroke.add_cut(self, edit ends: List<Size>) -> Bool {
   ends.insert(piece + 1, cut.position)
 
   // The earlier cuts were made without knowing of this one, and may now have better places.
-  for at in 1..ends.size - 1 {
-    invariant @are_ends(ends) and ends.size == old ends.size + 1
-
-    @move_cut(edit ends, at)
-  }
+  for at in 1..ends.size - 1 { @move_cut(edit ends, at) }
 
   true
 }
@@ -267,11 +259,7 @@ fn Stroke.leg(self, first: Size, last: Size) -> Leg {
   piece = @points[first..=last]
   (from, to) = (@points[first], @points[last])
   var bow = 0.0
-  for at, point in piece {
-    invariant every done in piece[..at] { not done.distance_to_line(from, to) > bow }
-
-    bow = max(bow, point.distance_to_line(from, to))
-  }
+  for point in piece { bow = max(bow, point.distance_to_line(from, to)) }
 
   // A hand rounds its corners, so the heading is taken from the middle of the leg.
   length = from.distance_to(to)
@@ -295,10 +283,6 @@ fn Stroke.sharpest_corner(self, first: Size, last: Size) -> Corner? {
   direct = from.distance_to(to)
   var best: Corner? = none
   for position in first..last {
-    invariant if best is some(corner) {
-      @is_piece(first, corner.position) and @is_piece(corner.position, last)
-    }
-
     (before, after) = (from.distance_to(@points[position]), @points[position].distance_to(to))
     if before <= @dead_zone or after <= @dead_zone { continue }
     detour = before + after - direct

@@ -102,7 +102,6 @@ pub fn slots_in_reach(ring: Ring, heading: Angle) -> List<Size> {
       least = miss(ring, nearest, heading)
       var slots = List<Size>()
       for slot in 0..ring.slots.size {
-        invariant every done in slots { is_in_reach(ring, done, heading) }
         invariant every done in 0..slot {
           if is_in_reach(ring, done, heading) { slots.has(done) }
         }
@@ -159,13 +158,9 @@ pub fn extents(ring: Ring) -> List<Extent> {
 
   spokes = sorted_spokes(ring)
   var found = List.filled(ring.slots.size, Extent { before: widest_miss, after: widest_miss })
-  if spokes.size == 1 {
-    proof lone_item(ring)
-    return found
-  }
+  if spokes.size == 1 { return found }
 
   for at, spoke in spokes {
-    invariant found.size == ring.slots.size
     invariant every done in 0..at {
       if spokes[done].slot is some(slot) { is_extent(ring, slot, found[slot]) }
     }
@@ -193,12 +188,6 @@ fn sorted_spokes(ring: Ring) -> List<Spoke> {
     spokes.push(Spoke { direction: angle.turned(ahead, half_turn), slot: none })
   }
 
-  prove every slot in 0..ring.slots.size { spokes[slot].slot == slot }
-  prove every j in 0..spokes.size {
-    every i in 0..j { spokes[i].direction != spokes[j].direction }
-  }
-
-  prove every spoke in spokes { is_spoke(ring, spoke) }
   spokes.sort_by_int(spoke => spoke.direction)
   spokes
 }

@@ -46,10 +46,4 @@ pub proof fn path_has_submenu(layout: Layout, ring: Int, items: [Item], outer: S
       path_has_submenu(layout, opened, inner, outer, id)
     }
   }
-
-  prove every slot in layout.rings[ring].slots {
-    if slot.opens is some(opened) {
-      layout.rings[opened].path == layout.rings[ring].path + [slot.id]
-    }
-  }
 }

@@ -22,6 +22,8 @@ proof fn one_leg_leaves_the_line(stroke: Stroke, before: Leg, after: Leg, line: 
 
   turn = angle.gap(before.heading, after.heading)
   (first, second) = (angle.gap(before.heading, line), angle.gap(after.heading, line))
+
+  // One of the legs is at least half the turn away from the line.
   prove turn <= 2 * first or turn <= 2 * second
   tilt_is_too_large(turn, first, 2.0 * stroke.dead_zone / before.length)
   tilt_is_too_large(turn, second, 2.0 * stroke.dead_zone / after.length)
@@ -33,18 +35,9 @@ proof fn tilt_is_too_large(turn: Angle, tilt: Angle, shortness: F64) {
       and angle.degrees(turn) >= 15.0 * shortness {
     not (angle.degrees(tilt) <= 7.4 or angle.degrees(tilt) <= 7.4 * shortness)
   }
-
-  prove angle.degrees(turn) <= 361.0
-  prove if turn <= 2 * tilt { angle.degrees(turn) <= 2.0 * angle.degrees(tilt) + 0.001 }
 }
 
 pub proof fn line_is_one_leg(stroke: Stroke, legs: [Leg]) {
   require stroke.is_one_line(), stroke.is_cut_into(legs), stroke.spares_straight_stretches(legs)
   claim legs.size == 1
-
-  if legs.size > 1 {
-    prove every line: Angle { not stroke.is_straight(legs[0].first, legs[1].last, line) }
-    prove legs[0].first == 0 and legs[1].last < stroke.points.size
-    prove every line: Angle { not stroke.is_straight(0, stroke.points.size - 1, line) }
-  }
 }

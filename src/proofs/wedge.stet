@@ -63,10 +63,6 @@ proof fn neighbors_are_nearest(
   require previous == spokes[if at == 0 { spokes.size - 1 } else { at - 1 }]
   require next == spokes[if at == spokes.size - 1 { 0 } else { at + 1 }]
   claim are_neighbors(ring, slot, previous, next)
-
-  prove every n, other in spokes {
-    n == at or is_beyond(other.direction, previous, spokes[at].direction, next)
-  }
 }
 
 proof fn neighbors_decide(ring: Ring, slot: Size, previous: Spoke, next: Spoke) {
@@ -88,9 +84,4 @@ proof fn neighbors_decide(ring: Ring, slot: Size, previous: Spoke, next: Spoke) 
       -extent.before <= clockwise_of(direction, heading) <= extent.after
     }
   }
-}
-
-proof fn lone_item(ring: Ring) {
-  require ring.slots.size == 1, ring.entry is none
-  claim is_extent(ring, 0, Extent { before: widest_miss, after: widest_miss })
 }
