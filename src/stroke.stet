@@ -254,7 +254,22 @@ fn Stroke.leg(self, first: Size, last: Size) -> Leg {
   spec end = @points[last]
   claim result.first == first and result.last == last
   claim identical(result.from, start) and identical(result.length, start.distance_to(end))
-  claim every point in @points[first..=last] { not point.distance_to_line(start, end) > result.bow }
+
+  // The bow is the furthest that any point is from the line between the ends.
+  spec all = @points[first..=last]
+  claim every point in all { not point.distance_to_line(start, end) > result.bow }
+  claim if result.bow > 0.0 {
+    any point in all { point.distance_to_line(start, end) == result.bow }
+  }
+
+  // The heading is from a point within a fifth of the length of one end, to one as near the other.
+  claim any a in all {
+    any b in all {
+      result.heading == a.heading_to(b)
+        and (identical(a, start) or a.distance_to(start) <= result.length / 5.0)
+        and (identical(b, end) or b.distance_to(end) <= result.length / 5.0)
+    }
+  }
 
   piece = @points[first..=last]
   (from, to) = (@points[first], @points[last])
