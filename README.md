@@ -43,18 +43,27 @@ demo/main.stet shows how to draw a view. `stet run demo/main.stet > storyboard.s
 - **Units.** Positions are pixels, with y growing downward. Angles are degrees clockwise from straight up. The second argument of `Menu` sets the defaults here: `Options { dead_zone: 20.0, radius: 120.0, pause: 300ms }`.
 - **Limits.** `dead_zone` has to be more than 0 and less than `radius`, which is at most 1e15, and `pause` can't be negative. A coordinate has to be between -1e15 and 1e15, and a screen's size can't be negative. `Menu`, `Sample` and `Screen` fail with `BadInput` on anything else, including a NaN.
 - **Directions.** An item may ask for a compass direction. The rest go north, east, south and west, then on the diagonals, and then in the gaps, so adding such an item at the end moves no other. A submenu's items go to the right and left of the way in, and never straight ahead or back, so that every choice is a corner. A ring takes any number of items, but hands do best with up to eight, or six in a submenu.
+- **Clean strokes.** A stroke is clean for a command if it has a leg for each choice on the way there, and each leg is at least 30 pixels long, in its item's wedge and within 11¼ degrees of it, and bows by no more than 8 pixels or a fifth of its length. It has to end in the command's wedge and on no ring's center, and no leg may go back through the center before it. Those distances scale with `dead_zone`. A clean reading of a stroke beats any that isn't clean.
 - **Corners.** A corner is a turn of at least 15 degrees, or proportionally more beside a leg that's under 40 pixels (two dead zones): 20 degrees at 30 pixels, and 30 at 20. Anything less is a straight stretch, which is one choice unless the pointer pauses on it. So a line can waver by 1½ pixels to each side, a distance that scales with `dead_zone`.
 - **Edges.** A ring slides onto the screen, and the whole view slides with it, so draw `view.pointer`. If the mouse can't leave the screen, move it there and call `warp_to`.
 
 ## What's proved
-The proofs cover calls that return, and the first two leave out gestures with a warp. That no call panics is only tested, on random trees and gestures.
-- **A clean stroke chooses the same command however it's timed,** and so whether or not rings appear. Clean means that the reader finds one best command, and that each leg is at least 30 pixels long, within 8 pixels of straight and within 11¼ degrees of its item, and the stroke ends in that item's wedge and on no ring's center. Those distances scale with `dead_zone`. That a carefully drawn stroke is clean, and is read as the command that was meant, is only tested.
-- **Disabling an item changes no direction.** A gesture ends as it would have, or else reports that the same item is disabled.
-- **A command that you've disabled is never chosen.** That disabling a submenu reaches all that's in it is only tested.
-- **Releasing at the center chooses nothing,** whether that's where the press was or the center of any open ring.
-- **A stroke is never read as having a corner of under 15 degrees.** Measuring each leg's heading, and the sharper turn that a short leg needs, are only tested. So it's only tested that a wavering line makes one choice, with rings or without, and that the flattest clean corner still counts.
-- **Ties are refused.** A heading picks one wedge only if every other item is over a fifth further from it, and a stroke is read as one item only if every other item's reading fits over a fifth worse. Finding the corners, and listing and scoring the readings, are only tested. So is the release that reports the tie.
-- **While rings are showing, a command is chosen exactly when it's highlighted and enabled,** in the view as of the release's own sample. That the wedges are drawn where they're hit is only tested.
-- **The last ring is on the screen,** along each axis that has room for it.
+The rules are claims in markingmenu.stet, laws.stet, release_laws.stet and src/. They cover any tree, and any gesture of moves, ticks, warps and changes to what's enabled. Where there's a warp, the stroke is what the hand did, without the jump.
 
-Laying out the tree, the timing of pauses and warping are only tested. The tests draw with simulated hands, not recorded ones. On a crowded three-level menu, a careful one always gets its command. A hurried one, which rounds its corners and is up to 14 degrees off, is refused under 4% of the time and misread under 0.2%.
+- **A clean stroke chooses its command however it's timed,** and so whether or not rings appear, unless it's disabled. That's by the legs' shape and the items' directions, whatever the readings score. It takes as given that the search for corners offers those legs, and no other clean ones. That search is only tested.
+- **A quick stroke chooses only a command that it points to.** It can be cut, from its start to its tip, into one leg for each choice, and each leg is in that item's wedge or in the strip beside it.
+- **A release refuses a tie.** A quick stroke names an item only if its legs lead to no other, and every other item's reading scores over a fifth worse, counting only clean readings if there are any. If there are readings and none is that far ahead, it's `:ambiguous`. The scores themselves are only tested. In an open ring, a heading picks an item only if every other is over a fifth further from it, and one that two items share is `:ambiguous`.
+- **Disabling an item changes no direction.** A gesture ends as it would have, or else reports that the same item is disabled, and then it's that item or is inside it.
+- **A disabled command is never chosen,** and nor is anything that your tree has in a disabled submenu, at any depth.
+- **Releasing at the center chooses nothing,** whether that's where the press was or the center of any open ring. No other release is `:canceled` during a gesture.
+- **A straight stretch is never cut into two legs,** at any depth, and no corner is under 15 degrees. Without a pause, rings only move to such corners, so a line from the press opens no submenu and can only name an item of the top ring. Straight means that every piece over 20 pixels long heads within 7.4 degrees of the line, or proportionally more under 40 pixels. That a line which wavers by 1½ pixels meets this is only tested, as is a line that starts where a pause opened a submenu.
+- **While rings are showing, a command is chosen exactly when it's highlighted and enabled,** in the view as of the release's own sample.
+- **A wedge is drawn where it's hit.** Its `from` and `to` enclose just the headings that pick it, give or take the edges themselves. That the drawn pointer has that heading from the drawn center is only tested.
+- **The last ring is on the screen,** along each axis that has room for it.
+- **A warp doesn't move the stroke** by more than 1e-8 pixels, for coordinates up to a million. That it leaves the rings where they were drawn is only tested.
+- **A menu holds your tree.** Each item has its id, its label and any direction that it asked for. No two share an id, or a direction in one ring, and a submenu's items turn 45 to 135 degrees from the way in. Which directions the others get, and that a valid tree is accepted, are only tested.
+- **No index, range or sum panics,** apart from one count of directions that's checked as it runs. There's one `panic`, for a heading that isn't a number. Samples are finite, but it's only tested that nothing reaches it, and that every call ends. The other proofs cover calls that return.
+
+The proofs take the heading and the distance between two points, and a point's distance from a line, as given. Those are tested against plain trigonometry. The timing of pauses, and which ring a pause opens, are only tested.
+
+The tests draw with simulated hands, not recorded ones. Zigzags of up to four legs, from 31 to 1,100 pixels long, up to 11 degrees off and bowed by up to a pixel, always get their command, if no corner is within 10 pixels of straight. A short leg that bows more can hide its corners (see NOTES.md). On a crowded three-level menu, a careful hand always gets its command. A hurried one, which rounds its corners and is up to 14 degrees off, is refused under 4% of the time and misread under 0.2%.
