@@ -113,7 +113,16 @@ fn Stroke.outline(self, ends: [Size]) -> List<Leg>? {
   }
 
   if @turns_back(ends) { return none }
-  legs = List.filled_by(ends.size - 1, at => @leg(ends[at], ends[at + 1]))
+  var legs = List<Leg>()
+  for at in 1..ends.size {
+    // The legs so far are the pieces between the cuts so far.
+    invariant legs.size == at - 1 and every n, leg in legs {
+      leg.first == ends[n] and leg.last == ends[n + 1] and identical(leg, @leg(leg.first, leg.last))
+    }
+
+    legs.push(@leg(ends[at - 1], ends[at]))
+  }
+
   if @has_real_corners(legs) { legs } else { none }
 }
 
@@ -122,10 +131,21 @@ fn Stroke.add_cut(self, edit ends: List<Size>) -> Bool {
   proved require @are_ends(ends)
   claim if result { @are_ends(ends) and ends.size == old ends.size + 1 }
 
-  corners = List.filled_by(ends.size - 1, at => @sharpest_corner(ends[at], ends[at + 1]))
-  piece = corners.find_max_by(corner => corner?.detour else 0.0) else return false
-  cut = corners[piece] else return false
-  ends.insert(piece + 1, cut.position)
+  var best: (Size, Corner)? = none
+  for at in 1..ends.size {
+    // The best corner so far is inside the piece that ends at its cut.
+    invariant if best is some((next, cut)) {
+      0 < next < ends.size
+        and @is_piece(ends[next - 1], cut.position)
+        and @is_piece(cut.position, ends[next])
+    }
+
+    corner = @sharpest_corner(ends[at - 1], ends[at]) else continue
+    if best is not some((_, cut)) or corner.detour > cut.detour { best = (at, corner) }
+  }
+
+  (next, cut) = best else return false
+  ends.insert(next, cut.position)
 
   // The earlier cuts were made without knowing of this one, and may now have better places.
   for at in 1..ends.size - 1 { @move_cut(edit ends, at) }
