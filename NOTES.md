@@ -2,7 +2,7 @@
 
 ## Open questions
 - **Should a small `dead_zone` still forgive a whole pixel of waver?** It doesn't. The waver that rule 8 forgives is 0.075 dead zones to each side, which is 1½ pixels by default, and under one if `dead_zone` is below 14. Clean legs shrink with the dead zone too, so with a small one a line that wavers by a pixel can also be a clean zigzag. Rule 1 then wins.
-- **Should a short leg that bows count as clean?** README.md allows 8 pixels, but a bow on a short leg moves its corners, and the search can then miss them. In 10,000 harsh zigzags whose legs could be as short as 31 pixels, none failed at 1 pixel of bow, 7 at 2 pixels and 73 at 4. With legs of 60 pixels or more, none failed at 4 pixels and 9 at 6. Over nine in ten of those are refused, and the rest choose another command. Rule 1 holds for the strokes whose corners are found. A looser search made a hurried hand misread more often, so I left it.
+- **Should a short leg that bows count as clean?** README.md allows 8 pixels, but a bow on a short leg moves its corners, and the search can then miss them. In 10,000 harsh zigzags whose legs could be as short as 31 pixels, none failed at 1 pixel of bow, 7 at 2 pixels and 73 at 4. With legs of 60 pixels or more, none failed at 4 pixels and 9 at 6. Most of those are refused, and the rest choose another command. Rule 1 holds for the strokes whose corners are found. A looser search made a hurried hand misread more often, so I left it.
 
 ## Rules that must always hold
 1. A clean stroke chooses the same command whether or not the rings appear, wherever I pause.

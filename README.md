@@ -66,4 +66,4 @@ The rules are claims in markingmenu.stet, laws.stet, release_laws.stet and src/.
 
 The proofs take the heading and the distance between two points, and a point's distance from a line, as given. Those are tested against plain trigonometry. The timing of pauses, and which ring a pause opens, are only tested.
 
-The tests draw with simulated hands, not recorded ones. Zigzags of up to four legs, from 31 to 1,100 pixels long, up to 11 degrees off and bowed by up to a pixel, always get their command, if no corner is within 10 pixels of straight. A short leg that bows more can hide its corners (see NOTES.md). On a crowded three-level menu, a careful hand always gets its command. A hurried one, which rounds its corners and is up to 14 degrees off, is refused under 4% of the time and misread under 0.2%.
+The tests draw with simulated hands, not recorded ones. Clean zigzags of up to four legs, each 31 to 1,100 pixels long, up to 11 degrees off and bowed by up to a pixel, always get their command, if no two or more legs together are within 10 pixels of straight. A short leg that bows more can hide its corners (see NOTES.md). On a crowded three-level menu, a careful hand always gets its command. A hurried one, which rounds its corners and is up to 14 degrees off, is refused under 4% of the time and misread under 0.2%.
