@@ -340,6 +340,65 @@ test "going back through the center takes a choice back" {
 
 fn User.view(self) -> View { @menu.view() else panic("the pointer is down") }
 
+// Makes some moves, either anywhere or back to an earlier ring's center, and then rests.
+fn User.wander(edit self, edit rng: random.Rng) {
+  for _ in 0..1 + rng.below(5) {
+    if rng.chance(0.6) { @wait() }
+    view = @view()
+    if view.rings.size > 1 and rng.chance(0.4) {
+      back = view.rings[rng.below(view.rings.size - 1)].center - view.pointer
+      @go(back.x.atan2(-back.y).to_degrees(), back.distance_to(Point { x: 0.0, y: 0.0 }))
+      @go(360.0 * rng.float(), 19.0 * rng.float())
+    } else {
+      @go(360.0 * rng.float(), 10.0 + 80.0 * rng.float())
+    }
+  }
+
+  @wait()
+}
+
+fn User.has_clean_stroke(self) -> Bool {
+  @menu.gesture is some(active) and gesture.clean_command(@menu.layout, active.stroke) is not none
+}
+
+test "a release where the pointer has rested does what was shown, however it got there" {
+  set_time_limit(120s)
+  menu = Menu(full_tree(3))
+  var rng = random.new(each(0..4))
+  for _ in 0..2000 {
+    var user = User(menu)
+    user.wander(edit rng)
+    shown = user.view()
+    outcome = user.let_go()
+    is_on_center = shown.rings.any(ring => ring.center.distance_to(shown.pointer) <= 20.0)
+    expect (outcome == :canceled) == is_on_center
+    if shown.highlighted is some(wedge) { expect outcome == :chosen(wedge.id) }
+    if outcome is :chosen(id) { expect shown.highlighted?.id == id }
+  }
+}
+
+test "a line after a pause stays in the ring that was shown, unless it ends a clean stroke" {
+  set_time_limit(120s)
+  menu = Menu(full_tree(3))
+  var rng = random.new(each(0..4)), stayed = 0
+  for _ in 0..500 {
+    var user = User(menu)
+    user.wander(edit rng)
+    rings = user.view().rings
+    (degrees, step) = (360.0 * rng.float(), 2.0 + 40.0 * rng.float())
+    for _ in 0..(120.0 / step).to_int_clamped(1, 60) {
+      user.at = zigzag([(degrees, step)], user.at).last() else panic("a leg has points")
+      user.menu.move_to(sample(user.at, user.now))
+      if user.has_clean_stroke() { break }
+      expect user.view().rings == rings
+    }
+
+    if user.view().rings == rings { stayed += 1 }
+  }
+
+  expect stayed > 450
+}
+
 fn is_near(point: Point, x: F64, y: F64) -> Bool { point.distance_to(Point { x, y }) < 1e-6 }
 
 test "there's only a trail until a ring opens, and nothing between gestures" {
