@@ -20,6 +20,7 @@
 - A pause is staying within 4 pixels of one spot, by default. A long gap between two samples counts as one, even if there was no tick.
 - A pause on a submenu opens it under the pointer. A pause on the center of an earlier ring goes back to that ring.
 - A pause partway through a quick stroke opens the rings that it has passed through.
+- The rings that a pause leaves stay until the next pause or corner, whatever was drawn before. Only a clean stroke for a command overrules them.
 - A submenu opens only at a pause or a corner. Opening at a corner can catch a beginner who sweeps around a ring, but rule 1 needs it. That ring's center may be a few pixels short of the corner.
 - In an open ring, the pointer's position decides. So a stroke that isn't clean, or that would have been refused, may choose something else once rings are showing. It's always what's highlighted.
 - A wedge reaches at most 45 degrees to each side of its item, and any distance outward. The thin strip between two wedges is a tie.

@@ -115,7 +115,7 @@ fn straight_line_makes_one_choice(edit menu: Menu, active: Gesture, last: Sample
   spec tree = old menu.layout
   spec ended = active.moved_to(tree, last)
   spec is_line =
-    ended.stroke.is_one_line() and active.hubs.size <= 1 and not active.has_paused_by(last.time)
+    ended.stroke.is_line_since(0) and active.hubs.size <= 1 and not active.has_paused_by(last.time)
   claim if is_line { ended.hubs.size <= 1 }
   claim every place: Place {
     if is_line and menu.names(result, place) { place.ring == top_ring }
@@ -134,6 +134,23 @@ fn straight_line_makes_one_choice(edit menu: Menu, active: Gesture, last: Sample
   prove if is_line and reading is :found(best) { best.item.ring == top_ring }
   prove if is_line and ended.aim(tree) is :item(place) { place.ring == top_ring }
   outcome
+}
+
+// While the stroke since the last pause is one straight line, or stays where it was, the rings stay
+// as that pause left them. Only a clean stroke for a command overrules them.
+fn line_after_pause_keeps_its_rings(edit menu: Menu, active: Gesture, next: Sample) {
+  proved require menu.gesture is some(current) and identical(current, active)
+
+  spec moved = active.moved_to(old menu.layout, next)
+  spec is_line = active.is_as_paused()
+    and not active.has_paused_by(next.time)
+    and moved.stroke.is_line_since(active.last_pause.position)
+  claim if is_line and gesture.clean_command(menu.layout, moved.stroke) is none {
+    menu.gesture is some(after)
+      and identical((after.hubs, after.last_pause), (active.hubs, active.last_pause))
+  }
+
+  menu.move_to(next)
 }
 
 // A tie names two different items.

@@ -21,6 +21,9 @@ pub spec fn Aim.is_in(self, layout: Layout) -> Bool {
   }
 }
 
+// Where a pause comes among the stroke's points, and how many rings it left open.
+pub data Pause { position: Size, rings: Size }
+
 pub type Gesture {
   pub readonly screen: Screen,
   pub readonly stroke: Stroke,
@@ -29,6 +32,8 @@ pub type Gesture {
   // How far the pointer has been warped. The stroke and the hubs leave this out, so they hold only
   // what the hand did.
   pub readonly warp: Point,
+  // Until there's been one, this is the press, as if the top ring had opened there.
+  pub readonly last_pause: Pause,
   pause: Duration,
   // Where and when the pointer last came to rest.
   rest: Point,
@@ -44,6 +49,7 @@ pub fn Gesture.new(press: Sample, screen: Screen, options: Options) -> Gesture {
     stroke: Stroke(press.at, options.dead_zone),
     hubs: [],
     warp: Point { x: 0.0, y: 0.0 },
+    last_pause: Pause { position: 0, rings: 1 },
     pause: options.pause,
     rest: press.at,
     rest_began: press.time,
@@ -67,10 +73,18 @@ pub fn Gesture.move_to(edit self, layout: Layout, sample: Sample) {
       or any legs in @stroke.outlines(layout.depth) { mark.are_at_corners(@hubs, legs) }
   }
 
+  // They stay as the last pause left them while only a line is drawn, whatever came before it.
+  claim if not (old self).has_paused_by(sample.time)
+      and (old self).is_as_paused()
+      and @stroke.is_line_since((old @last_pause).position)
+      and clean_command(layout, @stroke) is none {
+    identical(@hubs, old @hubs)
+  }
+
   // A still pointer sends no samples, so it was where we last saw it until now.
   @tick(layout, sample.time)
   @stroke.extend(sample.at - @warp)
-  if not @hubs.is_empty() { follow_mark(edit @hubs, layout, @stroke) }
+  if not @hubs.is_empty() { follow_mark(edit @hubs, layout, @stroke, @last_pause) }
   if @rest.distance_to(@stroke.tip) > tremor * @stroke.dead_zone {
     @rest = @stroke.tip
     @rest_began = sample.time
@@ -79,6 +93,9 @@ pub fn Gesture.move_to(edit self, layout: Layout, sample: Sample) {
 
 // Whether the pointer will have been at rest for a whole pause by this time.
 pub spec fn Gesture.has_paused_by(self, now: Duration) -> Bool { now >= @rest_began + @pause }
+
+// Whether the rings are as the last pause left them.
+pub spec fn Gesture.is_as_paused(self) -> Bool { @hubs.size == @last_pause.rings }
 
 // `move_to` as a value, for claims.
 pub fn Gesture.moved_to(take self, layout: Layout, sample: Sample) -> Gesture {
@@ -115,8 +132,13 @@ pub fn Gesture.tick(edit self, layout: Layout, now: Duration) {
   proved require mark.are_in(@hubs, layout)
   claim mark.are_in(@hubs, layout)
   claim @has_paused_by(now) or identical(self, old self)
+  claim if @has_paused_by(now) {
+    @is_as_paused() and @last_pause.position == @stroke.points.size - 2
+  }
 
-  if now >= @rest_began + @pause { @hubs = @hubs_after_pause(layout) }
+  if now < @rest_began + @pause { return }
+  @hubs = @hubs_after_pause(layout)
+  @last_pause = Pause { position: @stroke.last_kept(), rings: @hubs.size }
 }
 
 // Returns the time at which the rings will change if the pointer stays where it is.
@@ -133,14 +155,16 @@ fn Gesture.hubs_after_pause(self, layout: Layout) -> List<Hub> {
 
   var hubs = @hubs
   if hubs.is_empty() {
-    hubs.push(Hub { ring: top_ring, origin: @stroke.start })
-    follow_mark(edit hubs, layout, @stroke)
+    hubs.push(Hub { ring: top_ring, origin: @stroke.start, position: 0 })
+    follow_mark(edit hubs, layout, @stroke, @last_pause)
   }
 
   if hubs.find_last_where(hub => @stroke.ends_near(hub.origin)) is some(at) {
     hubs.truncate(at + 1)
   } else if aim_in_rings(layout, hubs, @stroke) is :item(place) {
-    if layout.slot(place).opens is some(ring) { hubs.push(Hub { ring, origin: @stroke.tip }) }
+    if layout.slot(place).opens is some(ring) {
+      hubs.push(Hub { ring, origin: @stroke.tip, position: @stroke.last_kept() })
+    }
   }
 
   hubs
@@ -148,7 +172,10 @@ fn Gesture.hubs_after_pause(self, layout: Layout) -> List<Hub> {
 
 // Moves the rings to the stroke's corners, if it's a mark that has got ahead of them, or a clean
 // one that they disagree with. They can disagree after a pause partway along a leg.
-fn follow_mark(edit hubs: List<Hub>, layout: Layout, stroke: Stroke) {
+//
+// A pause shows the user where they are, so the rings that it left stay until a corner is drawn.
+// The exception is a clean stroke for a command, which has to work wherever it pauses.
+fn follow_mark(edit hubs: List<Hub>, layout: Layout, stroke: Stroke, last_pause: Pause) {
   proved require hubs.size > 0 and mark.are_in(hubs, layout)
   claim hubs.size > 0 and mark.are_in(hubs, layout)
   claim identical(hubs, old hubs)
@@ -157,19 +184,46 @@ fn follow_mark(edit hubs: List<Hub>, layout: Layout, stroke: Stroke) {
   match mark.read_mark(layout, stroke) {
     :unreadable => {}
     :found(fit) => {
-      is_overruled = fit.is_clean and not agrees(fit, layout, hubs, stroke)
-      if is_overruled or is_ahead(fit, hubs) { hubs = fit.hubs }
+      is_overruled = fit.is_clean
+        and not agrees(fit, layout, hubs, stroke)
+        and (ends_on_command(fit, layout, stroke)
+          or has_new_corner(fit, fit.hubs.size - 1, stroke, last_pause)
+          or hubs.size > last_pause.rings)
+      if is_overruled or is_ahead(fit, hubs, stroke, last_pause) { hubs = fit.hubs }
     }
     // The corners are plain even though the item isn't. A ring that was left behind would see the
     // pointer in some third wedge.
-    :tied(a, b) => if a.hubs.size == b.hubs.size and is_ahead(a, hubs) { hubs = a.hubs }
+    :tied(a, b) => if a.hubs.size == b.hubs.size and is_ahead(a, hubs, stroke, last_pause) {
+      hubs = a.hubs
+    }
   }
 }
 
-fn is_ahead(fit: Fit, hubs: [Hub]) -> Bool {
+// Whether a fit goes through the last open ring, and has turned out of it since the last pause.
+fn is_ahead(fit: Fit, hubs: [Hub], stroke: Stroke, last_pause: Pause) -> Bool {
   proved require hubs.size > 0
 
-  fit.hubs.size > hubs.size and fit.hubs[hubs.size - 1].ring == hubs[hubs.size - 1].ring
+  fit.hubs.size > hubs.size
+    and fit.hubs[hubs.size - 1].ring == hubs[hubs.size - 1].ring
+    and has_new_corner(fit, hubs.size, stroke, last_pause)
+}
+
+// Whether the corner at one of a fit's hubs shows in what's been drawn since the last pause.
+fn has_new_corner(fit: Fit, at: Size, stroke: Stroke, last_pause: Pause) -> Bool {
+  proved require at < fit.hubs.size
+  claim if result { not stroke.is_line_since(last_pause.position) }
+
+  if at == 0 { return false }
+  first = max(last_pause.position, fit.hubs[at - 1].position)
+  last = fit.hubs.get(at + 1)?.position else (stroke.points.size - 1)
+  stroke.turns_at(first, fit.hubs[at].position, last)
+}
+
+// Whether a fit is for a command, which the pointer would be on if the rings were at its corners.
+fn ends_on_command(fit: Fit, layout: Layout, stroke: Stroke) -> Bool {
+  proved require fit.hubs.size > 0 and mark.are_in(fit.hubs, layout) and layout.has(fit.item)
+
+  aim_in_rings(layout, fit.hubs, stroke) == :item(fit.item) and layout.slot(fit.item).opens is none
 }
 
 // Whether the rings are pointing at the mark's item, or have just opened it.
@@ -199,7 +253,7 @@ fn aim_in_rings(layout: Layout, hubs: [Hub], stroke: Stroke) -> Aim {
   claim is_aim_in_rings(result, layout, hubs, stroke)
 
   if hubs.any(hub => stroke.ends_near(hub.origin)) { return :center }
-  Hub { ring, origin } = hubs[hubs.size - 1]
+  Hub { ring, origin, .. } = hubs[hubs.size - 1]
   match wedge.target(layout.rings[ring], origin.heading_to(stroke.tip)) {
     :blank => :nothing
     :inside(slot) => :item(Place { ring, slot })
@@ -259,15 +313,21 @@ pub fn clean_command(layout: Layout, stroke: Stroke) -> Place? {
 
   if stroke.ends_near(stroke.start) { return none }
   :found(fit) = mark.read_mark(layout, stroke) else return none
-  if not fit.is_clean or layout.slot(fit.item).opens is not none { return none }
-  aim = aim_in_rings(layout, fit.hubs, stroke)
+  is_on_command = ends_on_command(fit, layout, stroke)
   prove every legs in offered {
-    if is_clean_stroke(layout, stroke, offered, legs, fit.item) { aim == :item(fit.item) }
+    if is_clean_stroke(layout, stroke, offered, legs, fit.item) { is_on_command }
   } by {
-    clean_stroke_ends_on_its_item(layout, stroke, offered, legs, fit, aim)
+    clean_stroke_ends_on_its_item(
+      layout,
+      stroke,
+      offered,
+      legs,
+      fit,
+      aim_in_rings(layout, fit.hubs, stroke),
+    )
   }
 
-  if aim == :item(fit.item) { fit.item } else { none }
+  if fit.is_clean and is_on_command { fit.item } else { none }
 }
 
 proof fn clean_stroke_ends_on_its_item(

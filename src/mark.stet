@@ -8,8 +8,9 @@ import ./point { Point }
 import ./stroke { Leg, Stroke }
 import ./wedge
 
-// A ring, and the point on the stroke from which its directions are measured.
-pub data Hub { ring: Size, origin: Point }
+// A ring, and the point on the stroke from which its directions are measured. `position` is where
+// that comes among the stroke's points.
+pub data Hub { ring: Size, origin: Point, position: Size }
 
 // Whether these hubs' rings exist, and the first is the top one.
 pub spec fn are_in(hubs: [Hub], layout: Layout) -> Bool {
@@ -336,7 +337,7 @@ fn choices(layout: Layout, ring: Size, legs: [Leg], dead_zone: F64, so_far: Prog
     miss = angle.gap(layout.slot(item).direction, leg.heading)
     Fit {
       item,
-      hubs: so_far.hubs + [Hub { ring, origin: leg.from }],
+      hubs: so_far.hubs + [Hub { ring, origin: leg.from, position: leg.first }],
       misfit: so_far.misfit + leg.bow + aim_cost * leg.length * angle.radians(miss),
       is_clean: is_clean and miss <= clean_miss,
     }

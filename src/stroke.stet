@@ -68,6 +68,25 @@ pub fn Stroke.extended(take self, to: Point) -> Stroke {
 
 pub fn Stroke.ends_near(self, center: Point) -> Bool { center.distance_to(@tip) <= @dead_zone }
 
+// Returns the position of the last point that will stay.
+pub fn Stroke.last_kept(self) -> Size { @points.size - 2 }
+
+// Whether the stroke has a corner at one position, going by just the points from `first` to `last`.
+pub fn Stroke.turns_at(self, first: Size, corner: Size, last: Size) -> Bool {
+  claim if result {
+    every since in 0..=first { not @is_line_since(since) }
+  }
+
+  if not (@is_piece(first, corner) and @is_piece(corner, last)) { return false }
+  (before, after) = (@leg(first, corner), @leg(corner, last))
+  if not @is_corner(before, after) { return false }
+  prove every line: Angle { not (@is_along(before, line) and @is_along(after, line)) } by {
+    one_leg_leaves_the_line(self, before, after, line)
+  }
+
+  true
+}
+
 // Returns the stroke as one leg, then as two, and so on, each time cutting it at the sharpest
 // corner that's left. Which of these was meant depends on the menu, since a rounded corner can look
 // like a leg, and a short leg like a slip of the hand. An outline that cuts a straight stretch is
@@ -167,7 +186,7 @@ pub spec fn Stroke.is_cut_into(self, legs: [Leg]) -> Bool {
 }
 
 // Whether two positions are in order, and are over a dead zone apart.
-spec fn Stroke.is_piece(self, first: Int, last: Int) -> Bool {
+fn Stroke.is_piece(self, first: Int, last: Int) -> Bool {
   0 <= first <= last < @points.size and not @points[first].distance_to(@points[last]) <= @dead_zone
 }
 
@@ -218,8 +237,8 @@ spec fn Stroke.is_along(self, leg: Leg, line: Angle) -> Bool {
   tilt <= 7.4 or tilt <= 7.4 * (2.0 * @dead_zone / leg.length)
 }
 
-pub spec fn Stroke.is_one_line(self) -> Bool {
-  any line: Angle { @is_straight(0, @points.size - 1, line) }
+pub spec fn Stroke.is_line_since(self, first: Int) -> Bool {
+  any line: Angle { @is_straight(first, @points.size - 1, line) }
 }
 
 // Whether no two of these legs are in the same straight stretch.

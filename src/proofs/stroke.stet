@@ -38,6 +38,6 @@ proof fn tilt_is_too_large(turn: Angle, tilt: Angle, shortness: F64) {
 }
 
 pub proof fn line_is_one_leg(stroke: Stroke, legs: [Leg]) {
-  require stroke.is_one_line(), stroke.is_cut_into(legs), stroke.spares_straight_stretches(legs)
+  require stroke.is_line_since(0), stroke.is_cut_into(legs), stroke.spares_straight_stretches(legs)
   claim legs.size == 1
 }
