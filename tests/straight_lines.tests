@@ -252,3 +252,19 @@ test "a straight line in the strip between two submenus is a tie between them" {
 
   expect strips >= 4
 }
+
+// The first leg runs exactly between two submenus, and each has a command to the southeast.
+test "a line between two submenus opens neither at its corner" {
+  var pen = Pen(Menu([
+    submenu("file", "File", [command("delete", "Delete", :southeast)], :north),
+    submenu("edit", "Edit", [command("copy", "Copy", :southeast)], :east),
+    command("close", "Close", :south),
+  ]))
+
+  has_ring = each(false, true)
+  if has_ring { pen.rest() }
+  pen.steps(20, 3.0, -3.0)
+  pen.steps(each(20, 200), 3.0, 3.0)
+  expect pen.view().rings.size == (if has_ring { 1 } else { 0 }) and pen.view().highlighted is none
+  expect pen.let_go() == :ambiguous("delete", "copy")
+}
