@@ -240,6 +240,26 @@ test "a zigzag that ties is refused through an open ring too" {
   expect user.let_go() == :ambiguous("south east", "south southeast")
 }
 
+// The directions are multiples of 22.5 degrees, so each leg is in the middle of a wedge or a strip.
+test "a zigzag that ties in any leg is refused through an open ring, if it is without one" {
+  set_time_limit(120s)
+  var menu = Menu(full_tree(3)), rng = random.new(0), ties = 0
+  for _ in 0..5000 {
+    legs =
+      List.filled_by(2 + rng.below(2), _ => (22.5 * F64(rng.below(16)), 100.0 + 99.0 * rng.float()))
+    points = zigzag(legs)
+    :ambiguous(a, b) = menu.flick(points) else continue
+    if [a, b].any(id => id.words().count() != legs.size) { continue }
+    ties += 1
+    var user = User(menu)
+    user.wait()
+    for (degrees, length) in legs { user.go(degrees, length) }
+    expect user.let_go() is :ambiguous(_, _) | :canceled
+  }
+
+  expect ties > 300
+}
+
 test "a pause partway through a mark opens the rings that it has passed" {
   var user = User(editor())
   user.go(90.0, 100.0)
