@@ -23,6 +23,7 @@
 - The rings that a pause leaves stay until the next pause or corner, whatever was drawn before. Only a clean stroke for a command overrules them.
 - A submenu opens only at a pause or a corner. Opening at a corner can catch a beginner who sweeps around a ring, but rule 1 needs it. That ring's center may be a few pixels short of the corner.
 - In an open ring, the pointer's position decides. So a stroke that isn't clean, or that would have been refused, may choose something else once rings are showing. It's always what's highlighted.
+- The exception is a zigzag that has turned since the last pause, toward two items that it fits equally well. Nothing is highlighted then and a release is refused, until another pause leaves it to the pointer's position.
 - A wedge reaches at most 45 degrees to each side of its item, and any distance outward. The thin strip between two wedges is a tie.
 - A stroke that ties between a command and a submenu or a disabled item is refused too.
 - A stroke that's clean for two items, as one with a very faint corner can be, goes to the better fit or is refused as a tie.

@@ -260,6 +260,17 @@ test "a zigzag that ties in any leg is refused through an open ring, if it is wi
   expect ties > 300
 }
 
+test "a pause after a tie between two submenus highlights what's under the pointer" {
+  var user = User(Menu(full_tree(2)))
+  user.wait()
+  user.go(67.5, 40.0)
+  user.go(135.0, 200.0)
+  expect user.view().highlighted is none and user.menu.next_tick() is not none
+  user.wait()
+  expect user.open_rings() == 1 and user.menu.next_tick() is none
+  expect user.view().highlighted?.id == "southeast" and user.let_go() == :chosen("southeast")
+}
+
 test "a pause partway through a mark opens the rings that it has passed" {
   var user = User(editor())
   user.go(90.0, 100.0)

@@ -74,21 +74,24 @@ fn quick_release(edit menu: Menu, active: Gesture, last: Sample) -> Outcome {
   outcome
 }
 
-// With rings showing, the pointer's heading from the last center decides, and a tie is refused.
+// With rings showing, the pointer's heading from the last center decides, and a tie is refused. So
+// is a stroke that has turned since the last pause, toward two items that it fits equally well.
 fn release_in_ring(edit menu: Menu, active: Gesture, last: Sample) -> Outcome {
   proved require menu.gesture is some(current) and identical(current, active)
 
   spec ended = active.moved_to(old menu.layout, last)
   spec is_on_center = ended.stroke.ends_near(ended.stroke.start)
     or ended.hubs.any(hub => ended.stroke.ends_near(hub.origin))
+  spec is_tied = ended.tied_zigzag(old menu.layout) is not none
   claim (result is :canceled) == is_on_center
+  claim if is_tied and not is_on_center { result is :ambiguous(_, _) }
 
   claim if not is_on_center and ended.hubs.last() is some(hub) {
     ring = menu.layout.rings[hub.ring]
     heading = ended.heading_from(hub)
     every place: Place {
       menu.names(result, place)
-        == (place.ring == hub.ring and wedge.is_in_wedge(ring, place.slot, heading))
+        == (not is_tied and place.ring == hub.ring and wedge.is_in_wedge(ring, place.slot, heading))
     }
   }
 

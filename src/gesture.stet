@@ -141,11 +141,13 @@ pub fn Gesture.tick(edit self, layout: Layout, now: Duration) {
   @last_pause = Pause { position: @stroke.last_kept(), rings: @hubs.size }
 }
 
-// Returns the time at which the rings will change if the pointer stays where it is.
+// Returns the time at which the rings or the highlight will change if the pointer stays where it
+// is.
 pub fn Gesture.next_tick(self, layout: Layout) -> Duration? {
   proved require mark.are_in(@hubs, layout)
 
-  if @hubs_after_pause(layout) == @hubs { none } else { @rest_began + @pause }
+  is_settled = @hubs_after_pause(layout) == @hubs and @tied_zigzag(layout) is none
+  if is_settled { none } else { @rest_began + @pause }
 }
 
 // A pause on a submenu opens it there, and one on an earlier ring's center goes back to that ring.
@@ -191,9 +193,8 @@ fn follow_mark(edit hubs: List<Hub>, layout: Layout, stroke: Stroke, last_pause:
           or hubs.size > last_pause.rings)
       if is_overruled or is_ahead(fit, hubs, stroke, last_pause) { hubs = fit.hubs }
     }
-    // The corners are plain even though the item isn't. A ring that was left behind would see the
-    // pointer in some third wedge.
-    :tied(a, b) => if a.hubs.size == b.hubs.size and is_ahead(a, hubs, stroke, last_pause) {
+    // The ring is plain even though the item isn't.
+    :tied(a, b) => if a.item.ring == b.item.ring and is_ahead(a, hubs, stroke, last_pause) {
       hubs = a.hubs
     }
   }
@@ -239,12 +240,29 @@ pub fn Gesture.aim(self, layout: Layout) -> Aim {
   claim result.is_in(layout)
 
   if @stroke.ends_near(@stroke.start) { return :center }
-  if not @hubs.is_empty() { return aim_in_rings(layout, @hubs, @stroke) }
-  match mark.read_mark(layout, @stroke) {
-    :unreadable => :nothing
-    :found(fit) => :item(fit.item)
-    :tied(a, b) => :tied(a.item, b.item)
+  if @hubs.is_empty() {
+    return match mark.read_mark(layout, @stroke) {
+      :unreadable => :nothing
+      :found(fit) => :item(fit.item)
+      :tied(a, b) => :tied(a.item, b.item)
+    }
   }
+
+  aim = aim_in_rings(layout, @hubs, @stroke)
+  if aim is not :center and @tied_zigzag(layout) is some((a, b)) { :tied(a, b) } else { aim }
+}
+
+// Returns two items that the stroke fits equally well, if it has turned toward both since the last
+// pause. Open rings mustn't settle that. They may have been left behind, or have opened a few
+// pixels short of the corner, or on one of two submenus.
+pub fn Gesture.tied_zigzag(self, layout: Layout) -> (Place, Place)? {
+  claim if result is some((a, b)) {
+    a != b and layout.has(a) and layout.has(b) and not @stroke.is_line_since(@last_pause.position)
+  }
+
+  :tied(a, b) = mark.read_mark(layout, @stroke) else return none
+  if not has_new_corner(a, a.hubs.size - 1, @stroke, @last_pause) { return none }
+  if has_new_corner(b, b.hubs.size - 1, @stroke, @last_pause) { (a.item, b.item) } else { none }
 }
 
 // In an open ring, only the pointer's position counts, and not how it got there.

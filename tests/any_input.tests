@@ -74,6 +74,11 @@ fn expect_highlight_under_pointer(view: View) {
   }
 }
 
+// Whether a release would be refused as a tie between two items that aren't in the top ring.
+fn is_tied_in_submenus(take menu: Menu, sample: Sample) -> Bool {
+  menu.release(sample) is :ambiguous(a, b) and a.count("/") > 1 and b.count("/") > 1
+}
+
 // Plays some events, in which time may even run backward, and returns how they ended.
 fn play(take menu: Menu, events: [Event], is_ticked: Bool) -> Outcome {
   var last = Sample(30.0, 300.0, 0s), now = 0s
@@ -101,7 +106,15 @@ fn play(take menu: Menu, events: [Event], is_ticked: Bool) -> Outcome {
 
     view = menu.view() else panic("the pointer is down")
     expect_on_screen(view)
-    expect_highlight_under_pointer(view)
+    if is_tied_in_submenus(menu, Sample(last.at.x, last.at.y, now - 1000h)) {
+      // A zigzag's tie outranks the pointer's position, but only until a pause.
+      expect view.highlighted is none
+      var rested = copy menu
+      rested.tick(now + 1000h)
+      expect_highlight_under_pointer(rested.view() else panic("the pointer is down"))
+    } else {
+      expect_highlight_under_pointer(view)
+    }
   }
 
   menu.tick(now)
