@@ -81,3 +81,34 @@ test "a line from where a pause opened a submenu is one choice, though the hand 
   pen.go(50.0, 50.0)
   expect pen.let_go() == :chosen("clear")
 }
+
+// Shakes by 2 pixels to each side, and ends where it began.
+fn Pen.tremble(edit self, samples: Int) {
+  spot = @at
+  for n in 0..samples {
+    @move_to(spot + Point { x: if n % 2 == 0 { 2.0 } else { -2.0 }, y: 0.0 })
+  }
+
+  @move_to(spot)
+}
+
+test "a hand that trembles while it reads the ring can still draw a zigzag through it" {
+  edits = [command("paste", "Paste", :south)]
+  var pen = Pen(Menu([submenu("edit", "Edit", edits, :east), command("quit", "Quit", :southeast)]))
+  pen.tremble(250)
+  expect pen.view().rings.size == 1
+  pen.go(70.0, 0.0)
+  pen.go(0.0, 70.0)
+  expect pen.let_go() == :chosen("paste")
+}
+
+test "a short line with many shaky samples chooses its command before a ring appears" {
+  var pen = Pen(Menu([command("save", "Save", :north), command("open", "Open", :east)]))
+  for n in 1..=100 {
+    pen.at = Point { x: 400.0 + 0.4 * F64(n), y: if n % 2 == 0 { 301.0 } else { 299.0 } }
+    pen.now += 1ms
+    pen.menu.move_to(pen.sample())
+  }
+
+  expect pen.view().rings.is_empty() and pen.let_go() == :chosen("open")
+}
