@@ -96,6 +96,25 @@ fn Drawing.play(self, edit menu: Menu, rests: [Size], scale: F64 = 1.0) -> Outco
   menu.release(Sample(tip.x, tip.y, now))
 }
 
+// Returns the same drawing, with more samples within 4 pixels of each corner and each end.
+fn Drawing.trembling(self, samples: Int, edit rng: random.Rng) -> Drawing {
+  var shaky = Drawing { points: [], corners: [] }
+  for at, point in @points {
+    if @corners.has(at) {
+      shaky.points.push(point)
+      for _ in 0..samples {
+        shaky.points.push(point + Point { x: extreme(edit rng), y: extreme(edit rng) } * 2.8)
+      }
+
+      shaky.corners.push(shaky.points.size)
+    }
+
+    shaky.points.push(point)
+  }
+
+  shaky
+}
+
 // Returns a number from -1 to 1, which is often one of those two.
 fn extreme(edit rng: random.Rng) -> F64 { (3.0 * rng.float() - 1.5).clamp(-1.0, 1.0) }
 
@@ -123,6 +142,23 @@ test "a zigzag that's clean by its shape chooses its command, with rings or with
     for rests in [List<Size>(), drawing.corners, anywhere] {
       expect drawing.play(edit menu, rests, scale) == :chosen(way[way.size - 1])
     }
+  }
+}
+
+test "a clean zigzag chooses its command however long the hand trembles on the way" (seed: u32) {
+  var rng = random.new(seed)
+  tree = random_tree(1 + rng.below(3), "", edit rng)
+  var menu = Menu(tree)
+  way = random_way(tree, edit rng)
+
+  // Each leg is longer than all before it, so the stroke keeps clear of its own corners.
+  drawing = Drawing(List.filled_by(way.size, at => Leg {
+    degrees: menu.direction(way[at]) else panic("it's in the tree"),
+    length: 45.0 * 2.0.powi(at),
+  })).trembling(rng.below(400), edit rng)
+
+  for rests in [List<Size>(), drawing.corners.first_items(1), drawing.corners] {
+    expect drawing.play(edit menu, rests) == :chosen(way[way.size - 1])
   }
 }
 
