@@ -14,10 +14,12 @@ pub type Stroke {
   pub readonly dead_zone: F64,
   // The path so far, without the tremors. The last point is always the tip, and the others stay.
   pub readonly points: List<Point>,
-  // The length of the path, and the furthest that it has been from the start.
+  // The length of the path in whole strides, and the furthest that it has been from the start.
   length: F64,
   reach: F64,
-} where points.size >= 2
+  // The position of the point at which the latest stride began.
+  stride_start: Size,
+} where points.size >= 2 and stride_start < points.size - 1
   claim identical(@points[0], @start) and identical(@points[@points.size - 1], @tip)
 
 // A piece of a stroke between two corners. `first` and `last` are their positions among its points,
@@ -26,6 +28,10 @@ pub data Leg { first: Size, last: Size, from: Point, heading: Angle, length: F64
 
 // Points are kept this many dead zones apart.
 const spacing = 0.1
+
+// The path is measured in strides of over this many dead zones. That's wider than a resting hand
+// trembles, so no amount of trembling makes it longer.
+const stride = 0.5
 
 // The least turn that's a corner, in degrees. Much more, and a hurried hand's corners are missed.
 const least_turn = 15.0
@@ -39,24 +45,41 @@ const steady_length = 2.0
 const straight_bow = 0.075
 
 pub fn Stroke.new(start: Point, dead_zone: F64) -> Stroke {
-  Stroke { start, tip: start, dead_zone, points: [start, start], length: 0.0, reach: 0.0 }
+  Stroke {
+    start,
+    tip: start,
+    dead_zone,
+    points: [start, start],
+    length: 0.0,
+    reach: 0.0,
+    stride_start: 0,
+  }
 }
 
 pub fn Stroke.extend(edit self, to: Point) {
   claim identical((@start, @dead_zone, @tip), (old @start, old @dead_zone, to))
 
-  // The path only grows at its end, and keeps each point that's a tenth of a dead zone on.
+  // The path only grows at its end, and keeps each point that's a tenth of a dead zone from all
+  // those of the latest stride.
   spec kept = old @points[..@points.size - 1]
-  spec is_kept = kept[kept.size - 1].distance_to(to) >= 0.1 * (old @dead_zone)
+  spec is_kept = every point in kept[old @stride_start..] {
+    point.distance_to(to) >= 0.1 * (old @dead_zone)
+  }
+
   claim identical(@points[..], kept + [to] + if is_kept { [to][..] } else { [] })
 
   @tip = to
   @reach = max(@reach, @start.distance_to(to))
-  @points[@points.size - 1] = to
-  step = @points[@points.size - 2].distance_to(to)
-  if step >= spacing * @dead_zone {
+  last = @points.size - 1
+  is_new = @points[@stride_start..last].all(point => point.distance_to(to) >= spacing * @dead_zone)
+  @points[last] = to
+  if not is_new { return }
+
+  @points.push(to)
+  step = @points[@stride_start].distance_to(to)
+  if step > stride * @dead_zone {
     @length += step
-    @points.push(to)
+    @stride_start = last
   }
 }
 

@@ -79,6 +79,18 @@ test "a scribble has no legs" {
   expect through(corners).outlines(3).is_empty()
 }
 
+test "a hand that shakes within 4 pixels of a spot adds few points, and one stride at most" (
+  seed: u32,
+) {
+  var stroke = through([(100.0, 0.0)]), rng = random.new(seed)
+  (size, length, spot) = (stroke.points.size, stroke.length, stroke.tip)
+  for _ in 0..500 {
+    stroke.extend(spot.moved(rng.below(angle.full_turn), 4.0 * rng.float()))
+  }
+
+  expect stroke.points.size <= size + 40 and stroke.length <= length + 18.0
+}
+
 test "a trembling pointer doesn't lengthen the path" {
   var stroke = through([(100.0, 0.0)])
   size = stroke.points.size
