@@ -369,6 +369,13 @@ test "going back through the center takes a choice back" {
   expect menu.flick(zigzag([(90.0, 60.0), (270.0, 60.0), (315.0, 160.0)])) == :missed
 }
 
+// The second leg passes 13 pixels from the press, between two samples.
+test "a stroke that jumps back across the center has no corner there" {
+  var menu = Menu(full_tree(2))
+  corner = press_point + Point { x: 30.0, y: 0.0 }
+  expect menu.flick([press_point, corner, corner + Point { x: -90.0, y: 44.0 }]) == :missed
+}
+
 fn User.view(self) -> View { @menu.view() else panic("the pointer is down") }
 
 // Makes some moves, either anywhere or back to an earlier ring's center, and then rests.
