@@ -74,6 +74,25 @@ test "a stroke that ends where it began has no legs" {
   expect through([(100.0, 0.0), (100.0, 100.0), (12.0, 16.0)]).outlines(3).is_empty()
 }
 
+test "a leg that goes back through the center is no leg, however few its samples" (
+  way: Angle,
+  seed: u32,
+) {
+  var rng = random.new(seed)
+  start = Point { x: 0.0, y: 0.0 }
+  corner = start.moved(way, 21.0 + 99.0 * rng.float())
+  near_center = start.moved(rng.below(angle.full_turn), 19.0 * rng.float())
+  end = corner + (near_center - corner) * (1.0 + 9.0 * rng.float())
+  var stroke = Stroke(start, 20.0)
+  stroke.extend(corner)
+  count = 1 + rng.below(20)
+  for n in 1..=count {
+    stroke.extend(corner + (end - corner) * (F64(n) / F64(count)))
+  }
+
+  expect stroke.outlines(2).all(legs => legs.size == 1 or legs[1].from != corner)
+}
+
 test "a scribble has no legs" {
   corners = List.filled_by(21, n => (if n % 2 == 0 { 100.0 } else { -100.0 }, F64(n)))
   expect through(corners).outlines(3).is_empty()
