@@ -283,8 +283,12 @@ fn Stroke.turns_back(self, ends: [Size]) -> Bool {
 
   for at in 1..ends.size - 1 {
     center = @points[ends[at - 1]]
-    leg = @points[ends[at]..=ends[at + 1]]
-    if leg.any(point => point.distance_to(center) <= @dead_zone) { return true }
+
+    // A quick hand can cross the center between two samples.
+    for step in ends[at]..ends[at + 1] {
+      (from, to) = (@points[step], @points[step + 1])
+      if from != to and center.distance_to_line(from, to) <= @dead_zone { return true }
+    }
   }
 
   false
