@@ -1,6 +1,11 @@
 # Notes
 
 ## Open questions
+- **Should going back to a ring outrank a clean stroke?** It doesn't, because rule 1 wins. Go east to a submenu, south to another, back northwest to the press, pause there, and then go on northwest. That's a clean stroke for the third ring's northwest item, so the rings jump there. On a crowded menu it caught 1 in 7 simulated beginners who went back two rings. The cure is to refuse every leg that crosses an earlier center, and then an expert's triangle would have to stop short of the press.
+- **Should a curve through an open ring open a submenu?** It can, since a curve may read as a corner. On a crowded menu, with moves that bow by up to 15% of their length, 12% of simulated beginners who ignored the highlight got another command, and 6% got none. Opening only at clean corners would help them, but a hurried zigzag would then often choose differently after a hesitation.
+- **Should an open ring refuse every tie?** It refuses a heading between two wedges, and a zigzag that has turned toward two items since the last pause. Otherwise the pointer's position decides: when one of the two readings has no such corner, or after a pause at the end. Refusing those too would leave a beginner on a wedge that won't light up.
+- **Should a finger at the screen's edge choose by where the ring is drawn?** It chooses by its direction from the press, as rule 1 needs. So after a press 5 pixels from the right edge, sliding onto the drawn label of the north item highlights and chooses the northwest one.
+- **Should a pause allow more tremor?** The 4 pixels count from the last sample that strayed, which may be at the edge of the tremor. A hand that shakes by 2 pixels each way opens a submenu within a second only 3 times in 4. Allowing more would also make a slow stroke pause more often.
 - **Should a small `dead_zone` still forgive a whole pixel of waver?** It doesn't. The waver that rule 8 forgives is 0.075 dead zones to each side, which is 1½ pixels by default, and under one if `dead_zone` is below 14. Clean legs shrink with the dead zone too, so with a small one a line that wavers by a pixel can also be a clean zigzag. Rule 1 then wins.
 - **Should a short leg that bows count as clean?** README.md allows 8 pixels, but a bow on a short leg moves its corners, and the search can then miss them. In 10,000 harsh zigzags whose legs could be as short as 31 pixels, none failed at 1 pixel of bow, 7 at 2 pixels and 73 at 4. With legs of 60 pixels or more, none failed at 4 pixels and 9 at 6. Most of those are refused, and the rest choose another command. Rule 1 holds for the strokes whose corners are found. A looser search made a hurried hand misread more often, so I left it.
 
@@ -17,11 +22,11 @@
 ## Other rules
 - A submenu has no item straight ahead or straight back, and a tree that asks for one is refused. Straight ahead has no corner to read, and straight back ends at the center.
 - At the screen's edge the ring slides into view, and the hand's direction decides. A mouse can be warped to make room. A finger has to press again further in to reach an item that points off the screen.
-- A pause is staying within 4 pixels of one spot, by default. A long gap between two samples counts as one, even if there was no tick.
+- A pause is staying within 4 pixels of where the pointer stopped, by default. A long gap between two samples counts as one, even if there was no tick.
 - A pause on a submenu opens it under the pointer. A pause on the center of an earlier ring goes back to that ring.
 - A pause partway through a quick stroke opens the rings that it has passed through.
 - The rings that a pause leaves stay until the next pause or corner, whatever was drawn before. Only a clean stroke for a command overrules them.
-- A submenu opens only at a pause or a corner. Opening at a corner can catch a beginner who sweeps around a ring, but rule 1 needs it. That ring's center may be a few pixels short of the corner.
+- A submenu opens only at a pause or a corner. Opening at a corner can catch a beginner who sweeps around a ring, but rule 1 needs it for clean strokes. That ring's center may be a few pixels short of the corner.
 - In an open ring, the pointer's position decides. So a stroke that isn't clean, or that would have been refused, may choose something else once rings are showing. It's always what's highlighted.
 - The exception is a zigzag that has turned since the last pause, toward two items that it fits equally well. Nothing is highlighted then and a release is refused, until another pause leaves it to the pointer's position.
 - A wedge reaches at most 45 degrees to each side of its item, and any distance outward. The thin strip between two wedges is a tie.
@@ -33,4 +38,5 @@
 - A disabled submenu still opens, and all its items show as disabled. A disabled wedge can be highlighted.
 - A ring is centered on a screen that's too small for it. Earlier rings may be partly off the screen.
 - Ids are unique across the whole tree, and a submenu may be empty.
-- A time may go backward, and then counts toward no pause.
+- A time may go backward, and that step counts toward no pause. If the pointer moved, the next pause is timed from there, so a stale sample among fresh ones can open a ring.
+- A stroke that wanders for over four times its greatest distance from the press, for each level of the menu, is a scribble, and has no corners. Trembling in place doesn't count toward that.

@@ -52,11 +52,12 @@ The rules are claims in markingmenu.stet, laws.stet, release_laws.stet and src/.
 
 - **A clean stroke chooses its command however it's timed,** and so whether or not rings appear, unless it's disabled. That's by the legs' shape and the items' directions, whatever the readings score. It takes as given that the search for corners offers those legs, and no other clean ones. That search is only tested.
 - **A quick stroke chooses only a command that it points to.** It can be cut, from its start to its tip, into one leg for each choice, and each leg is in that item's wedge or in the strip beside it.
-- **A release refuses a tie.** A quick stroke names an item only if its legs lead to no other, and every other item's reading scores over a fifth worse, counting only clean readings if there are any. If there are readings and none is that far ahead, it's `:ambiguous`. The scores themselves are only tested. In an open ring, a heading picks an item only if every other is over a fifth further from it, and one that two items share is `:ambiguous`.
+- **A release refuses a tie.** A quick stroke names an item only if its legs lead to no other, and every other item's reading scores over a fifth worse, counting only clean readings if there are any. If there are readings and none is that far ahead, it's `:ambiguous`. The scores themselves are only tested. In an open ring, a heading picks an item only if every other is over a fifth further from it, and one that two items share is `:ambiguous`. That a zigzag which ties is refused through an open ring too is only tested.
 - **Disabling an item changes no direction.** A gesture ends as it would have, or else reports that the same item is disabled, and then it's that item or is inside it.
 - **A disabled command is never chosen,** and nor is anything that your tree has in a disabled submenu, at any depth.
-- **Releasing at the center chooses nothing,** whether that's where the press was or the center of any open ring. No other release is `:canceled` during a gesture.
-- **A straight stretch is never cut into two legs,** at any depth, and no corner is under 15 degrees. Without a pause, rings only move to such corners, so a line from the press opens no submenu and can only name an item of the top ring. Straight means that every piece over 20 pixels long heads within 7.4 degrees of the line, or proportionally more under 40 pixels. That a line which wavers by 1½ pixels meets this is only tested, as is a line that starts where a pause opened a submenu.
+- **Releasing at the center chooses nothing,** whether that's where the press was or the center of any ring that's open after the release's own sample. No other release is `:canceled` during a gesture.
+- **A straight stretch is never cut into two legs,** at any depth, and no corner is under 15 degrees. Without a pause, rings only move to such corners, so a line from the press opens no submenu and can only name an item of the top ring. Straight means that every piece over 20 pixels long heads within 7.4 degrees of the line, or proportionally more under 40 pixels. That a line which wavers by 1½ pixels meets this is only tested.
+- **The rings stay as a pause left them while the pointer keeps still or draws a straight stretch,** until the next pause. The exception is a move that completes a clean stroke for a command. That a release on the spot of a pause is never such a move is only tested.
 - **While rings are showing, a command is chosen exactly when it's highlighted and enabled,** in the view as of the release's own sample.
 - **A wedge is drawn where it's hit.** Its `from` and `to` enclose just the headings that pick it, give or take the edges themselves. That the drawn pointer has that heading from the drawn center is only tested.
 - **The last ring is on the screen,** along each axis that has room for it.
@@ -66,4 +67,4 @@ The rules are claims in markingmenu.stet, laws.stet, release_laws.stet and src/.
 
 The proofs take the heading and the distance between two points, and a point's distance from a line, as given. Those are tested against plain trigonometry. The timing of pauses, and which ring a pause opens, are only tested.
 
-The tests draw with simulated hands, not recorded ones. Clean zigzags of up to four legs, each 31 to 1,100 pixels long, up to 11 degrees off and bowed by up to a pixel, always get their command, if no two or more legs together are within 10 pixels of straight. A short leg that bows more can hide its corners (see NOTES.md). On a crowded three-level menu, a careful hand always gets its command. A hurried one, which rounds its corners and is up to 14 degrees off, is refused under 4% of the time and misread under 0.2%.
+The tests draw with simulated hands, not recorded ones. Clean zigzags of up to four legs, each 31 to 1,100 pixels long, up to 11 degrees off and bowed by up to a pixel, always get their command, if no two or more legs together are within 10 pixels of straight. Perfect zigzags get theirs too when the hand trembles by up to 4 pixels at each corner and end. A short leg that bows more can hide its corners (see NOTES.md). On a crowded three-level menu, a careful hand always gets its command. A hurried one, which rounds its corners and is up to 14 degrees off, is refused under 4% of the time and misread under 0.2%.

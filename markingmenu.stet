@@ -115,7 +115,7 @@ pub fn Menu.tick(edit self, now: Duration) {
   if edit @gesture is some(active) { active.tick(@layout, now) }
 }
 
-// Returns the time at which the view will next change if the pointer stays where it is.
+// Returns the time at which the view may next change if the pointer stays where it is.
 pub fn Menu.next_tick(self) -> Duration? { (try @gesture).next_tick(@layout) }
 
 // Says that the program has put the pointer somewhere, so that the jump isn't read as part of the

@@ -141,8 +141,7 @@ pub fn Gesture.tick(edit self, layout: Layout, now: Duration) {
   @last_pause = Pause { position: @stroke.last_kept(), rings: @hubs.size }
 }
 
-// Returns the time at which the rings or the highlight will change if the pointer stays where it
-// is.
+// Returns the time at which the rings or the highlight may change if the pointer stays where it is.
 pub fn Gesture.next_tick(self, layout: Layout) -> Duration? {
   proved require mark.are_in(@hubs, layout)
 
