@@ -24,6 +24,7 @@
 - At the screen's edge the ring slides into view, and the hand's direction decides. A mouse can be warped to make room. A finger has to press again further in to reach an item that points off the screen.
 - A pause is staying within 4 pixels of where the pointer stopped, by default. A long gap between two samples counts as one, even if there was no tick.
 - A pause on a submenu opens it under the pointer. A pause on the center of an earlier ring goes back to that ring.
+- A pause that's on two rings' centers at once is on the later ring's.
 - A pause partway through a quick stroke opens the rings that it has passed through.
 - The rings that a pause leaves stay until the next pause or corner, whatever was drawn before. Only a clean stroke for a command overrules them.
 - A submenu opens only at a pause or a corner. Opening at a corner can catch a beginner who sweeps around a ring, but rule 1 needs it for clean strokes. That ring's center may be a few pixels short of the corner.
