@@ -80,3 +80,51 @@ test "a pause that's on two rings' centers is on the later ring's" {
   pen.play([:to(430.0, 240.0)])
   expect pen.let_go() == :chosen("copy")
 }
+
+test "a zigzag from the press chooses its command after a trip to a submenu" {
+  var pen = Pen([:pause, :to(480.0, 300.0), :pause, :to(400.0, 300.0), :pause])
+  pen.play([:to(400.0, 380.0), :to(480.0, 380.0)])
+  expect pen.let_go() == :chosen("zoom")
+}
+
+test "a zigzag from the press chooses its command however long the trip was" {
+  var pen = Pen([:pause])
+  for _ in 0..10 { pen.play([:to(330.0, 300.0), :to(400.0, 300.0)]) }
+  pen.play([:pause, :to(400.0, 380.0), :to(480.0, 380.0)])
+  expect pen.let_go() == :chosen("zoom")
+}
+
+// Goes through Edit and Paste, and then heads for Plain as far as the press.
+fn triangle(has_pauses: Bool) -> Pen {
+  var pen = Pen([])
+  for (x, y) in [(480.0, 300.0), (480.0, 380.0), (400.0, 300.0)] {
+    if has_pauses { pen.pause() }
+    pen.play([:to(x, y)])
+  }
+
+  pen
+}
+
+test "going back two rings holds, though the stroke carries straight on" {
+  var pen = triangle(has_pauses: each(true, false))
+  pen.play([:pause, :to(340.0, 240.0)])
+  expect pen.view().rings.size == 1 and pen.let_go() == :chosen("open")
+}
+
+test "passing over the press without a pause changes nothing" {
+  var pen = triangle(has_pauses: each(true, false))
+  pen.play([:to(340.0, 240.0)])
+  expect pen.let_go() == :chosen("plain")
+}
+
+test "a zigzag from a submenu's center chooses its command after a trip to another" {
+  var pen = Pen([:pause, :to(480.0, 300.0), :pause, :to(480.0, 230.0), :pause])
+  pen.play([:to(480.0, 300.0), :pause, :to(480.0, 380.0), :to(540.0, 440.0)])
+  expect pen.let_go() == :chosen("styled")
+}
+
+// The 20 pixels that follow the pause would be too short for a leg.
+test "a pause before the pointer has left the center starts nothing afresh" {
+  pen = Pen([:to(400.0, 315.0), :pause, :to(400.0, 335.0), :to(480.0, 335.0)])
+  expect pen.let_go() == :chosen("zoom")
+}
