@@ -1,6 +1,8 @@
 // Which ring a pause is on, and what still counts after going back to one.
 
-import markingmenu { Menu, Outcome, Point, Sample, Screen, View, command, submenu }
+import markingmenu { Compass, Menu, Outcome, Point, Sample, Screen, View, command, submenu }
+import random
+import ../src/hand
 
 fn editor() -> Menu {
   paste = [command("plain", "Plain", :northwest), command("styled", "Styled", :southeast)]
@@ -127,4 +129,127 @@ test "a zigzag from a submenu's center chooses its command after a trip to anoth
 test "a pause before the pointer has left the center starts nothing afresh" {
   pen = Pen([:to(400.0, 315.0), :pause, :to(400.0, 335.0), :to(480.0, 335.0)])
   expect pen.let_go() == :chosen("zoom")
+}
+
+fn offset(degrees: F64, length: F64) -> Point {
+  Point { x: degrees.to_radians().sin(), y: -degrees.to_radians().cos() } * length
+}
+
+fn Pen.go(edit self, toward: Compass, length: F64) {
+  @go_to(@at + offset(45.0 * F64(Int(toward)), length))
+}
+
+fn Pen.wander(edit self, moves: Int, edit rng: random.Rng) {
+  for _ in 0..moves {
+    @go_to(@at + offset(360.0 * rng.float(), 10.0 + 90.0 * rng.float()))
+    if rng.chance(0.3) { @pause() }
+  }
+}
+
+// Returns where the hand would have to be to reach an open ring's center.
+fn Pen.center(self, ring: Size) -> Point { @at + (@view().rings[ring].center - @view().pointer) }
+
+// Someone on the way to a command of a crowded menu, who has paused to open `depth` submenus.
+type Visit { pen: Pen, way: List<Compass>, depth: Size }
+
+fn Visit.new(menu: Menu, ways: [List<Compass>], edit rng: random.Rng) -> Visit {
+  way = ways[rng.below(ways.size)]
+  var visit = Visit { pen: Pen([:pause], menu), way, depth: rng.below(way.size) }
+  for toward in way[..visit.depth] {
+    visit.pen.go(toward, 60.0 + 60.0 * rng.float())
+    visit.pen.pause()
+  }
+
+  visit
+}
+
+// Leaves the ring, wanders, and pauses at this offset from its center. Returns none if the trip
+// closed the ring, or opened another on that spot.
+fn Visit.after_trip(self, moves: Int, near: Point, edit rng: random.Rng) -> Pen? {
+  var pen = copy @pen
+  pen.go_to(pen.at + offset(360.0 * rng.float(), 20.5 + 60.0 * rng.float().powi(4)))
+  pen.wander(moves, edit rng)
+  if pen.view().rings.size <= @depth { return none }
+  pen.go_to(pen.center(@depth) + near)
+
+  view = pen.view()
+  ring = try view.rings.get(@depth)
+  if ring.wedges[0].id != @pen.view().rings[@depth].wedges[0].id { return none }
+  if ring.center.distance_to(view.pointer) > 20.0 { return none }
+  for later in view.rings[@depth + 1..] {
+    if later.center.distance_to(view.pointer) <= 20.0 { return none }
+  }
+
+  pen.pause()
+  pen
+}
+
+fn Pen.is_on_a_center(self) -> Bool {
+  view = @view()
+  view.rings.any(ring => ring.center.distance_to(view.pointer) <= 20.0)
+}
+
+test "after any trip, a clean zigzag chooses its command and a line goes by its position" {
+  set_time_limit(120s)
+  tree = hand.full_tree(3)
+  (menu, ways) = (Menu(tree), hand.ways(tree))
+  var rng = random.new(each(0..4)), zigzags = 0, lines = 0
+  for _ in 0..300 {
+    visit = Visit(menu, ways, edit rng)
+    near = offset(360.0 * rng.float(), 19.5 * rng.float().sqrt())
+    back = visit.after_trip(rng.below(12), near, edit rng) else continue
+    expect back.view().rings.size == visit.depth + 1
+
+    // Each leg is over twice as long as the one before, so it keeps clear of its own corners.
+    var pen = copy back
+    for at, toward in visit.way[visit.depth..] { pen.go(toward, 35.0 * 2.2.powi(at)) }
+    if visit.way.size - visit.depth >= 2 and not pen.is_on_a_center() {
+      zigzags += 1
+      expect pen.let_go() == :chosen(hand.id_of(visit.way))
+    }
+
+    wedges = back.view().rings[visit.depth].wedges
+    wedge = wedges[rng.below(wedges.size)]
+    degrees = wedge.from + (wedge.to - wedge.from) * (0.01 + 0.98 * rng.float())
+    pen = copy back
+    pen.go_to(pen.center(visit.depth) + offset(degrees, 21.0 + 150.0 * rng.float().powi(2)))
+    if not pen.is_on_a_center() {
+      lines += 1
+      expect pen.let_go()
+        == if wedge.is_submenu { :unfinished(wedge.id) } else { :chosen(wedge.id) }
+    }
+  }
+
+  expect zigzags > 100 and lines > 200
+}
+
+test "two trips that end on the same spot leave no difference, whatever is drawn next" {
+  set_time_limit(120s)
+  tree = hand.full_tree(3)
+  (menu, ways) = (Menu(tree), hand.ways(tree))
+  var rng = random.new(each(0..4)), compared = 0
+  for _ in 0..300 {
+    visit = Visit(menu, ways, edit rng)
+    near = offset(360.0 * rng.float(), 19.5 * rng.float().sqrt())
+    var short = visit.after_trip(0, near, edit rng) else continue
+    var long = visit.after_trip(1 + rng.below(12), near, edit rng) else continue
+
+    // A corner on the way may have moved the rings.
+    if any at in 0..=visit.depth { short.center(at).distance_to(long.center(at)) > 1e-9 } {
+      continue
+    }
+
+    compared += 1
+    expect short.view().trail.size == long.view().trail.size
+    for _ in 0..4 {
+      seed = rng.below(1 << 32)
+      var (first, second) = (random.new(seed), random.new(seed))
+      short.wander(1, edit first)
+      long.wander(1, edit second)
+      expect short.view().rings.size == long.view().rings.size
+      expect short.let_go() == long.let_go()
+    }
+  }
+
+  expect compared > 150
 }
