@@ -38,7 +38,7 @@ fn quick_release(edit menu: Menu, active: Gesture, last: Sample) -> Outcome {
   spec tree = old menu.layout
   spec ended = active.moved_to(tree, last)
   spec offered = ended.stroke.outlines(tree.depth)
-  spec rivals = mark.contenders(tree, ended.stroke)
+  spec rivals = mark.contenders(tree, top_ring, ended.stroke)
   spec is_quick = ended.hubs.is_empty() and not ended.stroke.ends_near(ended.stroke.start)
 
   // An item is only named if the stroke has legs that lead to it and to no other, and if it fits
@@ -46,7 +46,7 @@ fn quick_release(edit menu: Menu, active: Gesture, last: Sample) -> Outcome {
   claim every place: Place {
     if is_quick and menu.names(result, place) {
       (any legs in offered {
-        ended.stroke.is_cut_into(legs) and mark.singles_out(tree, legs, place)
+        ended.stroke.is_cut_into(legs) and mark.singles_out(tree, top_ring, legs, place)
       }) and any fit in rivals { fit.item == place and mark.is_well_ahead(fit, rivals) }
     }
   }
@@ -61,12 +61,12 @@ fn quick_release(edit menu: Menu, active: Gesture, last: Sample) -> Outcome {
   // It's only missed if its legs lead nowhere.
   claim if is_quick and result is :missed {
     every legs in offered {
-      every place: Place { not mark.leads_to(tree, legs, place) }
+      every place: Place { not mark.leads_to(tree, top_ring, legs, place) }
     }
   }
 
   (final, outcome) = menu.release_from(active, last)
-  reading = mark.read_mark(menu.layout, final.stroke)
+  reading = mark.read_mark(menu.layout, top_ring, final.stroke)
   prove every place: Place {
     if is_quick and menu.names(outcome, place) { reading is :found(best) and best.item == place }
   }
@@ -126,7 +126,7 @@ fn straight_line_makes_one_choice(edit menu: Menu, active: Gesture, last: Sample
 
   spec offered = ended.stroke.outlines(tree.depth)
   (final, outcome) = menu.release_from(active, last)
-  reading = mark.read_mark(menu.layout, final.stroke)
+  reading = mark.read_mark(menu.layout, top_ring, final.stroke)
   prove every legs in offered {
     if is_line { legs.size == 1 }
   } by {

@@ -182,7 +182,7 @@ fn follow_mark(edit hubs: List<Hub>, layout: Layout, stroke: Stroke, last_pause:
   claim identical(hubs, old hubs)
     or any legs in stroke.outlines(layout.depth) { mark.are_at_corners(hubs, legs) }
 
-  match mark.read_mark(layout, stroke) {
+  match mark.read_mark(layout, top_ring, stroke) {
     :unreadable => {}
     :found(fit) => {
       is_overruled = fit.is_clean
@@ -240,7 +240,7 @@ pub fn Gesture.aim(self, layout: Layout) -> Aim {
 
   if @stroke.ends_near(@stroke.start) { return :center }
   if @hubs.is_empty() {
-    return match mark.read_mark(layout, @stroke) {
+    return match mark.read_mark(layout, top_ring, @stroke) {
       :unreadable => :nothing
       :found(fit) => :item(fit.item)
       :tied(a, b) => :tied(a.item, b.item)
@@ -259,7 +259,7 @@ pub fn Gesture.tied_zigzag(self, layout: Layout) -> (Place, Place)? {
     a != b and layout.has(a) and layout.has(b) and not @stroke.is_line_since(@last_pause.position)
   }
 
-  :tied(a, b) = mark.read_mark(layout, @stroke) else return none
+  :tied(a, b) = mark.read_mark(layout, top_ring, @stroke) else return none
   if not has_new_corner(a, a.hubs.size - 1, @stroke, @last_pause) { return none }
   if has_new_corner(b, b.hubs.size - 1, @stroke, @last_pause) { (a.item, b.item) } else { none }
 }
@@ -309,7 +309,7 @@ pub spec fn is_clean_stroke(
   final = legs.last() else return false
   layout.has(place)
     and layout.slot(place).opens is none
-    and mark.is_only_clean_way(layout, outlines, legs, stroke.dead_zone, place)
+    and mark.is_only_clean_way(layout, top_ring, outlines, legs, stroke.dead_zone, place)
     and (every leg in legs { not stroke.ends_near(leg.from) })
     and wedge.is_in_wedge(layout.rings[place.ring], place.slot, final.from.heading_to(stroke.tip))
 }
@@ -319,7 +319,9 @@ pub spec fn is_clean_stroke(
 pub fn clean_command(layout: Layout, stroke: Stroke) -> Place? {
   spec offered = stroke.outlines(layout.depth)
   claim if result is some(place) {
-    any legs in offered { mark.is_clean_for(layout, legs, stroke.dead_zone, place) }
+    any legs in offered {
+      mark.is_clean_for(layout, top_ring, legs, stroke.dead_zone, place)
+    }
   }
 
   claim every legs in offered {
@@ -329,7 +331,7 @@ pub fn clean_command(layout: Layout, stroke: Stroke) -> Place? {
   }
 
   if stroke.ends_near(stroke.start) { return none }
-  :found(fit) = mark.read_mark(layout, stroke) else return none
+  :found(fit) = mark.read_mark(layout, top_ring, stroke) else return none
   is_on_command = ends_on_command(fit, layout, stroke)
   prove every legs in offered {
     if is_clean_stroke(layout, stroke, offered, legs, fit.item) { is_on_command }
@@ -356,7 +358,7 @@ proof fn clean_stroke_ends_on_its_item(
   aim: Aim,
 ) {
   require is_clean_stroke(layout, stroke, outlines, legs, fit.item)
-  require mark.describes(fit, layout, legs, stroke.dead_zone),
+  require mark.describes(fit, layout, top_ring, legs, stroke.dead_zone),
     is_aim_in_rings(aim, layout, fit.hubs, stroke)
   claim aim == :item(fit.item)
 }

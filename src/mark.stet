@@ -1,4 +1,5 @@
-// Reads a stroke as a mark: each leg is a choice in the ring that the leg before it led to.
+// Reads a stroke as a mark: each leg is a choice in the ring that the leg before it led to. The
+// first leg is a choice in the ring `root`.
 
 part proofs/mark
 
@@ -12,12 +13,14 @@ import ./wedge
 // that comes among the stroke's points.
 pub data Hub { ring: Size, origin: Point, position: Size }
 
-// Whether these hubs' rings exist, and the first is the top one.
-pub spec fn are_in(hubs: [Hub], layout: Layout) -> Bool {
+// Whether these hubs' rings exist, and the first is the root.
+pub spec fn are_from(hubs: [Hub], layout: Layout, root: Size) -> Bool {
   every at, hub in hubs {
-    hub.ring < layout.rings.size and (at > 0 or hub.ring == top_ring)
+    hub.ring < layout.rings.size and (at > 0 or hub.ring == root)
   }
 }
+
+pub spec fn are_in(hubs: [Hub], layout: Layout) -> Bool { are_from(hubs, layout, top_ring) }
 
 // Whether there's a hub at the start of each leg.
 pub spec fn are_at_corners(hubs: [Hub], legs: [Leg]) -> Bool {
@@ -61,22 +64,31 @@ const clean_miss = angle.eighth_turn / 4
 // nudge an open ring just as the pointer left its center.
 const clean_length = 1.5
 
-// Whether these legs are a way to an item: there's one for each choice from the top ring down, and
+// Whether these legs are a way to an item: there's one for each choice from the root down, and
 // each is in reach of the item that it chooses, and bows by no more than a fifth of its length.
-pub spec fn leads_to(layout: Layout, legs: [Leg], place: Place) -> Bool {
+pub spec fn leads_to(layout: Layout, root: Size, legs: [Leg], place: Place) -> Bool {
+  claim if result { place.ring >= root }
+
   leg = legs.last() else return false
   layout.has(place)
     and wedge.is_in_reach(layout.rings[place.ring], place.slot, leg.heading)
     and not leg.bow > 0.2 * leg.length
-    and if layout.rings[place.ring].parent is some(parent) {
-      leads_to(layout, legs[..legs.size - 1], parent)
-    } else {
+    and if place.ring == root {
       legs.size == 1
+    } else {
+      layout.rings[place.ring].parent is some(parent)
+        and leads_to(layout, root, legs[..legs.size - 1], parent)
     }
 }
 
 // Whether they're a clean way to it. This is about their shape and the items' directions alone.
-pub spec fn is_clean_for(layout: Layout, legs: [Leg], dead_zone: F64, place: Place) -> Bool {
+pub spec fn is_clean_for(
+  layout: Layout,
+  root: Size,
+  legs: [Leg],
+  dead_zone: F64,
+  place: Place,
+) -> Bool {
   leg = legs.last() else return false
   layout.has(place)
     and wedge.is_in_wedge(layout.rings[place.ring], place.slot, leg.heading)
@@ -84,46 +96,55 @@ pub spec fn is_clean_for(layout: Layout, legs: [Leg], dead_zone: F64, place: Pla
     and leg.length >= 1.5 * dead_zone
     and leg.bow <= 0.4 * dead_zone
     and not leg.bow > 0.2 * leg.length
-    and if layout.rings[place.ring].parent is some(parent) {
-      is_clean_for(layout, legs[..legs.size - 1], dead_zone, parent)
-    } else {
+    and if place.ring == root {
       legs.size == 1
+    } else {
+      layout.rings[place.ring].parent is some(parent)
+        and is_clean_for(layout, root, legs[..legs.size - 1], dead_zone, parent)
     }
 }
 
 // Whether a fit says the truth about some legs.
-pub spec fn describes(fit: Fit, layout: Layout, legs: [Leg], dead_zone: F64) -> Bool {
-  leads_to(layout, legs, fit.item)
-    and fit.is_clean == is_clean_for(layout, legs, dead_zone, fit.item)
-    and are_in(fit.hubs, layout)
+pub spec fn describes(fit: Fit, layout: Layout, root: Size, legs: [Leg], dead_zone: F64) -> Bool {
+  leads_to(layout, root, legs, fit.item)
+    and fit.is_clean == is_clean_for(layout, root, legs, dead_zone, fit.item)
+    and are_from(fit.hubs, layout, root)
     and are_at_corners(fit.hubs, legs)
     and fit.hubs[legs.size - 1].ring == fit.item.ring
 }
 
 // Whether some fit says that these legs lead to an item.
-spec fn is_listed(all: [Fit], layout: Layout, legs: [Leg], dead_zone: F64, place: Place) -> Bool {
+spec fn is_listed(
+  all: [Fit],
+  layout: Layout,
+  root: Size,
+  legs: [Leg],
+  dead_zone: F64,
+  place: Place,
+) -> Bool {
   any fit in all {
-    fit.item == place and describes(fit, layout, legs, dead_zone)
+    fit.item == place and describes(fit, layout, root, legs, dead_zone)
   }
 }
 
 // Whether these legs lead to this item and to no other.
-pub spec fn singles_out(layout: Layout, legs: [Leg], place: Place) -> Bool {
-  leads_to(layout, legs, place)
-    and every other: Place { other == place or not leads_to(layout, legs, other) }
+pub spec fn singles_out(layout: Layout, root: Size, legs: [Leg], place: Place) -> Bool {
+  leads_to(layout, root, legs, place)
+    and every other: Place { other == place or not leads_to(layout, root, legs, other) }
 }
 
 // Whether these legs are clean for an item, and none of the other outlines is clean for any.
 pub spec fn is_only_clean_way(
   layout: Layout,
+  root: Size,
   outlines: [List<Leg>],
   legs: [Leg],
   dead_zone: F64,
   place: Place,
 ) -> Bool {
-  is_clean_for(layout, legs, dead_zone, place) and every outline in outlines {
+  is_clean_for(layout, root, legs, dead_zone, place) and every outline in outlines {
     every other: Place {
-      identical(outline[..], legs) or not is_clean_for(layout, outline, dead_zone, other)
+      identical(outline[..], legs) or not is_clean_for(layout, root, outline, dead_zone, other)
     }
   }
 }
@@ -133,61 +154,73 @@ pub spec fn is_well_ahead(best: Fit, all: [Fit]) -> Bool {
   every other in all { other.item == best.item or other.misfit > 1.2 * best.misfit }
 }
 
-pub fn read_mark(layout: Layout, stroke: Stroke) -> Reading {
+pub fn read_mark(layout: Layout, root: Size, stroke: Stroke) -> Reading {
+  proved require root < layout.rings.size
   spec offered = stroke.outlines(layout.depth)
-  spec rivals = contenders(layout, stroke)
+  spec rivals = contenders(layout, root, stroke)
   spec dead_zone = stroke.dead_zone
   claim match result {
     :unreadable => rivals.is_empty() and every legs in offered {
-      every place: Place { not leads_to(layout, legs, place) }
+      every place: Place { not leads_to(layout, root, legs, place) }
     }
     :found(best) => (any fit in rivals { identical(fit, best) })
       and is_well_ahead(best, rivals)
       and any legs in offered {
-        describes(best, layout, legs, dead_zone) and singles_out(layout, legs, best.item)
+        describes(best, layout, root, legs, dead_zone)
+          and singles_out(layout, root, legs, best.item)
       }
     :tied(a, b) => a.item != b.item
-      and (any legs in offered { describes(a, layout, legs, dead_zone) })
-      and any legs in offered { describes(b, layout, legs, dead_zone) }
+      and (any legs in offered { describes(a, layout, root, legs, dead_zone) })
+      and any legs in offered { describes(b, layout, root, legs, dead_zone) }
   }
 
   // A clean stroke is read as its item, whatever the scores are.
   claim every legs in offered {
     every place: Place {
-      if is_only_clean_way(layout, offered, legs, dead_zone, place) {
-        result is :found(best) and best.item == place and describes(best, layout, legs, dead_zone)
+      if is_only_clean_way(layout, root, offered, legs, dead_zone, place) {
+        result is :found(best)
+          and best.item == place
+          and describes(best, layout, root, legs, dead_zone)
       }
     }
   }
 
-  candidates = contenders(layout, stroke)
+  candidates = contenders(layout, root, stroke)
   reading = judge(candidates)
-  proof judged_fits(layout, offered, dead_zone, candidates, reading)
+  proof judged_fits(layout, root, offered, dead_zone, candidates, reading)
   reading
 }
 
 // A fit that isn't clean never competes with one that is. The cost of a corner grows with the whole
 // stroke, so a clean leg between long ones could otherwise pass for a slip of the hand, but only
 // when no ring was there to show it.
-pub fn contenders(layout: Layout, stroke: Stroke) -> List<Fit> {
-  claim are_contenders(result, layout, stroke.outlines(layout.depth), stroke.dead_zone)
+pub fn contenders(layout: Layout, root: Size, stroke: Stroke) -> List<Fit> {
+  proved require root < layout.rings.size
+  claim are_contenders(result, layout, root, stroke.outlines(layout.depth), stroke.dead_zone)
 
-  var all = fits(layout, stroke)
+  var all = fits(layout, root, stroke)
   if all.any(fit => fit.is_clean) { all.retain(fit => fit.is_clean) }
   all
 }
 
 // Whether these are the fits of all the clean ways in some outlines, or of all the ways if none is.
-spec fn are_contenders(all: [Fit], layout: Layout, outlines: [List<Leg>], dead_zone: F64) -> Bool {
+spec fn are_contenders(
+  all: [Fit],
+  layout: Layout,
+  root: Size,
+  outlines: [List<Leg>],
+  dead_zone: F64,
+) -> Bool {
   has_clean = any fit in all { fit.is_clean }
   (every fit in all {
-    fit.is_clean == has_clean and any legs in outlines { describes(fit, layout, legs, dead_zone) }
+    fit.is_clean == has_clean
+      and any legs in outlines { describes(fit, layout, root, legs, dead_zone) }
   })
     and every legs in outlines {
       every place: Place {
-        if leads_to(layout, legs, place)
-            and (not has_clean or is_clean_for(layout, legs, dead_zone, place)) {
-          is_listed(all, layout, legs, dead_zone, place)
+        if leads_to(layout, root, legs, place)
+            and (not has_clean or is_clean_for(layout, root, legs, dead_zone, place)) {
+          is_listed(all, layout, root, legs, dead_zone, place)
         }
       }
     }
@@ -224,15 +257,18 @@ fn judge(candidates: [Fit]) -> Reading {
 
 // Returns every item that the stroke could mean. That includes submenus, so that an unfinished
 // stroke isn't forced into a command.
-fn fits(layout: Layout, stroke: Stroke) -> List<Fit> {
+fn fits(layout: Layout, root: Size, stroke: Stroke) -> List<Fit> {
+  proved require root < layout.rings.size
   spec offered = stroke.outlines(layout.depth)
   claim every fit in result {
-    any legs in offered { describes(fit, layout, legs, stroke.dead_zone) }
+    any legs in offered { describes(fit, layout, root, legs, stroke.dead_zone) }
   }
 
   claim every legs in offered {
     every place: Place {
-      if leads_to(layout, legs, place) { is_listed(result, layout, legs, stroke.dead_zone, place) }
+      if leads_to(layout, root, legs, place) {
+        is_listed(result, layout, root, legs, stroke.dead_zone, place)
+      }
     }
   }
 
@@ -241,55 +277,57 @@ fn fits(layout: Layout, stroke: Stroke) -> List<Fit> {
   for at, legs in outlines {
     invariant every done in 0..at {
       every place: Place {
-        if leads_to(layout, outlines[done], place) {
-          is_listed(all, layout, outlines[done], stroke.dead_zone, place)
+        if leads_to(layout, root, outlines[done], place) {
+          is_listed(all, layout, root, outlines[done], stroke.dead_zone, place)
         }
       }
     }
 
-    all.append(fits_of_outline(layout, legs, stroke.dead_zone))
+    all.append(fits_of_outline(layout, root, legs, stroke.dead_zone))
   }
 
   all
 }
 
-fn fits_of_outline(layout: Layout, legs: [Leg], dead_zone: F64) -> List<Fit> {
-  proved require legs.size > 0
-  claim lists_all(result, layout, legs, dead_zone)
+fn fits_of_outline(layout: Layout, root: Size, legs: [Leg], dead_zone: F64) -> List<Fit> {
+  proved require root < layout.rings.size and legs.size > 0
+  claim lists_all(result, layout, root, legs, dead_zone)
 
   misfit = corner_cost * legs.sum(leg => leg.length) * F64(legs.size - 1)
   start = Progress { hubs: [], misfit, is_clean: true }
-  var reached = choices(layout, top_ring, legs[..1], dead_zone, start)
+  var reached = choices(layout, root, root, legs[..1], dead_zone, start)
   for count in 2..legs.size + 1 {
     // It has a fit for each item that the legs so far lead to.
-    invariant lists_all(reached, layout, legs[..count - 1], dead_zone)
+    invariant lists_all(reached, layout, root, legs[..count - 1], dead_zone)
 
-    reached = further(layout, reached, legs[..count], dead_zone)
+    reached = further(layout, root, reached, legs[..count], dead_zone)
   }
 
   reached
 }
 
 // Whether there's a fit for each item that some legs lead to, and for nothing else.
-spec fn lists_all(all: [Fit], layout: Layout, legs: [Leg], dead_zone: F64) -> Bool {
-  (every fit in all { describes(fit, layout, legs, dead_zone) }) and every place: Place {
-    if leads_to(layout, legs, place) {
+spec fn lists_all(all: [Fit], layout: Layout, root: Size, legs: [Leg], dead_zone: F64) -> Bool {
+  (every fit in all { describes(fit, layout, root, legs, dead_zone) }) and every place: Place {
+    if leads_to(layout, root, legs, place) {
       any fit in all { fit.item == place }
     }
   }
 }
 
 // Takes the fits of all the legs but the last, and follows that one into each submenu among them.
-fn further(layout: Layout, reached: [Fit], legs: [Leg], dead_zone: F64) -> List<Fit> {
-  proved require legs.size >= 2 and lists_all(reached, layout, legs[..legs.size - 1], dead_zone)
-  claim lists_all(result, layout, legs, dead_zone)
+fn further(layout: Layout, root: Size, reached: [Fit], legs: [Leg], dead_zone: F64) -> List<Fit> {
+  proved require legs.size >= 2
+    and lists_all(reached, layout, root, legs[..legs.size - 1], dead_zone)
+  claim lists_all(result, layout, root, legs, dead_zone)
 
   var all = List<Fit>()
   for at, fit in reached {
-    invariant every found in all { describes(found, layout, legs, dead_zone) }
+    invariant every found in all { describes(found, layout, root, legs, dead_zone) }
     invariant every place: Place {
       every done in 0..at {
-        if leads_to(layout, legs, place) and layout.rings[place.ring].parent == reached[done].item {
+        if leads_to(layout, root, legs, place)
+            and layout.rings[place.ring].parent == reached[done].item {
           any found in all { found.item == place }
         }
       }
@@ -297,7 +335,7 @@ fn further(layout: Layout, reached: [Fit], legs: [Leg], dead_zone: F64) -> List<
 
     ring = layout.slot(fit.item).opens else continue
     so_far = Progress { hubs: fit.hubs, misfit: fit.misfit, is_clean: fit.is_clean }
-    all.append(choices(layout, ring, legs, dead_zone, so_far))
+    all.append(choices(layout, root, ring, legs, dead_zone, so_far))
   }
 
   all
@@ -308,19 +346,28 @@ type Progress { hubs: [Hub], misfit: F64, is_clean: Bool }
 
 // Returns the items of a ring that the last leg could mean. There are several if it runs between
 // wedges.
-fn choices(layout: Layout, ring: Size, legs: [Leg], dead_zone: F64, so_far: Progress) -> List<Fit> {
+fn choices(
+  layout: Layout,
+  root: Size,
+  ring: Size,
+  legs: [Leg],
+  dead_zone: F64,
+  so_far: Progress,
+) -> List<Fit> {
   proved require ring < layout.rings.size and legs.size == so_far.hubs.size + 1
-  proved require are_in(so_far.hubs, layout) and are_at_corners(so_far.hubs, legs[..legs.size - 1])
-  proved require if layout.rings[ring].parent is some(parent) {
-    leads_to(layout, legs[..legs.size - 1], parent)
-      and so_far.is_clean == is_clean_for(layout, legs[..legs.size - 1], dead_zone, parent)
-  } else {
+  proved require are_from(so_far.hubs, layout, root)
+    and are_at_corners(so_far.hubs, legs[..legs.size - 1])
+  proved require if ring == root {
     legs.size == 1 and so_far.is_clean
+  } else {
+    layout.rings[ring].parent is some(parent)
+      and leads_to(layout, root, legs[..legs.size - 1], parent)
+      and so_far.is_clean == is_clean_for(layout, root, legs[..legs.size - 1], dead_zone, parent)
   }
 
-  claim every fit in result { describes(fit, layout, legs, dead_zone) }
+  claim every fit in result { describes(fit, layout, root, legs, dead_zone) }
   claim every place: Place {
-    if place.ring == ring and leads_to(layout, legs, place) {
+    if place.ring == ring and leads_to(layout, root, legs, place) {
       any fit in result { fit.item == place }
     }
   }

@@ -3,10 +3,12 @@ import ./hand { full_tree, zigzag }
 import ./layout { Item }
 
 // Returns the id of the item that a path means, or both ids if it's a tie.
-fn meaning(layout: Layout, points: [Point]) -> Text {
+fn meaning(layout: Layout, points: [Point], root: Size = top_ring) -> Text {
+  require root < layout.rings.size
+
   var stroke = Stroke(points[0], 20.0)
   for point in points[1..] { stroke.extend(point) }
-  match read_mark(layout, stroke) {
+  match read_mark(layout, root, stroke) {
     :unreadable => "nothing"
     :found(fit) => layout.slot(fit.item).id
     :tied(a, b) => [layout.slot(a.item).id, layout.slot(b.item).id].sorted().join(" or ")
@@ -25,6 +27,14 @@ test "a zigzag means the same at any size" {
 test "a stroke that stops on a submenu means that submenu" {
   expect meaning_of([(90.0, 150.0)]) == "east"
   expect meaning_of([(90.0, 150.0), (0.0, 15.0)]) == "east"
+}
+
+test "a stroke can be read from a submenu's ring" {
+  layout = Layout(full_tree(3))
+  ring =
+    layout.slot(layout.find("east") else panic("it's in the tree")).opens else panic("it opens")
+  expect meaning(layout, zigzag([(180.0, 100.0), (135.0, 100.0)]), ring) == "east south southeast"
+  expect meaning(layout, zigzag([(90.0, 100.0), (180.0, 100.0)]), ring) == "nothing"
 }
 
 test "a hook at either end is ignored" {
