@@ -197,3 +197,29 @@ test "both corners of a short leg are found, though it bows by a pixel" {
 
   expect drawing.play(edit menu, []) == :chosen("deep")
 }
+
+// Eight submenus of six commands each. The ids are "/0" for north, "/1" for east, and so on.
+fn crowded_tree(depth: Int, prefix: Str = "") -> List<Item> {
+  List.filled_by(if prefix == "" { 8 } else { 6 }, n => {
+    id = "{prefix}/{n}"
+    if depth > 1 { submenu(id, "", crowded_tree(depth - 1, id)) } else { command(id, "") }
+  })
+}
+
+// The first is the nearest clean stroke to one that bows by 7 pixels in 50, which a ring misreads.
+test "a stroke that's only just clean chooses its command, wherever it pauses" {
+  var menu = Menu(crowded_tree(2))
+  (first, second, id) = each(
+    (Leg { degrees: 37.0, length: 60.0, bow: -4.0 }, Leg { degrees: 85.0, length: 100.0 }, "/4/2"),
+    (
+      Leg { degrees: 36.6, length: 100.6, bow: 4.0 },
+      Leg { degrees: 191.0, length: 60.0, bow: 4.0 },
+      "/4/3",
+    ),
+    (Leg { degrees: 54.4, length: 30.0 }, Leg { degrees: 10.0, length: 43.7 }, "/4/5"),
+  )
+
+  drawing = Drawing([first, second], step: F64(each(1..=7)))
+  expect drawing.play(edit menu, []) == :chosen(id)
+  for at in 0..drawing.points.size { expect drawing.play(edit menu, [at]) == :chosen(id) }
+}
