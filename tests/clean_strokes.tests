@@ -5,13 +5,14 @@ import markingmenu { Item, Menu, Options, Outcome, Point, Sample, Screen, comman
 import math
 import random
 
-// The rings are as full as README.md advises, so that 11.25 degrees to each side is in the wedge.
-fn random_tree(depth: Int, prefix: Str, edit rng: random.Rng) -> List<Item> {
+// Without extra items, the rings are as full as README.md advises, so that 11.25 degrees to each
+// side is in the wedge.
+fn random_tree(depth: Int, prefix: Str, edit rng: random.Rng, extra: Int = 0) -> List<Item> {
   var items = List<Item>()
-  for n in 0..1 + rng.below(if prefix == "" { 8 } else { 6 }) {
+  for n in 0..1 + rng.below(if prefix == "" { 8 } else { 6 }) + extra {
     id = "{prefix}/{n}"
     if depth > 1 and rng.chance(0.7) {
-      items.push(submenu(id, "", random_tree(depth - 1, id, edit rng)))
+      items.push(submenu(id, "", random_tree(depth - 1, id, edit rng, extra)))
     } else {
       items.push(command(id, ""))
     }
@@ -32,7 +33,17 @@ data Leg { degrees: F64, length: F64, bow: F64 = 0.0 }
 // `corners` has the positions of the first point, each corner and the last point.
 type Drawing { points: List<Point>, corners: List<Size> }
 
-fn Drawing.new(legs: [Leg], step: F64 = 4.0) -> Drawing {
+// An even curve can be drawn in these ways, which are within a quarter of a pixel of each other.
+type Curve = sine | arc
+
+// Returns how far to the side it is at some part of the way along a leg.
+fn Curve.offset(self, leg: Leg, part: F64) -> F64 {
+  if self == :sine or leg.bow.abs() < 0.01 { return leg.bow * (math.pi * part).sin() }
+  radius = (leg.length * leg.length / 4.0 + leg.bow * leg.bow) / (2.0 * leg.bow)
+  leg.bow - radius * (1.0 - (1.0 - (leg.length * (part - 0.5) / radius).powi(2)).sqrt())
+}
+
+fn Drawing.new(legs: [Leg], step: F64 = 4.0, curve: Curve = :sine) -> Drawing {
   var drawing = Drawing { points: [Point { x: 400.0, y: 300.0 }], corners: [0] }
   for leg in legs {
     from = drawing.points[drawing.points.size - 1]
@@ -41,9 +52,7 @@ fn Drawing.new(legs: [Leg], step: F64 = 4.0) -> Drawing {
     count = (leg.length / step).ceil().to_int() else panic("a leg's length is finite")
     for n in 1..=count {
       part = F64(n) / F64(count)
-      drawing.points.push(
-        from + ahead * (leg.length * part) + aside * (leg.bow * (math.pi * part).sin())
-      )
+      drawing.points.push(from + ahead * (leg.length * part) + aside * curve.offset(leg, part))
     }
 
     drawing.corners.push(drawing.points.size - 1)
@@ -53,14 +62,14 @@ fn Drawing.new(legs: [Leg], step: F64 = 4.0) -> Drawing {
 }
 
 // Whether it ends on no ring's center, and no leg goes back through the center before it. This
-// leaves 2 pixels to spare, since a corner is only found to the nearest point that's kept.
-fn Drawing.avoids_centers(self) -> Bool {
+// leaves room to spare, since a corner is only found to the nearest point that's kept.
+fn Drawing.avoids_centers(self, room: F64 = 22.0) -> Bool {
   tip = @points[@points.size - 1]
   for at in 1..@corners.size {
     center = @points[@corners[at - 1]]
-    if center.distance_to(tip) <= 22.0 { return false }
+    if center.distance_to(tip) <= room { return false }
     end = @corners.get(at + 1) else break
-    if @points[@corners[at]..=end].any(point => point.distance_to(center) <= 22.0) { return false }
+    if @points[@corners[at]..=end].any(point => point.distance_to(center) <= room) { return false }
   }
 
   true
@@ -81,6 +90,15 @@ fn Drawing.has_faint_corner(self) -> Bool {
   }
 
   false
+}
+
+// Whether a point is back on the press or an earlier corner, after the stroke had left it.
+fn Drawing.is_back(self, at: Size) -> Bool {
+  @corners.any(
+    corner => corner < at
+      and @points[corner].distance_to(@points[at]) <= 20.0
+      and @points[corner..at].any(point => point.distance_to(@points[corner]) > 20.0)
+  )
 }
 
 // Draws it at some scale, and rests after each of the points in `rests`.
@@ -222,4 +240,72 @@ test "a stroke that's only just clean chooses its command, wherever it pauses" {
   drawing = Drawing([first, second], step: F64(each(1..=7)))
   expect drawing.play(edit menu, []) == :chosen(id)
   for at in 0..drawing.points.size { expect drawing.play(edit menu, [at]) == :chosen(id) }
+}
+
+// Returns how far off an item's direction a clean leg can be, which is 4 degrees inside its wedge.
+fn most_miss(menu: Menu, ring: [Item], id: Str) -> F64 {
+  direction = menu.direction(id) else panic("it's in the tree")
+  var most = 11.25
+  for other in ring {
+    if other.id == id { continue }
+    apart = ((menu.direction(other.id) else panic("it's in the tree")) - direction).abs()
+    most = min(most, min(apart, 360.0 - apart) * 5.0 / 11.0 - 4.0)
+  }
+
+  most
+}
+
+// Returns clean legs along some way, which are often at one of README.md's limits.
+fn legs_at_the_limits(
+  menu: Menu,
+  ring: [Item],
+  way: [Text],
+  before: F64?,
+  edit rng: random.Rng,
+) -> List<Leg> {
+  id = way.first() else return []
+  direction = menu.direction(id) else panic("it's in the tree")
+  var degrees = direction + most_miss(menu, ring, id) * extreme(edit rng)
+  if before is some(last) {
+    turn = (degrees - last + 900.0) % 360.0 - 180.0
+    if turn.abs() < 30.0 {
+      degrees = last + if turn > 0.0 { 30.0 } else { -30.0 }
+    }
+  }
+
+  length = match rng.below(5) {
+    0 => 30.0
+    1 => 60.0
+    2 | 3 => 30.0 + 90.0 * rng.float()
+    else => 60.0 * 18.0.pow(rng.float())
+  }
+
+  leg = Leg { degrees, length, bow: if length >= 60.0 { 4.0 * extreme(edit rng) } else { 0.0 } }
+  item = ring.first_where(item => item.id == id) else panic("it's in this ring")
+  [leg] + legs_at_the_limits(menu, item.items else [], way[1..], degrees, edit rng)
+}
+
+test "every stroke that README.md calls clean chooses its command, right up to each limit" {
+  set_time_limit(120s)
+  seed = each(0..6)
+  var rng = random.new(seed), drawn = 0
+  tree = match seed % 3 {
+    0 => crowded_tree(3)
+    1 => random_tree(4, "", edit rng)
+    else => random_tree(3, "", edit rng, extra: 8)
+  }
+
+  var menu = Menu(tree)
+  while drawn < 1000 {
+    way = random_way(tree, edit rng)
+    legs = legs_at_the_limits(menu, tree, way, none, edit rng)
+    drawing = Drawing(legs, step: 16.0.pow(rng.float()), curve: Curve.all[rng.below(2)])
+    if not drawing.avoids_centers(room: 25.0) { continue }
+    drawn += 1
+    anywhere: List<Size> = List.filled_by(1 + rng.below(12), _ => rng.below(drawing.points.size))
+    for spots in [List<Size>(), drawing.corners.first_items(1), anywhere] {
+      rests = spots.filter(at => not drawing.is_back(at))
+      expect drawing.play(edit menu, rests) == :chosen(way[way.size - 1])
+    }
+  }
 }
