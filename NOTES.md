@@ -7,7 +7,6 @@
 - **Should a finger at the screen's edge choose by where the ring is drawn?** It chooses by its direction from the press, as rule 1 needs. So after a press 5 pixels from the right edge, sliding onto the drawn label of the north item highlights and chooses the northwest one.
 - **Should a pause allow more tremor?** The 4 pixels count from the last sample that strayed, which may be at the edge of the tremor. A hand that shakes by 2 pixels each way opens a submenu within a second only 3 times in 4. Allowing more would also make a slow stroke pause more often.
 - **Should a small `dead_zone` still forgive a whole pixel of waver?** It doesn't. The waver that rule 8 forgives is 0.075 dead zones to each side, which is 1½ pixels by default, and under one if `dead_zone` is below 14. Clean legs shrink with the dead zone too, so with a small one a line that wavers by a pixel can also be a clean zigzag. Rule 1 then wins.
-- **Should a short leg that bows count as clean?** README.md allows 8 pixels, but a bow on a short leg moves its corners, and the search can then miss them. In 10,000 harsh zigzags whose legs could be as short as 31 pixels, none failed at 1 pixel of bow, 7 at 2 pixels and 73 at 4. With legs of 60 pixels or more, none failed at 4 pixels and 9 at 6. Most of those are refused, and the rest choose another command. Rule 1 holds for the strokes whose corners are found. A looser search made a hurried hand misread more often, so I left it.
 
 ## Rules that must always hold
 1. A clean stroke chooses the same command whether or not the rings appear, wherever I pause.
@@ -32,7 +31,7 @@
 - The exception is a zigzag that has turned since the last pause, toward two items that it fits equally well. Nothing is highlighted then and a release is refused, until another pause leaves it to the pointer's position.
 - A wedge reaches at most 45 degrees to each side of its item, and any distance outward. The thin strip between two wedges is a tie.
 - A stroke that ties between a command and a submenu or a disabled item is refused too.
-- A stroke that's clean for two items, as one with a very faint corner can be, goes to the better fit or is refused as a tie.
+- A reading whose legs are all straight or evenly curved beats a rougher one, so a faint corner between such legs counts. Two readings that are equally clean go to the better fit, or are refused as a tie.
 - A zigzag that ends on the press, as a triangle does, chooses nothing. A longer or shorter last leg reaches its command.
 - A quick stroke that goes back through the center that it just left isn't read as having a corner there.
 - Releasing on a submenu chooses nothing, and no ring stays open after a release.

@@ -185,7 +185,7 @@ fn follow_mark(edit hubs: List<Hub>, layout: Layout, stroke: Stroke, last_pause:
   match mark.read_mark(layout, top_ring, stroke) {
     :unreadable => {}
     :found(fit) => {
-      is_overruled = fit.is_clean
+      is_overruled = fit.is_clean()
         and not agrees(fit, layout, hubs, stroke)
         and (ends_on_command(fit, layout, stroke)
           or has_new_corner(fit, fit.hubs.size - 1, stroke, last_pause)
@@ -309,7 +309,7 @@ pub spec fn is_clean_stroke(
   final = legs.last() else return false
   layout.has(place)
     and layout.slot(place).opens is none
-    and mark.is_only_clean_way(layout, top_ring, outlines, legs, stroke.dead_zone, place)
+    and mark.is_cleanest_way(layout, top_ring, outlines, legs, stroke.dead_zone, place)
     and (every leg in legs { not stroke.ends_near(leg.from) })
     and wedge.is_in_wedge(layout.rings[place.ring], place.slot, final.from.heading_to(stroke.tip))
 }
@@ -346,7 +346,7 @@ pub fn clean_command(layout: Layout, stroke: Stroke) -> Place? {
     )
   }
 
-  if fit.is_clean and is_on_command { fit.item } else { none }
+  if fit.is_clean() and is_on_command { fit.item } else { none }
 }
 
 proof fn clean_stroke_ends_on_its_item(

@@ -3,7 +3,7 @@
 
 part proofs/mark
 
-import ./angle
+import ./angle { Angle }
 import ./layout { Layout, Place, top_ring }
 import ./point { Point }
 import ./stroke { Leg, Stroke }
@@ -34,8 +34,22 @@ pub data Fit {
   hubs: List<Hub>,
   // About how far the stroke is from this item's ideal one, as a distance.
   misfit: F64,
-  // Whether every leg is straight, well aimed and long enough.
-  is_clean: Bool,
+  // Which of the two standards all its legs meet.
+  is_tidy: Bool,
+  is_even: Bool,
+}
+
+// A stroke is read as clean if all its legs are tidy, or if they're all even. Tidy legs are fairly
+// straight, well aimed and long enough. Even ones have the shape that README.md promises for. Their
+// length and aim get more room, since a corner isn't found exactly where it was drawn. Tidy legs
+// can't have that room, or a hurried hand would be misread more often.
+pub type Standard = tidy | even
+
+pub fn Fit.is_clean(self) -> Bool { @is_tidy or @is_even }
+
+// A fit only competes with those of its own grade. Several even legs can pass for a tidy one.
+pub fn Fit.grade(self) -> Int {
+  if @is_even { 2 } else if @is_tidy { 1 } else { 0 }
 }
 
 // `tied` has the best fit first.
@@ -55,14 +69,21 @@ const aim_cost = 0.15
 // A reading has to beat the others by this factor.
 const lead = 1.2
 
-// A clean leg bows by no more than this many dead zones, and is no more than 11.25 degrees off. The
+// A tidy leg bows by no more than this many dead zones, and is no more than 11.25 degrees off. The
 // bow doesn't grow with the leg, so that a clean stroke can't pass through the wrong wedge.
-const clean_bow = 0.4
-const clean_miss = angle.eighth_turn / 4
+const tidy_bow = 0.4
+const tidy_miss = angle.eighth_turn / 4
 
 // It's also this many dead zones long. The corner before a shorter one is hard to place, and would
 // nudge an open ring just as the pointer left its center.
-const clean_length = 1.5
+const tidy_length = 1.5
+
+// An even leg may have lost a little at each end.
+const even_length = 1.25
+
+// Returns how many degrees off an even leg may be. Beside a curve, a gentle corner may be found
+// well along the leg, which tilts it.
+fn even_miss(leg: Leg) -> F64 { min(17.5, 11.5 + 150.0 * leg.bow / leg.length) }
 
 // Whether these legs are a way to an item: there's one for each choice from the root down, and
 // each is in reach of the item that it chooses, and bows by no more than a fifth of its length.
@@ -81,7 +102,50 @@ pub spec fn leads_to(layout: Layout, root: Size, legs: [Leg], place: Place) -> B
     }
 }
 
-// Whether they're a clean way to it. This is about their shape and the items' directions alone.
+// Whether they meet a standard on the way there. This is about their shape and the items'
+// directions alone.
+pub spec fn meets(
+  layout: Layout,
+  root: Size,
+  legs: [Leg],
+  dead_zone: F64,
+  place: Place,
+  standard: Standard,
+) -> Bool {
+  leg = legs.last() else return false
+  layout.has(place)
+    and wedge.is_in_wedge(layout.rings[place.ring], place.slot, leg.heading)
+    and leg_meets(leg, angle.gap(layout.slot(place).direction, leg.heading), dead_zone, standard)
+    and not leg.bow > 0.2 * leg.length
+    and if place.ring == root {
+      legs.size == 1
+    } else {
+      layout.rings[place.ring].parent is some(parent)
+        and meets(layout, root, legs[..legs.size - 1], dead_zone, parent, standard)
+    }
+}
+
+spec fn leg_meets(leg: Leg, miss: Angle, dead_zone: F64, standard: Standard) -> Bool {
+  match standard {
+    :tidy =>
+      miss <= angle.full_turn / 32 and leg.length >= 1.5 * dead_zone and leg.bow <= 0.4 * dead_zone
+    :even => leg.is_even
+      and leg.length >= 1.25 * dead_zone
+      and angle.degrees(miss) <= min(17.5, 11.5 + 150.0 * leg.bow / leg.length)
+  }
+}
+
+pub spec fn grade_for(
+  layout: Layout,
+  root: Size,
+  legs: [Leg],
+  dead_zone: F64,
+  place: Place,
+) -> Int {
+  if meets(layout, root, legs, dead_zone, place, :even) { return 2 }
+  if meets(layout, root, legs, dead_zone, place, :tidy) { 1 } else { 0 }
+}
+
 pub spec fn is_clean_for(
   layout: Layout,
   root: Size,
@@ -89,25 +153,14 @@ pub spec fn is_clean_for(
   dead_zone: F64,
   place: Place,
 ) -> Bool {
-  leg = legs.last() else return false
-  layout.has(place)
-    and wedge.is_in_wedge(layout.rings[place.ring], place.slot, leg.heading)
-    and angle.gap(layout.slot(place).direction, leg.heading) <= angle.full_turn / 32
-    and leg.length >= 1.5 * dead_zone
-    and leg.bow <= 0.4 * dead_zone
-    and not leg.bow > 0.2 * leg.length
-    and if place.ring == root {
-      legs.size == 1
-    } else {
-      layout.rings[place.ring].parent is some(parent)
-        and is_clean_for(layout, root, legs[..legs.size - 1], dead_zone, parent)
-    }
+  grade_for(layout, root, legs, dead_zone, place) > 0
 }
 
 // Whether a fit says the truth about some legs.
 pub spec fn describes(fit: Fit, layout: Layout, root: Size, legs: [Leg], dead_zone: F64) -> Bool {
   leads_to(layout, root, legs, fit.item)
-    and fit.is_clean == is_clean_for(layout, root, legs, dead_zone, fit.item)
+    and fit.is_tidy == meets(layout, root, legs, dead_zone, fit.item, :tidy)
+    and fit.is_even == meets(layout, root, legs, dead_zone, fit.item, :even)
     and are_from(fit.hubs, layout, root)
     and are_at_corners(fit.hubs, legs)
     and fit.hubs[legs.size - 1].ring == fit.item.ring
@@ -133,8 +186,8 @@ pub spec fn singles_out(layout: Layout, root: Size, legs: [Leg], place: Place) -
     and every other: Place { other == place or not leads_to(layout, root, legs, other) }
 }
 
-// Whether these legs are clean for an item, and none of the other outlines is clean for any.
-pub spec fn is_only_clean_way(
+// Whether these legs are clean for an item, and no other outline is as clean for any.
+pub spec fn is_cleanest_way(
   layout: Layout,
   root: Size,
   outlines: [List<Leg>],
@@ -144,7 +197,9 @@ pub spec fn is_only_clean_way(
 ) -> Bool {
   is_clean_for(layout, root, legs, dead_zone, place) and every outline in outlines {
     every other: Place {
-      identical(outline[..], legs) or not is_clean_for(layout, root, outline, dead_zone, other)
+      identical(outline[..], legs)
+        or grade_for(layout, root, outline, dead_zone, other)
+          < grade_for(layout, root, legs, dead_zone, place)
     }
   }
 }
@@ -177,7 +232,7 @@ pub fn read_mark(layout: Layout, root: Size, stroke: Stroke) -> Reading {
   // A clean stroke is read as its item, whatever the scores are.
   claim every legs in offered {
     every place: Place {
-      if is_only_clean_way(layout, root, offered, legs, dead_zone, place) {
+      if is_cleanest_way(layout, root, offered, legs, dead_zone, place) {
         result is :found(best)
           and best.item == place
           and describes(best, layout, root, legs, dead_zone)
@@ -199,11 +254,12 @@ pub fn contenders(layout: Layout, root: Size, stroke: Stroke) -> List<Fit> {
   claim are_contenders(result, layout, root, stroke.outlines(layout.depth), stroke.dead_zone)
 
   var all = fits(layout, root, stroke)
-  if all.any(fit => fit.is_clean) { all.retain(fit => fit.is_clean) }
+  best = all.map(fit => fit.grade()).max() else return all
+  all.retain(fit => fit.grade() == best)
   all
 }
 
-// Whether these are the fits of all the clean ways in some outlines, or of all the ways if none is.
+// Whether these are the fits of all the ways in some outlines that have the highest grade.
 spec fn are_contenders(
   all: [Fit],
   layout: Layout,
@@ -211,15 +267,14 @@ spec fn are_contenders(
   outlines: [List<Leg>],
   dead_zone: F64,
 ) -> Bool {
-  has_clean = any fit in all { fit.is_clean }
+  best = all.first()?.grade() else 0
   (every fit in all {
-    fit.is_clean == has_clean
-      and any legs in outlines { describes(fit, layout, root, legs, dead_zone) }
+    fit.grade() == best and any legs in outlines { describes(fit, layout, root, legs, dead_zone) }
   })
     and every legs in outlines {
       every place: Place {
         if leads_to(layout, root, legs, place)
-            and (not has_clean or is_clean_for(layout, root, legs, dead_zone, place)) {
+            and grade_for(layout, root, legs, dead_zone, place) >= best {
           is_listed(all, layout, root, legs, dead_zone, place)
         }
       }
@@ -294,7 +349,7 @@ fn fits_of_outline(layout: Layout, root: Size, legs: [Leg], dead_zone: F64) -> L
   claim lists_all(result, layout, root, legs, dead_zone)
 
   misfit = corner_cost * legs.sum(leg => leg.length) * F64(legs.size - 1)
-  start = Progress { hubs: [], misfit, is_clean: true }
+  start = Progress { hubs: [], misfit, is_tidy: true, is_even: true }
   var reached = choices(layout, root, root, legs[..1], dead_zone, start)
   for count in 2..legs.size + 1 {
     // It has a fit for each item that the legs so far lead to.
@@ -334,7 +389,13 @@ fn further(layout: Layout, root: Size, reached: [Fit], legs: [Leg], dead_zone: F
     }
 
     ring = layout.slot(fit.item).opens else continue
-    so_far = Progress { hubs: fit.hubs, misfit: fit.misfit, is_clean: fit.is_clean }
+    so_far = Progress {
+      hubs: fit.hubs,
+      misfit: fit.misfit,
+      is_tidy: fit.is_tidy,
+      is_even: fit.is_even,
+    }
+
     all.append(choices(layout, root, ring, legs, dead_zone, so_far))
   }
 
@@ -342,7 +403,7 @@ fn further(layout: Layout, root: Size, reached: [Fit], legs: [Leg], dead_zone: F
 }
 
 // What the legs so far add up to.
-type Progress { hubs: [Hub], misfit: F64, is_clean: Bool }
+type Progress { hubs: [Hub], misfit: F64, is_tidy: Bool, is_even: Bool }
 
 // Returns the items of a ring that the last leg could mean. There are several if it runs between
 // wedges.
@@ -358,11 +419,12 @@ fn choices(
   proved require are_from(so_far.hubs, layout, root)
     and are_at_corners(so_far.hubs, legs[..legs.size - 1])
   proved require if ring == root {
-    legs.size == 1 and so_far.is_clean
+    legs.size == 1 and so_far.is_tidy and so_far.is_even
   } else {
     layout.rings[ring].parent is some(parent)
       and leads_to(layout, root, legs[..legs.size - 1], parent)
-      and so_far.is_clean == is_clean_for(layout, root, legs[..legs.size - 1], dead_zone, parent)
+      and so_far.is_tidy == meets(layout, root, legs[..legs.size - 1], dead_zone, parent, :tidy)
+      and so_far.is_even == meets(layout, root, legs[..legs.size - 1], dead_zone, parent, :even)
   }
 
   claim every fit in result { describes(fit, layout, root, legs, dead_zone) }
@@ -375,10 +437,12 @@ fn choices(
   leg = legs[legs.size - 1]
   if leg.bow > greatest_bow * leg.length { return [] }
   slots = wedge.slots_in_reach(layout.rings[ring], leg.heading)
-  is_clean = so_far.is_clean
+  is_tidy = so_far.is_tidy
     and slots.size == 1
-    and leg.bow <= clean_bow * dead_zone
-    and leg.length >= clean_length * dead_zone
+    and leg.bow <= tidy_bow * dead_zone
+    and leg.length >= tidy_length * dead_zone
+  is_even =
+    so_far.is_even and slots.size == 1 and leg.is_even and leg.length >= even_length * dead_zone
   slots.map(slot => {
     item = Place { ring, slot }
     miss = angle.gap(layout.slot(item).direction, leg.heading)
@@ -386,7 +450,8 @@ fn choices(
       item,
       hubs: so_far.hubs + [Hub { ring, origin: leg.from, position: leg.first }],
       misfit: so_far.misfit + leg.bow + aim_cost * leg.length * angle.radians(miss),
-      is_clean: is_clean and miss <= clean_miss,
+      is_tidy: is_tidy and miss <= tidy_miss,
+      is_even: is_even and angle.degrees(miss) <= even_miss(leg),
     }
   })
 }

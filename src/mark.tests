@@ -116,4 +116,7 @@ test "a hurried hand is seldom refused, and hardly ever misread" {
   expect total.right > 3000
   expect total.refused * 25 < total.right
   expect total.wrong * 500 < total.right
+
+  // No change to the reader may make these worse.
+  expect total.refused <= 56 and total.wrong <= 6
 }

@@ -26,6 +26,13 @@ internal fn Point.distance_to_line(self, from: Point, to: Point) -> F64 {
   @distance_to(from + line * along.clamp(0.0, 1.0))
 }
 
+// Returns what part of the way it is between two points, which have to differ, and how far to the
+// right of the line through them.
+internal fn Point.along_and_aside(self, from: Point, to: Point) -> (F64, F64) {
+  (line, offset) = (to - from, self - from)
+  (offset.dot(line) / line.dot(line), (line.x * offset.y - line.y * offset.x) / line.length())
+}
+
 fn Point.dot(self, other: Point) -> F64 { @x * other.x + @y * other.y }
 
 fn Point.length(self) -> F64 { @dot(self).sqrt() }
@@ -37,3 +44,4 @@ expect angle.degrees(origin.heading_to(Point { x: -5.0, y: 5.0 })) == 225.0
 expect origin.moved(angle.of_compass(:east), 5.0).distance_to(Point { x: 5.0, y: 0.0 }) < 1e-9
 expect origin.distance_to_line(Point { x: -9.0, y: 3.0 }, Point { x: 4.0, y: 3.0 }) == 3.0
 expect origin.distance_to_line(Point { x: 4.0, y: 3.0 }, Point { x: 9.0, y: 3.0 }) == 5.0
+expect Point { x: 1.0, y: 3.0 }.along_and_aside(origin, Point { x: 4.0, y: 0.0 }) == (0.25, 3.0)

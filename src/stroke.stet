@@ -23,8 +23,17 @@ pub type Stroke {
   claim identical(@points[0], @start) and identical(@points[@points.size - 1], @tip)
 
 // A piece of a stroke between two corners. `first` and `last` are their positions among its points,
-// and `bow` is the furthest that it strays from straight.
-pub data Leg { first: Size, last: Size, from: Point, heading: Angle, length: F64, bow: F64 }
+// and `bow` is the furthest that it strays from straight. It's even if it's straight or one gentle
+// curve.
+pub data Leg {
+  first: Size,
+  last: Size,
+  from: Point,
+  heading: Angle,
+  length: F64,
+  bow: F64,
+  is_even: Bool,
+}
 
 // Points are kept this many dead zones apart.
 const spacing = 0.1
@@ -43,6 +52,12 @@ const steady_length = 2.0
 
 // A leg that bows by no more than this many dead zones is as straight as a hand can draw.
 const straight_bow = 0.075
+
+// An even leg bows by no more than this many dead zones, and strays by no more than this many from
+// its curve. Most of that is room for a corner that's found up to `spacing` from where it was
+// drawn.
+const even_bow = 0.3
+const even_wobble = 0.11
 
 pub fn Stroke.new(start: Point, dead_zone: F64) -> Stroke {
   Stroke {
@@ -346,7 +361,31 @@ fn Stroke.leg(self, first: Size, last: Size) -> Leg {
   length = from.distance_to(to)
   middle_from = piece.last_where(point => point.distance_to(from) <= length / 5.0) else from
   middle_to = piece.first_where(point => point.distance_to(to) <= length / 5.0) else to
-  Leg { first, last, from, heading: middle_from.heading_to(middle_to), length, bow }
+
+  // A short leg has to be nearly straight to be even, or a rounded corner would pass for one.
+  is_even = bow <= even_bow * @dead_zone
+    and bow <= (length - 0.5 * @dead_zone) / 8.0
+    and wobble(piece, from, to) <= even_wobble * @dead_zone
+  Leg { first, last, from, heading: middle_from.heading_to(middle_to), length, bow, is_even }
+}
+
+// Returns how far some points stray from the parabola between two ends that has their average bow.
+fn wobble(points: [Point], from: Point, to: Point) -> F64 {
+  var drawn = 0.0, unit = 0.0
+  for point in points {
+    (along, aside) = point.along_and_aside(from, to)
+    drawn += aside
+    unit += along * (1.0 - along)
+  }
+
+  scale = if unit > 0.0 { drawn / unit } else { 0.0 }
+  var most = 0.0
+  for point in points {
+    (along, aside) = point.along_and_aside(from, to)
+    most = max(most, (aside - scale * along * (1.0 - along)).abs())
+  }
+
+  most
 }
 
 // `detour` is the distance that going by way of the corner adds.

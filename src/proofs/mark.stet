@@ -49,7 +49,7 @@ proof fn judged_fits(
 
   claim every legs in outlines {
     every place: Place {
-      if is_only_clean_way(layout, root, outlines, legs, dead_zone, place) {
+      if is_cleanest_way(layout, root, outlines, legs, dead_zone, place) {
         reading is :found(best)
           and best.item == place
           and describes(best, layout, root, legs, dead_zone)
