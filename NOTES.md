@@ -1,7 +1,6 @@
 # Notes
 
 ## Open questions
-- **Should going back to a ring outrank a clean stroke?** It doesn't, because rule 1 wins. Go east to a submenu, south to another, back northwest to the press, pause there, and then go on northwest. That's a clean stroke for the third ring's northwest item, so the rings jump there. On a crowded menu it caught 1 in 7 simulated beginners who went back two rings. The cure is to refuse every leg that crosses an earlier center, and then an expert's triangle would have to stop short of the press.
 - **Should a curve through an open ring open a submenu?** It can, since a curve may read as a corner. On a crowded menu, with moves that bow by up to 15% of their length, 12% of simulated beginners who ignored the highlight got another command, and 6% got none. Opening only at clean corners would help them, but a hurried zigzag would then often choose differently after a hesitation.
 - **Should an open ring refuse every tie?** It refuses a heading between two wedges, and a zigzag that has turned toward two items since the last pause. Otherwise the pointer's position decides: when one of the two readings has no such corner, or after a pause at the end. Refusing those too would leave a beginner on a wedge that won't light up.
 - **Should a finger at the screen's edge choose by where the ring is drawn?** It chooses by its direction from the press, as rule 1 needs. So after a press 5 pixels from the right edge, sliding onto the drawn label of the north item highlights and chooses the northwest one.
@@ -9,7 +8,7 @@
 - **Should a small `dead_zone` still forgive a whole pixel of waver?** It doesn't. The waver that rule 8 forgives is 0.075 dead zones to each side, which is 1½ pixels by default, and under one if `dead_zone` is below 14. Clean legs shrink with the dead zone too, so with a small one a line that wavers by a pixel can also be a clean zigzag. Rule 1 then wins.
 
 ## Rules that must always hold
-1. A clean stroke chooses the same command whether or not the rings appear, wherever I pause.
+1. A clean stroke chooses the same command whether or not the rings appear, wherever I pause. A stroke that returns to the press or an earlier corner, within a dead zone, and pauses there isn't clean.
 2. Disabling an item never changes another's direction, and never hands its strokes to a neighbor.
 3. Releasing at the center chooses nothing.
 4. A stroke that fits two commands equally well is refused.
@@ -17,6 +16,7 @@
 6. While rings are showing, I only ever get the command that's highlighted.
 7. The ring that I'm choosing from is all on the screen, if the screen can hold it.
 8. A straight line, even one that wavers by a pixel, never makes two choices unless I pause on it. That holds at every depth, with rings or without.
+9. Short of rule 1, once I've gone back to a ring and paused on its center, nothing that I drew while away affects what I choose.
 
 ## Other rules
 - A submenu has no item straight ahead or straight back, and a tree that asks for one is refused. Straight ahead has no corner to read, and straight back ends at the center.
@@ -24,8 +24,12 @@
 - A pause is staying within 4 pixels of where the pointer stopped, by default. A long gap between two samples counts as one, even if there was no tick.
 - A pause on a submenu opens it under the pointer. A pause on the center of an earlier ring goes back to that ring.
 - A pause that's on two rings' centers at once is on the later ring's.
+- After going back, the ring stays where it was showing, though a corner drawn while away may have moved it. A zigzag is read from where the pointer paused, and a line from the ring's center.
+- Going back starts afresh once. A second pause on that center changes nothing unless the pointer has left it again.
+- A pause just outside a center doesn't go back when the pointer drifts in. That takes another pause.
+- A ring that opened partway along a leg has a center that's no corner. A pause there goes back, but while the whole stroke is clean for a command, its rings show and that command wins. So does a stroke that's nearly clean, with legs that are close to an even curve or bow by no more than 4 pixels. When it stops being clean, the ring that I went back to shows again.
 - A pause partway through a quick stroke opens the rings that it has passed through.
-- The rings that a pause leaves stay until the next pause or corner, whatever was drawn before. Only a clean stroke for a command overrules them.
+- The rings that a pause leaves stay until the next pause or corner, whatever was drawn before. Only a clean stroke for a command overrules them, or the end of one that had overruled going back.
 - A submenu opens only at a pause or a corner. Opening at a corner can catch a beginner who sweeps around a ring, but rule 1 needs it for clean strokes. That ring's center may be a few pixels short of the corner.
 - In an open ring, the pointer's position decides. So a stroke that isn't clean, or that would have been refused, may choose something else once rings are showing. It's always what's highlighted.
 - The exception is a zigzag that has turned since the last pause, toward two items that it fits equally well. Nothing is highlighted then and a release is refused, until another pause leaves it to the pointer's position.
@@ -39,4 +43,4 @@
 - A ring is centered on a screen that's too small for it. Earlier rings may be partly off the screen.
 - Ids are unique across the whole tree, and a submenu may be empty.
 - A time may go backward, and that step counts toward no pause. If the pointer moved, the next pause is timed from there, so a stale sample among fresh ones can open a ring.
-- A stroke that wanders for over four times its greatest distance from the press, for each level of the menu, is a scribble, and has no corners. Trembling in place doesn't count toward that.
+- A stroke that wanders for over four times its greatest distance from the press, or from where it started afresh, for each level of the menu, is a scribble, and has no corners. Trembling in place doesn't count toward that.

@@ -2,6 +2,7 @@
 
 part of markingmenu
 
+import ./src/mark { Fit }
 import ./src/stroke { Leg, Stroke }
 
 // What can happen between a press and its release.
@@ -29,7 +30,8 @@ fn Hand.follow(edit self, step: Step) {
 
 spec fn Menu.is_following(self, hand: Hand) -> Bool {
   @gesture is some(active)
-    and identical(active.stroke, hand.path)
+    and gesture.are_in_step(active.stroke, hand.path)
+    and (identical(active.whole_stroke(), hand.path) or active.has_gone_back_to_press())
     and identical(active.warp, hand.warp)
 }
 
@@ -47,6 +49,14 @@ fn Menu.play(edit self, step: Step) {
     :warp(sample) => @warp_to(sample)
     :set_enabled(id, is_enabled) => @set_enabled(id, is_enabled) catch _ {}
   }
+}
+
+fn Menu.play_with(edit self, edit hand: Hand, step: Step) {
+  proved require @is_following(hand)
+  claim @is_following(hand)
+
+  @play(step)
+  hand.follow(step)
 }
 
 // Plays a gesture up to its release, and returns what the hand did.
@@ -73,29 +83,43 @@ fn Menu.play_from(edit self, screen: Screen, first: Sample, steps: [Step]) -> Ha
     invariant @gesture is some(active) and identical(active.screen, screen)
     invariant identical((hand.path.start, hand.path.dead_zone), (first.at, old @options.dead_zone))
 
-    @play(step)
-    hand.follow(step)
+    @play_with(edit hand, step)
   }
 
   hand
 }
 
+// Whether a pause went back to the press, or to a submenu in a way that outranks this reading.
+fn has_gone_back(ended: Gesture, fit: Fit) -> Bool {
+  ended.has_gone_back_to_press() or ended.is_outranked(fit)
+}
+
 // If the hand's path is a clean stroke for an enabled command, that's what the menu chooses,
-// whatever the times are and whichever rings they open.
+// whatever the times are and whichever rings they open, unless a pause went back. Returns the path,
+// the gesture as it ended, and its outcome.
 fn clean_stroke_ignores_time(
   edit menu: Menu,
   screen: Screen,
   first: Sample,
   steps: [Step],
   last: Sample,
-) -> Bool {
-  claim result
+) -> (Stroke, Gesture, Outcome) {
+  spec tree = old menu.layout
+  spec base = [gesture.press_hub(result.0)]
+  claim identical(menu.layout, tree)
+  spec reading = gesture.clean_mark(tree, base, result.0)
+  claim if reading is some(fit) {
+    has_gone_back(result.1, fit)
+      or tree.is_within(fit.item, menu.disabled)
+      or result.2 == :chosen(tree.slot(fit.item).id)
+  }
 
   path = menu.play_from(screen, first, steps).path_to(last.at)
-  place = gesture.clean_command(menu.layout, path) else return true
-  outcome = menu.release(last)
-  prove outcome == menu.outcome(:item(place))
-  menu.layout.is_within(place, menu.disabled) or outcome == :chosen(menu.layout.slot(place).id)
+  active = copy menu.gesture else panic("a gesture lasts until its release")
+  ended = active.moved_to(menu.layout, last)
+  prove identical(ended.whole_stroke(), path) or ended.has_gone_back_to_press()
+  prove identical(gesture.press_hub(ended.stroke), gesture.press_hub(path))
+  (path, ended, menu.release(last))
 }
 
 // The same, where it's the path's shape that says whether it's clean, and for which command.
@@ -105,27 +129,27 @@ fn clean_shape_chooses_its_command(
   first: Sample,
   steps: [Step],
   last: Sample,
-) -> (Stroke, Outcome) {
-  claim every legs in result.0.outlines(menu.layout.depth) {
+) -> (Stroke, Bool, Outcome) {
+  spec tree = old menu.layout
+  spec offered = result.0.outlines(tree.depth)
+  claim every legs in offered {
     every place: Place {
       if gesture.is_clean_stroke(
-        menu.layout,
+        tree,
+        [gesture.press_hub(result.0)],
         result.0,
-        result.0.outlines(menu.layout.depth),
+        offered,
         legs,
         place,
       ) {
-        menu.layout.is_within(place, menu.disabled)
-          or result.1 == :chosen(menu.layout.slot(place).id)
+        result.1 or tree.is_within(place, menu.disabled) or result.2 == :chosen(tree.slot(place).id)
       }
     }
   }
 
-  path = menu.play_from(screen, first, steps).path_to(last.at)
-  clean = gesture.clean_command(menu.layout, path)
-  outcome = menu.release(last)
-  prove if clean is some(place) { outcome == menu.outcome(:item(place)) }
-  (path, outcome)
+  (path, ended, outcome) = clean_stroke_ignores_time(edit menu, screen, first, steps, last)
+  reading = gesture.clean_mark(menu.layout, [gesture.press_hub(path)], path)
+  (path, reading is some(fit) and has_gone_back(ended, fit), outcome)
 }
 
 // A hand that ends within a dead zone of its press chooses nothing.

@@ -141,10 +141,9 @@ pub fn Menu.release(edit self, sample: Sample) -> Outcome {
     result == @outcome(active.moved_to(@layout, sample).aim(@layout))
   }
 
-  claim if (old @gesture) is some(active)
-      and gesture.clean_command(@layout, active.stroke.extended(sample.at - active.warp))
-        is some(place) {
-    result == @outcome(:item(place))
+  claim if (old @gesture) is some(active) {
+    ended = active.moved_to(@layout, sample)
+    if ended.clean_whole(@layout) is some(fit) { result == @outcome(:item(fit.item)) }
   }
 
   claim if result is :chosen(id) { not @disabled.has(id) }
@@ -165,7 +164,9 @@ fn Menu.finish(edit self) -> Outcome {
 
   // The center of every open ring chooses nothing too.
   claim if (old @gesture) is some(active) {
-    if active.hubs.any(hub => active.stroke.ends_near(hub.origin)) { result == :canceled }
+    if active.shown_hubs(@layout).any(hub => active.stroke.ends_near(hub.origin)) {
+      result == :canceled
+    }
   }
 
   // While rings are showing, a command is chosen exactly when it's highlighted and enabled.

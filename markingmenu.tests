@@ -309,7 +309,7 @@ fn Menu.dawdle(edit self, points: [Point], chance: F64, edit rng: random.Rng) ->
 fn is_clean(menu: Menu, points: [Point]) -> Bool {
   var path = Stroke(points[0], menu.options.dead_zone)
   for at in points[1..] { path.extend(at) }
-  gesture.clean_command(menu.layout, path) is not none
+  gesture.clean_mark(menu.layout, [gesture.press_hub(path)], path) is not none
 }
 
 test "a clean stroke chooses the same command wherever it pauses" (seed: u32) {
@@ -396,7 +396,9 @@ fn User.wander(edit self, edit rng: random.Rng) {
 }
 
 fn User.has_clean_stroke(self) -> Bool {
-  @menu.gesture is some(active) and gesture.clean_command(@menu.layout, active.stroke) is not none
+  active = @menu.gesture else return false
+  active.clean_whole(@menu.layout) is not none
+    or gesture.clean_mark(@menu.layout, active.base_hubs(), active.stroke) is not none
 }
 
 test "a release where the pointer has rested does what was shown, however it got there" {

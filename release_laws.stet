@@ -80,13 +80,14 @@ fn release_in_ring(edit menu: Menu, active: Gesture, last: Sample) -> Outcome {
   proved require menu.gesture is some(current) and identical(current, active)
 
   spec ended = active.moved_to(old menu.layout, last)
+  spec hubs = ended.shown_hubs(old menu.layout)
   spec is_on_center = ended.stroke.ends_near(ended.stroke.start)
-    or ended.hubs.any(hub => ended.stroke.ends_near(hub.origin))
+    or hubs.any(hub => ended.stroke.ends_near(hub.origin))
   spec is_tied = ended.tied_zigzag(old menu.layout) is not none
   claim (result is :canceled) == is_on_center
   claim if is_tied and not is_on_center { result is :ambiguous(_, _) }
 
-  claim if not is_on_center and ended.hubs.last() is some(hub) {
+  claim if not is_on_center and hubs.last() is some(hub) {
     ring = menu.layout.rings[hub.ring]
     heading = ended.heading_from(hub)
     every place: Place {
@@ -95,7 +96,7 @@ fn release_in_ring(edit menu: Menu, active: Gesture, last: Sample) -> Outcome {
     }
   }
 
-  claim if not is_on_center and ended.hubs.last() is some(hub) {
+  claim if not is_on_center and hubs.last() is some(hub) {
     ring = menu.layout.rings[hub.ring]
     heading = ended.heading_from(hub)
     every a in 0..ring.slots.size {
@@ -148,12 +149,13 @@ fn line_after_pause_keeps_its_rings(edit menu: Menu, active: Gesture, next: Samp
   spec is_line = active.is_as_paused()
     and not active.has_paused_by(next.time)
     and moved.stroke.is_line_since(active.last_pause.position)
-  claim if is_line and gesture.clean_command(menu.layout, moved.stroke) is none {
+  claim if is_line and gesture.clean_mark(menu.layout, active.base_hubs(), moved.stroke) is none {
     menu.gesture is some(after)
       and identical((after.hubs, after.last_pause), (active.hubs, active.last_pause))
   }
 
   menu.move_to(next)
+  prove menu.gesture is some(after) and identical(after, moved)
 }
 
 // A tie names two different items.

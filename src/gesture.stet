@@ -4,7 +4,7 @@
 import ./angle { Angle }
 import ./input { Options, Sample, Screen }
 import ./layout { Layout, Place, top_ring }
-import ./mark { Fit, Hub }
+import ./mark { Fit, Hub, Reading }
 import ./point { Point }
 import ./stroke { Leg, Stroke }
 import ./wedge
@@ -24,11 +24,21 @@ pub spec fn Aim.is_in(self, layout: Layout) -> Bool {
 // Where a pause comes among the stroke's points, and how many rings it left open.
 pub data Pause { position: Size, rings: Size }
 
+// A stroke that has gone back to a submenu's ring, with nothing cut out of it, and the pauses that
+// went back. A ring can open partway along a leg, so such a stroke may still turn out to be clean.
+pub data Whole { stroke: Stroke, returns: List<Return> }
+
+// `position` is where the pause comes among the whole stroke's points.
+pub data Return { at: Point, position: Size }
+
 pub type Gesture {
   pub readonly screen: Screen,
   pub readonly stroke: Stroke,
   // The open rings, outermost first. There are none until the first pause.
   pub readonly hubs: List<Hub>,
+  // Which of them the stroke is read from. That's the last one that a pause went back to.
+  pub readonly base: Size,
+  pub readonly whole: Whole?,
   // How far the pointer has been warped. The stroke and the hubs leave this out, so they hold only
   // what the hand did.
   pub readonly warp: Point,
@@ -38,21 +48,40 @@ pub type Gesture {
   // Where and when the pointer last came to rest.
   rest: Point,
   rest_began: Duration,
+  // Whether it has been off the last ring's center since the last pause.
+  has_left: Bool,
+}
+  claim @base == 0 or @base < @hubs.size
+  claim if @whole is some(whole) {
+    @base > 0 and are_in_step(whole.stroke, @stroke)
+  } else {
+    @base == 0
+  }
+  claim if @hubs.size > 0 { identical(@hubs[0], press_hub(@stroke)) }
+
+pub spec fn are_in_step(a: Stroke, b: Stroke) -> Bool {
+  identical((a.start, a.tip, a.dead_zone), (b.start, b.tip, b.dead_zone))
 }
 
 // A pointer that stays within this many dead zones of one spot is at rest.
 const tremor = 0.2
+
+// A careful hand's legs may not be even, but they bow by no more than this many dead zones.
+const careful_bow = 0.2
 
 pub fn Gesture.new(press: Sample, screen: Screen, options: Options) -> Gesture {
   Gesture {
     screen,
     stroke: Stroke(press.at, options.dead_zone),
     hubs: [],
+    base: 0,
+    whole: none,
     warp: Point { x: 0.0, y: 0.0 },
     last_pause: Pause { position: 0, rings: 1 },
     pause: options.pause,
     rest: press.at,
     rest_began: press.time,
+    has_left: false,
   }
 }
 
@@ -61,34 +90,91 @@ pub fn Gesture.move_to(edit self, layout: Layout, sample: Sample) {
   claim mark.are_in(@hubs, layout)
 
   // Whatever rings are open, and however they came to be, a clean stroke aims at its command.
-  claim if clean_command(layout, @stroke) is some(place) { @aim(layout) == :item(place) }
+  claim if @clean_whole(layout) is some(fit) { @aim(layout) == :item(fit.item) }
 
-  // The stroke takes nothing from the sample's time.
-  claim identical(@stroke, (old @stroke).extended(sample.at - @warp))
+  // Short of that, so does one that's clean from the ring that a pause went back to.
+  claim if @aim(layout) returns aim {
+    if @overruling(layout) is none and clean_mark(layout, @base_hubs(), @stroke) is some(fit) {
+      aim == :item(fit.item)
+    }
+  }
+
+  // The stroke takes nothing from the sample's time, unless a pause goes back to the press.
+  claim are_in_step(@stroke, (old @stroke).extended(sample.at - @warp))
     and identical(@warp, old @warp)
+  claim identical(@whole_stroke(), (old self).whole_stroke().extended(sample.at - @warp))
+    or ((old self).is_paused_on_press(sample.time) and @has_gone_back_to_press())
 
   // Without a pause, the rings stay as they are, or move to the corners of one of its outlines.
   claim if not (old self).has_paused_by(sample.time) {
-    identical(@hubs, old @hubs)
-      or any legs in @stroke.outlines(layout.depth) { mark.are_at_corners(@hubs, legs) }
+    identical(@stroke, (old @stroke).extended(sample.at - @warp))
+      and identical((@base, @last_pause), (old @base, old @last_pause))
+      and (identical(@hubs, old @hubs)
+        or any legs in @stroke.outlines(layout.depth) { are_at_turns(@hubs, @base, legs) })
   }
 
   // They stay as the last pause left them while only a line is drawn, whatever came before it.
   claim if not (old self).has_paused_by(sample.time)
       and (old self).is_as_paused()
       and @stroke.is_line_since((old @last_pause).position)
-      and clean_command(layout, @stroke) is none {
+      and clean_mark(layout, (old self).base_hubs(), @stroke) is none {
     identical(@hubs, old @hubs)
   }
 
   // A still pointer sends no samples, so it was where we last saw it until now.
   @tick(layout, sample.time)
+  base = @base_hubs()
   @stroke.extend(sample.at - @warp)
-  if not @hubs.is_empty() { follow_mark(edit @hubs, layout, @stroke, @last_pause) }
-  if @rest.distance_to(@stroke.tip) > tremor * @stroke.dead_zone {
-    @rest = @stroke.tip
-    @rest_began = sample.time
+  if edit @whole is some(whole) { whole.stroke.extend(sample.at - @warp) }
+  if not @hubs.is_empty() { follow_mark(edit @hubs, base, layout, @stroke, @last_pause) }
+  @follow_rest(sample.time)
+  prove identical(@base_hubs(), base)
+  prove if @whole is none { identical(@base_hubs()[..], [press_hub(@stroke)][..]) }
+  prove if not @hubs.is_empty() and clean_mark(layout, @base_hubs(), @stroke) is some(fit) {
+    aim_in_rings(layout, @hubs, @stroke) == :item(fit.item)
   }
+}
+
+fn Gesture.follow_rest(edit self, now: Duration) {
+  claim identical(self, Gesture {
+    ..old self,
+    rest: @rest,
+    rest_began: @rest_began,
+    has_left: @has_left,
+  })
+
+  is_leaving = not @has_left and not @stroke.ends_near(@hubs.last()?.origin else @stroke.start)
+  if is_leaving { @has_left = true }
+
+  // A pause lasts for the first few pixels of the next move, which may cross a center's rim. That
+  // mustn't go back to a ring, or open the submenu just outside one that it went back to.
+  is_arriving =
+    @has_left and now >= @rest_began + @pause and @hubs.any(hub => @stroke.ends_near(hub.origin))
+  is_crossing = is_arriving or (is_leaving and @stroke.first > 0)
+  if is_crossing or @rest.distance_to(@stroke.tip) > tremor * @stroke.dead_zone {
+    @rest = @stroke.tip
+    @rest_began = now
+  }
+}
+
+// Returns all that's been drawn since the press, or since a pause last went back to it.
+pub fn Gesture.whole_stroke(self) -> read Stroke {
+  if @whole is some(whole) { whole.stroke } else { @stroke }
+}
+
+pub fn Gesture.has_gone_back_to_press(self) -> Bool { @whole_stroke().first > 0 }
+
+pub spec fn Gesture.is_paused_on_press(self, now: Duration) -> Bool {
+  @has_paused_by(now) and @stroke.ends_near(@stroke.start)
+}
+
+// Returns the ring that the stroke is read from, and those before it.
+pub fn Gesture.base_hubs(self) -> List<Hub> {
+  if @hubs.is_empty() { [press_hub(@stroke)] } else { @hubs[..=@base] }
+}
+
+pub fn press_hub(stroke: Stroke) -> Hub {
+  Hub { ring: top_ring, origin: stroke.start, position: 0 }
 }
 
 // Whether the pointer will have been at rest for a whole pause by this time.
@@ -110,7 +196,9 @@ pub fn Gesture.warp_to(edit self, layout: Layout, sample: Sample) {
   claim mark.are_in(@hubs, layout)
 
   claim identical(@warp, sample.at - (old @stroke).tip)
-    and identical(@stroke, (old @stroke).extended(sample.at - @warp))
+    and are_in_step(@stroke, (old @stroke).extended(sample.at - @warp))
+  claim identical(@whole_stroke(), (old self).whole_stroke().extended(sample.at - @warp))
+    or ((old self).is_paused_on_press(sample.time) and @has_gone_back_to_press())
 
   // The jump is no part of the stroke, apart from rounding.
   spec before = (old @stroke).tip
@@ -136,39 +224,107 @@ pub fn Gesture.tick(edit self, layout: Layout, now: Duration) {
     @is_as_paused() and @last_pause.position == @stroke.points.size - 2
   }
 
+  claim are_in_step(@stroke, old @stroke)
+  claim identical(@whole_stroke(), (old self).whole_stroke())
+    or ((old self).is_paused_on_press(now) and @has_gone_back_to_press())
+
+  // A pause leaves the stroke alone, or cuts it back to a ring whose center the pointer is on.
+  claim (identical(@stroke, old @stroke) and @base == old @base)
+    or (@hubs.last() is some(hub)
+      and @base == @hubs.size - 1
+      and @stroke.ends_near(hub.origin)
+      and @stroke.first == @stroke.points.size - 2)
+
   if now < @rest_began + @pause { return }
-  @hubs = @hubs_after_pause(layout)
+  (hubs, is_back) = @hubs_after_pause(layout)
+  if is_back { @start_afresh(hubs) } else { @hubs = hubs }
   @last_pause = Pause { position: @stroke.last_kept(), rings: @hubs.size }
+  @has_left = not @stroke.ends_near(@hubs[@hubs.size - 1].origin)
 }
 
-// Returns the time at which the rings or the highlight may change if the pointer stays where it is.
+// Goes back to the last of these rings, and forgets what's been drawn since it opened.
+fn Gesture.start_afresh(edit self, take hubs: List<Hub>) {
+  proved require hubs.size > 0 and identical(hubs[0], press_hub(@stroke))
+
+  if hubs.size == 1 {
+    @whole = none
+  } else {
+    var whole = @whole.take() else Whole { stroke: @stroke, returns: [] }
+    whole.returns.push(Return { at: @stroke.tip, position: whole.stroke.last_kept() })
+    @whole = whole
+  }
+
+  @stroke.cut_back(hubs[hubs.size - 1].position)
+  @rest = @stroke.tip
+  @base = hubs.size - 1
+  @hubs = hubs
+}
+
+// Returns the time at which the view may change if the pointer stays where it is.
 pub fn Gesture.next_tick(self, layout: Layout) -> Duration? {
   proved require mark.are_in(@hubs, layout)
 
-  is_settled = @hubs_after_pause(layout) == @hubs and @tied_zigzag(layout) is none
+  (hubs, is_back) = @hubs_after_pause(layout)
+  is_settled = hubs == @hubs and not is_back and @tied_zigzag(layout) is none
   if is_settled { none } else { @rest_began + @pause }
 }
 
-// A pause on a submenu opens it there, and one on an earlier ring's center goes back to that ring.
-fn Gesture.hubs_after_pause(self, layout: Layout) -> List<Hub> {
+// A pause on a submenu opens it there, and one on an earlier ring's center closes those after it.
+// Also returns whether the pointer has come back to a center that it had left.
+fn Gesture.hubs_after_pause(self, layout: Layout) -> (List<Hub>, Bool) {
   proved require mark.are_in(@hubs, layout)
-  claim result.size > 0 and mark.are_in(result, layout)
+  claim result.0.size > 0
+    and mark.are_in(result.0, layout)
+    and identical(result.0[0], press_hub(@stroke))
+  claim if result.1 {
+    @stroke.ends_near(result.0[result.0.size - 1].origin)
+  } else {
+    @base < result.0.size
+  }
 
   var hubs = @hubs
   if hubs.is_empty() {
-    hubs.push(Hub { ring: top_ring, origin: @stroke.start, position: 0 })
-    follow_mark(edit hubs, layout, @stroke, @last_pause)
+    hubs.push(press_hub(@stroke))
+    follow_mark(edit hubs, [press_hub(@stroke)], layout, @stroke, @last_pause)
   }
 
   if hubs.find_last_where(hub => @stroke.ends_near(hub.origin)) is some(at) {
+    is_back = @has_left or at < hubs.size - 1
     hubs.truncate(at + 1)
-  } else if aim_in_rings(layout, hubs, @stroke) is :item(place) {
-    if layout.slot(place).opens is some(ring) {
-      hubs.push(Hub { ring, origin: @stroke.tip, position: @stroke.last_kept() })
-    }
+    return (hubs, is_back)
   }
 
-  hubs
+  if aim_in_rings(layout, hubs, @stroke) is :item(place)
+      and layout.slot(place).opens is some(ring) {
+    hubs.push(Hub { ring, origin: @stroke.tip, position: @stroke.last_kept() })
+  }
+
+  (hubs, false)
+}
+
+// Reads a stroke from the last of some rings. Those stay where they are, though the stroke may have
+// begun a little off the center, and each fit has them before the rings at its own corners.
+fn read_from(layout: Layout, base: [Hub], stroke: Stroke) -> Reading {
+  proved require base.size > 0 and mark.are_in(base, layout)
+
+  match mark.read_mark(layout, base[base.size - 1].ring, stroke) {
+    :unreadable => :unreadable
+    :found(fit) => :found(placed(fit, base))
+    :tied(a, b) => :tied(placed(a, base), placed(b, base))
+  }
+}
+
+fn placed(fit: Fit, base: [Hub]) -> Fit {
+  proved require fit.hubs.size > 0
+
+  Fit { ..fit, hubs: base + fit.hubs[1..] }
+}
+
+// Whether the hubs after the base are at the corners between these legs.
+pub spec fn are_at_turns(hubs: [Hub], base: Int, legs: [Leg]) -> Bool {
+  base >= 0
+    and hubs.size == base + legs.size
+    and every at in 1..legs.size { identical(hubs[base + at].origin, legs[at].from) }
 }
 
 // Moves the rings to the stroke's corners, if it's a mark that has got ahead of them, or a clean
@@ -176,13 +332,25 @@ fn Gesture.hubs_after_pause(self, layout: Layout) -> List<Hub> {
 //
 // A pause shows the user where they are, so the rings that it left stay until a corner is drawn.
 // The exception is a clean stroke for a command, which has to work wherever it pauses.
-fn follow_mark(edit hubs: List<Hub>, layout: Layout, stroke: Stroke, last_pause: Pause) {
-  proved require hubs.size > 0 and mark.are_in(hubs, layout)
-  claim hubs.size > 0 and mark.are_in(hubs, layout)
-  claim identical(hubs, old hubs)
-    or any legs in stroke.outlines(layout.depth) { mark.are_at_corners(hubs, legs) }
+fn follow_mark(
+  edit hubs: List<Hub>,
+  base: [Hub],
+  layout: Layout,
+  stroke: Stroke,
+  last_pause: Pause,
+) {
+  proved require starts_with(hubs, base) and mark.are_in(hubs, layout)
+  claim starts_with(hubs, base) and mark.are_in(hubs, layout)
+  claim if clean_mark(layout, base, stroke) is some(fit) {
+    aim_in_rings(layout, hubs, stroke) == :item(fit.item)
+  } else if (old hubs).size == last_pause.rings and stroke.is_line_since(last_pause.position) {
+    identical(hubs, old hubs)
+  }
 
-  match mark.read_mark(layout, top_ring, stroke) {
+  claim identical(hubs, old hubs)
+    or any legs in stroke.outlines(layout.depth) { are_at_turns(hubs, base.size - 1, legs) }
+
+  match read_from(layout, base, stroke) {
     :unreadable => {}
     :found(fit) => {
       is_overruled = fit.is_clean()
@@ -197,6 +365,10 @@ fn follow_mark(edit hubs: List<Hub>, layout: Layout, stroke: Stroke, last_pause:
       hubs = a.hubs
     }
   }
+}
+
+spec fn starts_with(hubs: [Hub], base: [Hub]) -> Bool {
+  0 < base.size <= hubs.size and identical(hubs[..base.size], base)
 }
 
 // Whether a fit goes through the last open ring, and has turned out of it since the last pause.
@@ -234,9 +406,50 @@ fn agrees(fit: Fit, layout: Layout, hubs: [Hub], stroke: Stroke) -> Bool {
     or layout.slot(fit.item).opens == hubs[hubs.size - 1].ring
 }
 
+// Returns the rings that are showing. What was cut from the stroke counts here and nowhere else, so
+// it leaves no trace once the whole stroke stops being clean.
+pub fn Gesture.shown_hubs(self, layout: Layout) -> List<Hub> {
+  proved require mark.are_in(@hubs, layout)
+  claim mark.are_in(result, layout) and result.is_empty() == @hubs.is_empty()
+
+  if @overruling(layout) is some(fit) { fit.hubs } else { @hubs }
+}
+
+// Returns the whole stroke's reading, if it outranks having gone back to a submenu.
+pub fn Gesture.overruling(self, layout: Layout) -> Fit? {
+  if @whole is none { none } else { @clean_whole(layout) }
+}
+
+// Returns the whole stroke's reading, if it's still clean for a command.
+pub fn Gesture.clean_whole(self, layout: Layout) -> Fit? {
+  fit = try clean_mark(layout, [press_hub(@stroke)], @whole_stroke())
+  if @is_outranked(fit) { none } else { fit }
+}
+
+// Whether going back to a submenu outranks a clean reading of the whole stroke. It does if it was
+// to one of that reading's corners, or if the legs are rough enough to hide the trip in one.
+pub fn Gesture.is_outranked(self, fit: Fit) -> Bool {
+  is_rough = not fit.is_even and fit.bow > careful_bow * @stroke.dead_zone
+  @whole is some(whole) and (is_rough or fit.hubs.any(hub => whole.goes_back_to(hub)))
+}
+
+// Whether a pause that went back was on this center, after the whole stroke had left it.
+fn Whole.goes_back_to(self, hub: Hub) -> Bool {
+  @returns.any(
+    back => hub.origin.distance_to(back.at) <= @stroke.dead_zone
+      and @stroke.strays_from(hub.origin, hub.position, back.position)
+  )
+}
+
 pub fn Gesture.aim(self, layout: Layout) -> Aim {
   proved require mark.are_in(@hubs, layout)
   claim result.is_in(layout)
+  claim if @overruling(layout) is some(fit) { result == :item(fit.item) }
+
+  // A stroke that's clean from the base is never on the press, and is never a tie.
+  claim if @overruling(layout) is none and clean_mark(layout, @base_hubs(), @stroke) is some(fit) {
+    result == if @hubs.is_empty() { :item(fit.item) } else { aim_in_rings(layout, @hubs, @stroke) }
+  }
 
   if @stroke.ends_near(@stroke.start) { return :center }
   if @hubs.is_empty() {
@@ -247,7 +460,7 @@ pub fn Gesture.aim(self, layout: Layout) -> Aim {
     }
   }
 
-  aim = aim_in_rings(layout, @hubs, @stroke)
+  aim = aim_in_rings(layout, @shown_hubs(layout), @stroke)
   if aim is not :center and @tied_zigzag(layout) is some((a, b)) { :tied(a, b) } else { aim }
 }
 
@@ -255,11 +468,13 @@ pub fn Gesture.aim(self, layout: Layout) -> Aim {
 // pause. Open rings mustn't settle that. They may have been left behind, or have opened a few
 // pixels short of the corner, or on one of two submenus.
 pub fn Gesture.tied_zigzag(self, layout: Layout) -> (Place, Place)? {
+  proved require mark.are_in(@hubs, layout)
   claim if result is some((a, b)) {
     a != b and layout.has(a) and layout.has(b) and not @stroke.is_line_since(@last_pause.position)
   }
 
-  :tied(a, b) = mark.read_mark(layout, top_ring, @stroke) else return none
+  if @overruling(layout) is not none { return none }
+  :tied(a, b) = read_from(layout, @base_hubs(), @stroke) else return none
   if not has_new_corner(a, a.hubs.size - 1, @stroke, @last_pause) { return none }
   if has_new_corner(b, b.hubs.size - 1, @stroke, @last_pause) { (a.item, b.item) } else { none }
 }
@@ -298,67 +513,47 @@ pub spec fn is_aim_in_rings(aim: Aim, layout: Layout, hubs: [Hub], stroke: Strok
 // The pointer's heading from a ring's center.
 pub spec fn Gesture.heading_from(self, hub: Hub) -> Angle { hub.origin.heading_to(@stroke.tip) }
 
-// Whether a stroke that's cut into these legs is clean for a command, by its shape alone.
+// Whether a stroke that's cut into these legs is clean for a command, by its shape alone. It starts
+// from the last of the rings in `base`.
 pub spec fn is_clean_stroke(
   layout: Layout,
+  base: [Hub],
   stroke: Stroke,
   outlines: [List<Leg>],
   legs: [Leg],
   place: Place,
 ) -> Bool {
+  root = base.last() else return false
   final = legs.last() else return false
+  center = if legs.size == 1 { root.origin } else { final.from }
   layout.has(place)
     and layout.slot(place).opens is none
-    and mark.is_cleanest_way(layout, top_ring, outlines, legs, stroke.dead_zone, place)
+    and mark.is_cleanest_way(layout, root.ring, outlines, legs, stroke.dead_zone, place)
+    and (every hub in base { not stroke.ends_near(hub.origin) })
     and (every leg in legs { not stroke.ends_near(leg.from) })
-    and wedge.is_in_wedge(layout.rings[place.ring], place.slot, final.from.heading_to(stroke.tip))
+    and wedge.is_in_wedge(layout.rings[place.ring], place.slot, center.heading_to(stroke.tip))
 }
 
-// Returns the command that a stroke is a clean mark for. Besides having straight, well-aimed legs,
-// it has to end in the command's wedge, and clear of the center of every ring on the way.
-pub fn clean_command(layout: Layout, stroke: Stroke) -> Place? {
+// Returns a stroke's reading, if it's a clean mark for a command. Besides having straight,
+// well-aimed legs, it has to end in the command's wedge, and clear of every center on the way.
+pub fn clean_mark(layout: Layout, base: [Hub], stroke: Stroke) -> Fit? {
+  proved require base.size > 0 and mark.are_in(base, layout)
+
   spec offered = stroke.outlines(layout.depth)
-  claim if result is some(place) {
+  spec root = base[base.size - 1].ring
+  claim if result is not none { not stroke.ends_near(base[0].origin) }
+  claim if result is some(fit) {
     any legs in offered {
-      mark.is_clean_for(layout, top_ring, legs, stroke.dead_zone, place)
+      mark.is_clean_for(layout, root, legs, stroke.dead_zone, fit.item)
     }
   }
 
   claim every legs in offered {
     every place: Place {
-      if is_clean_stroke(layout, stroke, offered, legs, place) { result == place }
+      if is_clean_stroke(layout, base, stroke, offered, legs, place) { result?.item == place }
     }
   }
 
-  if stroke.ends_near(stroke.start) { return none }
-  :found(fit) = mark.read_mark(layout, top_ring, stroke) else return none
-  is_on_command = ends_on_command(fit, layout, stroke)
-  prove every legs in offered {
-    if is_clean_stroke(layout, stroke, offered, legs, fit.item) { is_on_command }
-  } by {
-    clean_stroke_ends_on_its_item(
-      layout,
-      stroke,
-      offered,
-      legs,
-      fit,
-      aim_in_rings(layout, fit.hubs, stroke),
-    )
-  }
-
-  if fit.is_clean() and is_on_command { fit.item } else { none }
-}
-
-proof fn clean_stroke_ends_on_its_item(
-  layout: Layout,
-  stroke: Stroke,
-  outlines: [List<Leg>],
-  legs: [Leg],
-  fit: Fit,
-  aim: Aim,
-) {
-  require is_clean_stroke(layout, stroke, outlines, legs, fit.item)
-  require mark.describes(fit, layout, top_ring, legs, stroke.dead_zone),
-    is_aim_in_rings(aim, layout, fit.hubs, stroke)
-  claim aim == :item(fit.item)
+  :found(fit) = read_from(layout, base, stroke) else return none
+  if fit.is_clean() and ends_on_command(fit, layout, stroke) { fit } else { none }
 }

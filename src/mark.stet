@@ -34,6 +34,8 @@ pub data Fit {
   hubs: List<Hub>,
   // About how far the stroke is from this item's ideal one, as a distance.
   misfit: F64,
+  // The most that any of its legs bows.
+  bow: F64,
   // Which of the two standards all its legs meet.
   is_tidy: Bool,
   is_even: Bool,
@@ -349,7 +351,7 @@ fn fits_of_outline(layout: Layout, root: Size, legs: [Leg], dead_zone: F64) -> L
   claim lists_all(result, layout, root, legs, dead_zone)
 
   misfit = corner_cost * legs.sum(leg => leg.length) * F64(legs.size - 1)
-  start = Progress { hubs: [], misfit, is_tidy: true, is_even: true }
+  start = Progress { hubs: [], misfit, bow: 0.0, is_tidy: true, is_even: true }
   var reached = choices(layout, root, root, legs[..1], dead_zone, start)
   for count in 2..legs.size + 1 {
     // It has a fit for each item that the legs so far lead to.
@@ -392,6 +394,7 @@ fn further(layout: Layout, root: Size, reached: [Fit], legs: [Leg], dead_zone: F
     so_far = Progress {
       hubs: fit.hubs,
       misfit: fit.misfit,
+      bow: fit.bow,
       is_tidy: fit.is_tidy,
       is_even: fit.is_even,
     }
@@ -403,7 +406,7 @@ fn further(layout: Layout, root: Size, reached: [Fit], legs: [Leg], dead_zone: F
 }
 
 // What the legs so far add up to.
-type Progress { hubs: [Hub], misfit: F64, is_tidy: Bool, is_even: Bool }
+type Progress { hubs: [Hub], misfit: F64, bow: F64, is_tidy: Bool, is_even: Bool }
 
 // Returns the items of a ring that the last leg could mean. There are several if it runs between
 // wedges.
@@ -450,6 +453,7 @@ fn choices(
       item,
       hubs: so_far.hubs + [Hub { ring, origin: leg.from, position: leg.first }],
       misfit: so_far.misfit + leg.bow + aim_cost * leg.length * angle.radians(miss),
+      bow: max(so_far.bow, leg.bow),
       is_tidy: is_tidy and miss <= tidy_miss,
       is_even: is_even and angle.degrees(miss) <= even_miss(leg),
     }

@@ -43,13 +43,13 @@ pub data View {
 
 pub fn draw(active: Gesture, menu: Layout, disabled: Set<Text>, options: Options) -> View {
   proved require mark.are_in(active.hubs, menu)
-  claim result.rings.size == active.hubs.size
+  claim result.rings.size == active.shown_hubs(menu).size
   claim if result.rings.last() is some(ring) { is_on_screen(ring, active.screen) }
   claim if result.rings.last() is some(ring) { identical(ring.outer_radius, options.radius) }
 
   // Every ring has its items' wedges, drawn where they're hit.
   claim every at, ring in result.rings {
-    are_wedges(ring.wedges, menu, active.hubs[at].ring, disabled)
+    are_wedges(ring.wedges, menu, active.shown_hubs(menu)[at].ring, disabled)
   }
 
   // What's highlighted is what a release would mean.
@@ -59,23 +59,24 @@ pub fn draw(active: Gesture, menu: Layout, disabled: Set<Text>, options: Options
     result.highlighted is none
   }
 
+  hubs = active.shown_hubs(menu)
   stroke = active.stroke
-  last = active.hubs.last() else {
+  last = hubs.last() else {
     trail = stroke.points.map(point => point + active.warp)
     return View { rings: [], highlighted: none, trail, pointer: stroke.tip + active.warp }
   }
 
   last_center = onto_screen(last.origin + active.warp, options.radius, active.screen)
   var rings = List<Ring>()
-  for at, hub in active.hubs {
+  for at, hub in hubs {
     invariant rings.size == at
 
-    invariant if at == active.hubs.size {
+    invariant if at == hubs.size {
       identical(rings[at - 1].center, last_center)
         and identical(rings[at - 1].outer_radius, options.radius)
     }
 
-    next = active.hubs.get(at + 1)
+    next = hubs.get(at + 1)
     center = if next is none { last_center } else { last_center + (hub.origin - last.origin) }
     rings.push(Ring {
       center,

@@ -14,12 +14,14 @@ pub type Stroke {
   pub readonly dead_zone: F64,
   // The path so far, without the tremors. The last point is always the tip, and the others stay.
   pub readonly points: List<Point>,
-  // The length of the path in whole strides, and the furthest that it has been from the start.
+  // The position of the point from which it's read. What comes before that is only a trail.
+  pub readonly first: Size,
+  // The length of the path from there in whole strides, and the furthest that it has reached.
   length: F64,
   reach: F64,
   // The position of the point at which the latest stride began.
   stride_start: Size,
-} where points.size >= 2 and stride_start < points.size - 1
+} where first <= stride_start and stride_start < points.size - 1
   claim identical(@points[0], @start) and identical(@points[@points.size - 1], @tip)
 
 // A piece of a stroke between two corners. `first` and `last` are their positions among its points,
@@ -65,6 +67,7 @@ pub fn Stroke.new(start: Point, dead_zone: F64) -> Stroke {
     tip: start,
     dead_zone,
     points: [start, start],
+    first: 0,
     length: 0.0,
     reach: 0.0,
     stride_start: 0,
@@ -72,7 +75,7 @@ pub fn Stroke.new(start: Point, dead_zone: F64) -> Stroke {
 }
 
 pub fn Stroke.extend(edit self, to: Point) {
-  claim identical((@start, @dead_zone, @tip), (old @start, old @dead_zone, to))
+  claim identical((@start, @first, @dead_zone, @tip), (old @start, old @first, old @dead_zone, to))
 
   // The path only grows at its end, and keeps each point that's a tenth of a dead zone from all
   // those of the latest stride.
@@ -84,7 +87,7 @@ pub fn Stroke.extend(edit self, to: Point) {
   claim identical(@points[..], kept + [to] + if is_kept { [to][..] } else { [] })
 
   @tip = to
-  @reach = max(@reach, @start.distance_to(to))
+  @reach = max(@reach, @points[@first].distance_to(to))
   last = @points.size - 1
   is_new = @points[@stride_start..last].all(point => point.distance_to(to) >= spacing * @dead_zone)
   @points[last] = to
@@ -104,7 +107,36 @@ pub fn Stroke.extended(take self, to: Point) -> Stroke {
   self
 }
 
+// Forgets the path after some position, and is read afresh from the tip.
+pub fn Stroke.cut_back(edit self, position: Size) {
+  // Nothing is left of what came between.
+  spec kept = (old @points).first_items(position + 1)
+  claim identical(@points[..], kept + [@tip, @tip]) and @first == kept.size
+  claim identical((@length, @reach, @stride_start), (0.0, 0.0, @first))
+  claim identical((@start, @tip, @dead_zone), (old @start, old @tip, old @dead_zone))
+
+  trail = @points.first_items(position + 1)
+  self = Stroke {
+    ..self,
+    points: trail + [@tip, @tip],
+    first: trail.size,
+    length: 0.0,
+    reach: 0.0,
+    stride_start: trail.size,
+  }
+}
+
+// Returns the point from which it's read, which is the start unless it has been cut back.
+pub fn Stroke.origin(self) -> Point { @points[@first] }
+
 pub fn Stroke.ends_near(self, center: Point) -> Bool { center.distance_to(@tip) <= @dead_zone }
+
+// Whether any of the points from `first` to `last` is outside a center.
+pub fn Stroke.strays_from(self, center: Point, first: Size, last: Size) -> Bool {
+  any at, point in @points {
+    first <= at <= last and center.distance_to(point) > @dead_zone
+  }
+}
 
 // Returns the position of the last point that will stay.
 pub fn Stroke.last_kept(self) -> Size { @points.size - 2 }
@@ -133,16 +165,18 @@ pub fn Stroke.outlines(self, most_legs: Size) -> List<List<Leg>> {
   claim every legs in result { bends_throughout(legs) }
   claim every legs in result { @is_cut_into(legs) and @has_real_corners(legs) }
 
-  claim if @ends_near(@start) { result.is_empty() }
+  claim if @ends_near(@origin()) { result.is_empty() }
   claim every legs in result { @spares_straight_stretches(legs) }
 
-  // Unless the stroke ends at its start or is a scribble, it's always offered as one leg.
-  claim @ends_near(@start) or @is_scribble(most_legs) or (result.size > 0 and result[0].size == 1)
+  // Unless the stroke ends at its origin or is a scribble, it's always offered as one leg.
+  claim @ends_near(@origin())
+    or @is_scribble(most_legs)
+    or (result.size > 0 and result[0].size == 1)
 
   var found = List<List<Leg>>()
-  if @ends_near(@start) or @is_scribble(most_legs) { return found }
+  if @ends_near(@origin()) or @is_scribble(most_legs) { return found }
 
-  var ends: List<Size> = [0, @points.size - 1]
+  var ends: List<Size> = [@first, @points.size - 1]
   loop {
     invariant if found.is_empty() { ends.size == 2 } else { found[0].size == 1 }
     decreases most_legs - ends.size
@@ -210,11 +244,11 @@ fn Stroke.add_cut(self, edit ends: List<Size>) -> Bool {
   true
 }
 
-// Whether these legs run from the start to the tip, each beginning where the one before it ends.
+// Whether these legs run from the origin to the tip, each beginning where the one before it ends.
 pub spec fn Stroke.is_cut_into(self, legs: [Leg]) -> Bool {
   opaque
   legs.size >= 1
-    and legs[0].first == 0
+    and legs[0].first == @first
     and legs[legs.size - 1].last == @points.size - 1
     and every at, leg in legs {
       @is_piece(leg.first, leg.last)
@@ -230,7 +264,7 @@ fn Stroke.is_piece(self, first: Int, last: Int) -> Bool {
 
 spec fn Stroke.are_ends(self, ends: [Size]) -> Bool {
   ends.size >= 2
-    and ends[0] == 0
+    and ends[0] == @first
     and ends[ends.size - 1] == @points.size - 1
     and every at in 1..ends.size { @is_piece(ends[at - 1], ends[at]) }
 }

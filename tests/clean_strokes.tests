@@ -94,11 +94,12 @@ fn Drawing.has_faint_corner(self) -> Bool {
 
 // Whether a point is back on the press or an earlier corner, after the stroke had left it.
 fn Drawing.is_back(self, at: Size) -> Bool {
-  @corners.any(
-    corner => corner < at
-      and @points[corner].distance_to(@points[at]) <= 20.0
-      and @points[corner..at].any(point => point.distance_to(@points[corner]) > 20.0)
-  )
+  @corners.any(corner => {
+    (center, room) = (@points[corner], if corner == 0 { 20.0 } else { 25.0 })
+    corner < at
+      and center.distance_to(@points[at]) <= room
+      and @points[corner..at].any(point => center.distance_to(point) > room)
+  })
 }
 
 // Draws it at some scale, and rests after each of the points in `rests`.
@@ -157,7 +158,8 @@ test "a zigzag that's clean by its shape chooses its command, with rings or with
     if not drawing.avoids_centers() or drawing.has_faint_corner() { continue }
     drawn += 1
     anywhere: List<Size> = List.filled_by(3, _ => rng.below(drawing.points.size))
-    for rests in [List<Size>(), drawing.corners, anywhere] {
+    for spots in [List<Size>(), drawing.corners, anywhere] {
+      rests = spots.filter(at => not drawing.is_back(at))
       expect drawing.play(edit menu, rests, scale) == :chosen(way[way.size - 1])
     }
   }

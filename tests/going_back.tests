@@ -131,6 +131,71 @@ test "a pause before the pointer has left the center starts nothing afresh" {
   expect pen.let_go() == :chosen("zoom")
 }
 
+test "a line from the rim of a center that was gone back to opens no submenu" {
+  var pen = Pen([:pause, :to(330.0, 300.0), :to(419.0, 300.0), :pause])
+  if each(false, true) { pen.play([:to(419.0, 301.0), :pause]) }
+  pen.play([:to(422.0, 300.0), :to(480.0, 300.0)])
+  expect pen.view().rings.size == 1 and pen.let_go() == :unfinished("edit")
+}
+
+test "a pause just outside a center doesn't go back as the pointer moves in" {
+  var pen = Pen([:to(480.0, 300.0), :to(480.0, 380.0), :to(415.0, 315.0), :pause])
+  pen.play([:to(414.0, 314.0), :to(413.0, 313.0)])
+  expect pen.view().rings.size == 3
+  has_paused = each(false, true)
+  if has_paused { pen.pause() }
+  pen.play([:to(340.0, 240.0)])
+  expect pen.let_go() == :chosen(if has_paused { "open" } else { "plain" })
+}
+
+test "the trip leaves the trail, and the way to the ring stays" {
+  var pen = Pen([:to(480.0, 300.0), :pause, :to(480.0, 230.0), :to(480.0, 295.0)])
+  expect pen.menu.next_tick() is not none
+  pen.pause()
+  trail = pen.view().trail
+  expect trail.first() == Point { x: 400.0, y: 300.0 } and trail.last() == pen.at
+  expect trail.size > 20 and trail.all(point => point.y >= 295.0)
+  expect pen.menu.next_tick() is none
+}
+
+// Edit opens 25 pixels short of the corner, and the second leg pauses as it passes that spot.
+fn past_an_early_center() -> Pen {
+  edits = [
+    command("cut", "Cut", :northwest),
+    submenu("find", "Find", [command("next", "Next", :east)], :north),
+  ]
+
+  var pen = Pen([], Menu([submenu("edit", "Edit", edits, :east)]))
+  pen.play([:to(475.0, 300.0), :pause, :to(500.0, 300.0), :to(488.0, 288.0), :pause])
+  pen
+}
+
+// From where Edit opened, this ends in the wedge of Find.
+test "a clean stroke keeps its command if it pauses on a center that's no corner of its own" {
+  var pen = past_an_early_center()
+  pen.play([:to(470.0, 270.0)])
+  expect pen.view().highlighted?.id == "cut" and pen.let_go() == :chosen("cut")
+}
+
+test "going back holds once such a stroke stops being clean" {
+  var pen = past_an_early_center()
+  pen.play([:to(470.0, 270.0), :to(475.0, 220.0)])
+  expect pen.view().rings[1].center == Point { x: 475.0, y: 300.0 }
+  expect pen.let_go() == :unfinished("find")
+}
+
+test "a stroke that pauses on its own earlier corner isn't clean" {
+  deepest = [command("deep", "", :northwest)]
+  inner = [submenu("third", "", deepest, :east)]
+  outer = [submenu("second", "", inner, :south), command("shallow", "", :northwest)]
+  var pen = Pen([], Menu([submenu("first", "", outer, :east)]))
+  pen.play([:to(480.0, 300.0), :to(480.0, 380.0), :to(560.0, 380.0), :to(480.0, 300.0)])
+  has_paused = each(false, true)
+  if has_paused { pen.pause() }
+  pen.play([:to(420.0, 240.0)])
+  expect pen.let_go() == :chosen(if has_paused { "shallow" } else { "deep" })
+}
+
 fn offset(degrees: F64, length: F64) -> Point {
   Point { x: degrees.to_radians().sin(), y: -degrees.to_radians().cos() } * length
 }
@@ -163,14 +228,17 @@ fn Visit.new(menu: Menu, ways: [List<Compass>], edit rng: random.Rng) -> Visit {
   visit
 }
 
-// Leaves the ring, wanders, and pauses at this offset from its center. Returns none if the trip
+// Wanders, and then pauses at this offset from where the ring opened. Returns none if the trip
 // closed the ring, or opened another on that spot.
 fn Visit.after_trip(self, moves: Int, near: Point, edit rng: random.Rng) -> Pen? {
   var pen = copy @pen
-  pen.go_to(pen.at + offset(360.0 * rng.float(), 20.5 + 60.0 * rng.float().powi(4)))
   pen.wander(moves, edit rng)
+
+  // It has to leave after its last pause, if only just.
   if pen.view().rings.size <= @depth { return none }
-  pen.go_to(pen.center(@depth) + near)
+  pen.go_to(pen.center(@depth) + offset(360.0 * rng.float(), 20.5 + 60.0 * rng.float().powi(4)))
+  if pen.view().rings.size <= @depth { return none }
+  pen.go_to(@pen.at + near)
 
   view = pen.view()
   ring = try view.rings.get(@depth)
