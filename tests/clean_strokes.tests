@@ -311,3 +311,19 @@ test "every stroke that README.md calls clean chooses its command, right up to e
     }
   }
 }
+
+// The curve of the 60 pixel leg is sharper than the jog, and there are only three cuts to make.
+test "a jog between two long legs is found, though a shorter leg curves" {
+  var menu = Menu(crowded_tree(4))
+  drawing = Drawing(
+    [
+      Leg { degrees: 0.0, length: 60.0, bow: -4.0 },
+      Leg { degrees: 34.0, length: 374.0, bow: 4.0 },
+      Leg { degrees: 326.0, length: 30.0 },
+      Leg { degrees: 34.0, length: 397.0, bow: -4.0 },
+    ],
+    step: F64(each(2..=16)),
+  )
+
+  expect drawing.play(edit menu, []) == :chosen("/0/2/1/0")
+}
