@@ -232,7 +232,15 @@ fn Stroke.add_cut(self, edit ends: List<Size>) -> Bool {
     }
 
     corner = @sharpest_corner(ends[at - 1], ends[at]) else continue
-    if best is not some((_, cut)) or corner.detour > cut.detour { best = (at, corner) }
+    if best is some((next, cut)) {
+      // The curve of a short leg can be sharper than a jog between long ones, so even pieces wait.
+      is_even = @leg(ends[at - 1], ends[at]).is_even
+      is_best_even = @leg(ends[next - 1], ends[next]).is_even
+      is_better = if is_even == is_best_even { corner.detour > cut.detour } else { is_best_even }
+      if not is_better { continue }
+    }
+
+    best = (at, corner)
   }
 
   (next, cut) = best else return false
