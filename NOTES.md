@@ -1,27 +1,23 @@
 # Notes
 
 ## Open questions
-- **Should a curve through an open ring open a submenu?** It can, since a curve may read as a corner. On a crowded menu, with moves that bow by up to 15% of their length, 12% of simulated beginners who ignored the highlight got another command, and 6% got none. Opening only at clean corners would help them, but a hurried zigzag would then often choose differently after a hesitation.
-- **Should an open ring refuse every tie?** It refuses a heading between two wedges, and a zigzag that has turned toward two items since the last pause. Otherwise the pointer's position decides: when one of the two readings has no such corner, or after a pause at the end. Refusing those too would leave a beginner on a wedge that won't light up.
-- **Should a finger at the screen's edge choose by where the ring is drawn?** It chooses by its direction from the press, as rule 1 needs. So after a press 5 pixels from the right edge, sliding onto the drawn label of the north item highlights and chooses the northwest one.
-- **Should a pause allow more tremor?** The 4 pixels count from the last sample that strayed, which may be at the edge of the tremor. A hand that shakes by 2 pixels each way opens a submenu within a second only 3 times in 4. Allowing more would also make a slow stroke pause more often.
-- **Should a small `dead_zone` still forgive a whole pixel of waver?** It doesn't. The waver that rule 8 forgives is 0.075 dead zones to each side, which is 1½ pixels by default, and under one if `dead_zone` is below 14. Clean legs shrink with the dead zone too, so with a small one a line that wavers by a pixel can also be a clean zigzag. Rule 1 then wins.
+- **May a clean stroke need some room, besides the limit on bowing?** README.md also asks for turns of 33¾ degrees, legs 4 degrees inside their wedges, and 25 pixels from a center, because the search can't place a corner exactly. Strokes without that room nearly always work. On a crowded menu, with every limit pushed at once, about 1 in 6,000 didn't, so calling them clean would break rule 1. A search that placed corners better was several times slower, and misread more hurried strokes.
 
 ## Rules that must always hold
 1. A clean stroke chooses the same command whether or not the rings appear, wherever I pause. A stroke that returns to the press or an earlier corner, within a dead zone, and pauses there isn't clean.
 2. Disabling an item never changes another's direction, and never hands its strokes to a neighbor.
 3. Releasing at the center chooses nothing.
-4. A stroke that fits two commands equally well is refused.
+4. A stroke that fits two commands equally well is refused. An open ring refuses just two kinds of tie: a heading between two wedges, and a zigzag that has turned toward both items since the last pause. The rest go to the highlighted wedge.
 5. A disabled command is never chosen, and nor is anything in a disabled submenu.
 6. While rings are showing, I only ever get the command that's highlighted.
 7. The ring that I'm choosing from is all on the screen, if the screen can hold it.
-8. A straight line, even one that wavers by a pixel, never makes two choices unless I pause on it. That holds at every depth, with rings or without.
+8. A straight line, even one that wavers by a pixel, never makes two choices unless I pause on it. That holds at every depth, with rings or without. The waver is 0.075 dead zones to each side, which is under a pixel if `dead_zone` is below 14. A line that wavers more than that may be a clean zigzag, and rule 1 then wins.
 9. Short of rule 1, once I've gone back to a ring and paused on its center, nothing that I drew while away affects what I choose.
 
 ## Other rules
 - A submenu has no item straight ahead or straight back, and a tree that asks for one is refused. Straight ahead has no corner to read, and straight back ends at the center.
-- At the screen's edge the ring slides into view, and the hand's direction decides. A mouse can be warped to make room. A finger has to press again further in to reach an item that points off the screen.
-- A pause is staying within 4 pixels of where the pointer stopped, by default. A long gap between two samples counts as one, even if there was no tick.
+- At the screen's edge the ring slides into view, and the hand's direction decides, even if a finger slides onto another item's label. A mouse can be warped to make room. A finger has to press again further in to reach an item that points off the screen.
+- A pause is staying within 4 pixels of where the pointer stopped, by default. That's a fifth of the dead zone, and counts from the last sample that strayed, so a tremor of half as much can delay a pause. A long gap between two samples counts as one, even if there was no tick.
 - A pause on a submenu opens it under the pointer. A pause on the center of an earlier ring goes back to that ring.
 - A pause that's on two rings' centers at once is on the later ring's.
 - After going back, the ring stays where it was showing, though a corner drawn while away may have moved it. A zigzag is read from where the pointer paused, and a line from the ring's center.
@@ -31,6 +27,7 @@
 - A pause partway through a quick stroke opens the rings that it has passed through.
 - The rings that a pause leaves stay until the next pause or corner, whatever was drawn before. Only a clean stroke for a command overrules them, or the end of one that had overruled going back.
 - A submenu opens only at a pause or a corner. Opening at a corner can catch a beginner who sweeps around a ring, but rule 1 needs it for clean strokes. That ring's center may be a few pixels short of the corner.
+- A move through an open ring that curves by over about a tenth of its length may read as a corner, and open a submenu.
 - In an open ring, the pointer's position decides. So a stroke that isn't clean, or that would have been refused, may choose something else once rings are showing. It's always what's highlighted.
 - The exception is a zigzag that has turned since the last pause, toward two items that it fits equally well. Nothing is highlighted then and a release is refused, until another pause leaves it to the pointer's position.
 - A wedge reaches at most 45 degrees to each side of its item, and any distance outward. The thin strip between two wedges is a tie.

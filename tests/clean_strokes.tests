@@ -257,7 +257,8 @@ fn most_miss(menu: Menu, ring: [Item], id: Str) -> F64 {
   most
 }
 
-// Returns clean legs along some way, which are often at one of README.md's limits.
+// Returns clean legs along some way, which are often at one of README.md's limits. Their turns go
+// a little beyond its limit.
 fn legs_at_the_limits(
   menu: Menu,
   ring: [Item],
