@@ -1,7 +1,7 @@
 # Notes
 
 ## Open questions
-- **May a clean stroke need some room, besides the limit on bowing?** README.md also asks for turns of 33¾ degrees, legs 4 degrees inside their wedges, and 25 pixels from a center, because the search can't place a corner exactly. Strokes without that room nearly always work. On a crowded menu, with every limit pushed at once, about 1 in 6,000 didn't, so calling them clean would break rule 1. A search that placed corners better was several times slower, and misread more hurried strokes.
+- **May a clean stroke need some room, besides the limit on bowing?** README.md also asks for turns of 36 degrees, legs 4 degrees inside their wedges, and 25 pixels from a center, because the search can't place a corner exactly. Strokes without that room nearly always work. On a crowded menu, with every limit pushed at once, about 1 in 6,000 didn't, so calling them clean would break rule 1. A search that placed corners better was several times slower, and misread more hurried strokes.
 
 ## Rules that must always hold
 1. A clean stroke chooses the same command whether or not the rings appear, wherever I pause. A stroke that returns to the press or an earlier corner, within a dead zone, and pauses there isn't clean.

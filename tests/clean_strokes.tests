@@ -257,8 +257,8 @@ fn most_miss(menu: Menu, ring: [Item], id: Str) -> F64 {
   most
 }
 
-// Returns clean legs along some way, which are often at one of README.md's limits. Their turns go
-// a little beyond its limit.
+// Returns clean legs along some way, which are often at one of README.md's limits. Some of their
+// turns are flatter than it allows.
 fn legs_at_the_limits(
   menu: Menu,
   ring: [Item],
@@ -271,8 +271,9 @@ fn legs_at_the_limits(
   var degrees = direction + most_miss(menu, ring, id) * extreme(edit rng)
   if before is some(last) {
     turn = (degrees - last + 900.0) % 360.0 - 180.0
-    if turn.abs() < 30.0 {
-      degrees = last + if turn > 0.0 { 30.0 } else { -30.0 }
+    least = if rng.chance(0.5) { 36.0 } else { 30.0 }
+    if turn.abs() < least {
+      degrees = last + if turn > 0.0 { least } else { -least }
     }
   }
 
