@@ -44,7 +44,7 @@ demo/main.stet shows how to draw a view. `stet run demo/main.stet > storyboard.s
 - **Limits.** `dead_zone` has to be more than 0 and less than `radius`, which is at most 1e15, and `pause` can't be negative. A coordinate has to be between -1e15 and 1e15, and a screen's size can't be negative. `Menu`, `Sample` and `Screen` fail with `BadInput` on anything else, including a NaN.
 - **Directions.** An item may ask for a compass direction. The rest go north, east, south and west, then on the diagonals, and then in the gaps, so adding such an item at the end moves no other. A submenu's items go to the right and left of the way in, and never straight ahead or back, so that every choice is a corner. A ring takes any number of items, but hands do best with up to eight, or six in a submenu.
 - **Clean strokes.** A stroke is clean for a command if it has a leg for each choice on the way there, each at least 30 pixels long and within 11¼ degrees of its item. A leg under 60 pixels has to be straight, and a longer one may bow by up to 4 pixels, in one even curve. Corners aren't found exactly, so it also needs some room. Each turns by at least 36 degrees, and each leg is 4 degrees inside its wedge, which only matters in a ring that's fuller than advised. The stroke ends 25 pixels from the press and from every corner, and no leg comes back that near to where the one before it began. It isn't clean if it goes back, by returning to the press or an earlier corner and pausing within 20 pixels of it. Around a corner, a pause needs 25 to be safe. Those distances scale with `dead_zone`. Most strokes that are a little rougher, or bow by up to 8 pixels, are read as clean too, but that's no promise. A clean reading of a stroke beats any that isn't clean.
-- **Going back.** When the pointer has left an open ring's center, comes back and pauses on it, the gesture starts afresh from that ring. That includes the press, before any ring shows. What was drawn in between no longer counts, and leaves the trail. A clean zigzag from there chooses its command, and a straight move chooses by its position in that ring. Passing over a center without pausing changes nothing.
+- **Going back.** When the pointer has left an open ring's center, comes back and pauses on it, the gesture starts afresh from that ring. That includes the press, before any ring shows. What was drawn in between no longer counts, and leaves the trail. A clean zigzag from there chooses its command, and a straight move chooses by its position in that ring. Passing over a center without pausing changes nothing. A ring that opened partway along a leg has a center that's no corner, so a stroke that pauses there may still be clean, and then it keeps its command.
 - **Corners.** A corner is a turn of at least 15 degrees, or proportionally more beside a leg that's under 40 pixels (two dead zones): 20 degrees at 30 pixels, and 30 at 20. Anything less is a straight stretch, which is one choice unless the pointer pauses on it. So a line can waver by 1½ pixels to each side, a distance that scales with `dead_zone`.
 - **Curves.** A move through an open ring that curves by over about a tenth of its length may read as a corner, and open a submenu.
 - **Ties.** A quick stroke that fits two items equally well is refused. An open ring refuses a heading between two wedges, and a zigzag that has turned toward both items since the last pause. Any other tie goes to the highlighted wedge, as one does after a pause at the end.
@@ -68,8 +68,8 @@ The rules are claims in markingmenu.stet, laws.stet, release_laws.stet and src/.
 - **The last ring is on the screen,** along each axis that has room for it.
 - **A warp doesn't move the stroke** by more than 1e-8 pixels, for coordinates up to a million. That it leaves the rings where they were drawn is only tested.
 - **A menu holds your tree.** Each item has its id, its label and any direction that it asked for. No two share an id, or a direction in one ring, and a submenu's items turn 45 to 135 degrees from the way in. Which directions the others get, and that a valid tree is accepted, are only tested.
-- **No index, range or sum panics,** apart from one count of directions that's checked as it runs. There's one `panic`, for a heading that isn't a number. Samples are finite, but it's only tested that nothing reaches it, and that every call ends. The other proofs cover calls that return.
+- **No index, range or sum panics,** apart from one count of directions that's checked as it runs. The code that you call has one `panic`, for a heading that isn't a number. Samples are finite, but it's only tested that nothing reaches it, and that every call ends. The other proofs cover calls that return.
 
 The proofs take the heading and the distance between two points, and a point's distance from a line, as given. Those are tested against plain trigonometry. The timing of pauses, and which ring a pause opens, are only tested.
 
-The tests draw with simulated hands, not recorded ones. Clean strokes of up to four legs, each up to 1,080 pixels long, are drawn right up to each limit above, and with turns as flat as 30 degrees, with curves that are arcs or sine waves and samples 1 to 16 pixels apart. They get their command, with pauses or without. Perfect zigzags get theirs too when the hand trembles by up to 4 pixels at each corner and end. On a crowded three-level menu, a careful hand always gets its command. A hurried one, which rounds its corners and is up to 14 degrees off, is refused under 4% of the time and misread under 0.2%.
+The tests draw with simulated hands, not recorded ones. Clean strokes of up to four legs, each up to 1,080 pixels long, are drawn right up to each limit above. Their curves are arcs or sine waves, and their samples are 1 to 16 pixels apart. They get their command, with pauses or without. Perfect zigzags get theirs too when the hand trembles by up to 4 pixels at each corner and end. On a crowded three-level menu, a careful hand always gets its command. A hurried one, which rounds its corners and is up to 14 degrees off, is refused under 4% of the time and misread under 0.2%.

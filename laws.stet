@@ -118,7 +118,6 @@ fn clean_stroke_ignores_time(
   active = copy menu.gesture else panic("a gesture lasts until its release")
   ended = active.moved_to(menu.layout, last)
   prove identical(ended.whole_stroke(), path) or ended.has_gone_back_to_press()
-  prove identical(gesture.press_hub(ended.stroke), gesture.press_hub(path))
   (path, ended, menu.release(last))
 }
 

@@ -57,7 +57,7 @@ pub type Gesture {
   } else {
     @base == 0
   }
-  claim if @hubs.size > 0 { identical(@hubs[0], press_hub(@stroke)) }
+  claim if @hubs.size > 0 { identical(@hubs[0], press_hub(@stroke)) } else { @stroke.first == 0 }
 
 pub spec fn are_in_step(a: Stroke, b: Stroke) -> Bool {
   identical((a.start, a.tip, a.dead_zone), (b.start, b.tip, b.dead_zone))
@@ -210,10 +210,18 @@ pub fn Gesture.warp_to(edit self, layout: Layout, sample: Sample) {
   }
 
   @warp = sample.at - @stroke.tip
+  proof warp_only_rounds(before, sample.at)
 
   // Taking the warp off again may round. Doing that now means that a release at this spot finds the
   // pointer exactly where the view showed it.
   @move_to(layout, sample)
+  prove identical(@stroke.tip, sample.at - (sample.at - before))
+}
+
+proof fn warp_only_rounds(tip: Point, at: Point) {
+  spec after = at - (at - tip)
+  claim if tip.x.abs() <= 1e6 and at.x.abs() <= 1e6 { (after.x - tip.x).abs() <= 1e-8 }
+  claim if tip.y.abs() <= 1e6 and at.y.abs() <= 1e6 { (after.y - tip.y).abs() <= 1e-8 }
 }
 
 pub fn Gesture.tick(edit self, layout: Layout, now: Duration) {
