@@ -1,20 +1,25 @@
 # Notes
 
 ## Open questions
-- **May a clean stroke need some room, besides the limit on bowing?** README.md also asks for turns of 36 degrees, legs 4 degrees inside their wedges, and 25 pixels from a center, because the search can't place a corner exactly. Strokes without that room nearly always work. On a crowded menu, with every limit pushed at once, about 1 in 6,000 didn't, so calling them clean would break rule 1. A search that placed corners better was several times slower, and misread more hurried strokes.
+- **Should the last ring cover earlier centers during a drag from its own center, too?** A drag there is a stroke, "as after going back", so for now it doesn't: a release on any open ring's center cancels, and a pause there goes back. Where a label lies over an earlier center, a click on it chooses it, but a drag onto it chooses nothing.
 
 ## Rules that must always hold
-1. A clean stroke chooses the same command whether or not the rings appear, wherever I pause. A stroke that returns to the press or an earlier corner, within a dead zone, and pauses there isn't clean.
+1. A clean stroke chooses the same command whether or not the rings appear, wherever I pause. A stroke that returns to the press or an earlier corner, within a dead zone, and pauses there isn't clean. A clean stroke also needs some room, since a corner can't be placed exactly: turns of 36 degrees, legs 4 degrees inside their wedges, and 25 pixels from a center.
 2. Disabling an item never changes another's direction, and never hands its strokes to a neighbor.
-3. Releasing at the center chooses nothing.
+3. Releasing at the center chooses nothing. For a stroke, that's any open ring's center. For a click, it's the last ring's, which covers the others.
 4. A stroke that fits two commands equally well is refused. An open ring refuses just two kinds of tie: a heading between two wedges, and a zigzag that has turned toward both items since the last pause. The rest go to the highlighted wedge.
 5. A disabled command is never chosen, and nor is anything in a disabled submenu.
 6. While rings are showing, I only ever get the command that's highlighted.
 7. The ring that I'm choosing from is all on the screen, if the screen can hold it.
 8. A straight line, even one that wavers by a pixel, never makes two choices unless I pause on it. That holds at every depth, with rings or without. The waver is 0.075 dead zones to each side, which is under a pixel if `dead_zone` is below 14. A line that wavers more than that may be a clean zigzag, and rule 1 then wins.
 9. Short of rule 1, once I've gone back to a ring and paused on its center, nothing that I drew while away affects what I choose.
+10. In a menu that stays open, a single click on a label in the last ring means that item, wherever on the screen the menu opened. Keys alone can reach every item.
+11. A click or a key chooses only the highlighted, enabled command. Opening a ring or going back never chooses one.
+12. The `stays_open` option never changes which command a stroke on a closed menu chooses.
 
 ## Other rules
+
+### Strokes and trees
 - A submenu has no item straight ahead or straight back, and a tree that asks for one is refused. Straight ahead has no corner to read, and straight back ends at the center.
 - At the screen's edge the ring slides into view, and the hand's direction decides, even if a finger slides onto another item's label. A mouse can be warped to make room. A finger has to press again further in to reach an item that points off the screen.
 - A pause is staying within 4 pixels of where the pointer stopped, by default. That's a fifth of the dead zone, and counts from the last sample that strayed, so a tremor of half as much can delay a pause. A long gap between two samples counts as one, even if there was no tick.
@@ -26,18 +31,31 @@
 - A ring that opened partway along a leg has a center that's no corner. A pause there goes back, but while the whole stroke is clean for a command, its rings show and that command wins. So does a stroke that's nearly clean, with legs that are close to an even curve or bow by no more than 4 pixels. When it stops being clean, the ring that I went back to shows again.
 - A pause partway through a quick stroke opens the rings that it has passed through.
 - The rings that a pause leaves stay until the next pause or corner, whatever was drawn before. Only a clean stroke for a command overrules them, or the end of one that had overruled going back.
-- A submenu opens only at a pause or a corner. Opening at a corner can catch a beginner who sweeps around a ring, but rule 1 needs it for clean strokes. That ring's center may be a few pixels short of the corner.
+- During a stroke, a submenu opens only at a pause or a corner. Opening at a corner can catch a beginner who sweeps around a ring, but rule 1 needs it for clean strokes. That ring's center may be a few pixels short of the corner.
 - A move through an open ring that curves by over about a tenth of its length may read as a corner, and open a submenu.
 - In an open ring, the pointer's position decides. So a stroke that isn't clean, or that would have been refused, may choose something else once rings are showing. It's always what's highlighted.
 - The exception is a zigzag that has turned since the last pause, toward two items that it fits equally well. Nothing is highlighted then and a release is refused, until another pause leaves it to the pointer's position.
-- A wedge reaches at most 45 degrees to each side of its item, and any distance outward. The thin strip between two wedges is a tie.
+- A wedge reaches at most 45 degrees to each side of its item, and for a stroke, any distance outward. The thin strip between two wedges is a tie.
 - A stroke that ties between a command and a submenu or a disabled item is refused too.
 - A reading whose legs are all straight or evenly curved beats a rougher one, so a faint corner between such legs counts. Two readings that are equally clean go to the better fit, or are refused as a tie.
 - A zigzag that ends on the press, as a triangle does, chooses nothing. A longer or shorter last leg reaches its command.
 - A quick stroke that goes back through the center that it just left isn't read as having a corner there.
-- Releasing on a submenu chooses nothing, and no ring stays open after a release.
+- Releasing on a submenu chooses nothing. Without `stays_open`, no ring stays open after a stroke.
 - A disabled submenu still opens, and all its items show as disabled. A disabled wedge can be highlighted.
-- A ring is centered on a screen that's too small for it. Earlier rings may be partly off the screen.
+- A ring is centered on a screen that's too small for it. During a stroke, earlier rings may be partly off the screen.
 - Ids are unique across the whole tree, and a submenu may be empty.
 - A time may go backward, and that step counts toward no pause. If the pointer moved, the next pause is timed from there, so a stale sample among fresh ones can open a ring.
 - A stroke that wanders for over four times its greatest distance from the press, or from where it started afresh, for each level of the menu, is a scribble, and has no corners. Trembling in place doesn't count toward that.
+
+### A menu that stays open
+- After going back to a ring, a release on its center cancels. So does a drag from a center that ends there, even if it never left.
+- A drag from the last ring's center closes the menu if it's refused, as any stroke does. Without `stays_open`, so does one that ends on a submenu, even if the caller opened the menu.
+- Until a press leaves its dead zone, it shows no trail and its pauses do nothing. A drag's trail begins at its press.
+- A drag from anywhere else still highlights what's under the pointer.
+- Every release counts toward a double click, including one that was ignored and one from before the caller opened the menu. Enter isn't a release. A press that's timed before the last release is under one pause later.
+- The second press of a double click still highlights, and can still begin a drag.
+- A release with nothing pressed is only a move, so the caller can open the menu while the button is down.
+- A spot is new if it isn't that of the last sample, even one from before the menu opened. If there's been none, the pointer is taken to be where the caller opened the menu.
+- A warp highlights as a move does. If it moves a pointer that's pressed, that press chooses nothing.
+- If a press brings another screen, the rings slide onto that one. If that moves the last ring, the press chooses nothing, since it was aimed at the ring's old place.
+- Opening the menu at a point drops any stroke, and any rings that were open.
