@@ -29,7 +29,7 @@ fn Hand.follow(edit self, step: Step) {
 }
 
 spec fn Menu.is_following(self, hand: Hand) -> Bool {
-  @gesture is some(active)
+  @state is :drawing(active)
     and gesture.are_in_step(active.stroke, hand.path)
     and (identical(active.whole_stroke(), hand.path) or active.has_gone_back_to_press())
     and identical(active.warp, hand.warp)
@@ -62,7 +62,7 @@ fn Menu.play_with(edit self, edit hand: Hand, step: Step) {
 // Plays a gesture up to its release, and returns what the hand did.
 fn Menu.play_from(edit self, screen: Screen, first: Sample, steps: [Step]) -> Hand {
   claim @is_following(result) and identical((@layout, @options), (old @layout, old @options))
-  claim @gesture is some(active) and identical(active.screen, screen)
+  claim @state is :drawing(active) and identical(active.screen, screen)
   claim identical((result.path.start, result.path.dead_zone), (first.at, old @options.dead_zone))
   claim every id: Text {
     if (old @disabled).has(id) and every step in steps { not enables(step, id) } {
@@ -80,7 +80,7 @@ fn Menu.play_from(edit self, screen: Screen, first: Sample, steps: [Step]) -> Ha
     }
 
     invariant @is_following(hand) and identical((@layout, @options), (old @layout, old @options))
-    invariant @gesture is some(active) and identical(active.screen, screen)
+    invariant @state is :drawing(active) and identical(active.screen, screen)
     invariant identical((hand.path.start, hand.path.dead_zone), (first.at, old @options.dead_zone))
 
     @play_with(edit hand, step)
@@ -115,7 +115,7 @@ fn clean_stroke_ignores_time(
   }
 
   path = menu.play_from(screen, first, steps).path_to(last.at)
-  active = copy menu.gesture else panic("a gesture lasts until its release")
+  :drawing(active) = copy menu.state else panic("a gesture lasts until its release")
   ended = active.moved_to(menu.layout, last)
   prove identical(ended.whole_stroke(), path) or ended.has_gone_back_to_press()
   (path, ended, menu.release(last))
@@ -224,7 +224,7 @@ fn disabling_redirects_nothing(
   changed.press(first, screen)
   for step in steps { play_on_both(edit menu, edit changed, id, step) }
 
-  active = copy menu.gesture else return false
+  :drawing(active) = copy menu.state else return false
   aim = active.moved_to(menu.layout, last).aim(menu.layout)
   proof outcomes_differ_by(changed, menu, id, aim)
   (before, after) = (menu.release(last), changed.release(last))
@@ -246,7 +246,7 @@ proof fn outcomes_differ_by(changed: Menu, menu: Menu, id: Str, aim: Aim) {
 
 // Whether two menus are the same, except that the first may also have this item disabled.
 spec fn differs_by(changed: Menu, menu: Menu, id: Str) -> Bool {
-  identical((changed.layout, changed.gesture), (menu.layout, menu.gesture)) and every other: Text {
+  identical((changed.layout, changed.state), (menu.layout, menu.state)) and every other: Text {
     changed.disabled.has(other) == menu.disabled.has(other)
       or (other == id and changed.disabled.has(other))
   }

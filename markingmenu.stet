@@ -14,7 +14,8 @@ import ./src/angle
 import ./src/gesture { Aim, Gesture }
 import ./src/input
 import ./src/layout { Layout, Place, top_ring }
-import ./src/mark
+import ./src/mark { Hub }
+import ./src/open_menu { OpenMenu }
 import ./src/picture
 import ./src/point
 
@@ -57,9 +58,19 @@ pub UnknownItem is Shown {
   fn text(self) -> Text { "the menu has no item with the id {@id}" }
 }
 
-pub type Menu { layout: Layout, options: Options, disabled: Set<Text>, gesture: Gesture? }
+type State = closed | drawing(Gesture) | open(OpenMenu)
+
+pub type Menu {
+  layout: Layout,
+  options: Options,
+  disabled: Set<Text>,
+  state: State,
+  // Where the real pointer was last seen, even if the menu was closed.
+  pointer: Point?,
+}
   claim 0.0 < @options.dead_zone < @options.radius <= 1e15 and @options.pause >= 0s
-  claim if @gesture is some(active) { mark.are_in(active.hubs, @layout) }
+  claim if @state is :drawing(active) { mark.are_in(active.hubs, @layout) }
+  claim if @state is :open(open) { open.is_in(@layout) and @pointer is not none }
 
 // Every item starts out enabled.
 pub fn Menu.new(take items: List<Item>, options: Options = Options {}) -> Menu
@@ -71,7 +82,7 @@ pub fn Menu.new(take items: List<Item>, options: Options = Options {}) -> Menu
   }
 
   input.check_options(options)
-  Menu { layout: Layout(items), options, disabled: Set(), gesture: none }
+  Menu { layout: Layout(items), options, disabled: Set(), state: :closed, pointer: none }
 }
 
 // Returns the direction of an item in its ring, in degrees clockwise from straight up.
@@ -95,40 +106,66 @@ pub fn Menu.set_enabled(edit self, id: Str, is_enabled: Bool) fails UnknownItem 
   if is_enabled { _ = @disabled.swap_remove(id) } else { @disabled.add(id) }
 }
 
+// Opens the top ring at a point and leaves it open, as for the Menu key. This drops any gesture and
+// any rings that were open.
+pub fn Menu.open_at(edit self, x: F64, y: F64, screen: Screen) fails BadInput {
+  at = input.checked_point(x, y)
+  @state = :open(OpenMenu([Hub { ring: top_ring, origin: at, position: 0 }], screen, @options))
+  @pointer = @pointer else at
+}
+
+// Whether there's anything to draw, be it a gesture or rings that are staying open.
+pub fn Menu.is_open(self) -> Bool { @state is not :closed }
+
 // Starts a gesture, and drops any that was under way.
 pub fn Menu.press(edit self, sample: Sample, screen: Screen) {
-  claim @gesture is some(active)
+  claim @state is :drawing(active)
     and identical((active.stroke.start, active.screen), (sample.at, screen))
     and identical(active.stroke.dead_zone, @options.dead_zone)
 
-  @gesture = Gesture(sample, screen, @options)
+  @state = :drawing(Gesture(sample, screen, @options))
+  @pointer = sample.at
 }
 
-// This does nothing between gestures, so it can be given every move.
+// This can be given every move, even while the menu is closed.
 pub fn Menu.move_to(edit self, sample: Sample) {
-  if edit @gesture is some(active) { active.move_to(@layout, sample) }
+  match edit @state {
+    :closed => {}
+    :drawing(active) => active.move_to(@layout, sample)
+    :open(open) => if @pointer != sample.at { open.point_at(@layout, sample.at) }
+  }
+
+  @pointer = sample.at
 }
 
 // Lets time pass, since a pointer that's at rest sends no samples. Call this on every frame, or
 // when `next_tick` says. It only decides how soon a ring is seen, and not what's chosen.
 pub fn Menu.tick(edit self, now: Duration) {
-  if edit @gesture is some(active) { active.tick(@layout, now) }
+  if edit @state is :drawing(active) { active.tick(@layout, now) }
 }
 
 // Returns the time at which the view may next change if the pointer stays where it is.
-pub fn Menu.next_tick(self) -> Duration? { (try @gesture).next_tick(@layout) }
+pub fn Menu.next_tick(self) -> Duration? {
+  if @state is :drawing(active) { active.next_tick(@layout) } else { none }
+}
 
 // Says that the program has put the pointer somewhere, so that the jump isn't read as part of the
 // stroke. A mouse stops at the edge of the screen, so when a ring slides away from there, warp the
 // mouse to the view's `pointer` and call this.
 pub fn Menu.warp_to(edit self, sample: Sample) {
-  if edit @gesture is some(active) { active.warp_to(@layout, sample) }
+  match edit @state {
+    :closed => {}
+    :drawing(active) => active.warp_to(@layout, sample)
+    :open(open) => if @pointer != sample.at { open.point_at(@layout, sample.at) }
+  }
+
+  @pointer = sample.at
 }
 
 // Moves the pointer one last time, and ends the gesture.
 pub fn Menu.release(edit self, sample: Sample) -> Outcome {
   // A release near the press chooses nothing, whatever happened in between.
-  claim if (old @gesture) is some(active) {
+  claim if (old @state) is :drawing(active) {
     if active.stroke.start.distance_to(sample.at - active.warp) <= active.stroke.dead_zone {
       result == :canceled
     }
@@ -137,11 +174,11 @@ pub fn Menu.release(edit self, sample: Sample) -> Outcome {
   }
 
   // The laws rest on these two.
-  claim if (old @gesture) is some(active) {
+  claim if (old @state) is :drawing(active) {
     result == @outcome(active.moved_to(@layout, sample).aim(@layout))
   }
 
-  claim if (old @gesture) is some(active) {
+  claim if (old @state) is :drawing(active) {
     ended = active.moved_to(@layout, sample)
     if ended.clean_whole(@layout) is some(fit) { result == @outcome(:item(fit.item)) }
   }
@@ -153,17 +190,17 @@ pub fn Menu.release(edit self, sample: Sample) -> Outcome {
       and every outer in @layout.rings[place.ring].path { not @disabled.has(outer) }
   }
 
-  claim identical(self, Menu { ..old self, gesture: none })
+  claim identical(self, Menu { ..old self, state: :closed, pointer: sample.at })
 
   @move_to(sample)
   @finish()
 }
 
 fn Menu.finish(edit self) -> Outcome {
-  claim if (old @gesture) is some(active) { result == @outcome(active.aim(@layout)) }
+  claim if (old @state) is :drawing(active) { result == @outcome(active.aim(@layout)) }
 
   // The center of every open ring chooses nothing too.
-  claim if (old @gesture) is some(active) {
+  claim if (old @state) is :drawing(active) {
     if active.shown_hubs(@layout).any(hub => active.stroke.ends_near(hub.origin)) {
       result == :canceled
     }
@@ -178,15 +215,21 @@ fn Menu.finish(edit self) -> Outcome {
     }
   }
 
-  ended = @gesture.take() else return :canceled
+  :drawing(ended) = replace(edit @state, :closed) else return :canceled
   @outcome(ended.aim(@layout))
 }
 
-// Ends the gesture without a choice, as for Escape or a lost pointer.
-pub fn Menu.cancel(edit self) { @gesture = none }
+// Closes every ring and ends any gesture without a choice, as for Escape or a lost pointer.
+pub fn Menu.cancel(edit self) { @state = :closed }
 
-// Returns what to draw, or none between gestures.
-pub fn Menu.view(self) -> View? { picture.draw(try @gesture, @layout, @disabled, @options) }
+// Returns what to draw, or none while the menu is closed.
+pub fn Menu.view(self) -> View? {
+  match @state {
+    :closed => none
+    :drawing(active) => picture.draw(active, @layout, @disabled, @options)
+    :open(open) => picture.draw_open(open, @layout, @disabled, try @pointer)
+  }
+}
 
 fn Menu.outcome(self, aim: Aim) -> Outcome {
   proved require aim.is_in(@layout)

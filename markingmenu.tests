@@ -396,7 +396,7 @@ fn User.wander(edit self, edit rng: random.Rng) {
 }
 
 fn User.has_clean_stroke(self) -> Bool {
-  active = @menu.gesture else return false
+  :drawing(active) = @menu.state else return false
   active.clean_whole(@menu.layout) is not none
     or gesture.clean_mark(@menu.layout, active.base_hubs(), active.stroke) is not none
 }

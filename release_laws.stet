@@ -6,9 +6,9 @@ import ./src/wedge
 
 // Releases, and also returns the gesture as it stood after the release's own sample.
 fn Menu.release_from(edit self, active: Gesture, last: Sample) -> (Gesture, Outcome) {
-  proved require @gesture is some(current) and identical(current, active)
+  proved require @state is :drawing(current) and identical(current, active)
   claim identical(result.0, active.moved_to(@layout, last))
-    and identical(self, Menu { ..old self, gesture: none })
+    and identical(self, Menu { ..old self, state: :closed, pointer: last.at })
   claim @reports(result.1, result.0.aim(@layout))
 
   (active.moved_to(@layout, last), @release(last))
@@ -33,7 +33,7 @@ spec fn Menu.reports(self, outcome: Outcome, aim: Aim) -> Bool {
 
 // With no ring showing, the stroke's legs decide, and a tie is refused.
 fn quick_release(edit menu: Menu, active: Gesture, last: Sample) -> Outcome {
-  proved require menu.gesture is some(current) and identical(current, active)
+  proved require menu.state is :drawing(current) and identical(current, active)
 
   spec tree = old menu.layout
   spec ended = active.moved_to(tree, last)
@@ -77,7 +77,7 @@ fn quick_release(edit menu: Menu, active: Gesture, last: Sample) -> Outcome {
 // With rings showing, the pointer's heading from the last center decides, and a tie is refused. So
 // is a stroke that has turned since the last pause, toward two items that it fits equally well.
 fn release_in_ring(edit menu: Menu, active: Gesture, last: Sample) -> Outcome {
-  proved require menu.gesture is some(current) and identical(current, active)
+  proved require menu.state is :drawing(current) and identical(current, active)
 
   spec ended = active.moved_to(old menu.layout, last)
   spec hubs = ended.shown_hubs(old menu.layout)
@@ -114,7 +114,7 @@ fn release_in_ring(edit menu: Menu, active: Gesture, last: Sample) -> Outcome {
 // While a stroke is one straight line, no sample but a pause opens a submenu, and a release can
 // only name an item of the top ring.
 fn straight_line_makes_one_choice(edit menu: Menu, active: Gesture, last: Sample) -> Outcome {
-  proved require menu.gesture is some(current) and identical(current, active)
+  proved require menu.state is :drawing(current) and identical(current, active)
 
   spec tree = old menu.layout
   spec ended = active.moved_to(tree, last)
@@ -143,19 +143,19 @@ fn straight_line_makes_one_choice(edit menu: Menu, active: Gesture, last: Sample
 // While the stroke since the last pause is one straight line, or stays where it was, the rings stay
 // as that pause left them. Only a clean stroke for a command overrules them.
 fn line_after_pause_keeps_its_rings(edit menu: Menu, active: Gesture, next: Sample) {
-  proved require menu.gesture is some(current) and identical(current, active)
+  proved require menu.state is :drawing(current) and identical(current, active)
 
   spec moved = active.moved_to(old menu.layout, next)
   spec is_line = active.is_as_paused()
     and not active.has_paused_by(next.time)
     and moved.stroke.is_line_since(active.last_pause.position)
   claim if is_line and gesture.clean_mark(menu.layout, active.base_hubs(), moved.stroke) is none {
-    menu.gesture is some(after)
+    menu.state is :drawing(after)
       and identical((after.hubs, after.last_pause), (active.hubs, active.last_pause))
   }
 
   menu.move_to(next)
-  prove menu.gesture is some(after) and identical(after, moved)
+  prove menu.state is :drawing(after) and identical(after, moved)
 }
 
 // A tie names two different items.

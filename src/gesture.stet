@@ -493,8 +493,15 @@ fn aim_in_rings(layout: Layout, hubs: [Hub], stroke: Stroke) -> Aim {
   claim is_aim_in_rings(result, layout, hubs, stroke)
 
   if hubs.any(hub => stroke.ends_near(hub.origin)) { return :center }
-  Hub { ring, origin, .. } = hubs[hubs.size - 1]
-  match wedge.target(layout.rings[ring], origin.heading_to(stroke.tip)) {
+  aim_from(layout, hubs[hubs.size - 1], stroke.tip)
+}
+
+// Returns what a point's heading from a ring's center means.
+pub fn aim_from(layout: Layout, hub: Hub, at: Point) -> Aim {
+  proved require hub.ring < layout.rings.size
+
+  Hub { ring, origin, .. } = hub
+  match wedge.target(layout.rings[ring], origin.heading_to(at)) {
     :blank => :nothing
     :inside(slot) => :item(Place { ring, slot })
     :between(a, b) => :tied(Place { ring, slot: a }, Place { ring, slot: b })

@@ -39,8 +39,12 @@ pub type Sample { pub readonly at: Point, pub readonly time: Duration }
 pub fn Sample.new(x: F64, y: F64, time: Duration) -> Sample fails BadInput {
   claim succeeds == (x.abs() <= 1e15 and y.abs() <= 1e15)
 
+  Sample { at: checked_point(x, y), time }
+}
+
+pub fn checked_point(x: F64, y: F64) -> Point fails BadInput {
   if not (is_coordinate(x) and is_coordinate(y)) { fail :out_of_range }
-  Sample { at: Point { x, y }, time }
+  Point { x, y }
 }
 
 // The area that rings have to stay inside. Samples may be outside it.

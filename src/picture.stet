@@ -1,10 +1,11 @@
-// Describes a gesture for the caller to draw.
+// Describes a gesture or an open menu for the caller to draw.
 
 import ./angle
 import ./gesture { Gesture }
 import ./input { Options, Screen }
 import ./layout { Layout, Place }
-import ./mark
+import ./mark { Hub }
+import ./open_menu { OpenMenu }
 import ./point { Point }
 import ./wedge { Extent }
 
@@ -30,15 +31,19 @@ pub data Ring {
   opened: Text?,
 }
 
-// When a ring has slid onto the screen, everything here has slid with it. So draw `pointer` too,
-// since it may not be where the real one is.
+// When a gesture's ring has slid onto the screen, everything here has slid with it. So draw
+// `pointer` too, since it may not be where the real one is.
 pub data View {
   // Outermost first. The user is choosing from the last.
   rings: List<Ring>,
-  // The wedge of the last ring that a release would mean, even if it's disabled or a submenu.
+  // The wedge of the last ring that a release or Enter would mean, even if it's disabled or a
+  // submenu.
   highlighted: Wedge?,
   trail: List<Point>,
   pointer: Point,
+  // Whether these rings are staying open, and aren't part of a gesture. Then the last one covers
+  // the others, centers included, there's no trail, and `pointer` is the real one.
+  is_staying_open: Bool = false,
 }
 
 pub fn draw(active: Gesture, menu: Layout, disabled: Set<Text>, options: Options) -> View {
@@ -76,15 +81,13 @@ pub fn draw(active: Gesture, menu: Layout, disabled: Set<Text>, options: Options
         and identical(rings[at - 1].outer_radius, options.radius)
     }
 
-    next = hubs.get(at + 1)
-    center = if next is none { last_center } else { last_center + (hub.origin - last.origin) }
-    rings.push(Ring {
-      center,
-      inner_radius: options.dead_zone,
-      outer_radius: options.radius,
-      wedges: wedges(menu, hub.ring, center, disabled, options),
-      opened: if next is some(inner) { menu.rings[inner.ring].path.last() } else { none },
-    })
+    center = if at == hubs.size - 1 {
+      last_center
+    } else {
+      last_center + (hub.origin - last.origin)
+    }
+
+    rings.push(draw_ring(menu, hubs, at, center, disabled, options))
   }
 
   var highlighted: Wedge? = none
@@ -93,6 +96,38 @@ pub fn draw(active: Gesture, menu: Layout, disabled: Set<Text>, options: Options
   slide = last_center - last.origin
   trail = stroke.points.map(point => point + slide)
   View { rings, highlighted, trail, pointer: stroke.tip + slide }
+}
+
+pub fn draw_open(open: OpenMenu, menu: Layout, disabled: Set<Text>, pointer: Point) -> View {
+  proved require open.is_in(menu)
+
+  rings = List.filled_by(
+    open.hubs.size,
+    at => draw_ring(menu, open.hubs, at, open.hubs[at].origin, disabled, open.options),
+  )
+
+  var highlighted: Wedge? = none
+  if open.highlighted is some(slot) { highlighted = rings[rings.size - 1].wedges[slot] }
+  View { rings, highlighted, trail: [], pointer, is_staying_open: true }
+}
+
+fn draw_ring(
+  menu: Layout,
+  hubs: [Hub],
+  at: Size,
+  center: Point,
+  disabled: Set<Text>,
+  options: Options,
+) -> Ring {
+  proved require at < hubs.size and mark.are_in(hubs, menu)
+
+  Ring {
+    center,
+    inner_radius: options.dead_zone,
+    outer_radius: options.radius,
+    wedges: wedges(menu, hubs[at].ring, center, disabled, options),
+    opened: if hubs.get(at + 1) is some(inner) { menu.rings[inner.ring].path.last() } else { none },
+  }
 }
 
 fn wedges(
@@ -124,7 +159,7 @@ fn wedges(
 }
 
 // Returns the nearest center at which a ring is all on the screen.
-fn onto_screen(center: Point, radius: F64, screen: Screen) -> Point {
+pub fn onto_screen(center: Point, radius: F64, screen: Screen) -> Point {
   Point {
     x: between(center.x, screen.left + radius, screen.right - radius),
     y: between(center.y, screen.top + radius, screen.bottom - radius),

@@ -1,0 +1,62 @@
+// Someone with a mouse and a keyboard, for the tests of menus that stay open.
+
+import markingmenu { Menu, Options, Outcome, Point, Sample, Screen, View, command, submenu }
+
+pub fn editor(options: Options = Options {}) -> Menu {
+  paste = [command("plain", "Plain", :northwest), command("styled", "Styled", :southeast)]
+  edits = [
+    command("copy", "Copy", :north),
+    command("clear", "Clear", :southeast),
+    submenu("paste", "Paste", paste, :south),
+  ]
+
+  views = [command("zoom", "Zoom", :east), command("grid", "Grid", :west)]
+  items = [
+    command("save", "Save", :north),
+    command("print", "Print", :northeast),
+    command("quit", "Quit", :southeast),
+    command("undo", "Undo", :west),
+    command("open", "Open", :northwest),
+    submenu("edit", "Edit", edits, :east),
+    submenu("view", "View", views, :south),
+  ]
+
+  Menu(items, options)
+}
+
+pub data User { menu: Menu, screen: Screen, at: Point, now: Duration }
+
+pub fn User.new(take menu: Menu = editor()) -> User {
+  User { menu, screen: Screen(0.0, 0.0, 800.0, 600.0), at: Point { x: 0.0, y: 0.0 }, now: 0s }
+}
+
+// Returns someone whose program has opened the menu for them.
+pub fn User.opened_at(x: F64, y: F64, take menu: Menu = editor()) -> User {
+  var user = User(menu)
+  user.menu.open_at(x, y, user.screen)
+  user
+}
+
+pub fn User.sample(self) -> Sample { Sample(@at.x, @at.y, @now) }
+
+// Sends one sample.
+pub fn User.move_to(edit self, x: F64, y: F64) {
+  @at = Point { x, y }
+  @now += 8ms
+  @menu.move_to(@sample())
+}
+
+pub fn User.wait(edit self, time: Duration) {
+  @now += time
+  @menu.tick(@now)
+}
+
+pub fn User.view(self) -> View { @menu.view() else panic("the menu is open") }
+
+// Returns the open rings' centers, outermost first.
+pub fn User.centers(self) -> List<(F64, F64)> {
+  view = @menu.view() else return []
+  view.rings.map(ring => (ring.center.x, ring.center.y))
+}
+
+pub fn User.highlighted(self) -> Text? { @view().highlighted?.id }
