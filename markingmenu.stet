@@ -22,6 +22,7 @@ import ./src/point
 pub type BadInput = input.BadInput
 pub type Compass = angle.Compass
 pub type Item = layout.Item
+pub type MenuKey = open_menu.MenuKey
 pub type Options = input.Options
 pub type Point = point.Point
 pub type Ring = picture.Ring
@@ -38,10 +39,11 @@ pub fn submenu(id: Str, label: Str, take items: List<Item>, toward: Compass? = n
   Item { id, label, toward, items }
 }
 
-// How a gesture ended. Each text is an item's id, and only `chosen` is a command to run.
+// What came of a release or a key. Each text is an item's id, and only `chosen` is a command to
+// run.
 pub type Outcome =
   | chosen(Text)
-  // It was released at the center, or nothing had been pressed.
+  // It was released at the center or backed out of the menu, or the menu was already closed.
   | canceled
   // It meant an item that's disabled, or that's in a disabled submenu.
   | disabled(Text)
@@ -51,6 +53,8 @@ pub type Outcome =
   | ambiguous(Text, Text)
   // It fit no item.
   | missed
+  // Nothing was chosen or refused, and the menu is still open.
+  | pending
 
 pub data UnknownItem { id: Text }
 
@@ -217,6 +221,26 @@ fn Menu.finish(edit self) -> Outcome {
 
   :drawing(ended) = replace(edit @state, :closed) else return :canceled
   @outcome(ended.aim(@layout))
+}
+
+// Keys work only in a menu that's staying open, and otherwise change nothing.
+pub fn Menu.press_key(edit self, key: MenuKey) -> Outcome {
+  aim = match edit @state {
+    :closed => return :canceled
+    :drawing(_) => return :pending
+    :open(open) => open.press_key(@layout, key)
+  }
+
+  @settle(aim)
+}
+
+// Reports what was meant in an open menu. A refusal leaves it open.
+fn Menu.settle(edit self, aim: Aim?) -> Outcome {
+  proved require if aim is some(meant) { meant.is_in(@layout) }
+
+  outcome = @outcome(aim else return :pending)
+  if outcome is :chosen(_) | :canceled { @state = :closed }
+  outcome
 }
 
 // Closes every ring and ends any gesture without a choice, as for Escape or a lost pointer.

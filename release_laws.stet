@@ -18,7 +18,7 @@ fn Menu.release_from(edit self, active: Gesture, last: Sample) -> (Gesture, Outc
 spec fn Menu.names(self, outcome: Outcome, place: Place) -> Bool {
   @layout.has(place) and match outcome {
     :chosen(id) | :disabled(id) | :unfinished(id) => id == @layout.slot(place).id
-    :canceled | :ambiguous(_, _) | :missed => false
+    :canceled | :ambiguous(_, _) | :missed | :pending => false
   }
 }
 

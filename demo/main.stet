@@ -74,6 +74,7 @@ fn describe(outcome: Outcome) -> Text {
     :unfinished(id) => "stops short, at {id}"
     :ambiguous(a, b) => "is refused: {a} or {b}?"
     :missed => "fits no item"
+    :pending => "leaves it open"
   }
 }
 

@@ -1,13 +1,16 @@
 // Rings that stay open with nothing held down. They stay where they're drawn, so the real pointer's
 // position decides. It doesn't know which items are disabled.
 
+import ./angle { Compass, full_turn }
 import ./gesture { Aim }
 import ./input { Options, Screen }
-import ./layout { Layout, Place }
+import ./layout { Layout, Place, Ring }
 import ./mark { Hub }
 import ./picture
 import ./point { Point }
 import ./wedge
+
+pub type MenuKey = toward(Compass) | next | previous | enter | back
 
 pub type OpenMenu {
   pub readonly options: Options,
@@ -51,4 +54,63 @@ pub fn OpenMenu.point_at(edit self, layout: Layout, at: Point) {
   proved require @is_in(layout)
 
   @highlighted = if @aim_at(layout, at) is some(:item(place)) { place.slot } else { none }
+}
+
+// Returns what the key means, or none if it only moves around the menu. The center means to cancel.
+pub fn OpenMenu.press_key(edit self, layout: Layout, key: MenuKey) -> Aim? {
+  proved require @is_in(layout)
+
+  hub = @last()
+  ring = layout.rings[hub.ring]
+  match key {
+    :toward(point) => if wedge.target(ring, angle.of_compass(point)) is :inside(slot) {
+      @highlighted = slot
+    }
+    :next => @highlighted = next_slot(ring, @highlighted)
+    :previous => @highlighted = previous_slot(ring, @highlighted)
+    :enter => {
+      place = Place { ring: hub.ring, slot: try @highlighted }
+      label = picture.label_point(hub.origin, layout.slot(place).direction, @options)
+      return @activate(layout, place, label)
+    }
+    :back => {
+      if @hubs.size == 1 { return :center }
+      @go_back_to(@hubs.size - 2)
+      @highlighted = layout.rings[@last().ring].slots.find_where(slot => slot.opens == hub.ring)
+    }
+  }
+
+  none
+}
+
+// Returns the first slot that's clockwise of this one, or else of north, which counts too.
+fn next_slot(ring: Ring, from: Size?) -> Size? {
+  proved require if from is some(at) { at < ring.slots.size }
+
+  start = if from is some(at) { angle.turned(ring.slots[at].direction, 1) } else { 0 }
+  ring.slots.find_min_by(slot => angle.sweep(start, slot.direction))
+}
+
+// Returns the first slot that's counterclockwise of this one, or else of north.
+fn previous_slot(ring: Ring, from: Size?) -> Size? {
+  proved require if from is some(at) { at < ring.slots.size }
+
+  start = angle.turned(if from is some(at) { ring.slots[at].direction } else { 0 }, full_turn - 1)
+  ring.slots.find_min_by(slot => angle.sweep(slot.direction, start))
+}
+
+// Opens a submenu's ring at a point, or returns a command.
+fn OpenMenu.activate(edit self, layout: Layout, place: Place, at: Point) -> Aim? {
+  proved require layout.has(place)
+
+  ring = layout.slot(place).opens else return :item(place)
+  @highlighted = none
+  @hubs.push(slid_hub(ring, at, @options, @screen))
+  none
+}
+
+// Closes the rings after this one.
+fn OpenMenu.go_back_to(edit self, at: Size) {
+  @highlighted = none
+  @hubs.truncate(at + 1)
 }

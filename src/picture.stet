@@ -1,6 +1,6 @@
 // Describes a gesture or an open menu for the caller to draw.
 
-import ./angle
+import ./angle { Angle }
 import ./gesture { Gesture }
 import ./input { Options, Screen }
 import ./layout { Layout, Place }
@@ -141,7 +141,6 @@ fn wedges(
   claim are_wedges(result, menu, ring, disabled)
 
   extents = wedge.extents(menu.rings[ring])
-  label_radius = options.dead_zone + 0.6 * (options.radius - options.dead_zone)
   List.filled_by(menu.rings[ring].slots.size, at => {
     place = Place { ring, slot: at }
     slot = menu.slot(place)
@@ -151,11 +150,15 @@ fn wedges(
       direction: angle.degrees(slot.direction),
       from: angle.degrees(slot.direction - extents[at].before),
       to: angle.degrees(slot.direction + extents[at].after),
-      label_at: center.moved(slot.direction, label_radius),
+      label_at: label_point(center, slot.direction, options),
       is_submenu: slot.opens is not none,
       is_enabled: not menu.is_within(place, disabled),
     }
   })
+}
+
+pub fn label_point(center: Point, direction: Angle, options: Options) -> Point {
+  center.moved(direction, options.dead_zone + 0.6 * (options.radius - options.dead_zone))
 }
 
 // Returns the nearest center at which a ring is all on the screen.

@@ -171,7 +171,7 @@ fn choices_in(outcome: Outcome) -> Size {
   match outcome {
     :chosen(id) | :disabled(id) | :unfinished(id) => id.words().count()
     :ambiguous(a, b) => max(a.words().count(), b.words().count())
-    :canceled | :missed => 0
+    :canceled | :missed | :pending => 0
   }
 }
 

@@ -1,6 +1,8 @@
 // Someone with a mouse and a keyboard, for the tests of menus that stay open.
 
-import markingmenu { Menu, Options, Outcome, Point, Sample, Screen, View, command, submenu }
+import markingmenu {
+  Menu, MenuKey, Options, Outcome, Point, Sample, Screen, View, command, submenu,
+}
 
 pub fn editor(options: Options = Options {}) -> Menu {
   paste = [command("plain", "Plain", :northwest), command("styled", "Styled", :southeast)]
@@ -49,6 +51,12 @@ pub fn User.move_to(edit self, x: F64, y: F64) {
 pub fn User.wait(edit self, time: Duration) {
   @now += time
   @menu.tick(@now)
+}
+
+// Presses some keys, and returns what the last one did. Those before it have to decide nothing.
+pub fn User.keys(edit self, keys: [MenuKey]) -> Outcome {
+  for key in keys[..keys.size - 1] { expect @menu.press_key(key) == :pending }
+  @menu.press_key(keys[keys.size - 1])
 }
 
 pub fn User.view(self) -> View { @menu.view() else panic("the menu is open") }
