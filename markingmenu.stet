@@ -71,6 +71,7 @@ pub type Menu {
   state: State,
   // Where the real pointer was last seen, even if the menu was closed.
   pointer: Point?,
+  last_release: Sample?,
 }
   claim 0.0 < @options.dead_zone < @options.radius <= 1e15 and @options.pause >= 0s
   claim if @state is :drawing(active) { mark.are_in(active.hubs, @layout) }
@@ -86,7 +87,14 @@ pub fn Menu.new(take items: List<Item>, options: Options = Options {}) -> Menu
   }
 
   input.check_options(options)
-  Menu { layout: Layout(items), options, disabled: Set(), state: :closed, pointer: none }
+  Menu {
+    layout: Layout(items),
+    options,
+    disabled: Set(),
+    state: :closed,
+    pointer: none,
+    last_release: none,
+  }
 }
 
 // Returns the direction of an item in its ring, in degrees clockwise from straight up.
@@ -121,14 +129,29 @@ pub fn Menu.open_at(edit self, x: F64, y: F64, screen: Screen) fails BadInput {
 // Whether there's anything to draw, be it a gesture or rings that are staying open.
 pub fn Menu.is_open(self) -> Bool { @state is not :closed }
 
-// Starts a gesture, and drops any that was under way.
+// Starts a gesture, and drops any that was under way. In a menu that's staying open, it starts a
+// click or a drag instead.
 pub fn Menu.press(edit self, sample: Sample, screen: Screen) {
-  claim @state is :drawing(active)
-    and identical((active.stroke.start, active.screen), (sample.at, screen))
-    and identical(active.stroke.dead_zone, @options.dead_zone)
+  claim if (old @state) is not :open(_) {
+    @state is :drawing(active)
+      and identical((active.stroke.start, active.screen), (sample.at, screen))
+      and identical(active.stroke.dead_zone, @options.dead_zone)
+  }
 
-  @state = :drawing(Gesture(sample, screen, @options))
+  is_repeat = @is_repeat(sample)
+  if edit @state is :open(open) {
+    open.press(@layout, sample.at, screen, is_repeat)
+  } else {
+    @state = :drawing(Gesture(sample, screen, @options))
+  }
+
   @pointer = sample.at
+}
+
+// Whether a press is near enough to the last release, in place and time, to make a double click.
+fn Menu.is_repeat(self, press: Sample) -> Bool {
+  last = @last_release else return false
+  last.at.distance_to(press.at) <= @options.dead_zone and press.time < last.time + @options.pause
 }
 
 // This can be given every move, even while the menu is closed.
@@ -136,7 +159,7 @@ pub fn Menu.move_to(edit self, sample: Sample) {
   match edit @state {
     :closed => {}
     :drawing(active) => active.move_to(@layout, sample)
-    :open(open) => if @pointer != sample.at { open.point_at(@layout, sample.at) }
+    :open(open) => open.move_to(@layout, sample.at, is_new_spot: @pointer != sample.at)
   }
 
   @pointer = sample.at
@@ -160,20 +183,20 @@ pub fn Menu.warp_to(edit self, sample: Sample) {
   match edit @state {
     :closed => {}
     :drawing(active) => active.warp_to(@layout, sample)
-    :open(open) => if @pointer != sample.at { open.point_at(@layout, sample.at) }
+    :open(open) => if @pointer != sample.at { open.warp_to(@layout, sample.at) }
   }
 
   @pointer = sample.at
 }
 
-// Moves the pointer one last time, and ends the gesture.
+// Moves the pointer one last time, and ends the gesture, click or drag.
 pub fn Menu.release(edit self, sample: Sample) -> Outcome {
   // A release near the press chooses nothing, whatever happened in between.
   claim if (old @state) is :drawing(active) {
     if active.stroke.start.distance_to(sample.at - active.warp) <= active.stroke.dead_zone {
       result == :canceled
     }
-  } else {
+  } else if (old @state) is :closed {
     result == :canceled
   }
 
@@ -194,13 +217,18 @@ pub fn Menu.release(edit self, sample: Sample) -> Outcome {
       and every outer in @layout.rings[place.ring].path { not @disabled.has(outer) }
   }
 
-  claim identical(self, Menu { ..old self, state: :closed, pointer: sample.at })
+  claim if (old @state) is not :open(_) {
+    identical(self, Menu { ..old self, state: :closed, pointer: sample.at, last_release: sample })
+  }
 
   @move_to(sample)
-  @finish()
+  @last_release = sample
+  aim = if edit @state is :open(open) { open.release(@layout, sample.at) } else { return @finish() }
+  @settle(aim)
 }
 
 fn Menu.finish(edit self) -> Outcome {
+  proved require @state is not :open(_)
   claim if (old @state) is :drawing(active) { result == @outcome(active.aim(@layout)) }
 
   // The center of every open ring chooses nothing too.
@@ -223,7 +251,8 @@ fn Menu.finish(edit self) -> Outcome {
   @outcome(ended.aim(@layout))
 }
 
-// Keys work only in a menu that's staying open, and otherwise change nothing.
+// Keys work only in a menu that's staying open, while nothing is pressed, and otherwise change
+// nothing.
 pub fn Menu.press_key(edit self, key: MenuKey) -> Outcome {
   aim = match edit @state {
     :closed => return :canceled

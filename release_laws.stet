@@ -8,7 +8,7 @@ import ./src/wedge
 fn Menu.release_from(edit self, active: Gesture, last: Sample) -> (Gesture, Outcome) {
   proved require @state is :drawing(current) and identical(current, active)
   claim identical(result.0, active.moved_to(@layout, last))
-    and identical(self, Menu { ..old self, state: :closed, pointer: last.at })
+    and identical(self, Menu { ..old self, state: :closed, pointer: last.at, last_release: last })
   claim @reports(result.1, result.0.aim(@layout))
 
   (active.moved_to(@layout, last), @release(last))

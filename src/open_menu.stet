@@ -8,9 +8,16 @@ import ./layout { Layout, Place, Ring }
 import ./mark { Hub }
 import ./picture
 import ./point { Point }
+import ./stroke { Stroke }
 import ./wedge
 
 pub type MenuKey = toward(Compass) | next | previous | enter | back
+
+// A press is `down` for as long as it may be a click, and `spent` once it can choose nothing.
+pub type Button = up | down(Press) | spent
+
+// `is_repeat` says that it came so soon after a release that it may be half of a double click.
+pub data Press { path: Stroke, is_repeat: Bool }
 
 pub type OpenMenu {
   pub readonly options: Options,
@@ -19,6 +26,7 @@ pub type OpenMenu {
   pub readonly hubs: List<Hub>,
   // A position among the last ring's slots.
   pub readonly highlighted: Size?,
+  pub readonly button: Button,
 } where hubs.size > 0
 
 // Whether its rings and its highlighted item exist.
@@ -31,7 +39,7 @@ pub fn OpenMenu.new(hubs: [Hub], screen: Screen, options: Options) -> OpenMenu {
   proved require hubs.size > 0
 
   slid = hubs.map(hub => slid_hub(hub.ring, hub.origin, options, screen))
-  OpenMenu { options, screen, hubs: slid, highlighted: none }
+  OpenMenu { options, screen, hubs: slid, highlighted: none, button: :up }
 }
 
 fn slid_hub(ring: Size, at: Point, options: Options, screen: Screen) -> Hub {
@@ -50,16 +58,71 @@ pub fn OpenMenu.aim_at(self, layout: Layout, at: Point) -> Aim? {
   if distance <= @options.radius { gesture.aim_from(layout, hub, at) } else { none }
 }
 
-pub fn OpenMenu.point_at(edit self, layout: Layout, at: Point) {
+fn OpenMenu.point_at(edit self, layout: Layout, at: Point) {
   proved require @is_in(layout)
 
   @highlighted = if @aim_at(layout, at) is some(:item(place)) { place.slot } else { none }
+}
+
+pub fn OpenMenu.press(edit self, layout: Layout, at: Point, screen: Screen, is_repeat: Bool) {
+  proved require @is_in(layout)
+
+  // Nothing moves unless the screen has changed. If it has, the press was aimed at the old ring.
+  before = @last().origin
+  self = OpenMenu(@hubs, screen, @options)
+  press = Press { path: Stroke(at, @options.dead_zone), is_repeat }
+  @button = if @last().origin == before { :down(press) } else { :spent }
+  @point_at(layout, at)
+}
+
+// A pointer that hasn't moved leaves the highlight where a key put it.
+pub fn OpenMenu.move_to(edit self, layout: Layout, at: Point, is_new_spot: Bool) {
+  proved require @is_in(layout)
+
+  if is_new_spot or @button is not :up { @point_at(layout, at) }
+  if edit @button is :down(press) {
+    press.path.extend(at)
+    if not press.path.ends_near(press.path.start) { @button = :spent }
+  }
+}
+
+// A click mustn't choose something that the program put under it.
+pub fn OpenMenu.warp_to(edit self, layout: Layout, at: Point) {
+  proved require @is_in(layout)
+
+  if @button is not :up { @button = :spent }
+  @point_at(layout, at)
+}
+
+// Returns what a release means, as `press_key` does. The pointer has already moved there.
+pub fn OpenMenu.release(edit self, layout: Layout, at: Point) -> Aim? {
+  proved require @is_in(layout)
+
+  is_click = @button is :down(press) and not press.is_repeat
+  @button = :up
+  if is_click { @click(layout, at) } else { none }
+}
+
+fn OpenMenu.click(edit self, layout: Layout, at: Point) -> Aim? {
+  proved require @is_in(layout)
+
+  match @aim_at(layout, at) {
+    some(:item(place)) => @activate(layout, place, at)
+    some(:center) => @close_last()
+    some(refused) => refused
+    none => {
+      around = @hubs.find_last_where(hub => hub.origin.distance_to(at) <= @options.radius)
+      @go_back_to(around else return :center)
+      none
+    }
+  }
 }
 
 // Returns what the key means, or none if it only moves around the menu. The center means to cancel.
 pub fn OpenMenu.press_key(edit self, layout: Layout, key: MenuKey) -> Aim? {
   proved require @is_in(layout)
 
+  if @button is not :up { return none }
   hub = @last()
   ring = layout.rings[hub.ring]
   match key {
@@ -74,8 +137,7 @@ pub fn OpenMenu.press_key(edit self, layout: Layout, key: MenuKey) -> Aim? {
       return @activate(layout, place, label)
     }
     :back => {
-      if @hubs.size == 1 { return :center }
-      @go_back_to(@hubs.size - 2)
+      if @close_last() is some(aim) { return aim }
       @highlighted = layout.rings[@last().ring].slots.find_where(slot => slot.opens == hub.ring)
     }
   }
@@ -106,6 +168,13 @@ fn OpenMenu.activate(edit self, layout: Layout, place: Place, at: Point) -> Aim?
   ring = layout.slot(place).opens else return :item(place)
   @highlighted = none
   @hubs.push(slid_hub(ring, at, @options, @screen))
+  none
+}
+
+// Closing the top ring cancels.
+fn OpenMenu.close_last(edit self) -> Aim? {
+  if @hubs.size == 1 { return :center }
+  @go_back_to(@hubs.size - 2)
   none
 }
 

@@ -48,6 +48,37 @@ pub fn User.move_to(edit self, x: F64, y: F64) {
   @menu.move_to(@sample())
 }
 
+// Goes in a straight line, with a sample every 4 pixels.
+pub fn User.draw_to(edit self, x: F64, y: F64) {
+  to = Point { x, y }
+  while @at != to {
+    left = @at.distance_to(to)
+    next = if left <= 4.0 { to } else { @at + (to - @at) * (4.0 / left) }
+    @move_to(next.x, next.y)
+  }
+}
+
+// There's no move before it, as with a finger.
+pub fn User.press(edit self, x: F64, y: F64, after: Duration = 1s) {
+  @at = Point { x, y }
+  @now += after
+  @menu.press(@sample(), @screen)
+}
+
+pub fn User.release(edit self) -> Outcome { @menu.release(@sample()) }
+
+pub fn User.click(edit self, x: F64, y: F64, after: Duration = 1s) -> Outcome {
+  @press(x, y, after)
+  @release()
+}
+
+// Presses on the first point, draws through the others and releases.
+pub fn User.drag(edit self, points: [(F64, F64)]) -> Outcome {
+  @press(points[0].0, points[0].1)
+  for (x, y) in points[1..] { @draw_to(x, y) }
+  @release()
+}
+
 pub fn User.wait(edit self, time: Duration) {
   @now += time
   @menu.tick(@now)

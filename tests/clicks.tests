@@ -1,0 +1,132 @@
+// Clicks in a menu that stays open.
+
+import markingmenu { MenuKey, Sample, Screen }
+import ./user { User }
+
+// Returns someone with the top ring open at (400, 300), and Edit's at (480, 300).
+fn in_edit() -> User {
+  var user = User.opened_at(400.0, 300.0)
+  expect user.click(480.0, 300.0) == :pending
+  user
+}
+
+test "a click opens a submenu there, and another chooses its command and closes the menu" {
+  var user = in_edit()
+  expect user.centers() == [(400.0, 300.0), (480.0, 300.0)] and user.highlighted() is none
+  user.press(480.0, 220.0)
+  expect user.highlighted() == "copy"
+  expect user.release() == :chosen("copy") and not user.menu.is_open()
+}
+
+test "a click is decided where it's released, however long it's held" {
+  var user = User.opened_at(400.0, 300.0)
+  user.press(450.0, 265.0)
+  expect user.highlighted() == "print"
+  user.wait(5s)
+  user.draw_to(450.0, 285.0)
+  user.wait(5s)
+  expect user.centers().size == 1 and user.view().trail.is_empty()
+  expect user.release() == :pending and user.centers() == [(400.0, 300.0), (450.0, 285.0)]
+}
+
+test "a click on the last ring's center closes it, and closing the top ring cancels" {
+  var user = in_edit()
+  expect user.click(480.0, 320.0) == :pending and user.centers() == [(400.0, 300.0)]
+  expect user.highlighted() is none
+  expect user.click(400.0, 300.0) == :canceled and not user.menu.is_open()
+}
+
+test "a click outside the last ring goes back to the latest ring that it's in, or else cancels" {
+  var user = in_edit()
+  expect user.click(480.0, 420.0) == :pending
+  (x, y, rings) = each((430.0, 270.0, 2), (280.0, 300.0, 1), (279.0, 300.0, 0))
+  expect user.click(x, y) == if rings == 0 { :canceled } else { :pending }
+  expect user.centers().size == rings and user.menu.view()?.highlighted is none
+}
+
+test "the last ring covers an earlier one's center" {
+  var user = User.opened_at(400.0, 300.0)
+  expect user.click(440.0, 300.0) == :pending and user.click(440.0, 340.0) == :pending
+  expect user.click(400.0, 300.0) == :chosen("plain")
+}
+
+test "a click in a gap is missed, and the menu stays open" {
+  var user = in_edit()
+  expect user.click(400.0, 300.0) == :missed and user.centers().size == 2
+}
+
+test "a command that's disabled under a click isn't chosen" {
+  var user = in_edit()
+  user.press(480.0, 220.0)
+  user.menu.set_enabled(each("edit", "copy"), false)
+  expect user.release() == :disabled("copy") and user.centers().size == 2
+}
+
+test "a click is ignored within a dead zone and under one pause of the last release" {
+  var user = User.opened_at(400.0, 300.0)
+  user.menu.set_enabled("save", false)
+  expect user.click(400.0, 220.0) == :disabled("save")
+  user.menu.set_enabled("save", true)
+  (x, after, is_ignored) =
+    each((420.0, 299ms, true), (400.0, -1s, true), (421.0, 0s, false), (400.0, 300ms, false))
+  expect user.click(x, 220.0, after) == if is_ignored { :pending } else { :chosen("save") }
+}
+
+test "a run of quick clicks opens one ring, and doesn't close it" {
+  var user = in_edit()
+  for _ in 0..4 {
+    expect user.click(480.0, 300.0, 200ms) == :pending and user.centers().size == 2
+  }
+}
+
+test "a double click runs nothing if the caller opened the menu after its first half" {
+  var user = User()
+  expect user.click(740.0, 60.0) == :canceled
+  user.menu.open_at(740.0, 60.0, user.screen)
+  expect user.click(740.0, 60.0, 100ms) == :pending
+}
+
+test "a release chooses nothing if the caller opened the menu while the button was down" {
+  var user = User()
+  user.press(740.0, 60.0)
+  user.menu.open_at(740.0, 60.0, user.screen)
+  expect user.release() == :pending and user.highlighted() is none
+}
+
+test "a drag from outside the center chooses nothing, even if it comes back" {
+  var user = in_edit()
+  end = each((480.0, 220.0), (480.0, 300.0), (100.0, 100.0), (480.0, 180.0))
+  expect user.drag([(480.0, 220.0), (480.0, 199.0), end]) == :pending
+  expect user.centers() == [(400.0, 300.0), (480.0, 300.0)]
+}
+
+test "a release far from its press is a drag, though no move came between" {
+  var user = in_edit()
+  user.press(480.0, 380.0)
+  expect user.menu.release(Sample(480.0, 220.0, user.now)) == :pending
+  expect user.centers().size == 2
+}
+
+test "keys do nothing while the pointer is pressed" (key: MenuKey) {
+  var user = in_edit()
+  user.press(480.0, 220.0)
+  user.draw_to(480.0, each(220.0, 190.0))
+  before = user.view()
+  expect user.keys([key]) == :pending and user.view() == before
+}
+
+test "a warp spoils a click only if it moves the pointer" {
+  var user = in_edit()
+  user.press(480.0, 220.0)
+  user.at.y = each(220.0, 225.0)
+  user.menu.warp_to(user.sample())
+  expect user.release() == if user.at.y == 220.0 { :chosen("copy") } else { :pending }
+}
+
+// After the slide, Print is where Save was.
+test "rings slide onto a press's new screen, and then that press chooses nothing" {
+  var user = User.opened_at(400.0, 300.0)
+  user.screen = Screen(0.0, 0.0, 460.0, 600.0)
+  expect user.click(400.0, 220.0) == :pending and user.centers() == [(340.0, 300.0)]
+  expect user.click(400.0, 220.0) == :chosen("print")
+}
