@@ -47,7 +47,7 @@ pub type Outcome =
   | canceled
   // It meant an item that's disabled, or that's in a disabled submenu.
   | disabled(Text)
-  // It stopped on a submenu.
+  // It stopped on a submenu, and `stays_open` is off.
   | unfinished(Text)
   // It fit both of these equally well.
   | ambiguous(Text, Text)
@@ -248,7 +248,10 @@ fn Menu.finish(edit self) -> Outcome {
   }
 
   :drawing(ended) = replace(edit @state, :closed) else return :canceled
-  @outcome(ended.aim(@layout))
+  hubs = if @options.stays_open { ended.hubs_to_keep(@layout) } else { [] }
+  if hubs.is_empty() { return @outcome(ended.aim(@layout)) }
+  @state = :open(OpenMenu(hubs, ended.screen, @options))
+  :pending
 }
 
 // Keys work only in a menu that's staying open, while nothing is pressed, and otherwise change

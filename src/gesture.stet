@@ -472,6 +472,41 @@ pub fn Gesture.aim(self, layout: Layout) -> Aim {
   if aim is not :center and @tied_zigzag(layout) is some((a, b)) { :tied(a, b) } else { aim }
 }
 
+// Returns the rings that a release may leave open, at their places around the real pointer. There
+// are none unless it's on a submenu, or on a center that it hasn't left since that ring opened.
+pub fn Gesture.hubs_to_keep(self, layout: Layout) -> List<Hub> {
+  proved require mark.are_in(@hubs, layout)
+  claim mark.are_in(result, layout)
+
+  var hubs = List<Hub>()
+  match @aim(layout) {
+    :center => if @is_on_new_center() { hubs = @hubs_passed(layout) }
+    :item(place) => if layout.slot(place).opens is some(ring) {
+      hubs = @hubs_passed(layout)
+      hubs.push(Hub { ring, origin: @stroke.tip, position: @stroke.last_kept() })
+    }
+    :nothing | :tied(_, _) => {}
+  }
+
+  hubs.map(hub => Hub { ..hub, origin: hub.origin + @warp })
+}
+
+// Whether the pointer has been on the last ring's center ever since that ring opened. The pause
+// that last found it there either opened the ring, or went back to it.
+fn Gesture.is_on_new_center(self) -> Bool {
+  is_back = @stroke.first > 0 and @base == @hubs.size - 1
+  not @has_left and not is_back
+}
+
+// Returns the rings on the way to the pointer, whether or not they're showing.
+fn Gesture.hubs_passed(self, layout: Layout) -> List<Hub> {
+  proved require mark.are_in(@hubs, layout)
+
+  if not @hubs.is_empty() { return @shown_hubs(layout) }
+  :found(fit) = mark.read_mark(layout, top_ring, @stroke) else return [press_hub(@stroke)]
+  fit.hubs
+}
+
 // Returns two items that the stroke fits equally well, if it has turned toward both since the last
 // pause. Open rings mustn't settle that. They may have been left behind, or have opened a few
 // pixels short of the corner, or on one of two submenus.

@@ -5,10 +5,12 @@ import ./point { Point }
 pub data Options {
   // The radius of a ring's center. Every leg of a stroke has to be longer than this.
   dead_zone: F64 = 20.0,
-  // The outer radius of a ring. A wedge can still be chosen from beyond it.
+  // The outer radius of a ring. A stroke can still choose a wedge from beyond it.
   radius: F64 = 120.0,
   // How long the pointer has to rest before a ring opens.
   pause: Duration = 300ms,
+  // Whether a click, or a release on a submenu, leaves the menu open.
+  stays_open: Bool = false,
 }
 
 pub fn check_options(options: Options) fails BadInput {

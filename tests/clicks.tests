@@ -1,7 +1,7 @@
 // Clicks in a menu that stays open.
 
-import markingmenu { MenuKey, Sample, Screen }
-import ./user { User }
+import markingmenu { MenuKey, Options, Sample, Screen }
+import ./user { User, editor }
 
 // Returns someone with the top ring open at (400, 300), and Edit's at (480, 300).
 fn in_edit() -> User {
@@ -80,7 +80,7 @@ test "a run of quick clicks opens one ring, and doesn't close it" {
 }
 
 test "a double click runs nothing if the caller opened the menu after its first half" {
-  var user = User()
+  var user = User(editor(Options {}))
   expect user.click(740.0, 60.0) == :canceled
   user.menu.open_at(740.0, 60.0, user.screen)
   expect user.click(740.0, 60.0, 100ms) == :pending

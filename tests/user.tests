@@ -4,7 +4,7 @@ import markingmenu {
   Menu, MenuKey, Options, Outcome, Point, Sample, Screen, View, command, submenu,
 }
 
-pub fn editor(options: Options = Options {}) -> Menu {
+pub fn editor(options: Options = Options { stays_open: true }) -> Menu {
   paste = [command("plain", "Plain", :northwest), command("styled", "Styled", :southeast)]
   edits = [
     command("copy", "Copy", :north),

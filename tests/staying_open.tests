@@ -1,0 +1,136 @@
+// Which releases leave a menu open, with the `stays_open` option.
+
+import markingmenu { Options }
+import ./user { User, editor }
+
+test "a click opens the menu, and two more choose a submenu's command" {
+  var user = User()
+  expect user.click(400.0, 300.0) == :pending
+  expect user.centers() == [(400.0, 300.0)] and user.highlighted() is none
+  user.move_to(480.0, 300.0)
+  user.wait(1s)
+  expect user.highlighted() == "edit" and user.centers().size == 1
+  expect user.click(480.0, 300.0) == :pending
+  expect user.click(480.0, 220.0) == :chosen("copy") and not user.menu.is_open()
+}
+
+test "with the option off, no release leaves the menu open" {
+  var user = User(editor(Options {}))
+  expect user.click(400.0, 300.0) == :canceled and not user.menu.is_open()
+  expect user.drag([(400.0, 300.0), (480.0, 300.0)]) == :unfinished("edit")
+  expect not user.menu.is_open()
+}
+
+test "each ring slides onto the screen by itself" {
+  var user = User()
+  expect user.click(795.0, 300.0) == :pending and user.centers() == [(680.0, 300.0)]
+  expect user.click(760.0, 300.0) == :pending
+  expect user.centers() == [(680.0, 300.0), (680.0, 300.0)]
+  expect user.click(680.0, 380.0) == :pending and user.click(740.0, 440.0) == :chosen("styled")
+}
+
+test "a double click doesn't run the command that slid under the pointer" {
+  var user = User()
+  expect user.click(740.0, 60.0) == :pending
+  expect user.centers() == [(680.0, 120.0)] and user.highlighted() is none
+  expect user.click(740.0, 60.0, 100ms) == :pending and user.centers() == [(680.0, 120.0)]
+  expect user.click(740.0, 60.0) == :chosen("print")
+}
+
+test "a release on a submenu opens its ring there, and a click can go back or cancel" {
+  var user = User()
+  user.menu.set_enabled("edit", each(true, false))
+  user.press(400.0, 300.0)
+  user.draw_to(480.0, 300.0)
+  user.wait(each(0s, 400ms))
+  expect user.release() == :pending and user.centers() == [(400.0, 300.0), (480.0, 300.0)]
+  expect user.highlighted() is none and user.view().trail.is_empty()
+
+  var other = copy user
+  expect user.click(each(480.0, 320.0), 300.0) == :pending and user.centers() == [(400.0, 300.0)]
+  expect other.click(100.0, 100.0) == :canceled and not other.menu.is_open()
+}
+
+test "a stroke that comes back to a center cancels, even after a pause there" {
+  var user = User()
+  user.press(400.0, 300.0)
+  user.draw_to(480.0, 300.0)
+  user.wait(each(0s, 400ms))
+  user.draw_to(400.0, 300.0)
+  user.wait(each(0s, 400ms))
+  expect user.release() == :canceled and not user.menu.is_open()
+}
+
+test "a submenu's center leaves the menu open only if the pointer has kept to it" {
+  var user = User()
+  user.press(400.0, 300.0)
+  user.draw_to(480.0, 300.0)
+  user.wait(400ms)
+  has_left = each(false, true)
+  user.draw_to(480.0, if has_left { 279.0 } else { 280.0 })
+  user.draw_to(480.0, 295.0)
+  user.wait(each(0s, 400ms))
+  expect user.release() == if has_left { :canceled } else { :pending }
+  expect user.centers() == if has_left { [] } else { [(400.0, 300.0), (480.0, 300.0)] }
+}
+
+test "a ring that opens after going back can stay open, even over the press" {
+  var user = User()
+  user.press(400.0, 300.0)
+  for x in [330.0, 400.0, 430.0, 415.0] {
+    user.draw_to(x, 300.0)
+    user.wait(400ms)
+  }
+
+  expect user.release() == :pending and user.centers() == [(400.0, 300.0), (430.0, 300.0)]
+}
+
+test "a long click that wobbles leaves the top ring open at its press" {
+  var user = User()
+  user.press(400.0, 300.0)
+  user.draw_to(420.0, 300.0)
+  user.wait(each(0s, 5s))
+  expect user.release() == :pending and user.centers() == [(400.0, 300.0)]
+}
+
+test "a zigzag that stops on a submenu opens the rings on the way, each on the screen" {
+  var user = User()
+  user.press(20.0, 440.0)
+
+  // A ring that was already showing opened one sample short of the corner, and stays there.
+  (pause, corner) = each((0s, 200.0), (400ms, 196.0))
+  user.wait(pause)
+  user.draw_to(200.0, 440.0)
+  user.draw_to(200.0, 560.0)
+  expect user.release() == :pending
+  expect user.centers() == [(120.0, 440.0), (corner, 440.0), (200.0, 480.0)]
+  expect user.view().rings.map(ring => ring.opened) == ["edit", "paste", none]
+  expect user.keys([:back]) == :pending and user.highlighted() == "paste"
+}
+
+test "after a warp, the rings stay where they were drawn" {
+  var user = User()
+  user.press(795.0, 300.0)
+  user.wait(400ms)
+  user.at = user.view().pointer
+  user.menu.warp_to(user.sample())
+  user.draw_to(680.0, 380.0)
+  expect user.release() == :pending and user.centers() == [(680.0, 300.0), (680.0, 380.0)]
+}
+
+test "a click that's refused leaves the menu open" {
+  var user = User()
+  user.menu.set_enabled("save", false)
+  expect user.click(400.0, 300.0) == :pending and user.click(400.0, 220.0) == :disabled("save")
+  expect user.click(438.0, 208.0) == :ambiguous("save", "print")
+  expect user.centers() == [(400.0, 300.0)] and user.click(460.0, 240.0) == :chosen("print")
+}
+
+test "a stroke that's refused still closes the menu" {
+  var user = User()
+  user.menu.set_enabled("save", false)
+  expect user.drag([(400.0, 300.0), (400.0, 220.0)]) == :disabled("save")
+  expect not user.menu.is_open()
+  expect user.drag([(400.0, 300.0), (438.0, 208.0)]) == :ambiguous("save", "print")
+  expect not user.menu.is_open()
+}
