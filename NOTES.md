@@ -4,7 +4,7 @@
 - **Should the last ring cover earlier centers during a drag from its own center, too?** A drag there is a stroke, "as after going back", so for now it doesn't: a release on any open ring's center cancels, and a pause there goes back. Where a label lies over an earlier center, a click on it chooses it, but a drag onto it chooses nothing.
 
 ## Rules that must always hold
-1. A clean stroke chooses the same command whether or not the rings appear, wherever I pause. A stroke that returns to the press or an earlier corner, within a dead zone, and pauses there isn't clean. A clean stroke also needs some room, since a corner can't be placed exactly: turns of 36 degrees, legs 4 degrees inside their wedges, and 25 pixels from a center.
+1. A clean stroke chooses the same command whether or not the rings appear, wherever I pause. A stroke that returns to the press or an earlier corner, within a dead zone, and pauses there isn't clean. For a drag in an open menu, the earlier rings' centers count as corners. A clean stroke also needs some room, since a corner can't be placed exactly: turns of 36 degrees, legs 4 degrees inside their wedges, and 25 pixels from a center.
 2. Disabling an item never changes another's direction, and never hands its strokes to a neighbor.
 3. Releasing at the center chooses nothing. For a stroke, that's any open ring's center. For a click, it's the last ring's, which covers the others.
 4. A stroke that fits two commands equally well is refused. An open ring refuses just two kinds of tie: a heading between two wedges, and a zigzag that has turned toward both items since the last pause. The rest go to the highlighted wedge.

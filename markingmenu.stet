@@ -156,6 +156,7 @@ fn Menu.is_repeat(self, press: Sample) -> Bool {
 
 // This can be given every move, even while the menu is closed.
 pub fn Menu.move_to(edit self, sample: Sample) {
+  if @state is :open(open) and open.drag(sample) is some(active) { @state = :drawing(active) }
   match edit @state {
     :closed => {}
     :drawing(active) => active.move_to(@layout, sample)

@@ -38,7 +38,13 @@ pub type Gesture {
   pub readonly hubs: List<Hub>,
   // Which of them the stroke is read from. That's the last one that a pause went back to.
   pub readonly base: Size,
+  // Which of them the whole stroke is read from. That's the top one, unless a drag began on
+  // another.
+  pub readonly root: Size,
   pub readonly whole: Whole?,
+  // Whether it began in a menu that was staying open. The stroke's start is then the top ring's
+  // center, which stands in for the press, though the hand may never have been there.
+  is_drag: Bool,
   // How far the pointer has been warped. The stroke and the hubs leave this out, so they hold only
   // what the hand did.
   pub readonly warp: Point,
@@ -53,9 +59,9 @@ pub type Gesture {
 }
   claim @base == 0 or @base < @hubs.size
   claim if @whole is some(whole) {
-    @base > 0 and are_in_step(whole.stroke, @stroke)
+    @base > @root and are_in_step(whole.stroke, @stroke)
   } else {
-    @base == 0
+    @base == @root
   }
   claim if @hubs.size > 0 { identical(@hubs[0], press_hub(@stroke)) } else { @stroke.first == 0 }
 
@@ -75,13 +81,44 @@ pub fn Gesture.new(press: Sample, screen: Screen, options: Options) -> Gesture {
     stroke: Stroke(press.at, options.dead_zone),
     hubs: [],
     base: 0,
+    root: 0,
     whole: none,
+    is_drag: false,
     warp: Point { x: 0.0, y: 0.0 },
     last_pause: Pause { position: 0, rings: 1 },
     pause: options.pause,
     rest: press.at,
     rest_began: press.time,
     has_left: false,
+  }
+}
+
+// Starts a stroke from the last of some open rings, as if it had just gone back there. `path` is
+// what has been drawn since the press, and any pause on it doesn't count.
+pub fn Gesture.drag(
+  hubs: [Hub],
+  path: Stroke,
+  now: Duration,
+  screen: Screen,
+  options: Options,
+) -> Gesture {
+  proved require hubs.size > 0 and hubs[0].ring == top_ring and hubs[0].position == 0
+
+  last = hubs.size - 1
+  Gesture {
+    screen,
+    stroke: path.started_from(hubs[0].origin),
+    hubs,
+    base: last,
+    root: last,
+    whole: none,
+    is_drag: true,
+    warp: Point { x: 0.0, y: 0.0 },
+    last_pause: Pause { position: 1, rings: hubs.size },
+    pause: options.pause,
+    rest: path.tip,
+    rest_began: now,
+    has_left: path.strays_from(hubs[last].origin, 0, path.points.size - 1),
   }
 }
 
@@ -99,11 +136,11 @@ pub fn Gesture.move_to(edit self, layout: Layout, sample: Sample) {
     }
   }
 
-  // The stroke takes nothing from the sample's time, unless a pause goes back to the press.
+  // The stroke takes nothing from the sample's time, unless a pause goes back to its root.
   claim are_in_step(@stroke, (old @stroke).extended(sample.at - @warp))
     and identical(@warp, old @warp)
   claim identical(@whole_stroke(), (old self).whole_stroke().extended(sample.at - @warp))
-    or ((old self).is_paused_on_press(sample.time) and @has_gone_back_to_press())
+    or ((old self).is_paused_on_root(sample.time) and @has_gone_back_to_press())
 
   // Without a pause, the rings stay as they are, or move to the corners of one of its outlines.
   claim if not (old self).has_paused_by(sample.time) {
@@ -129,7 +166,7 @@ pub fn Gesture.move_to(edit self, layout: Layout, sample: Sample) {
   if not @hubs.is_empty() { follow_mark(edit @hubs, base, layout, @stroke, @last_pause) }
   @follow_rest(sample.time)
   prove identical(@base_hubs(), base)
-  prove if @whole is none { identical(@base_hubs()[..], [press_hub(@stroke)][..]) }
+  prove if @whole is none { identical(@base_hubs(), @root_hubs()) }
   prove if not @hubs.is_empty() and clean_mark(layout, @base_hubs(), @stroke) is some(fit) {
     aim_in_rings(layout, @hubs, @stroke) == :item(fit.item)
   }
@@ -164,8 +201,18 @@ pub fn Gesture.whole_stroke(self) -> read Stroke {
 
 pub fn Gesture.has_gone_back_to_press(self) -> Bool { @whole_stroke().first > 0 }
 
-pub spec fn Gesture.is_paused_on_press(self, now: Duration) -> Bool {
-  @has_paused_by(now) and @stroke.ends_near(@stroke.start)
+pub spec fn Gesture.is_paused_on_root(self, now: Duration) -> Bool {
+  @has_paused_by(now) and @root_hubs().any(hub => @stroke.ends_near(hub.origin))
+}
+
+// Returns what the hand has drawn, without the trips that it went back on.
+pub fn Gesture.trail(self) -> [Point] {
+  @stroke.points[if @is_drag { 1 } else { 0 }..]
+}
+
+// Returns the ring that the whole stroke is read from, and those before it.
+pub fn Gesture.root_hubs(self) -> List<Hub> {
+  if @hubs.is_empty() { [press_hub(@stroke)] } else { @hubs[..=@root] }
 }
 
 // Returns the ring that the stroke is read from, and those before it.
@@ -198,7 +245,7 @@ pub fn Gesture.warp_to(edit self, layout: Layout, sample: Sample) {
   claim identical(@warp, sample.at - (old @stroke).tip)
     and are_in_step(@stroke, (old @stroke).extended(sample.at - @warp))
   claim identical(@whole_stroke(), (old self).whole_stroke().extended(sample.at - @warp))
-    or ((old self).is_paused_on_press(sample.time) and @has_gone_back_to_press())
+    or ((old self).is_paused_on_root(sample.time) and @has_gone_back_to_press())
 
   // The jump is no part of the stroke, apart from rounding.
   spec before = (old @stroke).tip
@@ -234,7 +281,7 @@ pub fn Gesture.tick(edit self, layout: Layout, now: Duration) {
 
   claim are_in_step(@stroke, old @stroke)
   claim identical(@whole_stroke(), (old self).whole_stroke())
-    or ((old self).is_paused_on_press(now) and @has_gone_back_to_press())
+    or ((old self).is_paused_on_root(now) and @has_gone_back_to_press())
 
   // A pause leaves the stroke alone, or cuts it back to a ring whose center the pointer is on.
   claim (identical(@stroke, old @stroke) and @base == old @base)
@@ -254,7 +301,8 @@ pub fn Gesture.tick(edit self, layout: Layout, now: Duration) {
 fn Gesture.start_afresh(edit self, take hubs: List<Hub>) {
   proved require hubs.size > 0 and identical(hubs[0], press_hub(@stroke))
 
-  if hubs.size == 1 {
+  if hubs.size - 1 <= @root {
+    @root = hubs.size - 1
     @whole = none
   } else {
     var whole = @whole.take() else Whole { stroke: @stroke, returns: [] }
@@ -430,7 +478,7 @@ pub fn Gesture.overruling(self, layout: Layout) -> Fit? {
 
 // Returns the whole stroke's reading, if it's still clean for a command.
 pub fn Gesture.clean_whole(self, layout: Layout) -> Fit? {
-  fit = try clean_mark(layout, [press_hub(@stroke)], @whole_stroke())
+  fit = try clean_mark(layout, @root_hubs(), @whole_stroke())
   if @is_outranked(fit) { none } else { fit }
 }
 

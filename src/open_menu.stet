@@ -2,8 +2,8 @@
 // position decides. It doesn't know which items are disabled.
 
 import ./angle { Compass, full_turn }
-import ./gesture { Aim }
-import ./input { Options, Screen }
+import ./gesture { Aim, Gesture }
+import ./input { Options, Sample, Screen }
 import ./layout { Layout, Place, Ring }
 import ./mark { Hub }
 import ./picture
@@ -73,6 +73,15 @@ pub fn OpenMenu.press(edit self, layout: Layout, at: Point, screen: Screen, is_r
   press = Press { path: Stroke(at, @options.dead_zone), is_repeat }
   @button = if @last().origin == before { :down(press) } else { :spent }
   @point_at(layout, at)
+}
+
+// Returns the gesture that takes over for this sample, if it drags a press on the last ring's
+// center.
+pub fn OpenMenu.drag(self, sample: Sample) -> Gesture? {
+  :down(Press { path, .. }) = @button else return none
+  is_on_center = @last().origin.distance_to(path.start) <= @options.dead_zone
+  if not is_on_center or path.start.distance_to(sample.at) <= @options.dead_zone { return none }
+  Gesture.drag(@hubs, path, sample.time, @screen, @options)
 }
 
 // A pointer that hasn't moved leaves the highlight where a key put it.

@@ -67,7 +67,7 @@ pub fn draw(active: Gesture, menu: Layout, disabled: Set<Text>, options: Options
   hubs = active.shown_hubs(menu)
   stroke = active.stroke
   last = hubs.last() else {
-    trail = stroke.points.map(point => point + active.warp)
+    trail = active.trail().map(point => point + active.warp)
     return View { rings: [], highlighted: none, trail, pointer: stroke.tip + active.warp }
   }
 
@@ -94,7 +94,7 @@ pub fn draw(active: Gesture, menu: Layout, disabled: Set<Text>, options: Options
   if active.aim(menu) is :item(place) { highlighted = rings[rings.size - 1].wedges[place.slot] }
 
   slide = last_center - last.origin
-  trail = stroke.points.map(point => point + slide)
+  trail = active.trail().map(point => point + slide)
   View { rings, highlighted, trail, pointer: stroke.tip + slide }
 }
 

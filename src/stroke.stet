@@ -126,6 +126,17 @@ pub fn Stroke.cut_back(edit self, position: Size) {
   }
 }
 
+// Returns the same stroke, as if it had begun somewhere else and been cut back.
+pub fn Stroke.started_from(self, start: Point) -> Stroke {
+  Stroke {
+    ..self,
+    start,
+    points: [start] + @points,
+    first: @first + 1,
+    stride_start: @stride_start + 1,
+  }
+}
+
 // Returns the point from which it's read, which is the start unless it has been cut back.
 pub fn Stroke.origin(self) -> Point { @points[@first] }
 
