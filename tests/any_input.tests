@@ -3,20 +3,7 @@
 
 import markingmenu { Item, Menu, Options, Outcome, Point, Sample, Screen, View, command, submenu }
 import random
-
-fn random_tree(depth: Int, prefix: Str, edit rng: random.Rng) -> List<Item> {
-  var items = List<Item>()
-  for n in 0..rng.below(13) {
-    id = "{prefix}/{n}"
-    if depth > 1 and rng.chance(0.4) {
-      items.push(submenu(id, "", random_tree(depth - 1, id, edit rng)))
-    } else {
-      items.push(command(id, ""))
-    }
-  }
-
-  items
-}
+import ./trees { random_tree }
 
 // Draws each item's direction in turn, and expects to get the command at the end.
 fn draw_every_command(edit menu: Menu, items: [Item], corners: [Point], gap: Duration) {
