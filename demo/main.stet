@@ -1,10 +1,12 @@
-// Plays some gestures on an editor's menu, and prints an SVG storyboard of what the user would see.
+// Plays some gestures, clicks and keys on an editor's menu, and prints an SVG storyboard of what
+// the user would see.
 
-import markingmenu { Menu, Outcome, Point, Ring, Sample, Screen, View, Wedge, command, submenu }
+import markingmenu { Menu, MenuKey, Options, Outcome, Point, Ring, Sample, Screen, View, Wedge }
+import markingmenu { Item, command, submenu }
 import markup
 
-fn editor_menu() -> Menu {
-  var menu = Menu([
+fn editor_menu(options: Options) -> Menu {
+  items: List<Item> = [
     command("save", "Save"),
     submenu("edit", "Edit", [
       command("paste", "Paste"),
@@ -14,16 +16,29 @@ fn editor_menu() -> Menu {
     submenu("zoom", "Zoom", [command("in", "In", :east), command("out", "Out", :west)]),
     command("undo", "Undo"),
     command("print", "Print", :northwest),
-  ])
+  ]
 
+  var menu = Menu(items, options)
   menu.set_enabled("print", false)
   menu
 }
 
-// Each gesture begins with a press, and ends with a release after its last step.
-type Step = go(F64, F64) | wait
+// A scene begins with a press, a click or the Menu key, and has its ending after its last step.
+table Input | ending: Str {
+  stroke    | "Letting go"
+  clicks    | "A click"
+  keys      | "Enter"
+}
 
-data Scene { title: Text, x: F64 = 150.0, y: F64 = 210.0, steps: List<Step> }
+type Step = go(F64, F64) | wait | click | key(MenuKey)
+
+data Scene {
+  title: Text,
+  input: Input = :stroke,
+  x: F64 = 150.0,
+  y: F64 = 210.0,
+  steps: List<Step>,
+}
 
 const scenes: List<Scene> = [
   Scene { title: "A beginner waits for the ring", steps: [:wait, :go(60.0, 10.0)] },
@@ -40,15 +55,42 @@ const scenes: List<Scene> = [
     steps: [:wait, :go(-40.0, -40.0)],
   },
   Scene { title: "Back to the center", steps: [:wait, :go(-10.0, -55.0), :go(18.0, 50.0)] },
+  Scene {
+    title: "A click in the corner leaves a ring open",
+    input: :clicks,
+    x: 370.0,
+    y: 370.0,
+    steps: [:go(-90.0, -145.0)],
+  },
+  Scene {
+    title: "A click on Edit opens its ring there",
+    input: :clicks,
+    steps: [:go(90.0, 0.0), :click, :go(0.0, 55.0)],
+  },
+  Scene {
+    title: "The Menu key, South, Enter and Next",
+    input: :keys,
+    x: 200.0,
+    y: 180.0,
+    steps: [:key(:toward(:south)), :key(:enter), :key(:next)],
+  },
 ]
 
 const side = 400.0
 
-// Returns the last thing that was shown, and how the gesture ended. A real program would make these
-// calls from its pointer events and its frame loop.
-fn play(edit menu: Menu, scene: Scene) -> (View, Outcome) {
+fn screen() -> Screen { Screen(0.0, 0.0, side, side) }
+
+// Returns the last thing that was shown, and how the scene ended. A real program would make these
+// calls from its pointer and key events, and its frame loop.
+fn play(scene: Scene) -> (View, Outcome) {
+  var menu = editor_menu(Options { stays_open: scene.input == :clicks })
   var last = Sample(scene.x, scene.y, 0s)
-  menu.press(last, Screen(0.0, 0.0, side, side))
+  match scene.input {
+    :stroke => menu.press(last, screen())
+    :clicks => _ = click(edit menu, last)
+    :keys => menu.open_at(scene.x, scene.y, screen())
+  }
+
   for step in scene.steps {
     match step {
       :go(dx, dy) => for _ in 0..10 {
@@ -59,11 +101,22 @@ fn play(edit menu: Menu, scene: Scene) -> (View, Outcome) {
         last = Sample(last.at.x, last.at.y, last.time + 500ms)
         menu.tick(last.time)
       }
+      :click => _ = click(edit menu, last)
+      :key(key) => _ = menu.press_key(key)
     }
   }
 
-  shown = menu.view() else panic("the pointer is still down")
-  (shown, menu.release(last))
+  shown = menu.view() else panic("the menu is still open")
+  match scene.input {
+    :stroke => (shown, menu.release(last))
+    :clicks => (shown, click(edit menu, last))
+    :keys => (shown, menu.press_key(:enter))
+  }
+}
+
+fn click(edit menu: Menu, sample: Sample) -> Outcome {
+  menu.press(sample, screen())
+  menu.release(sample)
 }
 
 fn describe(outcome: Outcome) -> Text {
@@ -78,8 +131,25 @@ fn describe(outcome: Outcome) -> Text {
   }
 }
 
+// Each ring covers those before it, and all but the last are faded.
+fn draw_open(shown: View) -> List<Html> {
+  var shapes = List<Html>()
+  for ring in shown.rings {
+    wedges = ring.wedges.map(wedge => draw_wedge(ring, wedge, shown.highlighted == wedge))
+    shapes.push("""
+      <g opacity="{if ring.opened is none { 1.0 } else { 0.3 }}">
+        {draw_circle(ring.center, ring.outer_radius)}
+        {wedges}
+        {draw_circle(ring.center, ring.inner_radius)}
+      </g>
+      """)
+  }
+
+  shapes
+}
+
 // The last ring is drawn in full. The earlier ones are just their centers, which are the way back.
-fn draw(shown: View) -> List<Html> {
+fn draw_gesture(shown: View) -> List<Html> {
   var shapes = List<Html>()
   if shown.rings.last() is some(ring) {
     for wedge in ring.wedges {
@@ -87,11 +157,7 @@ fn draw(shown: View) -> List<Html> {
     }
   }
 
-  for Ring { center, inner_radius, .. } in shown.rings {
-    shapes.push("""
-      <circle cx="{center.x}" cy="{center.y}" r="{inner_radius}" fill="white" stroke="#2b313a"/>
-      """)
-  }
+  for ring in shown.rings { shapes.push(draw_circle(ring.center, ring.inner_radius)) }
 
   trail = shown.trail.map(point => pair(point)).join(" ")
   shapes.push("""
@@ -100,6 +166,12 @@ fn draw(shown: View) -> List<Html> {
     """)
 
   shapes
+}
+
+fn draw_circle(center: Point, radius: F64) -> Html {
+  """
+    <circle cx="{center.x}" cy="{center.y}" r="{radius}" fill="white" stroke="#2b313a"/>
+    """
 }
 
 fn draw_wedge(ring: Ring, wedge: Wedge, is_highlighted: Bool) -> Html {
@@ -128,21 +200,21 @@ fn rim(ring: Ring, degrees: F64) -> Point {
 fn pair(point: Point) -> Text { "{point.x.to_fixed(1)},{point.y.to_fixed(1)}" }
 
 fn storyboard() -> Html {
-  var menu = editor_menu(), panels = List<Html>()
+  var panels = List<Html>()
   for at, scene in scenes {
-    (shown, outcome) = play(edit menu, scene)
+    (shown, outcome) = play(scene)
     panels.push("""
       <g transform="translate({at % 3 * 410 + 10} {at / 3 * 410 + 10})">
         <rect width="{side}" height="{side}" fill="#efede6"/>
         <text x="200" y="24" font-weight="bold">{scene.title}</text>
-        <text x="200" y="46">Letting go {describe(outcome)}</text>
-        {draw(shown)}
+        <text x="200" y="46">{scene.input.ending} {describe(outcome)}</text>
+        {if shown.is_staying_open { draw_open(shown) } else { draw_gesture(shown) }}
       </g>
       """)
   }
 
   """
-    <svg xmlns="http://www.w3.org/2000/svg" width="1240" height="830">
+    <svg xmlns="http://www.w3.org/2000/svg" width="1240" height="1240">
       <g font-family="sans-serif" font-size="14" text-anchor="middle">{panels}</g>
     </svg>
     """
