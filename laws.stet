@@ -1,4 +1,5 @@
-// Rules about whole gestures. Each is a function that plays one, and is only here for its proof.
+// Rules about whole gestures, begun on a closed menu. Each is a function that plays one, and is
+// only here for its proof.
 
 part of markingmenu
 
@@ -30,6 +31,7 @@ fn Hand.follow(edit self, step: Step) {
 
 spec fn Menu.is_following(self, hand: Hand) -> Bool {
   @state is :drawing(active)
+    and active.root == 0
     and gesture.are_in_step(active.stroke, hand.path)
     and (identical(active.whole_stroke(), hand.path) or active.has_gone_back_to_press())
     and identical(active.warp, hand.warp)
@@ -61,6 +63,7 @@ fn Menu.play_with(edit self, edit hand: Hand, step: Step) {
 
 // Plays a gesture up to its release, and returns what the hand did.
 fn Menu.play_from(edit self, screen: Screen, first: Sample, steps: [Step]) -> Hand {
+  proved require @state is not :open(_)
   claim @is_following(result) and identical((@layout, @options), (old @layout, old @options))
   claim @state is :drawing(active) and identical(active.screen, screen)
   claim identical((result.path.start, result.path.dead_zone), (first.at, old @options.dead_zone))
@@ -104,6 +107,8 @@ fn clean_stroke_ignores_time(
   steps: [Step],
   last: Sample,
 ) -> (Stroke, Gesture, Outcome) {
+  proved require menu.state is not :open(_)
+
   spec tree = old menu.layout
   spec base = [gesture.press_hub(result.0)]
   claim identical(menu.layout, tree)
@@ -129,6 +134,8 @@ fn clean_shape_chooses_its_command(
   steps: [Step],
   last: Sample,
 ) -> (Stroke, Bool, Outcome) {
+  proved require menu.state is not :open(_)
+
   spec tree = old menu.layout
   spec offered = result.0.outlines(tree.depth)
   claim every legs in offered {
@@ -159,15 +166,19 @@ fn center_chooses_nothing(
   steps: [Step],
   last: Sample,
 ) -> Bool {
+  proved require menu.state is not :open(_)
   claim result
 
   dead_zone = menu.options.dead_zone
   hand = menu.play_from(screen, first, steps)
-  not first.at.distance_to(last.at - hand.warp) <= dead_zone or menu.release(last) == :canceled
+  if not first.at.distance_to(last.at - hand.warp) <= dead_zone { return true }
+  outcome = menu.release(last)
+  outcome == :canceled or (outcome == :pending and menu.options.stays_open)
 }
 
 // At any point in a gesture, the last ring has the caller's radius and is on the press's screen.
 fn last_ring_is_on_screen(edit menu: Menu, screen: Screen, first: Sample, steps: [Step]) -> View? {
+  proved require menu.state is not :open(_)
   claim result is some(view)
     and if view.rings.last() is some(ring) {
       identical(ring.outer_radius, old menu.options.radius) and picture.is_on_screen(ring, screen)
@@ -216,6 +227,7 @@ fn disabling_redirects_nothing(
   steps: [Step],
   last: Sample,
 ) -> Bool {
+  proved require menu.state is not :open(_)
   claim if succeeds { result }
 
   var changed = copy menu
@@ -246,7 +258,7 @@ proof fn outcomes_differ_by(changed: Menu, menu: Menu, id: Str, aim: Aim) {
 
 // Whether two menus are the same, except that the first may also have this item disabled.
 spec fn differs_by(changed: Menu, menu: Menu, id: Str) -> Bool {
-  identical((changed.layout, changed.state), (menu.layout, menu.state)) and every other: Text {
+  identical(changed, Menu { ..menu, disabled: changed.disabled }) and every other: Text {
     changed.disabled.has(other) == menu.disabled.has(other)
       or (other == id and changed.disabled.has(other))
   }

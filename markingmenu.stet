@@ -134,6 +134,7 @@ pub fn Menu.is_open(self) -> Bool { @state is not :closed }
 pub fn Menu.press(edit self, sample: Sample, screen: Screen) {
   claim if (old @state) is not :open(_) {
     @state is :drawing(active)
+      and active.root == 0
       and identical((active.stroke.start, active.screen), (sample.at, screen))
       and identical(active.stroke.dead_zone, @options.dead_zone)
   }
@@ -195,20 +196,22 @@ pub fn Menu.release(edit self, sample: Sample) -> Outcome {
   // A release near the press chooses nothing, whatever happened in between.
   claim if (old @state) is :drawing(active) {
     if active.stroke.start.distance_to(sample.at - active.warp) <= active.stroke.dead_zone {
-      result == :canceled
+      result is :canceled | :pending
     }
   } else if (old @state) is :closed {
     result == :canceled
   }
 
   // The laws rest on these two.
-  claim if (old @state) is :drawing(active) {
-    result == @outcome(active.moved_to(@layout, sample).aim(@layout))
-  }
+  claim if (old @state) is :drawing(active) { result == @ending(active.moved_to(@layout, sample)) }
 
   claim if (old @state) is :drawing(active) {
     ended = active.moved_to(@layout, sample)
     if ended.clean_whole(@layout) is some(fit) { result == @outcome(:item(fit.item)) }
+  }
+
+  claim if result is :ambiguous(a, b) {
+    a != b and @layout.find(a) is not none and @layout.find(b) is not none
   }
 
   claim if result is :chosen(id) { not @disabled.has(id) }
@@ -218,9 +221,14 @@ pub fn Menu.release(edit self, sample: Sample) -> Outcome {
       and every outer in @layout.rings[place.ring].path { not @disabled.has(outer) }
   }
 
-  claim if (old @state) is not :open(_) {
-    identical(self, Menu { ..old self, state: :closed, pointer: sample.at, last_release: sample })
-  }
+  claim identical(self, Menu {
+    ..old self,
+    state: @state,
+    pointer: sample.at,
+    last_release: sample,
+  })
+
+  claim if (old @state) is not :open(_) { @is_left_by_gesture(result) }
 
   @move_to(sample)
   @last_release = sample
@@ -229,13 +237,14 @@ pub fn Menu.release(edit self, sample: Sample) -> Outcome {
 }
 
 fn Menu.finish(edit self) -> Outcome {
-  proved require @state is not :open(_)
-  claim if (old @state) is :drawing(active) { result == @outcome(active.aim(@layout)) }
+  proved require @state is not :open(_) and @pointer is not none
+  claim if (old @state) is :drawing(active) { result == @ending(active) }
+  claim identical(self, Menu { ..old self, state: @state }) and @is_left_by_gesture(result)
 
   // The center of every open ring chooses nothing too.
   claim if (old @state) is :drawing(active) {
     if active.shown_hubs(@layout).any(hub => active.stroke.ends_near(hub.origin)) {
-      result == :canceled
+      result is :canceled | :pending
     }
   }
 
@@ -253,6 +262,19 @@ fn Menu.finish(edit self) -> Outcome {
   if hubs.is_empty() { return @outcome(ended.aim(@layout)) }
   @state = :open(OpenMenu(hubs, ended.screen, @options))
   :pending
+}
+
+// What a gesture's release returns.
+spec fn Menu.ending(self, ended: Gesture) -> Outcome {
+  require mark.are_in(ended.hubs, @layout)
+
+  is_kept = @options.stays_open and not ended.hubs_to_keep(@layout).is_empty()
+  if is_kept { :pending } else { @outcome(ended.aim(@layout)) }
+}
+
+// A gesture closes the menu, unless the option keeps it open and the outcome says so.
+spec fn Menu.is_left_by_gesture(self, outcome: Outcome) -> Bool {
+  if outcome is :pending { @options.stays_open and @state is :open(_) } else { @state is :closed }
 }
 
 // Keys work only in a menu that's staying open, while nothing is pressed, and otherwise change

@@ -8,7 +8,7 @@ import ./src/wedge
 fn Menu.release_from(edit self, active: Gesture, last: Sample) -> (Gesture, Outcome) {
   proved require @state is :drawing(current) and identical(current, active)
   claim identical(result.0, active.moved_to(@layout, last))
-    and identical(self, Menu { ..old self, state: :closed, pointer: last.at, last_release: last })
+    and identical(self, Menu { ..old self, state: @state, pointer: last.at, last_release: last })
   claim @reports(result.1, result.0.aim(@layout))
 
   (active.moved_to(@layout, last), @release(last))
@@ -23,12 +23,19 @@ spec fn Menu.names(self, outcome: Outcome, place: Place) -> Bool {
 }
 
 spec fn Menu.reports(self, outcome: Outcome, aim: Aim) -> Bool {
+  if outcome is :pending { return @may_stay_open(aim) }
   (outcome is :canceled) == (aim is :center)
     and (outcome is :missed) == (aim is :nothing)
     and (outcome is :ambiguous(_, _)) == (aim is :tied(_, _))
     and every place: Place {
       @names(outcome, place) == (aim is :item(aimed) and aimed == place)
     }
+}
+
+// Only the option leaves a menu open, and only after a release on a center or a submenu.
+spec fn Menu.may_stay_open(self, aim: Aim) -> Bool {
+  is_submenu = aim is :item(place) and @layout.has(place) and @layout.slot(place).opens is not none
+  @options.stays_open and (aim is :center or is_submenu)
 }
 
 // With no ring showing, the stroke's legs decide, and a tie is refused.
@@ -84,10 +91,16 @@ fn release_in_ring(edit menu: Menu, active: Gesture, last: Sample) -> Outcome {
   spec is_on_center = ended.stroke.ends_near(ended.stroke.start)
     or hubs.any(hub => ended.stroke.ends_near(hub.origin))
   spec is_tied = ended.tied_zigzag(old menu.layout) is not none
-  claim (result is :canceled) == is_on_center
+  spec aim = ended.aim(old menu.layout)
+  claim if result is :pending {
+    menu.may_stay_open(aim)
+  } else {
+    (result is :canceled) == is_on_center
+  }
+
   claim if is_tied and not is_on_center { result is :ambiguous(_, _) }
 
-  claim if not is_on_center and hubs.last() is some(hub) {
+  claim if not is_on_center and result is not :pending and hubs.last() is some(hub) {
     ring = menu.layout.rings[hub.ring]
     heading = ended.heading_from(hub)
     every place: Place {
@@ -108,7 +121,11 @@ fn release_in_ring(edit menu: Menu, active: Gesture, last: Sample) -> Outcome {
     }
   }
 
-  menu.release_from(active, last).1
+  (final, outcome) = menu.release_from(active, last)
+  meant = final.aim(menu.layout)
+  prove (meant is :center) == is_on_center
+  prove if is_tied and not is_on_center { meant is :tied(_, _) }
+  outcome
 }
 
 // While a stroke is one straight line, no sample but a pause opens a submenu, and a release can

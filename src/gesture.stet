@@ -124,7 +124,7 @@ pub fn Gesture.drag(
 
 pub fn Gesture.move_to(edit self, layout: Layout, sample: Sample) {
   proved require mark.are_in(@hubs, layout)
-  claim mark.are_in(@hubs, layout)
+  claim mark.are_in(@hubs, layout) and @root <= old @root
 
   // Whatever rings are open, and however they came to be, a clean stroke aims at its command.
   claim if @clean_whole(layout) is some(fit) { @aim(layout) == :item(fit.item) }
@@ -240,7 +240,7 @@ pub fn Gesture.moved_to(take self, layout: Layout, sample: Sample) -> Gesture {
 
 pub fn Gesture.warp_to(edit self, layout: Layout, sample: Sample) {
   proved require mark.are_in(@hubs, layout)
-  claim mark.are_in(@hubs, layout)
+  claim mark.are_in(@hubs, layout) and @root <= old @root
 
   claim identical(@warp, sample.at - (old @stroke).tip)
     and are_in_step(@stroke, (old @stroke).extended(sample.at - @warp))
@@ -273,7 +273,7 @@ proof fn warp_only_rounds(tip: Point, at: Point) {
 
 pub fn Gesture.tick(edit self, layout: Layout, now: Duration) {
   proved require mark.are_in(@hubs, layout)
-  claim mark.are_in(@hubs, layout)
+  claim mark.are_in(@hubs, layout) and @root <= old @root
   claim @has_paused_by(now) or identical(self, old self)
   claim if @has_paused_by(now) {
     @is_as_paused() and @last_pause.position == @stroke.points.size - 2
@@ -473,11 +473,15 @@ pub fn Gesture.shown_hubs(self, layout: Layout) -> List<Hub> {
 
 // Returns the whole stroke's reading, if it outranks having gone back to a submenu.
 pub fn Gesture.overruling(self, layout: Layout) -> Fit? {
+  proved require mark.are_in(@hubs, layout)
+
   if @whole is none { none } else { @clean_whole(layout) }
 }
 
 // Returns the whole stroke's reading, if it's still clean for a command.
 pub fn Gesture.clean_whole(self, layout: Layout) -> Fit? {
+  proved require mark.are_in(@hubs, layout)
+
   fit = try clean_mark(layout, @root_hubs(), @whole_stroke())
   if @is_outranked(fit) { none } else { fit }
 }
@@ -525,6 +529,11 @@ pub fn Gesture.aim(self, layout: Layout) -> Aim {
 pub fn Gesture.hubs_to_keep(self, layout: Layout) -> List<Hub> {
   proved require mark.are_in(@hubs, layout)
   claim mark.are_in(result, layout)
+  claim match @aim(layout) {
+    :center => result.is_empty() != @is_on_new_center()
+    :item(place) => result.last()?.ring == layout.slot(place).opens
+    :nothing | :tied(_, _) => result.is_empty()
+  }
 
   var hubs = List<Hub>()
   match @aim(layout) {
@@ -549,6 +558,7 @@ fn Gesture.is_on_new_center(self) -> Bool {
 // Returns the rings on the way to the pointer, whether or not they're showing.
 fn Gesture.hubs_passed(self, layout: Layout) -> List<Hub> {
   proved require mark.are_in(@hubs, layout)
+  claim result.size > 0 and mark.are_in(result, layout)
 
   if not @hubs.is_empty() { return @shown_hubs(layout) }
   :found(fit) = mark.read_mark(layout, top_ring, @stroke) else return [press_hub(@stroke)]

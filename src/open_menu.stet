@@ -4,7 +4,7 @@
 import ./angle { Compass, full_turn }
 import ./gesture { Aim, Gesture }
 import ./input { Options, Sample, Screen }
-import ./layout { Layout, Place, Ring }
+import ./layout { Layout, Place, Ring, top_ring }
 import ./mark { Hub }
 import ./picture
 import ./point { Point }
@@ -28,6 +28,7 @@ pub type OpenMenu {
   pub readonly highlighted: Size?,
   pub readonly button: Button,
 } where hubs.size > 0
+  claim @hubs[0].position == 0
 
 // Whether its rings and its highlighted item exist.
 pub spec fn OpenMenu.is_in(self, layout: Layout) -> Bool {
@@ -37,6 +38,7 @@ pub spec fn OpenMenu.is_in(self, layout: Layout) -> Bool {
 
 pub fn OpenMenu.new(hubs: [Hub], screen: Screen, options: Options) -> OpenMenu {
   proved require hubs.size > 0
+  claim result.hubs.size == hubs.size and every at, hub in hubs { result.hubs[at].ring == hub.ring }
 
   slid = hubs.map(hub => slid_hub(hub.ring, hub.origin, options, screen))
   OpenMenu { options, screen, hubs: slid, highlighted: none, button: :up }
@@ -67,17 +69,20 @@ fn OpenMenu.point_at(edit self, layout: Layout, at: Point) {
 pub fn OpenMenu.press(edit self, layout: Layout, at: Point, screen: Screen, is_repeat: Bool) {
   proved require @is_in(layout)
 
-  // Nothing moves unless the screen has changed. If it has, the press was aimed at the old ring.
+  // If the ring has to slide onto a new screen, the press was aimed at its old place.
   before = @last().origin
-  self = OpenMenu(@hubs, screen, @options)
+  is_new_screen = screen != @screen
+  if is_new_screen { self = OpenMenu(@hubs, screen, @options) }
   press = Press { path: Stroke(at, @options.dead_zone), is_repeat }
-  @button = if @last().origin == before { :down(press) } else { :spent }
+  @button = if is_new_screen and @last().origin != before { :spent } else { :down(press) }
   @point_at(layout, at)
 }
 
 // Returns the gesture that takes over for this sample, if it drags a press on the last ring's
 // center.
 pub fn OpenMenu.drag(self, sample: Sample) -> Gesture? {
+  proved require @hubs[0].ring == top_ring
+
   :down(Press { path, .. }) = @button else return none
   is_on_center = @last().origin.distance_to(path.start) <= @options.dead_zone
   if not is_on_center or path.start.distance_to(sample.at) <= @options.dead_zone { return none }
