@@ -8,7 +8,7 @@ pub module
 // A release has to prove every index, range and sum in the package.
 must only panic explicitly
 
-part laws, release_laws
+part laws, open_laws, release_laws
 
 import ./src/angle
 import ./src/gesture { Aim, Gesture }
@@ -75,7 +75,9 @@ pub type Menu {
 }
   claim 0.0 < @options.dead_zone < @options.radius <= 1e15 and @options.pause >= 0s
   claim if @state is :drawing(active) { mark.are_in(active.hubs, @layout) }
-  claim if @state is :open(open) { open.is_in(@layout) and @pointer is not none }
+  claim if @state is :open(open) {
+    open.is_in(@layout) and identical(open.options, @options) and @pointer is not none
+  }
 
 // Every item starts out enabled.
 pub fn Menu.new(take items: List<Item>, options: Options = Options {}) -> Menu
@@ -210,16 +212,22 @@ pub fn Menu.release(edit self, sample: Sample) -> Outcome {
     if ended.clean_whole(@layout) is some(fit) { result == @outcome(:item(fit.item)) }
   }
 
+  // In a menu that's staying open, a click is all that can decide anything.
+  claim if (old @state) is :open(open)
+      and open.drag(sample) is none
+      and not open.is_click_at(sample.at) {
+    result == :pending and @state is :open(after) and identical(after.hubs, open.hubs)
+  }
+
+  claim if (old @state) is :open(open) and open.is_click_at(sample.at) {
+    @has_clicked(open, sample.at, result)
+  }
+
   claim if result is :ambiguous(a, b) {
     a != b and @layout.find(a) is not none and @layout.find(b) is not none
   }
 
-  claim if result is :chosen(id) { not @disabled.has(id) }
-  claim if result is :chosen(id) {
-    @layout.find(id) is some(place)
-      and @layout.slot(place).opens is none
-      and every outer in @layout.rings[place.ring].path { not @disabled.has(outer) }
-  }
+  claim if result is :chosen(id) { @is_enabled_command(id) }
 
   claim identical(self, Menu {
     ..old self,
@@ -264,6 +272,29 @@ fn Menu.finish(edit self) -> Outcome {
   :pending
 }
 
+// Whether the item whose wedge is at this point has been opened, refused as disabled, or chosen.
+spec fn Menu.has_clicked(self, open: OpenMenu, at: Point, outcome: Outcome) -> Bool {
+  ring = @layout.rings.get(open.last().ring) else return false
+  every slot, item in ring.slots {
+    if open.is_on_wedge(@layout, slot, at) {
+      if item.opens is some(inner) {
+        outcome is :pending and @state is :open(after) and after.has_opened(open, inner)
+      } else if @disabled.has(item.id) or ring.path.any(outer => @disabled.has(outer)) {
+        outcome is :disabled(id) and id == item.id
+      } else {
+        outcome is :chosen(id) and id == item.id
+      }
+    }
+  }
+}
+
+spec fn Menu.is_enabled_command(self, id: Str) -> Bool {
+  not @disabled.has(id)
+    and @layout.find(id) is some(place)
+    and @layout.slot(place).opens is none
+    and every outer in @layout.rings[place.ring].path { not @disabled.has(outer) }
+}
+
 // What a gesture's release returns.
 spec fn Menu.ending(self, ended: Gesture) -> Outcome {
   require mark.are_in(ended.hubs, @layout)
@@ -280,6 +311,11 @@ spec fn Menu.is_left_by_gesture(self, outcome: Outcome) -> Bool {
 // Keys work only in a menu that's staying open, while nothing is pressed, and otherwise change
 // nothing.
 pub fn Menu.press_key(edit self, key: MenuKey) -> Outcome {
+  claim if result is :chosen(id) { @is_enabled_command(id) }
+  claim if not ((old @state) is :open(open) and open.button is :up) {
+    result is :canceled | :pending and identical(self, old self)
+  }
+
   aim = match edit @state {
     :closed => return :canceled
     :drawing(_) => return :pending

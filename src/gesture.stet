@@ -592,6 +592,12 @@ fn aim_in_rings(layout: Layout, hubs: [Hub], stroke: Stroke) -> Aim {
 // Returns what a point's heading from a ring's center means.
 pub fn aim_from(layout: Layout, hub: Hub, at: Point) -> Aim {
   proved require hub.ring < layout.rings.size
+  claim result.is_in(layout) and result is not :center
+  claim if result is :item(place) { place.ring == hub.ring }
+  claim every slot in 0..layout.rings[hub.ring].slots.size {
+    (result is :item(place) and place.slot == slot)
+      == wedge.is_in_wedge(layout.rings[hub.ring], slot, hub.origin.heading_to(at))
+  }
 
   Hub { ring, origin, .. } = hub
   match wedge.target(layout.rings[ring], origin.heading_to(at)) {

@@ -56,6 +56,7 @@ pub type Screen {
   pub readonly right: F64,
   pub readonly bottom: F64,
 }
+  claim @left.is_finite() and @top.is_finite() and @right.is_finite() and @bottom.is_finite()
 
 pub fn Screen.new(left: F64, top: F64, width: F64, height: F64) -> Screen fails BadInput {
   claim if succeeds {

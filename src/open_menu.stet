@@ -29,6 +29,10 @@ pub type OpenMenu {
   pub readonly button: Button,
 } where hubs.size > 0
   claim @hubs[0].position == 0
+  claim every hub in @hubs {
+    picture.is_clear_of_edges(hub.origin, @options.radius, @screen)
+  }
+  claim if @button is :down(press) { identical(press.path.dead_zone, @options.dead_zone) }
 
 // Whether its rings and its highlighted item exist.
 pub spec fn OpenMenu.is_in(self, layout: Layout) -> Bool {
@@ -45,14 +49,29 @@ pub fn OpenMenu.new(hubs: [Hub], screen: Screen, options: Options) -> OpenMenu {
 }
 
 fn slid_hub(ring: Size, at: Point, options: Options, screen: Screen) -> Hub {
+  claim picture.is_clear_of_edges(result.origin, options.radius, screen)
+
   Hub { ring, origin: picture.onto_screen(at, options.radius, screen), position: 0 }
 }
 
 pub fn OpenMenu.last(self) -> Hub { @hubs[@hubs.size - 1] }
 
+// Whether a point is on one of the last ring's wedges, between its center and its rim.
+pub spec fn OpenMenu.is_on_wedge(self, layout: Layout, slot: Int, at: Point) -> Bool {
+  hub = @last()
+  ring = layout.rings.get(hub.ring) else return false
+  @options.dead_zone < hub.origin.distance_to(at) <= @options.radius
+    and wedge.is_in_wedge(ring, slot, hub.origin.heading_to(at))
+}
+
 // Returns what the last ring has at a point, or none if that's outside it.
 pub fn OpenMenu.aim_at(self, layout: Layout, at: Point) -> Aim? {
   proved require @is_in(layout)
+  claim every slot in 0..layout.rings[@last().ring].slots.size {
+    if @is_on_wedge(layout, slot, at) {
+      result is some(:item(place)) and place.ring == @last().ring and place.slot == slot
+    }
+  }
 
   hub = @last()
   distance = hub.origin.distance_to(at)
@@ -89,6 +108,13 @@ pub fn OpenMenu.drag(self, sample: Sample) -> Gesture? {
   Gesture.drag(@hubs, path, sample.time, @screen, @options)
 }
 
+// Whether a release here would end a single click.
+pub spec fn OpenMenu.is_click_at(self, at: Point) -> Bool {
+  @button is :down(press)
+    and not press.is_repeat
+    and press.path.start.distance_to(at) <= @options.dead_zone
+}
+
 // A pointer that hasn't moved leaves the highlight where a key put it.
 pub fn OpenMenu.move_to(edit self, layout: Layout, at: Point, is_new_spot: Bool) {
   proved require @is_in(layout)
@@ -108,9 +134,24 @@ pub fn OpenMenu.warp_to(edit self, layout: Layout, at: Point) {
   @point_at(layout, at)
 }
 
+pub spec fn OpenMenu.has_opened(self, before: OpenMenu, ring: Int) -> Bool {
+  @hubs.size == before.hubs.size + 1 and @last().ring == ring and @highlighted is none
+}
+
 // Returns what a release means, as `press_key` does. The pointer has already moved there.
 pub fn OpenMenu.release(edit self, layout: Layout, at: Point) -> Aim? {
   proved require @is_in(layout)
+  claim every slot, item in layout.rings[(old self).last().ring].slots {
+    if (old @button) is :down(press)
+        and not press.is_repeat
+        and (old self).is_on_wedge(layout, slot, at) {
+      if item.opens is some(ring) {
+        result is none and @has_opened(old self, ring)
+      } else {
+        result is some(:item(place)) and place.ring == (old self).last().ring and place.slot == slot
+      }
+    }
+  }
 
   is_click = @button is :down(press) and not press.is_repeat
   @button = :up

@@ -101,6 +101,23 @@ pub fn draw(active: Gesture, menu: Layout, disabled: Set<Text>, options: Options
 pub fn draw_open(open: OpenMenu, menu: Layout, disabled: Set<Text>, pointer: Point) -> View {
   proved require open.is_in(menu)
 
+  // Every ring is drawn where it's hit.
+  claim result.rings.size == open.hubs.size and every at, ring in result.rings {
+    identical(ring.center, open.hubs[at].origin)
+      and identical(
+        (ring.inner_radius, ring.outer_radius),
+        (open.options.dead_zone, open.options.radius),
+      )
+      and are_wedges(ring.wedges, menu, open.hubs[at].ring, disabled)
+  }
+
+  claim if open.highlighted is some(slot) {
+    result.highlighted is some(lit)
+      and shows(lit, menu, Place { ring: open.last().ring, slot }, disabled)
+  } else {
+    result.highlighted is none
+  }
+
   rings = List.filled_by(
     open.hubs.size,
     at => draw_ring(menu, open.hubs, at, open.hubs[at].origin, disabled, open.options),
@@ -184,10 +201,14 @@ fn between(value: F64, low: F64, high: F64) -> F64 {
 
 // Whether a ring is clear of both edges, along each axis that has room for it.
 pub spec fn is_on_screen(ring: Ring, screen: Screen) -> Bool {
-  (left, right) = (screen.left + ring.outer_radius, screen.right - ring.outer_radius)
-  (top, bottom) = (screen.top + ring.outer_radius, screen.bottom - ring.outer_radius)
-  (not left <= right or left <= ring.center.x <= right)
-    and (not top <= bottom or top <= ring.center.y <= bottom)
+  is_clear_of_edges(ring.center, ring.outer_radius, screen)
+}
+
+pub spec fn is_clear_of_edges(center: Point, radius: F64, screen: Screen) -> Bool {
+  (left, right) = (screen.left + radius, screen.right - radius)
+  (top, bottom) = (screen.top + radius, screen.bottom - radius)
+  (not left <= right or left <= center.x <= right)
+    and (not top <= bottom or top <= center.y <= bottom)
 }
 
 spec fn shows(drawn: Wedge, menu: Layout, place: Place, disabled: Set<Text>) -> Bool {

@@ -1,0 +1,151 @@
+// Rules about menus that stay open. Like the other laws, these are only here for their proofs.
+
+part of markingmenu
+
+// Whether a view highlights this command, and shows it as enabled.
+spec fn offers(shown: View?, id: Str) -> Bool {
+  shown?.highlighted is some(lit) and lit.id == id and lit.is_enabled and not lit.is_submenu
+}
+
+// Whether the menu has closed just if the outcome is a choice or a cancel.
+spec fn Menu.is_settled_by(self, outcome: Outcome) -> Bool {
+  @is_open() != (outcome is :chosen(_) | :canceled) and outcome is not :unfinished(_)
+}
+
+// A key chooses a command just if it's Enter, nothing is pressed, and that command is highlighted
+// and enabled. Returns the view from before the key.
+fn key_chooses_the_highlight(edit menu: Menu, open: OpenMenu, key: MenuKey) -> (View?, Outcome) {
+  proved require menu.state is :open(current) and identical(current, open)
+  claim menu.is_settled_by(result.1)
+  claim every id: Text {
+    (result.1 == :chosen(id)) == (key is :enter and open.button is :up and offers(result.0, id))
+  }
+
+  shown = menu.view()
+  (shown, menu.press_key(key))
+}
+
+// Short of a stroke, a release only chooses the command that its own sample leaves highlighted and
+// enabled. Returns the view as of that sample.
+fn click_chooses_only_the_highlight(edit menu: Menu, last: Sample) -> (View?, Outcome) {
+  proved require menu.state is :open(open) and open.drag(last) is none
+  claim menu.is_settled_by(result.1)
+  claim if result.1 is :chosen(id) { offers(result.0, id) }
+
+  var moved = copy menu
+  moved.move_to(last)
+  (moved.view(), menu.release(last))
+}
+
+// A single click on one of the last ring's wedges means that item, wherever the rings are.
+fn click_means_its_wedge(edit menu: Menu, open: OpenMenu, first: Sample, last: Sample) -> Outcome {
+  proved require menu.state is :open(current) and identical(current, open)
+  proved require not menu.is_repeat(first)
+  proved require first.at.distance_to(last.at) <= open.options.dead_zone
+  claim menu.has_clicked(open, last.at, result)
+
+  menu.press(first, open.screen)
+  prove menu.state is :open(held)
+    and held.is_click_at(last.at)
+    and identical((held.hubs, held.options), (open.hubs, open.options))
+  menu.release(last)
+}
+
+// A click that's pressed within a dead zone of the last release, and under one pause later, chooses
+// nothing, and opens and closes no ring.
+fn double_click_runs_nothing(
+  edit menu: Menu,
+  screen: Screen,
+  before: Sample,
+  first: Sample,
+  last: Sample,
+) -> Bool {
+  claim result
+
+  options = menu.options
+  _ = menu.release(before)
+  :open(open) = copy menu.state else return true
+  if not (before.at.distance_to(first.at) <= options.dead_zone
+      and first.time < before.time + options.pause
+      and first.at.distance_to(last.at) <= options.dead_zone) {
+    return true
+  }
+
+  prove menu.is_repeat(first)
+  menu.press(first, screen)
+  prove menu.state is :open(held) and held.hubs.size == open.hubs.size and held.drag(last) is none
+  menu.release(last) == :pending
+    and menu.state is :open(after)
+    and after.hubs.size == open.hubs.size
+}
+
+// Plays one gesture with the option off, and on a copy with it on. They end the same way, unless
+// the copy stays open where the other chose nothing.
+fn option_changes_no_choice(
+  edit menu: Menu,
+  screen: Screen,
+  first: Sample,
+  steps: [Step],
+  last: Sample,
+) -> (Outcome, Outcome) {
+  proved require menu.state is :closed and not menu.options.stays_open
+  claim result.0 == result.1 or (result.1 is :pending and result.0 is not :chosen(_))
+  claim result.0 is not :pending and not menu.is_open()
+
+  var changed = Menu { ..menu, options: Options { ..menu.options, stays_open: true } }
+  menu.press(first, screen)
+  changed.press(first, screen)
+  for step in steps { play_in_step(edit menu, edit changed, step) }
+  (menu.release(last), changed.release(last))
+}
+
+spec fn are_in_one_gesture(a: Menu, b: Menu) -> Bool {
+  a.state is :drawing(_)
+    and identical((a.layout, a.disabled, a.state), (b.layout, b.disabled, b.state))
+}
+
+fn play_in_step(edit menu: Menu, edit changed: Menu, step: Step) {
+  proved require are_in_one_gesture(menu, changed)
+  claim are_in_one_gesture(menu, changed) and identical(menu.options, old menu.options)
+
+  menu.play(step)
+  changed.play(step)
+}
+
+// Next alone brings the highlight to any item of the last ring.
+fn next_reaches_every_item(edit menu: Menu, open: OpenMenu, wanted: Size) {
+  proved require menu.state is :open(current) and identical(current, open) and open.button is :up
+  proved require wanted < menu.layout.rings[open.last().ring].slots.size
+  claim terminates
+  claim menu.state is :open(after)
+    and identical(after.hubs, open.hubs)
+    and after.highlighted == wanted
+
+  spec ring = menu.layout.rings[open.last().ring]
+  while menu.state is :open(now) and now.highlighted != wanted {
+    invariant identical(menu.layout, old menu.layout)
+    invariant menu.state is :open(same) and identical(same.hubs, open.hubs) and same.button is :up
+    decreases menu.way_to(ring, wanted)
+
+    _ = menu.press_key(:next)
+  }
+}
+
+// How far the highlight has to go clockwise to reach a slot.
+spec fn Menu.way_to(self, ring: layout.Ring, wanted: Int) -> Int {
+  :open(open) = @state else return 0
+  at = open.highlighted else return angle.full_turn
+  from = ring.slots.get(at) else return 0
+  to = ring.slots.get(wanted) else return 0
+  angle.sweep(from.direction, to.direction)
+}
+
+// Every ring that's staying open has the caller's radius, and is on the screen.
+fn open_rings_are_on_screen(menu: Menu, open: OpenMenu) -> View? {
+  proved require menu.state is :open(current) and identical(current, open)
+  claim result is some(view) and view.trail.is_empty() and every ring in view.rings {
+    identical(ring.outer_radius, menu.options.radius) and picture.is_on_screen(ring, open.screen)
+  }
+
+  menu.view()
+}
