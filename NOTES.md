@@ -54,7 +54,7 @@
 - A drag from anywhere else still highlights what's under the pointer.
 - Every release counts toward a double click, including one that was ignored and one from before the caller opened the menu. Enter isn't a release. A press that's timed before the last release is under one pause later.
 - The second press of a double click still highlights, and can still begin a drag.
-- A release with nothing pressed is only a move, so the caller can open the menu while the button is down.
+- If the caller opens the menu while the button is down, that press chooses nothing, and keys wait for its release. A release with nothing pressed chooses nothing either.
 - A spot is new if it isn't that of the last sample, even one from before the menu opened. If there's been none, the pointer is taken to be where the caller opened the menu.
 - A warp highlights as a move does. If it moves a pointer that's pressed, that press chooses nothing.
 - If a press brings another screen, the rings slide onto that one. If that moves the last ring, the press chooses nothing, since it was aimed at the ring's old place.

@@ -124,8 +124,18 @@ pub fn Menu.set_enabled(edit self, id: Str, is_enabled: Bool) fails UnknownItem 
 // any rings that were open.
 pub fn Menu.open_at(edit self, x: F64, y: F64, screen: Screen) fails BadInput {
   at = input.checked_point(x, y)
-  @state = :open(OpenMenu([Hub { ring: top_ring, origin: at, position: 0 }], screen, @options))
+  var open = OpenMenu([Hub { ring: top_ring, origin: at, position: 0 }], screen, @options)
+  if @is_pressed() { open.spend_press() }
+  @state = :open(open)
   @pointer = @pointer else at
+}
+
+fn Menu.is_pressed(self) -> Bool {
+  match @state {
+    :closed => false
+    :drawing(_) => true
+    :open(open) => open.button is not :up
+  }
 }
 
 // Whether there's anything to draw, be it a gesture or rings that are staying open.

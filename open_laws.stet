@@ -73,7 +73,10 @@ fn double_click_runs_nothing(
 
   prove menu.is_repeat(first)
   menu.press(first, screen)
-  prove menu.state is :open(held) and held.hubs.size == open.hubs.size and held.drag(last) is none
+  prove menu.state is :open(held)
+    and held.hubs.size == open.hubs.size
+    and held.drag(last) is none
+    and not held.is_click_at(last.at)
   menu.release(last) == :pending
     and menu.state is :open(after)
     and after.hubs.size == open.hubs.size

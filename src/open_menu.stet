@@ -119,18 +119,21 @@ pub spec fn OpenMenu.is_click_at(self, at: Point) -> Bool {
 pub fn OpenMenu.move_to(edit self, layout: Layout, at: Point, is_new_spot: Bool) {
   proved require @is_in(layout)
 
-  if is_new_spot or @button is not :up { @point_at(layout, at) }
+  if is_new_spot or @button is :down(_) { @point_at(layout, at) }
   if edit @button is :down(press) {
     press.path.extend(at)
-    if not press.path.ends_near(press.path.start) { @button = :spent }
+    if not press.path.ends_near(press.path.start) { @spend_press() }
   }
 }
+
+// Says that the button is down, and that its release is to choose nothing.
+pub fn OpenMenu.spend_press(edit self) { @button = :spent }
 
 // A click mustn't choose something that the program put under it.
 pub fn OpenMenu.warp_to(edit self, layout: Layout, at: Point) {
   proved require @is_in(layout)
 
-  if @button is not :up { @button = :spent }
+  if @button is not :up { @spend_press() }
   @point_at(layout, at)
 }
 

@@ -86,11 +86,13 @@ test "a double click runs nothing if the caller opened the menu after its first 
   expect user.click(740.0, 60.0, 100ms) == :pending
 }
 
-test "a release chooses nothing if the caller opened the menu while the button was down" {
+test "if the caller opens the menu during a press, keys wait for its release, which chooses nothing" {
   var user = User()
   user.press(740.0, 60.0)
   user.menu.open_at(740.0, 60.0, user.screen)
+  expect user.keys([:next]) == :pending and user.highlighted() is none
   expect user.release() == :pending and user.highlighted() is none
+  expect user.keys([:next, :enter]) == :chosen("save")
 }
 
 test "a drag from outside the center chooses nothing, even if it comes back" {
