@@ -1,5 +1,5 @@
 # markingmenu
-Radial marking menus for Stet programs. A beginner presses and waits, and rings of commands open around the pointer. An expert draws the same path as a quick zigzag, and no ring appears. You supply a tree of commands, the screen's bounds and timed pointer samples, and get back what to draw and what was chosen. The package uses no clock and does no drawing.
+Radial marking menus for Stet programs. A beginner presses and waits, and rings of commands open around the pointer. An expert draws the same path as a quick zigzag, and no ring appears. A menu can also stay open, for clicks, taps and keys. You supply a tree of commands, the screen's bounds, timed pointer samples and keys, and get back what to draw and what was chosen. The package uses no clock and does no drawing.
 
 Add it with `stet add PATH/TO/THIS/FOLDER ui/markingmenu`.
 
@@ -26,22 +26,25 @@ fn main() {
 }
 ```
 
-demo/main.stet shows how to draw a view. `stet run demo/main.stet > storyboard.svg` makes a picture of six gestures.
+demo/main.stet shows how to draw a view. `stet run demo/main.stet > storyboard.svg` makes a picture of six gestures, and three scenes with clicks and keys.
 
 | Call | When to make it |
 |-|-|
 | `press(sample, screen)` | The button goes down. |
-| `move_to(sample)` | The pointer moves. Keep sending samples if it leaves the window. |
+| `move_to(sample)` | The pointer moves, pressed or not. Keep sending samples if it leaves the window. |
 | `tick(now)` | On each frame, or at the time that `next_tick()` gives. A still pointer sends no samples, so rings would otherwise open late. |
-| `view()` | To draw. It has the `rings`, the `highlighted` wedge, the `trail` and the `pointer`. |
-| `release(sample)` | The button comes up. It returns `:chosen(id)`, or why nothing was: `:canceled`, `:disabled(id)`, `:unfinished(id)`, `:ambiguous(a, b)` or `:missed`. |
-| `cancel()` | On Escape, or when the pointer is lost. |
+| `view()` | To draw. It has the `rings`, the `highlighted` wedge, the `trail`, the `pointer` and `is_staying_open`. It's none while the menu is closed. |
+| `release(sample)` | The button comes up. It returns `:chosen(id)`, or why nothing was: `:canceled`, `:disabled(id)`, `:unfinished(id)`, `:ambiguous(a, b)`, `:missed` or `:pending`. |
+| `open_at(x, y, screen)` | To open a menu that stays open, as for the Menu key. |
+| `press_key(key)` | A key goes down. It returns an outcome, as `release` does. |
+| `is_open()` | To see whether a gesture is under way or rings are staying open, as after a refusal. |
+| `cancel()` | On Escape, or when the pointer is lost. It closes every ring. |
 | `set_enabled(id, is_enabled)` | At any time. |
 | `direction(id)` | To show an item's stroke in your help. |
 | `warp_to(sample)` | After your program has moved the mouse itself. |
 
-- **Units.** Positions are pixels, with y growing downward. Angles are degrees clockwise from straight up. The second argument of `Menu` sets the defaults here: `Options { dead_zone: 20.0, radius: 120.0, pause: 300ms }`.
-- **Limits.** `dead_zone` has to be more than 0 and less than `radius`, which is at most 1e15, and `pause` can't be negative. A coordinate has to be between -1e15 and 1e15, and a screen's size can't be negative. `Menu`, `Sample` and `Screen` fail with `BadInput` on anything else, including a NaN.
+- **Units.** Positions are pixels, with y growing downward. Angles are degrees clockwise from straight up. The second argument of `Menu` sets the defaults here: `Options { dead_zone: 20.0, radius: 120.0, pause: 300ms, stays_open: false }`.
+- **Limits.** `dead_zone` has to be more than 0 and less than `radius`, which is at most 1e15, and `pause` can't be negative. A coordinate has to be between -1e15 and 1e15, and a screen's size can't be negative. `Menu`, `Sample`, `Screen` and `open_at` fail with `BadInput` on anything else, including a NaN.
 - **Directions.** An item may ask for a compass direction. The rest go north, east, south and west, then on the diagonals, and then in the gaps, so adding such an item at the end moves no other. A submenu's items go to the right and left of the way in, and never straight ahead or back, so that every choice is a corner. A ring takes any number of items, but hands do best with up to eight, or six in a submenu.
 - **Clean strokes.** A stroke is clean for a command if it has a leg for each choice on the way there, each at least 30 pixels long and within 11¼ degrees of its item. A leg under 60 pixels has to be straight, and a longer one may bow by up to 4 pixels, in one even curve. Corners aren't found exactly, so it also needs some room. Each turns by at least 36 degrees, and each leg is 4 degrees inside its wedge, which only matters in a ring that's fuller than advised. The stroke ends 25 pixels from the press and from every corner, and no leg comes back that near to where the one before it began. It isn't clean if it goes back, by returning to the press or an earlier corner and pausing within 20 pixels of it. Around a corner, a pause needs 25 to be safe. Those distances scale with `dead_zone`. Most strokes that are a little rougher, or bow by up to 8 pixels, are read as clean too, but that's no promise. A clean reading of a stroke beats any that isn't clean.
 - **Going back.** When the pointer has left an open ring's center, comes back and pauses on it, the gesture starts afresh from that ring. That includes the press, before any ring shows. What was drawn in between no longer counts, and leaves the trail. A clean zigzag from there chooses its command, and a straight move chooses by its position in that ring. Passing over a center without pausing changes nothing. A ring that opened partway along a leg has a center that's no corner, so a stroke that pauses there may still be clean, and then it keeps its command.
@@ -49,24 +52,79 @@ demo/main.stet shows how to draw a view. `stet run demo/main.stet > storyboard.s
 - **Curves.** A move through an open ring that curves by over about a tenth of its length may read as a corner, and open a submenu.
 - **Ties.** A quick stroke that fits two items equally well is refused. An open ring refuses a heading between two wedges, and a zigzag that has turned toward both items since the last pause. Any other tie goes to the highlighted wedge, as one does after a pause at the end.
 - **Fingers and shaky hands.** Raise `dead_zone` for them, since both the tremor that a pause allows and the waver that a line forgives scale with it. A pause has to stay within 4 pixels of where the pointer stopped, by default, so shaking by 2 pixels each way can delay one. With a `dead_zone` below 14, a line that wavers by a whole pixel may make two choices.
-- **Edges.** A ring slides onto the screen, and the whole view slides with it, so draw `view.pointer`. The hand's direction decides, and not where the ring is drawn. So after a press 5 pixels from the right edge, a finger that slides onto the north item's label gets the northwest one. If the mouse can't leave the screen, move it there and call `warp_to`.
+- **Edges.** During a stroke, a ring slides onto the screen, and the whole view slides with it, so draw `view.pointer`. The hand's direction decides, and not where the ring is drawn. So after a press 5 pixels from the right edge, a finger that slides onto the north item's label gets the northwest one. If the mouse can't leave the screen, move it there and call `warp_to`. On a small touch screen, turn on `stays_open`, since a tap goes by where the label is drawn.
+
+## Clicks and keys
+```stet
+import ui/markingmenu { Menu, Options, Outcome, Sample, Screen, command, submenu }
+
+fn click(edit menu: Menu, sample: Sample, screen: Screen) -> Outcome {
+  menu.press(sample, screen)
+  menu.release(sample)
+}
+
+fn main() {
+  edits = submenu("edit", "Edit", [command("copy", "Copy", :north)], :east)
+  var menu = Menu([command("save", "Save", :north), edits], Options { stays_open: true })
+  screen = Screen(0.0, 0.0, 800.0, 600.0)
+
+  // A newcomer clicks, clicks on Edit, and clicks on Copy.
+  for sample in [Sample(400.0, 300.0, 0s), Sample(480.0, 300.0, 1s), Sample(480.0, 220.0, 2s)] {
+    if click(edit menu, sample, screen) is :chosen(id) { Console.print(id) }  // copy
+  }
+
+  // Someone presses the Menu key, the up arrow and Enter.
+  menu.open_at(400.0, 300.0, screen)
+  _ = menu.press_key(:toward(:north))
+  if menu.press_key(:enter) is :chosen(id) { Console.print(id) }  // save
+}
+```
+
+`:chosen` and `:canceled` always leave the menu closed, and `:pending` means that it's still open with nothing chosen or refused. A refusal closes it after a stroke, and leaves it open after a click or a key.
+
+- **Staying open.** With `stays_open`, two releases leave rings open. One is on the last ring's center, if the pointer hasn't left it since that ring opened, as in a plain click. The other is on a submenu, even a disabled one, whose ring opens there. `open_at` works with the option or without.
+- **What shows.** Each ring slides onto the screen by itself, and stays put. Draw the last one over the others, centers included. There's no trail, and pauses do nothing. Nothing is highlighted when the rings change. A press, or a move to a new spot, highlights the wedge that's under the real pointer, out to the ring's radius.
+- **Double clicks.** A click is ignored if it's pressed within a dead zone of the last release, and under one pause later.
+- **Drags.** A press that leaves its dead zone is a drag. From the last ring's center it's a stroke from that ring, as after going back to it, and ends as any stroke does. From anywhere else it chooses nothing, and leaves the rings alone.
+
+| A click that's released | Does this |
+|-|-|
+| On a command | Chooses it, and closes the menu. |
+| On a submenu | Opens its ring there. |
+| On the last ring's center | Closes that ring, or cancels at the top. |
+| On a disabled command, a tie or a gap | Is refused as `:disabled`, `:ambiguous` or `:missed`. |
+| Outside the last ring | Goes back to the latest ring that it's in, or else cancels. |
+
+Keys work only in a menu that's staying open, while nothing is pressed. You decide which real key is which `MenuKey`.
+
+| Key | Does this |
+|-|-|
+| `:toward(compass)` | Highlights the item whose wedge holds that direction. A gap or a tie changes nothing. |
+| `:next`, `:previous` | Steps clockwise or counterclockwise, disabled items too, and wraps around. With nothing highlighted, they take the first and the last item clockwise from north. |
+| `:enter` | Acts as a click on the highlighted item's label. |
+| `:back` | Closes the last ring and highlights the submenu that it left, or cancels at the top. |
 
 ## What's proved
-The rules are claims in markingmenu.stet, laws.stet, release_laws.stet and src/. They cover any tree, and any gesture of moves, ticks, warps and changes to what's enabled. Where there's a warp, the stroke is what the hand did, without the jump.
+The rules are claims in markingmenu.stet, laws.stet, release_laws.stet, open_laws.stet and src/. They cover any tree, and any gesture of moves, ticks, warps and changes to what's enabled, begun on a closed menu. Where there's a warp, the stroke is what the hand did, without the jump.
 
 - **A clean stroke chooses its command however it's timed,** and so whether or not rings appear, unless it's disabled or a pause went back. After going back to a submenu, that still holds if its legs are even and no such pause was on one of its corners. That's by the legs' shape and the items' directions, whatever the readings score. It takes as given that the search for corners offers those legs, measures them as clean, and offers no others that are as clean. That search is only tested, so it's tests that tie this to the limits above.
 - **After going back, a clean stroke from that ring aims at its command,** unless the whole stroke is still clean. A pause leaves the stroke alone or starts it afresh at the pointer, on the last ring's center, and starting afresh keeps nothing of the path that it cuts. Which pauses go back, where the path is cut, and that two trips then leave no difference are only tested.
 - **A quick stroke chooses only a command that it points to.** It can be cut, from its start to its tip, into one leg for each choice, and each leg is in that item's wedge or in the strip beside it.
 - **A release refuses a tie.** A quick stroke names an item only if its legs lead to no other, and every other item's reading scores over a fifth worse, counting only the cleanest readings. If there are readings and none is that far ahead, it's `:ambiguous`. The scores themselves are only tested. In an open ring, a heading picks an item only if every other is over a fifth further from it, and one that two items share is `:ambiguous`. That a zigzag which ties is refused through an open ring too is only tested.
 - **Disabling an item changes no direction.** A gesture ends as it would have, or else reports that the same item is disabled, and then it's that item or is inside it.
-- **A disabled command is never chosen,** and nor is anything that your tree has in a disabled submenu, at any depth.
+- **A disabled command is never chosen,** by any release or key, and nor is anything that your tree has in a disabled submenu, at any depth.
 - **Releasing at the center chooses nothing,** whether that's where the press was or the center of any ring that's open after the release's own sample. No other release is `:canceled` during a gesture.
 - **A straight stretch is never cut into two legs,** at any depth, and no corner is under 15 degrees. Without a pause, rings only move to such corners, so a line from the press opens no submenu and can only name an item of the top ring. Straight means that every piece over 20 pixels long heads within 7.4 degrees of the line, or proportionally more under 40 pixels. That a line which wavers by 1½ pixels meets this is only tested.
 - **The rings stay as a pause left them while the pointer keeps still or draws a straight stretch,** until the next pause. The exception is a move that completes a clean stroke for a command. After going back to a submenu, that stroke's rings are drawn in their place for only as long as it's clean. That a release on the spot of a pause is never such a move is only tested.
-- **While rings are showing, a command is chosen exactly when it's highlighted and enabled,** in the view as of the release's own sample.
+- **While a gesture's rings are showing, a command is chosen exactly when it's highlighted and enabled,** in the view as of the release's own sample.
 - **A wedge is drawn where it's hit.** Its `from` and `to` enclose just the headings that pick it, give or take the edges themselves. That the drawn pointer has that heading from the drawn center is only tested.
 - **The last ring is on the screen,** along each axis that has room for it.
 - **A warp doesn't move the stroke** by more than 1e-8 pixels, for coordinates up to a million. That it leaves the rings where they were drawn is only tested.
+- **The option never changes which command a stroke on a closed menu chooses.** The outcome is the same with it, or else is `:pending` where nothing would have been chosen. That takes a release on a center or a submenu. Which centers stay open, and where the rings then are, is only tested.
+- **A single click on a wedge of the last ring means that item,** wherever the ring is, if the screen hasn't changed. It's chosen, refused as disabled, or opened. That a label lies in its own wedge is only tested, and so is where a click on a center or outside the ring goes back to.
+- **A click or a key chooses only the highlighted, enabled command,** and no key but Enter chooses anything. The menu then closes just if the outcome is `:chosen` or `:canceled`. The second click of a double click chooses nothing, and opens and closes no ring.
+- **Next alone reaches every item of the last ring, and Enter chooses an enabled command.** That Enter opens a submenu, the order of the steps and what the other keys highlight are only tested.
+- **Every ring that's staying open is on the screen,** along each axis that has room for it. Which drags become strokes, and that a clean one chooses its command, are only tested.
 - **A menu holds your tree.** Each item has its id, its label and any direction that it asked for. No two share an id, or a direction in one ring, and a submenu's items turn 45 to 135 degrees from the way in. Which directions the others get, and that a valid tree is accepted, are only tested.
 - **No index, range or sum panics,** apart from one count of directions that's checked as it runs. The code that you call has one `panic`, for a heading that isn't a number. Samples are finite, but it's only tested that nothing reaches it, and that every call ends. The other proofs cover calls that return.
 
