@@ -123,6 +123,8 @@ pub fn Menu.set_enabled(edit self, id: Str, is_enabled: Bool) fails UnknownItem 
 // Opens the top ring at a point and leaves it open, as for the Menu key. This drops any gesture and
 // any rings that were open.
 pub fn Menu.open_at(edit self, x: F64, y: F64, screen: Screen) fails BadInput {
+  claim if succeeds { @state is :open(opened) and identical(opened.screen, screen) }
+
   at = input.checked_point(x, y)
   var open = OpenMenu([Hub { ring: top_ring, origin: at, position: 0 }], screen, @options)
   if @is_pressed() { open.spend_press() }
@@ -149,6 +151,8 @@ pub fn Menu.press(edit self, sample: Sample, screen: Screen) {
       and active.root == 0
       and identical((active.stroke.start, active.screen), (sample.at, screen))
       and identical(active.stroke.dead_zone, @options.dead_zone)
+  } else {
+    @state is :open(open) and open.screen == screen
   }
 
   is_repeat = @is_repeat(sample)
@@ -258,6 +262,9 @@ fn Menu.finish(edit self) -> Outcome {
   proved require @state is not :open(_) and @pointer is not none
   claim if (old @state) is :drawing(active) { result == @ending(active) }
   claim identical(self, Menu { ..old self, state: @state }) and @is_left_by_gesture(result)
+  claim if (old @state) is :drawing(active) and @state is :open(open) {
+    identical(open.screen, active.screen)
+  }
 
   // The center of every open ring chooses nothing too.
   claim if (old @state) is :drawing(active) {
