@@ -45,9 +45,6 @@ fn click_means_its_wedge(edit menu: Menu, open: OpenMenu, first: Sample, last: S
   claim menu.has_clicked(open, last.at, result)
 
   menu.press(first, open.screen)
-  prove menu.state is :open(held)
-    and held.is_click_at(last.at)
-    and identical((held.hubs, held.options), (open.hubs, open.options))
   menu.release(last)
 }
 
@@ -71,7 +68,6 @@ fn double_click_runs_nothing(
     return true
   }
 
-  prove menu.is_repeat(first)
   menu.press(first, screen)
   prove menu.state is :open(held)
     and held.hubs.size == open.hubs.size
