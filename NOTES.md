@@ -1,13 +1,14 @@
 # Notes
 
 ## Open questions
-- **Should the last ring cover earlier centers during a drag from its own center, too?** A drag there is a stroke, "as after going back", so for now it doesn't: a release on any open ring's center cancels, and a pause there goes back. Where a label lies over an earlier center, a click on it chooses it, but a drag onto it chooses nothing.
+- **Should the reach cancel a quick stroke, which shows no ring?** For now it does, measured from its last corner, where the last ring would be. A clean line of 240 pixels is canceled when its ring shows, so rule 1 needs it canceled without. An expert whose last leg is longer than the reach loses the command.
+- **Should a corner that's out of reach open a submenu?** For now it does, as before, since only a pause was ruled out. So only the last leg is limited, and someone who drags off past a submenu and then turns toward one of its items is within reach of a new ring.
 
 ## Rules that must always hold
-1. A clean stroke chooses the same command whether or not the rings appear, wherever I pause. A stroke that returns to the press or an earlier corner, within a dead zone, and pauses there isn't clean. For a drag in an open menu, the earlier rings' centers count as corners. A clean stroke also needs some room, since a corner can't be placed exactly: turns of 36 degrees, legs 4 degrees inside their wedges, and 25 pixels from a center.
+1. A clean stroke chooses the same command whether or not the rings appear, wherever I pause. A stroke that returns to the press or an earlier corner, within a dead zone, and pauses there isn't clean. For a drag in an open menu, the earlier rings' centers count as corners. A clean stroke also needs some room, since a corner can't be placed exactly: turns of 36 degrees, legs 4 degrees inside their wedges, and 25 pixels from a center. If it ends out of reach, it's canceled whether or not the rings appear.
 2. Disabling an item never changes another's direction, and never hands its strokes to a neighbor.
-3. Releasing at the center chooses nothing. For a stroke, that's any open ring's center. For a click, it's the last ring's, which covers the others.
-4. A stroke that fits two commands equally well is refused. An open ring refuses just two kinds of tie: a heading between two wedges, and a zigzag that has turned toward both items since the last pause. The rest go to the highlighted wedge.
+3. Releasing at the center chooses nothing. For a stroke, that's any open ring's center. A drag from a center is a stroke, so it cancels on any of them, even one that lies under a label. For a click, it's the last ring's, which covers the others.
+4. A stroke that fits two commands equally well is refused. An open ring refuses just two kinds of tie: a heading between two wedges, and a zigzag that has turned toward both items since the last pause. The rest go to the highlighted wedge. A tie that's out of reach is canceled.
 5. A disabled command is never chosen, and nor is anything in a disabled submenu.
 6. While rings are showing, I only ever get the command that's highlighted.
 7. The ring that I'm choosing from is all on the screen, if the screen can hold it.
@@ -16,6 +17,8 @@
 10. In a menu that stays open, a single click on a label in the last ring means that item, wherever on the screen the menu opened. Keys alone can reach every item.
 11. A click or a key chooses only the highlighted, enabled command. Opening a ring or going back never chooses one.
 12. The `stays_open` option never changes which command a stroke on a closed menu chooses.
+13. When I end a stroke out of reach, no command runs and no ring stays open.
+14. With no reach set, no stroke is out of reach, however long it is.
 
 ## Other rules
 
@@ -35,7 +38,7 @@
 - A move through an open ring that curves by over about a tenth of its length may read as a corner, and open a submenu.
 - In an open ring, the pointer's position decides. So a stroke that isn't clean, or that would have been refused, may choose something else once rings are showing. It's always what's highlighted.
 - The exception is a zigzag that has turned since the last pause, toward two items that it fits equally well. Nothing is highlighted then and a release is refused, until another pause leaves it to the pointer's position.
-- A wedge reaches at most 45 degrees to each side of its item, and for a stroke, any distance outward. The thin strip between two wedges is a tie.
+- A wedge reaches at most 45 degrees to each side of its item, and for a stroke, as far outward as the reach, if there is one. The thin strip between two wedges is a tie.
 - A stroke that ties between a command and a submenu or a disabled item is refused too.
 - A reading whose legs are all straight or evenly curved beats a rougher one, so a faint corner between such legs counts. Two readings that are equally clean go to the better fit, or are refused as a tie.
 - A zigzag that ends on the press, as a triangle does, chooses nothing. A longer or shorter last leg reaches its command.
@@ -46,6 +49,12 @@
 - Ids are unique across the whole tree, and a submenu may be empty.
 - A time may go backward, and that step counts toward no pause. If the pointer moved, the next pause is timed from there, so a stale sample among fresh ones can open a ring.
 - A stroke that wanders for over four times its greatest distance from the press, or from where it started afresh, for each level of the menu, is a scribble, and has no corners. Trembling in place doesn't count toward that.
+
+### The reach
+- A ring that opened off a clean stroke's corner moves to that corner if the pointer is within reach of just one of the two.
+- A quick stroke that ties is measured from the last corner of its better reading, and one that fits nothing from the press.
+- A pause on an earlier ring's center goes back, even if that's out of the last ring's reach.
+- A pause just out of reach doesn't open a submenu when the pointer drifts back in. That takes another pause.
 
 ### A menu that stays open
 - After going back to a ring, a release on its center cancels. So does a drag from a center that ends there, even if it never left.
