@@ -85,7 +85,7 @@ fn main() {
 - **Staying open.** With `stays_open`, two releases leave rings open. One is on the last ring's center, if the pointer hasn't left it since that ring opened, as in a plain click. The other is on a submenu, even a disabled one, whose ring opens there. `open_at` works with the option or without.
 - **What shows.** Each ring slides onto the screen by itself, and stays put. Draw the last one over the others, centers included. There's no trail, and pauses do nothing. Nothing is highlighted when the rings change. A press, or a move to a new spot, highlights the wedge that's under the real pointer, out to the ring's radius.
 - **Double clicks.** A click is ignored if it's pressed within a dead zone of the last release, and under one pause later.
-- **Drags.** A press that leaves its dead zone is a drag. From the last ring's center it's a stroke from that ring, as after going back to it, and ends as any stroke does. From anywhere else it chooses nothing, and leaves the rings alone.
+- **Drags.** A press that leaves its dead zone is a drag. From the last ring's center it's a stroke from that ring, as after going back to it, and ends as any stroke does. So it cancels on any open ring's center, even one that lies under a label, where a click would choose the item. A drag from anywhere else chooses nothing, and leaves the rings alone.
 
 | A click that's released | Does this |
 |-|-|

@@ -78,6 +78,19 @@ test "a drag that ends on any open ring's center cancels" {
   expect user.drag(path) == :canceled and not user.menu.is_open()
 }
 
+test "a drag cancels on an earlier center that's under a label, though a click chooses there" {
+  var user = User()
+  for (x, y) in [(400.0, 300.0), (457.0, 300.0), (457.0, 357.0)] {
+    expect user.click(x, y) == :pending
+  }
+
+  label = user.view().rings[2].wedges[0].label_at
+  expect label.distance_to(user.view().rings[0].center) < 1.0
+  var clicker = copy user
+  expect clicker.click(label.x, label.y) == :chosen("plain")
+  expect user.drag([(457.0, 357.0), (label.x, label.y)]) == :canceled and not user.menu.is_open()
+}
+
 test "a drag can go back to an earlier ring, and zigzag from there" {
   var user = in_edit()
   user.press(480.0, 300.0)
