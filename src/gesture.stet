@@ -10,12 +10,12 @@ import ./stroke { Leg, Stroke }
 import ./wedge
 
 // What a release would mean.
-pub type Aim = center | nothing | item(Place) | tied(Place, Place)
+pub type Aim = center | out_of_reach | nothing | item(Place) | tied(Place, Place)
 
 // Whether the items that it names exist, and a tie is between two of them.
 pub spec fn Aim.is_in(self, layout: Layout) -> Bool {
   match self {
-    :center | :nothing => true
+    :center | :out_of_reach | :nothing => true
     :item(place) => layout.has(place)
     :tied(a, b) => a != b and layout.has(a) and layout.has(b)
   }
@@ -50,6 +50,7 @@ pub type Gesture {
   pub readonly warp: Point,
   // Until there's been one, this is the press, as if the top ring had opened there.
   pub readonly last_pause: Pause,
+  pub readonly reach: F64?,
   pause: Duration,
   // Where and when the pointer last came to rest.
   rest: Point,
@@ -86,6 +87,7 @@ pub fn Gesture.new(press: Sample, screen: Screen, options: Options) -> Gesture {
     is_drag: false,
     warp: Point { x: 0.0, y: 0.0 },
     last_pause: Pause { position: 0, rings: 1 },
+    reach: options.reach,
     pause: options.pause,
     rest: press.at,
     rest_began: press.time,
@@ -115,6 +117,7 @@ pub fn Gesture.drag(
     is_drag: true,
     warp: Point { x: 0.0, y: 0.0 },
     last_pause: Pause { position: 1, rings: hubs.size },
+    reach: options.reach,
     pause: options.pause,
     rest: path.tip,
     rest_began: now,
@@ -325,8 +328,9 @@ pub fn Gesture.next_tick(self, layout: Layout) -> Duration? {
   if is_settled { none } else { @rest_began + @pause }
 }
 
-// A pause on a submenu opens it there, and one on an earlier ring's center closes those after it.
-// Also returns whether the pointer has come back to a center that it had left.
+// A pause on a submenu opens it there if it's within reach, and one on an earlier ring's center
+// closes those after it. Also returns whether the pointer has come back to a center that it had
+// left.
 fn Gesture.hubs_after_pause(self, layout: Layout) -> (List<Hub>, Bool) {
   proved require mark.are_in(@hubs, layout)
   claim result.0.size > 0
@@ -350,7 +354,8 @@ fn Gesture.hubs_after_pause(self, layout: Layout) -> (List<Hub>, Bool) {
     return (hubs, is_back)
   }
 
-  if aim_in_rings(layout, hubs, @stroke) is :item(place)
+  if not ends_beyond(@reach, hubs, @stroke)
+      and aim_in_rings(layout, hubs, @stroke) is :item(place)
       and layout.slot(place).opens is some(ring) {
     hubs.push(Hub { ring, origin: @stroke.tip, position: @stroke.last_kept() })
   }
@@ -511,6 +516,7 @@ pub fn Gesture.aim(self, layout: Layout) -> Aim {
     result == if @hubs.is_empty() { :item(fit.item) } else { aim_in_rings(layout, @hubs, @stroke) }
   }
 
+  if @is_out_of_reach(layout) { return :out_of_reach }
   if @stroke.ends_near(@stroke.start) { return :center }
   if @hubs.is_empty() {
     return match mark.read_mark(layout, top_ring, @stroke) {
@@ -524,6 +530,21 @@ pub fn Gesture.aim(self, layout: Layout) -> Aim {
   if aim is not :center and @tied_zigzag(layout) is some((a, b)) { :tied(a, b) } else { aim }
 }
 
+// A quick stroke has the reach of the ring that it would have opened, since a clean one has to end
+// the same way with rings or without.
+pub fn Gesture.is_out_of_reach(self, layout: Layout) -> Bool {
+  proved require mark.are_in(@hubs, layout)
+
+  // Testing for a reach first saves reading the stroke.
+  @reach is not none and ends_beyond(@reach, @hubs_passed(layout), @stroke)
+}
+
+// Whether the pointer is further than the reach from the last ring's center. The view slides the
+// two together, so the screen's edges make no difference.
+pub fn ends_beyond(reach: F64?, hubs: [Hub], stroke: Stroke) -> Bool {
+  reach is some(most) and hubs.last() is some(hub) and hub.origin.distance_to(stroke.tip) > most
+}
+
 // Returns the rings that a release may leave open, at their places around the real pointer. There
 // are none unless it's on a submenu, or on a center that it hasn't left since that ring opened.
 pub fn Gesture.hubs_to_keep(self, layout: Layout) -> List<Hub> {
@@ -532,7 +553,7 @@ pub fn Gesture.hubs_to_keep(self, layout: Layout) -> List<Hub> {
   claim match @aim(layout) {
     :center => result.is_empty() != @is_on_new_center()
     :item(place) => result.last()?.ring == layout.slot(place).opens
-    :nothing | :tied(_, _) => result.is_empty()
+    :out_of_reach | :nothing | :tied(_, _) => result.is_empty()
   }
 
   var hubs = List<Hub>()
@@ -542,7 +563,7 @@ pub fn Gesture.hubs_to_keep(self, layout: Layout) -> List<Hub> {
       hubs = @hubs_passed(layout)
       hubs.push(Hub { ring, origin: @stroke.tip, position: @stroke.last_kept() })
     }
-    :nothing | :tied(_, _) => {}
+    :out_of_reach | :nothing | :tied(_, _) => {}
   }
 
   hubs.map(hub => Hub { ..hub, origin: hub.origin + @warp })
@@ -561,8 +582,10 @@ fn Gesture.hubs_passed(self, layout: Layout) -> List<Hub> {
   claim result.size > 0 and mark.are_in(result, layout)
 
   if not @hubs.is_empty() { return @shown_hubs(layout) }
-  :found(fit) = mark.read_mark(layout, top_ring, @stroke) else return [press_hub(@stroke)]
-  fit.hubs
+  match read_from(layout, @base_hubs(), @stroke) {
+    :unreadable => @base_hubs()
+    :found(fit) | :tied(fit, _) => fit.hubs
+  }
 }
 
 // Returns two items that the stroke fits equally well, if it has turned toward both since the last
@@ -592,7 +615,7 @@ fn aim_in_rings(layout: Layout, hubs: [Hub], stroke: Stroke) -> Aim {
 // Returns what a point's heading from a ring's center means.
 pub fn aim_from(layout: Layout, hub: Hub, at: Point) -> Aim {
   proved require hub.ring < layout.rings.size
-  claim result.is_in(layout) and result is not :center
+  claim result.is_in(layout) and result is not :center | :out_of_reach
   claim if result is :item(place) { place.ring == hub.ring }
   claim every slot in 0..layout.rings[hub.ring].slots.size {
     (result is :item(place) and place.slot == slot)
@@ -614,7 +637,7 @@ pub spec fn is_aim_in_rings(aim: Aim, layout: Layout, hubs: [Hub], stroke: Strok
   ring = layout.rings.get(hub.ring) else return false
   heading = hub.origin.heading_to(stroke.tip)
   match aim {
-    :center => false
+    :center | :out_of_reach => false
     :nothing => every slot in 0..ring.slots.size { not wedge.is_in_reach(ring, slot, heading) }
     :item(place) => place.ring == hub.ring and wedge.is_in_wedge(ring, place.slot, heading)
     :tied(a, b) => a != b

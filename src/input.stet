@@ -5,23 +5,35 @@ import ./point { Point }
 pub data Options {
   // The radius of a ring's center. Every leg of a stroke has to be longer than this.
   dead_zone: F64 = 20.0,
-  // The outer radius of a ring. A stroke can still choose a wedge from beyond it.
+  // The outer radius of a ring. A stroke can still choose a wedge from beyond it, within the reach.
   radius: F64 = 120.0,
   // How long the pointer has to rest before a ring opens.
   pause: Duration = 300ms,
   // Whether a click, or a release on a submenu, leaves the menu open.
   stays_open: Bool = false,
+  // How far from the last ring's center a stroke can end without being canceled. None is no limit.
+  reach: F64? = none,
 }
 
 pub fn check_options(options: Options) fails BadInput {
-  claim succeeds == (0.0 < options.dead_zone < options.radius <= 1e15 and options.pause >= 0s)
+  claim succeeds
+    == (0.0 < options.dead_zone < options.radius <= 1e15
+      and options.pause >= 0s
+      and if options.reach is some(reach) { options.radius <= reach <= 1e15 })
 
   if not 0.0 < options.radius <= 1e15 { fail :bad_radius }
   if not 0.0 < options.dead_zone < options.radius { fail :bad_dead_zone }
   if options.pause < 0s { fail :negative_pause }
+  if options.reach is some(reach) and not options.radius <= reach <= 1e15 { fail :bad_reach }
 }
 
-pub type BadInput = out_of_range | negative_size | bad_radius | bad_dead_zone | negative_pause
+pub type BadInput =
+  | out_of_range
+  | negative_size
+  | bad_radius
+  | bad_dead_zone
+  | negative_pause
+  | bad_reach
 
 pub BadInput is Shown {
   fn text(self) -> Text {
@@ -31,6 +43,7 @@ pub BadInput is Shown {
       :bad_radius => "the radius has to be more than 0, and at most 1e15"
       :bad_dead_zone => "the dead zone has to be more than 0, and less than the radius"
       :negative_pause => "the pause can't be negative"
+      :bad_reach => "the reach has to be at least the radius, and at most 1e15"
     }
   }
 }

@@ -1,0 +1,161 @@
+// Strokes that go further from the last ring's center than the reach.
+
+import markingmenu { BadInput, Menu, Options }
+import ./user { User, editor }
+
+fn with_reach(stays_open: Bool = false) -> Menu { editor(Options { stays_open, reach: 200.0 }) }
+
+// Returns someone who has pressed, and waited for the top ring.
+fn in_ring(take menu: Menu = with_reach(), x: F64 = 400.0) -> User {
+  var user = User(menu)
+  user.press(x, 300.0)
+  user.wait(400ms)
+  user
+}
+
+// Expects that these rings are showing with nothing highlighted, and that a release closes them.
+fn User.expect_dismissal(edit self, centers: [(F64, F64)]) {
+  expect @centers() == centers and @highlighted() is none
+  expect @release() == :canceled and not @menu.is_open()
+}
+
+test "exactly the reach is within it, and any further isn't" {
+  var user = in_ring()
+  user.draw_to(400.0, 100.0)
+  var further = copy user
+  expect user.highlighted() == "save" and user.release() == :chosen("save")
+  further.draw_to(400.0, 99.999)
+  further.expect_dismissal([(400.0, 300.0)])
+}
+
+test "a release out of reach is canceled" {
+  var user = in_ring()
+  user.draw_to(400.0, 60.0)
+  user.expect_dismissal([(400.0, 300.0)])
+}
+
+test "with no reach, a wedge goes outward forever" {
+  var user = in_ring(editor(Options {}))
+  user.move_to(400.0, each(60.0, -1e15))
+  expect user.highlighted() == "save" and user.release() == :chosen("save")
+}
+
+test "coming back within reach highlights as usual" {
+  var user = in_ring()
+  user.draw_to(400.0, 60.0)
+  user.draw_to(400.0, 220.0)
+  expect user.highlighted() == "save" and user.release() == :chosen("save")
+}
+
+test "out of reach, neither a pause nor a release opens a submenu" {
+  var user = in_ring(with_reach(stays_open: each(false, true)))
+  user.draw_to(640.0, 300.0)
+  expect user.menu.next_tick() is none
+  user.wait(400ms)
+  user.expect_dismissal([(400.0, 300.0)])
+}
+
+test "the reach is from the last ring's center, and not from the press" {
+  var user = in_ring()
+  user.draw_to(480.0, 300.0)
+  user.wait(400ms)
+  user.draw_to(480.0, each(110.0, 100.0))
+  var further = copy user
+  expect user.release() == :chosen("copy")
+  further.draw_to(480.0, 60.0)
+  further.expect_dismissal([(400.0, 300.0), (480.0, 300.0)])
+}
+
+test "a disabled item, a tie and a gap are all canceled out of reach" {
+  var user = in_ring()
+  user.menu.set_enabled("undo", false)
+  (x, y) = each((160.0, 300.0), (492.0, 78.0), (230.0, 470.0))
+  user.draw_to(x, y)
+  user.expect_dismissal([(400.0, 300.0)])
+}
+
+test "a ring that has slid at the screen's edge has the same reach" {
+  var user = in_ring(x: 795.0)
+  user.draw_to(645.0, 300.0)
+  var further = copy user
+  expect user.release() == :chosen("undo")
+  further.draw_to(555.0, 300.0)
+  further.expect_dismissal([(680.0, 300.0)])
+}
+
+test "a warp uses up none of the reach" {
+  var user = in_ring(x: 795.0)
+  user.at = user.view().pointer
+  user.menu.warp_to(user.sample())
+  user.draw_to(480.0, 300.0)
+  expect user.highlighted() == "undo"
+  user.draw_to(479.0, 300.0)
+  user.expect_dismissal([(680.0, 300.0)])
+}
+
+test "a drag from the last ring's center has the same reach" {
+  var user = User(with_reach(stays_open: true))
+  expect user.click(400.0, 300.0) == :pending
+  var nearer = copy user
+  expect user.drag([(400.0, 300.0), (160.0, 300.0)]) == :canceled and not user.menu.is_open()
+  expect nearer.drag([(400.0, 300.0), (220.0, 300.0)]) == :chosen("undo")
+}
+
+test "other drags, clicks and keys ignore the reach" {
+  var user = User.opened_at(400.0, 300.0, with_reach(stays_open: true))
+  expect user.drag([(320.0, 300.0), (100.0, 300.0)]) == :pending and user.centers().size == 1
+  expect user.click(510.0, 300.0) == :pending and user.centers().size == 2
+
+  // This is in the top ring, and 210 pixels from Edit's center.
+  expect user.click(300.0, 300.0) == :pending and user.centers().size == 1
+  user.move_to(0.0, 0.0)
+  expect user.keys([:toward(:north), :enter]) == :chosen("save")
+}
+
+test "a reach has to be from the radius to 1e15" {
+  expect Menu([], Options {
+    reach: each(119.0, -1.0, 2e15, F64.infinity(), F64.nan()),
+  }) fails BadInput.bad_reach
+
+  expect not Menu([], Options { reach: each(120.0, 1e15) }).is_open()
+}
+
+test "a pause on an earlier ring's center goes back, though it's out of the last ring's reach" {
+  var user = in_ring()
+  for (x, y) in [(560.0, 300.0), (560.0, 460.0)] {
+    user.draw_to(x, y)
+    user.wait(400ms)
+  }
+
+  user.draw_to(400.0, 300.0)
+  expect user.centers().size == 3
+  user.wait(400ms)
+  user.draw_to(320.0, 300.0)
+  expect user.centers().size == 1 and user.release() == :chosen("undo")
+}
+
+test "a quick stroke has the reach of its last corner, as it would with rings" {
+  var user = User(with_reach(stays_open: each(false, true)))
+  expect user.drag([(400.0, 300.0), (400.0, 100.0)]) == :chosen("save")
+  expect user.drag([(400.0, 300.0), (400.0, 60.0)]) == :canceled
+  expect user.drag([(400.0, 300.0), (480.0, 300.0), (480.0, 100.0)]) == :chosen("copy")
+  expect user.drag([(400.0, 300.0), (480.0, 300.0), (480.0, 60.0)]) == :canceled
+  expect user.drag([(400.0, 300.0), (640.0, 300.0)]) == :canceled and not user.menu.is_open()
+}
+
+test "a quick stroke that ties is refused within reach of its corner, and canceled beyond it" {
+  var user = User(with_reach())
+  expect user.drag([(400.0, 300.0), (580.0, 300.0), (637.0, 439.0)]) is :ambiguous(_, _)
+  expect user.drag([(400.0, 300.0), (580.0, 300.0), (672.0, 522.0)]) == :canceled
+}
+
+test "a corner that's out of reach still opens its submenu" {
+  var user = User(with_reach())
+  user.press(400.0, 300.0)
+  for (x, y) in [(640.0, 300.0), (640.0, 220.0)] {
+    if each(false, true) { user.wait(400ms) }
+    user.draw_to(x, y)
+  }
+
+  expect user.release() == :chosen("copy")
+}
