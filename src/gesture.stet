@@ -166,7 +166,10 @@ pub fn Gesture.move_to(edit self, layout: Layout, sample: Sample) {
   base = @base_hubs()
   @stroke.extend(sample.at - @warp)
   if edit @whole is some(whole) { whole.stroke.extend(sample.at - @warp) }
-  if not @hubs.is_empty() { follow_mark(edit @hubs, base, layout, @stroke, @last_pause) }
+  if not @hubs.is_empty() {
+    follow_mark(edit @hubs, base, layout, @stroke, @last_pause, @reach)
+  }
+
   @follow_rest(sample.time)
   prove identical(@base_hubs(), base)
   prove if @whole is none { identical(@base_hubs(), @root_hubs()) }
@@ -345,7 +348,7 @@ fn Gesture.hubs_after_pause(self, layout: Layout) -> (List<Hub>, Bool) {
   var hubs = @hubs
   if hubs.is_empty() {
     hubs.push(press_hub(@stroke))
-    follow_mark(edit hubs, [press_hub(@stroke)], layout, @stroke, @last_pause)
+    follow_mark(edit hubs, [press_hub(@stroke)], layout, @stroke, @last_pause, @reach)
   }
 
   if hubs.find_last_where(hub => @stroke.ends_near(hub.origin)) is some(at) {
@@ -399,6 +402,7 @@ fn follow_mark(
   layout: Layout,
   stroke: Stroke,
   last_pause: Pause,
+  reach: F64?,
 ) {
   proved require starts_with(hubs, base) and mark.are_in(hubs, layout)
   claim starts_with(hubs, base) and mark.are_in(hubs, layout)
@@ -415,7 +419,7 @@ fn follow_mark(
     :unreadable => {}
     :found(fit) => {
       is_overruled = fit.is_clean()
-        and not agrees(fit, layout, hubs, stroke)
+        and not agrees(fit, layout, hubs, stroke, reach)
         and (ends_on_command(fit, layout, stroke)
           or has_new_corner(fit, fit.hubs.size - 1, stroke, last_pause)
           or hubs.size > last_pause.rings)
@@ -459,11 +463,13 @@ fn ends_on_command(fit: Fit, layout: Layout, stroke: Stroke) -> Bool {
   aim_in_rings(layout, fit.hubs, stroke) == :item(fit.item) and layout.slot(fit.item).opens is none
 }
 
-// Whether the rings are pointing at the mark's item, or have just opened it.
-fn agrees(fit: Fit, layout: Layout, hubs: [Hub], stroke: Stroke) -> Bool {
+// Whether the rings are pointing at the mark's item, or have just opened it. A ring that's off the
+// mark's corner also has to agree on whether the pointer is within reach.
+fn agrees(fit: Fit, layout: Layout, hubs: [Hub], stroke: Stroke, reach: F64?) -> Bool {
   proved require hubs.size > 0 and mark.are_in(hubs, layout) and layout.has(fit.item)
 
-  aim_in_rings(layout, hubs, stroke) == :item(fit.item)
+  is_as_near = ends_beyond(reach, hubs, stroke) == ends_beyond(reach, fit.hubs, stroke)
+  (aim_in_rings(layout, hubs, stroke) == :item(fit.item) and is_as_near)
     or layout.slot(fit.item).opens == hubs[hubs.size - 1].ring
 }
 

@@ -314,6 +314,35 @@ test "every stroke that README.md calls clean chooses its command, right up to e
   }
 }
 
+// The reach is often within a few pixels of the last leg's length.
+test "a clean stroke ends the same way wherever it pauses, whatever the reach" {
+  set_time_limit(120s)
+  var rng = random.new(each(0..4)), drawn = 0
+  tree = random_tree(3, "", edit rng)
+  unlimited = Menu(tree)
+  while drawn < 150 {
+    way = random_way(tree, edit rng)
+    legs = legs_at_the_limits(unlimited, tree, way, none, edit rng)
+    drawing = Drawing(legs, step: 16.0.pow(rng.float()))
+    if not drawing.avoids_centers(room: 25.0) { continue }
+    drawn += 1
+    length = legs[legs.size - 1].length
+    reach = max(21.0, length + 30.0 * extreme(edit rng).powi(3))
+    var menu = Menu(tree, Options { radius: 21.0, reach })
+    quick = drawing.play(edit menu, [])
+    if quick == :canceled {
+      expect length > reach - 5.0
+    } else {
+      expect quick == :chosen(way[way.size - 1]) and length < reach + 5.0
+    }
+
+    anywhere: List<Size> = List.filled_by(1 + rng.below(12), _ => rng.below(drawing.points.size))
+    for spots in [drawing.corners.first_items(1), drawing.corners, anywhere] {
+      expect drawing.play(edit menu, spots.filter(at => not drawing.is_back(at))) == quick
+    }
+  }
+}
+
 // The curve of the 60 pixel leg is sharper than the jog, and there are only three cuts to make.
 test "a jog between two long legs is found, though a shorter leg curves" {
   var menu = Menu(crowded_tree(4))

@@ -1,6 +1,6 @@
 // Strokes that go further from the last ring's center than the reach.
 
-import markingmenu { BadInput, Menu, Options }
+import markingmenu { BadInput, Menu, Options, Outcome }
 import ./user { User, editor }
 
 fn with_reach(stays_open: Bool = false) -> Menu { editor(Options { stays_open, reach: 200.0 }) }
@@ -158,4 +158,17 @@ test "a corner that's out of reach still opens its submenu" {
   }
 
   expect user.release() == :chosen("copy")
+}
+
+// Edit opens 30 pixels short of the corner. From there, the first stroke ends out of reach and the
+// second within it, and from the corner it's the other way round.
+test "a pause partway along a leg doesn't change whether a clean stroke is within reach" {
+  (x, y, outcome) = each((540.0, 105.0, Outcome.chosen("copy")), (480.0, 101.0, Outcome.canceled))
+  var user = in_ring(), expert = User(with_reach())
+  expect expert.drag([(400.0, 300.0), (510.0, 300.0), (x, y)]) == outcome
+  user.draw_to(480.0, 300.0)
+  user.wait(400ms)
+  user.draw_to(510.0, 300.0)
+  user.draw_to(x, y)
+  expect user.centers() == [(400.0, 300.0), (510.0, 300.0)] and user.release() == outcome
 }
