@@ -164,13 +164,14 @@ pub fn Gesture.move_to(edit self, layout: Layout, sample: Sample) {
   // A still pointer sends no samples, so it was where we last saw it until now.
   @tick(layout, sample.time)
   base = @base_hubs()
+  was_beyond = ends_beyond(@reach, @hubs, @stroke)
   @stroke.extend(sample.at - @warp)
   if edit @whole is some(whole) { whole.stroke.extend(sample.at - @warp) }
   if not @hubs.is_empty() {
     follow_mark(edit @hubs, base, layout, @stroke, @last_pause, @reach)
   }
 
-  @follow_rest(sample.time)
+  @follow_rest(sample.time, was_beyond)
   prove identical(@base_hubs(), base)
   prove if @whole is none { identical(@base_hubs(), @root_hubs()) }
   prove if not @hubs.is_empty() and clean_mark(layout, @base_hubs(), @stroke) is some(fit) {
@@ -178,7 +179,7 @@ pub fn Gesture.move_to(edit self, layout: Layout, sample: Sample) {
   }
 }
 
-fn Gesture.follow_rest(edit self, now: Duration) {
+fn Gesture.follow_rest(edit self, now: Duration, was_beyond: Bool) {
   claim identical(self, Gesture {
     ..old self,
     rest: @rest,
@@ -190,10 +191,12 @@ fn Gesture.follow_rest(edit self, now: Duration) {
   if is_leaving { @has_left = true }
 
   // A pause lasts for the first few pixels of the next move, which may cross a center's rim. That
-  // mustn't go back to a ring, or open the submenu just outside one that it went back to.
-  is_arriving =
-    @has_left and now >= @rest_began + @pause and @hubs.any(hub => @stroke.ends_near(hub.origin))
-  is_crossing = is_arriving or (is_leaving and @stroke.first > 0)
+  // mustn't go back to a ring, or open the submenu just outside one that it went back to. Nor may a
+  // pause that was out of reach open one as the pointer comes back.
+  has_paused = now >= @rest_began + @pause
+  is_arriving = has_paused and @has_left and @hubs.any(hub => @stroke.ends_near(hub.origin))
+  is_returning = has_paused and was_beyond and not ends_beyond(@reach, @hubs, @stroke)
+  is_crossing = is_arriving or is_returning or (is_leaving and @stroke.first > 0)
   if is_crossing or @rest.distance_to(@stroke.tip) > tremor * @stroke.dead_zone {
     @rest = @stroke.tip
     @rest_began = now

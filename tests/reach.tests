@@ -172,3 +172,16 @@ test "a pause partway along a leg doesn't change whether a clean stroke is withi
   user.draw_to(x, y)
   expect user.centers() == [(400.0, 300.0), (510.0, 300.0)] and user.release() == outcome
 }
+
+test "a pause just out of reach doesn't open a submenu as the pointer comes back" {
+  var user = User(with_reach())
+  user.press(400.0, 300.0)
+  if each(false, true) { user.wait(400ms) }
+  user.draw_to(each(601.0, 604.0), 300.0)
+  user.wait(400ms)
+  user.draw_to(600.0, 300.0)
+  has_paused = each(false, true)
+  if has_paused { user.wait(400ms) }
+  user.draw_to(480.0, 300.0)
+  expect user.centers().size == if has_paused { 2 } else { 1 }
+}
