@@ -8,8 +8,8 @@ import ./trees { random_tree }
 import ./user { User }
 
 // The screen may be too small for a ring.
-fn user_with(tree: List<Item>, edit rng: random.Rng) -> User {
-  var user = User(Menu(tree, Options { stays_open: true }))
+fn user_with(tree: List<Item>, edit rng: random.Rng, reach: F64? = none) -> User {
+  var user = User(Menu(tree, Options { stays_open: true, reach }))
   user.screen = Screen(0.0, 0.0, 200.0 + 400.0 * rng.float(), 200.0 + 600.0 * rng.float())
   user
 }
@@ -221,5 +221,48 @@ test "the option changes nothing about a stroke but whether rings stay open" (se
       :canceled => expect after is :canceled | :pending
       else => expect after == before
     }
+  }
+}
+
+// Checks what a pause and a release would do now against the picture.
+fn User.check_reach(self, reach: F64) {
+  (view, ring) = (@view(), @last_ring())
+  var (pauser, releaser) = (copy self, copy self)
+  outcome = releaser.release()
+  if ring.center.distance_to(view.pointer) > reach {
+    expect view.highlighted is none and outcome == :canceled and not releaser.menu.is_open()
+    pauser.wait(1s)
+    expect pauser.view().rings.size <= view.rings.size and pauser.highlighted() is none
+  } else if view.rings.all(open => open.center.distance_to(view.pointer) > 20.0) {
+    expect outcome != :canceled
+    if outcome is not :ambiguous(_, _) {
+      under = wedge_under(Ring { ..ring, outer_radius: reach }, view.pointer)
+      expect view.highlighted == under
+    }
+  }
+}
+
+test "any stroke or drag is dismissed just where the picture has it out of reach" (seed: u32) {
+  var rng = random.new(seed)
+  reach = 120.0 + 100.0 * rng.float()
+  var user = user_with(random_tree(3, "", edit rng), edit rng, reach)
+  var at = Point { x: user.screen.right * rng.float(), y: user.screen.bottom * rng.float() }
+  if rng.chance(0.5) {
+    expect user.click(at.x, at.y) == :pending
+    at = user.last_ring().center
+  }
+
+  user.press(at.x, at.y)
+  user.wait(1s)
+  for _ in 0..8 {
+    at = near(user.at, 21.0, 260.0, edit rng)
+    user.draw_to(at.x, at.y)
+    if rng.chance(0.3) { user.wait(1s) }
+    if rng.chance(0.2) {
+      user.at = user.view().pointer
+      user.menu.warp_to(user.sample())
+    }
+
+    user.check_reach(reach)
   }
 }
