@@ -98,8 +98,9 @@ fn has_gone_back(ended: Gesture, fit: Fit) -> Bool {
 }
 
 // If the hand's path is a clean stroke for an enabled command, that's what the menu chooses,
-// whatever the times are and whichever rings they open, unless a pause went back. Returns the path,
-// the gesture as it ended, and its outcome.
+// whatever the times are and whichever rings they open, unless a pause went back. If it ends out of
+// its last corner's reach, it's just as surely canceled. Returns the path, the gesture as it ended,
+// and its outcome.
 fn clean_stroke_ignores_time(
   edit menu: Menu,
   screen: Screen,
@@ -115,8 +116,11 @@ fn clean_stroke_ignores_time(
   spec reading = gesture.clean_mark(tree, base, result.0)
   claim if reading is some(fit) {
     has_gone_back(result.1, fit)
-      or tree.is_within(fit.item, menu.disabled)
-      or result.2 == :chosen(tree.slot(fit.item).id)
+      or if gesture.is_past_reach(old menu.options.reach, fit.hubs, result.0.tip) {
+        result.2 is :canceled
+      } else {
+        tree.is_within(fit.item, menu.disabled) or result.2 == :chosen(tree.slot(fit.item).id)
+      }
   }
 
   path = menu.play_from(screen, first, steps).path_to(last.at)
@@ -148,7 +152,12 @@ fn clean_shape_chooses_its_command(
         legs,
         place,
       ) {
-        result.1 or tree.is_within(place, menu.disabled) or result.2 == :chosen(tree.slot(place).id)
+        result.1
+          or if gesture.is_leg_too_long(old menu.options.reach, result.0, legs) {
+            result.2 is :canceled
+          } else {
+            tree.is_within(place, menu.disabled) or result.2 == :chosen(tree.slot(place).id)
+          }
       }
     }
   }

@@ -75,7 +75,9 @@ pub type Menu {
   last_release: Sample?,
 }
   claim 0.0 < @options.dead_zone < @options.radius <= 1e15 and @options.pause >= 0s
-  claim if @state is :drawing(active) { mark.are_in(active.hubs, @layout) }
+  claim if @state is :drawing(active) {
+    mark.are_in(active.hubs, @layout) and identical(active.reach, @options.reach)
+  }
   claim if @state is :open(open) {
     open.is_in(@layout) and identical(open.options, @options) and @pointer is not none
   }
@@ -224,7 +226,7 @@ pub fn Menu.release(edit self, sample: Sample) -> Outcome {
 
   claim if (old @state) is :drawing(active) {
     ended = active.moved_to(@layout, sample)
-    if ended.clean_whole(@layout) is some(fit) { result == @outcome(:item(fit.item)) }
+    if ended.clean_whole(@layout) is some(fit) { result == @outcome(ended.clean_aim(fit)) }
   }
 
   // In a menu that's staying open, a click is all that can decide anything.

@@ -24,7 +24,7 @@ spec fn Menu.names(self, outcome: Outcome, place: Place) -> Bool {
 
 spec fn Menu.reports(self, outcome: Outcome, aim: Aim) -> Bool {
   if outcome is :pending { return @may_stay_open(aim) }
-  (outcome is :canceled) == (aim is :center)
+  (outcome is :canceled) == (aim is :center | :out_of_reach)
     and (outcome is :missed) == (aim is :nothing)
     and (outcome is :ambiguous(_, _)) == (aim is :tied(_, _))
     and every place: Place {
@@ -48,18 +48,21 @@ fn quick_release(edit menu: Menu, active: Gesture, last: Sample) -> Outcome {
   spec rivals = mark.contenders(tree, top_ring, ended.stroke)
   spec is_quick = ended.hubs.is_empty() and not ended.stroke.ends_near(ended.stroke.start)
 
-  // An item is only named if the stroke has legs that lead to it and to no other, and if it fits
-  // over a fifth better than every other.
+  // An item is only named if the stroke has legs that lead to it and to no other, the last of them
+  // within the reach, and if it fits over a fifth better than every other.
   claim every place: Place {
     if is_quick and menu.names(result, place) {
       (any legs in offered {
-        ended.stroke.is_cut_into(legs) and mark.singles_out(tree, top_ring, legs, place)
+        ended.stroke.is_cut_into(legs)
+          and mark.singles_out(tree, top_ring, legs, place)
+          and not gesture.is_leg_too_long(old menu.options.reach, ended.stroke, legs)
       }) and any fit in rivals { fit.item == place and mark.is_well_ahead(fit, rivals) }
     }
   }
 
-  // If none does, the release reports a tie.
+  // If none does, the release reports a tie, unless it's out of reach.
   claim if is_quick
+      and not ended.is_out_of_reach(tree)
       and not rivals.is_empty()
       and every fit in rivals { not mark.is_well_ahead(fit, rivals) } {
     result is :ambiguous(_, _)
@@ -78,6 +81,16 @@ fn quick_release(edit menu: Menu, active: Gesture, last: Sample) -> Outcome {
     if is_quick and menu.names(outcome, place) { reading is :found(best) and best.item == place }
   }
 
+  prove identical(final.reach, menu.options.reach)
+  prove if is_quick and reading is :found(best) {
+    every legs in offered {
+      if mark.are_at_corners(best.hubs, legs) {
+        final.is_out_of_reach(tree)
+          == gesture.is_leg_too_long(menu.options.reach, final.stroke, legs)
+      }
+    }
+  }
+
   outcome
 }
 
@@ -90,17 +103,18 @@ fn release_in_ring(edit menu: Menu, active: Gesture, last: Sample) -> Outcome {
   spec hubs = ended.shown_hubs(old menu.layout)
   spec is_on_center = ended.stroke.ends_near(ended.stroke.start)
     or hubs.any(hub => ended.stroke.ends_near(hub.origin))
+  spec is_canceled = is_on_center or ended.is_out_of_reach(old menu.layout)
   spec is_tied = ended.tied_zigzag(old menu.layout) is not none
   spec aim = ended.aim(old menu.layout)
   claim if result is :pending {
     menu.may_stay_open(aim)
   } else {
-    (result is :canceled) == is_on_center
+    (result is :canceled) == is_canceled
   }
 
-  claim if is_tied and not is_on_center { result is :ambiguous(_, _) }
+  claim if is_tied and not is_canceled { result is :ambiguous(_, _) }
 
-  claim if not is_on_center and result is not :pending and hubs.last() is some(hub) {
+  claim if not is_canceled and result is not :pending and hubs.last() is some(hub) {
     ring = menu.layout.rings[hub.ring]
     heading = ended.heading_from(hub)
     every place: Place {
@@ -109,7 +123,7 @@ fn release_in_ring(edit menu: Menu, active: Gesture, last: Sample) -> Outcome {
     }
   }
 
-  claim if not is_on_center and hubs.last() is some(hub) {
+  claim if not is_canceled and hubs.last() is some(hub) {
     ring = menu.layout.rings[hub.ring]
     heading = ended.heading_from(hub)
     every a in 0..ring.slots.size {
@@ -123,9 +137,38 @@ fn release_in_ring(edit menu: Menu, active: Gesture, last: Sample) -> Outcome {
 
   (final, outcome) = menu.release_from(active, last)
   meant = final.aim(menu.layout)
-  prove (meant is :center) == is_on_center
-  prove if is_tied and not is_on_center { meant is :tied(_, _) }
+  prove (meant is :center | :out_of_reach) == is_canceled
+  prove if is_tied and not is_canceled { meant is :tied(_, _) }
   outcome
+}
+
+// A stroke or a drag that ends further than the caller's reach from the last ring's center has
+// nothing highlighted, runs nothing and leaves nothing open. Returns the view as of its last
+// sample.
+fn out_of_reach_dismisses(edit menu: Menu, last: Sample) -> (Menu, View?, Outcome) {
+  claim if result.0.state is :drawing(ended)
+      and ended.shown_hubs(result.0.layout).last() is some(hub)
+      and old menu.options.reach is some(reach)
+      and hub.origin.distance_to(ended.stroke.tip) > reach {
+    result.1 is some(view)
+      and not view.rings.is_empty()
+      and view.highlighted is none
+      and result.2 is :canceled
+      and not menu.is_open()
+  }
+
+  var moved = copy menu
+  moved.move_to(last)
+  shown = moved.view()
+  (moved, shown, menu.release(last))
+}
+
+// With no reach, no stroke is out of it, so the other laws hold however far one goes.
+fn no_reach_is_no_limit(menu: Menu, active: Gesture) -> Bool {
+  proved require menu.state is :drawing(current) and identical(current, active)
+  claim if menu.options.reach is none { not result }
+
+  active.is_out_of_reach(menu.layout)
 }
 
 // While a stroke is one straight line, no sample but a pause opens a submenu, and a release can

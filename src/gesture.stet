@@ -127,15 +127,16 @@ pub fn Gesture.drag(
 
 pub fn Gesture.move_to(edit self, layout: Layout, sample: Sample) {
   proved require mark.are_in(@hubs, layout)
-  claim mark.are_in(@hubs, layout) and @root <= old @root
+  claim mark.are_in(@hubs, layout) and @root <= old @root and identical(@reach, old @reach)
 
-  // Whatever rings are open, and however they came to be, a clean stroke aims at its command.
-  claim if @clean_whole(layout) is some(fit) { @aim(layout) == :item(fit.item) }
+  // Whatever rings are open, and however they came to be, a clean stroke aims at its command, or is
+  // out of its last corner's reach.
+  claim if @clean_whole(layout) is some(fit) { @aim(layout) == @clean_aim(fit) }
 
   // Short of that, so does one that's clean from the ring that a pause went back to.
   claim if @aim(layout) returns aim {
     if @overruling(layout) is none and clean_mark(layout, @base_hubs(), @stroke) is some(fit) {
-      aim == :item(fit.item)
+      aim == @clean_aim(fit)
     }
   }
 
@@ -176,7 +177,19 @@ pub fn Gesture.move_to(edit self, layout: Layout, sample: Sample) {
   prove if @whole is none { identical(@base_hubs(), @root_hubs()) }
   prove if not @hubs.is_empty() and clean_mark(layout, @base_hubs(), @stroke) is some(fit) {
     aim_in_rings(layout, @hubs, @stroke) == :item(fit.item)
+      and ends_beyond(@reach, @hubs, @stroke) == ends_beyond(@reach, fit.hubs, @stroke)
   }
+}
+
+// What a clean stroke means. It takes nothing from the rings that are open.
+pub spec fn Gesture.clean_aim(self, fit: Fit) -> Aim {
+  if is_past_reach(@reach, fit.hubs, @stroke.tip) { :out_of_reach } else { :item(fit.item) }
+}
+
+// Whether there's a reach, and a point is further than that from the last of these centers.
+pub spec fn is_past_reach(reach: F64?, hubs: [Hub], at: Point) -> Bool {
+  most = reach else return false
+  hubs.size > 0 and most < hubs[hubs.size - 1].origin.distance_to(at)
 }
 
 fn Gesture.follow_rest(edit self, now: Duration, was_beyond: Bool) {
@@ -249,7 +262,7 @@ pub fn Gesture.moved_to(take self, layout: Layout, sample: Sample) -> Gesture {
 
 pub fn Gesture.warp_to(edit self, layout: Layout, sample: Sample) {
   proved require mark.are_in(@hubs, layout)
-  claim mark.are_in(@hubs, layout) and @root <= old @root
+  claim mark.are_in(@hubs, layout) and @root <= old @root and identical(@reach, old @reach)
 
   claim identical(@warp, sample.at - (old @stroke).tip)
     and are_in_step(@stroke, (old @stroke).extended(sample.at - @warp))
@@ -282,7 +295,7 @@ proof fn warp_only_rounds(tip: Point, at: Point) {
 
 pub fn Gesture.tick(edit self, layout: Layout, now: Duration) {
   proved require mark.are_in(@hubs, layout)
-  claim mark.are_in(@hubs, layout) and @root <= old @root
+  claim mark.are_in(@hubs, layout) and @root <= old @root and identical(@reach, old @reach)
   claim @has_paused_by(now) or identical(self, old self)
   claim if @has_paused_by(now) {
     @is_as_paused() and @last_pause.position == @stroke.points.size - 2
@@ -298,6 +311,9 @@ pub fn Gesture.tick(edit self, layout: Layout, now: Duration) {
       and @base == @hubs.size - 1
       and @stroke.ends_near(hub.origin)
       and @stroke.first == @stroke.points.size - 2)
+
+  // Out of reach, it opens no submenu.
+  claim if is_past_reach(@reach, old @hubs, (old @stroke).tip) { @hubs.size <= (old @hubs).size }
 
   if now < @rest_began + @pause { return }
   (hubs, is_back) = @hubs_after_pause(layout)
@@ -347,6 +363,8 @@ fn Gesture.hubs_after_pause(self, layout: Layout) -> (List<Hub>, Bool) {
   } else {
     @base < result.0.size
   }
+
+  claim if is_past_reach(@reach, @hubs, @stroke.tip) { result.0.size <= @hubs.size }
 
   var hubs = @hubs
   if hubs.is_empty() {
@@ -411,6 +429,7 @@ fn follow_mark(
   claim starts_with(hubs, base) and mark.are_in(hubs, layout)
   claim if clean_mark(layout, base, stroke) is some(fit) {
     aim_in_rings(layout, hubs, stroke) == :item(fit.item)
+      and ends_beyond(reach, hubs, stroke) == ends_beyond(reach, fit.hubs, stroke)
   } else if (old hubs).size == last_pause.rings and stroke.is_line_since(last_pause.position) {
     identical(hubs, old hubs)
   }
@@ -518,11 +537,18 @@ fn Whole.goes_back_to(self, hub: Hub) -> Bool {
 pub fn Gesture.aim(self, layout: Layout) -> Aim {
   proved require mark.are_in(@hubs, layout)
   claim result.is_in(layout)
-  claim if @overruling(layout) is some(fit) { result == :item(fit.item) }
+  claim (result is :out_of_reach) == @is_out_of_reach(layout)
+  claim if @overruling(layout) is some(fit) { result == @clean_aim(fit) }
 
   // A stroke that's clean from the base is never on the press, and is never a tie.
   claim if @overruling(layout) is none and clean_mark(layout, @base_hubs(), @stroke) is some(fit) {
-    result == if @hubs.is_empty() { :item(fit.item) } else { aim_in_rings(layout, @hubs, @stroke) }
+    if @hubs.is_empty() {
+      result == @clean_aim(fit)
+    } else if ends_beyond(@reach, @hubs, @stroke) {
+      result is :out_of_reach
+    } else {
+      result == aim_in_rings(layout, @hubs, @stroke)
+    }
   }
 
   if @is_out_of_reach(layout) { return :out_of_reach }
@@ -543,6 +569,25 @@ pub fn Gesture.aim(self, layout: Layout) -> Aim {
 // the same way with rings or without.
 pub fn Gesture.is_out_of_reach(self, layout: Layout) -> Bool {
   proved require mark.are_in(@hubs, layout)
+  claim if @reach is none { not result }
+  claim if not @hubs.is_empty() {
+    result == is_past_reach(@reach, @shown_hubs(layout), @stroke.tip)
+  }
+
+  claim if @hubs.is_empty() and mark.read_mark(layout, top_ring, @stroke) is :found(fit) {
+    every legs in @stroke.outlines(layout.depth) {
+      if mark.are_at_corners(fit.hubs, legs) { result == is_leg_too_long(@reach, @stroke, legs) }
+    }
+  }
+
+  spec passed = @hubs_passed(layout)
+  prove if @hubs.is_empty() and mark.read_mark(layout, top_ring, @stroke) is :found(fit) {
+    every legs in @stroke.outlines(layout.depth) {
+      if mark.are_at_corners(fit.hubs, legs) {
+        identical(passed[passed.size - 1].origin, last_center(@stroke.start, legs))
+      }
+    }
+  }
 
   // Testing for a reach first saves reading the stroke.
   @reach is not none and ends_beyond(@reach, @hubs_passed(layout), @stroke)
@@ -550,7 +595,9 @@ pub fn Gesture.is_out_of_reach(self, layout: Layout) -> Bool {
 
 // Whether the pointer is further than the reach from the last ring's center. The view slides the
 // two together, so the screen's edges make no difference.
-pub fn ends_beyond(reach: F64?, hubs: [Hub], stroke: Stroke) -> Bool {
+fn ends_beyond(reach: F64?, hubs: [Hub], stroke: Stroke) -> Bool {
+  claim result == is_past_reach(reach, hubs, stroke.tip)
+
   reach is some(most) and hubs.last() is some(hub) and hub.origin.distance_to(stroke.tip) > most
 }
 
@@ -589,6 +636,9 @@ fn Gesture.is_on_new_center(self) -> Bool {
 fn Gesture.hubs_passed(self, layout: Layout) -> List<Hub> {
   proved require mark.are_in(@hubs, layout)
   claim result.size > 0 and mark.are_in(result, layout)
+  claim if @hubs.is_empty() and mark.read_mark(layout, top_ring, @stroke) is :found(fit) {
+    identical(result, [press_hub(@stroke)] + fit.hubs[1..])
+  }
 
   if not @hubs.is_empty() { return @shown_hubs(layout) }
   match read_from(layout, @base_hubs(), @stroke) {
@@ -659,6 +709,16 @@ pub spec fn is_aim_in_rings(aim: Aim, layout: Layout, hubs: [Hub], stroke: Strok
 // The pointer's heading from a ring's center.
 pub spec fn Gesture.heading_from(self, hub: Hub) -> Angle { hub.origin.heading_to(@stroke.tip) }
 
+// Where the last ring is for these legs, which is their last corner if they have one.
+spec fn last_center(first_center: Point, legs: [Leg]) -> Point {
+  if legs.size > 1 { legs[legs.size - 1].from } else { first_center }
+}
+
+// Whether there's a reach, and a stroke ends further than that from where its last leg began.
+pub spec fn is_leg_too_long(reach: F64?, path: Stroke, legs: [Leg]) -> Bool {
+  reach is some(most) and last_center(path.start, legs).distance_to(path.tip) > most
+}
+
 // Whether a stroke that's cut into these legs is clean for a command, by its shape alone. It starts
 // from the last of the rings in `base`.
 pub spec fn is_clean_stroke(
@@ -670,9 +730,9 @@ pub spec fn is_clean_stroke(
   place: Place,
 ) -> Bool {
   root = base.last() else return false
-  final = legs.last() else return false
-  center = if legs.size == 1 { root.origin } else { final.from }
-  layout.has(place)
+  center = last_center(root.origin, legs)
+  legs.size > 0
+    and layout.has(place)
     and layout.slot(place).opens is none
     and mark.is_cleanest_way(layout, root.ring, outlines, legs, stroke.dead_zone, place)
     and (every hub in base { not stroke.ends_near(hub.origin) })
@@ -696,7 +756,14 @@ pub fn clean_mark(layout: Layout, base: [Hub], stroke: Stroke) -> Fit? {
 
   claim every legs in offered {
     every place: Place {
-      if is_clean_stroke(layout, base, stroke, offered, legs, place) { result?.item == place }
+      if is_clean_stroke(layout, base, stroke, offered, legs, place) {
+        result is some(fit)
+          and fit.item == place
+          and identical(
+            fit.hubs.last()?.origin,
+            some(last_center(base[base.size - 1].origin, legs)),
+          )
+      }
     }
   }
 
