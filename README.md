@@ -116,7 +116,7 @@ The rules are claims in markingmenu.stet, laws.stet, release_laws.stet, open_law
 - **Disabling an item changes no direction.** A gesture ends as it would have, or else reports that the same item is disabled, and then it's that item or is inside it.
 - **A disabled command is never chosen,** by any release or key, and nor is anything that your tree has in a disabled submenu, at any depth.
 - **Releasing at the center chooses nothing,** whether that's where the press was or the center of any ring that's open after the release's own sample. No other release is `:canceled` during a gesture, unless it's out of reach, and with no reach set none is.
-- **A stroke or a drag that ends out of the last ring's reach runs no command and leaves no ring open.** It's `:canceled`, and its rings were showing with nothing highlighted. A pause there adds no ring. That's by the hand's distance from the ring's center. That the view draws the two that far apart is only tested, and so is where a quick stroke that ties or fits nothing is measured from.
+- **A stroke or a drag that ends out of the last ring's reach runs no command and leaves no ring open.** It's `:canceled`, and its rings were showing with nothing highlighted. That's by the hand's distance from the ring's center. That the view draws the two that far apart is only tested, and so is where a quick stroke that ties or fits nothing is measured from. A pause out of reach adds no ring, which is only tested for a clean stroke's rings that are drawn in place of others.
 - **A straight stretch is never cut into two legs,** at any depth, and no corner is under 15 degrees. Without a pause, rings only move to such corners, so a line from the press opens no submenu and can only name an item of the top ring. Straight means that every piece over 20 pixels long heads within 7.4 degrees of the line, or proportionally more under 40 pixels. That a line which wavers by 1½ pixels meets this is only tested.
 - **The rings stay as a pause left them while the pointer keeps still or draws a straight stretch,** until the next pause. The exception is a move that completes a clean stroke for a command. After going back to a submenu, that stroke's rings are drawn in their place for only as long as it's clean. That a release on the spot of a pause is never such a move is only tested.
 - **While a gesture's rings are showing, a command is chosen exactly when it's highlighted and enabled,** in the view as of the release's own sample.
