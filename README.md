@@ -107,30 +107,43 @@ Keys work only in a menu that's staying open, while nothing is pressed. You deci
 | `:back` | Closes the last ring and highlights the submenu that it left, or cancels at the top. |
 
 ## What's proved
-The rules are claims in markingmenu.stet, laws.stet, release_laws.stet, open_laws.stet and src/. They cover any tree, and any gesture of moves, ticks, warps and changes to what's enabled, begun on a closed menu. Where there's a warp, the stroke is what the hand did, without the jump.
+The rules are claims in markingmenu.stet, laws.stet, release_laws.stet, open_laws.stet and src/. They hold for any tree. Those about strokes cover any moves, ticks, warps and changes to what's enabled, after a press on a closed menu. A warp's jump is no part of the stroke.
 
-- **A clean stroke chooses its command however it's timed,** and so whether or not rings appear, unless it's disabled or a pause went back. If it ends out of its last corner's reach, it's canceled however it's timed. After going back to a submenu, that still holds if its legs are even and no such pause was on one of its corners. That's by the legs' shape and the items' directions, whatever the readings score. It takes as given that the search for corners offers those legs, measures them as clean, and offers no others that are as clean. That search is only tested, so it's tests that tie this to the limits above.
-- **After going back, a clean stroke from that ring aims at its command,** unless it's out of reach or the whole stroke is still clean. A pause leaves the stroke alone or starts it afresh at the pointer, on the last ring's center, and starting afresh keeps nothing of the path that it cuts. Which pauses go back, where the path is cut, and that two trips then leave no difference are only tested.
-- **A quick stroke chooses only a command that it points to.** It can be cut, from its start to its tip, into one leg for each choice, and each leg is in that item's wedge or in the strip beside it. The last leg is no longer than the reach.
-- **A release refuses a tie,** or cancels it if it's out of reach. A quick stroke names an item only if its legs lead to no other, and every other item's reading scores over a fifth worse, counting only the cleanest readings. If there are readings and none is that far ahead, it's `:ambiguous`. The scores themselves are only tested. In an open ring, a heading picks an item only if every other is over a fifth further from it, and one that two items share is `:ambiguous`. That a zigzag which ties is refused through an open ring too is only tested.
-- **Disabling an item changes no direction.** A gesture ends as it would have, or else reports that the same item is disabled, and then it's that item or is inside it.
-- **A disabled command is never chosen,** by any release or key, and nor is anything that your tree has in a disabled submenu, at any depth.
-- **Releasing at the center chooses nothing,** whether that's where the press was or the center of any ring that's open after the release's own sample. No other release is `:canceled` during a gesture, unless it's out of reach, and with no reach set none is.
-- **A stroke or a drag that ends out of the last ring's reach runs no command and leaves no ring open.** It's `:canceled`, and its rings were showing with nothing highlighted. That's by the hand's distance from the ring's center. That the view draws the two that far apart is only tested, and so is where a quick stroke that ties or fits nothing is measured from. A pause out of reach adds no ring, which is only tested for a clean stroke's rings that are drawn in place of others.
-- **A straight stretch is never cut into two legs,** at any depth, and no corner is under 15 degrees. Without a pause, rings only move to such corners, so a line from the press opens no submenu and can only name an item of the top ring. Straight means that every piece over 20 pixels long heads within 7.4 degrees of the line, or proportionally more under 40 pixels. That a line which wavers by 1½ pixels meets this is only tested.
-- **The rings stay as a pause left them while the pointer keeps still or draws a straight stretch,** until the next pause. The exception is a move that completes a clean stroke for a command. After going back to a submenu, that stroke's rings are drawn in their place for only as long as it's clean. That a release on the spot of a pause is never such a move is only tested.
-- **While a gesture's rings are showing, a command is chosen exactly when it's highlighted and enabled,** in the view as of the release's own sample.
-- **A wedge is drawn where it's hit.** Its `from` and `to` enclose just the headings that pick it, give or take the edges themselves. That the drawn pointer has that heading from the drawn center is only tested.
-- **The last ring is on the screen,** along each axis that has room for it.
+Several rules rest on these, which are only tested:
+- **Finding corners.** The proofs take it that the search finds a clean stroke's legs, measures them as clean, and finds no others as clean. So only tests tie "clean" to the limits above.
+- **Pauses:** when one happens, which ring it opens, and whether it goes back.
+- **Geometry:** headings and distances, which are checked against plain trigonometry.
+- **The drawn pointer.** The proofs go by the hand's heading and distance from a ring's center. Tests check that the view shows the same.
+
+### Strokes
+- **A clean stroke chooses its command however it's timed,** with rings or without, unless the command is disabled or a pause went back. If it ends out of its last corner's reach, it's canceled instead. A pause on a submenu's center that isn't one of its corners does no harm, if its legs are straight or evenly curved.
+- **After going back, a clean stroke from that ring means its command,** unless it's out of reach, or all that was drawn since the press is clean too. This holds only until another pause goes back, even to a ring that opened partway along a leg. After going back to a submenu, that can run the wrong command, which is a bug that REVIEWS.md describes. Apart from that, tests check that the trip away makes no difference.
+- **A quick stroke chooses only a command that it points to.** It has one leg for each choice, and each leg is in that item's wedge or in the strip beside it. The last leg is no longer than the reach.
+- **A tie is refused as `:ambiguous`,** or canceled if it's out of reach. Among a quick stroke's cleanest readings, one item wins only if every other scores over a fifth worse. In an open ring, one wins only if every other is over a fifth further from the pointer's heading. The scores are only tested, and so is refusing a tied zigzag through an open ring.
+- **A stroke that ends at a center chooses nothing,** whether that's the press or the center of a ring that's open at the release. No other stroke is `:canceled`, unless it's out of reach, and with no reach set none is.
+- **A stroke that ends out of the last ring's reach is canceled,** with nothing highlighted and no ring left open. So is a drag from that ring's center. The last ring may be one that a corner has only just opened, so dragging off past a submenu and then turning can still run a command. Where the reach is measured from, for a quick stroke that ties or fits nothing, is only tested.
+- **A pause out of reach opens no submenu.** Two cases are only tested: a stroke's first pause, which still opens the rings that it has passed through, and a stroke that stays clean after going back.
+- **A straight stretch is never cut into two legs,** and no corner is under 15 degrees. So without a pause, a line from the press opens no submenu, and can only mean an item of the top ring. Straight means that every piece over 20 pixels long heads within 7.4 degrees of the line, or proportionally more under 40 pixels. That a line which wavers by 1½ pixels meets this is only tested.
+- **The rings stay as a pause left them while the pointer keeps still or draws a straight stretch,** until the next pause. The exception is a move that makes the stroke clean for a command, whose rings then show. That a release on the spot of a pause is never such a move is only tested.
+- **While a stroke's rings are showing, a command is chosen exactly when it's highlighted and enabled,** going by the view at the release's own position and time.
 - **A warp doesn't move the stroke** by more than 1e-8 pixels, for coordinates up to a million. That it leaves the rings where they were drawn is only tested.
-- **The option never changes which command a stroke on a closed menu chooses.** The outcome is the same with it, or else is `:pending` where nothing would have been chosen. That takes a release on a center or a submenu. Which centers stay open, and where the rings then are, is only tested.
-- **A single click on a wedge of the last ring means that item,** wherever the ring is, if the screen hasn't changed. It's chosen, refused as disabled, or opened. That a label lies in its own wedge is only tested, and so is where a click on a center or outside the ring goes back to.
-- **A click or a key chooses only the highlighted, enabled command,** and no key but Enter chooses anything. The menu then closes just if the outcome is `:chosen` or `:canceled`. The second click of a double click chooses nothing, and opens and closes no ring.
-- **Next alone reaches every item of the last ring, and Enter chooses an enabled command.** That Enter opens a submenu, the order of the steps and what the other keys highlight are only tested.
-- **Every ring that's staying open is on the screen,** along each axis that has room for it. Which drags become strokes, and that a clean one chooses its command, are only tested.
+
+### Menus that stay open
+- **`stays_open` never changes which command a stroke on a closed menu chooses.** It can only turn a release on a center or a submenu into `:pending`. Which centers stay open, and where the rings then are, is only tested.
+- **A single click on a wedge of the last ring means that item,** wherever the ring is, if the screen hasn't changed. It's chosen, refused as disabled, or opened. It's only tested that a slow second click counts as single, that a label lies in its own wedge, and where other clicks go back to.
+- **A click or a key chooses only the highlighted, enabled command,** and no key but Enter chooses anything. The menu closes exactly when the outcome is `:chosen` or `:canceled`.
+- **The second click of a double click chooses nothing and leaves the rings alone, if the menu is open after the first.** If the first one closed it, the second is an ordinary press, which with `stays_open` opens it again.
+- **Next alone reaches every item of the last ring, and Enter chooses an enabled command.** That Enter opens a submenu, the order of the steps and what the other keys highlight are only tested. So is which drags become strokes, and that a clean drag chooses its command.
+
+### Any menu
+- **A disabled command is never chosen,** by any release or key, and nor is anything in a disabled submenu, at any depth.
+- **Disabling an item changes no direction.** A stroke ends as it would have, unless it meant that item or one inside it, which is then reported as disabled.
+- **A wedge is drawn where it's hit.** Its `from` and `to` enclose just the headings that pick it, give or take the edges themselves.
+- **The last ring is on the screen,** along each axis that has room for it. In a menu that's staying open, every ring is.
 - **A menu holds your tree.** Each item has its id, its label and any direction that it asked for. No two share an id, or a direction in one ring, and a submenu's items turn 45 to 135 degrees from the way in. Which directions the others get, and that a valid tree is accepted, are only tested.
-- **No index, range or sum panics,** apart from one count of directions that's checked as it runs. The code that you call has one `panic`, for a heading that isn't a number. Samples are finite, but it's only tested that nothing reaches it, and that every call ends. The other proofs cover calls that return.
+- **No index, range or sum panics,** apart from one count of directions that's checked as it runs. The code that you call has one `panic`, for a heading that isn't a number. It's only tested that nothing reaches it, and that every call ends. The other proofs cover calls that return.
 
-The proofs take the heading and the distance between two points, and a point's distance from a line, as given. Those are tested against plain trigonometry. The timing of pauses, and which ring a pause opens, are only tested.
+### How strokes are tested
+The tests draw with simulated hands, not recorded ones. Clean strokes of up to four legs, each up to 1,080 pixels long, are drawn right up to each limit above. Their curves are arcs or sine waves, and their samples are 1 to 16 pixels apart, with one on every corner. They get their command, with pauses or without. If samples 16 pixels apart miss the corners, a stroke with a short leg can be refused or misread.
 
-The tests draw with simulated hands, not recorded ones. Clean strokes of up to four legs, each up to 1,080 pixels long, are drawn right up to each limit above. Their curves are arcs or sine waves, and their samples are 1 to 16 pixels apart. They get their command, with pauses or without. Perfect zigzags get theirs too when the hand trembles by up to 4 pixels at each corner and end. On a crowded three-level menu, a careful hand always gets its command. A hurried one, which rounds its corners and is up to 14 degrees off, is refused under 4% of the time and misread under 0.2%.
+Perfect zigzags also get their command when the hand trembles by up to 4 pixels at each corner and end. On a crowded three-level menu, a careful hand always gets its command. A hurried one, which rounds its corners and is up to 14 degrees off, is refused under 4% of the time and misread under 0.2%.
