@@ -1,0 +1,39 @@
+// The second press of a double click, after the first click has closed the menu.
+
+import ./user { User }
+
+// Returns someone who has just clicked on Save, in a menu that was staying open.
+fn after_save() -> User {
+  var user = User()
+  expect user.click(400.0, 300.0) == :pending and user.click(400.0, 220.0) == :chosen("save")
+  user
+}
+
+test "a double click on a command leaves the menu closed, and a later click opens it" {
+  var user = after_save()
+  expect user.click(400.0, 220.0, 100ms) == :canceled and not user.menu.is_open()
+  expect user.click(400.0, 220.0) == :pending and user.centers() == [(400.0, 220.0)]
+}
+
+test "a double click that dismisses the menu leaves it closed" {
+  var user = User()
+  expect user.click(400.0, 300.0) == :pending and user.click(100.0, 100.0) == :canceled
+  expect user.click(100.0, 100.0, 100ms) == :canceled and not user.menu.is_open()
+}
+
+test "a second press that leaves its dead zone is a stroke" {
+  var user = after_save()
+  user.press(400.0, 220.0, 100ms)
+  user.draw_to(480.0, 220.0)
+  var shorter = copy user
+  expect shorter.release() == :pending and shorter.centers() == [(400.0, 220.0), (480.0, 220.0)]
+  user.draw_to(480.0, 140.0)
+  expect user.release() == :chosen("copy")
+}
+
+test "a second press that's held until its ring shows leaves it open, with a tick or without" {
+  var user = after_save()
+  user.press(400.0, 220.0, 100ms)
+  if each(false, true) { user.wait(400ms) } else { user.now += 400ms }
+  expect user.release() == :pending and user.centers() == [(400.0, 220.0)]
+}
