@@ -78,6 +78,31 @@ fn double_click_runs_nothing(
     and after.hubs.size == open.hubs.size
 }
 
+// If the menu is closed after the first click, the second is canceled and leaves it closed, however
+// it wobbles, unless it's held until a ring shows.
+fn double_click_reopens_nothing(
+  edit menu: Menu,
+  screen: Screen,
+  before: Sample,
+  first: Sample,
+  steps: [Step],
+  last: Sample,
+) -> Bool {
+  proved require before.at.distance_to(first.at) <= menu.options.dead_zone
+  proved require first.time < before.time + menu.options.pause
+  claim result
+
+  _ = menu.release(before)
+  if menu.is_open() { return true }
+  hand = menu.play_from(screen, first, steps)
+  if not first.at.distance_to(last.at - hand.warp) <= menu.options.dead_zone { return true }
+
+  var moved = copy menu
+  moved.move_to(last)
+  if moved.view() is some(view) and not view.rings.is_empty() { return true }
+  menu.release(last) == :canceled and not menu.is_open()
+}
+
 // Plays one gesture with the option off, and on a copy with it on. They end the same way, unless
 // the copy stays open where the other chose nothing.
 fn option_changes_no_choice(

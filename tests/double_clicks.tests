@@ -37,3 +37,12 @@ test "a second press that's held until its ring shows leaves it open, with a tic
   if each(false, true) { user.wait(400ms) } else { user.now += 400ms }
   expect user.release() == :pending and user.centers() == [(400.0, 220.0)]
 }
+
+test "a closed menu ignores clicks within a dead zone and under one pause of the last release" {
+  var user = after_save()
+  for _ in 0..each(0, 3) { expect user.click(400.0, 220.0, 200ms) == :canceled }
+  (x, after, is_ignored) =
+    each((420.0, 299ms, true), (400.0, -1s, true), (421.0, 0s, false), (400.0, 300ms, false))
+  expect user.click(x, 220.0, after) == if is_ignored { :canceled } else { :pending }
+  expect user.menu.is_open() != is_ignored
+}
