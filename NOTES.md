@@ -19,6 +19,7 @@
 12. The `stays_open` option never changes which command a stroke on a closed menu chooses.
 13. When I end a stroke out of reach, no command runs and no ring stays open.
 14. With no reach set, no stroke is out of reach, however long it is.
+15. A double click never reopens the menu that its first click closed.
 
 ## Other rules
 

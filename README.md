@@ -86,7 +86,7 @@ fn main() {
 
 - **Staying open.** With `stays_open`, two releases leave rings open. One is on the last ring's center, if the pointer hasn't left it since that ring opened, as in a plain click. The other is on a submenu, even a disabled one, whose ring opens there. `open_at` works with the option or without.
 - **What shows.** Each ring slides onto the screen by itself, and stays put. Draw the last one over the others, centers included. There's no trail, and pauses do nothing. Nothing is highlighted when the rings change. A press, or a move to a new spot, highlights the wedge that's under the real pointer, out to the ring's radius.
-- **Double clicks.** A click is ignored if it's pressed within a dead zone of the last release, and under one pause later.
+- **Double clicks.** A click is ignored if it's pressed within a dead zone of the last release, and under one pause later. On a closed menu it's `:canceled`, and opens nothing, but a second press that's held until its ring shows, or that leaves its dead zone, is an ordinary stroke. A short `pause` shortens this guard too, and 0 removes it, so a double click could then run a command that has slid under the pointer.
 - **Drags.** A press that leaves its dead zone is a drag. From the last ring's center it's a stroke from that ring, as after going back to it, and ends as any stroke does. So it cancels on any open ring's center, even one that lies under a label, where a click would choose the item. A drag from anywhere else chooses nothing, and leaves the rings alone.
 
 | A click that's released | Does this |
@@ -132,7 +132,7 @@ Several rules rest on these, which are only tested:
 - **`stays_open` never changes which command a stroke on a closed menu chooses.** It can only turn a release on a center or a submenu into `:pending`. Which centers stay open, and where the rings then are, is only tested.
 - **A single click on a wedge of the last ring means that item,** wherever the ring is, if the screen hasn't changed. It's chosen, refused as disabled, or opened. It's only tested that a slow second click counts as single, that a label lies in its own wedge, and where other clicks go back to.
 - **A click or a key chooses only the highlighted, enabled command,** and no key but Enter chooses anything. The menu closes exactly when the outcome is `:chosen` or `:canceled`.
-- **The second click of a double click chooses nothing and leaves the rings alone, if the menu is open after the first.** If the first one closed it, the second is an ordinary press, which with `stays_open` opens it again.
+- **The second click of a double click chooses nothing and leaves the rings alone, if the menu is open after the first.** If it's closed, the second is canceled and leaves it closed, unless it's held until a ring shows.
 - **Next alone reaches every item of the last ring, and Enter chooses an enabled command.** That Enter opens a submenu, the order of the steps and what the other keys highlight are only tested. So is which drags become strokes, and that a clean drag chooses its command.
 
 ### Any menu

@@ -65,7 +65,9 @@ fn Menu.play_with(edit self, edit hand: Hand, step: Step) {
 fn Menu.play_from(edit self, screen: Screen, first: Sample, steps: [Step]) -> Hand {
   proved require @state is not :open(_)
   claim @is_following(result) and identical((@layout, @options), (old @layout, old @options))
-  claim @state is :drawing(active) and identical(active.screen, screen)
+  spec is_repeat = (old self).is_repeat(first)
+  claim @state is :drawing(active)
+    and identical((active.screen, active.is_repeat), (screen, is_repeat))
   claim identical((result.path.start, result.path.dead_zone), (first.at, old @options.dead_zone))
   claim every id: Text {
     if (old @disabled).has(id) and every step in steps { not enables(step, id) } {
@@ -83,7 +85,8 @@ fn Menu.play_from(edit self, screen: Screen, first: Sample, steps: [Step]) -> Ha
     }
 
     invariant @is_following(hand) and identical((@layout, @options), (old @layout, old @options))
-    invariant @state is :drawing(active) and identical(active.screen, screen)
+    invariant @state is :drawing(active)
+      and identical((active.screen, active.is_repeat), (screen, is_repeat))
     invariant identical((hand.path.start, hand.path.dead_zone), (first.at, old @options.dead_zone))
 
     @play_with(edit hand, step)

@@ -162,7 +162,7 @@ pub fn Menu.press(edit self, sample: Sample, screen: Screen) {
   if edit @state is :open(open) {
     open.press(@layout, sample.at, screen, is_repeat)
   } else {
-    @state = :drawing(Gesture(sample, screen, @options))
+    @state = :drawing(Gesture(sample, screen, @options, is_repeat))
   }
 
   @pointer = sample.at

@@ -45,6 +45,8 @@ pub type Gesture {
   // Whether it began in a menu that was staying open. The stroke's start is then the top ring's
   // center, which stands in for the press, though the hand may never have been there.
   is_drag: Bool,
+  // Whether its press came so soon after a release that it may be half of a double click.
+  pub readonly is_repeat: Bool,
   // How far the pointer has been warped. The stroke and the hubs leave this out, so they hold only
   // what the hand did.
   pub readonly warp: Point,
@@ -76,7 +78,7 @@ const tremor = 0.2
 // A careful hand's legs may not be even, but they bow by no more than this many dead zones.
 const careful_bow = 0.2
 
-pub fn Gesture.new(press: Sample, screen: Screen, options: Options) -> Gesture {
+pub fn Gesture.new(press: Sample, screen: Screen, options: Options, is_repeat: Bool) -> Gesture {
   Gesture {
     screen,
     stroke: Stroke(press.at, options.dead_zone),
@@ -85,6 +87,7 @@ pub fn Gesture.new(press: Sample, screen: Screen, options: Options) -> Gesture {
     root: 0,
     whole: none,
     is_drag: false,
+    is_repeat,
     warp: Point { x: 0.0, y: 0.0 },
     last_pause: Pause { position: 0, rings: 1 },
     reach: options.reach,
@@ -115,6 +118,7 @@ pub fn Gesture.drag(
     root: last,
     whole: none,
     is_drag: true,
+    is_repeat: false,
     warp: Point { x: 0.0, y: 0.0 },
     last_pause: Pause { position: 1, rings: hubs.size },
     reach: options.reach,
@@ -602,19 +606,20 @@ fn ends_beyond(reach: F64?, hubs: [Hub], stroke: Stroke) -> Bool {
 }
 
 // Returns the rings that a release may leave open, at their places around the real pointer. There
-// are none unless it's on a submenu, or on a center that it hasn't left since that ring opened.
+// are none unless it's on a submenu, or on a center that it hasn't left since that ring opened. The
+// second click of a double click opens none.
 pub fn Gesture.hubs_to_keep(self, layout: Layout) -> List<Hub> {
   proved require mark.are_in(@hubs, layout)
   claim mark.are_in(result, layout)
   claim match @aim(layout) {
-    :center => result.is_empty() != @is_on_new_center()
+    :center => result.is_empty() == (@is_second_click() or not @is_on_new_center())
     :item(place) => result.last()?.ring == layout.slot(place).opens
     :out_of_reach | :nothing | :tied(_, _) => result.is_empty()
   }
 
   var hubs = List<Hub>()
   match @aim(layout) {
-    :center => if @is_on_new_center() { hubs = @hubs_passed(layout) }
+    :center => if @is_on_new_center() and not @is_second_click() { hubs = @hubs_passed(layout) }
     :item(place) => if layout.slot(place).opens is some(ring) {
       hubs = @hubs_passed(layout)
       hubs.push(Hub { ring, origin: @stroke.tip, position: @stroke.last_kept() })
@@ -631,6 +636,9 @@ fn Gesture.is_on_new_center(self) -> Bool {
   is_back = @stroke.first > 0 and @base == @hubs.size - 1
   not @has_left and not is_back
 }
+
+// A press that's held until its ring shows isn't a click.
+fn Gesture.is_second_click(self) -> Bool { @is_repeat and @hubs.is_empty() }
 
 // Returns the rings on the way to the pointer, whether or not they're showing.
 fn Gesture.hubs_passed(self, layout: Layout) -> List<Hub> {
