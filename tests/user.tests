@@ -1,4 +1,4 @@
-// Someone with a mouse and a keyboard, for the tests of menus that stay open.
+// Someone with a mouse and a keyboard.
 
 import markingmenu {
   Menu, MenuKey, Options, Outcome, Point, Sample, Screen, View, command, submenu,
@@ -39,6 +39,14 @@ pub fn User.opened_at(x: F64, y: F64, take menu: Menu = editor()) -> User {
   user
 }
 
+// Returns someone who has pressed, and waited for the top ring.
+pub fn User.in_ring(take menu: Menu = editor(Options {}), x: F64 = 400.0, y: F64 = 300.0) -> User {
+  var user = User(menu)
+  user.press(x, y)
+  user.wait(400ms)
+  user
+}
+
 pub fn User.sample(self) -> Sample { Sample(@at.x, @at.y, @now) }
 
 // Sends one sample.
@@ -48,14 +56,22 @@ pub fn User.move_to(edit self, x: F64, y: F64) {
   @menu.move_to(@sample())
 }
 
-// Goes in a straight line, with a sample every 4 pixels.
-pub fn User.draw_to(edit self, x: F64, y: F64) {
+// Goes in a straight line, with a sample every `step` pixels.
+pub fn User.draw_to(edit self, x: F64, y: F64, step: F64 = 4.0) {
   to = Point { x, y }
-  while @at != to {
-    left = @at.distance_to(to)
-    next = if left <= 4.0 { to } else { @at + (to - @at) * (4.0 / left) }
-    @move_to(next.x, next.y)
-  }
+  while @at != to { @step_toward(to, step) }
+}
+
+pub fn User.step_toward(edit self, to: Point, step: F64 = 4.0) {
+  left = @at.distance_to(to)
+  next = if left <= step { to } else { @at + (to - @at) * (step / left) }
+  @move_to(next.x, next.y)
+}
+
+// Draws to a point, and pauses there.
+pub fn User.pause_at(edit self, x: F64, y: F64) {
+  @draw_to(x, y)
+  @wait(400ms)
 }
 
 // There's no move before it, as with a finger.
