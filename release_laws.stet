@@ -218,6 +218,19 @@ fn line_after_pause_keeps_its_rings(edit menu: Menu, active: Gesture, next: Samp
   prove menu.state is :drawing(after) and identical(after, moved)
 }
 
+// A pause acts only on the spot where it happened. Wherever the next sample is, no ring opens or
+// closes there until a whole pause later. Returns how many rings showed before the tick and after.
+fn pause_acts_once(edit menu: Menu, active: Gesture, next: Sample, now: Duration) -> (Size?, Size?) {
+  proved require menu.state is :drawing(current) and identical(current, active)
+  proved require active.has_paused_by(next.time) and now < next.time + menu.options.pause
+  claim result.0 == result.1
+
+  menu.move_to(next)
+  before = menu.view()?.rings.size
+  menu.tick(now)
+  (before, menu.view()?.rings.size)
+}
+
 // A tie names two different items.
 fn tie_names_two_items(edit menu: Menu, last: Sample) -> Bool {
   claim result

@@ -1,6 +1,8 @@
 // What a pause has shown is what the next move chooses from.
 
-import markingmenu { Point }
+import markingmenu { Menu, Options, Point, Ring }
+import random
+import ./trees { random_tree }
 import ./user { User }
 
 // Goes in a straight line, and expects the rings to stay as they are all the way.
@@ -35,4 +37,47 @@ test "another pause opens the submenu, however short the move to it was" {
   expect user.menu.next_tick() == user.now + 300ms
   user.wait(400ms)
   expect user.centers() == [(400.0, 300.0), (437.0, 313.0)]
+}
+
+test "a hand that trembles across a submenu's edge after a pause never opens it" {
+  var user = User.in_ring()
+  user.pause_at(437.0, 315.0)
+  for n in 0..200 {
+    user.draw_in_ring(437.0, if n % 2 == 0 { 313.0 } else { 315.0 })
+  }
+}
+
+fn offset(degrees: F64, length: F64) -> Point {
+  Point { x: degrees.to_radians().sin(), y: -degrees.to_radians().cos() } * length
+}
+
+fn User.last_ring(self) -> Ring { @view().rings.last() else panic("a ring is open") }
+
+// Returns where the hand has to go to bring the drawn pointer to a point of the view.
+fn User.hand_for(self, drawn: Point) -> Point { @at + (drawn - @view().pointer) }
+
+test "a drift after a pause near any edge of any ring opens no submenu" (seed: u32) {
+  var rng = random.new(seed)
+  menu = Menu(random_tree(3, "", edit rng), Options { reach: 120.0 })
+  for _ in 0..10 {
+    var user = User.in_ring(menu)
+    for _ in 0..4 {
+      ring = user.last_ring()
+      wedge = rng.choice(ring.wedges) else break
+      degrees = [wedge.from, wedge.direction, wedge.to][rng.below(3)]
+      edge = ring.center + offset(degrees, [20.0, 20.0 + 100.0 * rng.float(), 120.0][rng.below(3)])
+      spot = user.hand_for(edge) + offset(360.0 * rng.float(), 3.0 * rng.float())
+      user.pause_at(spot.x, spot.y)
+
+      // This takes less time than a pause. A ring that opened would be under the pointer.
+      for _ in 0..5 {
+        rings = user.centers().size
+        to = spot + offset(360.0 * rng.float(), 4.0 * rng.float())
+        user.move_to(to.x, to.y)
+        user.wait(40ms)
+        is_on_center = user.last_ring().center.distance_to(user.view().pointer) <= 20.0
+        expect not (is_on_center and user.centers().size > rings)
+      }
+    }
+  }
 }
