@@ -20,6 +20,7 @@
 13. When I end a stroke out of reach, no command runs and no ring stays open.
 14. With no reach set, no stroke is out of reach, however long it is.
 15. A double click never reopens the menu that its first click closed.
+16. A pause that opened no submenu doesn't open one as the pointer leaves or drifts. That takes another pause, a later corner or a clean stroke.
 
 ## Other rules
 
@@ -31,7 +32,7 @@
 - A pause that's on two rings' centers at once is on the later ring's.
 - After going back, the ring stays where it was showing, though a corner drawn while away may have moved it. A zigzag is read from where the pointer paused, and a line from the ring's center.
 - Going back starts afresh once. A second pause on that center changes nothing unless the pointer has left it again.
-- A pause just outside a center doesn't go back when the pointer drifts in. That takes another pause.
+- After a pause, the next one is timed from when the pointer last drifted onto a submenu, onto a center or back within reach. So a hand that keeps trembling across such an edge opens nothing.
 - A ring that opened partway along a leg has a center that's no corner. A pause there goes back, but while the whole stroke is clean for a command, its rings show and that command wins. So does a stroke that's nearly clean, with legs that are close to an even curve or bow by no more than 4 pixels. When it stops being clean, the ring that I went back to shows again.
 - A pause partway through a quick stroke opens the rings that it has passed through.
 - The rings that a pause leaves stay until the next pause or corner, whatever was drawn before. Only a clean stroke for a command overrules them, or the end of one that had overruled going back.
@@ -55,7 +56,6 @@
 - A ring that opened off a clean stroke's corner moves to that corner if the pointer is within reach of just one of the two.
 - A quick stroke that ties is measured from the last corner of its better reading, and one that fits nothing from the press.
 - A pause on an earlier ring's center goes back, even if that's out of the last ring's reach.
-- A pause just out of reach doesn't open a submenu when the pointer drifts back in. That takes another pause.
 
 ### A menu that stays open
 - After going back to a ring, a release on its center cancels. So does a drag from a center that ends there, even if it never left.

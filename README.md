@@ -125,6 +125,7 @@ Several rules rest on these, which are only tested:
 - **A pause out of reach opens no submenu.** Two cases are only tested: a stroke's first pause, which still opens the rings that it has passed through, and a stroke that stays clean after going back.
 - **A straight stretch is never cut into two legs,** and no corner is under 15 degrees. So without a pause, a line from the press opens no submenu, and can only mean an item of the top ring. Straight means that every piece over 20 pixels long heads within 7.4 degrees of the line, or proportionally more under 40 pixels. That a line which wavers by 1½ pixels meets this is only tested.
 - **The rings stay as a pause left them while the pointer keeps still or draws a straight stretch,** until the next pause. The exception is a move that makes the stroke clean for a command, whose rings then show. That a release on the spot of a pause is never such a move is only tested.
+- **A pause acts only once.** Wherever the pointer goes next, even by a pixel, it takes a whole new pause to open or close a ring there.
 - **While a stroke's rings are showing, a command is chosen exactly when it's highlighted and enabled,** going by the view at the release's own position and time.
 - **A warp doesn't move the stroke** by more than 1e-8 pixels, for coordinates up to a million. That it leaves the rings where they were drawn is only tested.
 

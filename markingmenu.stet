@@ -76,7 +76,8 @@ pub type Menu {
 }
   claim 0.0 < @options.dead_zone < @options.radius <= 1e15 and @options.pause >= 0s
   claim if @state is :drawing(active) {
-    mark.are_in(active.hubs, @layout) and identical(active.reach, @options.reach)
+    mark.are_in(active.hubs, @layout)
+      and identical((active.reach, active.pause), (@options.reach, @options.pause))
   }
   claim if @state is :open(open) {
     open.is_in(@layout) and identical(open.options, @options) and @pointer is not none

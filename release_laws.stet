@@ -220,7 +220,12 @@ fn line_after_pause_keeps_its_rings(edit menu: Menu, active: Gesture, next: Samp
 
 // A pause acts only on the spot where it happened. Wherever the next sample is, no ring opens or
 // closes there until a whole pause later. Returns how many rings showed before the tick and after.
-fn pause_acts_once(edit menu: Menu, active: Gesture, next: Sample, now: Duration) -> (Size?, Size?) {
+fn pause_acts_once(
+  edit menu: Menu,
+  active: Gesture,
+  next: Sample,
+  now: Duration,
+) -> (Size?, Size?) {
   proved require menu.state is :drawing(current) and identical(current, active)
   proved require active.has_paused_by(next.time) and now < next.time + menu.options.pause
   claim result.0 == result.1

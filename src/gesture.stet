@@ -31,6 +31,10 @@ pub data Whole { stroke: Stroke, returns: List<Return> }
 // `position` is where the pause comes among the whole stroke's points.
 pub data Return { at: Point, position: Size }
 
+// After a pause, the pointer is `lingering` until it moves off, or has `drifted` to a spot where a
+// pause would do something more.
+type Motion = moving | lingering | drifted
+
 pub type Gesture {
   pub readonly screen: Screen,
   pub readonly stroke: Stroke,
@@ -53,10 +57,11 @@ pub type Gesture {
   // Until there's been one, this is the press, as if the top ring had opened there.
   pub readonly last_pause: Pause,
   pub readonly reach: F64?,
-  pause: Duration,
+  pub readonly pause: Duration,
   // Where and when the pointer last came to rest.
   rest: Point,
   rest_began: Duration,
+  motion: Motion,
   // Whether it has been off the last ring's center since the last pause.
   has_left: Bool,
 }
@@ -94,6 +99,7 @@ pub fn Gesture.new(press: Sample, screen: Screen, options: Options, is_repeat: B
     pause: options.pause,
     rest: press.at,
     rest_began: press.time,
+    motion: :moving,
     has_left: false,
   }
 }
@@ -125,13 +131,16 @@ pub fn Gesture.drag(
     pause: options.pause,
     rest: path.tip,
     rest_began: now,
+    motion: :moving,
     has_left: path.strays_from(hubs[last].origin, 0, path.points.size - 1),
   }
 }
 
 pub fn Gesture.move_to(edit self, layout: Layout, sample: Sample) {
   proved require mark.are_in(@hubs, layout)
-  claim mark.are_in(@hubs, layout) and @root <= old @root and identical(@reach, old @reach)
+  claim mark.are_in(@hubs, layout)
+    and @root <= old @root
+    and identical((@reach, @pause), (old @reach, old @pause))
 
   // Whatever rings are open, and however they came to be, a clean stroke aims at its command, or is
   // out of its last corner's reach.
@@ -166,17 +175,21 @@ pub fn Gesture.move_to(edit self, layout: Layout, sample: Sample) {
     identical(@hubs, old @hubs)
   }
 
+  // After a pause, it takes a whole new one to change the rings.
+  claim if (old self).has_paused_by(sample.time) {
+    @is_settled(layout) or @rest_began == sample.time
+  }
+
   // A still pointer sends no samples, so it was where we last saw it until now.
   @tick(layout, sample.time)
   base = @base_hubs()
-  was_beyond = ends_beyond(@reach, @hubs, @stroke)
   @stroke.extend(sample.at - @warp)
   if edit @whole is some(whole) { whole.stroke.extend(sample.at - @warp) }
   if not @hubs.is_empty() {
     follow_mark(edit @hubs, base, layout, @stroke, @last_pause, @reach)
   }
 
-  @follow_rest(sample.time, was_beyond)
+  @follow_rest(layout, sample.time)
   prove identical(@base_hubs(), base)
   prove if @whole is none { identical(@base_hubs(), @root_hubs()) }
   prove if not @hubs.is_empty() and clean_mark(layout, @base_hubs(), @stroke) is some(fit) {
@@ -196,28 +209,31 @@ pub spec fn is_past_reach(reach: F64?, hubs: [Hub], at: Point) -> Bool {
   hubs.size > 0 and most < hubs[hubs.size - 1].origin.distance_to(at)
 }
 
-fn Gesture.follow_rest(edit self, now: Duration, was_beyond: Bool) {
+fn Gesture.follow_rest(edit self, layout: Layout, now: Duration) {
+  proved require mark.are_in(@hubs, layout)
   claim identical(self, Gesture {
     ..old self,
     rest: @rest,
     rest_began: @rest_began,
+    motion: @motion,
     has_left: @has_left,
   })
 
-  is_leaving = not @has_left and not @stroke.ends_near(@hubs.last()?.origin else @stroke.start)
-  if is_leaving { @has_left = true }
-
-  // A pause lasts for the first few pixels of the next move, which may cross a center's rim. That
-  // mustn't go back to a ring, or open the submenu just outside one that it went back to. Nor may a
-  // pause that was out of reach open one as the pointer comes back.
-  has_paused = now >= @rest_began + @pause
-  is_arriving = has_paused and @has_left and @hubs.any(hub => @stroke.ends_near(hub.origin))
-  is_returning = has_paused and was_beyond and not ends_beyond(@reach, @hubs, @stroke)
-  is_crossing = is_arriving or is_returning or (is_leaving and @stroke.first > 0)
-  if is_crossing or @rest.distance_to(@stroke.tip) > tremor * @stroke.dead_zone {
-    @rest = @stroke.tip
-    @rest_began = now
+  if not @stroke.ends_near(@hubs.last()?.origin else @stroke.start) { @has_left = true }
+  if @rest.distance_to(@stroke.tip) > tremor * @stroke.dead_zone {
+    @begin_rest(now, :moving)
+  } else if @motion is not :moving and @is_settled(layout) {
+    @motion = :lingering
+  } else if @motion is :lingering {
+    // A pause lasts for the first few pixels of the next move, but it mustn't act there.
+    @begin_rest(now, :drifted)
   }
+}
+
+fn Gesture.begin_rest(edit self, now: Duration, motion: Motion) {
+  @rest = @stroke.tip
+  @rest_began = now
+  @motion = motion
 }
 
 // Returns all that's been drawn since the press, or since a pause last went back to it.
@@ -266,7 +282,9 @@ pub fn Gesture.moved_to(take self, layout: Layout, sample: Sample) -> Gesture {
 
 pub fn Gesture.warp_to(edit self, layout: Layout, sample: Sample) {
   proved require mark.are_in(@hubs, layout)
-  claim mark.are_in(@hubs, layout) and @root <= old @root and identical(@reach, old @reach)
+  claim mark.are_in(@hubs, layout)
+    and @root <= old @root
+    and identical((@reach, @pause), (old @reach, old @pause))
 
   claim identical(@warp, sample.at - (old @stroke).tip)
     and are_in_step(@stroke, (old @stroke).extended(sample.at - @warp))
@@ -299,10 +317,16 @@ proof fn warp_only_rounds(tip: Point, at: Point) {
 
 pub fn Gesture.tick(edit self, layout: Layout, now: Duration) {
   proved require mark.are_in(@hubs, layout)
-  claim mark.are_in(@hubs, layout) and @root <= old @root and identical(@reach, old @reach)
+  claim mark.are_in(@hubs, layout)
+    and @root <= old @root
+    and identical((@reach, @pause), (old @reach, old @pause))
   claim @has_paused_by(now) or identical(self, old self)
   claim if @has_paused_by(now) {
-    @is_as_paused() and @last_pause.position == @stroke.points.size - 2
+    @is_as_paused() and @last_pause.position == @stroke.points.size - 2 and @motion is :lingering
+  }
+
+  claim if (old self).is_settled(layout) {
+    identical((@hubs, @root, @whole, @stroke), (old @hubs, old @root, old @whole, old @stroke))
   }
 
   claim are_in_step(@stroke, old @stroke)
@@ -324,6 +348,7 @@ pub fn Gesture.tick(edit self, layout: Layout, now: Duration) {
   if is_back { @start_afresh(hubs) } else { @hubs = hubs }
   @last_pause = Pause { position: @stroke.last_kept(), rings: @hubs.size }
   @has_left = not @stroke.ends_near(@hubs[@hubs.size - 1].origin)
+  @motion = :lingering
 }
 
 // Goes back to the last of these rings, and forgets what's been drawn since it opened.
@@ -349,9 +374,15 @@ fn Gesture.start_afresh(edit self, take hubs: List<Hub>) {
 pub fn Gesture.next_tick(self, layout: Layout) -> Duration? {
   proved require mark.are_in(@hubs, layout)
 
+  if @is_settled(layout) and @tied_zigzag(layout) is none { none } else { @rest_began + @pause }
+}
+
+// Whether a pause here would leave the rings as they are.
+pub fn Gesture.is_settled(self, layout: Layout) -> Bool {
+  proved require mark.are_in(@hubs, layout)
+
   (hubs, is_back) = @hubs_after_pause(layout)
-  is_settled = hubs == @hubs and not is_back and @tied_zigzag(layout) is none
-  if is_settled { none } else { @rest_began + @pause }
+  hubs.size == @hubs.size and not is_back
 }
 
 // A pause on a submenu opens it there if it's within reach, and one on an earlier ring's center
