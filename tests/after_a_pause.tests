@@ -1,9 +1,9 @@
 // What a pause has shown is what the next move chooses from.
 
-import markingmenu { Menu, Options, Point, Ring }
+import markingmenu { Menu, Options, Point, Ring, command, submenu }
 import random
 import ./trees { random_tree }
-import ./user { User }
+import ./user { User, editor }
 
 // Goes in a straight line, and expects the rings to stay as they are all the way.
 fn User.draw_in_ring(edit self, x: F64, y: F64, step: F64 = 4.0) {
@@ -80,4 +80,25 @@ test "a drift after a pause near any edge of any ring opens no submenu" (seed: u
       }
     }
   }
+}
+
+// The whole stroke is nearly a line to Quit.
+test "a submenu that a pause opened stays open on the way to its item" {
+  (dead_zone, pause, label) =
+    each((20.0, (426.0, 309.0), (482.0, 365.0)), (40.0, (471.0, 326.0), (533.0, 388.0)))
+  var user = User.in_ring(editor(Options { dead_zone }))
+  user.pause_at(pause.0, pause.1)
+  user.draw_in_ring(label.0, label.1, each(4.0, 1.0))
+  expect user.centers() == [(400.0, 300.0), pause] and user.highlighted() == "clear"
+  expect user.release() == :chosen("clear")
+}
+
+// The last 24 pixels before the pause are due northeast, but the move to the label bends them.
+test "a pause's rings come back if a stroke was clean for just a moment on the way to a label" {
+  edits = [command("copy", "Copy", :north), command("cut", "Cut", :northeast)]
+  var user = User.in_ring(Menu([submenu("edit", "Edit", edits, :east)]))
+  for (x, y) in [(440.0, 300.0), (480.0, 300.0), (497.0, 283.0)] { user.pause_at(x, y) }
+  expect user.centers() == [(400.0, 300.0), (440.0, 300.0)]
+  user.draw_to(497.0, 243.0, each(4.0, 1.0))
+  expect user.centers() == [(400.0, 300.0), (440.0, 300.0)] and user.release() == :chosen("cut")
 }
