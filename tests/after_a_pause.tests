@@ -102,3 +102,78 @@ test "a pause's rings come back if a stroke was clean for just a moment on the w
   user.draw_to(497.0, 243.0, each(4.0, 1.0))
   expect user.centers() == [(400.0, 300.0), (440.0, 300.0)] and user.release() == :chosen("cut")
 }
+
+fn heading(from: Point, to: Point) -> F64 { (to.x - from.x).atan2(from.y - to.y).to_degrees() }
+
+fn gap(a: F64, b: F64) -> F64 { ((a - b + 900.0) % 360.0 - 180.0).abs() }
+
+// Whether straight lines through these points are one leg, by README.md's limits and their margin.
+fn is_clean_leg(points: [Point], direction: F64, dead_zone: F64) -> Bool {
+  (from, to) = (points[0], points[points.size - 1])
+  (length, ahead) = (from.distance_to(to), heading(from, to))
+  for point in points[1..points.size - 1] {
+    bow = from.distance_to(point) * gap(heading(from, point), ahead).to_radians().sin()
+    if bow > min(0.3 * dead_zone, length / 10.0) { return false }
+    if gap(heading(from, point), heading(point, to)) > 22.0 { return false }
+  }
+
+  length >= 1.25 * dead_zone and gap(ahead, direction) <= 15.0
+}
+
+fn is_clean(points: [Point], directions: [F64], dead_zone: F64) -> Bool {
+  direction = directions.first() else return points.size == 1
+  any corner in 1..points.size {
+    is_clean_leg(points[..=corner], direction, dead_zone)
+      and is_clean(points[corner..], directions[1..], dead_zone)
+  }
+}
+
+// Returns the direction of each choice on the way to an item of a random tree.
+fn directions_to(menu: Menu, id: Str) -> List<F64> {
+  direction = menu.direction(id) else return []
+  directions_to(menu, id.cut_last('/').0) + [direction]
+}
+
+// Goes straight to each command's label in the last ring. `path` is where the hand has stopped.
+fn User.expect_labels_to_work(self, path: [Point]) {
+  ring = @last_ring()
+  for wedge in ring.wedges {
+    is_on_center =
+      @view().rings.any(open => open.center.distance_to(wedge.label_at) <= ring.inner_radius)
+    if wedge.is_submenu or is_on_center { continue }
+    var chooser = copy self
+    label = @hand_for(wedge.label_at)
+    chooser.draw_to(label.x, label.y)
+    expect chooser.release() is :chosen(id)
+      and (id == wedge.id or is_clean(path + [label], directions_to(@menu, id), ring.inner_radius))
+  }
+}
+
+// Most pauses are near the center and a wedge's edge, where the stroke is most like another.
+test "after pauses anywhere, a line to a label chooses it unless the stroke is clean for another" (
+  seed: u32,
+) {
+  var rng = random.new(seed)
+  dead_zone = [20.0, 40.0][rng.below(2)]
+  menu = Menu(random_tree(3, "", edit rng), Options { dead_zone })
+  for _ in 0..5 {
+    var user = User.in_ring(menu)
+    var path: List<Point> = [user.at]
+    for _ in 0..4 {
+      ring = user.last_ring()
+      wedges = if rng.chance(0.8) {
+        ring.wedges.filter(wedge => wedge.is_submenu)
+      } else {
+        ring.wedges
+      }
+
+      wedge = rng.choice(wedges) else continue
+      edge = if rng.chance(0.5) { wedge.from } else { wedge.to }
+      degrees = edge + (wedge.direction - edge) * rng.float().powi(2)
+      spot = user.hand_for(ring.center + offset(degrees, dead_zone + 80.0 * rng.float().powi(2)))
+      user.pause_at(spot.x, spot.y)
+      path.push(spot)
+      user.expect_labels_to_work(path)
+    }
+  }
+}
