@@ -47,6 +47,7 @@ demo/main.stet shows how to draw a view. `stet run demo/main.stet > storyboard.s
 - **Limits.** `dead_zone` has to be more than 0 and less than `radius`, which is at most 1e15, and `pause` can't be negative. A `reach` has to be at least `radius`, and at most 1e15. A coordinate has to be between -1e15 and 1e15, and a screen's size can't be negative. `Menu`, `Sample`, `Screen` and `open_at` fail with `BadInput` on anything else, including a NaN.
 - **Directions.** An item may ask for a compass direction. The rest go north, east, south and west, then on the diagonals, and then in the gaps, so adding such an item at the end moves no other. A submenu's items go to the right and left of the way in, and never straight ahead or back, so that every choice is a corner. A ring takes any number of items, but hands do best with up to eight, or six in a submenu.
 - **Clean strokes.** A stroke is clean for a command if it has a leg for each choice on the way there, each at least 30 pixels long and within 11¼ degrees of its item. A leg under 60 pixels has to be straight, and a longer one may bow by up to 4 pixels, in one even curve. Corners aren't found exactly, so it also needs some room. Each turns by at least 36 degrees, and each leg is 4 degrees inside its wedge, which only matters in a ring that's fuller than advised. The stroke ends 25 pixels from the press and from every corner, and no leg comes back that near to where the one before it began. It isn't clean if it goes back, by returning to the press or an earlier corner and pausing within 20 pixels of it. Around a corner, a pause needs 25 to be safe. Those distances scale with `dead_zone`. Most strokes that are a little rougher, or bow by up to 8 pixels, are read as clean too, but that's no promise. A clean reading of a stroke beats any that isn't clean.
+- **After a pause.** The rings stay as a pause left them while the pointer goes straight to an item. Only a clean stroke overrules them, and not a rougher one. Samples aren't exact, so the limits have a small margin here. A leg may be 25 pixels long, and its middle 15 degrees off. It may bow by a twelfth of its length up to 5 pixels, or by 6 counting the samples at its corners, and bend by 20 degrees in place of an even curve. It needn't have the extra room.
 - **Going back.** When the pointer has left an open ring's center, comes back and pauses on it, the gesture starts afresh from that ring. That includes the press, before any ring shows. What was drawn in between no longer counts, and leaves the trail. A clean zigzag from there chooses its command, and a straight move chooses by its position in that ring. Passing over a center without pausing changes nothing. A ring that opened partway along a leg has a center that's no corner, so a stroke that pauses there may still be clean, and then it keeps its command.
 - **Corners.** A corner is a turn of at least 15 degrees, or proportionally more beside a leg that's under 40 pixels (two dead zones): 20 degrees at 30 pixels, and 30 at 20. Anything less is a straight stretch, which is one choice unless the pointer pauses on it. So a line can waver by 1½ pixels to each side, a distance that scales with `dead_zone`.
 - **Curves.** A move through an open ring that curves by over about a tenth of its length may read as a corner, and open a submenu.

@@ -76,7 +76,7 @@ pub type Menu {
 }
   claim 0.0 < @options.dead_zone < @options.radius <= 1e15 and @options.pause >= 0s
   claim if @state is :drawing(active) {
-    mark.are_in(active.hubs, @layout)
+    active.is_in(@layout)
       and identical((active.reach, active.pause), (@options.reach, @options.pause))
   }
   claim if @state is :open(open) {
@@ -318,7 +318,7 @@ spec fn Menu.is_enabled_command(self, id: Str) -> Bool {
 
 // What a gesture's release returns.
 spec fn Menu.ending(self, ended: Gesture) -> Outcome {
-  require mark.are_in(ended.hubs, @layout)
+  require ended.is_in(@layout)
 
   is_kept = @options.stays_open and not ended.hubs_to_keep(@layout).is_empty()
   if is_kept { :pending } else { @outcome(ended.aim(@layout)) }

@@ -178,8 +178,9 @@ fn straight_line_makes_one_choice(edit menu: Menu, active: Gesture, last: Sample
 
   spec tree = old menu.layout
   spec ended = active.moved_to(tree, last)
-  spec is_line =
-    ended.stroke.is_line_since(0) and active.hubs.size <= 1 and not active.has_paused_by(last.time)
+  spec is_line = ended.stroke.is_line_since(0)
+    and max(active.hubs.size, active.last_pause.hubs.size) <= 1
+    and not active.has_paused_by(last.time)
   claim if is_line { ended.hubs.size <= 1 }
   claim every place: Place {
     if is_line and menu.names(result, place) { place.ring == top_ring }

@@ -21,8 +21,8 @@ pub spec fn Aim.is_in(self, layout: Layout) -> Bool {
   }
 }
 
-// Where a pause comes among the stroke's points, and how many rings it left open.
-pub data Pause { position: Size, rings: Size }
+// Where a pause comes among the stroke's points, and the rings that it left open.
+pub data Pause { position: Size, hubs: List<Hub> }
 
 // A stroke that has gone back to a submenu's ring, with nothing cut out of it, and the pauses that
 // went back. A ring can open partway along a leg, so such a stroke may still turn out to be clean.
@@ -54,7 +54,7 @@ pub type Gesture {
   // How far the pointer has been warped. The stroke and the hubs leave this out, so they hold only
   // what the hand did.
   pub readonly warp: Point,
-  // Until there's been one, this is the press, as if the top ring had opened there.
+  // Until there's been one, this is the press.
   pub readonly last_pause: Pause,
   pub readonly reach: F64?,
   pub readonly pause: Duration,
@@ -72,6 +72,16 @@ pub type Gesture {
     @base == @root
   }
   claim if @hubs.size > 0 { identical(@hubs[0], press_hub(@stroke)) } else { @stroke.first == 0 }
+  claim if @hubs.size > 0 {
+    starts_with(@last_pause.hubs, @hubs[..=@base])
+  } else {
+    @last_pause.hubs.is_empty()
+  }
+
+// Whether its rings exist.
+pub spec fn Gesture.is_in(self, layout: Layout) -> Bool {
+  mark.are_in(@hubs, layout) and mark.are_in(@last_pause.hubs, layout)
+}
 
 pub spec fn are_in_step(a: Stroke, b: Stroke) -> Bool {
   identical((a.start, a.tip, a.dead_zone), (b.start, b.tip, b.dead_zone))
@@ -79,9 +89,6 @@ pub spec fn are_in_step(a: Stroke, b: Stroke) -> Bool {
 
 // A pointer that stays within this many dead zones of one spot is at rest.
 const tremor = 0.2
-
-// A careful hand's legs may not be even, but they bow by no more than this many dead zones.
-const careful_bow = 0.2
 
 pub fn Gesture.new(press: Sample, screen: Screen, options: Options, is_repeat: Bool) -> Gesture {
   Gesture {
@@ -94,7 +101,7 @@ pub fn Gesture.new(press: Sample, screen: Screen, options: Options, is_repeat: B
     is_drag: false,
     is_repeat,
     warp: Point { x: 0.0, y: 0.0 },
-    last_pause: Pause { position: 0, rings: 1 },
+    last_pause: Pause { position: 0, hubs: [] },
     reach: options.reach,
     pause: options.pause,
     rest: press.at,
@@ -126,7 +133,7 @@ pub fn Gesture.drag(
     is_drag: true,
     is_repeat: false,
     warp: Point { x: 0.0, y: 0.0 },
-    last_pause: Pause { position: 1, rings: hubs.size },
+    last_pause: Pause { position: 1, hubs },
     reach: options.reach,
     pause: options.pause,
     rest: path.tip,
@@ -137,8 +144,8 @@ pub fn Gesture.drag(
 }
 
 pub fn Gesture.move_to(edit self, layout: Layout, sample: Sample) {
-  proved require mark.are_in(@hubs, layout)
-  claim mark.are_in(@hubs, layout)
+  proved require @is_in(layout)
+  claim @is_in(layout)
     and @root <= old @root
     and identical((@reach, @pause), (old @reach, old @pause))
 
@@ -159,11 +166,13 @@ pub fn Gesture.move_to(edit self, layout: Layout, sample: Sample) {
   claim identical(@whole_stroke(), (old self).whole_stroke().extended(sample.at - @warp))
     or ((old self).is_paused_on_root(sample.time) and @has_gone_back_to_press())
 
-  // Without a pause, the rings stay as they are, or move to the corners of one of its outlines.
+  // Without a pause, the rings stay as they are, go back to how the last one left them, or move to
+  // the corners of one of its outlines.
   claim if not (old self).has_paused_by(sample.time) {
     identical(@stroke, (old @stroke).extended(sample.at - @warp))
       and identical((@base, @last_pause), (old @base, old @last_pause))
       and (identical(@hubs, old @hubs)
+        or @is_as_paused()
         or any legs in @stroke.outlines(layout.depth) { are_at_turns(@hubs, @base, legs) })
   }
 
@@ -186,6 +195,13 @@ pub fn Gesture.move_to(edit self, layout: Layout, sample: Sample) {
   @stroke.extend(sample.at - @warp)
   if edit @whole is some(whole) { whole.stroke.extend(sample.at - @warp) }
   if not @hubs.is_empty() {
+    // A move straight from a pause may have made the stroke clean for just a moment.
+    if @hubs != @last_pause.hubs
+        and @stroke.is_direct_from(@last_pause.position)
+        and clean_mark(layout, base, @stroke) is none {
+      @hubs = @last_pause.hubs
+    }
+
     follow_mark(edit @hubs, base, layout, @stroke, @last_pause, @reach)
   }
 
@@ -210,7 +226,7 @@ pub spec fn is_past_reach(reach: F64?, hubs: [Hub], at: Point) -> Bool {
 }
 
 fn Gesture.follow_rest(edit self, layout: Layout, now: Duration) {
-  proved require mark.are_in(@hubs, layout)
+  proved require @is_in(layout)
   claim identical(self, Gesture {
     ..old self,
     rest: @rest,
@@ -222,7 +238,7 @@ fn Gesture.follow_rest(edit self, layout: Layout, now: Duration) {
   if not @stroke.ends_near(@hubs.last()?.origin else @stroke.start) { @has_left = true }
   if @rest.distance_to(@stroke.tip) > tremor * @stroke.dead_zone {
     @begin_rest(now, :moving)
-  } else if @motion is not :moving and @is_settled(layout) {
+  } else if @motion is not :moving and @hubs == @last_pause.hubs and @is_settled(layout) {
     @motion = :lingering
   } else if @motion is :lingering {
     // A pause lasts for the first few pixels of the next move, but it mustn't act there.
@@ -270,19 +286,19 @@ pub fn press_hub(stroke: Stroke) -> Hub {
 pub spec fn Gesture.has_paused_by(self, now: Duration) -> Bool { now >= @rest_began + @pause }
 
 // Whether the rings are as the last pause left them.
-pub spec fn Gesture.is_as_paused(self) -> Bool { @hubs.size == @last_pause.rings }
+pub spec fn Gesture.is_as_paused(self) -> Bool { identical(@hubs, @last_pause.hubs) }
 
 // `move_to` as a value, for claims.
 pub fn Gesture.moved_to(take self, layout: Layout, sample: Sample) -> Gesture {
-  proved require mark.are_in(@hubs, layout)
+  proved require @is_in(layout)
 
   @move_to(layout, sample)
   self
 }
 
 pub fn Gesture.warp_to(edit self, layout: Layout, sample: Sample) {
-  proved require mark.are_in(@hubs, layout)
-  claim mark.are_in(@hubs, layout)
+  proved require @is_in(layout)
+  claim @is_in(layout)
     and @root <= old @root
     and identical((@reach, @pause), (old @reach, old @pause))
 
@@ -316,8 +332,8 @@ proof fn warp_only_rounds(tip: Point, at: Point) {
 }
 
 pub fn Gesture.tick(edit self, layout: Layout, now: Duration) {
-  proved require mark.are_in(@hubs, layout)
-  claim mark.are_in(@hubs, layout)
+  proved require @is_in(layout)
+  claim @is_in(layout)
     and @root <= old @root
     and identical((@reach, @pause), (old @reach, old @pause))
   claim @has_paused_by(now) or identical(self, old self)
@@ -345,8 +361,13 @@ pub fn Gesture.tick(edit self, layout: Layout, now: Duration) {
 
   if now < @rest_began + @pause { return }
   (hubs, is_back) = @hubs_after_pause(layout)
-  if is_back { @start_afresh(hubs) } else { @hubs = hubs }
-  @last_pause = Pause { position: @stroke.last_kept(), rings: @hubs.size }
+  if is_back {
+    @start_afresh(hubs)
+  } else {
+    @last_pause = Pause { position: @stroke.last_kept(), hubs }
+    @hubs = hubs
+  }
+
   @has_left = not @stroke.ends_near(@hubs[@hubs.size - 1].origin)
   @motion = :lingering
 }
@@ -367,19 +388,20 @@ fn Gesture.start_afresh(edit self, take hubs: List<Hub>) {
   @stroke.cut_back(hubs[hubs.size - 1].position)
   @rest = @stroke.tip
   @base = hubs.size - 1
+  @last_pause = Pause { position: @stroke.last_kept(), hubs }
   @hubs = hubs
 }
 
 // Returns the time at which the view may change if the pointer stays where it is.
 pub fn Gesture.next_tick(self, layout: Layout) -> Duration? {
-  proved require mark.are_in(@hubs, layout)
+  proved require @is_in(layout)
 
   if @is_settled(layout) and @tied_zigzag(layout) is none { none } else { @rest_began + @pause }
 }
 
 // Whether a pause here would leave the rings as they are.
 pub fn Gesture.is_settled(self, layout: Layout) -> Bool {
-  proved require mark.are_in(@hubs, layout)
+  proved require @is_in(layout)
 
   (hubs, is_back) = @hubs_after_pause(layout)
   hubs.size == @hubs.size and not is_back
@@ -389,7 +411,7 @@ pub fn Gesture.is_settled(self, layout: Layout) -> Bool {
 // closes those after it. Also returns whether the pointer has come back to a center that it had
 // left.
 fn Gesture.hubs_after_pause(self, layout: Layout) -> (List<Hub>, Bool) {
-  proved require mark.are_in(@hubs, layout)
+  proved require @is_in(layout)
   claim result.0.size > 0
     and mark.are_in(result.0, layout)
     and identical(result.0[0], press_hub(@stroke))
@@ -451,7 +473,7 @@ pub spec fn are_at_turns(hubs: [Hub], base: Int, legs: [Leg]) -> Bool {
 // one that they disagree with. They can disagree after a pause partway along a leg.
 //
 // A pause shows the user where they are, so the rings that it left stay until a corner is drawn.
-// The exception is a clean stroke for a command, which has to work wherever it pauses.
+// The exception is a strictly clean stroke for a command, which has to work wherever it pauses.
 fn follow_mark(
   edit hubs: List<Hub>,
   base: [Hub],
@@ -465,7 +487,7 @@ fn follow_mark(
   claim if clean_mark(layout, base, stroke) is some(fit) {
     aim_in_rings(layout, hubs, stroke) == :item(fit.item)
       and ends_beyond(reach, hubs, stroke) == ends_beyond(reach, fit.hubs, stroke)
-  } else if (old hubs).size == last_pause.rings and stroke.is_line_since(last_pause.position) {
+  } else if (old hubs).size == last_pause.hubs.size and stroke.is_line_since(last_pause.position) {
     identical(hubs, old hubs)
   }
 
@@ -477,9 +499,9 @@ fn follow_mark(
     :found(fit) => {
       is_overruled = fit.is_clean()
         and not agrees(fit, layout, hubs, stroke, reach)
-        and (ends_on_command(fit, layout, stroke)
+        and ((fit.is_strictly_clean() and ends_on_command(fit, layout, stroke))
           or has_new_corner(fit, fit.hubs.size - 1, stroke, last_pause)
-          or hubs.size > last_pause.rings)
+          or hubs.size > last_pause.hubs.size)
       if is_overruled or is_ahead(fit, hubs, stroke, last_pause) { hubs = fit.hubs }
     }
     // The ring is plain even though the item isn't.
@@ -533,7 +555,7 @@ fn agrees(fit: Fit, layout: Layout, hubs: [Hub], stroke: Stroke, reach: F64?) ->
 // Returns the rings that are showing. What was cut from the stroke counts here and nowhere else, so
 // it leaves no trace once the whole stroke stops being clean.
 pub fn Gesture.shown_hubs(self, layout: Layout) -> List<Hub> {
-  proved require mark.are_in(@hubs, layout)
+  proved require @is_in(layout)
   claim mark.are_in(result, layout) and result.is_empty() == @hubs.is_empty()
 
   if @overruling(layout) is some(fit) { fit.hubs } else { @hubs }
@@ -541,24 +563,23 @@ pub fn Gesture.shown_hubs(self, layout: Layout) -> List<Hub> {
 
 // Returns the whole stroke's reading, if it outranks having gone back to a submenu.
 pub fn Gesture.overruling(self, layout: Layout) -> Fit? {
-  proved require mark.are_in(@hubs, layout)
+  proved require @is_in(layout)
 
   if @whole is none { none } else { @clean_whole(layout) }
 }
 
 // Returns the whole stroke's reading, if it's still clean for a command.
 pub fn Gesture.clean_whole(self, layout: Layout) -> Fit? {
-  proved require mark.are_in(@hubs, layout)
+  proved require @is_in(layout)
 
   fit = try clean_mark(layout, @root_hubs(), @whole_stroke())
   if @is_outranked(fit) { none } else { fit }
 }
 
 // Whether going back to a submenu outranks a clean reading of the whole stroke. It does if it was
-// to one of that reading's corners, or if the legs are rough enough to hide the trip in one.
+// to one of that reading's corners.
 pub fn Gesture.is_outranked(self, fit: Fit) -> Bool {
-  is_rough = not fit.is_even and fit.bow > careful_bow * @stroke.dead_zone
-  @whole is some(whole) and (is_rough or fit.hubs.any(hub => whole.goes_back_to(hub)))
+  @whole is some(whole) and fit.hubs.any(hub => whole.goes_back_to(hub))
 }
 
 // Whether a pause that went back was on this center, after the whole stroke had left it.
@@ -570,7 +591,7 @@ fn Whole.goes_back_to(self, hub: Hub) -> Bool {
 }
 
 pub fn Gesture.aim(self, layout: Layout) -> Aim {
-  proved require mark.are_in(@hubs, layout)
+  proved require @is_in(layout)
   claim result.is_in(layout)
   claim (result is :out_of_reach) == @is_out_of_reach(layout)
   claim if @overruling(layout) is some(fit) { result == @clean_aim(fit) }
@@ -603,7 +624,7 @@ pub fn Gesture.aim(self, layout: Layout) -> Aim {
 // A quick stroke has the reach of the ring that it would have opened, since a clean one has to end
 // the same way with rings or without.
 pub fn Gesture.is_out_of_reach(self, layout: Layout) -> Bool {
-  proved require mark.are_in(@hubs, layout)
+  proved require @is_in(layout)
   claim if @reach is none { not result }
   claim if not @hubs.is_empty() {
     result == is_past_reach(@reach, @shown_hubs(layout), @stroke.tip)
@@ -640,7 +661,7 @@ fn ends_beyond(reach: F64?, hubs: [Hub], stroke: Stroke) -> Bool {
 // are none unless it's on a submenu, or on a center that it hasn't left since that ring opened. The
 // second click of a double click opens none.
 pub fn Gesture.hubs_to_keep(self, layout: Layout) -> List<Hub> {
-  proved require mark.are_in(@hubs, layout)
+  proved require @is_in(layout)
   claim mark.are_in(result, layout)
   claim match @aim(layout) {
     :center => result.is_empty() == (@is_second_click() or not @is_on_new_center())
@@ -673,7 +694,7 @@ fn Gesture.is_second_click(self) -> Bool { @is_repeat and @hubs.is_empty() }
 
 // Returns the rings on the way to the pointer, whether or not they're showing.
 fn Gesture.hubs_passed(self, layout: Layout) -> List<Hub> {
-  proved require mark.are_in(@hubs, layout)
+  proved require @is_in(layout)
   claim result.size > 0 and mark.are_in(result, layout)
   claim if @hubs.is_empty() and mark.read_mark(layout, top_ring, @stroke) is :found(fit) {
     identical(result, [press_hub(@stroke)] + fit.hubs[1..])
@@ -690,7 +711,7 @@ fn Gesture.hubs_passed(self, layout: Layout) -> List<Hub> {
 // pause. Open rings mustn't settle that. They may have been left behind, or have opened a few
 // pixels short of the corner, or on one of two submenus.
 pub fn Gesture.tied_zigzag(self, layout: Layout) -> (Place, Place)? {
-  proved require mark.are_in(@hubs, layout)
+  proved require @is_in(layout)
   claim if result is some((a, b)) {
     a != b and layout.has(a) and layout.has(b) and not @stroke.is_line_since(@last_pause.position)
   }
@@ -774,12 +795,13 @@ pub spec fn is_clean_stroke(
     and layout.has(place)
     and layout.slot(place).opens is none
     and mark.is_cleanest_way(layout, root.ring, outlines, legs, stroke.dead_zone, place)
+    and mark.meets(layout, root.ring, legs, stroke.dead_zone, place, :strict)
     and (every hub in base { not stroke.ends_near(hub.origin) })
     and (every leg in legs { not stroke.ends_near(leg.from) })
     and wedge.is_in_wedge(layout.rings[place.ring], place.slot, center.heading_to(stroke.tip))
 }
 
-// Returns a stroke's reading, if it's a clean mark for a command. Besides having straight,
+// Returns a stroke's reading, if it's a strictly clean mark for a command. Besides having straight,
 // well-aimed legs, it has to end in the command's wedge, and clear of every center on the way.
 pub fn clean_mark(layout: Layout, base: [Hub], stroke: Stroke) -> Fit? {
   proved require base.size > 0 and mark.are_in(base, layout)
@@ -807,5 +829,5 @@ pub fn clean_mark(layout: Layout, base: [Hub], stroke: Stroke) -> Fit? {
   }
 
   :found(fit) = read_from(layout, base, stroke) else return none
-  if fit.is_clean() and ends_on_command(fit, layout, stroke) { fit } else { none }
+  if fit.is_strictly_clean() and ends_on_command(fit, layout, stroke) { fit } else { none }
 }

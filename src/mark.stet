@@ -34,20 +34,25 @@ pub data Fit {
   hubs: List<Hub>,
   // About how far the stroke is from this item's ideal one, as a distance.
   misfit: F64,
-  // The most that any of its legs bows.
-  bow: F64,
-  // Which of the two standards all its legs meet.
+  // Which of the standards all its legs meet.
   is_tidy: Bool,
   is_even: Bool,
+  is_strict: Bool,
 }
 
 // A stroke is read as clean if all its legs are tidy, or if they're all even. Tidy legs are fairly
 // straight, well aimed and long enough. Even ones have the shape that README.md promises for. Their
 // length and aim get more room, since a corner isn't found exactly where it was drawn. Tidy legs
 // can't have that room, or a hurried hand would be misread more often.
-pub type Standard = tidy | even
+//
+// Both take in strokes that are rougher than README.md's limits. Strict legs are within those, but
+// for a small margin.
+pub type Standard = tidy | even | strict
 
 pub fn Fit.is_clean(self) -> Bool { @is_tidy or @is_even }
+
+// It takes this to overrule what a pause has shown.
+pub fn Fit.is_strictly_clean(self) -> Bool { @is_clean() and @is_strict }
 
 // A fit only competes with those of its own grade. Several even legs can pass for a tidy one.
 pub fn Fit.grade(self) -> Int {
@@ -86,6 +91,9 @@ const even_length = 1.25
 // Returns how many degrees off an even leg may be. Beside a curve, a gentle corner may be found
 // well along the leg, which tilts it.
 fn even_miss(leg: Leg) -> F64 { min(17.5, 11.5 + 150.0 * leg.bow / leg.length) }
+
+// A strict leg is no more than this many degrees off.
+const strict_miss = 15.0
 
 // Whether these legs are a way to an item: there's one for each choice from the root down, and
 // each is in reach of the item that it chooses, and bows by no more than a fifth of its length.
@@ -134,6 +142,7 @@ spec fn leg_meets(leg: Leg, miss: Angle, dead_zone: F64, standard: Standard) -> 
     :even => leg.is_even
       and leg.length >= 1.25 * dead_zone
       and angle.degrees(miss) <= min(17.5, 11.5 + 150.0 * leg.bow / leg.length)
+    :strict => leg.is_smooth and angle.degrees(miss) <= 15.0
   }
 }
 
@@ -163,6 +172,7 @@ pub spec fn describes(fit: Fit, layout: Layout, root: Size, legs: [Leg], dead_zo
   leads_to(layout, root, legs, fit.item)
     and fit.is_tidy == meets(layout, root, legs, dead_zone, fit.item, :tidy)
     and fit.is_even == meets(layout, root, legs, dead_zone, fit.item, :even)
+    and fit.is_strict == meets(layout, root, legs, dead_zone, fit.item, :strict)
     and are_from(fit.hubs, layout, root)
     and are_at_corners(fit.hubs, legs)
     and fit.hubs[legs.size - 1].ring == fit.item.ring
@@ -351,7 +361,7 @@ fn fits_of_outline(layout: Layout, root: Size, legs: [Leg], dead_zone: F64) -> L
   claim lists_all(result, layout, root, legs, dead_zone)
 
   misfit = corner_cost * legs.sum(leg => leg.length) * F64(legs.size - 1)
-  start = Progress { hubs: [], misfit, bow: 0.0, is_tidy: true, is_even: true }
+  start = Progress { hubs: [], misfit, is_tidy: true, is_even: true, is_strict: true }
   var reached = choices(layout, root, root, legs[..1], dead_zone, start)
   for count in 2..legs.size + 1 {
     // It has a fit for each item that the legs so far lead to.
@@ -394,9 +404,9 @@ fn further(layout: Layout, root: Size, reached: [Fit], legs: [Leg], dead_zone: F
     so_far = Progress {
       hubs: fit.hubs,
       misfit: fit.misfit,
-      bow: fit.bow,
       is_tidy: fit.is_tidy,
       is_even: fit.is_even,
+      is_strict: fit.is_strict,
     }
 
     all.append(choices(layout, root, ring, legs, dead_zone, so_far))
@@ -406,7 +416,7 @@ fn further(layout: Layout, root: Size, reached: [Fit], legs: [Leg], dead_zone: F
 }
 
 // What the legs so far add up to.
-type Progress { hubs: [Hub], misfit: F64, bow: F64, is_tidy: Bool, is_even: Bool }
+type Progress { hubs: [Hub], misfit: F64, is_tidy: Bool, is_even: Bool, is_strict: Bool }
 
 // Returns the items of a ring that the last leg could mean. There are several if it runs between
 // wedges.
@@ -422,12 +432,13 @@ fn choices(
   proved require are_from(so_far.hubs, layout, root)
     and are_at_corners(so_far.hubs, legs[..legs.size - 1])
   proved require if ring == root {
-    legs.size == 1 and so_far.is_tidy and so_far.is_even
+    legs.size == 1 and so_far.is_tidy and so_far.is_even and so_far.is_strict
   } else {
     layout.rings[ring].parent is some(parent)
       and leads_to(layout, root, legs[..legs.size - 1], parent)
       and so_far.is_tidy == meets(layout, root, legs[..legs.size - 1], dead_zone, parent, :tidy)
       and so_far.is_even == meets(layout, root, legs[..legs.size - 1], dead_zone, parent, :even)
+      and so_far.is_strict == meets(layout, root, legs[..legs.size - 1], dead_zone, parent, :strict)
   }
 
   claim every fit in result { describes(fit, layout, root, legs, dead_zone) }
@@ -453,9 +464,12 @@ fn choices(
       item,
       hubs: so_far.hubs + [Hub { ring, origin: leg.from, position: leg.first }],
       misfit: so_far.misfit + leg.bow + aim_cost * leg.length * angle.radians(miss),
-      bow: max(so_far.bow, leg.bow),
       is_tidy: is_tidy and miss <= tidy_miss,
       is_even: is_even and angle.degrees(miss) <= even_miss(leg),
+      is_strict: so_far.is_strict
+        and slots.size == 1
+        and leg.is_smooth
+        and angle.degrees(miss) <= strict_miss,
     }
   })
 }

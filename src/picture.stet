@@ -47,7 +47,7 @@ pub data View {
 }
 
 pub fn draw(active: Gesture, menu: Layout, disabled: Set<Text>, options: Options) -> View {
-  proved require mark.are_in(active.hubs, menu)
+  proved require active.is_in(menu)
   claim result.rings.size == active.shown_hubs(menu).size
   claim if result.rings.last() is some(ring) { is_on_screen(ring, active.screen) }
   claim if result.rings.last() is some(ring) { identical(ring.outer_radius, options.radius) }

@@ -33,7 +33,7 @@ internal fn Point.along_and_aside(self, from: Point, to: Point) -> (F64, F64) {
   (offset.dot(line) / line.dot(line), (line.x * offset.y - line.y * offset.x) / line.length())
 }
 
-fn Point.dot(self, other: Point) -> F64 { @x * other.x + @y * other.y }
+internal fn Point.dot(self, other: Point) -> F64 { @x * other.x + @y * other.y }
 
 fn Point.length(self) -> F64 { @dot(self).sqrt() }
 

@@ -26,7 +26,7 @@ pub type Stroke {
 
 // A piece of a stroke between two corners. `first` and `last` are their positions among its points,
 // and `bow` is the furthest that it strays from straight. It's even if it's straight or one gentle
-// curve.
+// curve, and smooth if it bends no more than a clean stroke's leg may.
 pub data Leg {
   first: Size,
   last: Size,
@@ -35,6 +35,7 @@ pub data Leg {
   length: F64,
   bow: F64,
   is_even: Bool,
+  is_smooth: Bool,
 }
 
 // Points are kept this many dead zones apart.
@@ -60,6 +61,13 @@ const straight_bow = 0.075
 // drawn.
 const even_bow = 0.3
 const even_wobble = 0.11
+
+// Apart from its corners, a smooth leg bows by no more than this many dead zones. It also turns by
+// no more than this many degrees, at any point that's this many dead zones from both ends. The
+// tightest clean curve turns by 15.2, and whole pixels add a few more.
+const smooth_bow = 0.25
+const smooth_turn = 20.0
+const smooth_arm = 0.75
 
 pub fn Stroke.new(start: Point, dead_zone: F64) -> Stroke {
   Stroke {
@@ -147,6 +155,16 @@ pub fn Stroke.strays_from(self, center: Point, first: Size, last: Size) -> Bool 
   any at, point in @points {
     first <= at <= last and center.distance_to(point) > @dead_zone
   }
+}
+
+// Whether the path from some position to the tip wavers no more than a line may. Its ends may both
+// be to one side of that line.
+pub fn Stroke.is_direct_from(self, position: Size) -> Bool {
+  from = @points.get(position) else return false
+  from != @tip
+    and @points[position..].all(
+      point => point.distance_to_line(from, @tip) <= 2.0 * straight_bow * @dead_zone
+    )
 }
 
 // Returns the position of the last point that will stay.
@@ -419,7 +437,37 @@ fn Stroke.leg(self, first: Size, last: Size) -> Leg {
   is_even = bow <= even_bow * @dead_zone
     and bow <= (length - 0.5 * @dead_zone) / 8.0
     and wobble(piece, from, to) <= even_wobble * @dead_zone
-  Leg { first, last, from, heading: middle_from.heading_to(middle_to), length, bow, is_even }
+  is_smooth = bow <= even_bow * @dead_zone and @is_smooth(first, last)
+  Leg {
+    first,
+    last,
+    from,
+    heading: middle_from.heading_to(middle_to),
+    length,
+    bow,
+    is_even,
+    is_smooth,
+  }
+}
+
+// The bow isn't enough to go by, since two short lines at an angle can bow as little as a curve.
+fn Stroke.is_smooth(self, first: Size, last: Size) -> Bool {
+  proved require first <= last < @points.size
+
+  // A corner may be found a little way along the leg beside this one, so it's left out.
+  var start = first, end = last
+  if @first < start < end and not @is_piece(start, start + 1) { start += 1 }
+  if start < end < @points.size - 1 and not @is_piece(end - 1, end) { end -= 1 }
+
+  (from, to) = (@points[start], @points[end])
+  most_bow = min(smooth_bow * @dead_zone, @points[first].distance_to(@points[last]) / 12.0)
+  least_cosine = smooth_turn.to_radians().cos()
+  from == to or @points[start..=end].all(point => {
+    (before, after) = (from.distance_to(point), point.distance_to(to))
+    is_kink = min(before, after) > smooth_arm * @dead_zone
+      and (point - from).dot(to - point) < least_cosine * before * after
+    point.distance_to_line(from, to) <= most_bow and not is_kink
+  })
 }
 
 // Returns how far some points stray from the parabola between two ends that has their average bow.

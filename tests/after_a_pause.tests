@@ -108,16 +108,18 @@ fn heading(from: Point, to: Point) -> F64 { (to.x - from.x).atan2(from.y - to.y)
 fn gap(a: F64, b: F64) -> F64 { ((a - b + 900.0) % 360.0 - 180.0).abs() }
 
 // Whether straight lines through these points are one leg, by README.md's limits and their margin.
+// The angles and the length get a little more, since the reader doesn't see the exact corners.
 fn is_clean_leg(points: [Point], direction: F64, dead_zone: F64) -> Bool {
   (from, to) = (points[0], points[points.size - 1])
   (length, ahead) = (from.distance_to(to), heading(from, to))
   for point in points[1..points.size - 1] {
     bow = from.distance_to(point) * gap(heading(from, point), ahead).to_radians().sin()
-    if bow > min(0.3 * dead_zone, length / 10.0) { return false }
-    if gap(heading(from, point), heading(point, to)) > 22.0 { return false }
+    is_kink = min(from.distance_to(point), point.distance_to(to)) > dead_zone
+      and gap(heading(from, point), heading(point, to)) > 22.0
+    if bow > 0.3 * dead_zone or is_kink { return false }
   }
 
-  length >= 1.25 * dead_zone and gap(ahead, direction) <= 15.0
+  length >= 1.15 * dead_zone and gap(ahead, direction) <= 18.0
 }
 
 fn is_clean(points: [Point], directions: [F64], dead_zone: F64) -> Bool {
@@ -134,18 +136,41 @@ fn directions_to(menu: Menu, id: Str) -> List<F64> {
   directions_to(menu, id.cut_last('/').0) + [direction]
 }
 
-// Goes straight to each command's label in the last ring. `path` is where the hand has stopped.
-fn User.expect_labels_to_work(self, path: [Point]) {
-  ring = @last_ring()
-  for wedge in ring.wedges {
+// Where the hand paused. If that left it on a ring's center, `depth` says which.
+data Stop { at: Point, depth: Size? }
+
+fn User.stop(self) -> Stop {
+  view = @view()
+  Stop {
+    at: @at,
+    depth: view.rings.find_last_where(
+      ring => ring.center.distance_to(view.pointer) <= ring.inner_radius
+    ),
+  }
+}
+
+// Whether the path to here is clean for a command, from the press or from a pause on a center.
+fn User.is_clean_for(self, stops: [Stop], id: Str, dead_zone: F64) -> Bool {
+  directions = directions_to(@menu, id)
+  any n, stop in stops {
+    stop.depth is some(depth)
+      and depth < directions.size
+      and is_clean(stops[n..].map(later => later.at) + [@at], directions[depth..], dead_zone)
+  }
+}
+
+// Goes straight to each command's label in the last ring.
+fn User.expect_labels_to_work(self, stops: [Stop]) {
+  Ring { wedges, inner_radius, .. } = @last_ring()
+  for wedge in wedges {
     is_on_center =
-      @view().rings.any(open => open.center.distance_to(wedge.label_at) <= ring.inner_radius)
+      @view().rings.any(open => open.center.distance_to(wedge.label_at) <= inner_radius)
     if wedge.is_submenu or is_on_center { continue }
     var chooser = copy self
     label = @hand_for(wedge.label_at)
     chooser.draw_to(label.x, label.y)
     expect chooser.release() is :chosen(id)
-      and (id == wedge.id or is_clean(path + [label], directions_to(@menu, id), ring.inner_radius))
+      and (id == wedge.id or chooser.is_clean_for(stops, id, inner_radius))
   }
 }
 
@@ -158,7 +183,7 @@ test "after pauses anywhere, a line to a label chooses it unless the stroke is c
   menu = Menu(random_tree(3, "", edit rng), Options { dead_zone })
   for _ in 0..5 {
     var user = User.in_ring(menu)
-    var path: List<Point> = [user.at]
+    var stops: List<Stop> = [user.stop()]
     for _ in 0..4 {
       ring = user.last_ring()
       wedges = if rng.chance(0.8) {
@@ -172,8 +197,8 @@ test "after pauses anywhere, a line to a label chooses it unless the stroke is c
       degrees = edge + (wedge.direction - edge) * rng.float().powi(2)
       spot = user.hand_for(ring.center + offset(degrees, dead_zone + 80.0 * rng.float().powi(2)))
       user.pause_at(spot.x, spot.y)
-      path.push(spot)
-      user.expect_labels_to_work(path)
+      stops.push(user.stop())
+      user.expect_labels_to_work(stops)
     }
   }
 }

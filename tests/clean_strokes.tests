@@ -358,3 +358,13 @@ test "a jog between two long legs is found, though a shorter leg curves" {
 
   expect drawing.play(edit menu, []) == :chosen("/0/2/1/0")
 }
+
+// Edit opens halfway along the first leg. From there, the stroke ends in the wedge of Cut.
+test "a stroke that's rougher than the limits and their margin doesn't overrule a pause" {
+  edits = [command("copy", "", :north), command("cut", "", :northeast)]
+  var menu = Menu([submenu("edit", "", edits, :east)])
+  (bow, id) = each((4.0, "copy"), (6.0, "cut"), (7.5, "cut"))
+  drawing = Drawing([Leg { degrees: 90.0, length: 120.0, bow }, Leg { degrees: 0.0, length: 60.0 }])
+  expect drawing.play(edit menu, []) == :chosen("copy")
+  expect drawing.play(edit menu, [15, 30]) == :chosen(id)
+}
