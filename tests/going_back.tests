@@ -3,6 +3,7 @@
 import markingmenu { Compass, Menu, Outcome, Point, Sample, Screen, View, command, submenu }
 import random
 import ../src/hand
+import ./user { User }
 
 fn editor() -> Menu {
   paste = [command("plain", "Plain", :northwest), command("styled", "Styled", :southeast)]
@@ -182,6 +183,23 @@ test "going back holds once such a stroke stops being clean" {
   pen.play([:to(470.0, 270.0), :to(475.0, 220.0)])
   expect pen.view().rings[1].center == Point { x: 475.0, y: 300.0 }
   expect pen.let_go() == :unfinished("find")
+}
+
+test "a clean zigzag from a submenu keeps its command on such a center, after a trip or without" {
+  edits = [command("cut", "Cut", :northwest), command("find", "Find", :north)]
+  tools = submenu("tools", "Tools", [submenu("edit", "Edit", edits, :east)], :south)
+  var user = User.in_ring(Menu([tools]), y: 220.0)
+  user.pause_at(400.0, 300.0)
+  if each(false, true) {
+    user.draw_to(330.0, 300.0)
+    user.pause_at(400.0, 300.0)
+  }
+
+  user.pause_at(475.0, 300.0)
+  user.draw_to(500.0, 300.0)
+  user.pause_at(488.0, 288.0)
+  user.draw_to(470.0, 270.0)
+  expect user.highlighted() == "cut" and user.release() == :chosen("cut")
 }
 
 test "a stroke that pauses on its own earlier corner isn't clean" {
