@@ -4,6 +4,7 @@
 import markingmenu { Item, Menu, Options, Outcome, Point, Sample, Screen, command, submenu }
 import math
 import random
+import ./user { User }
 
 // Without extra items, the rings are as full as README.md advises, so that 11.25 degrees to each
 // side is in the wedge.
@@ -311,6 +312,47 @@ test "every stroke that README.md calls clean chooses its command, right up to e
       rests = spots.filter(at => not drawing.is_back(at))
       expect drawing.play(edit menu, rests) == :chosen(way[way.size - 1])
     }
+  }
+}
+
+// Returns someone who has opened these submenus, gone on, and come back to pause on the last one.
+// Also returns where each ring opened.
+fn after_going_back(menu: Menu, way: [Text], edit rng: random.Rng) -> (User, List<Point>) {
+  var user = User.in_ring(menu), ahead = Point { x: 0.0, y: 1.0 }
+  var centers: List<Point> = [user.at]
+  for id in way {
+    radians = (menu.direction(id) else panic("it's in the tree")).to_radians()
+    ahead = Point { x: radians.sin(), y: -radians.cos() }
+    user.pause_at(user.at.x + 100.0 * ahead.x, user.at.y + 100.0 * ahead.y)
+    centers.push(user.at)
+  }
+
+  back = user.at + Point { x: extreme(edit rng), y: extreme(edit rng) } * 13.0
+  user.draw_to(user.at.x + 70.0 * ahead.x, user.at.y + 70.0 * ahead.y)
+  user.pause_at(back.x, back.y)
+  (user, centers)
+}
+
+test "after going back to any ring, a clean zigzag chooses its command wherever it pauses" {
+  set_time_limit(120s)
+  var rng = random.new(each(0..4)), drawn = 0
+  tree = crowded_tree(4)
+  menu = Menu(tree)
+  while drawn < 150 {
+    (way, depth) = (random_way(tree, edit rng), rng.below(3))
+    drawing = Drawing(legs_at_the_limits(menu, tree, way, none, edit rng)[depth..])
+    var (user, centers) = after_going_back(menu, way[..depth], edit rng)
+    points = drawing.points.map(point => user.at + (point - drawing.points[0]))
+    are_on_centers = points.map(point => centers.any(center => center.distance_to(point) <= 20.0))
+    if not drawing.avoids_centers(room: 25.0) or are_on_centers[points.size - 1] { continue }
+    drawn += 1
+    chance = rng.float()
+    for at, point in points {
+      user.move_to(point.x, point.y)
+      if rng.chance(chance) and not drawing.is_back(at) and not are_on_centers[at] { user.wait(1s) }
+    }
+
+    expect user.release() == :chosen(way[3])
   }
 }
 
