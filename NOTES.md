@@ -5,7 +5,7 @@
 - **Should a corner that's out of reach open a submenu?** For now it does, as before, since only a pause was ruled out. So only the last leg is limited, and someone who drags off past a submenu and then turns toward one of its items is within reach of a new ring.
 
 ## Rules that must always hold
-1. A clean stroke chooses the same command whether or not the rings appear, wherever I pause. A stroke that returns to the press or an earlier corner, within a dead zone, and pauses there isn't clean. For a drag in an open menu, the earlier rings' centers count as corners. A clean stroke also needs some room, since a corner can't be placed exactly: turns of 36 degrees, legs 4 degrees inside their wedges, and 25 pixels from a center. If it ends out of reach, it's canceled whether or not the rings appear.
+1. A clean stroke chooses the same command whether or not the rings appear, wherever I pause, and also after going back to any ring. A stroke that returns to the press or an earlier corner, within a dead zone, and pauses there isn't clean. After going back, or for a drag in an open menu, the centers of that ring and the earlier ones count as corners. A clean stroke also needs some room, since a corner can't be placed exactly: turns of 36 degrees, legs 4 degrees inside their wedges, and 25 pixels from a center. If it ends out of reach, it's canceled whether or not the rings appear.
 2. Disabling an item never changes another's direction, and never hands its strokes to a neighbor.
 3. Releasing at the center chooses nothing. For a stroke, that's any open ring's center. A drag from a center is a stroke, so it cancels on any of them, even one that lies under a label. For a click, it's the last ring's, which covers the others.
 4. A stroke that fits two commands equally well is refused. An open ring refuses just two kinds of tie: a heading between two wedges, and a zigzag that has turned toward both items since the last pause. The rest go to the highlighted wedge. A tie that's out of reach is canceled.

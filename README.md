@@ -48,7 +48,7 @@ demo/main.stet shows how to draw a view. `stet run demo/main.stet > storyboard.s
 - **Directions.** An item may ask for a compass direction. The rest go north, east, south and west, then on the diagonals, and then in the gaps, so adding such an item at the end moves no other. A submenu's items go to the right and left of the way in, and never straight ahead or back, so that every choice is a corner. A ring takes any number of items, but hands do best with up to eight, or six in a submenu.
 - **Clean strokes.** A stroke is clean for a command if it has a leg for each choice on the way there, each at least 30 pixels long and within 11¼ degrees of its item. A leg under 60 pixels has to be straight, and a longer one may bow by up to 4 pixels, in one even curve. Corners aren't found exactly, so it also needs some room. Each turns by at least 36 degrees, and each leg is 4 degrees inside its wedge, which only matters in a ring that's fuller than advised. The stroke ends 25 pixels from the press and from every corner, and no leg comes back that near to where the one before it began. It isn't clean if it goes back, by returning to the press or an earlier corner and pausing within 20 pixels of it. Around a corner, a pause needs 25 to be safe. Those distances scale with `dead_zone`. Most strokes that are a little rougher, or bow by up to 8 pixels, are read as clean too, but that's no promise. A clean reading of a stroke beats any that isn't clean.
 - **After a pause.** The rings stay as a pause left them while the pointer goes straight to an item. Only a clean stroke overrules them, and not a rougher one. Samples aren't exact, so the limits have a small margin here. A leg may be 25 pixels long, and its middle 15 degrees off. It may bow by a twelfth of its length up to 5 pixels, or by 6 counting the samples at its corners, and bend by 20 degrees in place of an even curve. It needn't have the extra room.
-- **Going back.** When the pointer has left an open ring's center, comes back and pauses on it, the gesture starts afresh from that ring. That includes the press, before any ring shows. What was drawn in between no longer counts, and leaves the trail. A clean zigzag from there chooses its command, and a straight move chooses by its position in that ring. Passing over a center without pausing changes nothing. A ring that opened partway along a leg has a center that's no corner, so a stroke that pauses there may still be clean, and then it keeps its command.
+- **Going back.** When the pointer has left an open ring's center, comes back and pauses on it, the gesture starts afresh from that ring. That includes the press, before any ring shows. What was drawn in between no longer counts, and leaves the trail. A clean zigzag from there chooses its command wherever it pauses, unless it goes back again, and a straight move chooses by its position in that ring. Passing over a center without pausing changes nothing. A ring that opened partway along a leg has a center that's no corner, so a stroke that pauses there may still be clean, and then it keeps its command.
 - **Corners.** A corner is a turn of at least 15 degrees, or proportionally more beside a leg that's under 40 pixels (two dead zones): 20 degrees at 30 pixels, and 30 at 20. Anything less is a straight stretch, which is one choice unless the pointer pauses on it. So a line can waver by 1½ pixels to each side, a distance that scales with `dead_zone`.
 - **Curves.** A move through an open ring that curves by over about a tenth of its length may read as a corner, and open a submenu.
 - **Reach.** By default a wedge goes outward forever. With `Options { reach: 200.0 }`, people can dismiss the menu by dragging well clear of it. The pointer is out of reach when it's further than that from the last ring's center, as the view draws the two. The rings then keep showing, nothing is highlighted, and a pause opens no submenu. A release is `:canceled` and closes the menu, whatever lies that way, and even with `stays_open`. Coming back highlights as usual. In a menu that stays open, a drag from the last ring's center has the same reach, and clicks, keys and other drags ignore it.
@@ -117,8 +117,8 @@ Several rules rest on these, which are only tested:
 - **The drawn pointer.** The proofs go by the hand's heading and distance from a ring's center. Tests check that the view shows the same.
 
 ### Strokes
-- **A clean stroke chooses its command however it's timed,** with rings or without, unless the command is disabled or a pause went back. If it ends out of its last corner's reach, it's canceled instead. A pause on a submenu's center that isn't one of its corners does no harm, if its legs are straight or evenly curved.
-- **After going back, a clean stroke from that ring means its command,** unless it's out of reach, or all that was drawn since the press is clean too. This holds only until another pause goes back, even to a ring that opened partway along a leg. After going back to a submenu, that can run the wrong command, which is a bug that REVIEWS.md describes. Apart from that, tests check that the trip away makes no difference.
+- **A clean stroke chooses its command however it's timed,** with rings or without, unless the command is disabled or a pause went back. If it ends out of its last corner's reach, it's canceled instead. A pause on a submenu's center that isn't one of its corners does no harm.
+- **After going back to any ring, a clean stroke from there means its command wherever it pauses,** just as one from the press does, unless the stroke from an earlier ring is clean too. Apart from that, tests check that the trip away makes no difference.
 - **A quick stroke chooses only a command that it points to.** It has one leg for each choice, and each leg is in that item's wedge or in the strip beside it. The last leg is no longer than the reach.
 - **A tie is refused as `:ambiguous`,** or canceled if it's out of reach. Among a quick stroke's cleanest readings, one item wins only if every other scores over a fifth worse. In an open ring, one wins only if every other is over a fifth further from the pointer's heading. The scores are only tested, and so is refusing a tied zigzag through an open ring.
 - **A stroke that ends at a center chooses nothing,** whether that's the press or the center of a ring that's open at the release. No other stroke is `:canceled`, unless it's out of reach, and with no reach set none is.

@@ -24,9 +24,10 @@ pub spec fn Aim.is_in(self, layout: Layout) -> Bool {
 // Where a pause comes among the stroke's points, and the rings that it left open.
 pub data Pause { position: Size, hubs: List<Hub> }
 
-// A stroke that has gone back to a submenu's ring, with nothing cut out of it, and the pauses that
-// went back. A ring can open partway along a leg, so such a stroke may still turn out to be clean.
-pub data Whole { stroke: Stroke, returns: List<Return> }
+// A stroke that has since gone back to a later ring than its `base`, with nothing cut out of it,
+// and the pauses that went back. A ring can open partway along a leg, so such a stroke may still
+// turn out to be clean.
+pub data Whole { base: Size, stroke: Stroke, returns: List<Return> }
 
 // `position` is where the pause comes among the whole stroke's points.
 pub data Return { at: Point, position: Size }
@@ -45,7 +46,8 @@ pub type Gesture {
   // Which of them the whole stroke is read from. That's the top one, unless a drag began on
   // another.
   pub readonly root: Size,
-  pub readonly whole: Whole?,
+  // The stroke from the root, and from each ring before the base that a pause went back to.
+  pub readonly wholes: List<Whole>,
   // Whether it began in a menu that was staying open. The stroke's start is then the top ring's
   // center, which stands in for the press, though the hand may never have been there.
   is_drag: Bool,
@@ -66,11 +68,10 @@ pub type Gesture {
   has_left: Bool,
 }
   claim @base == 0 or @base < @hubs.size
-  claim if @whole is some(whole) {
-    @base > @root and are_in_step(whole.stroke, @stroke)
-  } else {
-    @base == @root
+  claim every whole in @wholes {
+    @root <= whole.base < @base and are_in_step(whole.stroke, @stroke)
   }
+  claim @root == if @wholes.is_empty() { @base } else { @wholes[0].base }
   claim if @hubs.size > 0 { identical(@hubs[0], press_hub(@stroke)) } else { @stroke.first == 0 }
   claim if @hubs.size > 0 {
     starts_with(@last_pause.hubs, @hubs[..=@base])
@@ -97,7 +98,7 @@ pub fn Gesture.new(press: Sample, screen: Screen, options: Options, is_repeat: B
     hubs: [],
     base: 0,
     root: 0,
-    whole: none,
+    wholes: [],
     is_drag: false,
     is_repeat,
     warp: Point { x: 0.0, y: 0.0 },
@@ -129,7 +130,7 @@ pub fn Gesture.drag(
     hubs,
     base: last,
     root: last,
-    whole: none,
+    wholes: [],
     is_drag: true,
     is_repeat: false,
     warp: Point { x: 0.0, y: 0.0 },
@@ -166,6 +167,15 @@ pub fn Gesture.move_to(edit self, layout: Layout, sample: Sample) {
   claim identical(@whole_stroke(), (old self).whole_stroke().extended(sample.at - @warp))
     or ((old self).is_paused_on_root(sample.time) and @has_gone_back_to_press())
 
+  // So it is for a stroke from any ring, unless a pause goes back that far.
+  claim every ring: Size {
+    every path: Stroke {
+      if (old self).follows(ring, path) and not (old self).is_paused_on(ring, sample.time) {
+        @follows(ring, path.extended(sample.at - @warp))
+      }
+    }
+  }
+
   // Without a pause, the rings stay as they are, go back to how the last one left them, or move to
   // the corners of one of its outlines.
   claim if not (old self).has_paused_by(sample.time) {
@@ -193,7 +203,7 @@ pub fn Gesture.move_to(edit self, layout: Layout, sample: Sample) {
   @tick(layout, sample.time)
   base = @base_hubs()
   @stroke.extend(sample.at - @warp)
-  if edit @whole is some(whole) { whole.stroke.extend(sample.at - @warp) }
+  for edit whole in @wholes { whole.stroke.extend(sample.at - @warp) }
   if not @hubs.is_empty() {
     // A move straight from a pause may have made the stroke clean for just a moment.
     if @hubs != @last_pause.hubs
@@ -207,7 +217,7 @@ pub fn Gesture.move_to(edit self, layout: Layout, sample: Sample) {
 
   @follow_rest(layout, sample.time)
   prove identical(@base_hubs(), base)
-  prove if @whole is none { identical(@base_hubs(), @root_hubs()) }
+  prove if @wholes.is_empty() { identical(@base_hubs(), @root_hubs()) }
   prove if not @hubs.is_empty() and clean_mark(layout, @base_hubs(), @stroke) is some(fit) {
     aim_in_rings(layout, @hubs, @stroke) == :item(fit.item)
       and ends_beyond(@reach, @hubs, @stroke) == ends_beyond(@reach, fit.hubs, @stroke)
@@ -254,13 +264,26 @@ fn Gesture.begin_rest(edit self, now: Duration, motion: Motion) {
 
 // Returns all that's been drawn since the press, or since a pause last went back to it.
 pub fn Gesture.whole_stroke(self) -> read Stroke {
-  if @whole is some(whole) { whole.stroke } else { @stroke }
+  if @wholes.is_empty() { @stroke } else { @wholes[0].stroke }
 }
 
 pub fn Gesture.has_gone_back_to_press(self) -> Bool { @whole_stroke().first > 0 }
 
+// Whether a pause is on the center of the ring at this depth, or of an earlier one.
+pub spec fn Gesture.is_paused_on(self, ring: Int, now: Duration) -> Bool {
+  @has_paused_by(now)
+    and (@stroke.ends_near(@stroke.start)
+      or any at, hub in @hubs { at <= ring and @stroke.ends_near(hub.origin) })
+}
+
 pub spec fn Gesture.is_paused_on_root(self, now: Duration) -> Bool {
   @has_paused_by(now) and @root_hubs().any(hub => @stroke.ends_near(hub.origin))
+}
+
+// Whether this is one of the strokes that may be clean, read from the ring at this depth.
+pub spec fn Gesture.follows(self, ring: Int, path: Stroke) -> Bool {
+  (ring == @base and identical(path, @stroke))
+    or any whole in @wholes { whole.base == ring and identical(whole.stroke, path) }
 }
 
 // Returns what the hand has drawn, without the trips that it went back on.
@@ -342,12 +365,20 @@ pub fn Gesture.tick(edit self, layout: Layout, now: Duration) {
   }
 
   claim if (old self).is_settled(layout) {
-    identical((@hubs, @root, @whole, @stroke), (old @hubs, old @root, old @whole, old @stroke))
+    identical((@hubs, @root, @wholes, @stroke), (old @hubs, old @root, old @wholes, old @stroke))
   }
 
   claim are_in_step(@stroke, old @stroke)
   claim identical(@whole_stroke(), (old self).whole_stroke())
     or ((old self).is_paused_on_root(now) and @has_gone_back_to_press())
+
+  claim every ring: Size {
+    every path: Stroke {
+      if (old self).follows(ring, path) and not (old self).is_paused_on(ring, now) {
+        @follows(ring, path)
+      }
+    }
+  }
 
   // A pause leaves the stroke alone, or cuts it back to a ring whose center the pointer is on.
   claim (identical(@stroke, old @stroke) and @base == old @base)
@@ -376,18 +407,23 @@ pub fn Gesture.tick(edit self, layout: Layout, now: Duration) {
 fn Gesture.start_afresh(edit self, take hubs: List<Hub>) {
   proved require hubs.size > 0 and identical(hubs[0], press_hub(@stroke))
 
-  if hubs.size - 1 <= @root {
-    @root = hubs.size - 1
-    @whole = none
-  } else {
-    var whole = @whole.take() else Whole { stroke: @stroke, returns: [] }
-    whole.returns.push(Return { at: @stroke.tip, position: whole.stroke.last_kept() })
-    @whole = whole
+  claim every ring: Size {
+    every path: Stroke {
+      if ring < @base and (old self).follows(ring, path) { @follows(ring, path) }
+    }
   }
 
-  @stroke.cut_back(hubs[hubs.size - 1].position)
+  last = hubs.size - 1
+  @wholes.push(Whole { base: @base, stroke: @stroke, returns: [] })
+  @wholes.retain(whole => whole.base < last)
+  for edit whole in @wholes {
+    whole.returns.push(Return { at: @stroke.tip, position: whole.stroke.last_kept() })
+  }
+
+  @stroke.cut_back(hubs[last].position)
   @rest = @stroke.tip
-  @base = hubs.size - 1
+  @root = min(@root, last)
+  @base = last
   @last_pause = Pause { position: @stroke.last_kept(), hubs }
   @hubs = hubs
 }
@@ -561,14 +597,23 @@ pub fn Gesture.shown_hubs(self, layout: Layout) -> List<Hub> {
   if @overruling(layout) is some(fit) { fit.hubs } else { @hubs }
 }
 
-// Returns the whole stroke's reading, if it outranks having gone back to a submenu.
+// Returns the reading of the earliest stroke that outranks having gone back to a submenu.
 pub fn Gesture.overruling(self, layout: Layout) -> Fit? {
   proved require @is_in(layout)
+  claim (result is not none) == any whole in @wholes {
+    clean_mark(layout, @hubs[..=whole.base], whole.stroke) is some(fit)
+      and not whole.is_outranked(fit)
+  }
 
-  if @whole is none { none } else { @clean_whole(layout) }
+  for whole in @wholes {
+    fit = clean_mark(layout, @hubs[..=whole.base], whole.stroke) else continue
+    if not whole.is_outranked(fit) { return fit }
+  }
+
+  none
 }
 
-// Returns the whole stroke's reading, if it's still clean for a command.
+// Returns the reading of the stroke from the root, if it's still clean for a command.
 pub fn Gesture.clean_whole(self, layout: Layout) -> Fit? {
   proved require @is_in(layout)
 
@@ -576,11 +621,12 @@ pub fn Gesture.clean_whole(self, layout: Layout) -> Fit? {
   if @is_outranked(fit) { none } else { fit }
 }
 
-// Whether going back to a submenu outranks a clean reading of the whole stroke. It does if it was
-// to one of that reading's corners.
 pub fn Gesture.is_outranked(self, fit: Fit) -> Bool {
-  @whole is some(whole) and fit.hubs.any(hub => whole.goes_back_to(hub))
+  @wholes.first() is some(whole) and whole.is_outranked(fit)
 }
+
+// Going back to a submenu outranks a clean reading if it was to one of that reading's corners.
+fn Whole.is_outranked(self, fit: Fit) -> Bool { fit.hubs.any(hub => @goes_back_to(hub)) }
 
 // Whether a pause that went back was on this center, after the whole stroke had left it.
 fn Whole.goes_back_to(self, hub: Hub) -> Bool {
