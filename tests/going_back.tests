@@ -163,6 +163,7 @@ test "the trip leaves the trail, and the way to the ring stays" {
 fn past_an_early_center() -> Pen {
   edits = [
     command("cut", "Cut", :northwest),
+    command("copy", "Copy", :northeast),
     submenu("find", "Find", [command("next", "Next", :east)], :north),
   ]
 
@@ -183,6 +184,16 @@ test "going back holds once such a stroke stops being clean" {
   pen.play([:to(470.0, 270.0), :to(475.0, 220.0)])
   expect pen.view().rings[1].center == Point { x: 475.0, y: 300.0 }
   expect pen.let_go() == :unfinished("find")
+}
+
+// From where Edit first opened, this pause is on Find.
+test "a pause keeps the rings that such a stroke is showing, and opens none behind them" {
+  var pen = past_an_early_center()
+  pen.play([:to(470.0, 270.0), :pause])
+  rings = pen.view().rings
+  expect rings.size == 2 and pen.view().highlighted?.id == "cut"
+  pen.go_to(rings[1].wedges[1].label_at)
+  expect pen.let_go() == :chosen("copy") and pen.view().rings == rings
 }
 
 test "a clean zigzag from a submenu keeps its command on such a center, after a trip or without" {
