@@ -196,6 +196,18 @@ test "a pause keeps the rings that such a stroke is showing, and opens none behi
   expect pen.let_go() == :chosen("copy") and pen.view().rings == rings
 }
 
+test "wherever such a stroke pauses next, a line to a command's label chooses it" {
+  var pen = past_an_early_center()
+  pen.go(:northwest, F64(each(0..60)))
+  pen.pause()
+  ring = pen.view().rings.last() else panic("a ring is open")
+  for wedge in ring.wedges.filter(wedge => not wedge.is_submenu) {
+    var chooser = copy pen
+    chooser.go_to(wedge.label_at)
+    expect chooser.let_go() == :chosen(wedge.id)
+  }
+}
+
 test "a clean zigzag from a submenu keeps its command on such a center, after a trip or without" {
   edits = [command("cut", "Cut", :northwest), command("find", "Find", :north)]
   tools = submenu("tools", "Tools", [submenu("edit", "Edit", edits, :east)], :south)
