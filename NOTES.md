@@ -34,9 +34,9 @@
 - After going back, the ring stays where it was showing, though a corner drawn while away may have moved it. A zigzag is read from where the pointer paused, and a line from the ring's center.
 - Going back starts afresh once. A second pause on that center changes nothing unless the pointer has left it again.
 - After a pause, the next one is timed from when the pointer last drifted onto a submenu, onto a center or back within reach. So a hand that keeps trembling across such an edge opens nothing.
-- A ring that opened partway along a leg has a center that's no corner. A pause there goes back, but while the whole stroke is clean for a command, its rings show and that command wins. When it stops being clean, the ring that I went back to shows again.
+- A ring that opened partway along a leg has a center that's no corner. A pause there goes back, but while the whole stroke is clean for a command, its rings show and that command wins. When it stops being clean, the ring that I went back to shows again, unless I've paused again while it was clean.
 - A pause partway through a quick stroke opens the rings that it has passed through.
-- The rings that a pause leaves stay until the next pause or corner, whatever was drawn before. Only a clean stroke for a command overrules them, or the end of one that had overruled going back. If a straight move from the pause is clean for just a moment, they come back.
+- The rings that a pause leaves stay until the next pause or corner, whatever was drawn before. Only a clean stroke for a command overrules them. If a straight move from the pause is clean for just a moment, they come back.
 - During a stroke, a submenu opens only at a pause or a corner. Opening at a corner can catch a beginner who sweeps around a ring, but rule 1 needs it for clean strokes. That ring's center may be a few pixels short of the corner.
 - A move through an open ring that curves by over about a tenth of its length may read as a corner, and open a submenu.
 - In an open ring, the pointer's position decides. So a stroke that isn't clean, or that would have been refused, may choose something else once rings are showing. It's always what's highlighted.

@@ -118,7 +118,7 @@ Several rules rest on these, which are only tested:
 
 ### Strokes
 - **A clean stroke chooses its command however it's timed,** with rings or without, unless the command is disabled or a pause went back. If it ends out of its last corner's reach, it's canceled instead. A pause on a submenu's center that isn't one of its corners does no harm.
-- **After going back to any ring, a clean stroke from there means its command wherever it pauses,** just as one from the press does, unless the stroke from an earlier ring is clean too. Apart from that, tests check that the trip away makes no difference.
+- **After going back to any ring, a clean stroke from there means its command wherever it pauses,** just as one from the press does, unless the stroke from an earlier ring is clean too, at a pause or at the end. Apart from that, tests check that the trip away makes no difference.
 - **A quick stroke chooses only a command that it points to.** It has one leg for each choice, and each leg is in that item's wedge or in the strip beside it. The last leg is no longer than the reach.
 - **A tie is refused as `:ambiguous`,** or canceled if it's out of reach. Among a quick stroke's cleanest readings, one item wins only if every other scores over a fifth worse. In an open ring, one wins only if every other is over a fifth further from the pointer's heading. The scores are only tested, and so is refusing a tied zigzag through an open ring.
 - **A stroke that ends at a center chooses nothing,** whether that's the press or the center of a ring that's open at the release. No other stroke is `:canceled`, unless it's out of reach, and with no reach set none is.

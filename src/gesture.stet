@@ -71,6 +71,9 @@ pub type Gesture {
   claim every whole in @wholes {
     @root <= whole.base < @base and are_in_step(whole.stroke, @stroke)
   }
+  claim every a in 0..@wholes.size {
+    every b in 0..a { @wholes[b].base < @wholes[a].base }
+  }
   claim @root == if @wholes.is_empty() { @base } else { @wholes[0].base }
   claim if @hubs.size > 0 { identical(@hubs[0], press_hub(@stroke)) } else { @stroke.first == 0 }
   claim if @hubs.size > 0 {
@@ -167,10 +170,11 @@ pub fn Gesture.move_to(edit self, layout: Layout, sample: Sample) {
   claim identical(@whole_stroke(), (old self).whole_stroke().extended(sample.at - @warp))
     or ((old self).is_paused_on_root(sample.time) and @has_gone_back_to_press())
 
-  // So it is for a stroke from any ring, unless a pause goes back that far.
+  // So it is for a stroke from any ring, unless a pause goes back that far, or finds that one
+  // from an earlier ring is clean.
   claim every ring: Size {
     every path: Stroke {
-      if (old self).follows(ring, path) and not (old self).is_paused_on(ring, sample.time) {
+      if (old self).follows(ring, path) and not (old self).drops(layout, ring, sample.time) {
         @follows(ring, path.extended(sample.at - @warp))
       }
     }
@@ -269,11 +273,15 @@ pub fn Gesture.whole_stroke(self) -> read Stroke {
 
 pub fn Gesture.has_gone_back_to_press(self) -> Bool { @whole_stroke().first > 0 }
 
-// Whether a pause is on the center of the ring at this depth, or of an earlier one.
-pub spec fn Gesture.is_paused_on(self, ring: Int, now: Duration) -> Bool {
+// Whether a pause may end the stroke from the ring at this depth. It has to be on that ring's
+// center or an earlier one, or else come while the stroke from an earlier one is clean.
+pub spec fn Gesture.drops(self, layout: Layout, ring: Int, now: Duration) -> Bool {
+  require @is_in(layout)
+
   @has_paused_by(now)
     and (@stroke.ends_near(@stroke.start)
-      or any at, hub in @hubs { at <= ring and @stroke.ends_near(hub.origin) })
+      or (any at, hub in @hubs { at <= ring and @stroke.ends_near(hub.origin) })
+      or (@find_overruling(layout) is some((at, _)) and @wholes[at].base < ring))
 }
 
 pub spec fn Gesture.is_paused_on_root(self, now: Duration) -> Bool {
@@ -374,14 +382,16 @@ pub fn Gesture.tick(edit self, layout: Layout, now: Duration) {
 
   claim every ring: Size {
     every path: Stroke {
-      if (old self).follows(ring, path) and not (old self).is_paused_on(ring, now) {
+      if (old self).follows(ring, path) and not (old self).drops(layout, ring, now) {
         @follows(ring, path)
       }
     }
   }
 
-  // A pause leaves the stroke alone, or cuts it back to a ring whose center the pointer is on.
+  // A pause leaves the stroke alone, or cuts it back to a ring whose center the pointer is on,
+  // unless a clean one is overruling it.
   claim (identical(@stroke, old @stroke) and @base == old @base)
+    or (old self).overruling(layout) is not none
     or (@hubs.last() is some(hub)
       and @base == @hubs.size - 1
       and @stroke.ends_near(hub.origin)
@@ -391,6 +401,7 @@ pub fn Gesture.tick(edit self, layout: Layout, now: Duration) {
   claim if is_past_reach(@reach, old @hubs, (old @stroke).tip) { @hubs.size <= (old @hubs).size }
 
   if now < @rest_began + @pause { return }
+  if @find_overruling(layout) is some((at, fit)) { @resume(at, fit.hubs) }
   (hubs, is_back) = @hubs_after_pause(layout)
   if is_back {
     @start_afresh(hubs)
@@ -428,6 +439,18 @@ fn Gesture.start_afresh(edit self, take hubs: List<Hub>) {
   @hubs = hubs
 }
 
+// Makes one of the whole strokes the one that's read, as if no pause had gone back since it began.
+// These are its rings.
+fn Gesture.resume(edit self, at: Size, take hubs: List<Hub>) {
+  proved require at < @wholes.size and starts_with(hubs, @hubs[..=@wholes[at].base])
+
+  @stroke = @wholes[at].stroke
+  @base = @wholes[at].base
+  @wholes.truncate(at)
+  @last_pause = Pause { position: @stroke.last_kept(), hubs }
+  @hubs = hubs
+}
+
 // Returns the time at which the view may change if the pointer stays where it is.
 pub fn Gesture.next_tick(self, layout: Layout) -> Duration? {
   proved require @is_in(layout)
@@ -440,7 +463,7 @@ pub fn Gesture.is_settled(self, layout: Layout) -> Bool {
   proved require @is_in(layout)
 
   (hubs, is_back) = @hubs_after_pause(layout)
-  hubs.size == @hubs.size and not is_back
+  hubs.size == @hubs.size and not is_back and @overruling(layout) is none
 }
 
 // A pause on a submenu opens it there if it's within reach, and one on an earlier ring's center
@@ -600,14 +623,17 @@ pub fn Gesture.shown_hubs(self, layout: Layout) -> List<Hub> {
 // Returns the reading of the earliest stroke that outranks having gone back to a submenu.
 pub fn Gesture.overruling(self, layout: Layout) -> Fit? {
   proved require @is_in(layout)
-  claim (result is not none) == any whole in @wholes {
-    clean_mark(layout, @hubs[..=whole.base], whole.stroke) is some(fit)
-      and not whole.is_outranked(fit)
-  }
 
-  for whole in @wholes {
+  @find_overruling(layout).map(((_, fit)) => fit)
+}
+
+// Also returns its position among the whole strokes.
+pub fn Gesture.find_overruling(self, layout: Layout) -> (Size, Fit)? {
+  proved require @is_in(layout)
+
+  for at, whole in @wholes {
     fit = clean_mark(layout, @hubs[..=whole.base], whole.stroke) else continue
-    if not whole.is_outranked(fit) { return fit }
+    if not whole.is_outranked(fit) { return (at, fit) }
   }
 
   none
