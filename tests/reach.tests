@@ -1,6 +1,6 @@
 // Strokes that go further from the last ring's center than the reach.
 
-import markingmenu { BadInput, Menu, Options, Outcome }
+import markingmenu { BadInput, Menu, Options, Outcome, command, submenu }
 import ./user { User, editor }
 
 fn with_reach(stays_open: Bool = false) -> Menu { editor(Options { stays_open, reach: 200.0 }) }
@@ -149,15 +149,83 @@ test "a quick stroke that ties is refused within reach of its corner, and cancel
   expect user.drag([(400.0, 300.0), (580.0, 300.0), (672.0, 522.0)]) == :canceled
 }
 
-test "a corner that's out of reach still opens its submenu" {
-  var user = User(with_reach())
+fn after_slip(take menu: Menu, pause: Duration) -> User {
+  var user = in_ring(menu)
+  user.draw_to(700.0, 300.0)
+  user.wait(pause)
+  user.draw_to(700.0, 275.0)
+  user
+}
+
+test "a corner that's out of reach opens no submenu" {
+  pause = each(0s, 400ms)
+  var user = after_slip(with_reach(), pause), unlimited = after_slip(editor(Options {}), pause)
+  user.expect_dismissal([(400.0, 300.0)])
+  expect unlimited.release() == :chosen("copy")
+}
+
+// The last ends within reach of the top ring, in the wedge of Print.
+const long_strokes: List<List<(F64, F64)>> = [
+  [(640.0, 300.0), (640.0, 220.0)],
+  [(480.0, 540.0), (540.0, 600.0)],
+  [(620.0, 300.0), (620.0, 380.0), (490.0, 250.0)],
+]
+
+test "a clean stroke with any leg that's longer than the reach is canceled, wherever it pauses" {
+  var user = User(with_reach(stays_open: each(false, true)))
   user.press(400.0, 300.0)
-  for (x, y) in [(640.0, 300.0), (640.0, 220.0)] {
-    if each(false, true) { user.wait(400ms) }
+  user.wait(each(0s, 400ms))
+  for (x, y) in [(480.0, 300.0)] + long_strokes[each(0..long_strokes.size)] {
     user.draw_to(x, y)
+    user.wait(each(0s, 400ms))
   }
 
+  expect user.highlighted() is none and user.release() == :canceled and not user.menu.is_open()
+}
+
+test "a stroke can end far from the press, if each leg is within the reach" {
+  var user = User(with_reach())
+  user.press(400.0, 300.0)
+  user.wait(each(0s, 400ms))
+  length = each(190.0, 200.0)
+  for y in [300.0, 300.0 - length] { user.draw_to(400.0 + length, y) }
   expect user.release() == :chosen("copy")
+}
+
+test "a first pause opens the rings that a stroke has passed through, up to a long leg" {
+  var user = User(with_reach())
+  user.press(400.0, 300.0)
+  for (x, y) in [(480.0, 300.0), (480.0, 540.0)] { user.draw_to(x, y) }
+  user.pause_at(540.0, 600.0)
+  user.expect_dismissal([(400.0, 300.0), (480.0, 300.0)])
+}
+
+test "coming back from beyond a submenu highlights as usual, and a pause opens it" {
+  var user = in_ring()
+  user.draw_to(700.0, 300.0)
+  var other = copy user
+  user.draw_to(457.0, 243.0)
+  expect user.highlighted() == "print" and user.release() == :chosen("print")
+  other.pause_at(480.0, 300.0)
+  other.draw_to(480.0, 220.0)
+  expect other.release() == :chosen("copy")
+}
+
+test "coming back highlights as usual, though it heads between two of a submenu's items" {
+  edits = [command("copy", "", :north), command("cut", "", :northwest)]
+  items = [submenu("edit", "", edits, :east), command("print", "", :northeast)]
+  var user = in_ring(Menu(items, Options { reach: 200.0 }))
+  user.draw_to(610.0, 300.0)
+  user.draw_to(568.0, 199.0)
+  expect user.highlighted() == "print" and user.release() == :chosen("print")
+}
+
+test "a quick stroke with a long leg is canceled even if it ties or fits nothing" {
+  var user = User(with_reach())
+  expect user.drag([(400.0, 300.0), (640.0, 300.0), (697.0, 439.0)]) == :canceled
+  expect user.drag([(400.0, 300.0), (700.0, 300.0), (457.0, 243.0)]) == :canceled
+  expect user.drag([(400.0, 300.0), (250.0, 300.0), (550.0, 300.0)]) == :canceled
+  expect user.drag([(400.0, 300.0), (590.0, 300.0), (457.0, 270.0)]) == :missed
 }
 
 // Edit opens 30 pixels short of the corner. From there, the first stroke ends out of reach and the
