@@ -48,7 +48,7 @@ fn quick_release(edit menu: Menu, active: Gesture, last: Sample) -> Outcome {
   spec rivals = mark.contenders(tree, top_ring, ended.stroke)
   spec is_quick = ended.hubs.is_empty() and not ended.stroke.ends_near(ended.stroke.start)
 
-  // An item is only named if the stroke has legs that lead to it and to no other, the last of them
+  // An item is only named if the stroke has legs that lead to it and to no other, all of them
   // within the reach, and if it fits over a fifth better than every other.
   claim every place: Place {
     if is_quick and menu.names(result, place) {

@@ -846,9 +846,11 @@ spec fn last_center(first_center: Point, legs: [Leg]) -> Point {
   if legs.size > 1 { legs[legs.size - 1].from } else { first_center }
 }
 
-// Whether there's a reach, and a stroke ends further than that from where its last leg began.
+// Whether there's a reach, and any of a stroke's legs is longer.
 pub spec fn is_leg_too_long(reach: F64?, path: Stroke, legs: [Leg]) -> Bool {
-  reach is some(most) and last_center(path.start, legs).distance_to(path.tip) > most
+  most = reach else return false
+  last_center(path.start, legs).distance_to(path.tip) > most
+    or any at in 1..legs.size { legs[at - 1].from.distance_to(legs[at].from) > most }
 }
 
 // Whether a stroke that's cut into these legs is clean for a command, by its shape alone. It starts

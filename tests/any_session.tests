@@ -228,6 +228,10 @@ test "the option changes nothing about a stroke but whether rings stay open" (se
 fn User.check_reach(self, reach: F64) {
   (view, ring) = (@view(), @last_ring())
   var (pauser, releaser) = (copy self, copy self)
+  for at in 1..view.rings.size {
+    expect view.rings[at - 1].center.distance_to(view.rings[at].center) <= reach
+  }
+
   outcome = releaser.release()
   if ring.center.distance_to(view.pointer) > reach {
     expect view.highlighted is none and outcome == :canceled and not releaser.menu.is_open()

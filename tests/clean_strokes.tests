@@ -356,7 +356,7 @@ test "after going back to any ring, a clean zigzag chooses its command wherever 
   }
 }
 
-// The reach is often within a few pixels of the last leg's length.
+// The reach is often within a few pixels of one leg's length.
 test "a clean stroke ends the same way wherever it pauses, whatever the reach" {
   set_time_limit(120s)
   var rng = random.new(each(0..4)), drawn = 0
@@ -368,8 +368,8 @@ test "a clean stroke ends the same way wherever it pauses, whatever the reach" {
     drawing = Drawing(legs, step: 16.0.pow(rng.float()))
     if not drawing.avoids_centers(room: 25.0) { continue }
     drawn += 1
-    length = legs[legs.size - 1].length
-    reach = max(21.0, length + 30.0 * extreme(edit rng).powi(3))
+    length = legs.map(leg => leg.length).max() else panic("a way has a leg")
+    reach = max(21.0, legs[rng.below(legs.size)].length + 30.0 * extreme(edit rng).powi(3))
     var menu = Menu(tree, Options { radius: 21.0, reach })
     quick = drawing.play(edit menu, [])
     if quick == :canceled {
