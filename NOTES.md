@@ -1,14 +1,14 @@
 # Notes
 
 ## Open questions
-- **Should the reach cancel a quick stroke, which shows no ring?** For now it does, measured from its last corner, where the last ring would be. A clean line of 240 pixels is canceled when its ring shows, so rule 1 needs it canceled without. An expert whose last leg is longer than the reach loses the command.
-- **Should a corner that's out of reach open a submenu?** For now it does, as before, since only a pause was ruled out. So only the last leg is limited, and someone who drags off past a submenu and then turns toward one of its items is within reach of a new ring.
+- **Is the margin for a clean stroke small enough?** README.md gives it. Within it, a stroke can still overrule a pause: two pauses that are nearly in line, the second at the very edge of a submenu's wedge, can pass for one leg. With much less, a clean stroke that's rounded to whole pixels could lose its command.
+- **When rules 9 and 17 clash, should 17 win?** For now it does. If I go back to a ring that opened partway along a leg, and then pause while the whole stroke is clean, that stroke's rings are showing. They stay, as if I'd never gone back, even if the stroke stops being clean.
 
 ## Rules that must always hold
-1. A clean stroke chooses the same command whether or not the rings appear, wherever I pause, and also after going back to any ring. A stroke that returns to the press or an earlier corner, within a dead zone, and pauses there isn't clean. After going back, or for a drag in an open menu, the centers of that ring and the earlier ones count as corners. A clean stroke also needs some room, since a corner can't be placed exactly: turns of 36 degrees, legs 4 degrees inside their wedges, and 25 pixels from a center. If it ends out of reach, it's canceled whether or not the rings appear.
+1. A clean stroke chooses the same command whether or not the rings appear, wherever I pause, and also after going back to any ring. A stroke that returns to the press or an earlier corner, within a dead zone, and pauses there isn't clean. After going back, or for a drag in an open menu, the centers of that ring and the earlier ones count as corners. A clean stroke also needs some room, since a corner can't be placed exactly: turns of 36 degrees, legs 4 degrees inside their wedges, and 25 pixels from a center. If any of its legs is longer than the reach, it's canceled whether or not the rings appear, and nothing is highlighted.
 2. Disabling an item never changes another's direction, and never hands its strokes to a neighbor.
 3. Releasing at the center chooses nothing. For a stroke, that's any open ring's center. A drag from a center is a stroke, so it cancels on any of them, even one that lies under a label. For a click, it's the last ring's, which covers the others.
-4. A stroke that fits two commands equally well is refused. An open ring refuses just two kinds of tie: a heading between two wedges, and a zigzag that has turned toward both items since the last pause. The rest go to the highlighted wedge. A tie that's out of reach is canceled.
+4. A stroke that fits two commands equally well is refused. An open ring refuses just two kinds of tie: a heading between two wedges, and a zigzag that has turned toward both items since the last pause. The rest go to the highlighted wedge. A tie that's out of reach is canceled, and a turn at a corner that's out of reach makes no tie in an open ring.
 5. A disabled command is never chosen, and nor is anything in a disabled submenu.
 6. While rings are showing, I only ever get the command that's highlighted.
 7. The ring that I'm choosing from is all on the screen, if the screen can hold it.
@@ -17,7 +17,7 @@
 10. In a menu that stays open, a single click on a label in the last ring means that item, wherever on the screen the menu opened. Keys alone can reach every item.
 11. A click or a key chooses only the highlighted, enabled command. Opening a ring or going back never chooses one.
 12. The `stays_open` option never changes which command a stroke on a closed menu chooses.
-13. When I end a stroke out of reach, no command runs and no ring stays open.
+13. When I end a stroke out of reach, no command runs and no ring stays open. A pause or a corner that's out of reach opens no submenu.
 14. With no reach set, no stroke is out of reach, however long it is.
 15. A double click never reopens the menu that its first click closed.
 16. A pause that opened no submenu doesn't open one as the pointer leaves or drifts. That takes another pause, a later corner or a clean stroke.
@@ -35,7 +35,7 @@
 - Going back starts afresh once. A second pause on that center changes nothing unless the pointer has left it again.
 - After a pause, the next one is timed from when the pointer last drifted onto a submenu, onto a center or back within reach. So a hand that keeps trembling across such an edge opens nothing.
 - A ring that opened partway along a leg has a center that's no corner. A pause there goes back, but while the whole stroke is clean for a command, its rings show and that command wins. When it stops being clean, the ring that I went back to shows again, unless I've paused again while it was clean.
-- A pause partway through a quick stroke opens the rings that it has passed through.
+- A pause partway through a quick stroke opens the rings that it has passed through, up to any corner that's out of reach.
 - The rings that a pause leaves stay until the next pause or corner, whatever was drawn before. Only a clean stroke for a command overrules them. If a straight move from the pause is clean for just a moment, they come back.
 - During a stroke, a submenu opens only at a pause or a corner. Opening at a corner can catch a beginner who sweeps around a ring, but rule 1 needs it for clean strokes. That ring's center may be a few pixels short of the corner.
 - A move through an open ring that curves by over about a tenth of its length may read as a corner, and open a submenu.
@@ -55,7 +55,10 @@
 
 ### The reach
 - A ring that opened off a clean stroke's corner moves to that corner if the pointer is within reach of just one of the two.
-- A quick stroke that ties is measured from the last corner of its better reading, and one that fits nothing from the press.
+- A quick stroke that ties has the legs of its better reading. One that fits nothing is cut at every corner, and is also canceled if it ends out of the press's reach.
+- After going back, or in a drag, the first leg is measured from the ring's center.
+- While a clean stroke is canceled for a long leg, a pause opens no submenu, even within reach of the last ring.
+- A zigzag that ends on a submenu isn't clean. So with rings showing, a long leg doesn't cancel it if it ends within reach of the last one.
 - A pause on an earlier ring's center goes back, even if that's out of the last ring's reach.
 
 ### A menu that stays open

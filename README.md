@@ -50,11 +50,12 @@ demo/main.stet shows how to draw a view. `stet run demo/main.stet > storyboard.s
 - **After a pause.** The rings stay as a pause left them while the pointer goes straight to an item. Only a clean stroke overrules them, and not a rougher one. Samples aren't exact, so the limits have a small margin here. A leg may be 25 pixels long, and its middle 15 degrees off. It may bow by a twelfth of its length up to 5 pixels, or by 6 counting the samples at its corners, and bend by 20 degrees in place of an even curve. It needn't have the extra room.
 - **Going back.** When the pointer has left an open ring's center, comes back and pauses on it, the gesture starts afresh from that ring. That includes the press, before any ring shows. What was drawn in between no longer counts, and leaves the trail. A clean zigzag from there chooses its command wherever it pauses, unless it goes back again, and a straight move chooses by its position in that ring. Passing over a center without pausing changes nothing. A ring that opened partway along a leg has a center that's no corner, so a stroke that pauses there may still be clean, and then it keeps its command.
 - **Corners.** A corner is a turn of at least 15 degrees, or proportionally more beside a leg that's under 40 pixels (two dead zones): 20 degrees at 30 pixels, and 30 at 20. Anything less is a straight stretch, which is one choice unless the pointer pauses on it. So a line can waver by 1½ pixels to each side, a distance that scales with `dead_zone`.
-- **Curves.** A move through an open ring that curves by over about a tenth of its length may read as a corner, and open a submenu.
-- **Reach.** By default a wedge goes outward forever. With `Options { reach: 200.0 }`, people can dismiss the menu by dragging well clear of it. The pointer is out of reach when it's further than that from the last ring's center, as the view draws the two. The rings then keep showing, nothing is highlighted, and a pause opens no submenu. A release is `:canceled` and closes the menu, whatever lies that way, and even with `stays_open`. Coming back highlights as usual. In a menu that stays open, a drag from the last ring's center has the same reach, and clicks, keys and other drags ignore it.
-- **Reach and quick strokes.** A quick stroke is measured from its last corner, or else from the press, so that a clean one ends the same way with rings or without. Leave room for an expert's last leg, and 5 pixels more, since a corner isn't found exactly. Earlier legs can be any length, because a corner opens its submenu even out of reach.
+- **Curves.** A move through an open ring that curves by over about a tenth of its length may read as a corner, and open a submenu. On a long drag, about 7% can be enough. If that corner is within reach, a drag that was meant to dismiss the menu can still run a command.
+- **Reach.** By default a wedge goes outward forever. With `Options { reach: 200.0 }`, people can dismiss the menu by dragging well clear of it. The pointer is out of reach when it's further than that from the last ring's center, as the view draws the two. The rings then keep showing, nothing is highlighted, and neither a pause nor a corner opens a submenu. A release is `:canceled` and closes the menu, whatever lies that way, and even with `stays_open`. Coming back highlights as usual. In a menu that stays open, a drag from the last ring's center has the same reach, and clicks, keys and other drags ignore it.
+- **Reach and quick strokes.** A quick stroke is canceled if any of its legs is longer than the reach. So leave room for an expert's longest leg, and 5 pixels more, since a corner isn't found exactly. A clean stroke with such a leg is canceled with rings too, wherever it pauses, and nothing is highlighted, even if it ends within reach of an open ring.
 - **Ties.** A quick stroke that fits two items equally well is refused. An open ring refuses a heading between two wedges, and a zigzag that has turned toward both items since the last pause. Any other tie goes to the highlighted wedge, as one does after a pause at the end.
 - **Fingers and shaky hands.** Raise `dead_zone` for them, since both the tremor that a pause allows and the waver that a line forgives scale with it. A pause has to stay within 4 pixels of where the pointer stopped, by default, so shaking by 2 pixels each way can delay one. With a `dead_zone` below 14, a line that wavers by a whole pixel may make two choices.
+- **Deep trees.** A branch that's dozens of levels deep slows every stroke, even one that never enters it. With 25 levels, someone who circles in a ring at 1,000 samples a second can get ahead of the menu.
 - **Edges.** During a stroke, a ring slides onto the screen, and the whole view slides with it, so draw `view.pointer`. The hand's direction decides, and not where the ring is drawn. So after a press 5 pixels from the right edge, a finger that slides onto the north item's label gets the northwest one. If the mouse can't leave the screen, move it there and call `warp_to`. On a small touch screen, turn on `stays_open`, since a tap goes by where the label is drawn.
 
 ## Clicks and keys

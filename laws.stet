@@ -101,8 +101,8 @@ fn has_gone_back(ended: Gesture, fit: Fit) -> Bool {
 }
 
 // If the hand's path is a clean stroke for an enabled command, that's what the menu chooses,
-// whatever the times are and whichever rings they open, unless a pause went back. If it ends out of
-// its last corner's reach, it's just as surely canceled. Returns the path, the gesture as it ended,
+// whatever the times are and whichever rings they open, unless a pause went back. If a leg is
+// longer than the reach, it's just as surely canceled. Returns the path, the gesture as it ended,
 // and its outcome.
 fn clean_stroke_ignores_time(
   edit menu: Menu,
@@ -119,11 +119,12 @@ fn clean_stroke_ignores_time(
   spec reading = gesture.clean_mark(tree, base, result.0)
   claim if reading is some(fit) {
     has_gone_back(result.1, fit)
-      or if gesture.is_past_reach(old menu.options.reach, fit.hubs, result.0.tip) {
-        result.2 is :canceled
-      } else {
-        tree.is_within(fit.item, menu.disabled) or result.2 == :chosen(tree.slot(fit.item).id)
-      }
+      or if gesture.has_far_corner(old menu.options.reach, fit.hubs)
+          or gesture.is_past_reach(old menu.options.reach, fit.hubs, result.0.tip) {
+            result.2 is :canceled
+          } else {
+            tree.is_within(fit.item, menu.disabled) or result.2 == :chosen(tree.slot(fit.item).id)
+          }
   }
 
   path = menu.play_from(screen, first, steps).path_to(last.at)

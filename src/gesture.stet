@@ -154,7 +154,7 @@ pub fn Gesture.move_to(edit self, layout: Layout, sample: Sample) {
     and identical((@reach, @pause), (old @reach, old @pause))
 
   // Whatever rings are open, and however they came to be, a clean stroke aims at its command, or is
-  // out of its last corner's reach.
+  // out of reach if any leg is too long.
   claim if @clean_whole(layout) is some(fit) { @aim(layout) == @clean_aim(fit) }
 
   // Short of that, so does one that's clean from the ring that a pause went back to.
@@ -222,7 +222,9 @@ pub fn Gesture.move_to(edit self, layout: Layout, sample: Sample) {
   @follow_rest(layout, sample.time)
   prove identical(@base_hubs(), base)
   prove if @wholes.is_empty() { identical(@base_hubs(), @root_hubs()) }
-  prove if not @hubs.is_empty() and clean_mark(layout, @base_hubs(), @stroke) is some(fit) {
+  prove if not @hubs.is_empty()
+      and clean_mark(layout, @base_hubs(), @stroke) is some(fit)
+      and not has_far_corner(@reach, fit.hubs) {
     aim_in_rings(layout, @hubs, @stroke) == :item(fit.item)
       and ends_beyond(@reach, @hubs, @stroke) == ends_beyond(@reach, fit.hubs, @stroke)
   }
@@ -230,7 +232,11 @@ pub fn Gesture.move_to(edit self, layout: Layout, sample: Sample) {
 
 // What a clean stroke means. It takes nothing from the rings that are open.
 pub spec fn Gesture.clean_aim(self, fit: Fit) -> Aim {
-  if is_past_reach(@reach, fit.hubs, @stroke.tip) { :out_of_reach } else { :item(fit.item) }
+  if has_far_corner(@reach, fit.hubs) or is_past_reach(@reach, fit.hubs, @stroke.tip) {
+    :out_of_reach
+  } else {
+    :item(fit.item)
+  }
 }
 
 // Whether there's a reach, and a point is further than that from the last of these centers.
@@ -401,7 +407,7 @@ pub fn Gesture.tick(edit self, layout: Layout, now: Duration) {
   claim if is_past_reach(@reach, old @hubs, (old @stroke).tip) { @hubs.size <= (old @hubs).size }
 
   if now < @rest_began + @pause { return }
-  if @find_overruling(layout) is some((at, fit)) { @resume(at, fit.hubs) }
+  if @find_shown(layout) is some((at, fit)) { @resume(at, fit.hubs) }
   (hubs, is_back) = @hubs_after_pause(layout)
   if is_back {
     @start_afresh(hubs)
@@ -463,7 +469,7 @@ pub fn Gesture.is_settled(self, layout: Layout) -> Bool {
   proved require @is_in(layout)
 
   (hubs, is_back) = @hubs_after_pause(layout)
-  hubs.size == @hubs.size and not is_back and @overruling(layout) is none
+  hubs.size == @hubs.size and not is_back and @find_shown(layout) is none
 }
 
 // A pause on a submenu opens it there if it's within reach, and one on an earlier ring's center
@@ -496,7 +502,8 @@ fn Gesture.hubs_after_pause(self, layout: Layout) -> (List<Hub>, Bool) {
 
   if not ends_beyond(@reach, hubs, @stroke)
       and aim_in_rings(layout, hubs, @stroke) is :item(place)
-      and layout.slot(place).opens is some(ring) {
+      and layout.slot(place).opens is some(ring)
+      and not @has_overshot(layout) {
     hubs.push(Hub { ring, origin: @stroke.tip, position: @stroke.last_kept() })
   }
 
@@ -521,11 +528,11 @@ fn placed(fit: Fit, base: [Hub]) -> Fit {
   Fit { ..fit, hubs: base + fit.hubs[1..] }
 }
 
-// Whether the hubs after the base are at the corners between these legs.
+// Whether the hubs after the base are at the first corners between these legs.
 pub spec fn are_at_turns(hubs: [Hub], base: Int, legs: [Leg]) -> Bool {
   base >= 0
-    and hubs.size == base + legs.size
-    and every at in 1..legs.size { identical(hubs[base + at].origin, legs[at].from) }
+    and hubs.size <= base + legs.size
+    and every at in 1..hubs.size - base { identical(hubs[base + at].origin, legs[at].from) }
 }
 
 // Moves the rings to the stroke's corners, if it's a mark that has got ahead of them, or a clean
@@ -544,8 +551,9 @@ fn follow_mark(
   proved require starts_with(hubs, base) and mark.are_in(hubs, layout)
   claim starts_with(hubs, base) and mark.are_in(hubs, layout)
   claim if clean_mark(layout, base, stroke) is some(fit) {
-    aim_in_rings(layout, hubs, stroke) == :item(fit.item)
-      and ends_beyond(reach, hubs, stroke) == ends_beyond(reach, fit.hubs, stroke)
+    has_far_corner(reach, fit.hubs)
+      or (aim_in_rings(layout, hubs, stroke) == :item(fit.item)
+        and ends_beyond(reach, hubs, stroke) == ends_beyond(reach, fit.hubs, stroke))
   } else if (old hubs).size == last_pause.hubs.size and stroke.is_line_since(last_pause.position) {
     identical(hubs, old hubs)
   }
@@ -557,15 +565,20 @@ fn follow_mark(
     :unreadable => {}
     :found(fit) => {
       is_overruled = fit.is_clean()
+        and not has_far_corner(reach, fit.hubs)
         and not agrees(fit, layout, hubs, stroke, reach)
         and ((fit.is_strictly_clean() and ends_on_command(fit, layout, stroke))
           or has_new_corner(fit, fit.hubs.size - 1, stroke, last_pause)
           or hubs.size > last_pause.hubs.size)
-      if is_overruled or is_ahead(fit, hubs, stroke, last_pause) { hubs = fit.hubs }
+      if is_overruled {
+        hubs = fit.hubs
+      } else {
+        catch_up(edit hubs, fit, stroke, last_pause, reach)
+      }
     }
     // The ring is plain even though the item isn't.
-    :tied(a, b) => if a.item.ring == b.item.ring and is_ahead(a, hubs, stroke, last_pause) {
-      hubs = a.hubs
+    :tied(a, b) => if a.item.ring == b.item.ring {
+      catch_up(edit hubs, a, stroke, last_pause, reach)
     }
   }
 }
@@ -574,13 +587,19 @@ spec fn starts_with(hubs: [Hub], base: [Hub]) -> Bool {
   0 < base.size <= hubs.size and identical(hubs[..base.size], base)
 }
 
-// Whether a fit goes through the last open ring, and has turned out of it since the last pause.
-fn is_ahead(fit: Fit, hubs: [Hub], stroke: Stroke, last_pause: Pause) -> Bool {
+// Moves the rings to a fit's corners, if it goes through the last open ring and has turned out of
+// it since the last pause. A corner that's out of reach opens no ring, and nor do those after it.
+fn catch_up(edit hubs: List<Hub>, fit: Fit, stroke: Stroke, last_pause: Pause, reach: F64?) {
   proved require hubs.size > 0
 
-  fit.hubs.size > hubs.size
-    and fit.hubs[hubs.size - 1].ring == hubs[hubs.size - 1].ring
-    and has_new_corner(fit, hubs.size, stroke, last_pause)
+  (open, last) = (hubs.size, hubs[hubs.size - 1])
+  reached = find_far_corner(reach, fit.hubs) else fit.hubs.size
+  if reached > open
+      and fit.hubs[open - 1].ring == last.ring
+      and not has_far_corner(reach, [last, fit.hubs[open]])
+      and has_new_corner(fit, open, stroke, last_pause) {
+    hubs = fit.hubs[..reached]
+  }
 }
 
 // Whether the corner at one of a fit's hubs shows in what's been drawn since the last pause.
@@ -617,7 +636,15 @@ pub fn Gesture.shown_hubs(self, layout: Layout) -> List<Hub> {
   proved require @is_in(layout)
   claim mark.are_in(result, layout) and result.is_empty() == @hubs.is_empty()
 
-  if @overruling(layout) is some(fit) { fit.hubs } else { @hubs }
+  if @find_shown(layout) is some((_, fit)) { fit.hubs } else { @hubs }
+}
+
+// An overruling stroke's rings show, unless one of them would be out of reach.
+fn Gesture.find_shown(self, layout: Layout) -> (Size, Fit)? {
+  proved require @is_in(layout)
+
+  (at, fit) = try @find_overruling(layout)
+  if has_far_corner(@reach, fit.hubs) { none } else { (at, fit) }
 }
 
 // Returns the reading of the earliest stroke that outranks having gone back to a submenu.
@@ -670,7 +697,7 @@ pub fn Gesture.aim(self, layout: Layout) -> Aim {
 
   // A stroke that's clean from the base is never on the press, and is never a tie.
   claim if @overruling(layout) is none and clean_mark(layout, @base_hubs(), @stroke) is some(fit) {
-    if @hubs.is_empty() {
+    if @hubs.is_empty() or has_far_corner(@reach, fit.hubs) {
       result == @clean_aim(fit)
     } else if ends_beyond(@reach, @hubs, @stroke) {
       result is :out_of_reach
@@ -693,13 +720,13 @@ pub fn Gesture.aim(self, layout: Layout) -> Aim {
   if aim is not :center and @tied_zigzag(layout) is some((a, b)) { :tied(a, b) } else { aim }
 }
 
-// A quick stroke has the reach of the ring that it would have opened, since a clean one has to end
+// A quick stroke has the reach of each ring that it would have opened, since a clean one has to end
 // the same way with rings or without.
 pub fn Gesture.is_out_of_reach(self, layout: Layout) -> Bool {
   proved require @is_in(layout)
   claim if @reach is none { not result }
   claim if not @hubs.is_empty() {
-    result == is_past_reach(@reach, @shown_hubs(layout), @stroke.tip)
+    result == (is_past_reach(@reach, @shown_hubs(layout), @stroke.tip) or @has_overshot(layout))
   }
 
   claim if @hubs.is_empty() and mark.read_mark(layout, top_ring, @stroke) is :found(fit) {
@@ -718,7 +745,41 @@ pub fn Gesture.is_out_of_reach(self, layout: Layout) -> Bool {
   }
 
   // Testing for a reach first saves reading the stroke.
-  @reach is not none and ends_beyond(@reach, @hubs_passed(layout), @stroke)
+  most = @reach else return false
+  hubs = @hubs_passed(layout)
+  if ends_beyond(@reach, hubs, @stroke) { return true }
+  if not @hubs.is_empty() { return @has_overshot(layout) }
+  has_far_corner(@reach, hubs)
+    or (mark.read_mark(layout, top_ring, @stroke) is :unreadable
+      and @stroke.has_leg_over(most, layout.depth))
+}
+
+// Whether the stroke is clean, but for a corner that's out of reach. It may still end within reach
+// of the rings that are open.
+pub fn Gesture.has_overshot(self, layout: Layout) -> Bool {
+  proved require @is_in(layout)
+
+  if @reach is none { return false }
+  fit = @overruling(layout) else clean_mark(layout, @base_hubs(), @stroke) else return false
+  has_far_corner(@reach, fit.hubs)
+}
+
+// Returns the position of the first ring that's out of reach of the one before it.
+fn find_far_corner(reach: F64?, hubs: [Hub]) -> Size? {
+  most = try reach
+  for at in 1..hubs.size {
+    if hubs[at - 1].origin.distance_to(hubs[at].origin) > most { return at }
+  }
+
+  none
+}
+
+pub fn has_far_corner(reach: F64?, hubs: [Hub]) -> Bool {
+  claim result
+    == (reach is some(most)
+      and any at in 1..hubs.size { hubs[at - 1].origin.distance_to(hubs[at].origin) > most })
+
+  find_far_corner(reach, hubs) is not none
 }
 
 // Whether the pointer is further than the reach from the last ring's center. The view slides the
@@ -790,6 +851,7 @@ pub fn Gesture.tied_zigzag(self, layout: Layout) -> (Place, Place)? {
 
   if @overruling(layout) is not none { return none }
   :tied(a, b) = read_from(layout, @base_hubs(), @stroke) else return none
+  if has_far_corner(@reach, a.hubs) or has_far_corner(@reach, b.hubs) { return none }
   if not has_new_corner(a, a.hubs.size - 1, @stroke, @last_pause) { return none }
   if has_new_corner(b, b.hubs.size - 1, @stroke, @last_pause) { (a.item, b.item) } else { none }
 }

@@ -186,6 +186,23 @@ pub fn Stroke.turns_at(self, first: Size, corner: Size, last: Size) -> Bool {
   true
 }
 
+// Whether any leg is longer than this, when the stroke is cut at every corner. A scribble has none.
+pub fn Stroke.has_leg_over(self, length: F64, most_legs: Size) -> Bool {
+  if @is_scribble(most_legs) { return false }
+  var pieces: List<(Size, Size)> = [(@first, @points.size - 1)]
+  while pieces.pop() is some((first, last)) {
+    invariant every piece in pieces { piece.0 <= piece.1 < @points.size }
+
+    if @sharpest_corner(first, last) is some(corner) and @turns_at(first, corner.position, last) {
+      pieces.extend([(first, corner.position), (corner.position, last)])
+    } else if @points[first].distance_to(@points[last]) > length {
+      return true
+    }
+  }
+
+  false
+}
+
 // Returns the stroke as one leg, then as two, and so on, each time cutting it at the sharpest
 // corner that's left. Which of these was meant depends on the menu, since a rounded corner can look
 // like a leg, and a short leg like a slip of the hand. An outline that cuts a straight stretch is

@@ -2,6 +2,7 @@
 
 import markingmenu { Menu, Options, Point, Ring, command, submenu }
 import random
+import ./shapes { Stop, is_clean_for, stop_at }
 import ./trees { random_tree }
 import ./user { User, editor }
 
@@ -103,62 +104,6 @@ test "a pause's rings come back if a stroke was clean for just a moment on the w
   expect user.centers() == [(400.0, 300.0), (440.0, 300.0)] and user.release() == :chosen("cut")
 }
 
-fn heading(from: Point, to: Point) -> F64 { (to.x - from.x).atan2(from.y - to.y).to_degrees() }
-
-fn gap(a: F64, b: F64) -> F64 { ((a - b + 900.0) % 360.0 - 180.0).abs() }
-
-// Whether straight lines through these points are one leg, by README.md's limits and their margin.
-// The angles and the length get a little more, since the reader doesn't see the exact corners.
-fn is_clean_leg(points: [Point], direction: F64, dead_zone: F64) -> Bool {
-  (from, to) = (points[0], points[points.size - 1])
-  (length, ahead) = (from.distance_to(to), heading(from, to))
-  for point in points[1..points.size - 1] {
-    bow = from.distance_to(point) * gap(heading(from, point), ahead).to_radians().sin()
-    is_kink = min(from.distance_to(point), point.distance_to(to)) > dead_zone
-      and gap(heading(from, point), heading(point, to)) > 22.0
-    if bow > 0.3 * dead_zone or is_kink { return false }
-  }
-
-  length >= 1.15 * dead_zone and gap(ahead, direction) <= 18.0
-}
-
-fn is_clean(points: [Point], directions: [F64], dead_zone: F64) -> Bool {
-  direction = directions.first() else return points.size == 1
-  any corner in 1..points.size {
-    is_clean_leg(points[..=corner], direction, dead_zone)
-      and is_clean(points[corner..], directions[1..], dead_zone)
-  }
-}
-
-// Returns the direction of each choice on the way to an item of a random tree.
-fn directions_to(menu: Menu, id: Str) -> List<F64> {
-  direction = menu.direction(id) else return []
-  directions_to(menu, id.cut_last('/').0) + [direction]
-}
-
-// Where the hand paused. If that left it on a ring's center, `depth` says which.
-data Stop { at: Point, depth: Size? }
-
-fn User.stop(self) -> Stop {
-  view = @view()
-  Stop {
-    at: @at,
-    depth: view.rings.find_last_where(
-      ring => ring.center.distance_to(view.pointer) <= ring.inner_radius
-    ),
-  }
-}
-
-// Whether the path to here is clean for a command, from the press or from a pause on a center.
-fn User.is_clean_for(self, stops: [Stop], id: Str, dead_zone: F64) -> Bool {
-  directions = directions_to(@menu, id)
-  any n, stop in stops {
-    stop.depth is some(depth)
-      and depth < directions.size
-      and is_clean(stops[n..].map(later => later.at) + [@at], directions[depth..], dead_zone)
-  }
-}
-
 // Goes straight to each command's label in the last ring.
 fn User.expect_labels_to_work(self, stops: [Stop]) {
   Ring { wedges, inner_radius, .. } = @last_ring()
@@ -170,7 +115,7 @@ fn User.expect_labels_to_work(self, stops: [Stop]) {
     label = @hand_for(wedge.label_at)
     chooser.draw_to(label.x, label.y)
     expect chooser.release() is :chosen(id)
-      and (id == wedge.id or chooser.is_clean_for(stops, id, inner_radius))
+      and (id == wedge.id or is_clean_for(@menu, stops + [Stop { at: label }], id, inner_radius))
   }
 }
 
@@ -183,7 +128,7 @@ test "after pauses anywhere, a line to a label chooses it unless the stroke is c
   menu = Menu(random_tree(3, "", edit rng), Options { dead_zone })
   for _ in 0..5 {
     var user = User.in_ring(menu)
-    var stops: List<Stop> = [user.stop()]
+    var stops: List<Stop> = [stop_at(user.at, user.view())]
     for _ in 0..4 {
       ring = user.last_ring()
       wedges = if rng.chance(0.8) {
@@ -197,7 +142,7 @@ test "after pauses anywhere, a line to a label chooses it unless the stroke is c
       degrees = edge + (wedge.direction - edge) * rng.float().powi(2)
       spot = user.hand_for(ring.center + offset(degrees, dead_zone + 80.0 * rng.float().powi(2)))
       user.pause_at(spot.x, spot.y)
-      stops.push(user.stop())
+      stops.push(stop_at(user.at, user.view()))
       user.expect_labels_to_work(stops)
     }
   }

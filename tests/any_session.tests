@@ -4,7 +4,8 @@
 import markingmenu { Item, Menu, MenuKey, Options, Outcome, Point, Ring, Screen, View, Wedge }
 import markingmenu { command, submenu }
 import random
-import ./trees { random_tree }
+import ./shapes { Stop, is_clean_for, stop_at }
+import ./trees { command_ids, random_tree }
 import ./user { User }
 
 // The screen may be too small for a ring.
@@ -225,7 +226,7 @@ test "the option changes nothing about a stroke but whether rings stay open" (se
 }
 
 // Checks what a pause and a release would do now against the picture.
-fn User.check_reach(self, reach: F64) {
+fn User.check_reach(self, reach: F64, tree: [Item], stops: [Stop]) {
   (view, ring) = (@view(), @last_ring())
   var (pauser, releaser) = (copy self, copy self)
   for at in 1..view.rings.size {
@@ -238,8 +239,12 @@ fn User.check_reach(self, reach: F64) {
     pauser.wait(1s)
     expect pauser.view().rings.size <= view.rings.size and pauser.highlighted() is none
   } else if view.rings.all(open => open.center.distance_to(view.pointer) > 20.0) {
-    expect outcome != :canceled
-    if outcome is not :ambiguous(_, _) {
+    if outcome == :canceled {
+      // Only a clean stroke with a long leg is dismissed within reach.
+      expect view.highlighted is none
+        and command_ids(tree).any(id => is_clean_for(@menu, stops, id))
+      expect stops.any(a => stops.any(b => a.at.distance_to(b.at) > reach))
+    } else if outcome is not :ambiguous(_, _) {
       under = wedge_under(Ring { ..ring, outer_radius: reach }, view.pointer)
       expect view.highlighted == under
     }
@@ -249,7 +254,8 @@ fn User.check_reach(self, reach: F64) {
 test "any stroke or drag is dismissed just where the picture has it out of reach" (seed: u32) {
   var rng = random.new(seed)
   reach = 120.0 + 100.0 * rng.float()
-  var user = user_with(random_tree(3, "", edit rng), edit rng, reach)
+  tree = random_tree(3, "", edit rng)
+  var user = user_with(tree, edit rng, reach)
   var at = Point { x: user.screen.right * rng.float(), y: user.screen.bottom * rng.float() }
   if rng.chance(0.5) {
     expect user.click(at.x, at.y) == :pending
@@ -258,15 +264,19 @@ test "any stroke or drag is dismissed just where the picture has it out of reach
 
   user.press(at.x, at.y)
   user.wait(1s)
+  var stops: List<Stop> = [stop_at(at, user.view())]
   for _ in 0..8 {
     at = near(user.at, 21.0, 260.0, edit rng)
+    unwarped = stops[stops.size - 1].at + (at - user.at)
     user.draw_to(at.x, at.y)
-    if rng.chance(0.3) { user.wait(1s) }
+    has_paused = rng.chance(0.3)
+    if has_paused { user.wait(1s) }
+    stops.push(if has_paused { stop_at(unwarped, user.view()) } else { Stop { at: unwarped } })
     if rng.chance(0.2) {
       user.at = user.view().pointer
       user.menu.warp_to(user.sample())
     }
 
-    user.check_reach(reach)
+    user.check_reach(reach, tree, stops)
   }
 }

@@ -16,3 +16,12 @@ pub fn random_tree(depth: Int, prefix: Str, edit rng: random.Rng) -> List<Item> 
 
   items
 }
+
+pub fn command_ids(items: [Item]) -> List<Text> {
+  var ids = List<Text>()
+  for item in items {
+    if item.items is some(inner) { ids.append(command_ids(inner)) } else { ids.push(item.id) }
+  }
+
+  ids
+}
