@@ -55,10 +55,17 @@ fn Menu.play(edit self, step: Step) {
 
 fn Menu.play_with(edit self, edit hand: Hand, step: Step) {
   proved require @is_following(hand)
-  claim @is_following(hand)
+  claim @is_following(hand) by { cases step }
 
   @play(step)
   hand.follow(step)
+  prove @state is :drawing(active) and active.root == 0 and identical(active.warp, hand.warp) by {
+    cases step
+  }
+
+  prove @state is :drawing(active) and gesture.are_in_step(active.stroke, hand.path) by {
+    cases step
+  }
 }
 
 // Plays a gesture up to its release, and returns what the hand did.
@@ -119,7 +126,7 @@ fn clean_stroke_ignores_time(
   spec reading = gesture.clean_mark(tree, base, result.0)
   claim if reading is some(fit) {
     has_gone_back(result.1, fit)
-      or if gesture.has_far_corner(old menu.options.reach, fit.hubs)
+      or if gesture.are_far_apart(old menu.options.reach, fit.hubs)
           or gesture.is_past_reach(old menu.options.reach, fit.hubs, result.0.tip) {
             result.2 is :canceled
           } else {
@@ -129,9 +136,9 @@ fn clean_stroke_ignores_time(
 
   path = menu.play_from(screen, first, steps).path_to(last.at)
   :drawing(active) = copy menu.state else panic("a gesture lasts until its release")
-  ended = active.moved_to(menu.layout, last)
+  (ended, outcome) = clean_release(edit menu, active, last)
   prove identical(ended.whole_stroke(), path) or ended.has_gone_back_to_press()
-  (path, ended, menu.release(last))
+  (path, ended, outcome)
 }
 
 // The same, where it's the path's shape that says whether it's clean, and for which command.
@@ -168,6 +175,20 @@ fn clean_shape_chooses_its_command(
 
   (path, ended, outcome) = clean_stroke_ignores_time(edit menu, screen, first, steps, last)
   reading = gesture.clean_mark(menu.layout, [gesture.press_hub(path)], path)
+  prove every legs in path.outlines(tree.depth) {
+    if reading is some(fit)
+        and fit.hubs.size == legs.size
+        and gesture.are_at_turns(fit.hubs, 0, legs) {
+      gesture.is_leg_too_long(old menu.options.reach, path, legs)
+        == (gesture.are_far_apart(old menu.options.reach, fit.hubs)
+          or gesture.is_past_reach(old menu.options.reach, fit.hubs, path.tip))
+    }
+  } by {
+    if reading is some(fit) {
+      gesture.rings_measure_legs(old menu.options.reach, path, legs, fit.hubs)
+    }
+  }
+
   (path, reading is some(fit) and has_gone_back(ended, fit), outcome)
 }
 

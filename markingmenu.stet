@@ -177,6 +177,20 @@ fn Menu.is_repeat(self, press: Sample) -> Bool {
 
 // This can be given every move, even while the menu is closed.
 pub fn Menu.move_to(edit self, sample: Sample) {
+  claim identical(self, Menu { ..old self, state: @state, pointer: sample.at })
+  claim match old @state {
+    :closed => @state is :closed
+    :drawing(active) =>
+      @state is :drawing(after) and identical(after, active.moved_to(@layout, sample))
+    :open(open) => if open.drag(sample) is none {
+      @state is :open(after)
+        and identical(after.hubs, open.hubs)
+        and (after.button is :down(press) and not press.is_repeat) == open.is_click_at(sample.at)
+    } else {
+      @state is :drawing(_)
+    }
+  }
+
   if @state is :open(open) and open.drag(sample) is some(active) { @state = :drawing(active) }
   match edit @state {
     :closed => {}
@@ -222,13 +236,8 @@ pub fn Menu.release(edit self, sample: Sample) -> Outcome {
     result == :canceled
   }
 
-  // The laws rest on these two.
+  // The laws rest on this.
   claim if (old @state) is :drawing(active) { result == @ending(active.moved_to(@layout, sample)) }
-
-  claim if (old @state) is :drawing(active) {
-    ended = active.moved_to(@layout, sample)
-    if ended.clean_whole(@layout) is some(fit) { result == @outcome(ended.clean_aim(fit)) }
-  }
 
   // In a menu that's staying open, a click is all that can decide anything.
   claim if (old @state) is :open(open)
@@ -241,11 +250,7 @@ pub fn Menu.release(edit self, sample: Sample) -> Outcome {
     @has_clicked(open, sample.at, result)
   }
 
-  claim if result is :ambiguous(a, b) {
-    a != b and @layout.find(a) is not none and @layout.find(b) is not none
-  }
-
-  claim if result is :chosen(id) { @is_enabled_command(id) }
+  claim @is_sound(result)
 
   claim identical(self, Menu {
     ..old self,
@@ -269,6 +274,8 @@ fn Menu.finish(edit self) -> Outcome {
   claim if (old @state) is :drawing(active) and @state is :open(open) {
     identical(open.screen, active.screen)
   }
+
+  claim @is_sound(result)
 
   // The center of every open ring chooses nothing too.
   claim if (old @state) is :drawing(active) {
@@ -307,6 +314,13 @@ spec fn Menu.has_clicked(self, open: OpenMenu, at: Point, outcome: Outcome) -> B
       }
     }
   }
+}
+
+// Whether a choice is of an enabled command, and a tie is between two items.
+spec fn Menu.is_sound(self, outcome: Outcome) -> Bool {
+  if outcome is :chosen(id) { return @is_enabled_command(id) }
+  :ambiguous(a, b) = outcome else return true
+  a != b and @layout.find(a) is not none and @layout.find(b) is not none
 }
 
 spec fn Menu.is_enabled_command(self, id: Str) -> Bool {
@@ -349,6 +363,7 @@ pub fn Menu.press_key(edit self, key: MenuKey) -> Outcome {
 // Reports what was meant in an open menu. A refusal leaves it open.
 fn Menu.settle(edit self, aim: Aim?) -> Outcome {
   proved require if aim is some(meant) { meant.is_in(@layout) }
+  claim @is_sound(result)
 
   outcome = @outcome(aim else return :pending)
   if outcome is :chosen(_) | :canceled { @state = :closed }

@@ -38,6 +38,26 @@ spec fn Menu.may_stay_open(self, aim: Aim) -> Bool {
   @options.stays_open and (aim is :center or is_submenu)
 }
 
+// Whatever rings are open, and however they came to be, a clean stroke means its command, or is out
+// of reach if any leg is too long. That goes for the stroke from the root, or else for the earliest
+// one that's clean from a ring that a pause went back to.
+fn clean_release(edit menu: Menu, active: Gesture, last: Sample) -> (Gesture, Outcome) {
+  proved require menu.state is :drawing(current) and identical(current, active)
+
+  spec tree = old menu.layout
+  spec ended = result.0
+  claim identical(ended, active.moved_to(tree, last))
+  claim identical((menu.layout, menu.options), (tree, old menu.options))
+  claim if ended.clean_whole(tree) is some(fit) { result.1 == menu.outcome(ended.clean_aim(fit)) }
+  claim if ended.clean_reading(tree) is some(fit) { result.1 == menu.outcome(ended.clean_aim(fit)) }
+
+  final = active.moved_to(menu.layout, last)
+  aim = final.aim(menu.layout)
+  reading = final.clean_reading(menu.layout)
+  prove if reading is some(fit) { aim == final.clean_aim(fit) }
+  (final, menu.release(last))
+}
+
 // With no ring showing, the stroke's legs decide, and a tie is refused.
 fn quick_release(edit menu: Menu, active: Gesture, last: Sample) -> Outcome {
   proved require menu.state is :drawing(current) and identical(current, active)
@@ -217,6 +237,7 @@ fn line_after_pause_keeps_its_rings(edit menu: Menu, active: Gesture, next: Samp
 
   menu.move_to(next)
   prove menu.state is :drawing(after) and identical(after, moved)
+  prove if is_line { identical(moved.last_pause, active.last_pause) }
 }
 
 // A pause acts only on the spot where it happened. Wherever the next sample is, no ring opens or
@@ -232,8 +253,12 @@ fn pause_acts_once(
   claim result.0 == result.1
 
   menu.move_to(next)
+  :drawing(moved) = copy menu.state else panic("a gesture lasts until its release")
+  prove moved.is_settled(menu.layout) or not moved.has_paused_by(now)
   before = menu.view()?.rings.size
+  prove before == moved.shown_hubs(menu.layout).size
   menu.tick(now)
+  prove menu.state is :drawing(after) and before == after.shown_hubs(menu.layout).size
   (before, menu.view()?.rings.size)
 }
 

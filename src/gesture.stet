@@ -87,6 +87,13 @@ pub spec fn Gesture.is_in(self, layout: Layout) -> Bool {
   mark.are_in(@hubs, layout) and mark.are_in(@last_pause.hubs, layout)
 }
 
+pub spec fn Gesture.has_settings_of(self, other: Gesture) -> Bool {
+  identical(
+    (@screen, @is_repeat, @reach, @pause),
+    (other.screen, other.is_repeat, other.reach, other.pause),
+  )
+}
+
 pub spec fn are_in_step(a: Stroke, b: Stroke) -> Bool {
   identical((a.start, a.tip, a.dead_zone), (b.start, b.tip, b.dead_zone))
 }
@@ -149,26 +156,17 @@ pub fn Gesture.drag(
 
 pub fn Gesture.move_to(edit self, layout: Layout, sample: Sample) {
   proved require @is_in(layout)
-  claim @is_in(layout)
-    and @root <= old @root
-    and identical((@reach, @pause), (old @reach, old @pause))
+  claim @is_in(layout) and @root <= old @root and @has_settings_of(old self)
 
-  // Whatever rings are open, and however they came to be, a clean stroke aims at its command, or is
-  // out of reach if any leg is too long.
-  claim if @clean_whole(layout) is some(fit) { @aim(layout) == @clean_aim(fit) }
-
-  // Short of that, so does one that's clean from the ring that a pause went back to.
-  claim if @aim(layout) returns aim {
-    if @overruling(layout) is none and clean_mark(layout, @base_hubs(), @stroke) is some(fit) {
-      aim == @clean_aim(fit)
-    }
-  }
+  // Whatever rings were open, and however they came to be, they now agree with a clean stroke.
+  claim points_at_clean_mark(layout, @base_hubs(), @hubs, @stroke, @reach)
 
   // The stroke takes nothing from the sample's time, unless a pause goes back to its root.
   claim are_in_step(@stroke, (old @stroke).extended(sample.at - @warp))
     and identical(@warp, old @warp)
   claim identical(@whole_stroke(), (old self).whole_stroke().extended(sample.at - @warp))
     or ((old self).is_paused_on_root(sample.time) and @has_gone_back_to_press())
+  claim if (old self).has_gone_back_to_press() { @has_gone_back_to_press() }
 
   // So it is for a stroke from any ring, unless a pause goes back that far, or finds that one
   // from an earlier ring is clean.
@@ -199,40 +197,83 @@ pub fn Gesture.move_to(edit self, layout: Layout, sample: Sample) {
   }
 
   // After a pause, it takes a whole new one to change the rings.
-  claim if (old self).has_paused_by(sample.time) {
-    @is_settled(layout) or @rest_began == sample.time
-  }
+  claim if (old self).has_paused_by(sample.time) { @awaits_pause_from(layout, sample.time) }
 
   // A still pointer sends no samples, so it was where we last saw it until now.
   @tick(layout, sample.time)
-  base = @base_hubs()
-  @stroke.extend(sample.at - @warp)
-  for edit whole in @wholes { whole.stroke.extend(sample.at - @warp) }
-  if not @hubs.is_empty() {
-    // A move straight from a pause may have made the stroke clean for just a moment.
-    if @hubs != @last_pause.hubs
-        and @stroke.is_direct_from(@last_pause.position)
-        and clean_mark(layout, base, @stroke) is none {
-      @hubs = @last_pause.hubs
-    }
-
-    follow_mark(edit @hubs, base, layout, @stroke, @last_pause, @reach)
-  }
-
+  @extend(sample.at - @warp)
+  @move_rings(layout)
   @follow_rest(layout, sample.time)
-  prove identical(@base_hubs(), base)
-  prove if @wholes.is_empty() { identical(@base_hubs(), @root_hubs()) }
-  prove if not @hubs.is_empty()
-      and clean_mark(layout, @base_hubs(), @stroke) is some(fit)
-      and not has_far_corner(@reach, fit.hubs) {
-    aim_in_rings(layout, @hubs, @stroke) == :item(fit.item)
-      and ends_beyond(@reach, @hubs, @stroke) == ends_beyond(@reach, fit.hubs, @stroke)
+}
+
+fn Gesture.extend(edit self, to: Point) {
+  claim identical(self, Gesture { ..old self, stroke: (old @stroke).extended(to), wholes: @wholes })
+  claim identical(@whole_stroke(), (old self).whole_stroke().extended(to))
+  claim every ring: Size {
+    every path: Stroke {
+      if (old self).follows(ring, path) { @follows(ring, path.extended(to)) }
+    }
   }
+
+  @stroke.extend(to)
+  extend_each(edit @wholes, to)
+}
+
+fn extend_each(edit wholes: List<Whole>, to: Point) {
+  claim wholes.size == old wholes.size and every at, whole in old wholes {
+    identical(wholes[at], Whole { ..whole, stroke: whole.stroke.extended(to) })
+  }
+
+  for edit whole in wholes { whole.stroke.extend(to) }
+}
+
+fn Gesture.move_rings(edit self, layout: Layout) {
+  proved require @is_in(layout)
+  claim identical(self, Gesture { ..old self, hubs: @hubs }) and @is_in(layout)
+  claim points_at_clean_mark(layout, @base_hubs(), @hubs, @stroke, @reach)
+  claim identical(@hubs, old @hubs)
+    or @is_as_paused()
+    or any legs in @stroke.outlines(layout.depth) { are_at_turns(@hubs, @base, legs) }
+  claim if (old self).is_as_paused()
+      and @stroke.is_line_since(@last_pause.position)
+      and clean_mark(layout, (old self).base_hubs(), @stroke) is none {
+    identical(@hubs, old @hubs)
+  }
+
+  if @hubs.is_empty() { return }
+  base = @base_hubs()
+
+  // A move straight from a pause may have made the stroke clean for just a moment.
+  if @hubs != @last_pause.hubs
+      and @stroke.is_direct_from(@last_pause.position)
+      and clean_mark(layout, base, @stroke) is none {
+    @hubs = @last_pause.hubs
+  }
+
+  follow_mark(edit @hubs, base, layout, @stroke, @last_pause, @reach)
+  prove identical(@base_hubs(), base)
+}
+
+// Whether any open rings agree with the stroke, if it's clean and its corners are within reach.
+spec fn points_at_clean_mark(
+  layout: Layout,
+  base: [Hub],
+  hubs: [Hub],
+  stroke: Stroke,
+  reach: F64?,
+) -> Bool {
+  require base.size > 0 and mark.are_in(base, layout) and mark.are_in(hubs, layout)
+
+  fit = clean_mark(layout, base, stroke) else return true
+  hubs.is_empty()
+    or has_far_corner(reach, fit.hubs)
+    or (aim_in_rings(layout, hubs, stroke) == :item(fit.item)
+      and ends_beyond(reach, hubs, stroke) == ends_beyond(reach, fit.hubs, stroke))
 }
 
 // What a clean stroke means. It takes nothing from the rings that are open.
 pub spec fn Gesture.clean_aim(self, fit: Fit) -> Aim {
-  if has_far_corner(@reach, fit.hubs) or is_past_reach(@reach, fit.hubs, @stroke.tip) {
+  if are_far_apart(@reach, fit.hubs) or is_past_reach(@reach, fit.hubs, @stroke.tip) {
     :out_of_reach
   } else {
     :item(fit.item)
@@ -254,6 +295,8 @@ fn Gesture.follow_rest(edit self, layout: Layout, now: Duration) {
     motion: @motion,
     has_left: @has_left,
   })
+
+  claim if (old @motion) is :lingering { @awaits_pause_from(layout, now) }
 
   if not @stroke.ends_near(@hubs.last()?.origin else @stroke.start) { @has_left = true }
   if @rest.distance_to(@stroke.tip) > tremor * @stroke.dead_zone {
@@ -282,6 +325,8 @@ pub fn Gesture.has_gone_back_to_press(self) -> Bool { @whole_stroke().first > 0 
 // Whether a pause may end the stroke from the ring at this depth. It has to be on that ring's
 // center or an earlier one, or else come while the stroke from an earlier one is clean.
 pub spec fn Gesture.drops(self, layout: Layout, ring: Int, now: Duration) -> Bool {
+  opaque
+
   require @is_in(layout)
 
   @has_paused_by(now)
@@ -296,6 +341,7 @@ pub spec fn Gesture.is_paused_on_root(self, now: Duration) -> Bool {
 
 // Whether this is one of the strokes that may be clean, read from the ring at this depth.
 pub spec fn Gesture.follows(self, ring: Int, path: Stroke) -> Bool {
+  opaque
   (ring == @base and identical(path, @stroke))
     or any whole in @wholes { whole.base == ring and identical(whole.stroke, path) }
 }
@@ -322,6 +368,15 @@ pub fn press_hub(stroke: Stroke) -> Hub {
 // Whether the pointer will have been at rest for a whole pause by this time.
 pub spec fn Gesture.has_paused_by(self, now: Duration) -> Bool { now >= @rest_began + @pause }
 
+// Whether a pause would have to be timed from then to change the rings.
+pub spec fn Gesture.awaits_pause_from(self, layout: Layout, time: Duration) -> Bool {
+  opaque
+
+  require @is_in(layout)
+
+  @rest_began == time or @is_settled(layout)
+}
+
 // Whether the rings are as the last pause left them.
 pub spec fn Gesture.is_as_paused(self) -> Bool { identical(@hubs, @last_pause.hubs) }
 
@@ -335,14 +390,13 @@ pub fn Gesture.moved_to(take self, layout: Layout, sample: Sample) -> Gesture {
 
 pub fn Gesture.warp_to(edit self, layout: Layout, sample: Sample) {
   proved require @is_in(layout)
-  claim @is_in(layout)
-    and @root <= old @root
-    and identical((@reach, @pause), (old @reach, old @pause))
+  claim @is_in(layout) and @root <= old @root and @has_settings_of(old self)
 
   claim identical(@warp, sample.at - (old @stroke).tip)
     and are_in_step(@stroke, (old @stroke).extended(sample.at - @warp))
   claim identical(@whole_stroke(), (old self).whole_stroke().extended(sample.at - @warp))
     or ((old self).is_paused_on_root(sample.time) and @has_gone_back_to_press())
+  claim if (old self).has_gone_back_to_press() { @has_gone_back_to_press() }
 
   // The jump is no part of the stroke, apart from rounding.
   spec before = (old @stroke).tip
@@ -370,19 +424,17 @@ proof fn warp_only_rounds(tip: Point, at: Point) {
 
 pub fn Gesture.tick(edit self, layout: Layout, now: Duration) {
   proved require @is_in(layout)
-  claim @is_in(layout)
-    and @root <= old @root
-    and identical((@reach, @pause), (old @reach, old @pause))
+  claim @is_in(layout) and @root <= old @root and @has_settings_of(old self)
   claim @has_paused_by(now) or identical(self, old self)
   claim if @has_paused_by(now) {
     @is_as_paused() and @last_pause.position == @stroke.points.size - 2 and @motion is :lingering
   }
 
   claim if (old self).is_settled(layout) {
-    identical((@hubs, @root, @wholes, @stroke), (old @hubs, old @root, old @wholes, old @stroke))
+    identical(@shown_hubs(layout), (old self).shown_hubs(layout))
   }
 
-  claim are_in_step(@stroke, old @stroke)
+  claim are_in_step(@stroke, old @stroke) and identical(@warp, old @warp)
   claim identical(@whole_stroke(), (old self).whole_stroke())
     or ((old self).is_paused_on_root(now) and @has_gone_back_to_press())
 
@@ -404,7 +456,10 @@ pub fn Gesture.tick(edit self, layout: Layout, now: Duration) {
       and @stroke.first == @stroke.points.size - 2)
 
   // Out of reach, it opens no submenu.
-  claim if is_past_reach(@reach, old @hubs, (old @stroke).tip) { @hubs.size <= (old @hubs).size }
+  spec shown = (old self).shown_hubs(layout)
+  claim if @has_paused_by(now) and is_past_reach(@reach, shown, (old @stroke).tip) {
+    @hubs.size <= shown.size
+  }
 
   if now < @rest_began + @pause { return }
   if @find_shown(layout) is some((at, fit)) { @resume(at, fit.hubs) }
@@ -650,25 +705,56 @@ fn Gesture.find_shown(self, layout: Layout) -> (Size, Fit)? {
 // Returns the reading of the earliest stroke that outranks having gone back to a submenu.
 pub fn Gesture.overruling(self, layout: Layout) -> Fit? {
   proved require @is_in(layout)
+  claim if @wholes.is_empty() {
+    result is none
+  } else if clean_mark(layout, @root_hubs(), @whole_stroke()) is some(fit) {
+    @is_outranked(fit) or identical(result, some(fit))
+  }
 
-  @find_overruling(layout).map(((_, fit)) => fit)
+  (_, fit) = try @find_overruling(layout)
+  fit
 }
 
 // Also returns its position among the whole strokes.
 pub fn Gesture.find_overruling(self, layout: Layout) -> (Size, Fit)? {
   proved require @is_in(layout)
+  claim if result is some((at, fit)) {
+    at < @wholes.size and identical(@wholes[at].clean_reading(layout, @hubs), some(fit))
+  }
+
+  claim every at, whole in @wholes {
+    if whole.clean_reading(layout, @hubs) is not none { result is some((first, _)) and first <= at }
+  }
 
   for at, whole in @wholes {
-    fit = clean_mark(layout, @hubs[..=whole.base], whole.stroke) else continue
-    if not whole.is_outranked(fit) { return (at, fit) }
+    invariant every done in 0..at { @wholes[done].clean_reading(layout, @hubs) is none }
+
+    if whole.clean_reading(layout, @hubs) is some(fit) { return (at, fit) }
   }
 
   none
 }
 
+fn Whole.clean_reading(self, layout: Layout, hubs: [Hub]) -> Fit? {
+  proved require @base < hubs.size and mark.are_in(hubs, layout)
+
+  fit = try clean_mark(layout, hubs[..=@base], @stroke)
+  if @is_outranked(fit) { none } else { fit }
+}
+
+// Returns the reading of the earliest stroke that's still clean for a command.
+pub fn Gesture.clean_reading(self, layout: Layout) -> Fit? {
+  proved require @is_in(layout)
+  claim if result is some(fit) { layout.has(fit.item) and layout.slot(fit.item).opens is none }
+  claim if @clean_whole(layout) is some(fit) { identical(result, some(fit)) }
+
+  @overruling(layout) else clean_mark(layout, @base_hubs(), @stroke)
+}
+
 // Returns the reading of the stroke from the root, if it's still clean for a command.
 pub fn Gesture.clean_whole(self, layout: Layout) -> Fit? {
   proved require @is_in(layout)
+  claim if @wholes.is_empty() { identical(result, clean_mark(layout, @base_hubs(), @stroke)) }
 
   fit = try clean_mark(layout, @root_hubs(), @whole_stroke())
   if @is_outranked(fit) { none } else { fit }
@@ -696,14 +782,10 @@ pub fn Gesture.aim(self, layout: Layout) -> Aim {
   claim if @overruling(layout) is some(fit) { result == @clean_aim(fit) }
 
   // A stroke that's clean from the base is never on the press, and is never a tie.
-  claim if @overruling(layout) is none and clean_mark(layout, @base_hubs(), @stroke) is some(fit) {
-    if @hubs.is_empty() or has_far_corner(@reach, fit.hubs) {
-      result == @clean_aim(fit)
-    } else if ends_beyond(@reach, @hubs, @stroke) {
-      result is :out_of_reach
-    } else {
-      result == aim_in_rings(layout, @hubs, @stroke)
-    }
+  claim if points_at_clean_mark(layout, @base_hubs(), @hubs, @stroke, @reach)
+      and @overruling(layout) is none
+      and clean_mark(layout, @base_hubs(), @stroke) is some(fit) {
+    result == @clean_aim(fit)
   }
 
   if @is_out_of_reach(layout) { return :out_of_reach }
@@ -735,23 +817,39 @@ pub fn Gesture.is_out_of_reach(self, layout: Layout) -> Bool {
     }
   }
 
-  spec passed = @hubs_passed(layout)
-  prove if @hubs.is_empty() and mark.read_mark(layout, top_ring, @stroke) is :found(fit) {
-    every legs in @stroke.outlines(layout.depth) {
-      if mark.are_at_corners(fit.hubs, legs) {
-        identical(passed[passed.size - 1].origin, last_center(@stroke.start, legs))
-      }
-    }
-  }
-
   // Testing for a reach first saves reading the stroke.
   most = @reach else return false
+  if not @hubs.is_empty() {
+    return ends_beyond(@reach, @shown_hubs(layout), @stroke) or @has_overshot(layout)
+  }
+
   hubs = @hubs_passed(layout)
-  if ends_beyond(@reach, hubs, @stroke) { return true }
-  if not @hubs.is_empty() { return @has_overshot(layout) }
-  has_far_corner(@reach, hubs)
-    or (mark.read_mark(layout, top_ring, @stroke) is :unreadable
-      and @stroke.has_leg_over(most, layout.depth))
+  reading = mark.read_mark(layout, top_ring, @stroke)
+  if reading is :unreadable and @stroke.has_leg_over(most, layout.depth) { return true }
+  is_too_long = has_far_corner(@reach, hubs) or ends_beyond(@reach, hubs, @stroke)
+  prove every legs in @stroke.outlines(layout.depth) {
+    if reading is :found(fit) and mark.are_at_corners(fit.hubs, legs) {
+      is_too_long == is_leg_too_long(@reach, @stroke, legs)
+    }
+  } by {
+    rings_measure_legs(@reach, @stroke, legs, hubs)
+  }
+
+  is_too_long
+}
+
+// With a ring at the press and at each corner, the distances between them are the legs' lengths.
+pub proof fn rings_measure_legs(reach: F64?, path: Stroke, legs: [Leg], hubs: [Hub]) {
+  require hubs.size == legs.size,
+    are_at_turns(hubs, 0, legs),
+    identical(hubs.first(), some(press_hub(path)))
+  claim is_leg_too_long(reach, path, legs)
+    == (are_far_apart(reach, hubs) or is_past_reach(reach, hubs, path.tip))
+
+  prove every at in 1..legs.size {
+    identical(hubs[at].origin, legs[at].from)
+      and identical(hubs[at - 1].origin, last_center(path.start, legs[..at]))
+  }
 }
 
 // Whether the stroke is clean, but for a corner that's out of reach. It may still end within reach
@@ -759,9 +857,7 @@ pub fn Gesture.is_out_of_reach(self, layout: Layout) -> Bool {
 pub fn Gesture.has_overshot(self, layout: Layout) -> Bool {
   proved require @is_in(layout)
 
-  if @reach is none { return false }
-  fit = @overruling(layout) else clean_mark(layout, @base_hubs(), @stroke) else return false
-  has_far_corner(@reach, fit.hubs)
+  @reach is not none and @clean_reading(layout) is some(fit) and has_far_corner(@reach, fit.hubs)
 }
 
 // Returns the position of the first ring that's out of reach of the one before it.
@@ -774,10 +870,14 @@ fn find_far_corner(reach: F64?, hubs: [Hub]) -> Size? {
   none
 }
 
-pub fn has_far_corner(reach: F64?, hubs: [Hub]) -> Bool {
-  claim result
-    == (reach is some(most)
-      and any at in 1..hubs.size { hubs[at - 1].origin.distance_to(hubs[at].origin) > most })
+// Whether there's a reach, and one of these centers is further than that from the one before it.
+pub spec fn are_far_apart(reach: F64?, hubs: [Hub]) -> Bool {
+  most = reach else return false
+  any at in 1..hubs.size { hubs[at - 1].origin.distance_to(hubs[at].origin) > most }
+}
+
+fn has_far_corner(reach: F64?, hubs: [Hub]) -> Bool {
+  claim result == are_far_apart(reach, hubs)
 
   find_far_corner(reach, hubs) is not none
 }
@@ -911,8 +1011,9 @@ spec fn last_center(first_center: Point, legs: [Leg]) -> Point {
 // Whether there's a reach, and any of a stroke's legs is longer.
 pub spec fn is_leg_too_long(reach: F64?, path: Stroke, legs: [Leg]) -> Bool {
   most = reach else return false
-  last_center(path.start, legs).distance_to(path.tip) > most
-    or any at in 1..legs.size { legs[at - 1].from.distance_to(legs[at].from) > most }
+  last_center(path.start, legs).distance_to(path.tip) > most or any at in 1..legs.size {
+    last_center(path.start, legs[..at]).distance_to(legs[at].from) > most
+  }
 }
 
 // Whether a stroke that's cut into these legs is clean for a command, by its shape alone. It starts
@@ -946,6 +1047,10 @@ pub fn clean_mark(layout: Layout, base: [Hub], stroke: Stroke) -> Fit? {
   spec root = base[base.size - 1].ring
   claim if result is not none { not stroke.ends_near(base[0].origin) }
   claim if result is some(fit) {
+    starts_with(fit.hubs, base) and mark.are_in(fit.hubs, layout)
+  }
+
+  claim if result is some(fit) {
     any legs in offered {
       mark.is_clean_for(layout, root, legs, stroke.dead_zone, fit.item)
     }
@@ -956,6 +1061,8 @@ pub fn clean_mark(layout: Layout, base: [Hub], stroke: Stroke) -> Fit? {
       if is_clean_stroke(layout, base, stroke, offered, legs, place) {
         result is some(fit)
           and fit.item == place
+          and fit.hubs.size == base.size - 1 + legs.size
+          and are_at_turns(fit.hubs, base.size - 1, legs)
           and identical(
             fit.hubs.last()?.origin,
             some(last_center(base[base.size - 1].origin, legs)),

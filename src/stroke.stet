@@ -364,6 +364,7 @@ spec fn Stroke.is_along(self, leg: Leg, line: Angle) -> Bool {
 }
 
 pub spec fn Stroke.is_line_since(self, first: Int) -> Bool {
+  opaque
   any line: Angle { @is_straight(first, @points.size - 1, line) }
 }
 
