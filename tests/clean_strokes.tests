@@ -333,11 +333,11 @@ fn after_going_back(menu: Menu, way: [Text], edit rng: random.Rng) -> (User, Lis
   (user, centers)
 }
 
-test "after going back to any ring, a clean zigzag chooses its command wherever it pauses" {
+test "after going back to any ring, a clean zigzag ends the same way wherever it pauses" {
   set_time_limit(120s)
   var rng = random.new(each(0..4)), drawn = 0
-  tree = crowded_tree(4)
-  menu = Menu(tree)
+  (tree, reach) = (crowded_tree(4), each(none, some(120.0)))
+  menu = Menu(tree, Options { reach })
   while drawn < 150 {
     (way, depth) = (random_way(tree, edit rng), rng.below(3))
     drawing = Drawing(legs_at_the_limits(menu, tree, way, none, edit rng)[depth..])
@@ -347,12 +347,23 @@ test "after going back to any ring, a clean zigzag chooses its command wherever 
     if not drawing.avoids_centers(room: 25.0) or are_on_centers[points.size - 1] { continue }
     drawn += 1
     chance = rng.float()
+    var expert = copy user
     for at, point in points {
+      expert.move_to(point.x, point.y)
       user.move_to(point.x, point.y)
       if rng.chance(chance) and not drawing.is_back(at) and not are_on_centers[at] { user.wait(1s) }
     }
 
-    expect user.release() == :chosen(way[3])
+    ends = [centers[depth]] + drawing.corners[1..].map(at => points[at])
+    excess =
+      List.filled_by(ends.size - 1, at => ends[at].distance_to(ends[at + 1]) - (reach else 1e15))
+    outcome = expert.release()
+    expect user.release() == outcome
+    if outcome == :canceled {
+      expect excess.any(pixels => pixels > -5.0)
+    } else {
+      expect outcome == :chosen(way[3]) and excess.all(pixels => pixels < 5.0)
+    }
   }
 }
 
