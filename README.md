@@ -112,22 +112,22 @@ Keys work only in a menu that's staying open, while nothing is pressed. You deci
 The rules are claims in markingmenu.stet, laws.stet, release_laws.stet, open_laws.stet and src/. They hold for any tree. Those about strokes cover any moves, ticks, warps and changes to what's enabled, after a press on a closed menu. A warp's jump is no part of the stroke.
 
 Several rules rest on these, which are only tested:
-- **Finding corners.** The proofs take it that the search finds a clean stroke's legs, measures them as clean, and finds no others as clean. So only tests tie "clean" to the limits above.
+- **Finding corners.** The proofs take it that the search finds a clean stroke's legs, measures them as clean, and finds no others as clean. So only tests tie "clean" to the limits above, and to their margin.
 - **Pauses:** when one happens, which ring it opens, and whether it goes back.
 - **Geometry:** headings and distances, which are checked against plain trigonometry.
 - **The drawn pointer.** The proofs go by the hand's heading and distance from a ring's center. Tests check that the view shows the same.
 
 ### Strokes
-- **A clean stroke chooses its command however it's timed,** with rings or without, unless the command is disabled or a pause went back. If it ends out of its last corner's reach, it's canceled instead. A pause on a submenu's center that isn't one of its corners does no harm.
-- **After going back to any ring, a clean stroke from there means its command wherever it pauses,** just as one from the press does, unless the stroke from an earlier ring is clean too, at a pause or at the end. Apart from that, tests check that the trip away makes no difference.
-- **A quick stroke chooses only a command that it points to.** It has one leg for each choice, and each leg is in that item's wedge or in the strip beside it. The last leg is no longer than the reach.
+- **A clean stroke chooses its command however it's timed,** with rings or without, unless the command is disabled or a pause went back. If any leg is longer than the reach, it's canceled instead. A pause on a submenu's center that isn't one of its corners does no harm.
+- **After going back to any ring, a clean stroke from there means its command wherever it pauses,** just as one from the press does, unless a pause goes back that far again, or the stroke from an earlier ring is clean too, at a pause or at the end. Apart from that, tests check that the trip away makes no difference.
+- **A quick stroke chooses only a command that it points to.** It has one leg for each choice, and each leg is in that item's wedge or in the strip beside it. No leg is longer than the reach.
 - **A tie is refused as `:ambiguous`,** or canceled if it's out of reach. Among a quick stroke's cleanest readings, one item wins only if every other scores over a fifth worse. In an open ring, one wins only if every other is over a fifth further from the pointer's heading. The scores are only tested, and so is refusing a tied zigzag through an open ring.
-- **A stroke that ends at a center chooses nothing,** whether that's the press or the center of a ring that's open at the release. No other stroke is `:canceled`, unless it's out of reach, and with no reach set none is.
-- **A stroke that ends out of the last ring's reach is canceled,** with nothing highlighted and no ring left open. So is a drag from that ring's center. The last ring may be one that a corner has only just opened, so dragging off past a submenu and then turning can still run a command. Where the reach is measured from, for a quick stroke that ties or fits nothing, is only tested.
-- **A pause out of reach opens no submenu.** Two cases are only tested: a stroke's first pause, which still opens the rings that it has passed through, and a stroke that stays clean after going back.
+- **A stroke that ends at a center chooses nothing,** whether that's the press or the center of a ring that's open at the release. No other stroke is `:canceled`, unless it's out of reach or has a leg that's too long, and with no reach set neither happens.
+- **A stroke that ends out of the last ring's reach is canceled,** with nothing highlighted and no ring left open. So is a drag from that ring's center. That a corner out of reach opens no ring is only tested, and so is measuring a quick stroke that ties or fits nothing.
+- **A pause out of reach opens no submenu.** A stroke's first pause, which still opens the rings that it has passed through, is only tested.
 - **A straight stretch is never cut into two legs,** and no corner is under 15 degrees. So without a pause, a line from the press opens no submenu, and can only mean an item of the top ring. Straight means that every piece over 20 pixels long heads within 7.4 degrees of the line, or proportionally more under 40 pixels. That a line which wavers by 1½ pixels meets this is only tested.
-- **The rings stay as a pause left them while the pointer keeps still or draws a straight stretch,** until the next pause. The exception is a move that makes the stroke clean for a command, whose rings then show. That a release on the spot of a pause is never such a move is only tested.
-- **A pause acts only once.** Wherever the pointer goes next, even by a pixel, it takes a whole new pause to open or close a ring there.
+- **The rings stay as a pause left them while the pointer keeps still or draws a straight stretch,** until the next pause. The exception is a move that makes the stroke clean for a command, whose rings then show. It's only tested that they come back if it's clean for just a moment, that a release on the spot of a pause is never such a move, and that a line to a label chooses its command.
+- **A pause acts only once.** Wherever the next sample is, even a pixel away, waiting there opens or closes no ring until a whole pause has passed.
 - **While a stroke's rings are showing, a command is chosen exactly when it's highlighted and enabled,** going by the view at the release's own position and time.
 - **A warp doesn't move the stroke** by more than 1e-8 pixels, for coordinates up to a million. That it leaves the rings where they were drawn is only tested.
 

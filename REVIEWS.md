@@ -52,3 +52,6 @@ I paused on every other pixel of the top ring that opens no submenu, and drew st
 1. **A beginner can open a submenu, go straight to one of its labels, and get a command of the ring before.** Press at (400, 300), pause, draw to (426, 309) and pause, which opens Edit. Draw to (482, 365), on Clear's label, and release. Edit's ring has closed on the way, and Quit runs. README.md allows it, since the whole stroke passes for a clean line, though it isn't one by the limits given there. When each pause was anywhere in its wedge, 0.25% of such strokes ran the wrong command, and 0.8% with a `dead_zone` of 40, as for a finger. None did when each was at least 60 pixels out.
 2. **A short `pause` turns off the guard against double clicks.** With `stays_open` and a pause of 100 ms, click twice at (740, 60), 100 ms apart. The ring slides under the pointer, and Print runs. With a pause of 0, for rings that show at once, there's no guard at all. That's the rule as written, but README.md doesn't warn someone who only wants rings sooner.
 3. **One deep branch slows strokes that never enter it.** Add a chain of submenus to the top ring, press, pause and circle at a radius of 100 for 10 seconds, with 1,000 samples a second and a view after every 16. That took 0.3 seconds with 6 levels, 2 with 12, and 16 with 25, which falls behind the hand. With 100 it hadn't finished in a minute. It could matter for a menu that's made from folders.
+
+## Since then
+Both bugs are fixed, and so are the gaps about a slip out of reach, a double click that reopens the menu and a submenu that closes on the way to its item. The owner chose to keep the reach of quick strokes, and the limits on curved drags, short pauses and deep branches, which README.md gives.
