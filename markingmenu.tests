@@ -292,13 +292,15 @@ test "a pause partway along a leg doesn't change the command" {
 }
 
 // Draws a path, and pauses before each point with the given probability. With none, it pauses at
-// the start.
+// the start. It never pauses on the press after leaving it, which would go back.
 fn Menu.dawdle(edit self, points: [Point], chance: F64, edit rng: random.Rng) -> Outcome {
   var now = 0s
   @press(sample(points[0], now), screen())
   if chance == 0.0 { now += 1s }
-  for at in points[1..] {
-    now += if rng.chance(chance) { 1s } else { 1ms }
+  for n, at in points[1..] {
+    is_back = points[0].distance_to(points[n]) <= 20.0
+      and points[..n].any(point => points[0].distance_to(point) > 20.0)
+    now += if rng.chance(chance) and not is_back { 1s } else { 1ms }
     @move_to(sample(at, now))
   }
 

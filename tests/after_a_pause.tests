@@ -71,8 +71,8 @@ test "a drift after a pause near any edge of any ring opens no submenu" (seed: u
       user.pause_at(spot.x, spot.y)
 
       // This takes less time than a pause. A ring that opened would be under the pointer.
+      rings = user.centers().size
       for _ in 0..5 {
-        rings = user.centers().size
         to = spot + offset(360.0 * rng.float(), 4.0 * rng.float())
         user.move_to(to.x, to.y)
         user.wait(40ms)
