@@ -55,17 +55,12 @@ fn Menu.play(edit self, step: Step) {
 
 fn Menu.play_with(edit self, edit hand: Hand, step: Step) {
   proved require @is_following(hand)
-  claim @is_following(hand) by { cases step }
+  claim @is_following(hand)
 
   @play(step)
   hand.follow(step)
-  prove @state is :drawing(active) and active.root == 0 and identical(active.warp, hand.warp) by {
-    cases step
-  }
-
-  prove @state is :drawing(active) and gesture.are_in_step(active.stroke, hand.path) by {
-    cases step
-  }
+  prove @state is :drawing(active) and active.root == 0 and identical(active.warp, hand.warp)
+  prove @state is :drawing(active) and gesture.are_in_step(active.stroke, hand.path)
 }
 
 // Plays a gesture up to its release, and returns what the hand did.
@@ -91,6 +86,7 @@ fn Menu.play_from(edit self, screen: Screen, first: Sample, steps: [Step]) -> Ha
       }
     }
 
+    // Each step leaves the same gesture following the same hand.
     invariant @is_following(hand) and identical((@layout, @options), (old @layout, old @options))
     invariant @state is :drawing(active)
       and identical((active.screen, active.is_repeat), (screen, is_repeat))

@@ -251,7 +251,6 @@ fn Gesture.move_rings(edit self, layout: Layout) {
   }
 
   follow_mark(edit @hubs, base, layout, @stroke, @last_pause, @reach)
-  prove identical(@base_hubs(), base)
 }
 
 // Whether any open rings agree with the stroke, if it's clean and its corners are within reach.
@@ -727,8 +726,6 @@ pub fn Gesture.find_overruling(self, layout: Layout) -> (Size, Fit)? {
   }
 
   for at, whole in @wholes {
-    invariant every done in 0..at { @wholes[done].clean_reading(layout, @hubs) is none }
-
     if whole.clean_reading(layout, @hubs) is some(fit) { return (at, fit) }
   }
 
