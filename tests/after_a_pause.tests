@@ -1,6 +1,6 @@
 // What a pause has shown is what the next move chooses from.
 
-import markingmenu { Menu, Options, Point, Ring, command, submenu }
+import markingmenu { Menu, Options, Point, Ring, Sample, command, submenu }
 import random
 import ./shapes { Stop, is_clean_for, stop_at }
 import ./trees { random_tree }
@@ -146,4 +146,19 @@ test "after pauses anywhere, a line to a label chooses it unless the stroke is c
       user.expect_labels_to_work(stops)
     }
   }
+}
+
+test "a pause is timed from a move that's earlier than the press, but not from such a tick" {
+  var user = User(editor(Options {}))
+  user.press(400.0, 300.0, after: 1s)
+  var still = copy user
+  user.menu.move_to(Sample(400.0, 260.0, 500ms))
+  expect user.menu.next_tick() == 800ms
+  user.menu.tick(799ms)
+  expect user.centers().is_empty()
+  user.menu.tick(800ms)
+  expect user.centers() == [(400.0, 300.0)] and user.highlighted() == "save"
+
+  still.menu.tick(500ms)
+  expect still.menu.next_tick() == 1300ms
 }

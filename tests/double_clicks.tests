@@ -46,3 +46,12 @@ test "a closed menu ignores clicks within a dead zone and under one pause of the
   expect user.click(x, 220.0, after) == if is_ignored { :canceled } else { :pending }
   expect user.menu.is_open() != is_ignored
 }
+
+test "Enter isn't a release, so a click after it is a double click only with the one before" {
+  var user = User()
+  expect user.click(400.0, 300.0) == :pending
+  expect user.keys([:toward(:north), :enter]) == :chosen("save")
+  var other = copy user
+  expect user.click(400.0, 220.0, 100ms) == :pending and user.centers() == [(400.0, 220.0)]
+  expect other.click(400.0, 300.0, 100ms) == :canceled and not other.menu.is_open()
+}

@@ -56,3 +56,12 @@ test "disabling shows at once, and canceling closes the menu" {
   user.menu.cancel()
   expect not user.menu.is_open() and user.menu.view() is none
 }
+
+test "opening the menu drops a stroke and its rings, and that stroke's release chooses nothing" {
+  var user = User.in_ring()
+  user.pause_at(480.0, 300.0)
+  user.menu.open_at(200.0, 200.0, user.screen)
+  expect user.centers() == [(200.0, 200.0)] and user.highlighted() is none
+  user.at = Point { x: 200.0, y: 120.0 }
+  expect user.release() == :pending and user.click(200.0, 120.0) == :chosen("save")
+}

@@ -253,3 +253,32 @@ test "a pause just out of reach doesn't open a submenu as the pointer comes back
   user.draw_to(480.0, 300.0)
   expect user.centers().size == if has_paused { 2 } else { 1 }
 }
+
+// This is a clean stroke for Plain, and it ends on Edit.
+test "a pause opens no submenu while a clean stroke has a long leg, even within reach" {
+  var user = in_ring()
+  for (x, y) in [(640.0, 300.0), (640.0, 400.0)] { user.draw_to(x, y) }
+  user.pause_at(560.0, 320.0)
+  user.expect_dismissal([(400.0, 300.0)])
+}
+
+// From the press, these legs lead to Paste, which is no command.
+test "a long leg toward a submenu doesn't cancel a stroke that ends in the last ring's reach" {
+  var user = in_ring(), expert = User(with_reach())
+  user.pause_at(480.0, 300.0)
+  for (x, y) in [(640.0, 300.0), (640.0, 380.0)] { user.draw_to(x, y) }
+  expect user.centers() == [(400.0, 300.0), (480.0, 300.0)] and user.highlighted() == "clear"
+  expect user.release() == :chosen("clear")
+  expect expert.drag([(400.0, 300.0), (640.0, 300.0), (640.0, 380.0)]) == :canceled
+}
+
+// The leg that's drawn is within the reach in the first case, and longer in the second.
+test "after going back, the first leg is measured from the ring's center" {
+  (back, corner, outcome) =
+    each((415.0, 610.0, Outcome.canceled), (385.0, 590.0, Outcome.chosen("copy")))
+  var user = in_ring()
+  user.draw_to(330.0, 300.0)
+  user.pause_at(back, 300.0)
+  for y in [300.0, 220.0] { user.draw_to(corner, y) }
+  expect user.release() == outcome
+}

@@ -1,6 +1,6 @@
 // Which releases leave a menu open, with the `stays_open` option.
 
-import markingmenu { Options }
+import markingmenu { Options, Point }
 import ./user { User, editor }
 
 test "a click opens the menu, and two more choose a submenu's command" {
@@ -133,4 +133,12 @@ test "a stroke that's refused still closes the menu" {
   expect not user.menu.is_open()
   expect user.drag([(400.0, 300.0), (438.0, 208.0)]) == :ambiguous("save", "print")
   expect not user.menu.is_open()
+}
+
+test "after a warp at the left edge, a submenu that stays open is under the real pointer" {
+  var user = User.in_ring(editor(), x: 5.0)
+  user.at = Point { x: 120.0, y: 300.0 }
+  user.menu.warp_to(user.sample())
+  user.draw_to(200.0, 300.0)
+  expect user.release() == :pending and user.centers() == [(120.0, 300.0), (200.0, 300.0)]
 }

@@ -1,0 +1,19 @@
+// How a corner opens a submenu's ring, with no pause.
+
+import markingmenu { Menu, command, submenu }
+import ./user { User }
+
+// The jog is due northeast, so for a moment it's a corner on the way to Case.
+test "a ring that a corner opened closes again if that was only a jog in a line" {
+  cases = submenu("case", "Case", [command("upper", "Upper", :east)], :northeast)
+  var user = User(Menu([command("save", "Save", :north), submenu("edit", "Edit", [cases], :east)]))
+  user.press(400.0, 300.0)
+  has_ring = each(true, false)
+  if has_ring { user.wait(400ms) }
+  for (x, y) in [(540.0, 300.0), (556.0, 288.0), (696.0, 288.0)] { user.draw_to(x, y) }
+  if has_ring {
+    expect user.centers().size == 1 and user.highlighted() == "edit"
+  }
+
+  expect user.release() == :unfinished("edit")
+}
