@@ -148,7 +148,7 @@ fn release_in_ring(edit menu: Menu, active: Gesture, last: Sample) -> Outcome {
     heading = ended.heading_from(hub)
     every a in 0..ring.slots.size {
       every b in 0..a {
-        if wedge.is_in_reach(ring, a, heading) and wedge.is_in_reach(ring, b, heading) {
+        if wedge.is_candidate(ring, a, heading) and wedge.is_candidate(ring, b, heading) {
           result is :ambiguous(_, _)
         }
       }

@@ -988,11 +988,11 @@ pub spec fn is_aim_in_rings(aim: Aim, layout: Layout, hubs: [Hub], stroke: Strok
   heading = hub.origin.heading_to(stroke.tip)
   match aim {
     :center | :out_of_reach => false
-    :nothing => every slot in 0..ring.slots.size { not wedge.is_in_reach(ring, slot, heading) }
+    :nothing => every slot in 0..ring.slots.size { not wedge.is_candidate(ring, slot, heading) }
     :item(place) => place.ring == hub.ring and wedge.is_in_wedge(ring, place.slot, heading)
     :tied(a, b) => a != b
       and [a, b].all(
-        place => place.ring == hub.ring and wedge.is_in_reach(ring, place.slot, heading)
+        place => place.ring == hub.ring and wedge.is_candidate(ring, place.slot, heading)
       )
   }
 }

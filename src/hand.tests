@@ -73,11 +73,11 @@ pub fn Hand.draw(self, way: [Compass], edit rng: random.Rng) -> List<Point> {
   exact = zigzag(legs)
   var points = List<Point>()
   for at in 0..exact.size {
-    reach = min(@rounding, min(at, exact.size - 1 - at))
+    span = min(@rounding, min(at, exact.size - 1 - at))
     var total = Point { x: 0.0, y: 0.0 }
-    for near in exact[at - reach..=at + reach] { total = total + near }
+    for near in exact[at - span..=at + span] { total = total + near }
     shake = Point { x: spread(edit rng, @tremor), y: spread(edit rng, @tremor) }
-    points.push(total / F64(2 * reach + 1) + shake)
+    points.push(total / F64(2 * span + 1) + shake)
   }
 
   points

@@ -11,7 +11,9 @@ pub data Options {
   pause: Duration = 300ms,
   // Whether a click, or a release on a submenu, leaves the menu open.
   stays_open: Bool = false,
-  // How far from the last ring's center a stroke can end without being canceled. None is no limit.
+  // How far the pointer can be from the last ring's center, and how long a leg can be. Out of
+  // reach, nothing is highlighted, no submenu opens and a release is canceled. A quick stroke or a
+  // clean one is also canceled if any of its legs is longer than this. None is no limit.
   reach: F64? = none,
 }
 

@@ -96,13 +96,13 @@ fn even_miss(leg: Leg) -> F64 { min(17.5, 11.5 + 150.0 * leg.bow / leg.length) }
 const strict_miss = 15.0
 
 // Whether these legs are a way to an item: there's one for each choice from the root down, and
-// each is in reach of the item that it chooses, and bows by no more than a fifth of its length.
+// each could mean the item that it chooses, and bows by no more than a fifth of its length.
 pub spec fn leads_to(layout: Layout, root: Size, legs: [Leg], place: Place) -> Bool {
   claim if result { place.ring >= root }
 
   leg = legs.last() else return false
   layout.has(place)
-    and wedge.is_in_reach(layout.rings[place.ring], place.slot, leg.heading)
+    and wedge.is_candidate(layout.rings[place.ring], place.slot, leg.heading)
     and not leg.bow > 0.2 * leg.length
     and if place.ring == root {
       legs.size == 1
@@ -362,15 +362,15 @@ fn fits_of_outline(layout: Layout, root: Size, legs: [Leg], dead_zone: F64) -> L
 
   misfit = corner_cost * legs.sum(leg => leg.length) * F64(legs.size - 1)
   start = Progress { hubs: [], misfit, is_tidy: true, is_even: true, is_strict: true }
-  var reached = choices(layout, root, root, legs[..1], dead_zone, start)
+  var found = choices(layout, root, root, legs[..1], dead_zone, start)
   for count in 2..legs.size + 1 {
     // It has a fit for each item that the legs so far lead to.
-    invariant lists_all(reached, layout, root, legs[..count - 1], dead_zone)
+    invariant lists_all(found, layout, root, legs[..count - 1], dead_zone)
 
-    reached = further(layout, root, reached, legs[..count], dead_zone)
+    found = further(layout, root, found, legs[..count], dead_zone)
   }
 
-  reached
+  found
 }
 
 // Whether there's a fit for each item that some legs lead to, and for nothing else.
@@ -383,18 +383,18 @@ spec fn lists_all(all: [Fit], layout: Layout, root: Size, legs: [Leg], dead_zone
 }
 
 // Takes the fits of all the legs but the last, and follows that one into each submenu among them.
-fn further(layout: Layout, root: Size, reached: [Fit], legs: [Leg], dead_zone: F64) -> List<Fit> {
+fn further(layout: Layout, root: Size, earlier: [Fit], legs: [Leg], dead_zone: F64) -> List<Fit> {
   proved require legs.size >= 2
-    and lists_all(reached, layout, root, legs[..legs.size - 1], dead_zone)
+    and lists_all(earlier, layout, root, legs[..legs.size - 1], dead_zone)
   claim lists_all(result, layout, root, legs, dead_zone)
 
   var all = List<Fit>()
-  for at, fit in reached {
+  for at, fit in earlier {
     invariant every found in all { describes(found, layout, root, legs, dead_zone) }
     invariant every place: Place {
       every done in 0..at {
         if leads_to(layout, root, legs, place)
-            and layout.rings[place.ring].parent == reached[done].item {
+            and layout.rings[place.ring].parent == earlier[done].item {
           any found in all { found.item == place }
         }
       }
@@ -450,7 +450,7 @@ fn choices(
 
   leg = legs[legs.size - 1]
   if leg.bow > greatest_bow * leg.length { return [] }
-  slots = wedge.slots_in_reach(layout.rings[ring], leg.heading)
+  slots = wedge.candidates(layout.rings[ring], leg.heading)
   is_tidy = so_far.is_tidy
     and slots.size == 1
     and leg.bow <= tidy_bow * dead_zone

@@ -48,7 +48,7 @@ test "a leg between two wedges is a tie" {
 }
 
 // The first wedge that's found to tie with the nearest is a command's, which leads nowhere.
-test "a leg that's in reach of three items is a tie between the two that lead on" {
+test "a leg that could mean three items is a tie between the two that lead on" {
   var crowd = List.filled_by(130, n => Item { id: "{n}", label: "" })
   plain = Layout([Item { id: "top", label: "", items: crowd }])
   for at, slot in plain.rings[1].slots {

@@ -16,9 +16,9 @@ pub type Stroke {
   pub readonly points: List<Point>,
   // The position of the point from which it's read. What comes before that is only a trail.
   pub readonly first: Size,
-  // The length of the path from there in whole strides, and the furthest that it has reached.
+  // The length of the path from there in whole strides, and its greatest distance from there.
   length: F64,
-  reach: F64,
+  furthest: F64,
   // The position of the point at which the latest stride began.
   stride_start: Size,
 } where first <= stride_start and stride_start < points.size - 1
@@ -77,7 +77,7 @@ pub fn Stroke.new(start: Point, dead_zone: F64) -> Stroke {
     points: [start, start],
     first: 0,
     length: 0.0,
-    reach: 0.0,
+    furthest: 0.0,
     stride_start: 0,
   }
 }
@@ -95,7 +95,7 @@ pub fn Stroke.extend(edit self, to: Point) {
   claim identical(@points[..], kept + [to] + if is_kept { [to][..] } else { [] })
 
   @tip = to
-  @reach = max(@reach, @points[@first].distance_to(to))
+  @furthest = max(@furthest, @points[@first].distance_to(to))
   last = @points.size - 1
   is_new = @points[@stride_start..last].all(point => point.distance_to(to) >= spacing * @dead_zone)
   @points[last] = to
@@ -120,7 +120,7 @@ pub fn Stroke.cut_back(edit self, position: Size) {
   // Nothing is left of what came between.
   spec kept = (old @points).first_items(position + 1)
   claim identical(@points[..], kept + [@tip, @tip]) and @first == kept.size
-  claim identical((@length, @reach, @stride_start), (0.0, 0.0, @first))
+  claim identical((@length, @furthest, @stride_start), (0.0, 0.0, @first))
   claim identical((@start, @tip, @dead_zone), (old @start, old @tip, old @dead_zone))
 
   trail = @points.first_items(position + 1)
@@ -129,7 +129,7 @@ pub fn Stroke.cut_back(edit self, position: Size) {
     points: trail + [@tip, @tip],
     first: trail.size,
     length: 0.0,
-    reach: 0.0,
+    furthest: 0.0,
     stride_start: trail.size,
   }
 }
@@ -376,9 +376,9 @@ pub spec fn Stroke.spares_straight_stretches(self, legs: [Leg]) -> Bool {
   }
 }
 
-// No leg is longer than twice the reach, so this path is at least twice as long as its legs would
+// No leg is longer than twice `furthest`, so this path is at least twice as long as its legs would
 // be. Ruling it out at once keeps a sample cheap, however long someone wanders in a ring.
-fn Stroke.is_scribble(self, most_legs: Size) -> Bool { @length > 4.0 * @reach * F64(most_legs) }
+fn Stroke.is_scribble(self, most_legs: Size) -> Bool { @length > 4.0 * @furthest * F64(most_legs) }
 
 // Whether a leg goes back to where the one before it began. That's a change of mind and not a
 // corner.

@@ -29,9 +29,9 @@ pub spec fn is_in_wedge(ring: Ring, slot: Int, heading: Angle) -> Bool {
   }
 }
 
-// Whether a heading is toward some item, and no item is over a fifth nearer to it than this one.
-// That's the item's wedge, and the strips on either side.
-pub spec fn is_in_reach(ring: Ring, slot: Int, heading: Angle) -> Bool {
+// Whether a heading could mean this item, being in its wedge or in a strip on either side. It has
+// to be toward some item, and no item may be over a fifth nearer to it than this one.
+pub spec fn is_candidate(ring: Ring, slot: Int, heading: Angle) -> Bool {
   item = ring.slots.get(slot) else return false
   (any at in 0..ring.slots.size { is_toward(ring, at, heading) }) and every other in ring.slots {
     5 * angle.gap(item.direction, heading) <= 6 * angle.gap(other.direction, heading)
@@ -44,12 +44,12 @@ pub fn target(ring: Ring, heading: Angle) -> Target {
   }
 
   claim match result {
-    :blank => every slot in 0..ring.slots.size { not is_in_reach(ring, slot, heading) }
-    :inside(chosen) => is_in_reach(ring, chosen, heading) and every slot in 0..ring.slots.size {
-      slot == chosen or not is_in_reach(ring, slot, heading)
+    :blank => every slot in 0..ring.slots.size { not is_candidate(ring, slot, heading) }
+    :inside(chosen) => is_candidate(ring, chosen, heading) and every slot in 0..ring.slots.size {
+      slot == chosen or not is_candidate(ring, slot, heading)
     }
-    :between(a, b) => is_in_reach(ring, a, heading)
-      and is_in_reach(ring, b, heading)
+    :between(a, b) => is_candidate(ring, a, heading)
+      and is_candidate(ring, b, heading)
       and every slot in 0..ring.slots.size { miss(ring, a, heading) <= miss(ring, slot, heading) }
   }
 
@@ -87,10 +87,10 @@ pub fn target(ring: Ring, heading: Angle) -> Target {
 }
 
 // Returns every slot that a heading could mean. In a crowded ring there may be more than two.
-pub fn slots_in_reach(ring: Ring, heading: Angle) -> List<Size> {
-  claim every slot in result { is_in_reach(ring, slot, heading) }
+pub fn candidates(ring: Ring, heading: Angle) -> List<Size> {
+  claim every slot in result { is_candidate(ring, slot, heading) }
   claim every slot in 0..ring.slots.size {
-    if is_in_reach(ring, slot, heading) { result.has(slot) }
+    if is_candidate(ring, slot, heading) { result.has(slot) }
   }
 
   claim every slot in result { is_in_wedge(ring, slot, heading) == (result.size == 1) }
@@ -103,7 +103,7 @@ pub fn slots_in_reach(ring: Ring, heading: Angle) -> List<Size> {
       var slots = List<Size>()
       for slot in 0..ring.slots.size {
         invariant every done in 0..slot {
-          if is_in_reach(ring, done, heading) { slots.has(done) }
+          if is_candidate(ring, done, heading) { slots.has(done) }
         }
 
         if 5 * miss(ring, slot, heading) <= 6 * least { slots.push(slot) }
@@ -120,7 +120,7 @@ fn miss(ring: Ring, slot: Size, heading: Angle) -> Angle {
   angle.gap(ring.slots[slot].direction, heading)
 }
 
-// How far a wedge reaches to each side of its item's direction.
+// How far a wedge spreads to each side of its item's direction.
 pub data Extent { before: Angle, after: Angle }
 
 // Whether the headings that are in a slot's wedge are those in this extent, give or take its edges.
@@ -201,7 +201,7 @@ fn extent_between(previous: Spoke, direction: Angle, next: Spoke) -> Extent {
   }
 }
 
-// Returns how far a wedge can reach toward a neighbor, and how far away from it. Two items leave a
+// Returns how far a wedge can spread toward a neighbor, and how far away from it. Two items leave a
 // strip between them, where a heading fits both equally well. So does a heading that's far to one
 // side of two that are close together.
 fn room(neighbor: Spoke, space: Angle) -> (Size, Size) {
