@@ -589,11 +589,11 @@ pub spec fn are_at_turns(hubs: [Hub], base: Int, legs: [Leg]) -> Bool {
     and every at in 1..hubs.size - base { identical(hubs[base + at].origin, legs[at].from) }
 }
 
-// Moves the rings to the stroke's corners, if it's a mark that has got ahead of them, or a clean
+// Moves the rings to the stroke's corners, if it's a mark that has got ahead of them, or a graded
 // one that they disagree with. They can disagree after a pause partway along a leg.
 //
 // A pause shows the user where they are, so the rings that it left stay until a corner is drawn.
-// The exception is a strictly clean stroke for a command, which has to work wherever it pauses.
+// The exception is a clean stroke for a command, which has to work wherever it pauses.
 fn follow_mark(
   edit hubs: List<Hub>,
   base: [Hub],
@@ -618,10 +618,10 @@ fn follow_mark(
   match read_from(layout, base, stroke) {
     :unreadable => {}
     :found(fit) => {
-      is_overruled = fit.is_clean()
+      is_overruled = fit.standards.is_graded()
         and not has_far_corner(reach, fit.hubs)
         and not agrees(fit, layout, hubs, stroke, reach)
-        and ((fit.is_strictly_clean() and ends_on_command(fit, layout, stroke))
+        and ((fit.standards.is_clean() and ends_on_command(fit, layout, stroke))
           or has_new_corner(fit, fit.hubs.size - 1, stroke, last_pause)
           or hubs.size > last_pause.hubs.size)
       if is_overruled {
@@ -1028,14 +1028,14 @@ pub spec fn is_clean_stroke(
   legs.size > 0
     and layout.has(place)
     and layout.slot(place).opens is none
-    and mark.is_cleanest_way(layout, root.ring, outlines, legs, stroke.dead_zone, place)
-    and mark.meets(layout, root.ring, legs, stroke.dead_zone, place, :strict)
+    and mark.is_best_graded_way(layout, root.ring, outlines, legs, stroke.dead_zone, place)
+    and mark.meets(layout, root.ring, legs, stroke.dead_zone, place, :in_margin)
     and (every hub in base { not stroke.ends_near(hub.origin) })
     and (every leg in legs { not stroke.ends_near(leg.from) })
     and wedge.is_in_wedge(layout.rings[place.ring], place.slot, center.heading_to(stroke.tip))
 }
 
-// Returns a stroke's reading, if it's a strictly clean mark for a command. Besides having straight,
+// Returns a stroke's reading, if it's a clean mark for a command. Besides having straight,
 // well-aimed legs, it has to end in the command's wedge, and clear of every center on the way.
 pub fn clean_mark(layout: Layout, base: [Hub], stroke: Stroke) -> Fit? {
   proved require base.size > 0 and mark.are_in(base, layout)
@@ -1049,7 +1049,7 @@ pub fn clean_mark(layout: Layout, base: [Hub], stroke: Stroke) -> Fit? {
 
   claim if result is some(fit) {
     any legs in offered {
-      mark.is_clean_for(layout, root, legs, stroke.dead_zone, fit.item)
+      mark.is_graded_for(layout, root, legs, stroke.dead_zone, fit.item)
     }
   }
 
@@ -1069,5 +1069,5 @@ pub fn clean_mark(layout: Layout, base: [Hub], stroke: Stroke) -> Fit? {
   }
 
   :found(fit) = read_from(layout, base, stroke) else return none
-  if fit.is_strictly_clean() and ends_on_command(fit, layout, stroke) { fit } else { none }
+  if fit.standards.is_clean() and ends_on_command(fit, layout, stroke) { fit } else { none }
 }

@@ -3,9 +3,10 @@
 
 part proofs/mark
 
-import ./angle { Angle }
+import ./angle
 import ./layout { Layout, Place, top_ring }
 import ./point { Point }
+import ./standards { Standard, Standards, all_met, leg_meets, none_met }
 import ./stroke { Leg, Stroke }
 import ./wedge
 
@@ -34,29 +35,7 @@ pub data Fit {
   hubs: List<Hub>,
   // About how far the stroke is from this item's ideal one, as a distance.
   misfit: F64,
-  // Which of the standards all its legs meet.
-  is_tidy: Bool,
-  is_even: Bool,
-  is_strict: Bool,
-}
-
-// A stroke is read as clean if all its legs are tidy, or if they're all even. Tidy legs are fairly
-// straight, well aimed and long enough. Even ones have the shape that README.md promises for. Their
-// length and aim get more room, since a corner isn't found exactly where it was drawn. Tidy legs
-// can't have that room, or a hurried hand would be misread more often.
-//
-// Both take in strokes that are rougher than README.md's limits. Strict legs are within those, but
-// for a small margin.
-pub type Standard = tidy | even | strict
-
-pub fn Fit.is_clean(self) -> Bool { @is_tidy or @is_even }
-
-// It takes this to overrule what a pause has shown.
-pub fn Fit.is_strictly_clean(self) -> Bool { @is_clean() and @is_strict }
-
-// A fit only competes with those of its own grade. Several even legs can pass for a tidy one.
-pub fn Fit.grade(self) -> Int {
-  if @is_even { 2 } else if @is_tidy { 1 } else { 0 }
+  standards: Standards,
 }
 
 // `tied` has the best fit first.
@@ -75,25 +54,6 @@ const aim_cost = 0.15
 
 // A reading has to beat the others by this factor.
 const lead = 1.2
-
-// A tidy leg bows by no more than this many dead zones, and is no more than 11.25 degrees off. The
-// bow doesn't grow with the leg, so that a clean stroke can't pass through the wrong wedge.
-const tidy_bow = 0.4
-const tidy_miss = angle.eighth_turn / 4
-
-// It's also this many dead zones long. The corner before a shorter one is hard to place, and would
-// nudge an open ring just as the pointer left its center.
-const tidy_length = 1.5
-
-// An even leg may have lost a little at each end.
-const even_length = 1.25
-
-// Returns how many degrees off an even leg may be. Beside a curve, a gentle corner may be found
-// well along the leg, which tilts it.
-fn even_miss(leg: Leg) -> F64 { min(17.5, 11.5 + 150.0 * leg.bow / leg.length) }
-
-// A strict leg is no more than this many degrees off.
-const strict_miss = 15.0
 
 // Whether these legs are a way to an item: there's one for each choice from the root down, and
 // each could mean the item that it chooses, and bows by no more than a fifth of its length.
@@ -135,14 +95,17 @@ pub spec fn meets(
     }
 }
 
-spec fn leg_meets(leg: Leg, miss: Angle, dead_zone: F64, standard: Standard) -> Bool {
-  match standard {
-    :tidy =>
-      miss <= angle.full_turn / 32 and leg.length >= 1.5 * dead_zone and leg.bow <= 0.4 * dead_zone
-    :even => leg.is_even
-      and leg.length >= 1.25 * dead_zone
-      and angle.degrees(miss) <= min(17.5, 11.5 + 150.0 * leg.bow / leg.length)
-    :strict => leg.is_smooth and angle.degrees(miss) <= 15.0
+spec fn standards_met(
+  layout: Layout,
+  root: Size,
+  legs: [Leg],
+  dead_zone: F64,
+  place: Place,
+) -> Standards {
+  Standards {
+    is_even: meets(layout, root, legs, dead_zone, place, :even),
+    is_tidy: meets(layout, root, legs, dead_zone, place, :tidy),
+    is_in_margin: meets(layout, root, legs, dead_zone, place, :in_margin),
   }
 }
 
@@ -157,7 +120,7 @@ pub spec fn grade_for(
   if meets(layout, root, legs, dead_zone, place, :tidy) { 1 } else { 0 }
 }
 
-pub spec fn is_clean_for(
+pub spec fn is_graded_for(
   layout: Layout,
   root: Size,
   legs: [Leg],
@@ -170,9 +133,7 @@ pub spec fn is_clean_for(
 // Whether a fit says the truth about some legs.
 pub spec fn describes(fit: Fit, layout: Layout, root: Size, legs: [Leg], dead_zone: F64) -> Bool {
   leads_to(layout, root, legs, fit.item)
-    and fit.is_tidy == meets(layout, root, legs, dead_zone, fit.item, :tidy)
-    and fit.is_even == meets(layout, root, legs, dead_zone, fit.item, :even)
-    and fit.is_strict == meets(layout, root, legs, dead_zone, fit.item, :strict)
+    and fit.standards == standards_met(layout, root, legs, dead_zone, fit.item)
     and are_from(fit.hubs, layout, root)
     and are_at_corners(fit.hubs, legs)
     and fit.hubs[legs.size - 1].ring == fit.item.ring
@@ -198,8 +159,8 @@ pub spec fn singles_out(layout: Layout, root: Size, legs: [Leg], place: Place) -
     and every other: Place { other == place or not leads_to(layout, root, legs, other) }
 }
 
-// Whether these legs are clean for an item, and no other outline is as clean for any.
-pub spec fn is_cleanest_way(
+// Whether these legs are graded for an item, and no other outline has as high a grade for any.
+pub spec fn is_best_graded_way(
   layout: Layout,
   root: Size,
   outlines: [List<Leg>],
@@ -207,7 +168,7 @@ pub spec fn is_cleanest_way(
   dead_zone: F64,
   place: Place,
 ) -> Bool {
-  is_clean_for(layout, root, legs, dead_zone, place) and every outline in outlines {
+  is_graded_for(layout, root, legs, dead_zone, place) and every outline in outlines {
     every other: Place {
       identical(outline[..], legs)
         or grade_for(layout, root, outline, dead_zone, other)
@@ -241,10 +202,10 @@ pub fn read_mark(layout: Layout, root: Size, stroke: Stroke) -> Reading {
       and any legs in offered { describes(b, layout, root, legs, dead_zone) }
   }
 
-  // A clean stroke is read as its item, whatever the scores are.
+  // The only way of the best grade is read as its item, whatever the scores are.
   claim every legs in offered {
     every place: Place {
-      if is_cleanest_way(layout, root, offered, legs, dead_zone, place) {
+      if is_best_graded_way(layout, root, offered, legs, dead_zone, place) {
         result is :found(best)
           and best.item == place
           and describes(best, layout, root, legs, dead_zone)
@@ -258,16 +219,16 @@ pub fn read_mark(layout: Layout, root: Size, stroke: Stroke) -> Reading {
   reading
 }
 
-// A fit that isn't clean never competes with one that is. The cost of a corner grows with the whole
-// stroke, so a clean leg between long ones could otherwise pass for a slip of the hand, but only
+// A fit never competes with one of a higher grade. The cost of a corner grows with the whole
+// stroke, so an even leg between long ones could otherwise pass for a slip of the hand, but only
 // when no ring was there to show it.
 pub fn contenders(layout: Layout, root: Size, stroke: Stroke) -> List<Fit> {
   proved require root < layout.rings.size
   claim are_contenders(result, layout, root, stroke.outlines(layout.depth), stroke.dead_zone)
 
   var all = fits(layout, root, stroke)
-  best = all.map(fit => fit.grade()).max() else return all
-  all.retain(fit => fit.grade() == best)
+  best = all.map(fit => fit.standards.grade()).max() else return all
+  all.retain(fit => fit.standards.grade() == best)
   all
 }
 
@@ -279,9 +240,10 @@ spec fn are_contenders(
   outlines: [List<Leg>],
   dead_zone: F64,
 ) -> Bool {
-  best = all.first()?.grade() else 0
+  best = all.first()?.standards.grade() else 0
   (every fit in all {
-    fit.grade() == best and any legs in outlines { describes(fit, layout, root, legs, dead_zone) }
+    fit.standards.grade() == best
+      and any legs in outlines { describes(fit, layout, root, legs, dead_zone) }
   })
     and every legs in outlines {
       every place: Place {
@@ -361,7 +323,7 @@ fn fits_of_outline(layout: Layout, root: Size, legs: [Leg], dead_zone: F64) -> L
   claim lists_all(result, layout, root, legs, dead_zone)
 
   misfit = corner_cost * legs.sum(leg => leg.length) * F64(legs.size - 1)
-  start = Progress { hubs: [], misfit, is_tidy: true, is_even: true, is_strict: true }
+  start = Progress { hubs: [], misfit, standards: all_met }
   var found = choices(layout, root, root, legs[..1], dead_zone, start)
   for count in 2..legs.size + 1 {
     // It has a fit for each item that the legs so far lead to.
@@ -401,14 +363,7 @@ fn further(layout: Layout, root: Size, earlier: [Fit], legs: [Leg], dead_zone: F
     }
 
     ring = layout.slot(fit.item).opens else continue
-    so_far = Progress {
-      hubs: fit.hubs,
-      misfit: fit.misfit,
-      is_tidy: fit.is_tidy,
-      is_even: fit.is_even,
-      is_strict: fit.is_strict,
-    }
-
+    so_far = Progress { hubs: fit.hubs, misfit: fit.misfit, standards: fit.standards }
     all.append(choices(layout, root, ring, legs, dead_zone, so_far))
   }
 
@@ -416,7 +371,7 @@ fn further(layout: Layout, root: Size, earlier: [Fit], legs: [Leg], dead_zone: F
 }
 
 // What the legs so far add up to.
-type Progress { hubs: [Hub], misfit: F64, is_tidy: Bool, is_even: Bool, is_strict: Bool }
+type Progress { hubs: [Hub], misfit: F64, standards: Standards }
 
 // Returns the items of a ring that the last leg could mean. There are several if it runs between
 // wedges.
@@ -432,13 +387,11 @@ fn choices(
   proved require are_from(so_far.hubs, layout, root)
     and are_at_corners(so_far.hubs, legs[..legs.size - 1])
   proved require if ring == root {
-    legs.size == 1 and so_far.is_tidy and so_far.is_even and so_far.is_strict
+    legs.size == 1 and so_far.standards == all_met
   } else {
     layout.rings[ring].parent is some(parent)
       and leads_to(layout, root, legs[..legs.size - 1], parent)
-      and so_far.is_tidy == meets(layout, root, legs[..legs.size - 1], dead_zone, parent, :tidy)
-      and so_far.is_even == meets(layout, root, legs[..legs.size - 1], dead_zone, parent, :even)
-      and so_far.is_strict == meets(layout, root, legs[..legs.size - 1], dead_zone, parent, :strict)
+      and so_far.standards == standards_met(layout, root, legs[..legs.size - 1], dead_zone, parent)
   }
 
   claim every fit in result { describes(fit, layout, root, legs, dead_zone) }
@@ -451,12 +404,6 @@ fn choices(
   leg = legs[legs.size - 1]
   if leg.bow > greatest_bow * leg.length { return [] }
   slots = wedge.candidates(layout.rings[ring], leg.heading)
-  is_tidy = so_far.is_tidy
-    and slots.size == 1
-    and leg.bow <= tidy_bow * dead_zone
-    and leg.length >= tidy_length * dead_zone
-  is_even =
-    so_far.is_even and slots.size == 1 and leg.is_even and leg.length >= even_length * dead_zone
   slots.map(slot => {
     item = Place { ring, slot }
     miss = angle.gap(layout.slot(item).direction, leg.heading)
@@ -464,12 +411,11 @@ fn choices(
       item,
       hubs: so_far.hubs + [Hub { ring, origin: leg.from, position: leg.first }],
       misfit: so_far.misfit + leg.bow + aim_cost * leg.length * angle.radians(miss),
-      is_tidy: is_tidy and miss <= tidy_miss,
-      is_even: is_even and angle.degrees(miss) <= even_miss(leg),
-      is_strict: so_far.is_strict
-        and slots.size == 1
-        and leg.is_smooth
-        and angle.degrees(miss) <= strict_miss,
+      standards: if slots.size == 1 {
+        so_far.standards.after(leg, miss, dead_zone)
+      } else {
+        none_met
+      },
     }
   })
 }

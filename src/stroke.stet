@@ -25,8 +25,7 @@ pub type Stroke {
   claim identical(@points[0], @start) and identical(@points[@points.size - 1], @tip)
 
 // A piece of a stroke between two corners. `first` and `last` are their positions among its points,
-// and `bow` is the furthest that it strays from straight. It's even if it's straight or one gentle
-// curve, and smooth if it bends no more than a clean stroke's leg may.
+// and `bow` is the furthest that it strays from straight.
 pub data Leg {
   first: Size,
   last: Size,
@@ -34,8 +33,11 @@ pub data Leg {
   heading: Angle,
   length: F64,
   bow: F64,
-  is_even: Bool,
-  is_smooth: Bool,
+  // The part of two standards that doesn't depend on the menu (see standards.stet). An even shape
+  // is straight or one gentle curve, and one that's in the margin bends no more than README.md
+  // allows.
+  is_shape_even: Bool,
+  is_shape_in_margin: Bool,
 }
 
 // Points are kept this many dead zones apart.
@@ -62,12 +64,12 @@ const straight_bow = 0.075
 const even_bow = 0.3
 const even_wobble = 0.11
 
-// Apart from its corners, a smooth leg bows by no more than this many dead zones. It also turns by
-// no more than this many degrees, at any point that's this many dead zones from both ends. The
-// tightest clean curve turns by 15.2, and whole pixels add a few more.
-const smooth_bow = 0.25
-const smooth_turn = 20.0
-const smooth_arm = 0.75
+// Apart from its corners, a leg that's in the margin bows by no more than this many dead zones. It
+// also turns by no more than this many degrees, at any point that's this many dead zones from both
+// ends. The tightest clean curve turns by 15.2, and whole pixels add a few more.
+const margin_bow = 0.25
+const margin_turn = 20.0
+const margin_arm = 0.75
 
 pub fn Stroke.new(start: Point, dead_zone: F64) -> Stroke {
   Stroke {
@@ -280,8 +282,8 @@ fn Stroke.add_cut(self, edit ends: List<Size>) -> Bool {
     corner = @sharpest_corner(ends[at - 1], ends[at]) else continue
     if best is some((next, cut)) {
       // The curve of a short leg can be sharper than a jog between long ones, so even pieces wait.
-      is_even = @leg(ends[at - 1], ends[at]).is_even
-      is_best_even = @leg(ends[next - 1], ends[next]).is_even
+      is_even = @leg(ends[at - 1], ends[at]).is_shape_even
+      is_best_even = @leg(ends[next - 1], ends[next]).is_shape_even
       is_better = if is_even == is_best_even { corner.detour > cut.detour } else { is_best_even }
       if not is_better { continue }
     }
@@ -452,10 +454,10 @@ fn Stroke.leg(self, first: Size, last: Size) -> Leg {
   middle_to = piece.first_where(point => point.distance_to(to) <= length / 5.0) else to
 
   // A short leg has to be nearly straight to be even, or a rounded corner would pass for one.
-  is_even = bow <= even_bow * @dead_zone
+  is_shape_even = bow <= even_bow * @dead_zone
     and bow <= (length - 0.5 * @dead_zone) / 8.0
     and wobble(piece, from, to) <= even_wobble * @dead_zone
-  is_smooth = bow <= even_bow * @dead_zone and @is_smooth(first, last)
+  is_shape_in_margin = bow <= even_bow * @dead_zone and @is_shape_in_margin(first, last)
   Leg {
     first,
     last,
@@ -463,13 +465,13 @@ fn Stroke.leg(self, first: Size, last: Size) -> Leg {
     heading: middle_from.heading_to(middle_to),
     length,
     bow,
-    is_even,
-    is_smooth,
+    is_shape_even,
+    is_shape_in_margin,
   }
 }
 
 // The bow isn't enough to go by, since two short lines at an angle can bow as little as a curve.
-fn Stroke.is_smooth(self, first: Size, last: Size) -> Bool {
+fn Stroke.is_shape_in_margin(self, first: Size, last: Size) -> Bool {
   proved require first <= last < @points.size
 
   // A corner may be found a little way along the leg beside this one, so it's left out.
@@ -478,11 +480,11 @@ fn Stroke.is_smooth(self, first: Size, last: Size) -> Bool {
   if start < end < @points.size - 1 and not @is_piece(end - 1, end) { end -= 1 }
 
   (from, to) = (@points[start], @points[end])
-  most_bow = min(smooth_bow * @dead_zone, @points[first].distance_to(@points[last]) / 12.0)
-  least_cosine = smooth_turn.to_radians().cos()
+  most_bow = min(margin_bow * @dead_zone, @points[first].distance_to(@points[last]) / 12.0)
+  least_cosine = margin_turn.to_radians().cos()
   from == to or @points[start..=end].all(point => {
     (before, after) = (from.distance_to(point), point.distance_to(to))
-    is_kink = min(before, after) > smooth_arm * @dead_zone
+    is_kink = min(before, after) > margin_arm * @dead_zone
       and (point - from).dot(to - point) < least_cosine * before * after
     point.distance_to_line(from, to) <= most_bow and not is_kink
   })

@@ -121,5 +121,5 @@ test "a leg is even if it's straight or one gentle curve, and not if it snakes o
   (waves, bow, is_even) =
     each((1.0, 0.0, true), (1.0, -4.0, true), (2.0, 4.0, false), (1.0, 7.0, false))
   corners = List.filled_by(31, n => (4.0 * F64(n), bow * (6.0 * waves * F64(n)).to_radians().sin()))
-  expect through(corners).outlines(1)[0][0].is_even == is_even
+  expect through(corners).outlines(1)[0][0].is_shape_even == is_even
 }

@@ -2,8 +2,8 @@
 
 part of mark
 
-// Legs that are clean for an item lead to it, and to nothing else.
-pub proof fn clean_way_is_the_only_way(
+// Legs that are graded for an item lead to it, and to nothing else.
+pub proof fn graded_way_is_the_only_way(
   layout: Layout,
   root: Size,
   legs: [Leg],
@@ -11,14 +11,14 @@ pub proof fn clean_way_is_the_only_way(
   place: Place,
   other: Place,
 ) {
-  require is_clean_for(layout, root, legs, dead_zone, place)
+  require is_graded_for(layout, root, legs, dead_zone, place)
   claim leads_to(layout, root, legs, other) == (other == place)
   decreases legs.size
 
   if place.ring != root and layout.rings[place.ring].parent is some(parent) {
-    clean_way_is_the_only_way(layout, root, legs[..legs.size - 1], dead_zone, parent, parent)
+    graded_way_is_the_only_way(layout, root, legs[..legs.size - 1], dead_zone, parent, parent)
     if layout.has(other) and layout.rings[other.ring].parent is some(other_parent) {
-      clean_way_is_the_only_way(
+      graded_way_is_the_only_way(
         layout,
         root,
         legs[..legs.size - 1],
@@ -49,7 +49,7 @@ proof fn judged_fits(
 
   claim every legs in outlines {
     every place: Place {
-      if is_cleanest_way(layout, root, outlines, legs, dead_zone, place) {
+      if is_best_graded_way(layout, root, outlines, legs, dead_zone, place) {
         reading is :found(best)
           and best.item == place
           and describes(best, layout, root, legs, dead_zone)
@@ -60,12 +60,12 @@ proof fn judged_fits(
   prove every legs in outlines {
     every place: Place {
       every other: Place {
-        if is_clean_for(layout, root, legs, dead_zone, place) {
+        if is_graded_for(layout, root, legs, dead_zone, place) {
           leads_to(layout, root, legs, other) == (other == place)
         }
       }
     }
   } by {
-    clean_way_is_the_only_way(layout, root, legs, dead_zone, place, other)
+    graded_way_is_the_only_way(layout, root, legs, dead_zone, place, other)
   }
 }
