@@ -3,6 +3,7 @@
 
 part of markingmenu
 
+import ./src/clean
 import ./src/mark { Fit }
 import ./src/stroke { Leg, Stroke }
 
@@ -117,9 +118,9 @@ fn clean_stroke_ignores_time(
   proved require menu.state is not :open(_)
 
   spec tree = old menu.layout
-  spec base = [gesture.press_hub(result.0)]
+  spec base = [mark.press_hub(result.0)]
   claim identical(menu.layout, tree)
-  spec reading = gesture.clean_mark(tree, base, result.0)
+  spec reading = clean.clean_fit(tree, base, result.0)
   claim if reading is some(fit) {
     has_gone_back(result.1, fit)
       or if gesture.are_far_apart(old menu.options.reach, fit.hubs)
@@ -151,14 +152,7 @@ fn clean_shape_chooses_its_command(
   spec offered = result.0.outlines(tree.depth)
   claim every legs in offered {
     every place: Place {
-      if gesture.is_clean_stroke(
-        tree,
-        [gesture.press_hub(result.0)],
-        result.0,
-        offered,
-        legs,
-        place,
-      ) {
+      if clean.is_clean_stroke(tree, [mark.press_hub(result.0)], result.0, offered, legs, place) {
         result.1
           or if gesture.is_leg_too_long(old menu.options.reach, result.0, legs) {
             result.2 is :canceled
@@ -170,11 +164,11 @@ fn clean_shape_chooses_its_command(
   }
 
   (path, ended, outcome) = clean_stroke_ignores_time(edit menu, screen, first, steps, last)
-  reading = gesture.clean_mark(menu.layout, [gesture.press_hub(path)], path)
+  reading = clean.clean_fit(menu.layout, [mark.press_hub(path)], path)
   prove every legs in path.outlines(tree.depth) {
     if reading is some(fit)
         and fit.hubs.size == legs.size
-        and gesture.are_at_turns(fit.hubs, 0, legs) {
+        and mark.are_at_turns(fit.hubs, 0, legs) {
       gesture.is_leg_too_long(old menu.options.reach, path, legs)
         == (gesture.are_far_apart(old menu.options.reach, fit.hubs)
           or gesture.is_past_reach(old menu.options.reach, fit.hubs, path.tip))

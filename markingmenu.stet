@@ -10,8 +10,9 @@ must only panic explicitly
 
 part laws, open_laws, release_laws
 
+import ./src/aim { Aim }
 import ./src/angle
-import ./src/gesture { Aim, Gesture }
+import ./src/gesture { Gesture }
 import ./src/input
 import ./src/layout { Layout, Place, top_ring }
 import ./src/mark { Hub }

@@ -311,7 +311,7 @@ fn Menu.dawdle(edit self, points: [Point], chance: F64, edit rng: random.Rng) ->
 fn is_clean(menu: Menu, points: [Point]) -> Bool {
   var path = Stroke(points[0], menu.options.dead_zone)
   for at in points[1..] { path.extend(at) }
-  gesture.clean_mark(menu.layout, [gesture.press_hub(path)], path) is not none
+  clean.clean_fit(menu.layout, [mark.press_hub(path)], path) is not none
 }
 
 test "a clean stroke chooses the same command wherever it pauses" (seed: u32) {
@@ -400,7 +400,7 @@ fn User.wander(edit self, edit rng: random.Rng) {
 fn User.has_clean_stroke(self) -> Bool {
   :drawing(active) = @menu.state else return false
   active.clean_whole(@menu.layout) is not none
-    or gesture.clean_mark(@menu.layout, active.base_hubs(), active.stroke) is not none
+    or clean.clean_fit(@menu.layout, active.base_hubs(), active.stroke) is not none
 }
 
 test "a release where the pointer has rested does what was shown, however it got there" {

@@ -230,7 +230,7 @@ fn line_after_pause_keeps_its_rings(edit menu: Menu, active: Gesture, next: Samp
   spec is_line = active.is_as_paused()
     and not active.has_paused_by(next.time)
     and moved.stroke.is_line_since(active.last_pause.position)
-  claim if is_line and gesture.clean_mark(menu.layout, active.base_hubs(), moved.stroke) is none {
+  claim if is_line and clean.clean_fit(menu.layout, active.base_hubs(), moved.stroke) is none {
     menu.state is :drawing(after)
       and identical((after.hubs, after.last_pause), (active.hubs, active.last_pause))
   }

@@ -1,25 +1,14 @@
 // Follows the pointer from a press to its release, and opens rings as it pauses. It doesn't know
 // which items are disabled.
 
+import ./aim { Aim, aim_in_rings }
 import ./angle { Angle }
+import ./clean { clean_fit }
 import ./input { Options, Sample, Screen }
 import ./layout { Layout, Place, top_ring }
-import ./mark { Fit, Hub, Reading }
+import ./mark { Fit, Hub, are_at_turns, last_center, press_hub, starts_with }
 import ./point { Point }
 import ./stroke { Leg, Stroke }
-import ./wedge
-
-// What a release would mean.
-pub type Aim = center | out_of_reach | nothing | item(Place) | tied(Place, Place)
-
-// Whether the items that it names exist, and a tie is between two of them.
-pub spec fn Aim.is_in(self, layout: Layout) -> Bool {
-  match self {
-    :center | :out_of_reach | :nothing => true
-    :item(place) => layout.has(place)
-    :tied(a, b) => a != b and layout.has(a) and layout.has(b)
-  }
-}
 
 // Where a pause comes among the stroke's points, and the rings that it left open.
 pub data Pause { position: Size, hubs: List<Hub> }
@@ -192,7 +181,7 @@ pub fn Gesture.move_to(edit self, layout: Layout, sample: Sample) {
   claim if not (old self).has_paused_by(sample.time)
       and (old self).is_as_paused()
       and @stroke.is_line_since((old @last_pause).position)
-      and clean_mark(layout, (old self).base_hubs(), @stroke) is none {
+      and clean_fit(layout, (old self).base_hubs(), @stroke) is none {
     identical(@hubs, old @hubs)
   }
 
@@ -236,7 +225,7 @@ fn Gesture.move_rings(edit self, layout: Layout) {
     or any legs in @stroke.outlines(layout.depth) { are_at_turns(@hubs, @base, legs) }
   claim if (old self).is_as_paused()
       and @stroke.is_line_since(@last_pause.position)
-      and clean_mark(layout, (old self).base_hubs(), @stroke) is none {
+      and clean_fit(layout, (old self).base_hubs(), @stroke) is none {
     identical(@hubs, old @hubs)
   }
 
@@ -246,7 +235,7 @@ fn Gesture.move_rings(edit self, layout: Layout) {
   // A move straight from a pause may have made the stroke clean for just a moment.
   if @hubs != @last_pause.hubs
       and @stroke.is_direct_from(@last_pause.position)
-      and clean_mark(layout, base, @stroke) is none {
+      and clean_fit(layout, base, @stroke) is none {
     @hubs = @last_pause.hubs
   }
 
@@ -263,7 +252,7 @@ spec fn points_at_clean_mark(
 ) -> Bool {
   require base.size > 0 and mark.are_in(base, layout) and mark.are_in(hubs, layout)
 
-  fit = clean_mark(layout, base, stroke) else return true
+  fit = clean_fit(layout, base, stroke) else return true
   hubs.is_empty()
     or has_far_corner(reach, fit.hubs)
     or (aim_in_rings(layout, hubs, stroke) == :item(fit.item)
@@ -358,10 +347,6 @@ pub fn Gesture.root_hubs(self) -> List<Hub> {
 // Returns the ring that the stroke is read from, and those before it.
 pub fn Gesture.base_hubs(self) -> List<Hub> {
   if @hubs.is_empty() { [press_hub(@stroke)] } else { @hubs[..=@base] }
-}
-
-pub fn press_hub(stroke: Stroke) -> Hub {
-  Hub { ring: top_ring, origin: stroke.start, position: 0 }
 }
 
 // Whether the pointer will have been at rest for a whole pause by this time.
@@ -564,31 +549,6 @@ fn Gesture.hubs_after_pause(self, layout: Layout) -> (List<Hub>, Bool) {
   (hubs, false)
 }
 
-// Reads a stroke from the last of some rings. Those stay where they are, though the stroke may have
-// begun a little off the center, and each fit has them before the rings at its own corners.
-fn read_from(layout: Layout, base: [Hub], stroke: Stroke) -> Reading {
-  proved require base.size > 0 and mark.are_in(base, layout)
-
-  match mark.read_mark(layout, base[base.size - 1].ring, stroke) {
-    :unreadable => :unreadable
-    :found(fit) => :found(placed(fit, base))
-    :tied(a, b) => :tied(placed(a, base), placed(b, base))
-  }
-}
-
-fn placed(fit: Fit, base: [Hub]) -> Fit {
-  proved require fit.hubs.size > 0
-
-  Fit { ..fit, hubs: base + fit.hubs[1..] }
-}
-
-// Whether the hubs after the base are at the first corners between these legs.
-pub spec fn are_at_turns(hubs: [Hub], base: Int, legs: [Leg]) -> Bool {
-  base >= 0
-    and hubs.size <= base + legs.size
-    and every at in 1..hubs.size - base { identical(hubs[base + at].origin, legs[at].from) }
-}
-
 // Moves the rings to the stroke's corners, if it's a mark that has got ahead of them, or a graded
 // one that they disagree with. They can disagree after a pause partway along a leg.
 //
@@ -604,7 +564,7 @@ fn follow_mark(
 ) {
   proved require starts_with(hubs, base) and mark.are_in(hubs, layout)
   claim starts_with(hubs, base) and mark.are_in(hubs, layout)
-  claim if clean_mark(layout, base, stroke) is some(fit) {
+  claim if clean_fit(layout, base, stroke) is some(fit) {
     has_far_corner(reach, fit.hubs)
       or (aim_in_rings(layout, hubs, stroke) == :item(fit.item)
         and ends_beyond(reach, hubs, stroke) == ends_beyond(reach, fit.hubs, stroke))
@@ -615,13 +575,13 @@ fn follow_mark(
   claim identical(hubs, old hubs)
     or any legs in stroke.outlines(layout.depth) { are_at_turns(hubs, base.size - 1, legs) }
 
-  match read_from(layout, base, stroke) {
+  match mark.read_from(layout, base, stroke) {
     :unreadable => {}
     :found(fit) => {
       is_overruled = fit.standards.is_graded()
         and not has_far_corner(reach, fit.hubs)
         and not agrees(fit, layout, hubs, stroke, reach)
-        and ((fit.standards.is_clean() and ends_on_command(fit, layout, stroke))
+        and (clean.is_clean(fit, layout, stroke)
           or has_new_corner(fit, fit.hubs.size - 1, stroke, last_pause)
           or hubs.size > last_pause.hubs.size)
       if is_overruled {
@@ -635,10 +595,6 @@ fn follow_mark(
       catch_up(edit hubs, a, stroke, last_pause, reach)
     }
   }
-}
-
-spec fn starts_with(hubs: [Hub], base: [Hub]) -> Bool {
-  0 < base.size <= hubs.size and identical(hubs[..base.size], base)
 }
 
 // Moves the rings to a fit's corners, if it goes through the last open ring and has turned out of
@@ -665,13 +621,6 @@ fn has_new_corner(fit: Fit, at: Size, stroke: Stroke, last_pause: Pause) -> Bool
   first = max(last_pause.position, fit.hubs[at - 1].position)
   last = fit.hubs.get(at + 1)?.position else (stroke.points.size - 1)
   stroke.turns_at(first, fit.hubs[at].position, last)
-}
-
-// Whether a fit is for a command, which the pointer would be on if the rings were at its corners.
-fn ends_on_command(fit: Fit, layout: Layout, stroke: Stroke) -> Bool {
-  proved require fit.hubs.size > 0 and mark.are_in(fit.hubs, layout) and layout.has(fit.item)
-
-  aim_in_rings(layout, fit.hubs, stroke) == :item(fit.item) and layout.slot(fit.item).opens is none
 }
 
 // Whether the rings are pointing at the mark's item, or have just opened it. A ring that's off the
@@ -706,7 +655,7 @@ pub fn Gesture.overruling(self, layout: Layout) -> Fit? {
   proved require @is_in(layout)
   claim if @wholes.is_empty() {
     result is none
-  } else if clean_mark(layout, @root_hubs(), @whole_stroke()) is some(fit) {
+  } else if clean_fit(layout, @root_hubs(), @whole_stroke()) is some(fit) {
     @is_outranked(fit) or identical(result, some(fit))
   }
 
@@ -735,7 +684,7 @@ pub fn Gesture.find_overruling(self, layout: Layout) -> (Size, Fit)? {
 fn Whole.clean_reading(self, layout: Layout, hubs: [Hub]) -> Fit? {
   proved require @base < hubs.size and mark.are_in(hubs, layout)
 
-  fit = try clean_mark(layout, hubs[..=@base], @stroke)
+  fit = try clean_fit(layout, hubs[..=@base], @stroke)
   if @is_outranked(fit) { none } else { fit }
 }
 
@@ -745,15 +694,15 @@ pub fn Gesture.clean_reading(self, layout: Layout) -> Fit? {
   claim if result is some(fit) { layout.has(fit.item) and layout.slot(fit.item).opens is none }
   claim if @clean_whole(layout) is some(fit) { identical(result, some(fit)) }
 
-  @overruling(layout) else clean_mark(layout, @base_hubs(), @stroke)
+  @overruling(layout) else clean_fit(layout, @base_hubs(), @stroke)
 }
 
 // Returns the reading of the stroke from the root, if it's still clean for a command.
 pub fn Gesture.clean_whole(self, layout: Layout) -> Fit? {
   proved require @is_in(layout)
-  claim if @wholes.is_empty() { identical(result, clean_mark(layout, @base_hubs(), @stroke)) }
+  claim if @wholes.is_empty() { identical(result, clean_fit(layout, @base_hubs(), @stroke)) }
 
-  fit = try clean_mark(layout, @root_hubs(), @whole_stroke())
+  fit = try clean_fit(layout, @root_hubs(), @whole_stroke())
   if @is_outranked(fit) { none } else { fit }
 }
 
@@ -781,7 +730,7 @@ pub fn Gesture.aim(self, layout: Layout) -> Aim {
   // A stroke that's clean from the base is never on the press, and is never a tie.
   claim if points_at_clean_mark(layout, @base_hubs(), @hubs, @stroke, @reach)
       and @overruling(layout) is none
-      and clean_mark(layout, @base_hubs(), @stroke) is some(fit) {
+      and clean_fit(layout, @base_hubs(), @stroke) is some(fit) {
     result == @clean_aim(fit)
   }
 
@@ -931,7 +880,7 @@ fn Gesture.hubs_passed(self, layout: Layout) -> List<Hub> {
   }
 
   if not @hubs.is_empty() { return @shown_hubs(layout) }
-  match read_from(layout, @base_hubs(), @stroke) {
+  match mark.read_from(layout, @base_hubs(), @stroke) {
     :unreadable => @base_hubs()
     :found(fit) | :tied(fit, _) => fit.hubs
   }
@@ -947,63 +896,14 @@ pub fn Gesture.tied_zigzag(self, layout: Layout) -> (Place, Place)? {
   }
 
   if @overruling(layout) is not none { return none }
-  :tied(a, b) = read_from(layout, @base_hubs(), @stroke) else return none
+  :tied(a, b) = mark.read_from(layout, @base_hubs(), @stroke) else return none
   if has_far_corner(@reach, a.hubs) or has_far_corner(@reach, b.hubs) { return none }
   if not has_new_corner(a, a.hubs.size - 1, @stroke, @last_pause) { return none }
   if has_new_corner(b, b.hubs.size - 1, @stroke, @last_pause) { (a.item, b.item) } else { none }
 }
 
-// In an open ring, only the pointer's position counts, and not how it got there.
-fn aim_in_rings(layout: Layout, hubs: [Hub], stroke: Stroke) -> Aim {
-  proved require hubs.size > 0 and mark.are_in(hubs, layout)
-  claim is_aim_in_rings(result, layout, hubs, stroke)
-
-  if hubs.any(hub => stroke.ends_near(hub.origin)) { return :center }
-  aim_from(layout, hubs[hubs.size - 1], stroke.tip)
-}
-
-// Returns what a point's heading from a ring's center means.
-pub fn aim_from(layout: Layout, hub: Hub, at: Point) -> Aim {
-  proved require hub.ring < layout.rings.size
-  claim result.is_in(layout) and result is not :center | :out_of_reach
-  claim if result is :item(place) { place.ring == hub.ring }
-  claim every slot in 0..layout.rings[hub.ring].slots.size {
-    (result is :item(place) and place.slot == slot)
-      == wedge.is_in_wedge(layout.rings[hub.ring], slot, hub.origin.heading_to(at))
-  }
-
-  Hub { ring, origin, .. } = hub
-  match wedge.target(layout.rings[ring], origin.heading_to(at)) {
-    :blank => :nothing
-    :inside(slot) => :item(Place { ring, slot })
-    :between(a, b) => :tied(Place { ring, slot: a }, Place { ring, slot: b })
-  }
-}
-
-// The pointer is on a center, in one item's wedge, in the strip between two, or near no item.
-pub spec fn is_aim_in_rings(aim: Aim, layout: Layout, hubs: [Hub], stroke: Stroke) -> Bool {
-  if hubs.any(open => stroke.ends_near(open.origin)) { return aim is :center }
-  hub = hubs.last() else return false
-  ring = layout.rings.get(hub.ring) else return false
-  heading = hub.origin.heading_to(stroke.tip)
-  match aim {
-    :center | :out_of_reach => false
-    :nothing => every slot in 0..ring.slots.size { not wedge.is_candidate(ring, slot, heading) }
-    :item(place) => place.ring == hub.ring and wedge.is_in_wedge(ring, place.slot, heading)
-    :tied(a, b) => a != b
-      and [a, b].all(
-        place => place.ring == hub.ring and wedge.is_candidate(ring, place.slot, heading)
-      )
-  }
-}
-
 // The pointer's heading from a ring's center.
 pub spec fn Gesture.heading_from(self, hub: Hub) -> Angle { hub.origin.heading_to(@stroke.tip) }
-
-// Where the last ring is for these legs, which is their last corner if they have one.
-spec fn last_center(first_center: Point, legs: [Leg]) -> Point {
-  if legs.size > 1 { legs[legs.size - 1].from } else { first_center }
-}
 
 // Whether there's a reach, and any of a stroke's legs is longer.
 pub spec fn is_leg_too_long(reach: F64?, path: Stroke, legs: [Leg]) -> Bool {
@@ -1011,63 +911,4 @@ pub spec fn is_leg_too_long(reach: F64?, path: Stroke, legs: [Leg]) -> Bool {
   last_center(path.start, legs).distance_to(path.tip) > most or any at in 1..legs.size {
     last_center(path.start, legs[..at]).distance_to(legs[at].from) > most
   }
-}
-
-// Whether a stroke that's cut into these legs is clean for a command, by its shape alone. It starts
-// from the last of the rings in `base`.
-pub spec fn is_clean_stroke(
-  layout: Layout,
-  base: [Hub],
-  stroke: Stroke,
-  outlines: [List<Leg>],
-  legs: [Leg],
-  place: Place,
-) -> Bool {
-  root = base.last() else return false
-  center = last_center(root.origin, legs)
-  legs.size > 0
-    and layout.has(place)
-    and layout.slot(place).opens is none
-    and mark.is_best_graded_way(layout, root.ring, outlines, legs, stroke.dead_zone, place)
-    and mark.meets(layout, root.ring, legs, stroke.dead_zone, place, :in_margin)
-    and (every hub in base { not stroke.ends_near(hub.origin) })
-    and (every leg in legs { not stroke.ends_near(leg.from) })
-    and wedge.is_in_wedge(layout.rings[place.ring], place.slot, center.heading_to(stroke.tip))
-}
-
-// Returns a stroke's reading, if it's a clean mark for a command. Besides having straight,
-// well-aimed legs, it has to end in the command's wedge, and clear of every center on the way.
-pub fn clean_mark(layout: Layout, base: [Hub], stroke: Stroke) -> Fit? {
-  proved require base.size > 0 and mark.are_in(base, layout)
-
-  spec offered = stroke.outlines(layout.depth)
-  spec root = base[base.size - 1].ring
-  claim if result is not none { not stroke.ends_near(base[0].origin) }
-  claim if result is some(fit) {
-    starts_with(fit.hubs, base) and mark.are_in(fit.hubs, layout)
-  }
-
-  claim if result is some(fit) {
-    any legs in offered {
-      mark.is_graded_for(layout, root, legs, stroke.dead_zone, fit.item)
-    }
-  }
-
-  claim every legs in offered {
-    every place: Place {
-      if is_clean_stroke(layout, base, stroke, offered, legs, place) {
-        result is some(fit)
-          and fit.item == place
-          and fit.hubs.size == base.size - 1 + legs.size
-          and are_at_turns(fit.hubs, base.size - 1, legs)
-          and identical(
-            fit.hubs.last()?.origin,
-            some(last_center(base[base.size - 1].origin, legs)),
-          )
-      }
-    }
-  }
-
-  :found(fit) = read_from(layout, base, stroke) else return none
-  if fit.standards.is_clean() and ends_on_command(fit, layout, stroke) { fit } else { none }
 }

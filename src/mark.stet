@@ -14,6 +14,10 @@ import ./wedge
 // that comes among the stroke's points.
 pub data Hub { ring: Size, origin: Point, position: Size }
 
+pub fn press_hub(stroke: Stroke) -> Hub {
+  Hub { ring: top_ring, origin: stroke.start, position: 0 }
+}
+
 // Whether these hubs' rings exist, and the first is the root.
 pub spec fn are_from(hubs: [Hub], layout: Layout, root: Size) -> Bool {
   every at, hub in hubs {
@@ -26,6 +30,23 @@ pub spec fn are_in(hubs: [Hub], layout: Layout) -> Bool { are_from(hubs, layout,
 // Whether there's a hub at the start of each leg.
 pub spec fn are_at_corners(hubs: [Hub], legs: [Leg]) -> Bool {
   hubs.size == legs.size and every at, hub in hubs { identical(hub.origin, legs[at].from) }
+}
+
+// Whether the hubs after the base are at the first corners between these legs.
+pub spec fn are_at_turns(hubs: [Hub], base: Int, legs: [Leg]) -> Bool {
+  base >= 0
+    and hubs.size <= base + legs.size
+    and every at in 1..hubs.size - base { identical(hubs[base + at].origin, legs[at].from) }
+}
+
+// Whether some hubs begin with those of a base, which has at least one.
+pub spec fn starts_with(hubs: [Hub], base: [Hub]) -> Bool {
+  0 < base.size <= hubs.size and identical(hubs[..base.size], base)
+}
+
+// Where the last ring is for these legs, which is their last corner if they have one.
+pub spec fn last_center(first_center: Point, legs: [Leg]) -> Point {
+  if legs.size > 1 { legs[legs.size - 1].from } else { first_center }
 }
 
 // One way to read a stroke.
@@ -217,6 +238,24 @@ pub fn read_mark(layout: Layout, root: Size, stroke: Stroke) -> Reading {
   reading = judge(candidates)
   proof judged_fits(layout, root, offered, dead_zone, candidates, reading)
   reading
+}
+
+// Reads a stroke from the last of some rings. Those stay where they are, though the stroke may have
+// begun a little off the center, and each fit has them before the rings at its own corners.
+pub fn read_from(layout: Layout, base: [Hub], stroke: Stroke) -> Reading {
+  proved require base.size > 0 and are_in(base, layout)
+
+  match read_mark(layout, base[base.size - 1].ring, stroke) {
+    :unreadable => :unreadable
+    :found(fit) => :found(placed(fit, base))
+    :tied(a, b) => :tied(placed(a, base), placed(b, base))
+  }
+}
+
+fn placed(fit: Fit, base: [Hub]) -> Fit {
+  proved require fit.hubs.size > 0
+
+  Fit { ..fit, hubs: base + fit.hubs[1..] }
 }
 
 // A fit never competes with one of a higher grade. The cost of a corner grows with the whole

@@ -1,8 +1,9 @@
 // Rings that stay open with nothing held down. They stay where they're drawn, so the real pointer's
 // position decides. It doesn't know which items are disabled.
 
+import ./aim { Aim, aim_from }
 import ./angle { Compass, full_turn }
-import ./gesture { Aim, Gesture }
+import ./gesture { Gesture }
 import ./input { Options, Sample, Screen }
 import ./layout { Layout, Place, Ring, top_ring }
 import ./mark { Hub }
@@ -76,7 +77,7 @@ pub fn OpenMenu.aim_at(self, layout: Layout, at: Point) -> Aim? {
   hub = @last()
   distance = hub.origin.distance_to(at)
   if distance <= @options.dead_zone { return :center }
-  if distance <= @options.radius { gesture.aim_from(layout, hub, at) } else { none }
+  if distance <= @options.radius { aim_from(layout, hub, at) } else { none }
 }
 
 fn OpenMenu.point_at(edit self, layout: Layout, at: Point) {
