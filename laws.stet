@@ -5,6 +5,7 @@ part of markingmenu
 
 import ./src/clean
 import ./src/mark { Fit }
+import ./src/reach { are_far_apart, is_leg_too_long, is_past_reach, rings_measure_legs }
 import ./src/stroke { Leg, Stroke }
 
 // What can happen between a press and its release.
@@ -123,8 +124,8 @@ fn clean_stroke_ignores_time(
   spec reading = clean.clean_fit(tree, base, result.0)
   claim if reading is some(fit) {
     has_gone_back(result.1, fit)
-      or if gesture.are_far_apart(old menu.options.reach, fit.hubs)
-          or gesture.is_past_reach(old menu.options.reach, fit.hubs, result.0.tip) {
+      or if are_far_apart(old menu.options.reach, fit.hubs)
+          or is_past_reach(old menu.options.reach, fit.hubs, result.0.tip) {
             result.2 is :canceled
           } else {
             tree.is_within(fit.item, menu.disabled) or result.2 == :chosen(tree.slot(fit.item).id)
@@ -154,7 +155,7 @@ fn clean_shape_chooses_its_command(
     every place: Place {
       if clean.is_clean_stroke(tree, [mark.press_hub(result.0)], result.0, offered, legs, place) {
         result.1
-          or if gesture.is_leg_too_long(old menu.options.reach, result.0, legs) {
+          or if is_leg_too_long(old menu.options.reach, result.0, legs) {
             result.2 is :canceled
           } else {
             tree.is_within(place, menu.disabled) or result.2 == :chosen(tree.slot(place).id)
@@ -169,13 +170,13 @@ fn clean_shape_chooses_its_command(
     if reading is some(fit)
         and fit.hubs.size == legs.size
         and mark.are_at_turns(fit.hubs, 0, legs) {
-      gesture.is_leg_too_long(old menu.options.reach, path, legs)
-        == (gesture.are_far_apart(old menu.options.reach, fit.hubs)
-          or gesture.is_past_reach(old menu.options.reach, fit.hubs, path.tip))
+      is_leg_too_long(old menu.options.reach, path, legs)
+        == (are_far_apart(old menu.options.reach, fit.hubs)
+          or is_past_reach(old menu.options.reach, fit.hubs, path.tip))
     }
   } by {
     if reading is some(fit) {
-      gesture.rings_measure_legs(old menu.options.reach, path, legs, fit.hubs)
+      rings_measure_legs(old menu.options.reach, path, legs, fit.hubs)
     }
   }
 

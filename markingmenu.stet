@@ -44,8 +44,8 @@ pub fn submenu(id: Str, label: Str, take items: List<Item>, toward: Compass? = n
 // run.
 pub type Outcome =
   | chosen(Text)
-  // It was released at the center or out of reach, or backed out of the menu, or the menu was
-  // already closed.
+  // It was released at the center or out of reach, or had a leg that's longer than the reach, or
+  // backed out of the menu, or the menu was already closed.
   | canceled
   // It meant an item that's disabled, or that's in a disabled submenu.
   | disabled(Text)
@@ -387,7 +387,7 @@ fn Menu.outcome(self, aim: Aim) -> Outcome {
   proved require aim.is_in(@layout)
 
   match aim {
-    :center | :out_of_reach => :canceled
+    :center | :too_far => :canceled
     :nothing => :missed
     :tied(a, b) => :ambiguous(@layout.slot(a).id, @layout.slot(b).id)
     :item(place) => {

@@ -24,7 +24,7 @@ spec fn Menu.names(self, outcome: Outcome, place: Place) -> Bool {
 
 spec fn Menu.reports(self, outcome: Outcome, aim: Aim) -> Bool {
   if outcome is :pending { return @may_stay_open(aim) }
-  (outcome is :canceled) == (aim is :center | :out_of_reach)
+  (outcome is :canceled) == (aim is :center | :too_far)
     and (outcome is :missed) == (aim is :nothing)
     and (outcome is :ambiguous(_, _)) == (aim is :tied(_, _))
     and every place: Place {
@@ -75,14 +75,14 @@ fn quick_release(edit menu: Menu, active: Gesture, last: Sample) -> Outcome {
       (any legs in offered {
         ended.stroke.is_cut_into(legs)
           and mark.singles_out(tree, top_ring, legs, place)
-          and not gesture.is_leg_too_long(old menu.options.reach, ended.stroke, legs)
+          and not is_leg_too_long(old menu.options.reach, ended.stroke, legs)
       }) and any fit in rivals { fit.item == place and mark.is_well_ahead(fit, rivals) }
     }
   }
 
   // If none does, the release reports a tie, unless it's out of reach.
   claim if is_quick
-      and not ended.is_out_of_reach(tree)
+      and not ended.goes_too_far(tree)
       and not rivals.is_empty()
       and every fit in rivals { not mark.is_well_ahead(fit, rivals) } {
     result is :ambiguous(_, _)
@@ -105,8 +105,7 @@ fn quick_release(edit menu: Menu, active: Gesture, last: Sample) -> Outcome {
   prove if is_quick and reading is :found(best) {
     every legs in offered {
       if mark.are_at_corners(best.hubs, legs) {
-        final.is_out_of_reach(tree)
-          == gesture.is_leg_too_long(menu.options.reach, final.stroke, legs)
+        final.goes_too_far(tree) == is_leg_too_long(menu.options.reach, final.stroke, legs)
       }
     }
   }
@@ -123,7 +122,7 @@ fn release_in_ring(edit menu: Menu, active: Gesture, last: Sample) -> Outcome {
   spec hubs = ended.shown_hubs(old menu.layout)
   spec is_on_center = ended.stroke.ends_near(ended.stroke.start)
     or hubs.any(hub => ended.stroke.ends_near(hub.origin))
-  spec is_canceled = is_on_center or ended.is_out_of_reach(old menu.layout)
+  spec is_canceled = is_on_center or ended.goes_too_far(old menu.layout)
   spec is_tied = ended.tied_zigzag(old menu.layout) is not none
   spec aim = ended.aim(old menu.layout)
   claim if result is :pending {
@@ -157,7 +156,7 @@ fn release_in_ring(edit menu: Menu, active: Gesture, last: Sample) -> Outcome {
 
   (final, outcome) = menu.release_from(active, last)
   meant = final.aim(menu.layout)
-  prove (meant is :center | :out_of_reach) == is_canceled
+  prove (meant is :center | :too_far) == is_canceled
   prove if is_tied and not is_canceled { meant is :tied(_, _) }
   outcome
 }
@@ -188,7 +187,7 @@ fn no_reach_is_no_limit(menu: Menu, active: Gesture) -> Bool {
   proved require menu.state is :drawing(current) and identical(current, active)
   claim if menu.options.reach is none { not result }
 
-  active.is_out_of_reach(menu.layout)
+  active.goes_too_far(menu.layout)
 }
 
 // While a stroke is one straight line, no sample but a pause opens a submenu, and a release can

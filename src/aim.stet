@@ -6,13 +6,13 @@ import ./point { Point }
 import ./stroke { Stroke }
 import ./wedge
 
-// What a release would mean.
-pub type Aim = center | out_of_reach | nothing | item(Place) | tied(Place, Place)
+// What a release would mean. It's `too_far` if the pointer is out of reach or a leg is long.
+pub type Aim = center | too_far | nothing | item(Place) | tied(Place, Place)
 
 // Whether the items that it names exist, and a tie is between two of them.
 pub spec fn Aim.is_in(self, layout: Layout) -> Bool {
   match self {
-    :center | :out_of_reach | :nothing => true
+    :center | :too_far | :nothing => true
     :item(place) => layout.has(place)
     :tied(a, b) => a != b and layout.has(a) and layout.has(b)
   }
@@ -30,7 +30,7 @@ pub fn aim_in_rings(layout: Layout, hubs: [Hub], stroke: Stroke) -> Aim {
 // Returns what a point's heading from a ring's center means.
 pub fn aim_from(layout: Layout, hub: Hub, at: Point) -> Aim {
   proved require hub.ring < layout.rings.size
-  claim result.is_in(layout) and result is not :center | :out_of_reach
+  claim result.is_in(layout) and result is not :center | :too_far
   claim if result is :item(place) { place.ring == hub.ring }
   claim every slot in 0..layout.rings[hub.ring].slots.size {
     (result is :item(place) and place.slot == slot)
@@ -52,7 +52,7 @@ spec fn is_aim_in_rings(aim: Aim, layout: Layout, hubs: [Hub], stroke: Stroke) -
   ring = layout.rings.get(hub.ring) else return false
   heading = hub.origin.heading_to(stroke.tip)
   match aim {
-    :center | :out_of_reach => false
+    :center | :too_far => false
     :nothing => every slot in 0..ring.slots.size { not wedge.is_candidate(ring, slot, heading) }
     :item(place) => place.ring == hub.ring and wedge.is_in_wedge(ring, place.slot, heading)
     :tied(a, b) => a != b

@@ -6,9 +6,13 @@ import ./angle { Angle }
 import ./clean { clean_fit }
 import ./input { Options, Sample, Screen }
 import ./layout { Layout, Place, top_ring }
-import ./mark { Fit, Hub, are_at_turns, last_center, press_hub, starts_with }
+import ./mark { Fit, Hub, are_at_turns, press_hub, starts_with }
 import ./point { Point }
-import ./stroke { Leg, Stroke }
+import ./reach {
+  are_far_apart, find_long_leg, has_long_leg, is_leg_too_long, is_past_reach,
+  is_pointer_out_of_reach, quick_stroke_goes_too_far,
+}
+import ./stroke { Stroke }
 
 // Where a pause comes among the stroke's points, and the rings that it left open.
 pub data Pause { position: Size, hubs: List<Hub> }
@@ -242,7 +246,7 @@ fn Gesture.move_rings(edit self, layout: Layout) {
   follow_mark(edit @hubs, base, layout, @stroke, @last_pause, @reach)
 }
 
-// Whether any open rings agree with the stroke, if it's clean and its corners are within reach.
+// Whether any open rings agree with the stroke, if it's clean and has no long leg.
 spec fn points_at_clean_mark(
   layout: Layout,
   base: [Hub],
@@ -254,24 +258,19 @@ spec fn points_at_clean_mark(
 
   fit = clean_fit(layout, base, stroke) else return true
   hubs.is_empty()
-    or has_far_corner(reach, fit.hubs)
+    or has_long_leg(reach, fit.hubs)
     or (aim_in_rings(layout, hubs, stroke) == :item(fit.item)
-      and ends_beyond(reach, hubs, stroke) == ends_beyond(reach, fit.hubs, stroke))
+      and is_pointer_out_of_reach(reach, hubs, stroke)
+        == is_pointer_out_of_reach(reach, fit.hubs, stroke))
 }
 
 // What a clean stroke means. It takes nothing from the rings that are open.
 pub spec fn Gesture.clean_aim(self, fit: Fit) -> Aim {
   if are_far_apart(@reach, fit.hubs) or is_past_reach(@reach, fit.hubs, @stroke.tip) {
-    :out_of_reach
+    :too_far
   } else {
     :item(fit.item)
   }
-}
-
-// Whether there's a reach, and a point is further than that from the last of these centers.
-pub spec fn is_past_reach(reach: F64?, hubs: [Hub], at: Point) -> Bool {
-  most = reach else return false
-  hubs.size > 0 and most < hubs[hubs.size - 1].origin.distance_to(at)
 }
 
 fn Gesture.follow_rest(edit self, layout: Layout, now: Duration) {
@@ -539,10 +538,10 @@ fn Gesture.hubs_after_pause(self, layout: Layout) -> (List<Hub>, Bool) {
     return (hubs, is_back)
   }
 
-  if not ends_beyond(@reach, hubs, @stroke)
+  if not is_pointer_out_of_reach(@reach, hubs, @stroke)
       and aim_in_rings(layout, hubs, @stroke) is :item(place)
       and layout.slot(place).opens is some(ring)
-      and not @has_overshot(layout) {
+      and not @is_clean_with_long_leg(layout) {
     hubs.push(Hub { ring, origin: @stroke.tip, position: @stroke.last_kept() })
   }
 
@@ -565,9 +564,10 @@ fn follow_mark(
   proved require starts_with(hubs, base) and mark.are_in(hubs, layout)
   claim starts_with(hubs, base) and mark.are_in(hubs, layout)
   claim if clean_fit(layout, base, stroke) is some(fit) {
-    has_far_corner(reach, fit.hubs)
+    has_long_leg(reach, fit.hubs)
       or (aim_in_rings(layout, hubs, stroke) == :item(fit.item)
-        and ends_beyond(reach, hubs, stroke) == ends_beyond(reach, fit.hubs, stroke))
+        and is_pointer_out_of_reach(reach, hubs, stroke)
+          == is_pointer_out_of_reach(reach, fit.hubs, stroke))
   } else if (old hubs).size == last_pause.hubs.size and stroke.is_line_since(last_pause.position) {
     identical(hubs, old hubs)
   }
@@ -579,7 +579,7 @@ fn follow_mark(
     :unreadable => {}
     :found(fit) => {
       is_overruled = fit.standards.is_graded()
-        and not has_far_corner(reach, fit.hubs)
+        and not has_long_leg(reach, fit.hubs)
         and not agrees(fit, layout, hubs, stroke, reach)
         and (clean.is_clean(fit, layout, stroke)
           or has_new_corner(fit, fit.hubs.size - 1, stroke, last_pause)
@@ -603,10 +603,10 @@ fn catch_up(edit hubs: List<Hub>, fit: Fit, stroke: Stroke, last_pause: Pause, r
   proved require hubs.size > 0
 
   (open, last) = (hubs.size, hubs[hubs.size - 1])
-  reached = find_far_corner(reach, fit.hubs) else fit.hubs.size
+  reached = find_long_leg(reach, fit.hubs) else fit.hubs.size
   if reached > open
       and fit.hubs[open - 1].ring == last.ring
-      and not has_far_corner(reach, [last, fit.hubs[open]])
+      and not has_long_leg(reach, [last, fit.hubs[open]])
       and has_new_corner(fit, open, stroke, last_pause) {
     hubs = fit.hubs[..reached]
   }
@@ -628,7 +628,8 @@ fn has_new_corner(fit: Fit, at: Size, stroke: Stroke, last_pause: Pause) -> Bool
 fn agrees(fit: Fit, layout: Layout, hubs: [Hub], stroke: Stroke, reach: F64?) -> Bool {
   proved require hubs.size > 0 and mark.are_in(hubs, layout) and layout.has(fit.item)
 
-  is_as_near = ends_beyond(reach, hubs, stroke) == ends_beyond(reach, fit.hubs, stroke)
+  is_as_near =
+    is_pointer_out_of_reach(reach, hubs, stroke) == is_pointer_out_of_reach(reach, fit.hubs, stroke)
   (aim_in_rings(layout, hubs, stroke) == :item(fit.item) and is_as_near)
     or layout.slot(fit.item).opens == hubs[hubs.size - 1].ring
 }
@@ -642,12 +643,12 @@ pub fn Gesture.shown_hubs(self, layout: Layout) -> List<Hub> {
   if @find_shown(layout) is some((_, fit)) { fit.hubs } else { @hubs }
 }
 
-// An overruling stroke's rings show, unless one of them would be out of reach.
+// An overruling stroke's rings show, unless a long leg leads to one.
 fn Gesture.find_shown(self, layout: Layout) -> (Size, Fit)? {
   proved require @is_in(layout)
 
   (at, fit) = try @find_overruling(layout)
-  if has_far_corner(@reach, fit.hubs) { none } else { (at, fit) }
+  if has_long_leg(@reach, fit.hubs) { none } else { (at, fit) }
 }
 
 // Returns the reading of the earliest stroke that outranks having gone back to a submenu.
@@ -724,7 +725,7 @@ fn Whole.goes_back_to(self, hub: Hub) -> Bool {
 pub fn Gesture.aim(self, layout: Layout) -> Aim {
   proved require @is_in(layout)
   claim result.is_in(layout)
-  claim (result is :out_of_reach) == @is_out_of_reach(layout)
+  claim (result is :too_far) == @goes_too_far(layout)
   claim if @overruling(layout) is some(fit) { result == @clean_aim(fit) }
 
   // A stroke that's clean from the base is never on the press, and is never a tie.
@@ -734,7 +735,7 @@ pub fn Gesture.aim(self, layout: Layout) -> Aim {
     result == @clean_aim(fit)
   }
 
-  if @is_out_of_reach(layout) { return :out_of_reach }
+  if @goes_too_far(layout) { return :too_far }
   if @stroke.ends_near(@stroke.start) { return :center }
   if @hubs.is_empty() {
     return match mark.read_mark(layout, top_ring, @stroke) {
@@ -748,13 +749,14 @@ pub fn Gesture.aim(self, layout: Layout) -> Aim {
   if aim is not :center and @tied_zigzag(layout) is some((a, b)) { :tied(a, b) } else { aim }
 }
 
-// A quick stroke has the reach of each ring that it would have opened, since a clean one has to end
-// the same way with rings or without.
-pub fn Gesture.is_out_of_reach(self, layout: Layout) -> Bool {
+// Whether the reach cancels it, because the pointer is out of reach or a leg is long.
+pub fn Gesture.goes_too_far(self, layout: Layout) -> Bool {
   proved require @is_in(layout)
   claim if @reach is none { not result }
   claim if not @hubs.is_empty() {
-    result == (is_past_reach(@reach, @shown_hubs(layout), @stroke.tip) or @has_overshot(layout))
+    result
+      == (is_past_reach(@reach, @shown_hubs(layout), @stroke.tip)
+        or @is_clean_with_long_leg(layout))
   }
 
   claim if @hubs.is_empty() and mark.read_mark(layout, top_ring, @stroke) is :found(fit) {
@@ -764,76 +766,16 @@ pub fn Gesture.is_out_of_reach(self, layout: Layout) -> Bool {
   }
 
   // Testing for a reach first saves reading the stroke.
-  most = @reach else return false
-  if not @hubs.is_empty() {
-    return ends_beyond(@reach, @shown_hubs(layout), @stroke) or @has_overshot(layout)
-  }
-
-  hubs = @hubs_passed(layout)
-  reading = mark.read_mark(layout, top_ring, @stroke)
-  if reading is :unreadable and @stroke.has_leg_over(most, layout.depth) { return true }
-  is_too_long = has_far_corner(@reach, hubs) or ends_beyond(@reach, hubs, @stroke)
-  prove every legs in @stroke.outlines(layout.depth) {
-    if reading is :found(fit) and mark.are_at_corners(fit.hubs, legs) {
-      is_too_long == is_leg_too_long(@reach, @stroke, legs)
-    }
-  } by {
-    rings_measure_legs(@reach, @stroke, legs, hubs)
-  }
-
-  is_too_long
+  if @reach is none { return false }
+  if @hubs.is_empty() { return quick_stroke_goes_too_far(@reach, layout, @stroke) }
+  is_pointer_out_of_reach(@reach, @shown_hubs(layout), @stroke) or @is_clean_with_long_leg(layout)
 }
 
-// With a ring at the press and at each corner, the distances between them are the legs' lengths.
-pub proof fn rings_measure_legs(reach: F64?, path: Stroke, legs: [Leg], hubs: [Hub]) {
-  require hubs.size == legs.size,
-    are_at_turns(hubs, 0, legs),
-    identical(hubs.first(), some(press_hub(path)))
-  claim is_leg_too_long(reach, path, legs)
-    == (are_far_apart(reach, hubs) or is_past_reach(reach, hubs, path.tip))
-
-  prove every at in 1..legs.size {
-    identical(hubs[at].origin, legs[at].from)
-      and identical(hubs[at - 1].origin, last_center(path.start, legs[..at]))
-  }
-}
-
-// Whether the stroke is clean, but for a corner that's out of reach. It may still end within reach
-// of the rings that are open.
-pub fn Gesture.has_overshot(self, layout: Layout) -> Bool {
+// Such a stroke is canceled, though the pointer may be within reach of the rings that are open.
+pub fn Gesture.is_clean_with_long_leg(self, layout: Layout) -> Bool {
   proved require @is_in(layout)
 
-  @reach is not none and @clean_reading(layout) is some(fit) and has_far_corner(@reach, fit.hubs)
-}
-
-// Returns the position of the first ring that's out of reach of the one before it.
-fn find_far_corner(reach: F64?, hubs: [Hub]) -> Size? {
-  most = try reach
-  for at in 1..hubs.size {
-    if hubs[at - 1].origin.distance_to(hubs[at].origin) > most { return at }
-  }
-
-  none
-}
-
-// Whether there's a reach, and one of these centers is further than that from the one before it.
-pub spec fn are_far_apart(reach: F64?, hubs: [Hub]) -> Bool {
-  most = reach else return false
-  any at in 1..hubs.size { hubs[at - 1].origin.distance_to(hubs[at].origin) > most }
-}
-
-fn has_far_corner(reach: F64?, hubs: [Hub]) -> Bool {
-  claim result == are_far_apart(reach, hubs)
-
-  find_far_corner(reach, hubs) is not none
-}
-
-// Whether the pointer is further than the reach from the last ring's center. The view slides the
-// two together, so the screen's edges make no difference.
-fn ends_beyond(reach: F64?, hubs: [Hub], stroke: Stroke) -> Bool {
-  claim result == is_past_reach(reach, hubs, stroke.tip)
-
-  reach is some(most) and hubs.last() is some(hub) and hub.origin.distance_to(stroke.tip) > most
+  @reach is not none and @clean_reading(layout) is some(fit) and has_long_leg(@reach, fit.hubs)
 }
 
 // Returns the rings that a release may leave open, at their places around the real pointer. There
@@ -845,7 +787,7 @@ pub fn Gesture.hubs_to_keep(self, layout: Layout) -> List<Hub> {
   claim match @aim(layout) {
     :center => result.is_empty() == (@is_second_click() or not @is_on_new_center())
     :item(place) => result.last()?.ring == layout.slot(place).opens
-    :out_of_reach | :nothing | :tied(_, _) => result.is_empty()
+    :too_far | :nothing | :tied(_, _) => result.is_empty()
   }
 
   var hubs = List<Hub>()
@@ -855,7 +797,7 @@ pub fn Gesture.hubs_to_keep(self, layout: Layout) -> List<Hub> {
       hubs = @hubs_passed(layout)
       hubs.push(Hub { ring, origin: @stroke.tip, position: @stroke.last_kept() })
     }
-    :out_of_reach | :nothing | :tied(_, _) => {}
+    :too_far | :nothing | :tied(_, _) => {}
   }
 
   hubs.map(hub => Hub { ..hub, origin: hub.origin + @warp })
@@ -897,18 +839,10 @@ pub fn Gesture.tied_zigzag(self, layout: Layout) -> (Place, Place)? {
 
   if @overruling(layout) is not none { return none }
   :tied(a, b) = mark.read_from(layout, @base_hubs(), @stroke) else return none
-  if has_far_corner(@reach, a.hubs) or has_far_corner(@reach, b.hubs) { return none }
+  if has_long_leg(@reach, a.hubs) or has_long_leg(@reach, b.hubs) { return none }
   if not has_new_corner(a, a.hubs.size - 1, @stroke, @last_pause) { return none }
   if has_new_corner(b, b.hubs.size - 1, @stroke, @last_pause) { (a.item, b.item) } else { none }
 }
 
 // The pointer's heading from a ring's center.
 pub spec fn Gesture.heading_from(self, hub: Hub) -> Angle { hub.origin.heading_to(@stroke.tip) }
-
-// Whether there's a reach, and any of a stroke's legs is longer.
-pub spec fn is_leg_too_long(reach: F64?, path: Stroke, legs: [Leg]) -> Bool {
-  most = reach else return false
-  last_center(path.start, legs).distance_to(path.tip) > most or any at in 1..legs.size {
-    last_center(path.start, legs[..at]).distance_to(legs[at].from) > most
-  }
-}

@@ -189,7 +189,7 @@ pub fn Stroke.turns_at(self, first: Size, corner: Size, last: Size) -> Bool {
 }
 
 // Whether any leg is longer than this, when the stroke is cut at every corner. A scribble has none.
-pub fn Stroke.has_leg_over(self, length: F64, most_legs: Size) -> Bool {
+pub fn Stroke.has_leg_longer_than(self, length: F64, most_legs: Size) -> Bool {
   if @is_scribble(most_legs) { return false }
   var pieces: List<(Size, Size)> = [(@first, @points.size - 1)]
   while pieces.pop() is some((first, last)) {
