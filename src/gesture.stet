@@ -9,13 +9,11 @@ import ./layout { Layout, Place, top_ring }
 import ./mark { Fit, Hub, are_at_turns, press_hub, starts_with }
 import ./point { Point }
 import ./reach {
-  are_far_apart, find_long_leg, has_long_leg, is_leg_too_long, is_past_reach,
-  is_pointer_out_of_reach, quick_stroke_goes_too_far,
+  are_far_apart, has_long_leg, is_leg_too_long, is_past_reach, is_pointer_out_of_reach,
+  quick_stroke_goes_too_far,
 }
+import ./rings { Pause, agree_with_clean_stroke, follow_mark, has_new_corner }
 import ./stroke { Stroke }
-
-// Where a pause comes among the stroke's points, and the rings that it left open.
-pub data Pause { position: Size, hubs: List<Hub> }
 
 // A stroke that has since gone back to a later ring than its `base`, with nothing cut out of it,
 // and the pauses that went back. A ring can open partway along a leg, so such a stroke may still
@@ -152,7 +150,7 @@ pub fn Gesture.move_to(edit self, layout: Layout, sample: Sample) {
   claim @is_in(layout) and @root <= old @root and @has_settings_of(old self)
 
   // Whatever rings were open, and however they came to be, they now agree with a clean stroke.
-  claim points_at_clean_mark(layout, @base_hubs(), @hubs, @stroke, @reach)
+  claim agree_with_clean_stroke(layout, @base_hubs(), @hubs, @stroke, @reach)
 
   // The stroke takes nothing from the sample's time, unless a pause goes back to its root.
   claim are_in_step(@stroke, (old @stroke).extended(sample.at - @warp))
@@ -223,7 +221,7 @@ fn extend_each(edit wholes: List<Whole>, to: Point) {
 fn Gesture.move_rings(edit self, layout: Layout) {
   proved require @is_in(layout)
   claim identical(self, Gesture { ..old self, hubs: @hubs }) and @is_in(layout)
-  claim points_at_clean_mark(layout, @base_hubs(), @hubs, @stroke, @reach)
+  claim agree_with_clean_stroke(layout, @base_hubs(), @hubs, @stroke, @reach)
   claim identical(@hubs, old @hubs)
     or @is_as_paused()
     or any legs in @stroke.outlines(layout.depth) { are_at_turns(@hubs, @base, legs) }
@@ -244,24 +242,6 @@ fn Gesture.move_rings(edit self, layout: Layout) {
   }
 
   follow_mark(edit @hubs, base, layout, @stroke, @last_pause, @reach)
-}
-
-// Whether any open rings agree with the stroke, if it's clean and has no long leg.
-spec fn points_at_clean_mark(
-  layout: Layout,
-  base: [Hub],
-  hubs: [Hub],
-  stroke: Stroke,
-  reach: F64?,
-) -> Bool {
-  require base.size > 0 and mark.are_in(base, layout) and mark.are_in(hubs, layout)
-
-  fit = clean_fit(layout, base, stroke) else return true
-  hubs.is_empty()
-    or has_long_leg(reach, fit.hubs)
-    or (aim_in_rings(layout, hubs, stroke) == :item(fit.item)
-      and is_pointer_out_of_reach(reach, hubs, stroke)
-        == is_pointer_out_of_reach(reach, fit.hubs, stroke))
 }
 
 // What a clean stroke means. It takes nothing from the rings that are open.
@@ -548,92 +528,6 @@ fn Gesture.hubs_after_pause(self, layout: Layout) -> (List<Hub>, Bool) {
   (hubs, false)
 }
 
-// Moves the rings to the stroke's corners, if it's a mark that has got ahead of them, or a graded
-// one that they disagree with. They can disagree after a pause partway along a leg.
-//
-// A pause shows the user where they are, so the rings that it left stay until a corner is drawn.
-// The exception is a clean stroke for a command, which has to work wherever it pauses.
-fn follow_mark(
-  edit hubs: List<Hub>,
-  base: [Hub],
-  layout: Layout,
-  stroke: Stroke,
-  last_pause: Pause,
-  reach: F64?,
-) {
-  proved require starts_with(hubs, base) and mark.are_in(hubs, layout)
-  claim starts_with(hubs, base) and mark.are_in(hubs, layout)
-  claim if clean_fit(layout, base, stroke) is some(fit) {
-    has_long_leg(reach, fit.hubs)
-      or (aim_in_rings(layout, hubs, stroke) == :item(fit.item)
-        and is_pointer_out_of_reach(reach, hubs, stroke)
-          == is_pointer_out_of_reach(reach, fit.hubs, stroke))
-  } else if (old hubs).size == last_pause.hubs.size and stroke.is_line_since(last_pause.position) {
-    identical(hubs, old hubs)
-  }
-
-  claim identical(hubs, old hubs)
-    or any legs in stroke.outlines(layout.depth) { are_at_turns(hubs, base.size - 1, legs) }
-
-  match mark.read_from(layout, base, stroke) {
-    :unreadable => {}
-    :found(fit) => {
-      is_overruled = fit.standards.is_graded()
-        and not has_long_leg(reach, fit.hubs)
-        and not agrees(fit, layout, hubs, stroke, reach)
-        and (clean.is_clean(fit, layout, stroke)
-          or has_new_corner(fit, fit.hubs.size - 1, stroke, last_pause)
-          or hubs.size > last_pause.hubs.size)
-      if is_overruled {
-        hubs = fit.hubs
-      } else {
-        catch_up(edit hubs, fit, stroke, last_pause, reach)
-      }
-    }
-    // The ring is plain even though the item isn't.
-    :tied(a, b) => if a.item.ring == b.item.ring {
-      catch_up(edit hubs, a, stroke, last_pause, reach)
-    }
-  }
-}
-
-// Moves the rings to a fit's corners, if it goes through the last open ring and has turned out of
-// it since the last pause. A corner that's out of reach opens no ring, and nor do those after it.
-fn catch_up(edit hubs: List<Hub>, fit: Fit, stroke: Stroke, last_pause: Pause, reach: F64?) {
-  proved require hubs.size > 0
-
-  (open, last) = (hubs.size, hubs[hubs.size - 1])
-  reached = find_long_leg(reach, fit.hubs) else fit.hubs.size
-  if reached > open
-      and fit.hubs[open - 1].ring == last.ring
-      and not has_long_leg(reach, [last, fit.hubs[open]])
-      and has_new_corner(fit, open, stroke, last_pause) {
-    hubs = fit.hubs[..reached]
-  }
-}
-
-// Whether the corner at one of a fit's hubs shows in what's been drawn since the last pause.
-fn has_new_corner(fit: Fit, at: Size, stroke: Stroke, last_pause: Pause) -> Bool {
-  proved require at < fit.hubs.size
-  claim if result { not stroke.is_line_since(last_pause.position) }
-
-  if at == 0 { return false }
-  first = max(last_pause.position, fit.hubs[at - 1].position)
-  last = fit.hubs.get(at + 1)?.position else (stroke.points.size - 1)
-  stroke.turns_at(first, fit.hubs[at].position, last)
-}
-
-// Whether the rings are pointing at the mark's item, or have just opened it. A ring that's off the
-// mark's corner also has to agree on whether the pointer is within reach.
-fn agrees(fit: Fit, layout: Layout, hubs: [Hub], stroke: Stroke, reach: F64?) -> Bool {
-  proved require hubs.size > 0 and mark.are_in(hubs, layout) and layout.has(fit.item)
-
-  is_as_near =
-    is_pointer_out_of_reach(reach, hubs, stroke) == is_pointer_out_of_reach(reach, fit.hubs, stroke)
-  (aim_in_rings(layout, hubs, stroke) == :item(fit.item) and is_as_near)
-    or layout.slot(fit.item).opens == hubs[hubs.size - 1].ring
-}
-
 // Returns the rings that are showing. What was cut from the stroke counts here and nowhere else, so
 // it leaves no trace once the whole stroke stops being clean.
 pub fn Gesture.shown_hubs(self, layout: Layout) -> List<Hub> {
@@ -729,7 +623,7 @@ pub fn Gesture.aim(self, layout: Layout) -> Aim {
   claim if @overruling(layout) is some(fit) { result == @clean_aim(fit) }
 
   // A stroke that's clean from the base is never on the press, and is never a tie.
-  claim if points_at_clean_mark(layout, @base_hubs(), @hubs, @stroke, @reach)
+  claim if agree_with_clean_stroke(layout, @base_hubs(), @hubs, @stroke, @reach)
       and @overruling(layout) is none
       and clean_fit(layout, @base_hubs(), @stroke) is some(fit) {
     result == @clean_aim(fit)
