@@ -33,7 +33,7 @@ fn Hand.follow(edit self, step: Step) {
 
 spec fn Menu.is_following(self, hand: Hand) -> Bool {
   @state is :drawing(active)
-    and active.root == 0
+    and active.root() == 0
     and gesture.are_in_step(active.stroke, hand.path)
     and (identical(active.whole_stroke(), hand.path) or active.has_gone_back_to_press())
     and identical(active.warp, hand.warp)
@@ -61,7 +61,7 @@ fn Menu.play_with(edit self, edit hand: Hand, step: Step) {
 
   @play(step)
   hand.follow(step)
-  prove @state is :drawing(active) and active.root == 0 and identical(active.warp, hand.warp)
+  prove @state is :drawing(active) and active.root() == 0 and identical(active.warp, hand.warp)
   prove @state is :drawing(active) and gesture.are_in_step(active.stroke, hand.path)
 }
 

@@ -153,7 +153,7 @@ pub fn Menu.is_open(self) -> Bool { @state is not :closed }
 pub fn Menu.press(edit self, sample: Sample, screen: Screen) {
   claim if (old @state) is not :open(_) {
     @state is :drawing(active)
-      and active.root == 0
+      and active.root() == 0
       and identical((active.stroke.start, active.screen), (sample.at, screen))
       and identical(active.stroke.dead_zone, @options.dead_zone)
   } else {
@@ -164,7 +164,7 @@ pub fn Menu.press(edit self, sample: Sample, screen: Screen) {
   if edit @state is :open(open) {
     open.press(@layout, sample.at, screen, is_repeat)
   } else {
-    @state = :drawing(Gesture(sample, screen, @options, is_repeat))
+    @state = :drawing(Gesture(sample.at, sample.time, screen, @options, is_repeat))
   }
 
   @pointer = sample.at

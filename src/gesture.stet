@@ -23,6 +23,9 @@ pub data Whole { base: Size, stroke: Stroke, returns: List<Return> }
 // `position` is where the pause comes among the whole stroke's points.
 pub data Return { at: Point, position: Size }
 
+// Where and when the pointer last came to rest.
+data Rest { at: Point, began: Duration, motion: Motion }
+
 // After a pause, the pointer is `lingering` until it moves off, or has `drifted` to a spot where a
 // pause would do something more.
 type Motion = moving | lingering | drifted
@@ -34,9 +37,6 @@ pub type Gesture {
   pub readonly hubs: List<Hub>,
   // Which of them the stroke is read from. That's the last one that a pause went back to.
   pub readonly base: Size,
-  // Which of them the whole stroke is read from. That's the top one, unless a drag began on
-  // another.
-  pub readonly root: Size,
   // The stroke from the root, and from each ring before the base that a pause went back to.
   pub readonly wholes: List<Whole>,
   // Whether it began in a menu that was staying open. The stroke's start is then the top ring's
@@ -51,21 +51,15 @@ pub type Gesture {
   pub readonly last_pause: Pause,
   pub readonly reach: F64?,
   pub readonly pause: Duration,
-  // Where and when the pointer last came to rest.
-  rest: Point,
-  rest_began: Duration,
-  motion: Motion,
+  rest: Rest,
   // Whether it has been off the last ring's center since the last pause.
   has_left: Bool,
 }
   claim @base == 0 or @base < @hubs.size
-  claim every whole in @wholes {
-    @root <= whole.base < @base and are_in_step(whole.stroke, @stroke)
-  }
+  claim every whole in @wholes { whole.base < @base and are_in_step(whole.stroke, @stroke) }
   claim every a in 0..@wholes.size {
     every b in 0..a { @wholes[b].base < @wholes[a].base }
   }
-  claim @root == if @wholes.is_empty() { @base } else { @wholes[0].base }
   claim if @hubs.size > 0 { identical(@hubs[0], press_hub(@stroke)) } else { @stroke.first == 0 }
   claim if @hubs.size > 0 {
     starts_with(@last_pause.hubs, @hubs[..=@base])
@@ -92,13 +86,18 @@ pub spec fn are_in_step(a: Stroke, b: Stroke) -> Bool {
 // A pointer that stays within this many dead zones of one spot is at rest.
 const tremor = 0.2
 
-pub fn Gesture.new(press: Sample, screen: Screen, options: Options, is_repeat: Bool) -> Gesture {
+pub fn Gesture.new(
+  at: Point,
+  now: Duration,
+  screen: Screen,
+  options: Options,
+  is_repeat: Bool,
+) -> Gesture {
   Gesture {
     screen,
-    stroke: Stroke(press.at, options.dead_zone),
+    stroke: Stroke(at, options.dead_zone),
     hubs: [],
     base: 0,
-    root: 0,
     wholes: [],
     is_drag: false,
     is_repeat,
@@ -106,9 +105,7 @@ pub fn Gesture.new(press: Sample, screen: Screen, options: Options, is_repeat: B
     last_pause: Pause { position: 0, hubs: [] },
     reach: options.reach,
     pause: options.pause,
-    rest: press.at,
-    rest_began: press.time,
-    motion: :moving,
+    rest: Rest { at, began: now, motion: :moving },
     has_left: false,
   }
 }
@@ -126,28 +123,19 @@ pub fn Gesture.drag(
 
   last = hubs.size - 1
   Gesture {
-    screen,
+    ..Gesture(path.tip, now, screen, options, is_repeat: false),
     stroke: path.started_from(hubs[0].origin),
     hubs,
     base: last,
-    root: last,
-    wholes: [],
     is_drag: true,
-    is_repeat: false,
-    warp: Point { x: 0.0, y: 0.0 },
     last_pause: Pause { position: 1, hubs },
-    reach: options.reach,
-    pause: options.pause,
-    rest: path.tip,
-    rest_began: now,
-    motion: :moving,
     has_left: path.strays_from(hubs[last].origin, 0, path.points.size - 1),
   }
 }
 
 pub fn Gesture.move_to(edit self, layout: Layout, sample: Sample) {
   proved require @is_in(layout)
-  claim @is_in(layout) and @root <= old @root and @has_settings_of(old self)
+  claim @is_in(layout) and @root() <= (old self).root() and @has_settings_of(old self)
 
   // Whatever rings were open, and however they came to be, they now agree with a clean stroke.
   claim agree_with_clean_stroke(layout, @base_hubs(), @hubs, @stroke, @reach)
@@ -255,31 +243,24 @@ pub spec fn Gesture.clean_aim(self, fit: Fit) -> Aim {
 
 fn Gesture.follow_rest(edit self, layout: Layout, now: Duration) {
   proved require @is_in(layout)
-  claim identical(self, Gesture {
-    ..old self,
-    rest: @rest,
-    rest_began: @rest_began,
-    motion: @motion,
-    has_left: @has_left,
-  })
-
-  claim if (old @motion) is :lingering { @awaits_pause_from(layout, now) }
+  claim identical(self, Gesture { ..old self, rest: @rest, has_left: @has_left })
+  claim if (old @rest.motion) is :lingering { @awaits_pause_from(layout, now) }
 
   if not @stroke.ends_near(@hubs.last()?.origin else @stroke.start) { @has_left = true }
-  if @rest.distance_to(@stroke.tip) > tremor * @stroke.dead_zone {
-    @begin_rest(now, :moving)
-  } else if @motion is not :moving and @hubs == @last_pause.hubs and @is_settled(layout) {
-    @motion = :lingering
-  } else if @motion is :lingering {
+  if @rest.at.distance_to(@stroke.tip) > tremor * @stroke.dead_zone {
+    @rest = Rest { at: @stroke.tip, began: now, motion: :moving }
+  } else if @rest.motion is not :moving and @hubs == @last_pause.hubs and @is_settled(layout) {
+    @rest.motion = :lingering
+  } else if @rest.motion is :lingering {
     // A pause lasts for the first few pixels of the next move, but it mustn't act there.
-    @begin_rest(now, :drifted)
+    @rest = Rest { at: @stroke.tip, began: now, motion: :drifted }
   }
 }
 
-fn Gesture.begin_rest(edit self, now: Duration, motion: Motion) {
-  @rest = @stroke.tip
-  @rest_began = now
-  @motion = motion
+// Returns which ring the whole stroke is read from. That's the top one, unless a drag began on
+// another.
+pub fn Gesture.root(self) -> Size {
+  if @wholes.is_empty() { @base } else { @wholes[0].base }
 }
 
 // Returns all that's been drawn since the press, or since a pause last went back to it.
@@ -320,7 +301,7 @@ pub fn Gesture.trail(self) -> [Point] {
 
 // Returns the ring that the whole stroke is read from, and those before it.
 pub fn Gesture.root_hubs(self) -> List<Hub> {
-  if @hubs.is_empty() { [press_hub(@stroke)] } else { @hubs[..=@root] }
+  if @hubs.is_empty() { [press_hub(@stroke)] } else { @hubs[..=@root()] }
 }
 
 // Returns the ring that the stroke is read from, and those before it.
@@ -329,7 +310,7 @@ pub fn Gesture.base_hubs(self) -> List<Hub> {
 }
 
 // Whether the pointer will have been at rest for a whole pause by this time.
-pub spec fn Gesture.has_paused_by(self, now: Duration) -> Bool { now >= @rest_began + @pause }
+pub spec fn Gesture.has_paused_by(self, now: Duration) -> Bool { now >= @rest.began + @pause }
 
 // Whether a pause would have to be timed from then to change the rings.
 pub spec fn Gesture.awaits_pause_from(self, layout: Layout, time: Duration) -> Bool {
@@ -337,7 +318,7 @@ pub spec fn Gesture.awaits_pause_from(self, layout: Layout, time: Duration) -> B
 
   require @is_in(layout)
 
-  @rest_began == time or @is_settled(layout)
+  @rest.began == time or @is_settled(layout)
 }
 
 // Whether the rings are as the last pause left them.
@@ -353,7 +334,7 @@ pub fn Gesture.moved_to(take self, layout: Layout, sample: Sample) -> Gesture {
 
 pub fn Gesture.warp_to(edit self, layout: Layout, sample: Sample) {
   proved require @is_in(layout)
-  claim @is_in(layout) and @root <= old @root and @has_settings_of(old self)
+  claim @is_in(layout) and @root() <= (old self).root() and @has_settings_of(old self)
 
   claim identical(@warp, sample.at - (old @stroke).tip)
     and are_in_step(@stroke, (old @stroke).extended(sample.at - @warp))
@@ -387,10 +368,12 @@ proof fn warp_only_rounds(tip: Point, at: Point) {
 
 pub fn Gesture.tick(edit self, layout: Layout, now: Duration) {
   proved require @is_in(layout)
-  claim @is_in(layout) and @root <= old @root and @has_settings_of(old self)
+  claim @is_in(layout) and @root() <= (old self).root() and @has_settings_of(old self)
   claim @has_paused_by(now) or identical(self, old self)
   claim if @has_paused_by(now) {
-    @is_as_paused() and @last_pause.position == @stroke.points.size - 2 and @motion is :lingering
+    @is_as_paused()
+      and @last_pause.position == @stroke.points.size - 2
+      and @rest.motion is :lingering
   }
 
   claim if (old self).is_settled(layout) {
@@ -424,7 +407,7 @@ pub fn Gesture.tick(edit self, layout: Layout, now: Duration) {
     @hubs.size <= shown.size
   }
 
-  if now < @rest_began + @pause { return }
+  if now < @rest.began + @pause { return }
   if @find_shown(layout) is some((at, fit)) { @resume(at, fit.hubs) }
   (hubs, is_back) = @hubs_after_pause(layout)
   if is_back {
@@ -435,7 +418,7 @@ pub fn Gesture.tick(edit self, layout: Layout, now: Duration) {
   }
 
   @has_left = not @stroke.ends_near(@hubs[@hubs.size - 1].origin)
-  @motion = :lingering
+  @rest.motion = :lingering
 }
 
 // Goes back to the last of these rings, and forgets what's been drawn since it opened.
@@ -456,8 +439,7 @@ fn Gesture.start_afresh(edit self, take hubs: List<Hub>) {
   }
 
   @stroke.cut_back(hubs[last].position)
-  @rest = @stroke.tip
-  @root = min(@root, last)
+  @rest.at = @stroke.tip
   @base = last
   @last_pause = Pause { position: @stroke.last_kept(), hubs }
   @hubs = hubs
@@ -479,7 +461,7 @@ fn Gesture.resume(edit self, at: Size, take hubs: List<Hub>) {
 pub fn Gesture.next_tick(self, layout: Layout) -> Duration? {
   proved require @is_in(layout)
 
-  if @is_settled(layout) and @tied_zigzag(layout) is none { none } else { @rest_began + @pause }
+  if @is_settled(layout) and @tied_zigzag(layout) is none { none } else { @rest.began + @pause }
 }
 
 // Whether a pause here would leave the rings as they are.
