@@ -100,9 +100,9 @@ fn Menu.play_from(edit self, screen: Screen, first: Sample, steps: [Step]) -> Ha
   hand
 }
 
-// Whether a pause went back to the press, or to a submenu in a way that outranks this reading.
+// Whether a pause went back to the press, or to one of this fit's corners.
 fn has_gone_back(ended: Gesture, fit: Fit) -> Bool {
-  ended.has_gone_back_to_press() or ended.is_outranked(fit)
+  ended.has_gone_back_to_press() or ended.has_gone_back_to_corner_of(fit)
 }
 
 // If the hand's path is a clean stroke for an enabled command, that's what the menu chooses,

@@ -265,7 +265,7 @@ pub fn Menu.release(edit self, sample: Sample) -> Outcome {
   @move_to(sample)
   @last_release = sample
   aim = if edit @state is :open(open) { open.release(@layout, sample.at) } else { return @finish() }
-  @settle(aim)
+  @act_on(aim)
 }
 
 fn Menu.finish(edit self) -> Outcome {
@@ -358,11 +358,12 @@ pub fn Menu.press_key(edit self, key: MenuKey) -> Outcome {
     :open(open) => open.press_key(@layout, key)
   }
 
-  @settle(aim)
+  @act_on(aim)
 }
 
-// Reports what was meant in an open menu. A refusal leaves it open.
-fn Menu.settle(edit self, aim: Aim?) -> Outcome {
+// Reports what a click or a key meant. A choice or a cancel closes the menu, and a refusal leaves
+// it open.
+fn Menu.act_on(edit self, aim: Aim?) -> Outcome {
   proved require if aim is some(meant) { meant.is_in(@layout) }
   claim @is_sound(result)
 

@@ -399,7 +399,7 @@ fn User.wander(edit self, edit rng: random.Rng) {
 
 fn User.has_clean_stroke(self) -> Bool {
   :drawing(active) = @menu.state else return false
-  active.clean_whole(@menu.layout) is not none
+  active.clean_fit_from_root(@menu.layout) is not none
     or clean.clean_fit(@menu.layout, active.base_hubs(), active.stroke) is not none
 }
 

@@ -8,7 +8,7 @@ spec fn offers(shown: View?, id: Str) -> Bool {
 }
 
 // Whether the menu has closed just if the outcome is a choice or a cancel.
-spec fn Menu.is_settled_by(self, outcome: Outcome) -> Bool {
+spec fn Menu.is_open_unless_ended_by(self, outcome: Outcome) -> Bool {
   @is_open() != (outcome is :chosen(_) | :canceled) and outcome is not :unfinished(_)
 }
 
@@ -16,7 +16,7 @@ spec fn Menu.is_settled_by(self, outcome: Outcome) -> Bool {
 // and enabled. Returns the view from before the key.
 fn key_chooses_the_highlight(edit menu: Menu, open: OpenMenu, key: MenuKey) -> (View?, Outcome) {
   proved require menu.state is :open(current) and identical(current, open)
-  claim menu.is_settled_by(result.1)
+  claim menu.is_open_unless_ended_by(result.1)
   claim every id: Text {
     (result.1 == :chosen(id)) == (key is :enter and open.button is :up and offers(result.0, id))
   }
@@ -29,7 +29,7 @@ fn key_chooses_the_highlight(edit menu: Menu, open: OpenMenu, key: MenuKey) -> (
 // enabled. Returns the view as of that sample.
 fn click_chooses_only_the_highlight(edit menu: Menu, last: Sample) -> (View?, Outcome) {
   proved require menu.state is :open(open) and open.drag(last) is none
-  claim menu.is_settled_by(result.1)
+  claim menu.is_open_unless_ended_by(result.1)
   claim if result.1 is :chosen(id) { offers(result.0, id) }
 
   var moved = copy menu

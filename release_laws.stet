@@ -48,12 +48,17 @@ fn clean_release(edit menu: Menu, active: Gesture, last: Sample) -> (Gesture, Ou
   spec ended = result.0
   claim identical(ended, active.moved_to(tree, last))
   claim identical((menu.layout, menu.options), (tree, old menu.options))
-  claim if ended.clean_whole(tree) is some(fit) { result.1 == menu.outcome(ended.clean_aim(fit)) }
-  claim if ended.clean_reading(tree) is some(fit) { result.1 == menu.outcome(ended.clean_aim(fit)) }
+  claim if ended.clean_fit_from_root(tree) is some(fit) {
+    result.1 == menu.outcome(ended.clean_aim(fit))
+  }
+
+  claim if ended.earliest_clean_fit(tree) is some(fit) {
+    result.1 == menu.outcome(ended.clean_aim(fit))
+  }
 
   final = active.moved_to(menu.layout, last)
   aim = final.aim(menu.layout)
-  reading = final.clean_reading(menu.layout)
+  reading = final.earliest_clean_fit(menu.layout)
   prove if reading is some(fit) { aim == final.clean_aim(fit) }
   (final, menu.release(last))
 }
@@ -253,7 +258,7 @@ fn pause_acts_once(
 
   menu.move_to(next)
   :drawing(moved) = copy menu.state else panic("a gesture lasts until its release")
-  prove moved.is_settled(menu.layout) or not moved.has_paused_by(now)
+  prove moved.pause_would_keep_rings(menu.layout) or not moved.has_paused_by(now)
   before = menu.view()?.rings.size
   prove before == moved.shown_hubs(menu.layout).size
   menu.tick(now)

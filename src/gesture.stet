@@ -249,7 +249,9 @@ fn Gesture.follow_rest(edit self, layout: Layout, now: Duration) {
   if not @stroke.ends_near(@hubs.last()?.origin else @stroke.start) { @has_left = true }
   if @rest.at.distance_to(@stroke.tip) > tremor * @stroke.dead_zone {
     @rest = Rest { at: @stroke.tip, began: now, motion: :moving }
-  } else if @rest.motion is not :moving and @hubs == @last_pause.hubs and @is_settled(layout) {
+  } else if @rest.motion is not :moving
+      and @hubs == @last_pause.hubs
+      and @pause_would_keep_rings(layout) {
     @rest.motion = :lingering
   } else if @rest.motion is :lingering {
     // A pause lasts for the first few pixels of the next move, but it mustn't act there.
@@ -280,7 +282,7 @@ pub spec fn Gesture.drops(self, layout: Layout, ring: Int, now: Duration) -> Boo
   @has_paused_by(now)
     and (@stroke.ends_near(@stroke.start)
       or (any at, hub in @hubs { at <= ring and @stroke.ends_near(hub.origin) })
-      or (@find_overruling(layout) is some((at, _)) and @wholes[at].base < ring))
+      or (@find_overruling_whole(layout) is some((at, _)) and @wholes[at].base < ring))
 }
 
 pub spec fn Gesture.is_paused_on_root(self, now: Duration) -> Bool {
@@ -318,7 +320,7 @@ pub spec fn Gesture.awaits_pause_from(self, layout: Layout, time: Duration) -> B
 
   require @is_in(layout)
 
-  @rest.began == time or @is_settled(layout)
+  @rest.began == time or @pause_would_keep_rings(layout)
 }
 
 // Whether the rings are as the last pause left them.
@@ -376,7 +378,7 @@ pub fn Gesture.tick(edit self, layout: Layout, now: Duration) {
       and @rest.motion is :lingering
   }
 
-  claim if (old self).is_settled(layout) {
+  claim if (old self).pause_would_keep_rings(layout) {
     identical(@shown_hubs(layout), (old self).shown_hubs(layout))
   }
 
@@ -395,7 +397,7 @@ pub fn Gesture.tick(edit self, layout: Layout, now: Duration) {
   // A pause leaves the stroke alone, or cuts it back to a ring whose center the pointer is on,
   // unless a clean one is overruling it.
   claim (identical(@stroke, old @stroke) and @base == old @base)
-    or (old self).overruling(layout) is not none
+    or (old self).find_overruling_whole(layout) is not none
     or (@hubs.last() is some(hub)
       and @base == @hubs.size - 1
       and @stroke.ends_near(hub.origin)
@@ -408,7 +410,7 @@ pub fn Gesture.tick(edit self, layout: Layout, now: Duration) {
   }
 
   if now < @rest.began + @pause { return }
-  if @find_shown(layout) is some((at, fit)) { @resume(at, fit.hubs) }
+  if @find_whole_to_show(layout) is some((at, fit)) { @resume(at, fit.hubs) }
   (hubs, is_back) = @hubs_after_pause(layout)
   if is_back {
     @start_afresh(hubs)
@@ -461,15 +463,19 @@ fn Gesture.resume(edit self, at: Size, take hubs: List<Hub>) {
 pub fn Gesture.next_tick(self, layout: Layout) -> Duration? {
   proved require @is_in(layout)
 
-  if @is_settled(layout) and @tied_zigzag(layout) is none { none } else { @rest.began + @pause }
+  if @pause_would_keep_rings(layout) and @tied_zigzag(layout) is none {
+    none
+  } else {
+    @rest.began + @pause
+  }
 }
 
 // Whether a pause here would leave the rings as they are.
-pub fn Gesture.is_settled(self, layout: Layout) -> Bool {
+pub fn Gesture.pause_would_keep_rings(self, layout: Layout) -> Bool {
   proved require @is_in(layout)
 
   (hubs, is_back) = @hubs_after_pause(layout)
-  hubs.size == @hubs.size and not is_back and @find_shown(layout) is none
+  hubs.size == @hubs.size and not is_back and @find_whole_to_show(layout) is none
 }
 
 // A pause on a submenu opens it there if it's within reach, and one on an earlier ring's center
@@ -516,82 +522,79 @@ pub fn Gesture.shown_hubs(self, layout: Layout) -> List<Hub> {
   proved require @is_in(layout)
   claim mark.are_in(result, layout) and result.is_empty() == @hubs.is_empty()
 
-  if @find_shown(layout) is some((_, fit)) { fit.hubs } else { @hubs }
+  if @find_whole_to_show(layout) is some((_, fit)) { fit.hubs } else { @hubs }
 }
 
-// An overruling stroke's rings show, unless a long leg leads to one.
-fn Gesture.find_shown(self, layout: Layout) -> (Size, Fit)? {
+// Returns the overruling whole stroke if its rings show, which they do unless it has a long leg.
+fn Gesture.find_whole_to_show(self, layout: Layout) -> (Size, Fit)? {
   proved require @is_in(layout)
 
-  (at, fit) = try @find_overruling(layout)
+  (at, fit) = try @find_overruling_whole(layout)
   if has_long_leg(@reach, fit.hubs) { none } else { (at, fit) }
 }
 
-// Returns the reading of the earliest stroke that outranks having gone back to a submenu.
-pub fn Gesture.overruling(self, layout: Layout) -> Fit? {
-  proved require @is_in(layout)
-  claim if @wholes.is_empty() {
-    result is none
-  } else if clean_fit(layout, @root_hubs(), @whole_stroke()) is some(fit) {
-    @is_outranked(fit) or identical(result, some(fit))
-  }
-
-  (_, fit) = try @find_overruling(layout)
-  fit
-}
-
-// Also returns its position among the whole strokes.
-pub fn Gesture.find_overruling(self, layout: Layout) -> (Size, Fit)? {
+// Returns the position and the fit of the earliest whole stroke that overrules having gone back.
+pub fn Gesture.find_overruling_whole(self, layout: Layout) -> (Size, Fit)? {
   proved require @is_in(layout)
   claim if result is some((at, fit)) {
-    at < @wholes.size and identical(@wholes[at].clean_reading(layout, @hubs), some(fit))
+    at < @wholes.size and identical(@wholes[at].overruling_fit(layout, @hubs), some(fit))
   }
 
   claim every at, whole in @wholes {
-    if whole.clean_reading(layout, @hubs) is not none { result is some((first, _)) and first <= at }
+    if whole.overruling_fit(layout, @hubs) is not none {
+      result is some((first, _)) and first <= at
+    }
+  }
+
+  claim if not @wholes.is_empty() and @clean_fit_from_root(layout) is some(fit) {
+    result is some((_, found)) and identical(found, fit)
   }
 
   for at, whole in @wholes {
-    if whole.clean_reading(layout, @hubs) is some(fit) { return (at, fit) }
+    if whole.overruling_fit(layout, @hubs) is some(fit) { return (at, fit) }
   }
 
   none
 }
 
-fn Whole.clean_reading(self, layout: Layout, hubs: [Hub]) -> Fit? {
+// A whole stroke overrules having gone back while it's clean, unless a pause went back to one of
+// its own corners.
+fn Whole.overruling_fit(self, layout: Layout, hubs: [Hub]) -> Fit? {
   proved require @base < hubs.size and mark.are_in(hubs, layout)
 
   fit = try clean_fit(layout, hubs[..=@base], @stroke)
-  if @is_outranked(fit) { none } else { fit }
+  if @has_gone_back_to_corner_of(fit) { none } else { fit }
 }
 
-// Returns the reading of the earliest stroke that's still clean for a command.
-pub fn Gesture.clean_reading(self, layout: Layout) -> Fit? {
+// Returns the fit of the earliest stroke that's still clean, be it a whole one or the current one.
+pub fn Gesture.earliest_clean_fit(self, layout: Layout) -> Fit? {
   proved require @is_in(layout)
   claim if result is some(fit) { layout.has(fit.item) and layout.slot(fit.item).opens is none }
-  claim if @clean_whole(layout) is some(fit) { identical(result, some(fit)) }
+  claim if @clean_fit_from_root(layout) is some(fit) { identical(result, some(fit)) }
 
-  @overruling(layout) else clean_fit(layout, @base_hubs(), @stroke)
+  if @find_overruling_whole(layout) is some((_, fit)) { return fit }
+  clean_fit(layout, @base_hubs(), @stroke)
 }
 
-// Returns the reading of the stroke from the root, if it's still clean for a command.
-pub fn Gesture.clean_whole(self, layout: Layout) -> Fit? {
+// Returns the fit of the stroke from the root, if it's still clean. The laws are stated with this.
+pub fn Gesture.clean_fit_from_root(self, layout: Layout) -> Fit? {
   proved require @is_in(layout)
   claim if @wholes.is_empty() { identical(result, clean_fit(layout, @base_hubs(), @stroke)) }
 
   fit = try clean_fit(layout, @root_hubs(), @whole_stroke())
-  if @is_outranked(fit) { none } else { fit }
+  if @has_gone_back_to_corner_of(fit) { none } else { fit }
 }
 
-pub fn Gesture.is_outranked(self, fit: Fit) -> Bool {
-  @wholes.first() is some(whole) and whole.is_outranked(fit)
+pub fn Gesture.has_gone_back_to_corner_of(self, fit: Fit) -> Bool {
+  @wholes.first() is some(whole) and whole.has_gone_back_to_corner_of(fit)
 }
 
-// Going back to a submenu outranks a clean reading if it was to one of that reading's corners.
-fn Whole.is_outranked(self, fit: Fit) -> Bool { fit.hubs.any(hub => @goes_back_to(hub)) }
+fn Whole.has_gone_back_to_corner_of(self, fit: Fit) -> Bool {
+  fit.hubs.any(hub => @has_gone_back_to(hub))
+}
 
 // Whether a pause that went back was on this center, after the whole stroke had left it.
-fn Whole.goes_back_to(self, hub: Hub) -> Bool {
+fn Whole.has_gone_back_to(self, hub: Hub) -> Bool {
   @returns.any(
     back => hub.origin.distance_to(back.at) <= @stroke.dead_zone
       and @stroke.strays_from(hub.origin, hub.position, back.position)
@@ -602,11 +605,11 @@ pub fn Gesture.aim(self, layout: Layout) -> Aim {
   proved require @is_in(layout)
   claim result.is_in(layout)
   claim (result is :too_far) == @goes_too_far(layout)
-  claim if @overruling(layout) is some(fit) { result == @clean_aim(fit) }
+  claim if @find_overruling_whole(layout) is some((_, fit)) { result == @clean_aim(fit) }
 
   // A stroke that's clean from the base is never on the press, and is never a tie.
   claim if agree_with_clean_stroke(layout, @base_hubs(), @hubs, @stroke, @reach)
-      and @overruling(layout) is none
+      and @find_overruling_whole(layout) is none
       and clean_fit(layout, @base_hubs(), @stroke) is some(fit) {
     result == @clean_aim(fit)
   }
@@ -651,7 +654,7 @@ pub fn Gesture.goes_too_far(self, layout: Layout) -> Bool {
 pub fn Gesture.is_clean_with_long_leg(self, layout: Layout) -> Bool {
   proved require @is_in(layout)
 
-  @reach is not none and @clean_reading(layout) is some(fit) and has_long_leg(@reach, fit.hubs)
+  @reach is not none and @earliest_clean_fit(layout) is some(fit) and has_long_leg(@reach, fit.hubs)
 }
 
 // Returns the rings that a release may leave open, at their places around the real pointer. There
@@ -705,7 +708,7 @@ fn Gesture.hubs_passed(self, layout: Layout) -> List<Hub> {
 }
 
 // Returns two items that the stroke fits equally well, if it has turned toward both since the last
-// pause. Open rings mustn't settle that. They may have been left behind, or have opened a few
+// pause. Open rings mustn't decide that. They may have been left behind, or have opened a few
 // pixels short of the corner, or on one of two submenus.
 pub fn Gesture.tied_zigzag(self, layout: Layout) -> (Place, Place)? {
   proved require @is_in(layout)
@@ -713,7 +716,7 @@ pub fn Gesture.tied_zigzag(self, layout: Layout) -> (Place, Place)? {
     a != b and layout.has(a) and layout.has(b) and not @stroke.is_line_since(@last_pause.position)
   }
 
-  if @overruling(layout) is not none { return none }
+  if @find_overruling_whole(layout) is not none { return none }
   :tied(a, b) = mark.read_from(layout, @base_hubs(), @stroke) else return none
   if has_long_leg(@reach, a.hubs) or has_long_leg(@reach, b.hubs) { return none }
   if not has_new_corner(a, a.hubs.size - 1, @stroke, @last_pause) { return none }
