@@ -1,6 +1,8 @@
 // Follows the pointer from a press to its release, and opens rings as it pauses. It doesn't know
 // which items are disabled.
 
+part gesture/going_back, gesture/pauses
+
 import ./aim { Aim, aim_in_rings }
 import ./angle { Angle }
 import ./clean { clean_fit }
@@ -14,21 +16,6 @@ import ./reach {
 }
 import ./rings { Pause, agree_with_clean_stroke, follow_mark, has_new_corner }
 import ./stroke { Stroke }
-
-// A stroke that has since gone back to a later ring than its `base`, with nothing cut out of it,
-// and the pauses that went back. A ring can open partway along a leg, so such a stroke may still
-// turn out to be clean.
-pub data Whole { base: Size, stroke: Stroke, returns: List<Return> }
-
-// `position` is where the pause comes among the whole stroke's points.
-pub data Return { at: Point, position: Size }
-
-// Where and when the pointer last came to rest.
-data Rest { at: Point, began: Duration, motion: Motion }
-
-// After a pause, the pointer is `lingering` until it moves off, or has `drifted` to a spot where a
-// pause would do something more.
-type Motion = moving | lingering | drifted
 
 pub type Gesture {
   pub readonly screen: Screen,
@@ -78,13 +65,6 @@ pub spec fn Gesture.has_settings_of(self, other: Gesture) -> Bool {
     (other.screen, other.is_repeat, other.reach, other.pause),
   )
 }
-
-pub spec fn are_in_step(a: Stroke, b: Stroke) -> Bool {
-  identical((a.start, a.tip, a.dead_zone), (b.start, b.tip, b.dead_zone))
-}
-
-// A pointer that stays within this many dead zones of one spot is at rest.
-const tremor = 0.2
 
 pub fn Gesture.new(
   at: Point,
@@ -198,14 +178,6 @@ fn Gesture.extend(edit self, to: Point) {
   extend_each(edit @wholes, to)
 }
 
-fn extend_each(edit wholes: List<Whole>, to: Point) {
-  claim wholes.size == old wholes.size and every at, whole in old wholes {
-    identical(wholes[at], Whole { ..whole, stroke: whole.stroke.extended(to) })
-  }
-
-  for edit whole in wholes { whole.stroke.extend(to) }
-}
-
 fn Gesture.move_rings(edit self, layout: Layout) {
   proved require @is_in(layout)
   claim identical(self, Gesture { ..old self, hubs: @hubs }) and @is_in(layout)
@@ -241,90 +213,15 @@ pub spec fn Gesture.clean_aim(self, fit: Fit) -> Aim {
   }
 }
 
-fn Gesture.follow_rest(edit self, layout: Layout, now: Duration) {
-  proved require @is_in(layout)
-  claim identical(self, Gesture { ..old self, rest: @rest, has_left: @has_left })
-  claim if (old @rest.motion) is :lingering { @awaits_pause_from(layout, now) }
-
-  if not @stroke.ends_near(@hubs.last()?.origin else @stroke.start) { @has_left = true }
-  if @rest.at.distance_to(@stroke.tip) > tremor * @stroke.dead_zone {
-    @rest = Rest { at: @stroke.tip, began: now, motion: :moving }
-  } else if @rest.motion is not :moving
-      and @hubs == @last_pause.hubs
-      and @pause_would_keep_rings(layout) {
-    @rest.motion = :lingering
-  } else if @rest.motion is :lingering {
-    // A pause lasts for the first few pixels of the next move, but it mustn't act there.
-    @rest = Rest { at: @stroke.tip, began: now, motion: :drifted }
-  }
-}
-
-// Returns which ring the whole stroke is read from. That's the top one, unless a drag began on
-// another.
-pub fn Gesture.root(self) -> Size {
-  if @wholes.is_empty() { @base } else { @wholes[0].base }
-}
-
-// Returns all that's been drawn since the press, or since a pause last went back to it.
-pub fn Gesture.whole_stroke(self) -> read Stroke {
-  if @wholes.is_empty() { @stroke } else { @wholes[0].stroke }
-}
-
-pub fn Gesture.has_gone_back_to_press(self) -> Bool { @whole_stroke().first > 0 }
-
-// Whether a pause may end the stroke from the ring at this depth. It has to be on that ring's
-// center or an earlier one, or else come while the stroke from an earlier one is clean.
-pub spec fn Gesture.drops(self, layout: Layout, ring: Int, now: Duration) -> Bool {
-  opaque
-
-  require @is_in(layout)
-
-  @has_paused_by(now)
-    and (@stroke.ends_near(@stroke.start)
-      or (any at, hub in @hubs { at <= ring and @stroke.ends_near(hub.origin) })
-      or (@find_overruling_whole(layout) is some((at, _)) and @wholes[at].base < ring))
-}
-
-pub spec fn Gesture.is_paused_on_root(self, now: Duration) -> Bool {
-  @has_paused_by(now) and @root_hubs().any(hub => @stroke.ends_near(hub.origin))
-}
-
-// Whether this is one of the strokes that may be clean, read from the ring at this depth.
-pub spec fn Gesture.follows(self, ring: Int, path: Stroke) -> Bool {
-  opaque
-  (ring == @base and identical(path, @stroke))
-    or any whole in @wholes { whole.base == ring and identical(whole.stroke, path) }
-}
-
 // Returns what the hand has drawn, without the trips that it went back on.
 pub fn Gesture.trail(self) -> [Point] {
   @stroke.points[if @is_drag { 1 } else { 0 }..]
-}
-
-// Returns the ring that the whole stroke is read from, and those before it.
-pub fn Gesture.root_hubs(self) -> List<Hub> {
-  if @hubs.is_empty() { [press_hub(@stroke)] } else { @hubs[..=@root()] }
 }
 
 // Returns the ring that the stroke is read from, and those before it.
 pub fn Gesture.base_hubs(self) -> List<Hub> {
   if @hubs.is_empty() { [press_hub(@stroke)] } else { @hubs[..=@base] }
 }
-
-// Whether the pointer will have been at rest for a whole pause by this time.
-pub spec fn Gesture.has_paused_by(self, now: Duration) -> Bool { now >= @rest.began + @pause }
-
-// Whether a pause would have to be timed from then to change the rings.
-pub spec fn Gesture.awaits_pause_from(self, layout: Layout, time: Duration) -> Bool {
-  opaque
-
-  require @is_in(layout)
-
-  @rest.began == time or @pause_would_keep_rings(layout)
-}
-
-// Whether the rings are as the last pause left them.
-pub spec fn Gesture.is_as_paused(self) -> Bool { identical(@hubs, @last_pause.hubs) }
 
 // `move_to` as a value, for claims.
 pub fn Gesture.moved_to(take self, layout: Layout, sample: Sample) -> Gesture {
@@ -366,239 +263,6 @@ proof fn warp_only_rounds(tip: Point, at: Point) {
   spec after = at - (at - tip)
   claim if tip.x.abs() <= 1e6 and at.x.abs() <= 1e6 { (after.x - tip.x).abs() <= 1e-8 }
   claim if tip.y.abs() <= 1e6 and at.y.abs() <= 1e6 { (after.y - tip.y).abs() <= 1e-8 }
-}
-
-pub fn Gesture.tick(edit self, layout: Layout, now: Duration) {
-  proved require @is_in(layout)
-  claim @is_in(layout) and @root() <= (old self).root() and @has_settings_of(old self)
-  claim @has_paused_by(now) or identical(self, old self)
-  claim if @has_paused_by(now) {
-    @is_as_paused()
-      and @last_pause.position == @stroke.points.size - 2
-      and @rest.motion is :lingering
-  }
-
-  claim if (old self).pause_would_keep_rings(layout) {
-    identical(@shown_hubs(layout), (old self).shown_hubs(layout))
-  }
-
-  claim are_in_step(@stroke, old @stroke) and identical(@warp, old @warp)
-  claim identical(@whole_stroke(), (old self).whole_stroke())
-    or ((old self).is_paused_on_root(now) and @has_gone_back_to_press())
-
-  claim every ring: Size {
-    every path: Stroke {
-      if (old self).follows(ring, path) and not (old self).drops(layout, ring, now) {
-        @follows(ring, path)
-      }
-    }
-  }
-
-  // A pause leaves the stroke alone, or cuts it back to a ring whose center the pointer is on,
-  // unless a clean one is overruling it.
-  claim (identical(@stroke, old @stroke) and @base == old @base)
-    or (old self).find_overruling_whole(layout) is not none
-    or (@hubs.last() is some(hub)
-      and @base == @hubs.size - 1
-      and @stroke.ends_near(hub.origin)
-      and @stroke.first == @stroke.points.size - 2)
-
-  // Out of reach, it opens no submenu.
-  spec shown = (old self).shown_hubs(layout)
-  claim if @has_paused_by(now) and is_past_reach(@reach, shown, (old @stroke).tip) {
-    @hubs.size <= shown.size
-  }
-
-  if now < @rest.began + @pause { return }
-  if @find_whole_to_show(layout) is some((at, fit)) { @resume(at, fit.hubs) }
-  (hubs, is_back) = @hubs_after_pause(layout)
-  if is_back {
-    @start_afresh(hubs)
-  } else {
-    @last_pause = Pause { position: @stroke.last_kept(), hubs }
-    @hubs = hubs
-  }
-
-  @has_left = not @stroke.ends_near(@hubs[@hubs.size - 1].origin)
-  @rest.motion = :lingering
-}
-
-// Goes back to the last of these rings, and forgets what's been drawn since it opened.
-fn Gesture.start_afresh(edit self, take hubs: List<Hub>) {
-  proved require hubs.size > 0 and identical(hubs[0], press_hub(@stroke))
-
-  claim every ring: Size {
-    every path: Stroke {
-      if ring < @base and (old self).follows(ring, path) { @follows(ring, path) }
-    }
-  }
-
-  last = hubs.size - 1
-  @wholes.push(Whole { base: @base, stroke: @stroke, returns: [] })
-  @wholes.retain(whole => whole.base < last)
-  for edit whole in @wholes {
-    whole.returns.push(Return { at: @stroke.tip, position: whole.stroke.last_kept() })
-  }
-
-  @stroke.cut_back(hubs[last].position)
-  @rest.at = @stroke.tip
-  @base = last
-  @last_pause = Pause { position: @stroke.last_kept(), hubs }
-  @hubs = hubs
-}
-
-// Makes one of the whole strokes the one that's read, as if no pause had gone back since it began.
-// These are its rings.
-fn Gesture.resume(edit self, at: Size, take hubs: List<Hub>) {
-  proved require at < @wholes.size and starts_with(hubs, @hubs[..=@wholes[at].base])
-
-  @stroke = @wholes[at].stroke
-  @base = @wholes[at].base
-  @wholes.truncate(at)
-  @last_pause = Pause { position: @stroke.last_kept(), hubs }
-  @hubs = hubs
-}
-
-// Returns the time at which the view may change if the pointer stays where it is.
-pub fn Gesture.next_tick(self, layout: Layout) -> Duration? {
-  proved require @is_in(layout)
-
-  if @pause_would_keep_rings(layout) and @tied_zigzag(layout) is none {
-    none
-  } else {
-    @rest.began + @pause
-  }
-}
-
-// Whether a pause here would leave the rings as they are.
-pub fn Gesture.pause_would_keep_rings(self, layout: Layout) -> Bool {
-  proved require @is_in(layout)
-
-  (hubs, is_back) = @hubs_after_pause(layout)
-  hubs.size == @hubs.size and not is_back and @find_whole_to_show(layout) is none
-}
-
-// A pause on a submenu opens it there if it's within reach, and one on an earlier ring's center
-// closes those after it. Also returns whether the pointer has come back to a center that it had
-// left.
-fn Gesture.hubs_after_pause(self, layout: Layout) -> (List<Hub>, Bool) {
-  proved require @is_in(layout)
-  claim result.0.size > 0
-    and mark.are_in(result.0, layout)
-    and identical(result.0[0], press_hub(@stroke))
-  claim if result.1 {
-    @stroke.ends_near(result.0[result.0.size - 1].origin)
-  } else {
-    @base < result.0.size
-  }
-
-  claim if is_past_reach(@reach, @hubs, @stroke.tip) { result.0.size <= @hubs.size }
-
-  var hubs = @hubs
-  if hubs.is_empty() {
-    hubs.push(press_hub(@stroke))
-    follow_mark(edit hubs, [press_hub(@stroke)], layout, @stroke, @last_pause, @reach)
-  }
-
-  if hubs.find_last_where(hub => @stroke.ends_near(hub.origin)) is some(at) {
-    is_back = @has_left or at < hubs.size - 1
-    hubs.truncate(at + 1)
-    return (hubs, is_back)
-  }
-
-  if not is_pointer_out_of_reach(@reach, hubs, @stroke)
-      and aim_in_rings(layout, hubs, @stroke) is :item(place)
-      and layout.slot(place).opens is some(ring)
-      and not @is_clean_with_long_leg(layout) {
-    hubs.push(Hub { ring, origin: @stroke.tip, position: @stroke.last_kept() })
-  }
-
-  (hubs, false)
-}
-
-// Returns the rings that are showing. What was cut from the stroke counts here and nowhere else, so
-// it leaves no trace once the whole stroke stops being clean.
-pub fn Gesture.shown_hubs(self, layout: Layout) -> List<Hub> {
-  proved require @is_in(layout)
-  claim mark.are_in(result, layout) and result.is_empty() == @hubs.is_empty()
-
-  if @find_whole_to_show(layout) is some((_, fit)) { fit.hubs } else { @hubs }
-}
-
-// Returns the overruling whole stroke if its rings show, which they do unless it has a long leg.
-fn Gesture.find_whole_to_show(self, layout: Layout) -> (Size, Fit)? {
-  proved require @is_in(layout)
-
-  (at, fit) = try @find_overruling_whole(layout)
-  if has_long_leg(@reach, fit.hubs) { none } else { (at, fit) }
-}
-
-// Returns the position and the fit of the earliest whole stroke that overrules having gone back.
-pub fn Gesture.find_overruling_whole(self, layout: Layout) -> (Size, Fit)? {
-  proved require @is_in(layout)
-  claim if result is some((at, fit)) {
-    at < @wholes.size and identical(@wholes[at].overruling_fit(layout, @hubs), some(fit))
-  }
-
-  claim every at, whole in @wholes {
-    if whole.overruling_fit(layout, @hubs) is not none {
-      result is some((first, _)) and first <= at
-    }
-  }
-
-  claim if not @wholes.is_empty() and @clean_fit_from_root(layout) is some(fit) {
-    result is some((_, found)) and identical(found, fit)
-  }
-
-  for at, whole in @wholes {
-    if whole.overruling_fit(layout, @hubs) is some(fit) { return (at, fit) }
-  }
-
-  none
-}
-
-// A whole stroke overrules having gone back while it's clean, unless a pause went back to one of
-// its own corners.
-fn Whole.overruling_fit(self, layout: Layout, hubs: [Hub]) -> Fit? {
-  proved require @base < hubs.size and mark.are_in(hubs, layout)
-
-  fit = try clean_fit(layout, hubs[..=@base], @stroke)
-  if @has_gone_back_to_corner_of(fit) { none } else { fit }
-}
-
-// Returns the fit of the earliest stroke that's still clean, be it a whole one or the current one.
-pub fn Gesture.earliest_clean_fit(self, layout: Layout) -> Fit? {
-  proved require @is_in(layout)
-  claim if result is some(fit) { layout.has(fit.item) and layout.slot(fit.item).opens is none }
-  claim if @clean_fit_from_root(layout) is some(fit) { identical(result, some(fit)) }
-
-  if @find_overruling_whole(layout) is some((_, fit)) { return fit }
-  clean_fit(layout, @base_hubs(), @stroke)
-}
-
-// Returns the fit of the stroke from the root, if it's still clean. The laws are stated with this.
-pub fn Gesture.clean_fit_from_root(self, layout: Layout) -> Fit? {
-  proved require @is_in(layout)
-  claim if @wholes.is_empty() { identical(result, clean_fit(layout, @base_hubs(), @stroke)) }
-
-  fit = try clean_fit(layout, @root_hubs(), @whole_stroke())
-  if @has_gone_back_to_corner_of(fit) { none } else { fit }
-}
-
-pub fn Gesture.has_gone_back_to_corner_of(self, fit: Fit) -> Bool {
-  @wholes.first() is some(whole) and whole.has_gone_back_to_corner_of(fit)
-}
-
-fn Whole.has_gone_back_to_corner_of(self, fit: Fit) -> Bool {
-  fit.hubs.any(hub => @has_gone_back_to(hub))
-}
-
-// Whether a pause that went back was on this center, after the whole stroke had left it.
-fn Whole.has_gone_back_to(self, hub: Hub) -> Bool {
-  @returns.any(
-    back => hub.origin.distance_to(back.at) <= @stroke.dead_zone
-      and @stroke.strays_from(hub.origin, hub.position, back.position)
-  )
 }
 
 pub fn Gesture.aim(self, layout: Layout) -> Aim {

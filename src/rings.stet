@@ -1,5 +1,5 @@
 // Moves the open rings to a stroke's corners as it's drawn. What a pause does to them is in
-// gesture.stet.
+// gesture/pauses.stet.
 
 import ./aim { aim_in_rings }
 import ./clean { clean_fit, is_clean }
