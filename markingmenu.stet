@@ -8,7 +8,7 @@ pub module
 // A release has to prove every index, range and sum in the package.
 must only panic explicitly
 
-part laws, open_laws, release_laws
+part laws/clean_strokes, laws/disabled, laws/edges, laws/play, open_laws, release_laws
 
 import ./src/aim { Aim }
 import ./src/angle

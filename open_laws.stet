@@ -163,13 +163,3 @@ spec fn Menu.way_to(self, ring: layout.Ring, wanted: Int) -> Int {
   to = ring.slots.get(wanted) else return 0
   angle.sweep(from.direction, to.direction)
 }
-
-// Every ring that's staying open has the caller's radius, and is on the screen.
-fn open_rings_are_on_screen(menu: Menu, open: OpenMenu) -> View? {
-  proved require menu.state is :open(current) and identical(current, open)
-  claim result is some(view) and view.trail.is_empty() and every ring in view.rings {
-    identical(ring.outer_radius, menu.options.radius) and picture.is_on_screen(ring, open.screen)
-  }
-
-  menu.view()
-}

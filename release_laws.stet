@@ -2,6 +2,7 @@
 
 part of markingmenu
 
+import ./src/reach { are_far_apart, is_leg_too_long, is_past_reach, rings_measure_legs }
 import ./src/wedge
 
 // Releases, and also returns the gesture as it stood after the release's own sample.
@@ -36,31 +37,6 @@ spec fn Menu.reports(self, outcome: Outcome, aim: Aim) -> Bool {
 spec fn Menu.may_stay_open(self, aim: Aim) -> Bool {
   is_submenu = aim is :item(place) and @layout.has(place) and @layout.slot(place).opens is not none
   @options.stays_open and (aim is :center or is_submenu)
-}
-
-// Whatever rings are open, and however they came to be, a clean stroke means its command, or is out
-// of reach if any leg is too long. That goes for the stroke from the root, or else for the earliest
-// one that's clean from a ring that a pause went back to.
-fn clean_release(edit menu: Menu, active: Gesture, last: Sample) -> (Gesture, Outcome) {
-  proved require menu.state is :drawing(current) and identical(current, active)
-
-  spec tree = old menu.layout
-  spec ended = result.0
-  claim identical(ended, active.moved_to(tree, last))
-  claim identical((menu.layout, menu.options), (tree, old menu.options))
-  claim if ended.clean_fit_from_root(tree) is some(fit) {
-    result.1 == menu.outcome(ended.clean_aim(fit))
-  }
-
-  claim if ended.earliest_clean_fit(tree) is some(fit) {
-    result.1 == menu.outcome(ended.clean_aim(fit))
-  }
-
-  final = active.moved_to(menu.layout, last)
-  aim = final.aim(menu.layout)
-  reading = final.earliest_clean_fit(menu.layout)
-  prove if reading is some(fit) { aim == final.clean_aim(fit) }
-  (final, menu.release(last))
 }
 
 // With no ring showing, the stroke's legs decide, and a tie is refused.
@@ -272,4 +248,22 @@ fn tie_names_two_items(edit menu: Menu, last: Sample) -> Bool {
 
   :ambiguous(a, b) = menu.release(last) else return true
   a != b and menu.direction(a) is not none and menu.direction(b) is not none
+}
+
+// A hand that ends within a dead zone of its press chooses nothing.
+fn center_chooses_nothing(
+  edit menu: Menu,
+  screen: Screen,
+  first: Sample,
+  steps: [Step],
+  last: Sample,
+) -> Bool {
+  proved require menu.state is not :open(_)
+  claim result
+
+  dead_zone = menu.options.dead_zone
+  hand = menu.play_from(screen, first, steps)
+  if not first.at.distance_to(last.at - hand.warp) <= dead_zone { return true }
+  outcome = menu.release(last)
+  outcome == :canceled or (outcome == :pending and menu.options.stays_open)
 }
