@@ -8,7 +8,9 @@ pub module
 // A release has to prove every index, range and sum in the package.
 must only panic explicitly
 
-part laws/clean_strokes, laws/disabled, laws/edges, laws/play, open_laws, release_laws
+// The laws, which are rules about several calls in a row. Begin with laws/play.stet.
+part laws/clean_strokes, laws/clicks_and_keys, laws/disabled, laws/double_clicks, laws/edges
+part laws/pauses, laws/play, laws/reach, laws/releases, laws/staying_open
 
 import ./src/aim { Aim }
 import ./src/angle

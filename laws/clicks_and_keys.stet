@@ -1,4 +1,4 @@
-// Rules about menus that stay open. Like the other laws, these are only here for their proofs.
+// What a click or a key does in a menu that's staying open.
 
 part of markingmenu
 
@@ -46,94 +46,6 @@ fn click_means_its_wedge(edit menu: Menu, open: OpenMenu, first: Sample, last: S
 
   menu.press(first, open.screen)
   menu.release(last)
-}
-
-// A click that's pressed within a dead zone of the last release, and under one pause later, chooses
-// nothing, and opens and closes no ring.
-fn double_click_runs_nothing(
-  edit menu: Menu,
-  screen: Screen,
-  before: Sample,
-  first: Sample,
-  last: Sample,
-) -> Bool {
-  claim result
-
-  options = menu.options
-  _ = menu.release(before)
-  :open(open) = copy menu.state else return true
-  if not (before.at.distance_to(first.at) <= options.dead_zone
-      and first.time < before.time + options.pause
-      and first.at.distance_to(last.at) <= options.dead_zone) {
-    return true
-  }
-
-  menu.press(first, screen)
-  prove menu.state is :open(held)
-    and held.hubs.size == open.hubs.size
-    and held.drag(last) is none
-    and not held.is_click_at(last.at)
-  menu.release(last) == :pending
-    and menu.state is :open(after)
-    and after.hubs.size == open.hubs.size
-}
-
-// If the menu is closed after the first click, the second is canceled and leaves it closed, however
-// it wobbles, unless it's held until a ring shows.
-fn double_click_reopens_nothing(
-  edit menu: Menu,
-  screen: Screen,
-  before: Sample,
-  first: Sample,
-  steps: [Step],
-  last: Sample,
-) -> Bool {
-  proved require before.at.distance_to(first.at) <= menu.options.dead_zone
-  proved require first.time < before.time + menu.options.pause
-  claim result
-
-  _ = menu.release(before)
-  if menu.is_open() { return true }
-  hand = menu.play_from(screen, first, steps)
-  if not first.at.distance_to(last.at - hand.warp) <= menu.options.dead_zone { return true }
-
-  var moved = copy menu
-  moved.move_to(last)
-  if moved.view() is some(view) and not view.rings.is_empty() { return true }
-  menu.release(last) == :canceled and not menu.is_open()
-}
-
-// Plays one gesture with the option off, and on a copy with it on. They end the same way, unless
-// the copy stays open where the other chose nothing.
-fn option_changes_no_choice(
-  edit menu: Menu,
-  screen: Screen,
-  first: Sample,
-  steps: [Step],
-  last: Sample,
-) -> (Outcome, Outcome) {
-  proved require menu.state is :closed and not menu.options.stays_open
-  claim result.0 == result.1 or (result.1 is :pending and result.0 is not :chosen(_))
-  claim result.0 is not :pending and not menu.is_open()
-
-  var changed = Menu { ..menu, options: Options { ..menu.options, stays_open: true } }
-  menu.press(first, screen)
-  changed.press(first, screen)
-  for step in steps { play_in_step(edit menu, edit changed, step) }
-  (menu.release(last), changed.release(last))
-}
-
-spec fn are_in_one_gesture(a: Menu, b: Menu) -> Bool {
-  a.state is :drawing(_)
-    and identical((a.layout, a.disabled, a.state), (b.layout, b.disabled, b.state))
-}
-
-fn play_in_step(edit menu: Menu, edit changed: Menu, step: Step) {
-  proved require are_in_one_gesture(menu, changed)
-  claim are_in_one_gesture(menu, changed) and identical(menu.options, old menu.options)
-
-  menu.play(step)
-  changed.play(step)
 }
 
 // Next alone brings the highlight to any item of the last ring.

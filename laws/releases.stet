@@ -1,9 +1,8 @@
-// Rules about how any gesture ends. Like the other laws, these are only here for their proofs.
+// What a stroke's release can mean, whether or not it's clean.
 
 part of markingmenu
 
-import ./src/reach { are_far_apart, is_leg_too_long, is_past_reach, rings_measure_legs }
-import ./src/wedge
+import ../src/wedge
 
 // Releases, and also returns the gesture as it stood after the release's own sample.
 fn Menu.release_from(edit self, active: Gesture, last: Sample) -> (Gesture, Outcome) {
@@ -37,6 +36,24 @@ spec fn Menu.reports(self, outcome: Outcome, aim: Aim) -> Bool {
 spec fn Menu.may_stay_open(self, aim: Aim) -> Bool {
   is_submenu = aim is :item(place) and @layout.has(place) and @layout.slot(place).opens is not none
   @options.stays_open and (aim is :center or is_submenu)
+}
+
+// A hand that ends within a dead zone of its press chooses nothing.
+fn center_chooses_nothing(
+  edit menu: Menu,
+  screen: Screen,
+  first: Sample,
+  steps: [Step],
+  last: Sample,
+) -> Bool {
+  proved require menu.state is not :open(_)
+  claim result
+
+  dead_zone = menu.options.dead_zone
+  hand = menu.play_from(screen, first, steps)
+  if not first.at.distance_to(last.at - hand.warp) <= dead_zone { return true }
+  outcome = menu.release(last)
+  outcome == :canceled or (outcome == :pending and menu.options.stays_open)
 }
 
 // With no ring showing, the stroke's legs decide, and a tie is refused.
@@ -142,35 +159,6 @@ fn release_in_ring(edit menu: Menu, active: Gesture, last: Sample) -> Outcome {
   outcome
 }
 
-// A stroke or a drag that ends further than the caller's reach from the last ring's center has
-// nothing highlighted, runs nothing and leaves nothing open. Returns the view as of its last
-// sample.
-fn out_of_reach_dismisses(edit menu: Menu, last: Sample) -> (Menu, View?, Outcome) {
-  claim if result.0.state is :drawing(ended)
-      and ended.shown_hubs(result.0.layout).last() is some(hub)
-      and old menu.options.reach is some(reach)
-      and hub.origin.distance_to(ended.stroke.tip) > reach {
-    result.1 is some(view)
-      and not view.rings.is_empty()
-      and view.highlighted is none
-      and result.2 is :canceled
-      and not menu.is_open()
-  }
-
-  var moved = copy menu
-  moved.move_to(last)
-  shown = moved.view()
-  (moved, shown, menu.release(last))
-}
-
-// With no reach, no stroke is out of it, so the other laws hold however far one goes.
-fn no_reach_is_no_limit(menu: Menu, active: Gesture) -> Bool {
-  proved require menu.state is :drawing(current) and identical(current, active)
-  claim if menu.options.reach is none { not result }
-
-  active.goes_too_far(menu.layout)
-}
-
 // While a stroke is one straight line, no sample but a pause opens a submenu, and a release can
 // only name an item of the top ring.
 fn straight_line_makes_one_choice(edit menu: Menu, active: Gesture, last: Sample) -> Outcome {
@@ -201,69 +189,10 @@ fn straight_line_makes_one_choice(edit menu: Menu, active: Gesture, last: Sample
   outcome
 }
 
-// While the stroke since the last pause is one straight line, or stays where it was, the rings stay
-// as that pause left them. Only a clean stroke for a command overrules them.
-fn line_after_pause_keeps_its_rings(edit menu: Menu, active: Gesture, next: Sample) {
-  proved require menu.state is :drawing(current) and identical(current, active)
-
-  spec moved = active.moved_to(old menu.layout, next)
-  spec is_line = active.is_as_paused()
-    and not active.has_paused_by(next.time)
-    and moved.stroke.is_line_since(active.last_pause.position)
-  claim if is_line and clean.clean_fit(menu.layout, active.base_hubs(), moved.stroke) is none {
-    menu.state is :drawing(after)
-      and identical((after.hubs, after.last_pause), (active.hubs, active.last_pause))
-  }
-
-  menu.move_to(next)
-  prove menu.state is :drawing(after) and identical(after, moved)
-  prove if is_line { identical(moved.last_pause, active.last_pause) }
-}
-
-// A pause acts only on the spot where it happened. Wherever the next sample is, no ring opens or
-// closes there until a whole pause later. Returns how many rings showed before the tick and after.
-fn pause_acts_once(
-  edit menu: Menu,
-  active: Gesture,
-  next: Sample,
-  now: Duration,
-) -> (Size?, Size?) {
-  proved require menu.state is :drawing(current) and identical(current, active)
-  proved require active.has_paused_by(next.time) and now < next.time + menu.options.pause
-  claim result.0 == result.1
-
-  menu.move_to(next)
-  :drawing(moved) = copy menu.state else panic("a gesture lasts until its release")
-  prove moved.pause_would_keep_rings(menu.layout) or not moved.has_paused_by(now)
-  before = menu.view()?.rings.size
-  prove before == moved.shown_hubs(menu.layout).size
-  menu.tick(now)
-  prove menu.state is :drawing(after) and before == after.shown_hubs(menu.layout).size
-  (before, menu.view()?.rings.size)
-}
-
 // A tie names two different items.
 fn tie_names_two_items(edit menu: Menu, last: Sample) -> Bool {
   claim result
 
   :ambiguous(a, b) = menu.release(last) else return true
   a != b and menu.direction(a) is not none and menu.direction(b) is not none
-}
-
-// A hand that ends within a dead zone of its press chooses nothing.
-fn center_chooses_nothing(
-  edit menu: Menu,
-  screen: Screen,
-  first: Sample,
-  steps: [Step],
-  last: Sample,
-) -> Bool {
-  proved require menu.state is not :open(_)
-  claim result
-
-  dead_zone = menu.options.dead_zone
-  hand = menu.play_from(screen, first, steps)
-  if not first.at.distance_to(last.at - hand.warp) <= dead_zone { return true }
-  outcome = menu.release(last)
-  outcome == :canceled or (outcome == :pending and menu.options.stays_open)
 }
