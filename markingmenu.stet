@@ -108,6 +108,8 @@ pub fn Menu.new(take items: List<Item>, options: Options = Options {}) -> Menu
 
 // Returns the direction of an item in its ring, in degrees clockwise from straight up.
 pub fn Menu.direction(self, id: Str) -> F64? {
+  claim (result is none) == (@layout.find(id) is none)
+
   angle.degrees(@layout.slot(try @layout.find(id)).direction)
 }
 

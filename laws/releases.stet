@@ -188,11 +188,3 @@ fn straight_line_makes_one_choice(edit menu: Menu, active: Gesture, last: Sample
   prove if is_line and ended.aim(tree) is :item(place) { place.ring == top_ring }
   outcome
 }
-
-// A tie names two different items.
-fn tie_names_two_items(edit menu: Menu, last: Sample) -> Bool {
-  claim result
-
-  :ambiguous(a, b) = menu.release(last) else return true
-  a != b and menu.direction(a) is not none and menu.direction(b) is not none
-}
