@@ -57,6 +57,10 @@ const margin_miss = 15.0
 
 // Returns the standards that are still met after another leg, which is `miss` off its item.
 pub fn Standards.after(self, leg: Leg, miss: Angle, dead_zone: F64) -> Standards {
+  claim result.is_even == (@is_even and leg_meets(leg, miss, dead_zone, :even))
+  claim result.is_tidy == (@is_tidy and leg_meets(leg, miss, dead_zone, :tidy))
+  claim result.is_in_margin == (@is_in_margin and leg_meets(leg, miss, dead_zone, :in_margin))
+
   Standards {
     is_even: @is_even
       and leg.is_shape_even
