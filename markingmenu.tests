@@ -1,5 +1,6 @@
 import random
-import ./src/hand { full_tree, press_point, zigzag }
+import ./tests/helpers/hand { press_point, zigzag }
+import ./tests/helpers/menus { full_tree, id_of, ways }
 
 fn editor() -> Menu {
   Menu([
@@ -317,13 +318,13 @@ fn is_clean(menu: Menu, points: [Point]) -> Bool {
 test "a clean stroke chooses the same command wherever it pauses" (seed: u32) {
   tree = full_tree(3)
   var menu = Menu(tree), rng = random.new(seed)
-  way = rng.choice(hand.ways(tree)) else panic("the tree has commands")
+  way = rng.choice(ways(tree)) else panic("the tree has commands")
   points = hand.careful.draw(way, edit rng)
   quick = menu.flick(points)
 
   // Three legs can make a triangle, which ends at the center.
   is_at_center = points[0].distance_to(points[points.size - 1]) <= 20.0
-  expect quick == if is_at_center { :canceled } else { :chosen(hand.id_of(way)) }
+  expect quick == if is_at_center { :canceled } else { :chosen(id_of(way)) }
   expect is_at_center or is_clean(menu, points)
   for chance in [0.0, 0.02, 0.2, 1.0] { expect menu.dawdle(points, chance, edit rng) == quick }
 }
@@ -345,7 +346,7 @@ test "a hurried stroke nearly always chooses the same command after a pause at t
 
   // The timing has its own numbers, so that which strokes are drawn doesn't depend on the reader.
   var menu = Menu(tree), rng = random.new(2), timing = random.new(0), drawn = 0, changed = 0
-  for way in hand.ways(tree) {
+  for way in ways(tree) {
     for _ in 0..40 {
       points = hand.hurried.draw(way, edit rng)
       quick = menu.flick(points)

@@ -1,5 +1,6 @@
 import random
-import ./hand { full_tree, zigzag }
+import ../tests/helpers/hand { zigzag }
+import ../tests/helpers/menus { full_tree, id_of, ways }
 import ./layout { Item }
 
 // Returns the id of the item that a path means, or both ids if it's a tie.
@@ -86,14 +87,14 @@ fn score(drawer: hand.Hand) -> Score {
   tree = full_tree(3)
   layout = Layout(tree)
   var rng = random.new(1), total = Score {}
-  for way in hand.ways(tree) {
+  for way in ways(tree) {
     for _ in 0..30 {
       points = drawer.draw(way, edit rng)
 
       // Three legs can make a triangle, which ends at the center.
       if points[0].distance_to(points[points.size - 1]) <= 20.0 { continue }
       found = meaning(layout, points)
-      if found == hand.id_of(way) {
+      if found == id_of(way) {
         total.right += 1
       } else if found == "nothing" or found.contains(" or ") {
         total.refused += 1

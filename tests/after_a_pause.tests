@@ -2,9 +2,9 @@
 
 import markingmenu { Menu, Options, Point, Ring, Sample, command, submenu }
 import random
-import ./shapes { Stop, is_clean_for, stop_at }
-import ./trees { random_tree }
-import ./user { User, editor }
+import ./helpers/menus { editor, random_tree }
+import ./helpers/shapes { Stop, is_clean_for, stop_at }
+import ./helpers/user { User }
 
 // Goes in a straight line, and expects the rings to stay as they are all the way.
 fn User.draw_in_ring(edit self, x: F64, y: F64, step: F64 = 4.0) {
@@ -149,7 +149,7 @@ test "after pauses anywhere, a line to a label chooses it unless the stroke is c
 }
 
 test "a pause is timed from a move that's earlier than the press, but not from such a tick" {
-  var user = User(editor(Options {}))
+  var user = User(editor())
   user.press(400.0, 300.0, after: 1s)
   var still = copy user
   user.menu.move_to(Sample(400.0, 260.0, 500ms))

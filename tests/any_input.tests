@@ -3,7 +3,7 @@
 
 import markingmenu { Item, Menu, Options, Outcome, Point, Sample, Screen, View, command, submenu }
 import random
-import ./trees { random_tree }
+import ./helpers/menus { random_tree }
 
 // Draws each item's direction in turn, and expects to get the command at the end.
 fn draw_every_command(edit menu: Menu, items: [Item], corners: [Point], gap: Duration) {

@@ -1,12 +1,13 @@
 // Tries menus that stay open on any tree and screen. What should happen is worked out from the
 // ticket's words and the picture alone.
 
-import markingmenu { Item, Menu, MenuKey, Options, Outcome, Point, Ring, Screen, View, Wedge }
-import markingmenu { command, submenu }
+import markingmenu {
+  Item, Menu, MenuKey, Options, Outcome, Point, Ring, Screen, Wedge, command, submenu,
+}
 import random
-import ./shapes { Stop, is_clean_for, stop_at }
-import ./trees { command_ids, random_tree }
-import ./user { User }
+import ./helpers/menus { command_ids, random_tree }
+import ./helpers/shapes { Stop, is_clean_for, stop_at }
+import ./helpers/user { User }
 
 // The screen may be too small for a ring.
 fn user_with(tree: List<Item>, edit rng: random.Rng, reach: F64? = none) -> User {

@@ -4,29 +4,8 @@
 import markingmenu { Item, Menu, Options, Outcome, Point, Sample, Screen, command, submenu }
 import math
 import random
-import ./user { User }
-
-// Without extra items, the rings are as full as README.md advises, so that 11.25 degrees to each
-// side is in the wedge.
-fn random_tree(depth: Int, prefix: Str, edit rng: random.Rng, extra: Int = 0) -> List<Item> {
-  var items = List<Item>()
-  for n in 0..1 + rng.below(if prefix == "" { 8 } else { 6 }) + extra {
-    id = "{prefix}/{n}"
-    if depth > 1 and rng.chance(0.7) {
-      items.push(submenu(id, "", random_tree(depth - 1, id, edit rng, extra)))
-    } else {
-      items.push(command(id, ""))
-    }
-  }
-
-  items
-}
-
-// Returns the ids on the way to some command.
-fn random_way(items: [Item], edit rng: random.Rng) -> List<Text> {
-  item = items[rng.below(items.size)]
-  if item.items is some(inner) { [item.id] + random_way(inner, edit rng) } else { [item.id] }
-}
+import ./helpers/menus { crowded_tree, random_way, roomy_tree }
+import ./helpers/user { User }
 
 // `bow` is how far the middle of the leg is to one side.
 data Leg { degrees: F64, length: F64, bow: F64 = 0.0 }
@@ -140,7 +119,7 @@ fn extreme(edit rng: random.Rng) -> F64 { (3.0 * rng.float() - 1.5).clamp(-1.0, 
 
 test "a zigzag that's clean by its shape chooses its command, with rings or without" (seed: u32) {
   var rng = random.new(seed), drawn = 0
-  tree = random_tree(4, "", edit rng)
+  tree = roomy_tree(4, "", edit rng)
   scale = 2.0.powi(rng.below(5) - 2)
   var menu = Menu(tree, Options { dead_zone: 20.0 * scale, radius: 120.0 * scale })
   while drawn < 3 {
@@ -168,7 +147,7 @@ test "a zigzag that's clean by its shape chooses its command, with rings or with
 
 test "a clean zigzag chooses its command however long the hand trembles on the way" (seed: u32) {
   var rng = random.new(seed)
-  tree = random_tree(1 + rng.below(3), "", edit rng)
+  tree = roomy_tree(1 + rng.below(3), "", edit rng)
   var menu = Menu(tree)
   way = random_way(tree, edit rng)
 
@@ -217,14 +196,6 @@ test "both corners of a short leg are found, though it bows by a pixel" {
   )
 
   expect drawing.play(edit menu, []) == :chosen("deep")
-}
-
-// Eight submenus of six commands each. The ids are "/0" for north, "/1" for east, and so on.
-fn crowded_tree(depth: Int, prefix: Str = "") -> List<Item> {
-  List.filled_by(if prefix == "" { 8 } else { 6 }, n => {
-    id = "{prefix}/{n}"
-    if depth > 1 { submenu(id, "", crowded_tree(depth - 1, id)) } else { command(id, "") }
-  })
 }
 
 // The first is the nearest clean stroke to one that bows by 7 pixels in 50, which a ring misreads.
@@ -296,8 +267,8 @@ test "every stroke that README.md calls clean chooses its command, right up to e
   var rng = random.new(seed), drawn = 0
   tree = match seed % 3 {
     0 => crowded_tree(3)
-    1 => random_tree(4, "", edit rng)
-    else => random_tree(3, "", edit rng, extra: 8)
+    1 => roomy_tree(4, "", edit rng)
+    else => roomy_tree(3, "", edit rng, extra: 8)
   }
 
   var menu = Menu(tree)
@@ -371,7 +342,7 @@ test "after going back to any ring, a clean zigzag ends the same way wherever it
 test "a clean stroke ends the same way wherever it pauses, whatever the reach" {
   set_time_limit(120s)
   var rng = random.new(each(0..4)), drawn = 0
-  tree = random_tree(3, "", edit rng)
+  tree = roomy_tree(3, "", edit rng)
   unlimited = Menu(tree)
   while drawn < 150 {
     way = random_way(tree, edit rng)

@@ -1,7 +1,8 @@
 // Clicks in a menu that stays open.
 
-import markingmenu { MenuKey, Options, Sample, Screen }
-import ./user { User, editor }
+import markingmenu { MenuKey, Sample, Screen }
+import ./helpers/menus { editor, stay_open }
+import ./helpers/user { User }
 
 // Returns someone with the top ring open at (400, 300), and Edit's at (480, 300).
 fn in_edit() -> User {
@@ -80,14 +81,14 @@ test "a run of quick clicks opens one ring, and doesn't close it" {
 }
 
 test "a double click runs nothing if the caller opened the menu after its first half" {
-  var user = User(editor(Options {}))
+  var user = User(editor())
   expect user.click(740.0, 60.0) == :canceled
   user.menu.open_at(740.0, 60.0, user.screen)
   expect user.click(740.0, 60.0, 100ms) == :pending
 }
 
 test "if the caller opens the menu during a press, keys wait for its release, which chooses nothing" {
-  var user = User()
+  var user = User(editor(stay_open))
   user.press(740.0, 60.0)
   user.menu.open_at(740.0, 60.0, user.screen)
   expect user.keys([:next]) == :pending and user.highlighted() is none

@@ -1,7 +1,7 @@
 // How a corner opens a submenu's ring, with no pause.
 
 import markingmenu { Menu, command, submenu }
-import ./user { User }
+import ./helpers/user { User }
 
 // The jog is due northeast, so for a moment it's a corner on the way to Case.
 test "a ring that a corner opened closes again if that was only a jog in a line" {

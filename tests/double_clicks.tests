@@ -1,10 +1,11 @@
 // The second press of a double click, after the first click has closed the menu.
 
-import ./user { User }
+import ./helpers/menus { editor, stay_open }
+import ./helpers/user { User }
 
 // Returns someone who has just clicked on Save, in a menu that was staying open.
 fn after_save() -> User {
-  var user = User()
+  var user = User(editor(stay_open))
   expect user.click(400.0, 300.0) == :pending and user.click(400.0, 220.0) == :chosen("save")
   user
 }
@@ -16,7 +17,7 @@ test "a double click on a command leaves the menu closed, and a later click open
 }
 
 test "a double click that dismisses the menu leaves it closed" {
-  var user = User()
+  var user = User(editor(stay_open))
   expect user.click(400.0, 300.0) == :pending and user.click(100.0, 100.0) == :canceled
   expect user.click(100.0, 100.0, 100ms) == :canceled and not user.menu.is_open()
 }
@@ -48,7 +49,7 @@ test "a closed menu ignores clicks within a dead zone and under one pause of the
 }
 
 test "Enter isn't a release, so a click after it is a double click only with the one before" {
-  var user = User()
+  var user = User(editor(stay_open))
   expect user.click(400.0, 300.0) == :pending
   expect user.keys([:toward(:north), :enter]) == :chosen("save")
   var other = copy user

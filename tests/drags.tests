@@ -2,18 +2,19 @@
 
 import markingmenu { Menu, Options, Point, command, submenu }
 import random
-import ../src/hand
-import ./user { User, editor }
+import ./helpers/hand
+import ./helpers/menus { editor, full_tree, id_of, stay_open, ways }
+import ./helpers/user { User }
 
 // Returns someone whose stroke has left the top ring open at (400, 300), and Edit's at (480, 300).
 fn in_edit() -> User {
-  var user = User()
+  var user = User(editor(stay_open))
   expect user.drag([(400.0, 300.0), (480.0, 300.0)]) == :pending
   user
 }
 
 test "a drag is a stroke only if it begins on the center" {
-  var user = User()
+  var user = User(editor(stay_open))
   expect user.click(400.0, 300.0) == :pending
   expect user.drag([(320.0, 300.0), (400.0, 220.0)]) == :pending and user.centers().size == 1
   expect user.drag([(400.0, 300.0), (480.0, 300.0), (480.0, 220.0)]) == :chosen("copy")
@@ -30,13 +31,13 @@ test "a drag from a submenu's center is read from that ring" {
 }
 
 test "a drag begins where the ring is drawn, and a line goes by its position there" {
-  var user = User()
+  var user = User(editor(stay_open))
   expect user.click(795.0, 300.0) == :pending
   expect user.drag([(662.0, 300.0), (662.0, 275.0)]) == :chosen("open")
 }
 
 test "the second press of a double click can begin a drag" {
-  var user = User()
+  var user = User(editor(stay_open))
   expect user.click(400.0, 300.0) == :pending
   user.press(400.0, 300.0, 100ms)
   user.draw_to(400.0, 220.0)
@@ -79,7 +80,7 @@ test "a drag that ends on any open ring's center cancels" {
 }
 
 test "a drag cancels on an earlier center that's under a label, though a click chooses there" {
-  var user = User()
+  var user = User(editor(stay_open))
   for (x, y) in [(400.0, 300.0), (457.0, 300.0), (457.0, 357.0)] {
     expect user.click(x, y) == :pending
   }
@@ -119,9 +120,9 @@ test "a clean drag keeps its command if it pauses on a center that's no corner o
 }
 
 test "a clean drag from any ring chooses its command wherever it pauses" (seed: u32) {
-  tree = hand.full_tree(3)
+  tree = full_tree(3)
   var rng = random.new(seed), user = User.opened_at(400.0, 300.0, Menu(tree))
-  way = rng.choice(hand.ways(tree)) else panic("the tree has commands")
+  way = rng.choice(ways(tree)) else panic("the tree has commands")
   depth = rng.below(way.size)
   for toward in way[..depth] { expect user.keys([:toward(toward), :enter]) == :pending }
 
@@ -143,5 +144,5 @@ test "a clean drag from any ring chooses its command wherever it pauses" (seed: 
     if rng.chance(chance) and centers.all(center => center.distance_to(at) > 20.0) { user.wait(1s) }
   }
 
-  expect user.release() == :chosen(hand.id_of(way))
+  expect user.release() == :chosen(id_of(way))
 }

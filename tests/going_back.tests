@@ -2,8 +2,8 @@
 
 import markingmenu { Compass, Menu, Outcome, Point, Sample, Screen, View, command, submenu }
 import random
-import ../src/hand
-import ./user { User }
+import ./helpers/menus { full_tree, id_of, ways }
+import ./helpers/user { User }
 
 fn editor() -> Menu {
   paste = [command("plain", "Plain", :northwest), command("styled", "Styled", :southeast)]
@@ -300,8 +300,8 @@ fn Pen.is_on_a_center(self) -> Bool {
 
 test "after any trip, a clean zigzag chooses its command and a line goes by its position" {
   set_time_limit(120s)
-  tree = hand.full_tree(3)
-  (menu, ways) = (Menu(tree), hand.ways(tree))
+  tree = full_tree(3)
+  (menu, ways) = (Menu(tree), ways(tree))
   var rng = random.new(each(0..4)), zigzags = 0, lines = 0
   for _ in 0..300 {
     visit = Visit(menu, ways, edit rng)
@@ -314,7 +314,7 @@ test "after any trip, a clean zigzag chooses its command and a line goes by its 
     for at, toward in visit.way[visit.depth..] { pen.go(toward, 35.0 * 2.2.powi(at)) }
     if visit.way.size - visit.depth >= 2 and not pen.is_on_a_center() {
       zigzags += 1
-      expect pen.let_go() == :chosen(hand.id_of(visit.way))
+      expect pen.let_go() == :chosen(id_of(visit.way))
     }
 
     wedges = back.view().rings[visit.depth].wedges
@@ -334,8 +334,8 @@ test "after any trip, a clean zigzag chooses its command and a line goes by its 
 
 test "two trips that end on the same spot leave no difference, whatever is drawn next" {
   set_time_limit(120s)
-  tree = hand.full_tree(3)
-  (menu, ways) = (Menu(tree), hand.ways(tree))
+  tree = full_tree(3)
+  (menu, ways) = (Menu(tree), ways(tree))
   var rng = random.new(each(0..4)), compared = 0
   for _ in 0..300 {
     visit = Visit(menu, ways, edit rng)

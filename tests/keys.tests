@@ -1,10 +1,11 @@
 // The keyboard, in a menu that stays open.
 
-import markingmenu { Menu, MenuKey, Options, Sample, command, submenu }
-import ./user { User, editor }
+import markingmenu { Menu, MenuKey, Sample, command, submenu }
+import ./helpers/menus { editor }
+import ./helpers/user { User }
 
 test "keys open submenus, step through them and back out, even with the option off" {
-  var user = User.opened_at(400.0, 300.0, editor(Options {}))
+  var user = User.opened_at(400.0, 300.0, editor())
   expect user.keys([:toward(:southwest)]) == :pending and user.highlighted() is none
   expect user.keys([:toward(:east), :enter]) == :pending and user.highlighted() is none
   expect user.centers() == [(400.0, 300.0), (480.0, 300.0)]

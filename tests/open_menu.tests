@@ -1,7 +1,8 @@
 // What a menu that stays open shows, and how the pointer highlights its wedges.
 
 import markingmenu { Point }
-import ./user { User }
+import ./helpers/menus { editor, stay_open }
+import ./helpers/user { User }
 
 test "the caller opens the top ring, which slides onto the screen with nothing highlighted" {
   user = User.opened_at(740.0, 60.0)
@@ -12,7 +13,7 @@ test "the caller opens the top ring, which slides onto the screen with nothing h
 }
 
 test "a point that's out of range opens nothing" {
-  var user = User()
+  var user = User(editor(stay_open))
   expect user.menu.open_at(each(F64.nan(), 2e15), 0.0, user.screen) fails :out_of_range
   expect not user.menu.is_open()
 }
@@ -39,7 +40,7 @@ test "a pause does nothing" {
 }
 
 test "a pointer that was already resting on a wedge highlights it only once it moves" {
-  var user = User()
+  var user = User(editor(stay_open))
   user.move_to(480.0, 300.0)
   user.menu.open_at(400.0, 300.0, user.screen)
   user.move_to(480.0, 300.0)

@@ -1,7 +1,8 @@
 // Strokes that go further from the last ring's center than the reach.
 
 import markingmenu { BadInput, Menu, Options, Outcome, command, submenu }
-import ./user { User, editor }
+import ./helpers/menus { editor }
+import ./helpers/user { User }
 
 fn with_reach(stays_open: Bool = false) -> Menu { editor(Options { stays_open, reach: 200.0 }) }
 
@@ -35,7 +36,7 @@ test "a release out of reach is canceled" {
 }
 
 test "with no reach, a wedge goes outward forever" {
-  var user = in_ring(editor(Options {}))
+  var user = in_ring(editor())
   user.move_to(400.0, each(60.0, -1e15))
   expect user.highlighted() == "save" and user.release() == :chosen("save")
 }
@@ -159,7 +160,7 @@ fn after_slip(take menu: Menu, pause: Duration) -> User {
 
 test "a corner that's out of reach opens no submenu" {
   pause = each(0s, 400ms)
-  var user = after_slip(with_reach(), pause), unlimited = after_slip(editor(Options {}), pause)
+  var user = after_slip(with_reach(), pause), unlimited = after_slip(editor(), pause)
   user.expect_dismissal([(400.0, 300.0)])
   expect unlimited.release() == :chosen("copy")
 }

@@ -1,10 +1,11 @@
 // Which releases leave a menu open, with the `stays_open` option.
 
-import markingmenu { Options, Point }
-import ./user { User, editor }
+import markingmenu { Point }
+import ./helpers/menus { editor, stay_open }
+import ./helpers/user { User }
 
 test "a click opens the menu, and two more choose a submenu's command" {
-  var user = User()
+  var user = User(editor(stay_open))
   expect user.click(400.0, 300.0) == :pending
   expect user.centers() == [(400.0, 300.0)] and user.highlighted() is none
   user.move_to(480.0, 300.0)
@@ -15,14 +16,14 @@ test "a click opens the menu, and two more choose a submenu's command" {
 }
 
 test "with the option off, no release leaves the menu open" {
-  var user = User(editor(Options {}))
+  var user = User(editor())
   expect user.click(400.0, 300.0) == :canceled and not user.menu.is_open()
   expect user.drag([(400.0, 300.0), (480.0, 300.0)]) == :unfinished("edit")
   expect not user.menu.is_open()
 }
 
 test "each ring slides onto the screen by itself" {
-  var user = User()
+  var user = User(editor(stay_open))
   expect user.click(795.0, 300.0) == :pending and user.centers() == [(680.0, 300.0)]
   expect user.click(760.0, 300.0) == :pending
   expect user.centers() == [(680.0, 300.0), (680.0, 300.0)]
@@ -30,7 +31,7 @@ test "each ring slides onto the screen by itself" {
 }
 
 test "a double click doesn't run the command that slid under the pointer" {
-  var user = User()
+  var user = User(editor(stay_open))
   expect user.click(740.0, 60.0) == :pending
   expect user.centers() == [(680.0, 120.0)] and user.highlighted() is none
   expect user.click(740.0, 60.0, 100ms) == :pending and user.centers() == [(680.0, 120.0)]
@@ -38,7 +39,7 @@ test "a double click doesn't run the command that slid under the pointer" {
 }
 
 test "a release on a submenu opens its ring there, and a click can go back or cancel" {
-  var user = User()
+  var user = User(editor(stay_open))
   user.menu.set_enabled("edit", each(true, false))
   user.press(400.0, 300.0)
   user.draw_to(480.0, 300.0)
@@ -52,7 +53,7 @@ test "a release on a submenu opens its ring there, and a click can go back or ca
 }
 
 test "a stroke that comes back to a center cancels, even after a pause there" {
-  var user = User()
+  var user = User(editor(stay_open))
   user.press(400.0, 300.0)
   user.draw_to(480.0, 300.0)
   user.wait(each(0s, 400ms))
@@ -62,7 +63,7 @@ test "a stroke that comes back to a center cancels, even after a pause there" {
 }
 
 test "a submenu's center leaves the menu open only if the pointer has kept to it" {
-  var user = User()
+  var user = User(editor(stay_open))
   user.press(400.0, 300.0)
   user.draw_to(480.0, 300.0)
   user.wait(400ms)
@@ -75,7 +76,7 @@ test "a submenu's center leaves the menu open only if the pointer has kept to it
 }
 
 test "a ring that opens after going back can stay open, even over the press" {
-  var user = User()
+  var user = User(editor(stay_open))
   user.press(400.0, 300.0)
   for x in [330.0, 400.0, 430.0, 415.0] {
     user.draw_to(x, 300.0)
@@ -86,7 +87,7 @@ test "a ring that opens after going back can stay open, even over the press" {
 }
 
 test "a long click that wobbles leaves the top ring open at its press" {
-  var user = User()
+  var user = User(editor(stay_open))
   user.press(400.0, 300.0)
   user.draw_to(420.0, 300.0)
   user.wait(each(0s, 5s))
@@ -94,7 +95,7 @@ test "a long click that wobbles leaves the top ring open at its press" {
 }
 
 test "a zigzag that stops on a submenu opens the rings on the way, each on the screen" {
-  var user = User()
+  var user = User(editor(stay_open))
   user.press(20.0, 440.0)
 
   // A ring that was already showing opened one sample short of the corner, and stays there.
@@ -109,7 +110,7 @@ test "a zigzag that stops on a submenu opens the rings on the way, each on the s
 }
 
 test "after a warp, the rings stay where they were drawn" {
-  var user = User()
+  var user = User(editor(stay_open))
   user.press(795.0, 300.0)
   user.wait(400ms)
   user.at = user.view().pointer
@@ -119,7 +120,7 @@ test "after a warp, the rings stay where they were drawn" {
 }
 
 test "a click that's refused leaves the menu open" {
-  var user = User()
+  var user = User(editor(stay_open))
   user.menu.set_enabled("save", false)
   expect user.click(400.0, 300.0) == :pending and user.click(400.0, 220.0) == :disabled("save")
   expect user.click(438.0, 208.0) == :ambiguous("save", "print")
@@ -127,7 +128,7 @@ test "a click that's refused leaves the menu open" {
 }
 
 test "a stroke that's refused still closes the menu" {
-  var user = User()
+  var user = User(editor(stay_open))
   user.menu.set_enabled("save", false)
   expect user.drag([(400.0, 300.0), (400.0, 220.0)]) == :disabled("save")
   expect not user.menu.is_open()
@@ -136,7 +137,7 @@ test "a stroke that's refused still closes the menu" {
 }
 
 test "after a warp at the left edge, a submenu that stays open is under the real pointer" {
-  var user = User.in_ring(editor(), x: 5.0)
+  var user = User.in_ring(editor(stay_open), x: 5.0)
   user.at = Point { x: 120.0, y: 300.0 }
   user.menu.warp_to(user.sample())
   user.draw_to(200.0, 300.0)

@@ -1,30 +1,7 @@
 // Someone with a mouse and a keyboard.
 
-import markingmenu {
-  Menu, MenuKey, Options, Outcome, Point, Sample, Screen, View, command, submenu,
-}
-
-pub fn editor(options: Options = Options { stays_open: true }) -> Menu {
-  paste = [command("plain", "Plain", :northwest), command("styled", "Styled", :southeast)]
-  edits = [
-    command("copy", "Copy", :north),
-    command("clear", "Clear", :southeast),
-    submenu("paste", "Paste", paste, :south),
-  ]
-
-  views = [command("zoom", "Zoom", :east), command("grid", "Grid", :west)]
-  items = [
-    command("save", "Save", :north),
-    command("print", "Print", :northeast),
-    command("quit", "Quit", :southeast),
-    command("undo", "Undo", :west),
-    command("open", "Open", :northwest),
-    submenu("edit", "Edit", edits, :east),
-    submenu("view", "View", views, :south),
-  ]
-
-  Menu(items, options)
-}
+import markingmenu { Menu, MenuKey, Outcome, Point, Sample, Screen, View }
+import ./menus { editor, stay_open }
 
 pub data User { menu: Menu, screen: Screen, at: Point, now: Duration }
 
@@ -33,14 +10,14 @@ pub fn User.new(take menu: Menu = editor()) -> User {
 }
 
 // Returns someone whose program has opened the menu for them.
-pub fn User.opened_at(x: F64, y: F64, take menu: Menu = editor()) -> User {
+pub fn User.opened_at(x: F64, y: F64, take menu: Menu = editor(stay_open)) -> User {
   var user = User(menu)
   user.menu.open_at(x, y, user.screen)
   user
 }
 
 // Returns someone who has pressed, and waited for the top ring.
-pub fn User.in_ring(take menu: Menu = editor(Options {}), x: F64 = 400.0, y: F64 = 300.0) -> User {
+pub fn User.in_ring(take menu: Menu = editor(), x: F64 = 400.0, y: F64 = 300.0) -> User {
   var user = User(menu)
   user.press(x, y)
   user.wait(400ms)

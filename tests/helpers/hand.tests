@@ -1,46 +1,9 @@
-// Menus and hand-drawn paths for the tests.
+// Paths for the tests, from perfect ones to those of a hurried hand.
 
+import markingmenu { Compass, Point }
 import random
-import ./angle { Compass }
-import ./layout { Item }
-import ./point { Point }
 
 pub const press_point = Point { x: 500.0, y: 400.0 }
-
-// Returns a tree that uses every direction that it may, where an id is the way to its item, such as
-// "east north". Submenus are on the axes, apart from northeast, which is there to be mistaken for a
-// rounded corner.
-pub fn full_tree(depth: Int, path: [Compass] = []) -> List<Item> {
-  var items = List<Item>()
-  for toward in Compass.all {
-    if path.last() is some(last) and (Int(toward) - Int(last)) % 4 == 0 { continue }
-    way = path + [toward]
-    var item = Item { id: id_of(way), label: toward.name, toward }
-    if way.size < depth and (Int(toward) % 2 == 0 or toward == :northeast) {
-      item.items = full_tree(depth, way)
-    }
-
-    items.push(item)
-  }
-
-  items
-}
-
-pub fn id_of(way: [Compass]) -> Text { way.map(toward => toward.name).join(" ") }
-
-// Returns the way to each command in a tree that `full_tree` made.
-pub fn ways(items: [Item]) -> List<List<Compass>> {
-  var all = List<List<Compass>>()
-  for item in items {
-    if item.items is some(inner) {
-      all.append(ways(inner))
-    } else {
-      all.push(item.id.words().filter_map(word => Compass.from_name(word)))
-    }
-  }
-
-  all
-}
 
 // Returns points about 4 pixels apart along some legs, each given by its degrees and its length.
 pub fn zigzag(legs: [(F64, F64)], start: Point = press_point) -> List<Point> {
