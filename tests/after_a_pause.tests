@@ -2,6 +2,7 @@
 
 import markingmenu { Menu, Options, Point, Ring, Sample, command, submenu }
 import random
+import ./helpers/hand { offset }
 import ./helpers/menus { editor, random_tree }
 import ./helpers/shapes { Stop, is_clean_for, stop_at }
 import ./helpers/user { User }
@@ -36,7 +37,7 @@ test "another pause opens the submenu, however short the move to it was" {
   user.pause_at(437.0, 317.0)
   user.draw_to(437.0, 313.0)
   expect user.menu.next_tick() == user.now + 300ms
-  user.wait(400ms)
+  user.pause()
   expect user.centers() == [(400.0, 300.0), (437.0, 313.0)]
 }
 
@@ -47,15 +48,6 @@ test "a hand that trembles across a submenu's edge after a pause never opens it"
     user.draw_in_ring(437.0, if n % 2 == 0 { 313.0 } else { 315.0 })
   }
 }
-
-fn offset(degrees: F64, length: F64) -> Point {
-  Point { x: degrees.to_radians().sin(), y: -degrees.to_radians().cos() } * length
-}
-
-fn User.last_ring(self) -> Ring { @view().rings.last() else panic("a ring is open") }
-
-// Returns where the hand has to go to bring the drawn pointer to a point of the view.
-fn User.hand_for(self, drawn: Point) -> Point { @at + (drawn - @view().pointer) }
 
 test "a drift after a pause near any edge of any ring opens no submenu" (seed: u32) {
   var rng = random.new(seed)
@@ -149,7 +141,7 @@ test "after pauses anywhere, a line to a label chooses it unless the stroke is c
 }
 
 test "a pause is timed from a move that's earlier than the press, but not from such a tick" {
-  var user = User(editor())
+  var user = User()
   user.press(400.0, 300.0, after: 1s)
   var still = copy user
   user.menu.move_to(Sample(400.0, 260.0, 500ms))

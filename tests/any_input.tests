@@ -3,17 +3,17 @@
 
 import markingmenu { Item, Menu, Options, Outcome, Point, Sample, Screen, View, command, submenu }
 import random
+import ./helpers/hand { offset }
 import ./helpers/menus { random_tree }
 
 // Draws each item's direction in turn, and expects to get the command at the end.
 fn draw_every_command(edit menu: Menu, items: [Item], corners: [Point], gap: Duration) {
   for item in items {
-    radians = (menu.direction(item.id) else panic("it's in the tree")).to_radians()
+    degrees = menu.direction(item.id) else panic("it's in the tree")
 
     // Each leg is longer than all before it, so the stroke can't end on one of its own corners.
     length = 20.0 * 2.5.powi(corners.size)
-    step = Point { x: radians.sin(), y: -radians.cos() } * length
-    path = corners + [corners[corners.size - 1] + step]
+    path = corners + [corners[corners.size - 1] + offset(degrees, length)]
     if item.items is some(inner) {
       draw_every_command(edit menu, inner, path, gap)
       continue

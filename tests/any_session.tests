@@ -5,6 +5,7 @@ import markingmenu {
   Item, Menu, MenuKey, Options, Outcome, Point, Ring, Screen, Wedge, command, submenu,
 }
 import random
+import ./helpers/hand { offset }
 import ./helpers/menus { command_ids, random_tree }
 import ./helpers/shapes { Stop, is_clean_for, stop_at }
 import ./helpers/user { User }
@@ -19,8 +20,6 @@ fn user_with(tree: List<Item>, edit rng: random.Rng, reach: F64? = none) -> User
 fn User.click_anywhere(edit self, edit rng: random.Rng) -> Outcome {
   @click(@screen.right * rng.float(), @screen.bottom * rng.float())
 }
-
-fn User.last_ring(self) -> Ring { @view().rings.last() else panic("a ring is open") }
 
 fn reach_every_item(user: User, items: [Item], step: MenuKey?) {
   expect user.last_ring().wedges.map(wedge => wedge.id) == items.map(item => item.id)
@@ -161,8 +160,7 @@ fn User.check_drag(edit self, from: Point, edit rng: random.Rng) {
 }
 
 fn near(center: Point, least: F64, most: F64, edit rng: random.Rng) -> Point {
-  radians = (360.0 * rng.float()).to_radians()
-  center + Point { x: radians.sin(), y: -radians.cos() } * (least + (most - least) * rng.float())
+  center + offset(360.0 * rng.float(), least + (most - least) * rng.float())
 }
 
 type Action = click | key(MenuKey) | hover | drag | toggle
@@ -273,10 +271,7 @@ test "any stroke or drag is dismissed just where the picture has it out of reach
     has_paused = rng.chance(0.3)
     if has_paused { user.wait(1s) }
     stops.push(if has_paused { stop_at(unwarped, user.view()) } else { Stop { at: unwarped } })
-    if rng.chance(0.2) {
-      user.at = user.view().pointer
-      user.menu.warp_to(user.sample())
-    }
+    if rng.chance(0.2) { user.warp_to(user.view().pointer) }
 
     user.check_reach(reach, tree, stops)
   }

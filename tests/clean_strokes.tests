@@ -4,6 +4,7 @@
 import markingmenu { Item, Menu, Options, Outcome, Point, Sample, Screen, command, submenu }
 import math
 import random
+import ./helpers/hand { offset }
 import ./helpers/menus { crowded_tree, random_way, roomy_tree }
 import ./helpers/user { User }
 
@@ -17,7 +18,7 @@ type Drawing { points: List<Point>, corners: List<Size> }
 type Curve = sine | arc
 
 // Returns how far to the side it is at some part of the way along a leg.
-fn Curve.offset(self, leg: Leg, part: F64) -> F64 {
+fn Curve.aside(self, leg: Leg, part: F64) -> F64 {
   if self == :sine or leg.bow.abs() < 0.01 { return leg.bow * (math.pi * part).sin() }
   radius = (leg.length * leg.length / 4.0 + leg.bow * leg.bow) / (2.0 * leg.bow)
   leg.bow - radius * (1.0 - (1.0 - (leg.length * (part - 0.5) / radius).powi(2)).sqrt())
@@ -27,12 +28,12 @@ fn Drawing.new(legs: [Leg], step: F64 = 4.0, curve: Curve = :sine) -> Drawing {
   var drawing = Drawing { points: [Point { x: 400.0, y: 300.0 }], corners: [0] }
   for leg in legs {
     from = drawing.points[drawing.points.size - 1]
-    ahead = Point { x: leg.degrees.to_radians().sin(), y: -leg.degrees.to_radians().cos() }
+    ahead = offset(leg.degrees, 1.0)
     aside = Point { x: -ahead.y, y: ahead.x }
     count = (leg.length / step).ceil().to_int() else panic("a leg's length is finite")
     for n in 1..=count {
       part = F64(n) / F64(count)
-      drawing.points.push(from + ahead * (leg.length * part) + aside * curve.offset(leg, part))
+      drawing.points.push(from + ahead * (leg.length * part) + aside * curve.aside(leg, part))
     }
 
     drawing.corners.push(drawing.points.size - 1)
@@ -292,8 +293,7 @@ fn after_going_back(menu: Menu, way: [Text], edit rng: random.Rng) -> (User, Lis
   var user = User.in_ring(menu), ahead = Point { x: 0.0, y: 1.0 }
   var centers: List<Point> = [user.at]
   for id in way {
-    radians = (menu.direction(id) else panic("it's in the tree")).to_radians()
-    ahead = Point { x: radians.sin(), y: -radians.cos() }
+    ahead = offset(menu.direction(id) else panic("it's in the tree"), 1.0)
     user.pause_at(user.at.x + 100.0 * ahead.x, user.at.y + 100.0 * ahead.y)
     centers.push(user.at)
   }

@@ -1,18 +1,11 @@
 // Clicks in a menu that stays open.
 
-import markingmenu { MenuKey, Sample, Screen }
+import markingmenu { MenuKey, Point, Sample, Screen }
 import ./helpers/menus { editor, stay_open }
 import ./helpers/user { User }
 
-// Returns someone with the top ring open at (400, 300), and Edit's at (480, 300).
-fn in_edit() -> User {
-  var user = User.opened_at(400.0, 300.0)
-  expect user.click(480.0, 300.0) == :pending
-  user
-}
-
 test "a click opens a submenu there, and another chooses its command and closes the menu" {
-  var user = in_edit()
+  var user = User.clicked_into_edit()
   expect user.centers() == [(400.0, 300.0), (480.0, 300.0)] and user.highlighted() is none
   user.press(480.0, 220.0)
   expect user.highlighted() == "copy"
@@ -31,14 +24,14 @@ test "a click is decided where it's released, however long it's held" {
 }
 
 test "a click on the last ring's center closes it, and closing the top ring cancels" {
-  var user = in_edit()
+  var user = User.clicked_into_edit()
   expect user.click(480.0, 320.0) == :pending and user.centers() == [(400.0, 300.0)]
   expect user.highlighted() is none
   expect user.click(400.0, 300.0) == :canceled and not user.menu.is_open()
 }
 
 test "a click outside the last ring goes back to the latest ring that it's in, or else cancels" {
-  var user = in_edit()
+  var user = User.clicked_into_edit()
   expect user.click(480.0, 420.0) == :pending
   (x, y, rings) = each((430.0, 270.0, 2), (280.0, 300.0, 1), (279.0, 300.0, 0))
   expect user.click(x, y) == if rings == 0 { :canceled } else { :pending }
@@ -52,12 +45,12 @@ test "the last ring covers an earlier one's center" {
 }
 
 test "a click in a gap is missed, and the menu stays open" {
-  var user = in_edit()
+  var user = User.clicked_into_edit()
   expect user.click(400.0, 300.0) == :missed and user.centers().size == 2
 }
 
 test "a command that's disabled under a click isn't chosen" {
-  var user = in_edit()
+  var user = User.clicked_into_edit()
   user.press(480.0, 220.0)
   user.menu.set_enabled(each("edit", "copy"), false)
   expect user.release() == :disabled("copy") and user.centers().size == 2
@@ -74,22 +67,21 @@ test "a click is ignored within a dead zone and under one pause of the last rele
 }
 
 test "a run of quick clicks opens one ring, and doesn't close it" {
-  var user = in_edit()
+  var user = User.clicked_into_edit()
   for _ in 0..4 {
     expect user.click(480.0, 300.0, 200ms) == :pending and user.centers().size == 2
   }
 }
 
 test "a double click runs nothing if the caller opened the menu after its first half" {
-  var user = User(editor())
+  var user = User()
   expect user.click(740.0, 60.0) == :canceled
   user.menu.open_at(740.0, 60.0, user.screen)
   expect user.click(740.0, 60.0, 100ms) == :pending
 }
 
 test "if the caller opens the menu during a press, keys wait for its release, which chooses nothing" {
-  var user = User(editor(stay_open))
-  user.press(740.0, 60.0)
+  var user = User.pressed(editor(stay_open), 740.0, 60.0)
   user.menu.open_at(740.0, 60.0, user.screen)
   expect user.keys([:next]) == :pending and user.highlighted() is none
   expect user.release() == :pending and user.highlighted() is none
@@ -97,21 +89,21 @@ test "if the caller opens the menu during a press, keys wait for its release, wh
 }
 
 test "a drag from outside the center chooses nothing, even if it comes back" {
-  var user = in_edit()
+  var user = User.clicked_into_edit()
   end = each((480.0, 220.0), (480.0, 300.0), (100.0, 100.0), (480.0, 180.0))
   expect user.drag([(480.0, 220.0), (480.0, 199.0), end]) == :pending
   expect user.centers() == [(400.0, 300.0), (480.0, 300.0)]
 }
 
 test "a release far from its press is a drag, though no move came between" {
-  var user = in_edit()
+  var user = User.clicked_into_edit()
   user.press(480.0, 380.0)
   expect user.menu.release(Sample(480.0, 220.0, user.now)) == :pending
   expect user.centers().size == 2
 }
 
 test "keys do nothing while the pointer is pressed" (key: MenuKey) {
-  var user = in_edit()
+  var user = User.clicked_into_edit()
   user.press(480.0, 220.0)
   user.draw_to(480.0, each(220.0, 190.0))
   before = user.view()
@@ -119,10 +111,9 @@ test "keys do nothing while the pointer is pressed" (key: MenuKey) {
 }
 
 test "a warp spoils a click only if it moves the pointer" {
-  var user = in_edit()
+  var user = User.clicked_into_edit()
   user.press(480.0, 220.0)
-  user.at.y = each(220.0, 225.0)
-  user.menu.warp_to(user.sample())
+  user.warp_to(Point { x: 480.0, y: each(220.0, 225.0) })
   expect user.release() == if user.at.y == 220.0 { :chosen("copy") } else { :pending }
 }
 

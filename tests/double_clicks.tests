@@ -35,7 +35,7 @@ test "a second press that leaves its dead zone is a stroke" {
 test "a second press that's held until its ring shows leaves it open, with a tick or without" {
   var user = after_save()
   user.press(400.0, 220.0, 100ms)
-  if each(false, true) { user.wait(400ms) } else { user.now += 400ms }
+  if each(false, true) { user.pause() } else { user.now += 400ms }
   expect user.release() == :pending and user.centers() == [(400.0, 220.0)]
 }
 

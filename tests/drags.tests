@@ -7,7 +7,7 @@ import ./helpers/menus { editor, full_tree, id_of, stay_open, ways }
 import ./helpers/user { User }
 
 // Returns someone whose stroke has left the top ring open at (400, 300), and Edit's at (480, 300).
-fn in_edit() -> User {
+fn drawn_into_edit() -> User {
   var user = User(editor(stay_open))
   expect user.drag([(400.0, 300.0), (480.0, 300.0)]) == :pending
   user
@@ -22,11 +22,11 @@ test "a drag is a stroke only if it begins on the center" {
 }
 
 test "a drag from a submenu's center is read from that ring" {
-  var user = in_edit()
+  var user = drawn_into_edit()
   expect user.drag([(480.0, 300.0), (480.0, 380.0), (540.0, 440.0)]) == :chosen("styled")
 
   // From the top ring, this would be a clean stroke for Save.
-  user = in_edit()
+  user = drawn_into_edit()
   expect user.drag([(480.0, 300.0), (480.0, 100.0)]) == :chosen("copy")
 }
 
@@ -45,7 +45,7 @@ test "the second press of a double click can begin a drag" {
 }
 
 test "a drag has a trail from its press and takes pauses, once it has left the dead zone" {
-  var user = in_edit()
+  var user = drawn_into_edit()
   user.press(480.0, 315.0)
   user.draw_to(480.0, 335.0)
   user.wait(1s)
@@ -53,7 +53,7 @@ test "a drag has a trail from its press and takes pauses, once it has left the d
   user.draw_to(480.0, 380.0)
   expect user.centers() == [(400.0, 300.0), (480.0, 300.0)] and user.highlighted() == "paste"
   expect not user.view().is_staying_open and user.view().trail[0] == Point { x: 480.0, y: 315.0 }
-  user.wait(400ms)
+  user.pause()
   expect user.centers().size == 3
 }
 
@@ -64,12 +64,12 @@ test "a drag ends as any stroke does" {
     == if stays_open { :pending } else { :unfinished("edit") }
   expect user.centers() == if stays_open { [(400.0, 300.0), (480.0, 300.0)] } else { [] }
 
-  user = in_edit()
+  user = drawn_into_edit()
   expect user.drag([(480.0, 300.0), (560.0, 300.0)]) == :missed and not user.menu.is_open()
 }
 
 test "a drag that ends on any open ring's center cancels" {
-  var user = in_edit()
+  var user = drawn_into_edit()
   path = each(
     [(480.0, 300.0), (480.0, 220.0), (480.0, 300.0)],
     [(480.0, 300.0), (480.0, 220.0), (400.0, 300.0)],
@@ -93,10 +93,9 @@ test "a drag cancels on an earlier center that's under a label, though a click c
 }
 
 test "a drag can go back to an earlier ring, and zigzag from there" {
-  var user = in_edit()
+  var user = drawn_into_edit()
   user.press(480.0, 300.0)
-  user.draw_to(400.0, 300.0)
-  user.wait(400ms)
+  user.pause_at(400.0, 300.0)
   expect user.centers() == [(400.0, 300.0)]
   user.draw_to(400.0, 380.0)
   user.draw_to(480.0, 380.0)
@@ -110,11 +109,9 @@ test "a clean drag keeps its command if it pauses on a center that's no corner o
   var user = User.opened_at(400.0, 220.0, Menu(items))
   expect user.keys([:next, :enter]) == :pending
   user.press(400.0, 300.0)
-  user.draw_to(475.0, 300.0)
-  user.wait(400ms)
+  user.pause_at(475.0, 300.0)
   user.draw_to(500.0, 300.0)
-  user.draw_to(488.0, 288.0)
-  user.wait(400ms)
+  user.pause_at(488.0, 288.0)
   user.draw_to(470.0, 270.0)
   expect user.release() == :chosen("cut")
 }

@@ -2,6 +2,7 @@
 
 import markingmenu { Compass, Menu, Outcome, Point, Sample, Screen, View, command, submenu }
 import random
+import ./helpers/hand { offset }
 import ./helpers/menus { full_tree, id_of, ways }
 import ./helpers/user { User }
 
@@ -235,10 +236,6 @@ test "a stroke that pauses on its own earlier corner isn't clean" {
   if has_paused { pen.pause() }
   pen.play([:to(420.0, 240.0)])
   expect pen.let_go() == :chosen(if has_paused { "shallow" } else { "deep" })
-}
-
-fn offset(degrees: F64, length: F64) -> Point {
-  Point { x: degrees.to_radians().sin(), y: -degrees.to_radians().cos() } * length
 }
 
 fn Pen.go(edit self, toward: Compass, length: F64) {

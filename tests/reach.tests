@@ -6,14 +6,6 @@ import ./helpers/user { User }
 
 fn with_reach(stays_open: Bool = false) -> Menu { editor(Options { stays_open, reach: 200.0 }) }
 
-// Returns someone who has pressed, and waited for the top ring.
-fn in_ring(take menu: Menu = with_reach(), x: F64 = 400.0) -> User {
-  var user = User(menu)
-  user.press(x, 300.0)
-  user.wait(400ms)
-  user
-}
-
 // Expects that these rings are showing with nothing highlighted, and that a release closes them.
 fn User.expect_dismissal(edit self, centers: [(F64, F64)]) {
   expect @centers() == centers and @highlighted() is none
@@ -21,7 +13,7 @@ fn User.expect_dismissal(edit self, centers: [(F64, F64)]) {
 }
 
 test "exactly the reach is within it, and any further isn't" {
-  var user = in_ring()
+  var user = User.in_ring(with_reach())
   user.draw_to(400.0, 100.0)
   var further = copy user
   expect user.highlighted() == "save" and user.release() == :chosen("save")
@@ -30,36 +22,35 @@ test "exactly the reach is within it, and any further isn't" {
 }
 
 test "a release out of reach is canceled" {
-  var user = in_ring()
+  var user = User.in_ring(with_reach())
   user.draw_to(400.0, 60.0)
   user.expect_dismissal([(400.0, 300.0)])
 }
 
 test "with no reach, a wedge goes outward forever" {
-  var user = in_ring(editor())
+  var user = User.in_ring()
   user.move_to(400.0, each(60.0, -1e15))
   expect user.highlighted() == "save" and user.release() == :chosen("save")
 }
 
 test "coming back within reach highlights as usual" {
-  var user = in_ring()
+  var user = User.in_ring(with_reach())
   user.draw_to(400.0, 60.0)
   user.draw_to(400.0, 220.0)
   expect user.highlighted() == "save" and user.release() == :chosen("save")
 }
 
 test "out of reach, neither a pause nor a release opens a submenu" {
-  var user = in_ring(with_reach(stays_open: each(false, true)))
+  var user = User.in_ring(with_reach(stays_open: each(false, true)))
   user.draw_to(640.0, 300.0)
   expect user.menu.next_tick() is none
-  user.wait(400ms)
+  user.pause()
   user.expect_dismissal([(400.0, 300.0)])
 }
 
 test "the reach is from the last ring's center, and not from the press" {
-  var user = in_ring()
-  user.draw_to(480.0, 300.0)
-  user.wait(400ms)
+  var user = User.in_ring(with_reach())
+  user.pause_at(480.0, 300.0)
   user.draw_to(480.0, each(110.0, 100.0))
   var further = copy user
   expect user.release() == :chosen("copy")
@@ -68,7 +59,7 @@ test "the reach is from the last ring's center, and not from the press" {
 }
 
 test "a disabled item, a tie and a gap are all canceled out of reach" {
-  var user = in_ring()
+  var user = User.in_ring(with_reach())
   user.menu.set_enabled("undo", false)
   (x, y) = each((160.0, 300.0), (492.0, 78.0), (230.0, 470.0))
   user.draw_to(x, y)
@@ -76,7 +67,7 @@ test "a disabled item, a tie and a gap are all canceled out of reach" {
 }
 
 test "a ring that has slid at the screen's edge has the same reach" {
-  var user = in_ring(x: 795.0)
+  var user = User.in_ring(with_reach(), x: 795.0)
   user.draw_to(645.0, 300.0)
   var further = copy user
   expect user.release() == :chosen("undo")
@@ -85,9 +76,8 @@ test "a ring that has slid at the screen's edge has the same reach" {
 }
 
 test "a warp uses up none of the reach" {
-  var user = in_ring(x: 795.0)
-  user.at = user.view().pointer
-  user.menu.warp_to(user.sample())
+  var user = User.in_ring(with_reach(), x: 795.0)
+  user.warp_to(user.view().pointer)
   user.draw_to(480.0, 300.0)
   expect user.highlighted() == "undo"
   user.draw_to(479.0, 300.0)
@@ -122,15 +112,12 @@ test "a reach has to be from the radius to 1e15" {
 }
 
 test "a pause on an earlier ring's center goes back, though it's out of the last ring's reach" {
-  var user = in_ring()
-  for (x, y) in [(560.0, 300.0), (560.0, 460.0)] {
-    user.draw_to(x, y)
-    user.wait(400ms)
-  }
+  var user = User.in_ring(with_reach())
+  for (x, y) in [(560.0, 300.0), (560.0, 460.0)] { user.pause_at(x, y) }
 
   user.draw_to(400.0, 300.0)
   expect user.centers().size == 3
-  user.wait(400ms)
+  user.pause()
   user.draw_to(320.0, 300.0)
   expect user.centers().size == 1 and user.release() == :chosen("undo")
 }
@@ -151,7 +138,7 @@ test "a quick stroke that ties is refused within reach of its corner, and cancel
 }
 
 fn after_slip(take menu: Menu, pause: Duration) -> User {
-  var user = in_ring(menu)
+  var user = User.in_ring(menu)
   user.draw_to(700.0, 300.0)
   user.wait(pause)
   user.draw_to(700.0, 275.0)
@@ -173,8 +160,7 @@ const long_strokes: List<List<(F64, F64)>> = [
 ]
 
 test "a clean stroke with any leg that's longer than the reach is canceled, wherever it pauses" {
-  var user = User(with_reach(stays_open: each(false, true)))
-  user.press(400.0, 300.0)
+  var user = User.pressed(with_reach(stays_open: each(false, true)))
   user.wait(each(0s, 400ms))
   for (x, y) in [(480.0, 300.0)] + long_strokes[each(0..long_strokes.size)] {
     user.draw_to(x, y)
@@ -185,8 +171,7 @@ test "a clean stroke with any leg that's longer than the reach is canceled, wher
 }
 
 test "a stroke can end far from the press, if each leg is within the reach" {
-  var user = User(with_reach())
-  user.press(400.0, 300.0)
+  var user = User.pressed(with_reach())
   user.wait(each(0s, 400ms))
   length = each(190.0, 200.0)
   for y in [300.0, 300.0 - length] { user.draw_to(400.0 + length, y) }
@@ -194,15 +179,14 @@ test "a stroke can end far from the press, if each leg is within the reach" {
 }
 
 test "a first pause opens the rings that a stroke has passed through, up to a long leg" {
-  var user = User(with_reach())
-  user.press(400.0, 300.0)
+  var user = User.pressed(with_reach())
   for (x, y) in [(480.0, 300.0), (480.0, 540.0)] { user.draw_to(x, y) }
   user.pause_at(540.0, 600.0)
   user.expect_dismissal([(400.0, 300.0), (480.0, 300.0)])
 }
 
 test "coming back from beyond a submenu highlights as usual, and a pause opens it" {
-  var user = in_ring()
+  var user = User.in_ring(with_reach())
   user.draw_to(700.0, 300.0)
   var other = copy user
   user.draw_to(457.0, 243.0)
@@ -215,7 +199,7 @@ test "coming back from beyond a submenu highlights as usual, and a pause opens i
 test "coming back highlights as usual, though it heads between two of a submenu's items" {
   edits = [command("copy", "", :north), command("cut", "", :northwest)]
   items = [submenu("edit", "", edits, :east), command("print", "", :northeast)]
-  var user = in_ring(Menu(items, Options { reach: 200.0 }))
+  var user = User.in_ring(Menu(items, Options { reach: 200.0 }))
   user.draw_to(610.0, 300.0)
   user.draw_to(568.0, 199.0)
   expect user.highlighted() == "print" and user.release() == :chosen("print")
@@ -233,31 +217,28 @@ test "a quick stroke with a long leg is canceled even if it ties or fits nothing
 // second within it, and from the corner it's the other way round.
 test "a pause partway along a leg doesn't change whether a clean stroke is within reach" {
   (x, y, outcome) = each((540.0, 105.0, Outcome.chosen("copy")), (480.0, 101.0, Outcome.canceled))
-  var user = in_ring(), expert = User(with_reach())
+  var user = User.in_ring(with_reach()), expert = User(with_reach())
   expect expert.drag([(400.0, 300.0), (510.0, 300.0), (x, y)]) == outcome
-  user.draw_to(480.0, 300.0)
-  user.wait(400ms)
+  user.pause_at(480.0, 300.0)
   user.draw_to(510.0, 300.0)
   user.draw_to(x, y)
   expect user.centers() == [(400.0, 300.0), (510.0, 300.0)] and user.release() == outcome
 }
 
 test "a pause just out of reach doesn't open a submenu as the pointer comes back" {
-  var user = User(with_reach())
-  user.press(400.0, 300.0)
-  if each(false, true) { user.wait(400ms) }
-  user.draw_to(each(601.0, 604.0), 300.0)
-  user.wait(400ms)
+  var user = User.pressed(with_reach())
+  if each(false, true) { user.pause() }
+  user.pause_at(each(601.0, 604.0), 300.0)
   user.draw_to(600.0, 300.0)
   has_paused = each(false, true)
-  if has_paused { user.wait(400ms) }
+  if has_paused { user.pause() }
   user.draw_to(480.0, 300.0)
   expect user.centers().size == if has_paused { 2 } else { 1 }
 }
 
 // This is a clean stroke for Plain, and it ends on Edit.
 test "a pause opens no submenu while a clean stroke has a long leg, even within reach" {
-  var user = in_ring()
+  var user = User.in_ring(with_reach())
   for (x, y) in [(640.0, 300.0), (640.0, 400.0)] { user.draw_to(x, y) }
   user.pause_at(560.0, 320.0)
   user.expect_dismissal([(400.0, 300.0)])
@@ -265,7 +246,7 @@ test "a pause opens no submenu while a clean stroke has a long leg, even within 
 
 // From the press, these legs lead to Paste, which is no command.
 test "a long leg toward a submenu doesn't cancel a stroke that ends in the last ring's reach" {
-  var user = in_ring(), expert = User(with_reach())
+  var user = User.in_ring(with_reach()), expert = User(with_reach())
   user.pause_at(480.0, 300.0)
   for (x, y) in [(640.0, 300.0), (640.0, 380.0)] { user.draw_to(x, y) }
   expect user.centers() == [(400.0, 300.0), (480.0, 300.0)] and user.highlighted() == "clear"
@@ -277,7 +258,7 @@ test "a long leg toward a submenu doesn't cancel a stroke that ends in the last 
 test "after going back, the first leg is measured from the ring's center" {
   (back, corner, outcome) =
     each((415.0, 610.0, Outcome.canceled), (385.0, 590.0, Outcome.chosen("copy")))
-  var user = in_ring()
+  var user = User.in_ring(with_reach())
   user.draw_to(330.0, 300.0)
   user.pause_at(back, 300.0)
   for y in [300.0, 220.0] { user.draw_to(corner, y) }

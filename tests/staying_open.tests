@@ -16,7 +16,7 @@ test "a click opens the menu, and two more choose a submenu's command" {
 }
 
 test "with the option off, no release leaves the menu open" {
-  var user = User(editor())
+  var user = User()
   expect user.click(400.0, 300.0) == :canceled and not user.menu.is_open()
   expect user.drag([(400.0, 300.0), (480.0, 300.0)]) == :unfinished("edit")
   expect not user.menu.is_open()
@@ -53,8 +53,7 @@ test "a release on a submenu opens its ring there, and a click can go back or ca
 }
 
 test "a stroke that comes back to a center cancels, even after a pause there" {
-  var user = User(editor(stay_open))
-  user.press(400.0, 300.0)
+  var user = User.pressed(editor(stay_open))
   user.draw_to(480.0, 300.0)
   user.wait(each(0s, 400ms))
   user.draw_to(400.0, 300.0)
@@ -63,10 +62,8 @@ test "a stroke that comes back to a center cancels, even after a pause there" {
 }
 
 test "a submenu's center leaves the menu open only if the pointer has kept to it" {
-  var user = User(editor(stay_open))
-  user.press(400.0, 300.0)
-  user.draw_to(480.0, 300.0)
-  user.wait(400ms)
+  var user = User.pressed(editor(stay_open))
+  user.pause_at(480.0, 300.0)
   has_left = each(false, true)
   user.draw_to(480.0, if has_left { 279.0 } else { 280.0 })
   user.draw_to(480.0, 295.0)
@@ -76,27 +73,21 @@ test "a submenu's center leaves the menu open only if the pointer has kept to it
 }
 
 test "a ring that opens after going back can stay open, even over the press" {
-  var user = User(editor(stay_open))
-  user.press(400.0, 300.0)
-  for x in [330.0, 400.0, 430.0, 415.0] {
-    user.draw_to(x, 300.0)
-    user.wait(400ms)
-  }
+  var user = User.pressed(editor(stay_open))
+  for x in [330.0, 400.0, 430.0, 415.0] { user.pause_at(x, 300.0) }
 
   expect user.release() == :pending and user.centers() == [(400.0, 300.0), (430.0, 300.0)]
 }
 
 test "a long click that wobbles leaves the top ring open at its press" {
-  var user = User(editor(stay_open))
-  user.press(400.0, 300.0)
+  var user = User.pressed(editor(stay_open))
   user.draw_to(420.0, 300.0)
   user.wait(each(0s, 5s))
   expect user.release() == :pending and user.centers() == [(400.0, 300.0)]
 }
 
 test "a zigzag that stops on a submenu opens the rings on the way, each on the screen" {
-  var user = User(editor(stay_open))
-  user.press(20.0, 440.0)
+  var user = User.pressed(editor(stay_open), 20.0, 440.0)
 
   // A ring that was already showing opened one sample short of the corner, and stays there.
   (pause, corner) = each((0s, 200.0), (400ms, 196.0))
@@ -110,11 +101,8 @@ test "a zigzag that stops on a submenu opens the rings on the way, each on the s
 }
 
 test "after a warp, the rings stay where they were drawn" {
-  var user = User(editor(stay_open))
-  user.press(795.0, 300.0)
-  user.wait(400ms)
-  user.at = user.view().pointer
-  user.menu.warp_to(user.sample())
+  var user = User.in_ring(editor(stay_open), 795.0, 300.0)
+  user.warp_to(user.view().pointer)
   user.draw_to(680.0, 380.0)
   expect user.release() == :pending and user.centers() == [(680.0, 300.0), (680.0, 380.0)]
 }
@@ -138,8 +126,7 @@ test "a stroke that's refused still closes the menu" {
 
 test "after a warp at the left edge, a submenu that stays open is under the real pointer" {
   var user = User.in_ring(editor(stay_open), x: 5.0)
-  user.at = Point { x: 120.0, y: 300.0 }
-  user.menu.warp_to(user.sample())
+  user.warp_to(Point { x: 120.0, y: 300.0 })
   user.draw_to(200.0, 300.0)
   expect user.release() == :pending and user.centers() == [(120.0, 300.0), (200.0, 300.0)]
 }

@@ -3,6 +3,7 @@
 import markingmenu { Item, Menu, Outcome, Point, Sample, Screen, View, Wedge, command, submenu }
 import math
 import random
+import ./helpers/hand { offset }
 
 fn editor() -> Menu {
   paste = [command("plain", "Plain", :east), command("styled", "Styled", :southeast)]
@@ -130,7 +131,7 @@ fn Pen.line(
   seed: Int = 0,
 ) -> Size {
   from = @at
-  ahead = Point { x: degrees.to_radians().sin(), y: -degrees.to_radians().cos() }
+  ahead = offset(degrees, 1.0)
   aside = Point {
     x: if ahead.y > 0.0 { -1.0 } else { 1.0 },
     y: if ahead.x > 0.0 { 1.0 } else { -1.0 },

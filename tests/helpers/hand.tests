@@ -5,12 +5,17 @@ import random
 
 pub const press_point = Point { x: 500.0, y: 400.0 }
 
+// Returns the move of some length in a direction.
+pub fn offset(degrees: F64, length: F64) -> Point {
+  Point { x: degrees.to_radians().sin(), y: -degrees.to_radians().cos() } * length
+}
+
 // Returns points about 4 pixels apart along some legs, each given by its degrees and its length.
 pub fn zigzag(legs: [(F64, F64)], start: Point = press_point) -> List<Point> {
   var points: List<Point> = [start]
   for (degrees, length) in legs {
     from = points[points.size - 1]
-    line = Point { x: degrees.to_radians().sin(), y: -degrees.to_radians().cos() } * length
+    line = offset(degrees, length)
     steps = (length / 4.0).ceil().to_int() else panic("a leg's length is finite")
     for step in 1..=steps { points.push(from + line * (F64(step) / F64(steps))) }
   }

@@ -1,6 +1,6 @@
 // Someone with a mouse and a keyboard.
 
-import markingmenu { Menu, MenuKey, Outcome, Point, Sample, Screen, View }
+import markingmenu { Menu, MenuKey, Outcome, Point, Ring, Sample, Screen, View }
 import ./menus { editor, stay_open }
 
 pub data User { menu: Menu, screen: Screen, at: Point, now: Duration }
@@ -16,11 +16,25 @@ pub fn User.opened_at(x: F64, y: F64, take menu: Menu = editor(stay_open)) -> Us
   user
 }
 
-// Returns someone who has pressed, and waited for the top ring.
-pub fn User.in_ring(take menu: Menu = editor(), x: F64 = 400.0, y: F64 = 300.0) -> User {
+// Returns someone whose click has left Edit's ring open at (480, 300), and the top one at (400,
+// 300).
+pub fn User.clicked_into_edit() -> User {
+  var user = User.opened_at(400.0, 300.0)
+  expect user.click(480.0, 300.0) == :pending
+  user
+}
+
+// Returns someone who has pressed, and is holding the button down.
+pub fn User.pressed(take menu: Menu = editor(), x: F64 = 400.0, y: F64 = 300.0) -> User {
   var user = User(menu)
   user.press(x, y)
-  user.wait(400ms)
+  user
+}
+
+// Returns someone who has pressed, and waited for the top ring.
+pub fn User.in_ring(take menu: Menu = editor(), x: F64 = 400.0, y: F64 = 300.0) -> User {
+  var user = User.pressed(menu, x, y)
+  user.pause()
   user
 }
 
@@ -48,7 +62,7 @@ pub fn User.step_toward(edit self, to: Point, step: F64 = 4.0) {
 // Draws to a point, and pauses there.
 pub fn User.pause_at(edit self, x: F64, y: F64) {
   @draw_to(x, y)
-  @wait(400ms)
+  @pause()
 }
 
 // There's no move before it, as with a finger.
@@ -77,6 +91,15 @@ pub fn User.wait(edit self, time: Duration) {
   @menu.tick(@now)
 }
 
+// Keeps still for longer than the default pause.
+pub fn User.pause(edit self) { @wait(400ms) }
+
+// Puts the real pointer somewhere, as a program can.
+pub fn User.warp_to(edit self, to: Point) {
+  @at = to
+  @menu.warp_to(@sample())
+}
+
 // Presses some keys, and returns what the last one did. Those before it have to decide nothing.
 pub fn User.keys(edit self, keys: [MenuKey]) -> Outcome {
   for key in keys[..keys.size - 1] { expect @menu.press_key(key) == :pending }
@@ -92,3 +115,8 @@ pub fn User.centers(self) -> List<(F64, F64)> {
 }
 
 pub fn User.highlighted(self) -> Text? { @view().highlighted?.id }
+
+pub fn User.last_ring(self) -> Ring { @view().rings.last() else panic("a ring is open") }
+
+// Returns where the hand has to go to bring the drawn pointer to a point of the view.
+pub fn User.hand_for(self, drawn: Point) -> Point { @at + (drawn - @view().pointer) }
