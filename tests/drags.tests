@@ -2,7 +2,7 @@
 
 import markingmenu { Menu, Options, Point, command, submenu }
 import random
-import ./helpers/hand
+import ./helpers/hand { degrees_of }
 import ./helpers/menus { editor, full_tree, id_of, stay_open, ways }
 import ./helpers/user { User }
 
@@ -127,7 +127,7 @@ test "a clean drag from any ring chooses its command wherever it pauses" (seed: 
   (x, y) = user.centers()[depth]
   var legs = List<(F64, F64)>()
   for at, toward in way[depth..] {
-    legs.push((45.0 * F64(Int(toward)) + 10.0 * rng.float() - 5.0, 200.0 * 2.2.powi(at)))
+    legs.push((degrees_of(toward) + 10.0 * rng.float() - 5.0, 200.0 * 2.2.powi(at)))
   }
 
   start = Point { x: x + 20.0 * rng.float() - 10.0, y: y + 20.0 * rng.float() - 10.0 }

@@ -5,6 +5,8 @@ import random
 
 pub const press_point = Point { x: 500.0, y: 400.0 }
 
+pub fn degrees_of(toward: Compass) -> F64 { 45.0 * F64(Int(toward)) }
+
 // Returns the move of some length in a direction.
 pub fn offset(degrees: F64, length: F64) -> Point {
   Point { x: degrees.to_radians().sin(), y: -degrees.to_radians().cos() } * length
@@ -34,7 +36,7 @@ pub fn Hand.draw(self, way: [Compass], edit rng: random.Rng) -> List<Point> {
   size = 70.0 + 130.0 * rng.float()
   var legs = List<(F64, F64)>()
   for toward in way {
-    degrees = 45.0 * F64(Int(toward)) + spread(edit rng, @aim)
+    degrees = degrees_of(toward) + spread(edit rng, @aim)
     legs.push((degrees, size * (1.0 + spread(edit rng, 0.3))))
   }
 

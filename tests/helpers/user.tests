@@ -1,6 +1,7 @@
 // Someone with a mouse and a keyboard.
 
 import markingmenu { Menu, MenuKey, Outcome, Point, Ring, Sample, Screen, View }
+import ./hand { offset }
 import ./menus { editor, stay_open }
 
 pub data User { menu: Menu, screen: Screen, at: Point, now: Duration }
@@ -59,6 +60,16 @@ pub fn User.step_toward(edit self, to: Point, step: F64 = 4.0) {
   @move_to(next.x, next.y)
 }
 
+pub fn User.draw_through(edit self, corners: [(F64, F64)]) {
+  for (x, y) in corners { @draw_to(x, y) }
+}
+
+// Goes in a straight line, by its direction and its length.
+pub fn User.go(edit self, degrees: F64, length: F64) {
+  to = @at + offset(degrees, length)
+  @draw_to(to.x, to.y)
+}
+
 // Draws to a point, and pauses there.
 pub fn User.pause_at(edit self, x: F64, y: F64) {
   @draw_to(x, y)
@@ -82,7 +93,7 @@ pub fn User.click(edit self, x: F64, y: F64, after: Duration = 1s) -> Outcome {
 // Presses on the first point, draws through the others and releases.
 pub fn User.drag(edit self, points: [(F64, F64)]) -> Outcome {
   @press(points[0].0, points[0].1)
-  for (x, y) in points[1..] { @draw_to(x, y) }
+  @draw_through(points[1..])
   @release()
 }
 
