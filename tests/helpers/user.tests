@@ -42,9 +42,9 @@ pub fn User.in_ring(take menu: Menu = editor(), x: F64 = 400.0, y: F64 = 300.0) 
 pub fn User.sample(self) -> Sample { Sample(@at.x, @at.y, @now) }
 
 // Sends one sample.
-pub fn User.move_to(edit self, x: F64, y: F64) {
+pub fn User.move_to(edit self, x: F64, y: F64, after: Duration = 8ms) {
   @at = Point { x, y }
-  @now += 8ms
+  @now += after
   @menu.move_to(@sample())
 }
 
