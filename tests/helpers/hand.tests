@@ -3,8 +3,6 @@
 import markingmenu { Compass, Point }
 import random
 
-pub const press_point = Point { x: 500.0, y: 400.0 }
-
 pub fn degrees_of(toward: Compass) -> F64 { 45.0 * F64(Int(toward)) }
 
 // Returns the move of some length in a direction.
@@ -13,7 +11,7 @@ pub fn offset(degrees: F64, length: F64) -> Point {
 }
 
 // Returns points about 4 pixels apart along some legs, each given by its degrees and its length.
-pub fn zigzag(legs: [(F64, F64)], start: Point = press_point) -> List<Point> {
+pub fn zigzag(legs: [(F64, F64)], start: Point = Point { x: 500.0, y: 400.0 }) -> List<Point> {
   var points: List<Point> = [start]
   for (degrees, length) in legs {
     from = points[points.size - 1]

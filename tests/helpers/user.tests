@@ -70,6 +70,11 @@ pub fn User.go(edit self, degrees: F64, length: F64) {
   @draw_to(to.x, to.y)
 }
 
+// Sends a sample at each point.
+pub fn User.follow(edit self, points: [Point]) {
+  for point in points { @move_to(point.x, point.y) }
+}
+
 // Draws to a point, and pauses there.
 pub fn User.pause_at(edit self, x: F64, y: F64) {
   @draw_to(x, y)
@@ -94,6 +99,13 @@ pub fn User.click(edit self, x: F64, y: F64, after: Duration = 1s) -> Outcome {
 pub fn User.drag(edit self, points: [(F64, F64)]) -> Outcome {
   @press(points[0].0, points[0].1)
   @draw_through(points[1..])
+  @release()
+}
+
+// Presses on the first point, sends a sample at each of the others and releases.
+pub fn User.flick(edit self, points: [Point]) -> Outcome {
+  @press(points[0].x, points[0].y)
+  @follow(points[1..])
   @release()
 }
 
