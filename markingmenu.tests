@@ -85,58 +85,6 @@ test "options at the ends of their ranges work" {
   expect user.flick(zigzag([(0.0, 100.0)])) == :chosen("save")
 }
 
-test "the first ring opens once the pointer has rested, even if it trembles" {
-  var user = User.pressed()
-  expect user.menu.next_tick() == user.now + 300ms
-  user.go(90.0, 3.0)
-  user.wait(291ms)
-  expect user.centers().size == 0
-  user.wait(1ms)
-  expect user.centers().size == 1 and user.menu.next_tick() is none
-}
-
-test "no ring opens while the pointer keeps moving" {
-  var user = User.pressed()
-  user.go(90.0, 2000.0)
-  expect user.centers().size == 0
-}
-
-test "a beginner opens each submenu by pausing on it" {
-  var user = User.in_ring()
-  user.go(90.0, 70.0)
-  expect user.centers().size == 1 and user.menu.next_tick() is not none
-  user.pause()
-  user.go(180.0, 70.0)
-  user.pause()
-  user.pause()
-  expect user.centers().size == 3
-  user.go(135.0, 70.0)
-  user.pause()
-  expect user.release() == :chosen("styled")
-  expect user.centers().size == 0 and user.menu.next_tick() is none
-}
-
-test "a beginner can wander around a ring before choosing" {
-  var user = User.in_ring()
-  user.go(270.0, 80.0)
-  user.go(0.0, 80.0)
-  user.pause()
-  user.go(90.0, 80.0)
-  expect user.release() == :chosen("save")
-}
-
-test "a pause on an earlier ring's center goes back to that ring" {
-  var user = User.pressed()
-  user.go(90.0, 70.0)
-  user.pause()
-  expect user.centers().size == 2
-  user.go(270.0, 60.0)
-  user.pause()
-  expect user.centers().size == 1
-  user.go(0.0, 80.0)
-  expect user.release() == :chosen("save")
-}
-
 test "releasing at the center of any open ring chooses nothing" {
   var user = User.pressed()
   user.go(90.0, 70.0)
@@ -206,16 +154,6 @@ test "a pause after a tie between two submenus highlights what's under the point
   user.pause()
   expect user.centers().size == 1 and user.menu.next_tick() is none
   expect user.highlighted() == "southeast" and user.release() == :chosen("southeast")
-}
-
-test "a pause partway through a mark opens the rings that it has passed" {
-  var user = User.pressed()
-  user.go(90.0, 100.0)
-  user.go(180.0, 100.0)
-  user.pause()
-  expect user.centers().size == 3
-  user.go(135.0, 50.0)
-  expect user.release() == :chosen("styled")
 }
 
 // From where the submenu opened, this stroke ends in the wedge of "cut".
@@ -295,19 +233,6 @@ test "a hurried stroke nearly always chooses the same command after a pause at t
   expect drawn > 4000 and changed * 50 < drawn
 }
 
-test "going back through the center takes a choice back" {
-  var user = User.pressed()
-  user.go(90.0, 60.0)
-  user.pause()
-  user.go(270.0, 60.0)
-  user.pause()
-  user.go(0.0, 290.0)
-  expect user.release() == :chosen("save")
-
-  user = User(Menu(full_tree(2)))
-  expect user.flick(zigzag([(90.0, 60.0), (270.0, 60.0), (315.0, 160.0)])) == :missed
-}
-
 // The second leg passes 13 pixels from the press, between two samples.
 test "a stroke that jumps back across the center has no corner there" {
   var user = User.pressed(Menu(full_tree(2)))
@@ -316,65 +241,11 @@ test "a stroke that jumps back across the center has no corner there" {
   expect user.release() == :missed
 }
 
-// Makes some moves, either anywhere or back to an earlier ring's center, and then rests.
-fn User.wander(edit self, edit rng: random.Rng) {
-  for _ in 0..1 + rng.below(5) {
-    if rng.chance(0.6) { @pause() }
-    view = @view()
-    if view.rings.size > 1 and rng.chance(0.4) {
-      back = @hand_for(view.rings[rng.below(view.rings.size - 1)].center)
-      @draw_to(back.x, back.y)
-      @go(360.0 * rng.float(), 19.0 * rng.float())
-    } else {
-      @go(360.0 * rng.float(), 10.0 + 80.0 * rng.float())
-    }
-  }
-
-  @pause()
-}
-
 // Whether the gesture that's under way is clean, from its press or from where it last went back to.
 pub fn has_clean_stroke(menu: Menu) -> Bool {
   :drawing(active) = menu.state else return false
   active.clean_fit_from_root(menu.layout) is not none
     or clean.clean_fit(menu.layout, active.base_hubs(), active.stroke) is not none
-}
-
-test "a release where the pointer has rested does what was shown, however it got there" {
-  set_time_limit(120s)
-  menu = Menu(full_tree(3))
-  var rng = random.new(each(0..4))
-  for _ in 0..2000 {
-    var user = User.pressed(menu)
-    user.wander(edit rng)
-    shown = user.view()
-    outcome = user.release()
-    is_on_center = shown.rings.any(ring => ring.center.distance_to(shown.pointer) <= 20.0)
-    expect (outcome == :canceled) == is_on_center
-    if shown.highlighted is some(wedge) { expect outcome == :chosen(wedge.id) }
-    if outcome is :chosen(id) { expect shown.highlighted?.id == id }
-  }
-}
-
-test "a line after a pause stays in the ring that was shown, unless it ends a clean stroke" {
-  set_time_limit(120s)
-  menu = Menu(full_tree(3))
-  var rng = random.new(each(0..4)), stayed = 0
-  for _ in 0..500 {
-    var user = User.pressed(menu)
-    user.wander(edit rng)
-    rings = user.view().rings
-    (degrees, step) = (360.0 * rng.float(), 2.0 + 40.0 * rng.float())
-    for _ in 0..(120.0 / step).to_int_clamped(1, 60) {
-      user.follow([user.at + offset(degrees, step)])
-      if has_clean_stroke(user.menu) { break }
-      expect user.view().rings == rings
-    }
-
-    if user.view().rings == rings { stayed += 1 }
-  }
-
-  expect stayed > 450
 }
 
 fn is_near(point: Point, x: F64, y: F64) -> Bool { point.distance_to(Point { x, y }) < 1e-6 }

@@ -2,7 +2,7 @@
 
 import markingmenu { Compass, Menu, Point, command, submenu }
 import random
-import ./helpers/hand { degrees_of, offset }
+import ./helpers/hand { degrees_of, offset, zigzag }
 import ./helpers/menus { full_tree, id_of, ways }
 import ./helpers/user { User }
 
@@ -13,6 +13,50 @@ test "a clean corner moves an open ring there, even if the stroke ends on a subm
   user.draw_through([(560.0, 300.0), (560.0, 380.0)])
   expect user.view().rings[1].center.distance_to(Point { x: 560.0, y: 300.0 }) < 5.0
   expect user.release() == :unfinished("paste")
+}
+
+test "a pause on an earlier ring's center goes back to that ring" {
+  var user = User.pressed()
+  user.go(90.0, 70.0)
+  user.pause()
+  expect user.centers().size == 2
+  user.go(270.0, 60.0)
+  user.pause()
+  expect user.centers().size == 1
+  user.go(0.0, 80.0)
+  expect user.release() == :chosen("save")
+}
+
+test "going back through the center takes a choice back" {
+  var user = User.pressed()
+  user.go(90.0, 60.0)
+  user.pause()
+  user.go(270.0, 60.0)
+  user.pause()
+  user.go(0.0, 290.0)
+  expect user.release() == :chosen("save")
+
+  user = User(Menu(full_tree(2)))
+  expect user.flick(zigzag([(90.0, 60.0), (270.0, 60.0), (315.0, 160.0)])) == :missed
+}
+
+test "a beginner who goes back two rings gets a command of the top ring" {
+  var user = User.in_ring()
+  for (x, y) in [(480.0, 300.0), (480.0, 380.0), (400.0, 300.0)] { user.pause_at(x, y) }
+  expect user.centers().size == 1
+  user.draw_to(400.0, 240.0)
+  expect user.release() == :chosen("save")
+}
+
+// Edit opens well before the stroke's first corner.
+test "a release on the center that a pause went back to chooses nothing" {
+  var user = User.pressed()
+  user.pause_at(460.0, 300.0)
+  user.draw_to(500.0, 330.0)
+  user.pause_at(500.0, 430.0)
+  user.pause_at(450.0, 310.0)
+  expect user.centers().size == 2 and user.highlighted() is none
+  expect user.release() == :canceled
 }
 
 test "a pause that's on two rings' centers is on the later ring's" {
