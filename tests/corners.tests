@@ -1,7 +1,25 @@
 // How a corner opens a submenu's ring, with no pause.
 
-import markingmenu { Menu, command, submenu }
+import markingmenu { Menu, Point, command, submenu }
 import ./helpers/user { User }
+
+test "a zigzag through an open ring opens each submenu at its corner" {
+  var user = User.in_ring()
+  user.go(90.0, 100.0)
+  user.go(180.0, 100.0)
+  expect user.centers().size == 2
+  user.go(135.0, 100.0)
+  expect user.centers().size == 3 and user.release() == :chosen("styled")
+}
+
+// From where Edit opened, this ends in the wedge of Clear.
+test "a clean corner moves an open ring there, even if the stroke ends on a submenu" {
+  var user = User.pressed()
+  user.pause_at(480.0, 300.0)
+  user.draw_through([(560.0, 300.0), (560.0, 380.0)])
+  expect user.view().rings[1].center.distance_to(Point { x: 560.0, y: 300.0 }) < 5.0
+  expect user.release() == :unfinished("paste")
+}
 
 // The jog is due northeast, so for a moment it's a corner on the way to Case.
 test "a ring that a corner opened closes again if that was only a jog in a line" {

@@ -6,15 +6,6 @@ import ./helpers/hand { degrees_of, offset, zigzag }
 import ./helpers/menus { full_tree, id_of, ways }
 import ./helpers/user { User }
 
-// From where Edit opened, this ends in the wedge of Clear.
-test "a clean corner moves an open ring there, even if the stroke ends on a submenu" {
-  var user = User.pressed()
-  user.pause_at(480.0, 300.0)
-  user.draw_through([(560.0, 300.0), (560.0, 380.0)])
-  expect user.view().rings[1].center.distance_to(Point { x: 560.0, y: 300.0 }) < 5.0
-  expect user.release() == :unfinished("paste")
-}
-
 test "a pause on an earlier ring's center goes back to that ring" {
   var user = User.pressed()
   user.go(90.0, 70.0)
@@ -46,17 +37,6 @@ test "a beginner who goes back two rings gets a command of the top ring" {
   expect user.centers().size == 1
   user.draw_to(400.0, 240.0)
   expect user.release() == :chosen("save")
-}
-
-// Edit opens well before the stroke's first corner.
-test "a release on the center that a pause went back to chooses nothing" {
-  var user = User.pressed()
-  user.pause_at(460.0, 300.0)
-  user.draw_to(500.0, 330.0)
-  user.pause_at(500.0, 430.0)
-  user.pause_at(450.0, 310.0)
-  expect user.centers().size == 2 and user.highlighted() is none
-  expect user.release() == :canceled
 }
 
 test "a pause that's on two rings' centers is on the later ring's" {

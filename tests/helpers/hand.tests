@@ -10,6 +10,9 @@ pub fn offset(degrees: F64, length: F64) -> Point {
   Point { x: degrees.to_radians().sin(), y: -degrees.to_radians().cos() } * length
 }
 
+// Whether a point is at these coordinates, apart from rounding.
+pub fn is_near(point: Point, x: F64, y: F64) -> Bool { point.distance_to(Point { x, y }) < 1e-6 }
+
 // Returns points about 4 pixels apart along some legs, each given by its degrees and its length.
 pub fn zigzag(legs: [(F64, F64)], start: Point = Point { x: 500.0, y: 400.0 }) -> List<Point> {
   var points: List<Point> = [start]
