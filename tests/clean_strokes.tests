@@ -1,122 +1,81 @@
-// Draws strokes that are clean by their shape alone, without asking the reader what it thinks, and
-// expects the command that they were drawn for.
+// A clean stroke chooses the command that it was drawn for, wherever it pauses.
 
-import markingmenu { Item, Menu, Options, Outcome, Point, Sample, Screen, command, submenu }
-import math
+import markingmenu { Menu, Options, Outcome, Point, command, is_read_as_clean, submenu }
 import random
-import ./helpers/hand { offset }
-import ./helpers/menus { crowded_tree, random_way, roomy_tree }
+import ./helpers/drawing { Curve, Drawing, Leg, extreme, legs_at_the_limits }
+import ./helpers/hand { offset, zigzag }
+import ./helpers/menus { crowded_tree, full_tree, id_of, random_way, roomy_tree, ways }
 import ./helpers/user { User }
 
-// `bow` is how far the middle of the leg is to one side.
-data Leg { degrees: F64, length: F64, bow: F64 = 0.0 }
-
-// `corners` has the positions of the first point, each corner and the last point.
-type Drawing { points: List<Point>, corners: List<Size> }
-
-// An even curve can be drawn in these ways, which are within a quarter of a pixel of each other.
-type Curve = sine | arc
-
-// Returns how far to the side it is at some part of the way along a leg.
-fn Curve.aside(self, leg: Leg, part: F64) -> F64 {
-  if self == :sine or leg.bow.abs() < 0.01 { return leg.bow * (math.pi * part).sin() }
-  radius = (leg.length * leg.length / 4.0 + leg.bow * leg.bow) / (2.0 * leg.bow)
-  leg.bow - radius * (1.0 - (1.0 - (leg.length * (part - 0.5) / radius).powi(2)).sqrt())
+// From where the submenu opened, this stroke ends in the wedge of "cut".
+test "a pause partway along a leg doesn't change the command" {
+  edits = [command("copy", "Copy", :north), command("cut", "Cut", :northeast)]
+  var user = User.pressed(Menu([submenu("edit", "Edit", edits, :east)]))
+  user.go(90.0, 50.0)
+  user.pause()
+  user.go(90.0, 100.0)
+  user.go(0.0, 100.0)
+  expect user.release() == :chosen("copy")
 }
 
-fn Drawing.new(legs: [Leg], step: F64 = 4.0, curve: Curve = :sine) -> Drawing {
-  var drawing = Drawing { points: [Point { x: 400.0, y: 300.0 }], corners: [0] }
-  for leg in legs {
-    from = drawing.points[drawing.points.size - 1]
-    ahead = offset(leg.degrees, 1.0)
-    aside = Point { x: -ahead.y, y: ahead.x }
-    count = (leg.length / step).ceil().to_int() else panic("a leg's length is finite")
-    for n in 1..=count {
-      part = F64(n) / F64(count)
-      drawing.points.push(from + ahead * (leg.length * part) + aside * curve.aside(leg, part))
+// Draws a path, and pauses before each point with the given probability. With none, it pauses at
+// the start. It never pauses on the press after leaving it, which would go back. It sends no ticks.
+fn User.dawdle(edit self, points: [Point], chance: F64, edit rng: random.Rng) -> Outcome {
+  @press(points[0].x, points[0].y)
+  if chance == 0.0 { @now += 1s }
+  for n, at in points[1..] {
+    is_back = points[0].distance_to(points[n]) <= 20.0
+      and points[..n].any(point => points[0].distance_to(point) > 20.0)
+    @move_to(at.x, at.y, after: if rng.chance(chance) and not is_back { 1s } else { 1ms })
+  }
+
+  @now += 1s * rng.below(2)
+  @release()
+}
+
+test "a clean stroke chooses the same command wherever it pauses" (seed: u32) {
+  tree = full_tree(3)
+  var user = User(Menu(tree)), rng = random.new(seed)
+  way = rng.choice(ways(tree)) else panic("the tree has commands")
+  points = hand.careful.draw(way, edit rng)
+  quick = user.flick(points)
+
+  // Three legs can make a triangle, which ends at the center.
+  is_at_center = points[0].distance_to(points[points.size - 1]) <= 20.0
+  expect quick == if is_at_center { :canceled } else { :chosen(id_of(way)) }
+  expect is_at_center or is_read_as_clean(user.menu, points)
+  for chance in [0.0, 0.02, 0.2, 1.0] { expect user.dawdle(points, chance, edit rng) == quick }
+}
+
+// Each leg is 11.2 degrees off toward the other, which leaves half of the 45 degree turn.
+test "the flattest corner that a clean stroke can have is still a corner" {
+  edits = [command("cut", "Cut", :northeast), command("paste", "Paste", :southeast)]
+  var user = User(Menu([submenu("edit", "Edit", edits, :east)])), rng = random.new(0)
+  (id, side) = each(("cut", -1.0), ("paste", 1.0))
+  (first, second) = (each(30.1, 45.0, 300.0), each(30.1, 45.0, 300.0))
+  points = zigzag([(90.0 + side * 11.2, first), (90.0 + side * 33.8, second)])
+  expect is_read_as_clean(user.menu, points) and user.flick(points) == :chosen(id)
+  for chance in [0.0, 0.2, 1.0] { expect user.dawdle(points, chance, edit rng) == :chosen(id) }
+}
+
+test "a hurried stroke nearly always chooses the same command after a pause at the start" {
+  set_time_limit(120s)
+  tree = full_tree(3)
+
+  // The timing has its own numbers, so that which strokes are drawn doesn't depend on the reader.
+  var user = User(Menu(tree)), rng = random.new(2), timing = random.new(0), drawn = 0, changed = 0
+  for way in ways(tree) {
+    for _ in 0..40 {
+      points = hand.hurried.draw(way, edit rng)
+      quick = user.flick(points)
+      if quick is not :chosen(_) { continue }
+      drawn += 1
+      if user.dawdle(points, 0.0, edit timing) != quick { changed += 1 }
     }
-
-    drawing.corners.push(drawing.points.size - 1)
   }
 
-  drawing
+  expect drawn > 4000 and changed * 50 < drawn
 }
-
-// Whether it ends on no ring's center, and no leg goes back through the center before it. This
-// leaves room to spare, since a corner is only found to the nearest point that's kept.
-fn Drawing.avoids_centers(self, room: F64 = 22.0) -> Bool {
-  tip = @points[@points.size - 1]
-  for at in 1..@corners.size {
-    center = @points[@corners[at - 1]]
-    if center.distance_to(tip) <= room { return false }
-    end = @corners.get(at + 1) else break
-    if @points[@corners[at]..=end].any(point => point.distance_to(center) <= room) { return false }
-  }
-
-  true
-}
-
-// Whether some legs in a row could also pass for one clean leg, being within 8 pixels of straight.
-fn Drawing.has_faint_corner(self) -> Bool {
-  for first in 0..@corners.size {
-    for last in first + 2..@corners.size {
-      (from, to) = (@points[@corners[first]], @points[@corners[last]])
-      is_flat = @points[@corners[first]..@corners[last]].all(point => {
-        area = (point.x - from.x) * (to.y - from.y) - (point.y - from.y) * (to.x - from.x)
-        area.abs() <= 10.0 * from.distance_to(to)
-      })
-
-      if is_flat { return true }
-    }
-  }
-
-  false
-}
-
-// Whether a point is back on the press or an earlier corner, after the stroke had left it.
-fn Drawing.is_back(self, at: Size) -> Bool {
-  @corners.any(corner => {
-    (center, room) = (@points[corner], if corner == 0 { 20.0 } else { 25.0 })
-    corner < at
-      and center.distance_to(@points[at]) <= room
-      and @points[corner..at].any(point => center.distance_to(point) > room)
-  })
-}
-
-// Draws it at some scale, and rests after each of the points in `rests`.
-fn Drawing.play(self, edit menu: Menu, rests: [Size], scale: F64 = 1.0) -> Outcome {
-  var now = 0s
-  (start, tip) = (@points[0] * scale, @points[@points.size - 1] * scale)
-  menu.press(Sample(start.x, start.y, now), Screen(0.0, 0.0, 800.0, 600.0))
-  for at, point in @points {
-    menu.move_to(Sample(point.x * scale, point.y * scale, now))
-    if rests.has(at) { now += 1s }
-  }
-
-  menu.release(Sample(tip.x, tip.y, now))
-}
-
-// Returns the same drawing, with more samples within 4 pixels of each corner and each end.
-fn Drawing.trembling(self, samples: Int, edit rng: random.Rng) -> Drawing {
-  var shaky = Drawing { points: [], corners: [] }
-  for at, point in @points {
-    if @corners.has(at) {
-      shaky.points.push(point)
-      for _ in 0..samples {
-        shaky.points.push(point + Point { x: extreme(edit rng), y: extreme(edit rng) } * 2.8)
-      }
-
-      shaky.corners.push(shaky.points.size)
-    }
-
-    shaky.points.push(point)
-  }
-
-  shaky
-}
-
-// Returns a number from -1 to 1, which is often one of those two.
-fn extreme(edit rng: random.Rng) -> F64 { (3.0 * rng.float() - 1.5).clamp(-1.0, 1.0) }
 
 test "a zigzag that's clean by its shape chooses its command, with rings or without" (seed: u32) {
   var rng = random.new(seed), drawn = 0
@@ -163,7 +122,7 @@ test "a clean zigzag chooses its command however long the hand trembles on the w
   }
 }
 
-// Without rings, these used to be refused as ties with a reading that leaves the short leg out.
+// A reading that leaves the short leg out fits about as well, but it mustn't make a tie.
 test "a short leg counts beside long ones" {
   inner = [command("jog", "", :northeast), command("hook", "", :south)]
   var menu = Menu([
@@ -215,51 +174,6 @@ test "a stroke that's only just clean chooses its command, wherever it pauses" {
   drawing = Drawing([first, second], step: F64(each(1..=7)))
   expect drawing.play(edit menu, []) == :chosen(id)
   for at in 0..drawing.points.size { expect drawing.play(edit menu, [at]) == :chosen(id) }
-}
-
-// Returns how far off an item's direction a clean leg can be, which is 4 degrees inside its wedge.
-fn most_miss(menu: Menu, ring: [Item], id: Str) -> F64 {
-  direction = menu.direction(id) else panic("it's in the tree")
-  var most = 11.25
-  for other in ring {
-    if other.id == id { continue }
-    apart = ((menu.direction(other.id) else panic("it's in the tree")) - direction).abs()
-    most = min(most, min(apart, 360.0 - apart) * 5.0 / 11.0 - 4.0)
-  }
-
-  most
-}
-
-// Returns clean legs along some way, which are often at one of README.md's limits. Some of their
-// turns are flatter than it allows.
-fn legs_at_the_limits(
-  menu: Menu,
-  ring: [Item],
-  way: [Text],
-  before: F64?,
-  edit rng: random.Rng,
-) -> List<Leg> {
-  id = way.first() else return []
-  direction = menu.direction(id) else panic("it's in the tree")
-  var degrees = direction + most_miss(menu, ring, id) * extreme(edit rng)
-  if before is some(last) {
-    turn = (degrees - last + 900.0) % 360.0 - 180.0
-    least = if rng.chance(0.5) { 36.0 } else { 30.0 }
-    if turn.abs() < least {
-      degrees = last + if turn > 0.0 { least } else { -least }
-    }
-  }
-
-  length = match rng.below(5) {
-    0 => 30.0
-    1 => 60.0
-    2 | 3 => 30.0 + 90.0 * rng.float()
-    else => 60.0 * 18.0.pow(rng.float())
-  }
-
-  leg = Leg { degrees, length, bow: if length >= 60.0 { 4.0 * extreme(edit rng) } else { 0.0 } }
-  item = ring.first_where(item => item.id == id) else panic("it's in this ring")
-  [leg] + legs_at_the_limits(menu, item.items else [], way[1..], degrees, edit rng)
 }
 
 test "every stroke that README.md calls clean chooses its command, right up to each limit" {

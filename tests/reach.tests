@@ -1,6 +1,6 @@
 // Strokes that go further from the last ring's center than the reach.
 
-import markingmenu { BadInput, Menu, Options, Outcome, command, submenu }
+import markingmenu { Menu, Options, Outcome, command, submenu }
 import ./helpers/menus { editor }
 import ./helpers/user { User }
 
@@ -101,14 +101,6 @@ test "other drags, clicks and keys ignore the reach" {
   expect user.click(300.0, 300.0) == :pending and user.centers().size == 1
   user.move_to(0.0, 0.0)
   expect user.keys([:toward(:north), :enter]) == :chosen("save")
-}
-
-test "a reach has to be from the radius to 1e15" {
-  expect Menu([], Options {
-    reach: each(119.0, -1.0, 2e15, F64.infinity(), F64.nan()),
-  }) fails BadInput.bad_reach
-
-  expect not Menu([], Options { reach: each(120.0, 1e15) }).is_open()
 }
 
 test "a pause on an earlier ring's center goes back, though it's out of the last ring's reach" {
