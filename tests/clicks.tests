@@ -1,6 +1,6 @@
 // Clicks in a menu that stays open.
 
-import markingmenu { MenuKey, Point, Sample, Screen }
+import markingmenu { Point, Screen }
 import ./helpers/menus { editor, stay_open }
 import ./helpers/user { User }
 
@@ -49,35 +49,19 @@ test "a click in a gap is missed, and the menu stays open" {
   expect user.click(400.0, 300.0) == :missed and user.centers().size == 2
 }
 
+test "a click that's refused leaves the menu open" {
+  var user = User(editor(stay_open))
+  user.menu.set_enabled("save", false)
+  expect user.click(400.0, 300.0) == :pending and user.click(400.0, 220.0) == :disabled("save")
+  expect user.click(438.0, 208.0) == :ambiguous("save", "print")
+  expect user.centers() == [(400.0, 300.0)] and user.click(460.0, 240.0) == :chosen("print")
+}
+
 test "a command that's disabled under a click isn't chosen" {
   var user = User.clicked_into_edit()
   user.press(480.0, 220.0)
   user.menu.set_enabled(each("edit", "copy"), false)
   expect user.release() == :disabled("copy") and user.centers().size == 2
-}
-
-test "a click is ignored within a dead zone and under one pause of the last release" {
-  var user = User.opened_at(400.0, 300.0)
-  user.menu.set_enabled("save", false)
-  expect user.click(400.0, 220.0) == :disabled("save")
-  user.menu.set_enabled("save", true)
-  (x, after, is_ignored) =
-    each((420.0, 299ms, true), (400.0, -1s, true), (421.0, 0s, false), (400.0, 300ms, false))
-  expect user.click(x, 220.0, after) == if is_ignored { :pending } else { :chosen("save") }
-}
-
-test "a run of quick clicks opens one ring, and doesn't close it" {
-  var user = User.clicked_into_edit()
-  for _ in 0..4 {
-    expect user.click(480.0, 300.0, 200ms) == :pending and user.centers().size == 2
-  }
-}
-
-test "a double click runs nothing if the caller opened the menu after its first half" {
-  var user = User()
-  expect user.click(740.0, 60.0) == :canceled
-  user.menu.open_at(740.0, 60.0, user.screen)
-  expect user.click(740.0, 60.0, 100ms) == :pending
 }
 
 test "if the caller opens the menu during a press, keys wait for its release, which chooses nothing" {
@@ -86,28 +70,6 @@ test "if the caller opens the menu during a press, keys wait for its release, wh
   expect user.keys([:next]) == :pending and user.highlighted() is none
   expect user.release() == :pending and user.highlighted() is none
   expect user.keys([:next, :enter]) == :chosen("save")
-}
-
-test "a drag from outside the center chooses nothing, even if it comes back" {
-  var user = User.clicked_into_edit()
-  end = each((480.0, 220.0), (480.0, 300.0), (100.0, 100.0), (480.0, 180.0))
-  expect user.drag([(480.0, 220.0), (480.0, 199.0), end]) == :pending
-  expect user.centers() == [(400.0, 300.0), (480.0, 300.0)]
-}
-
-test "a release far from its press is a drag, though no move came between" {
-  var user = User.clicked_into_edit()
-  user.press(480.0, 380.0)
-  expect user.menu.release(Sample(480.0, 220.0, user.now)) == :pending
-  expect user.centers().size == 2
-}
-
-test "keys do nothing while the pointer is pressed" (key: MenuKey) {
-  var user = User.clicked_into_edit()
-  user.press(480.0, 220.0)
-  user.draw_to(480.0, each(220.0, 190.0))
-  before = user.view()
-  expect user.keys([key]) == :pending and user.view() == before
 }
 
 test "a warp spoils a click only if it moves the pointer" {

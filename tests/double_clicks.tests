@@ -1,7 +1,48 @@
-// The second press of a double click, after the first click has closed the menu.
+// The second press of a double click, first in a menu that's still open, and then after the first
+// click has closed it.
 
 import ./helpers/menus { editor, stay_open }
 import ./helpers/user { User }
+
+test "a double click doesn't run the command that slid under the pointer" {
+  var user = User(editor(stay_open))
+  expect user.click(740.0, 60.0) == :pending
+  expect user.centers() == [(680.0, 120.0)] and user.highlighted() is none
+  expect user.click(740.0, 60.0, 100ms) == :pending and user.centers() == [(680.0, 120.0)]
+  expect user.click(740.0, 60.0) == :chosen("print")
+}
+
+test "a click is ignored within a dead zone and under one pause of the last release" {
+  var user = User.opened_at(400.0, 300.0)
+  user.menu.set_enabled("save", false)
+  expect user.click(400.0, 220.0) == :disabled("save")
+  user.menu.set_enabled("save", true)
+  (x, after, is_ignored) =
+    each((420.0, 299ms, true), (400.0, -1s, true), (421.0, 0s, false), (400.0, 300ms, false))
+  expect user.click(x, 220.0, after) == if is_ignored { :pending } else { :chosen("save") }
+}
+
+test "a run of quick clicks opens one ring, and doesn't close it" {
+  var user = User.clicked_into_edit()
+  for _ in 0..4 {
+    expect user.click(480.0, 300.0, 200ms) == :pending and user.centers().size == 2
+  }
+}
+
+test "a double click runs nothing if the caller opened the menu after its first half" {
+  var user = User()
+  expect user.click(740.0, 60.0) == :canceled
+  user.menu.open_at(740.0, 60.0, user.screen)
+  expect user.click(740.0, 60.0, 100ms) == :pending
+}
+
+test "the second press of a double click can begin a drag" {
+  var user = User(editor(stay_open))
+  expect user.click(400.0, 300.0) == :pending
+  user.press(400.0, 300.0, 100ms)
+  user.draw_to(400.0, 220.0)
+  expect user.release() == :chosen("save")
+}
 
 // Returns someone who has just clicked on Save, in a menu that was staying open.
 fn after_save() -> User {

@@ -1,6 +1,6 @@
-// Strokes that begin on the last ring's center, in a menu that was staying open.
+// Drags in a menu that was staying open. One that begins on the last ring's center is a stroke.
 
-import markingmenu { Menu, Options, Point, command, submenu }
+import markingmenu { Menu, Options, Point, Sample, command, submenu }
 import random
 import ./helpers/hand { degrees_of }
 import ./helpers/menus { editor, full_tree, id_of, stay_open, ways }
@@ -21,6 +21,20 @@ test "a drag is a stroke only if it begins on the center" {
   expect not user.menu.is_open()
 }
 
+test "a drag from outside the center chooses nothing, even if it comes back" {
+  var user = User.clicked_into_edit()
+  end = each((480.0, 220.0), (480.0, 300.0), (100.0, 100.0), (480.0, 180.0))
+  expect user.drag([(480.0, 220.0), (480.0, 199.0), end]) == :pending
+  expect user.centers() == [(400.0, 300.0), (480.0, 300.0)]
+}
+
+test "a release far from its press is a drag, though no move came between" {
+  var user = User.clicked_into_edit()
+  user.press(480.0, 380.0)
+  expect user.menu.release(Sample(480.0, 220.0, user.now)) == :pending
+  expect user.centers().size == 2
+}
+
 test "a drag from a submenu's center is read from that ring" {
   var user = drawn_into_edit()
   expect user.drag([(480.0, 300.0), (480.0, 380.0), (540.0, 440.0)]) == :chosen("styled")
@@ -34,14 +48,6 @@ test "a drag begins where the ring is drawn, and a line goes by its position the
   var user = User(editor(stay_open))
   expect user.click(795.0, 300.0) == :pending
   expect user.drag([(662.0, 300.0), (662.0, 275.0)]) == :chosen("open")
-}
-
-test "the second press of a double click can begin a drag" {
-  var user = User(editor(stay_open))
-  expect user.click(400.0, 300.0) == :pending
-  user.press(400.0, 300.0, 100ms)
-  user.draw_to(400.0, 220.0)
-  expect user.release() == :chosen("save")
 }
 
 test "a drag has a trail from its press and takes pauses, once it has left the dead zone" {

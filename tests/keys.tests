@@ -78,3 +78,11 @@ test "keys do nothing on a closed menu, or during a gesture" (key: MenuKey) {
   before = user.view()
   expect user.keys([key]) == :pending and user.view() == before
 }
+
+test "keys do nothing while the pointer is pressed" (key: MenuKey) {
+  var user = User.clicked_into_edit()
+  user.press(480.0, 220.0)
+  user.draw_to(480.0, each(220.0, 190.0))
+  before = user.view()
+  expect user.keys([key]) == :pending and user.view() == before
+}
