@@ -1,21 +1,12 @@
-// Tries menus that stay open on any tree and screen. What should happen is worked out from the
-// ticket's words and the picture alone.
+// Tries menus that stay open on any tree and screen. What should happen is worked out from
+// README.md's rules and the picture alone.
 
-import markingmenu {
-  Item, Menu, MenuKey, Options, Outcome, Point, Ring, Screen, Wedge, command, submenu,
-}
+import markingmenu { Item, Menu, MenuKey, Outcome, Point, Wedge, command, submenu }
 import random
-import ./helpers/hand { offset }
-import ./helpers/menus { command_ids, random_tree }
-import ./helpers/shapes { Stop, is_clean_for, stop_at }
+import ./helpers/hand { near }
+import ./helpers/menus { random_tree }
+import ./helpers/shapes { wedge_under }
 import ./helpers/user { User }
-
-// The screen may be too small for a ring.
-fn user_with(tree: List<Item>, edit rng: random.Rng, reach: F64? = none) -> User {
-  var user = User(Menu(tree, Options { stays_open: true, reach }))
-  user.screen = Screen(0.0, 0.0, 200.0 + 400.0 * rng.float(), 200.0 + 600.0 * rng.float())
-  user
-}
 
 fn User.click_anywhere(edit self, edit rng: random.Rng) -> Outcome {
   @click(@screen.right * rng.float(), @screen.bottom * rng.float())
@@ -48,7 +39,7 @@ test "clicks on labels reach every item wherever the menu opened, and so do keys
 ) {
   var rng = random.new(seed)
   tree = random_tree(3, "", edit rng)
-  var user = user_with(tree, edit rng)
+  var user = User.on_random_screen(tree, edit rng)
   expect user.click_anywhere(edit rng) == :pending
   for step in [none, some(MenuKey.next), some(MenuKey.previous)] {
     reach_every_item(user, tree, step)
@@ -70,14 +61,6 @@ test "clicks and keys reach each of a thousand items, and the bottom of a thousa
   var user = User.opened_at(0.0, 0.0, Menu(items))
   for _ in 0..1000 { expect user.keys([:next, :enter]) == :pending }
   expect user.centers().size == 1001 and user.keys([:next, :enter]) == :chosen("leaf")
-}
-
-fn wedge_under(ring: Ring, at: Point) -> Wedge? {
-  if not ring.inner_radius < ring.center.distance_to(at) <= ring.outer_radius { return none }
-  degrees = (at.x - ring.center.x).atan2(ring.center.y - at.y).to_degrees()
-  ring.wedges.first_where(
-    wedge => [degrees, degrees + 360.0].any(turned => wedge.from < turned < wedge.to)
-  )
 }
 
 fn slid(value: F64, size: F64) -> F64 {
@@ -159,15 +142,11 @@ fn User.check_drag(edit self, from: Point, edit rng: random.Rng) {
   expect @menu.is_open() == (outcome == :pending)
 }
 
-fn near(center: Point, least: F64, most: F64, edit rng: random.Rng) -> Point {
-  center + offset(360.0 * rng.float(), least + (most - least) * rng.float())
-}
-
 type Action = click | key(MenuKey) | hover | drag | toggle
 
 test "any clicks, keys and drags do what the picture says" (seed: u32, actions: List<Action>) {
   var rng = random.new(seed)
-  var user = user_with(random_tree(4, "", edit rng), edit rng)
+  var user = User.on_random_screen(random_tree(4, "", edit rng), edit rng)
   for action in actions + actions + actions {
     if not user.menu.is_open() { expect user.click_anywhere(edit rng) == :pending }
     ring = user.last_ring()
@@ -191,88 +170,5 @@ test "any clicks, keys and drags do what the picture says" (seed: u32, actions: 
     for (x, y) in user.centers() {
       expect (x, y) == (slid(x, user.screen.right), slid(y, user.screen.bottom))
     }
-  }
-}
-
-test "the option changes nothing about a stroke but whether rings stay open" (seed: u32) {
-  var rng = random.new(seed)
-  tree = random_tree(3, "", edit rng)
-  var users = [false, true].map(stays_open => User(Menu(tree, Options { stays_open })))
-  var at = Point { x: 800.0 * rng.float(), y: 600.0 * rng.float() }
-  for edit user in users { user.press(at.x, at.y) }
-  for _ in 0..6 {
-    at = near(at, 0.0, 100.0, edit rng)
-    pause = 400ms * rng.below(2)
-    for edit user in users {
-      user.draw_to(at.x, at.y)
-      user.wait(pause)
-    }
-
-    var (off, on) = (copy users[0], copy users[1])
-    expect off.view() == on.view()
-    (before, after) = (off.release(), on.release())
-    expect not off.menu.is_open() and on.menu.is_open() == (after == :pending)
-    match before {
-      :unfinished(id) => {
-        expect after == :pending
-        expect on.view().rings.filter_map(ring => ring.opened).last() == id
-        expect on.view().rings.size == id.count("/") + 1
-      }
-      :canceled => expect after is :canceled | :pending
-      else => expect after == before
-    }
-  }
-}
-
-// Checks what a pause and a release would do now against the picture.
-fn User.check_reach(self, reach: F64, tree: [Item], stops: [Stop]) {
-  (view, ring) = (@view(), @last_ring())
-  var (pauser, releaser) = (copy self, copy self)
-  for at in 1..view.rings.size {
-    expect view.rings[at - 1].center.distance_to(view.rings[at].center) <= reach
-  }
-
-  outcome = releaser.release()
-  if ring.center.distance_to(view.pointer) > reach {
-    expect view.highlighted is none and outcome == :canceled and not releaser.menu.is_open()
-    pauser.wait(1s)
-    expect pauser.view().rings.size <= view.rings.size and pauser.highlighted() is none
-  } else if view.rings.all(open => open.center.distance_to(view.pointer) > 20.0) {
-    if outcome == :canceled {
-      // Only a clean stroke with a long leg is dismissed within reach.
-      expect view.highlighted is none
-        and command_ids(tree).any(id => is_clean_for(@menu, stops, id))
-      expect stops.any(a => stops.any(b => a.at.distance_to(b.at) > reach))
-    } else if outcome is not :ambiguous(_, _) {
-      under = wedge_under(Ring { ..ring, outer_radius: reach }, view.pointer)
-      expect view.highlighted == under
-    }
-  }
-}
-
-test "any stroke or drag is dismissed just where the picture has it out of reach" (seed: u32) {
-  var rng = random.new(seed)
-  reach = 120.0 + 100.0 * rng.float()
-  tree = random_tree(3, "", edit rng)
-  var user = user_with(tree, edit rng, reach)
-  var at = Point { x: user.screen.right * rng.float(), y: user.screen.bottom * rng.float() }
-  if rng.chance(0.5) {
-    expect user.click(at.x, at.y) == :pending
-    at = user.last_ring().center
-  }
-
-  user.press(at.x, at.y)
-  user.wait(1s)
-  var stops: List<Stop> = [stop_at(at, user.view())]
-  for _ in 0..8 {
-    at = near(user.at, 21.0, 260.0, edit rng)
-    unwarped = stops[stops.size - 1].at + (at - user.at)
-    user.draw_to(at.x, at.y)
-    has_paused = rng.chance(0.3)
-    if has_paused { user.wait(1s) }
-    stops.push(if has_paused { stop_at(unwarped, user.view()) } else { Stop { at: unwarped } })
-    if rng.chance(0.2) { user.warp_to(user.view().pointer) }
-
-    user.check_reach(reach, tree, stops)
   }
 }

@@ -160,7 +160,7 @@ test "a clean stroke keeps its command if it pauses on a center that's no corner
   expect user.highlighted() == "cut" and user.release() == :chosen("cut")
 }
 
-test "going back holds once such a stroke stops being clean" {
+test "going back to a center that's no corner holds once the whole stroke stops being clean" {
   var user = past_an_early_center()
   user.draw_through([(470.0, 270.0), (475.0, 220.0)])
   expect user.view().rings[1].center == Point { x: 475.0, y: 300.0 }
@@ -168,7 +168,7 @@ test "going back holds once such a stroke stops being clean" {
 }
 
 // From where Edit first opened, this pause is on Find.
-test "a pause keeps the rings that such a stroke is showing, and opens none behind them" {
+test "a pause keeps the rings of a stroke that's overruling going back, and opens none behind them" {
   var user = past_an_early_center()
   user.pause_at(470.0, 270.0)
   rings = user.view().rings
@@ -178,7 +178,7 @@ test "a pause keeps the rings that such a stroke is showing, and opens none behi
   expect user.view().rings == rings and user.release() == :chosen("copy")
 }
 
-test "wherever such a stroke pauses next, a line to a command's label chooses it" {
+test "wherever a stroke that overrules going back pauses, a line to a label chooses it" {
   var user = past_an_early_center()
   user.go(315.0, F64(each(0..60)))
   user.pause()
@@ -189,7 +189,7 @@ test "wherever such a stroke pauses next, a line to a command's label chooses it
   }
 }
 
-test "a clean zigzag from a submenu keeps its command on such a center, after a trip or without" {
+test "a clean zigzag from a submenu can pause on a center that's no corner, even after a trip" {
   edits = [command("cut", "Cut", :northwest), command("find", "Find", :north)]
   tools = submenu("tools", "Tools", [submenu("edit", "Edit", edits, :east)], :south)
   var user = User.in_ring(Menu([tools]), y: 220.0)

@@ -4,7 +4,7 @@ import markingmenu { Menu, MenuKey, Sample, command, submenu }
 import ./helpers/menus { editor }
 import ./helpers/user { User }
 
-test "keys open submenus, step through them and back out, even with the option off" {
+test "keys open submenus, step through them and back out, even without stays_open" {
   var user = User.opened_at(400.0, 300.0, editor())
   expect user.keys([:toward(:southwest)]) == :pending and user.highlighted() is none
   expect user.keys([:toward(:east), :enter]) == :pending and user.highlighted() is none

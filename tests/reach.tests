@@ -1,7 +1,11 @@
-// Strokes that go further from the last ring's center than the reach.
+// The reach, which limits how far the pointer is from the last ring's center, and how long a leg
+// is.
 
-import markingmenu { Menu, Options, Outcome, command, submenu }
-import ./helpers/menus { editor }
+import markingmenu { Item, Menu, Options, Outcome, Point, Ring, command, submenu }
+import random
+import ./helpers/hand { near }
+import ./helpers/menus { command_ids, editor, random_tree }
+import ./helpers/shapes { Stop, is_clean_for, stop_at, wedge_under }
 import ./helpers/user { User }
 
 fn with_reach(stays_open: Bool = false) -> Menu { editor(Options { stays_open, reach: 200.0 }) }
@@ -255,4 +259,57 @@ test "after going back, the first leg is measured from the ring's center" {
   user.pause_at(back, 300.0)
   for y in [300.0, 220.0] { user.draw_to(corner, y) }
   expect user.release() == outcome
+}
+
+// Checks what a pause and a release would do now against the picture.
+fn User.check_reach(self, reach: F64, tree: [Item], stops: [Stop]) {
+  (view, ring) = (@view(), @last_ring())
+  var (pauser, releaser) = (copy self, copy self)
+  for at in 1..view.rings.size {
+    expect view.rings[at - 1].center.distance_to(view.rings[at].center) <= reach
+  }
+
+  outcome = releaser.release()
+  if ring.center.distance_to(view.pointer) > reach {
+    expect view.highlighted is none and outcome == :canceled and not releaser.menu.is_open()
+    pauser.wait(1s)
+    expect pauser.view().rings.size <= view.rings.size and pauser.highlighted() is none
+  } else if view.rings.all(open => open.center.distance_to(view.pointer) > 20.0) {
+    if outcome == :canceled {
+      // Only a clean stroke with a long leg is dismissed within reach.
+      expect view.highlighted is none
+        and command_ids(tree).any(id => is_clean_for(@menu, stops, id))
+      expect stops.any(a => stops.any(b => a.at.distance_to(b.at) > reach))
+    } else if outcome is not :ambiguous(_, _) {
+      under = wedge_under(Ring { ..ring, outer_radius: reach }, view.pointer)
+      expect view.highlighted == under
+    }
+  }
+}
+
+test "any stroke or drag is dismissed just where the picture has it out of reach" (seed: u32) {
+  var rng = random.new(seed)
+  reach = 120.0 + 100.0 * rng.float()
+  tree = random_tree(3, "", edit rng)
+  var user = User.on_random_screen(tree, edit rng, reach)
+  var at = Point { x: user.screen.right * rng.float(), y: user.screen.bottom * rng.float() }
+  if rng.chance(0.5) {
+    expect user.click(at.x, at.y) == :pending
+    at = user.last_ring().center
+  }
+
+  user.press(at.x, at.y)
+  user.wait(1s)
+  var stops: List<Stop> = [stop_at(at, user.view())]
+  for _ in 0..8 {
+    at = near(user.at, 21.0, 260.0, edit rng)
+    unwarped = stops[stops.size - 1].at + (at - user.at)
+    user.draw_to(at.x, at.y)
+    has_paused = rng.chance(0.3)
+    if has_paused { user.wait(1s) }
+    stops.push(if has_paused { stop_at(unwarped, user.view()) } else { Stop { at: unwarped } })
+    if rng.chance(0.2) { user.warp_to(user.view().pointer) }
+
+    user.check_reach(reach, tree, stops)
+  }
 }

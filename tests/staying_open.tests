@@ -1,7 +1,9 @@
 // Which releases leave a menu open, how the caller opens one, and what it shows while it's open.
 
-import markingmenu { Point }
-import ./helpers/menus { editor, stay_open }
+import markingmenu { Menu, Options, Point }
+import random
+import ./helpers/hand { near }
+import ./helpers/menus { editor, random_tree, stay_open }
 import ./helpers/user { User }
 
 test "a click opens the menu, and two more choose a submenu's command" {
@@ -15,7 +17,7 @@ test "a click opens the menu, and two more choose a submenu's command" {
   expect user.click(480.0, 220.0) == :chosen("copy") and not user.menu.is_open()
 }
 
-test "with the option off, no release leaves the menu open" {
+test "without stays_open, no release leaves the menu open" {
   var user = User()
   expect user.click(400.0, 300.0) == :canceled and not user.menu.is_open()
   expect user.drag([(400.0, 300.0), (480.0, 300.0)]) == :unfinished("edit")
@@ -176,4 +178,34 @@ test "opening the menu drops a stroke and its rings, and that stroke's release c
   expect user.centers() == [(200.0, 200.0)] and user.highlighted() is none
   user.at = Point { x: 200.0, y: 120.0 }
   expect user.release() == :pending and user.click(200.0, 120.0) == :chosen("save")
+}
+
+test "stays_open changes nothing about a stroke but whether rings stay open" (seed: u32) {
+  var rng = random.new(seed)
+  tree = random_tree(3, "", edit rng)
+  var users = [false, true].map(stays_open => User(Menu(tree, Options { stays_open })))
+  var at = Point { x: 800.0 * rng.float(), y: 600.0 * rng.float() }
+  for edit user in users { user.press(at.x, at.y) }
+  for _ in 0..6 {
+    at = near(at, 0.0, 100.0, edit rng)
+    pause = 400ms * rng.below(2)
+    for edit user in users {
+      user.draw_to(at.x, at.y)
+      user.wait(pause)
+    }
+
+    var (off, on) = (copy users[0], copy users[1])
+    expect off.view() == on.view()
+    (before, after) = (off.release(), on.release())
+    expect not off.menu.is_open() and on.menu.is_open() == (after == :pending)
+    match before {
+      :unfinished(id) => {
+        expect after == :pending
+        expect on.view().rings.filter_map(ring => ring.opened).last() == id
+        expect on.view().rings.size == id.count("/") + 1
+      }
+      :canceled => expect after is :canceled | :pending
+      else => expect after == before
+    }
+  }
 }

@@ -10,6 +10,11 @@ pub fn offset(degrees: F64, length: F64) -> Point {
   Point { x: degrees.to_radians().sin(), y: -degrees.to_radians().cos() } * length
 }
 
+// Returns a random point that's between two distances from a center.
+pub fn near(center: Point, least: F64, most: F64, edit rng: random.Rng) -> Point {
+  center + offset(360.0 * rng.float(), least + (most - least) * rng.float())
+}
+
 // Whether a point is at these coordinates, apart from rounding.
 pub fn is_near(point: Point, x: F64, y: F64) -> Bool { point.distance_to(Point { x, y }) < 1e-6 }
 

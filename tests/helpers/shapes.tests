@@ -1,6 +1,7 @@
-// Says whether a path of straight lines may be clean, without asking the reader.
+// The tests' own geometry. It says whether a path of straight lines may be clean, and which wedge a
+// point is in, without asking the code that it checks.
 
-import markingmenu { Menu, Point, View }
+import markingmenu { Menu, Point, Ring, View, Wedge }
 
 // The end of one line. If the hand paused there on a ring's center, `depth` says which.
 pub data Stop { at: Point, depth: Size? = none }
@@ -53,4 +54,13 @@ fn is_clean(points: [Point], directions: [F64], dead_zone: F64) -> Bool {
 fn directions_to(menu: Menu, id: Str) -> List<F64> {
   direction = menu.direction(id) else return []
   directions_to(menu, id.cut_last('/').0) + [direction]
+}
+
+// Returns the wedge that's drawn at a point.
+pub fn wedge_under(ring: Ring, at: Point) -> Wedge? {
+  if not ring.inner_radius < ring.center.distance_to(at) <= ring.outer_radius { return none }
+  degrees = (at.x - ring.center.x).atan2(ring.center.y - at.y).to_degrees()
+  ring.wedges.first_where(
+    wedge => [degrees, degrees + 360.0].any(turned => wedge.from < turned < wedge.to)
+  )
 }

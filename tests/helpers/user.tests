@@ -1,6 +1,8 @@
-// Someone with a mouse and a keyboard.
+// Someone with a mouse and a keyboard, on a screen of 800 by 600. Unless a test says otherwise,
+// they press at (400, 300), and draw with a sample every 4 pixels and 8 ms.
 
-import markingmenu { Menu, MenuKey, Outcome, Point, Ring, Sample, Screen, View }
+import markingmenu { Item, Menu, MenuKey, Options, Outcome, Point, Ring, Sample, Screen, View }
+import random
 import ./hand { offset }
 import ./menus { editor, stay_open }
 
@@ -8,6 +10,13 @@ pub data User { menu: Menu, screen: Screen, at: Point, now: Duration }
 
 pub fn User.new(take menu: Menu = editor()) -> User {
   User { menu, screen: Screen(0.0, 0.0, 800.0, 600.0), at: Point { x: 0.0, y: 0.0 }, now: 0s }
+}
+
+// Returns someone whose menu stays open, on a screen that may be too small for a ring.
+pub fn User.on_random_screen(tree: List<Item>, edit rng: random.Rng, reach: F64? = none) -> User {
+  var user = User(Menu(tree, Options { stays_open: true, reach }))
+  user.screen = Screen(0.0, 0.0, 200.0 + 400.0 * rng.float(), 200.0 + 600.0 * rng.float())
+  user
 }
 
 // Returns someone whose program has opened the menu for them.
