@@ -3,7 +3,7 @@
 
 import markingmenu { Item, Menu, MenuKey, Outcome, Point, Wedge, command, submenu }
 import random
-import ./helpers/hand { near }
+import ./helpers/hand { random_point }
 import ./helpers/menus { random_tree }
 import ./helpers/shapes { wedge_under }
 import ./helpers/user { User }
@@ -121,7 +121,7 @@ fn User.check_drag(edit self, from: Point, edit rng: random.Rng) {
   is_stroke = @last_ring().center.distance_to(from) <= 20.0
   @press(from.x, from.y)
   for _ in 0..1 + rng.below(3) {
-    to = near(@at, 21.0, 120.0, edit rng)
+    to = random_point(@at, 21.0, 120.0, edit rng)
     @draw_to(to.x, to.y)
     if rng.chance(0.3) { @wait(1s) }
   }
@@ -150,7 +150,7 @@ test "any clicks, keys and drags do what the picture says" (seed: u32, actions: 
   for action in actions + actions + actions {
     if not user.menu.is_open() { expect user.click_anywhere(edit rng) == :pending }
     ring = user.last_ring()
-    at = near(ring.center, 0.0, if action == :drag { 40.0 } else { 160.0 }, edit rng)
+    at = random_point(ring.center, 0.0, if action == :drag { 40.0 } else { 160.0 }, edit rng)
     match action {
       :click => user.check_click(at)
       :key(key) => user.check_key(key)

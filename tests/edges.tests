@@ -1,7 +1,7 @@
 // Strokes at the screen's edges, where a ring slides into view and the mouse may be warped to it.
 
 import markingmenu { Point, Screen }
-import ./helpers/hand { is_near }
+import ./helpers/hand { is_at }
 import ./helpers/user { User }
 
 test "a ring slides onto the screen with its trail, and the hand's direction still decides" {
@@ -11,8 +11,8 @@ test "a ring slides onto the screen with its trail, and the hand's direction sti
   user.pause()
   user.go(0.0, 60.0)
   view = user.view()
-  expect is_near(view.rings[0].center, 620.0, 120.0) and is_near(view.trail[0], 620.0, 120.0)
-  expect is_near(view.rings[1].center, 680.0, 120.0) and is_near(view.pointer, 680.0, 60.0)
+  expect is_at(view.rings[0].center, 620.0, 120.0) and is_at(view.trail[0], 620.0, 120.0)
+  expect is_at(view.rings[1].center, 680.0, 120.0) and is_at(view.pointer, 680.0, 60.0)
   expect view.highlighted?.id == "copy" and user.release() == :chosen("copy")
 }
 
@@ -54,5 +54,5 @@ test "a warp isn't part of the stroke" {
   user.go(90.0, 100.0)
   user.warp_to(Point { x: 10.0, y: 500.0 })
   user.go(0.0, 100.0)
-  expect is_near(user.view().pointer, 10.0, 400.0) and user.release() == :chosen("copy")
+  expect is_at(user.view().pointer, 10.0, 400.0) and user.release() == :chosen("copy")
 }

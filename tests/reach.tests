@@ -3,7 +3,7 @@
 
 import markingmenu { Item, Menu, Options, Outcome, Point, Ring, command, submenu }
 import random
-import ./helpers/hand { near }
+import ./helpers/hand { random_point }
 import ./helpers/menus { command_ids, editor, random_tree }
 import ./helpers/shapes { Stop, is_clean_for, stop_at, wedge_under }
 import ./helpers/user { User }
@@ -302,7 +302,7 @@ test "any stroke or drag is dismissed just where the picture has it out of reach
   user.wait(1s)
   var stops: List<Stop> = [stop_at(at, user.view())]
   for _ in 0..8 {
-    at = near(user.at, 21.0, 260.0, edit rng)
+    at = random_point(user.at, 21.0, 260.0, edit rng)
     unwarped = stops[stops.size - 1].at + (at - user.at)
     user.draw_to(at.x, at.y)
     has_paused = rng.chance(0.3)

@@ -2,7 +2,7 @@
 
 import markingmenu { Menu, Options, Point }
 import random
-import ./helpers/hand { near }
+import ./helpers/hand { random_point }
 import ./helpers/menus { editor, random_tree, stay_open }
 import ./helpers/user { User }
 
@@ -187,7 +187,7 @@ test "stays_open changes nothing about a stroke but whether rings stay open" (se
   var at = Point { x: 800.0 * rng.float(), y: 600.0 * rng.float() }
   for edit user in users { user.press(at.x, at.y) }
   for _ in 0..6 {
-    at = near(at, 0.0, 100.0, edit rng)
+    at = random_point(at, 0.0, 100.0, edit rng)
     pause = 400ms * rng.below(2)
     for edit user in users {
       user.draw_to(at.x, at.y)

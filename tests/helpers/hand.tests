@@ -11,12 +11,12 @@ pub fn offset(degrees: F64, length: F64) -> Point {
 }
 
 // Returns a random point that's between two distances from a center.
-pub fn near(center: Point, least: F64, most: F64, edit rng: random.Rng) -> Point {
+pub fn random_point(center: Point, least: F64, most: F64, edit rng: random.Rng) -> Point {
   center + offset(360.0 * rng.float(), least + (most - least) * rng.float())
 }
 
 // Whether a point is at these coordinates, apart from rounding.
-pub fn is_near(point: Point, x: F64, y: F64) -> Bool { point.distance_to(Point { x, y }) < 1e-6 }
+pub fn is_at(point: Point, x: F64, y: F64) -> Bool { point.distance_to(Point { x, y }) < 1e-6 }
 
 // Returns points about 4 pixels apart along some legs, each given by its degrees and its length.
 pub fn zigzag(legs: [(F64, F64)], start: Point = Point { x: 500.0, y: 400.0 }) -> List<Point> {

@@ -26,8 +26,7 @@ pub fn User.opened_at(x: F64, y: F64, take menu: Menu = editor(stay_open)) -> Us
   user
 }
 
-// Returns someone whose click has left Edit's ring open at (480, 300), and the top one at (400,
-// 300).
+// Returns someone with the top ring open at (400, 300), whose click has opened Edit at (480, 300).
 pub fn User.clicked_into_edit() -> User {
   var user = User.opened_at(400.0, 300.0)
   expect user.click(480.0, 300.0) == :pending
