@@ -29,7 +29,7 @@ README.md says what's clean, and gives the margin. That margin is small enough, 
 - In an open ring, the pointer's position decides. So a stroke that isn't clean, or that would have been refused, may choose something else once rings are showing.
 - A zigzag that ties in an open ring highlights nothing, until another pause leaves it to the pointer's position.
 - A stroke that ties between a command and a submenu or a disabled item is refused too.
-- A reading whose legs are all straight or evenly curved beats a rougher one, so a faint corner between such legs counts. Two readings that are equally clean go to the better fit, or are refused as a tie.
+- A reading whose legs are all straight or evenly curved beats a rougher one, so a faint corner between such legs counts. Two readings that are equally well drawn go to the better fit, or are refused as a tie.
 - A corner opens its submenu even for a beginner who's only sweeping around a ring, since rule 1 needs it. That ring's center may be a few pixels short of the corner. It closes again if the corner turns out to be a jog in a fairly straight leg, unless I've paused since.
 - A zigzag that ends on the press, as a triangle does, chooses nothing. A longer or shorter last leg gets its command.
 - A quick stroke that goes back through the center that it just left isn't read as having a corner there.
