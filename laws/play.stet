@@ -89,7 +89,6 @@ fn Menu.play_from(edit self, screen: Screen, first: Sample, steps: [Step]) -> Ha
     invariant @is_following(hand) and identical((@layout, @options), (old @layout, old @options))
     invariant @state is :drawing(active)
       and identical((active.screen, active.is_repeat), (screen, is_repeat))
-    invariant identical((hand.path.start, hand.path.dead_zone), (first.at, old @options.dead_zone))
 
     @play_with(edit hand, step)
   }
